@@ -1,0 +1,31 @@
+test "a listing keeps its whole line" {
+  line = `{"title":"Oak chair", "id":"a1","revision":3,"photos":[{"id":7}]}`
+  expect parse_listing(line) == Listing { id: "a1", revision: 3, line }
+}
+
+test "a listing needs one id and one whole revision" {
+  line = each(
+    `chair`,
+    `[]`,
+    `{"id":"a"}`,
+    `{"revision":1}`,
+    `{"id":"","revision":1}`,
+    `{"id":7,"revision":1}`,
+    `{"id":"a","revision":1.5}`,
+    `{"id":"a","revision":99999999999999999999}`,
+    `{"id":"a","revision":1,"revision":2}`,
+    `{"id":"a","revision":1} {"id":"b","revision":1}`,
+  )
+  expect parse_listing(line) fails BadLine { .. }
+}
+
+expect parse_listing([0xff]) fails BadLine { why: "it isn't UTF-8" }
+
+test "an answer names its revision, and has one of two verdicts" {
+  expect parse_answer(`{"id":"a","revision":2,"verdict":"prohibited","reason":"ivory"}`)
+    == Answer { id: "a", revision: 2, verdict: :prohibited, reason: "ivory" }
+  expect parse_answer(`{"id":"a","revision":2,"verdict":"allowed"}`).verdict == :allowed
+  expect parse_answer(`{"id":"a","verdict":"allowed"}`) fails BadLine { .. }
+  expect parse_answer(`{"id":"a","revision":2}`) fails BadLine { .. }
+  expect parse_answer(`{"id":"a","revision":2,"verdict":"maybe"}`) fails BadLine { .. }
+}
