@@ -1,0 +1,104 @@
+// Decides whether an idle checker gets a batch now, and how large. It only sees sizes and times.
+import ./batch { Limits }
+import ./cost { Cost }
+
+// `deadline` is how long a seller should have to wait for a verdict.
+pub data Policy { limits: Limits, deadline: Duration }
+
+pub data Waiting { deadline: MonotonicTime, bytes: Size }
+
+// `waiting` is the front of the queue of new listings, earliest deadline first. `arrival_gap` is
+// the usual time between two of them, or none if no more will come.
+pub data Demand { waiting: List<Waiting>, arrival_gap: Duration? }
+
+// How many listings to take from the front of the queue.
+pub data Plan { new: Size }
+
+pub type Decision = wait(until: MonotonicTime) | send(Plan)
+
+// How much of the queue `decide` looks at: this batch and the next.
+pub fn Policy.lookahead(self) -> Int { 2 * @limits.max_items }
+
+// The time that's kept in hand for the delays that no estimate sees, such as waking up late.
+fn Policy.margin(self) -> Duration { @deadline / 10 }
+
+// `cost` is none for a checker that hasn't been timed yet.
+pub fn decide(policy: Policy, demand: Demand, cost: Cost?, now: MonotonicTime) -> Decision {
+  require demand.waiting.size > 0 and policy.limits.allow(1, demand.waiting[0].bytes)
+
+  waiting = demand.waiting
+  room = count_that_fit(policy.limits, waiting)
+  known = cost else return :send(Plan { new: room })
+  has_room = room == waiting.size and room < policy.limits.max_items
+  if has_room and worth_waiting_until(policy, demand, known) is some(until) and until > now {
+    return :wait(until)
+  }
+
+  :send(Plan { new: best_size(policy, waiting, room, known, now) })
+}
+
+fn count_that_fit(limits: Limits, waiting: [Waiting]) -> Size {
+  var bytes = 0
+  for count, listing in waiting {
+    bytes += listing.bytes
+    if not limits.allow(count + 1, bytes) { return count }
+  }
+
+  waiting.size
+}
+
+// Waiting is worth it while another listing is likely to come in time to join the batch, and only
+// if there's a fixed cost to share. Below a tenth of the batch's time, there's little to gain.
+fn worth_waiting_until(policy: Policy, demand: Demand, cost: Cost) -> MonotonicTime? {
+  size = demand.waiting.size
+  gap = try demand.arrival_gap
+  if cost.fixed * 9 <= cost.per_item * size { return none }
+  try earliest_deadline(demand.waiting) - cost.estimate(size + 1) - policy.margin() - gap
+}
+
+fn earliest_deadline(waiting: [Waiting]) -> MonotonicTime? {
+  waiting.map(listing => listing.deadline).min()
+}
+
+// A smaller batch can save the listings at the front, but those behind them pay the fixed cost
+// again. This picks the size that gets the most out on time, and the largest of those.
+fn best_size(
+  policy: Policy,
+  waiting: [Waiting],
+  room: Size,
+  cost: Cost,
+  now: MonotonicTime,
+) -> Size {
+  var best = room, most = count_on_time(policy, waiting, room, cost, now)
+  for size in reverse 1..room {
+    if most == waiting.size { break }
+    on_time = count_on_time(policy, waiting, size, cost, now)
+    if on_time > most {
+      best = size
+      most = on_time
+    }
+  }
+
+  best
+}
+
+// Counts the listings that would be on time if the first batch had `first_size` of them, and the
+// rest followed in full batches on the same checker.
+fn count_on_time(
+  policy: Policy,
+  waiting: [Waiting],
+  first_size: Size,
+  cost: Cost,
+  now: MonotonicTime,
+) -> Int {
+  var on_time = 0, done = now, start = 0, size = first_size
+  while size > 0 {
+    done += cost.estimate(size)
+    late = waiting[start..start + size].partition_point(listing => listing.deadline < done)
+    on_time += size - late
+    start += size
+    size = min(waiting.size - start, policy.limits.max_items)
+  }
+
+  on_time
+}

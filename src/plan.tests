@@ -1,0 +1,57 @@
+const policy = Policy { limits: Limits { max_items: 10, max_bytes: 1001 }, deadline: 2s }
+const usual = Cost { fixed: 200ms, per_item: 50ms, smallest: 1, largest: 10 }
+
+fn at(time: Duration) -> MonotonicTime { MonotonicTime.distant_past() + 1h + time }
+
+// Listings of ten bytes, with these deadlines. Another comes every 100 ms.
+fn due_at(deadlines: [Duration]) -> Demand {
+  waiting = deadlines.map(deadline => Waiting { deadline: at(deadline), bytes: 10 })
+  Demand { waiting, arrival_gap: 100ms }
+}
+
+fn send(new: Size) -> Decision { :send(Plan { new }) }
+
+test "it waits for company while there's time for one more listing" {
+  // A batch of three takes 350 ms, the margin is 200 ms, and the gap is 100 ms.
+  demand = due_at([2s, 2.5s])
+  expect decide(policy, demand, usual, at(500ms)) == :wait(at(1350ms))
+  expect decide(policy, demand, usual, at(1350ms)) == send(2)
+}
+
+test "it doesn't wait for a checker that it knows nothing about" {
+  expect decide(policy, due_at([2s]), none, at(0s)) == send(1)
+}
+
+test "it doesn't wait for company that's unlikely, or can't come" {
+  demand = Demand { ..due_at([2s]), arrival_gap: each(some(1.5s), none) }
+  expect decide(policy, demand, usual, at(0s)) == send(1)
+}
+
+test "it doesn't wait if there's no fixed cost worth sharing" {
+  expect decide(policy, due_at([2s]), Cost { ..usual, fixed: 1ms }, at(0s)) == send(1)
+}
+
+test "a batch that's full of listings goes at once" {
+  expect decide(policy, due_at(List.filled(each(10, 15), 2s)), usual, at(0s)) == send(10)
+}
+
+test "a batch that's full of bytes goes at once" {
+  waiting = [600, 400, 2].map(bytes => Waiting { deadline: at(2s), bytes })
+  expect decide(policy, Demand { waiting, arrival_gap: 0s }, usual, at(0s)) == send(2)
+}
+
+test "a burst at the last moment doesn't make the first listing late" {
+  expect decide(policy, due_at([400ms] + List.filled(9, 2s)), usual, at(0s)) == send(4)
+}
+
+test "one listing isn't saved at the cost of several" {
+  expect decide(policy, due_at([260ms] + List.filled(9, 700ms)), usual, at(0s)) == send(10)
+}
+
+test "when some have to be late, it saves as many as it can" {
+  expect decide(policy, due_at(List.filled(10, 500ms)), usual, at(0s)) == send(6)
+}
+
+test "when all are late, it catches up with full batches" {
+  expect decide(policy, due_at(List.filled(20, 0s)), usual, at(1s)) == send(10)
+}
