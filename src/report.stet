@@ -1,0 +1,70 @@
+// What comes out: a line of JSON for each listing, and a summary of the missed deadlines.
+import json { Json }
+import ./wire { Listing, Verdict }
+
+// `unchecked` means that the dispatcher gave up, and no checker has judged the revision.
+pub type Outcome = allowed | prohibited | unchecked
+
+pub table Outcome.of(verdict: Verdict) -> Outcome {
+  :allowed    => :allowed
+  :prohibited => :prohibited
+}
+
+// `late_ms` is left out unless the deadline had passed.
+pub data Report { id: Text, revision: Int, verdict: Outcome, reason: Text?, late_ms: Int? }
+
+pub Report is Json
+
+// `overdue` is the time since the deadline, which is negative before it.
+pub fn Report.new(listing: Listing, verdict: Outcome, reason: Text?, overdue: Duration) -> Report {
+  late_ms = if overdue > 0s { some(whole_ms(overdue)) } else { none }
+  Report { id: listing.id, revision: listing.revision, verdict, reason, late_ms }
+}
+
+pub fn Report.line(self) -> Text { "{json.encode(self)}\n" }
+
+// Rounds up, so that a miss is never shown as 0.
+fn whole_ms(time: Duration) -> Int { time.micros().ceil_div(1000) }
+
+// How a new listing's wait ended. It's `superseded` if an edit began another wait.
+pub type Ending = verdict | unchecked | superseded
+
+// Each wait is counted in just one of the first four fields.
+pub type Summary {
+  pub readonly on_time: Int = 0,
+  pub readonly late: Int = 0,
+  pub readonly unchecked: Int = 0,
+  pub readonly superseded: Int = 0,
+  pub readonly worst_delay: Duration = 0s,
+  pub refused_lines: Int = 0,
+}
+
+pub fn Summary.new() -> Summary { Summary {} }
+
+pub fn Summary.missed(self) -> Int { @late + @unchecked }
+
+pub fn Summary.end_wait(edit self, ending: Ending, overdue: Duration) {
+  // An edit can't hide a deadline that had already passed.
+  claim @missed() == old @missed() + if overdue > 0s or ending == :unchecked { 1 } else { 0 }
+  claim @on_time == old @on_time + if overdue <= 0s and ending == :verdict { 1 } else { 0 }
+
+  match ending {
+    :unchecked => @unchecked += 1
+    :verdict | :superseded if overdue > 0s => {
+      @late += 1
+      @worst_delay = max(@worst_delay, overdue)
+    }
+    :verdict => @on_time += 1
+    :superseded => @superseded += 1
+  }
+}
+
+pub fn Summary.lines(self) -> List<Text> {
+  worst = if @late > 0 { " by up to {whole_ms(@worst_delay)} ms" } else { "" }
+  causes = "{@late} late{worst}, {@unchecked} unchecked"
+  [
+    "missed deadlines: {@missed()} of {@missed() + @on_time} ({causes})",
+    "superseded before their deadline: {@superseded}",
+    "refused lines: {@refused_lines}",
+  ]
+}
