@@ -1,4 +1,4 @@
-fn at(time: Duration) -> MonotonicTime { MonotonicTime.distant_past() + 1h + time }
+import ./helpers { at }
 
 fn revision(id: Str, number: Int) -> Listing {
   Listing { id, revision: number, line: "{id}{number}" }

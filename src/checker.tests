@@ -1,10 +1,5 @@
 import ./batch { Limits }
-
-fn at(time: Duration) -> MonotonicTime { MonotonicTime.distant_past() + 1h + time }
-
-fn allow(id: Str, revision: Int) -> Text {
-  `{"id":"` + id + `","revision":` + "{revision}" + `,"verdict":"allowed"}`
-}
+import ./helpers { allowed, at }
 
 // A checker that was sent revision 1 of a and b, at 1s.
 fn busy_checker() -> Checker {
@@ -24,15 +19,15 @@ test "a checker has to say that it's ready" {
 
 test "a batch is timed from its sending to its last answer, in whatever order they come" {
   var checker = busy_checker()
-  expect checker.hear(allow("b", 1), at(1.1s))?.listing.line == "b"
+  expect checker.hear(allowed("b", 1), at(1.1s))?.listing.line == "b"
   expect checker.is_busy() and checker.cost() is none
-  expect checker.hear(allow("a", 1), at(1.3s))?.listing.line == "a"
+  expect checker.hear(allowed("a", 1), at(1.3s))?.listing.line == "a"
   expect checker.is_idle() and checker.cost()?.estimate(2) == 300ms
 }
 
 test "an answer about anything but an unanswered revision of the batch is refused" {
   var checker = busy_checker()
-  _ = checker.hear(allow("b", 1), at(1.1s))
-  line = each(allow("a", 2), allow("a", 0), allow("b", 1), allow("c", 1), "ready")
+  _ = checker.hear(allowed("b", 1), at(1.1s))
+  line = each(allowed("a", 2), allowed("a", 0), allowed("b", 1), allowed("c", 1), "ready")
   expect checker.hear(line, at(1.2s)) fails BadLine { .. }
 }

@@ -1,7 +1,7 @@
+import ./helpers { at }
+
 const policy = Policy { limits: Limits { max_items: 10, max_bytes: 1001 }, deadline: 2s }
 const usual = Cost { fixed: 200ms, per_item: 50ms, smallest: 1, largest: 10 }
-
-fn at(time: Duration) -> MonotonicTime { MonotonicTime.distant_past() + 1h + time }
 
 // Listings of ten bytes, with these deadlines. Another comes every 100 ms.
 fn due_at(deadlines: [Duration]) -> Demand {

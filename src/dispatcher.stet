@@ -1,0 +1,143 @@
+// All of the dispatcher's state and rules. It's told what has happened and when, and says what to
+// do next. It uses no ports, so tests can put it through any order of events.
+import ./batch { Batch }
+import ./catalog { Catalog }
+import ./checker { Checked, Checker }
+import ./plan { Demand, Plan, Policy, Waiting }
+import ./report { Outcome, Report, Summary }
+import ./wire { BadLine, Listing }
+
+// Checkers are known by their position in `checkers`.
+pub type Dispatcher {
+  policy: Policy,
+  checkers: List<Checker>,
+  catalog: Catalog = Catalog.new(),
+  last_arrival: MonotonicTime? = none,
+  arrival_gap: Duration = 0s,
+  reports: List<Report> = [],
+  pub readonly is_input_open: Bool = true,
+  pub readonly summary: Summary = Summary.new(),
+}
+
+// After `sleep`, there's nothing to do until that time or the next event.
+pub type Step = send(checker: Size, Batch) | sleep(until: MonotonicTime?)
+
+pub fn Dispatcher.new(policy: Policy, checker_count: Size) -> Dispatcher {
+  Dispatcher { policy, checkers: List.filled(checker_count, Checker.new()) }
+}
+
+// Takes a line of input. If it fails, the line is counted and has no other effect.
+pub fn Dispatcher.receive(edit self, line: [u8], now: MonotonicTime) {
+  if line.trim().is_empty() { return }
+  @submit(wire.parse_listing(line), now) catch e {
+    @summary.refused_lines += 1
+    fail e
+  }
+}
+
+fn Dispatcher.submit(edit self, listing: Listing, now: MonotonicTime) {
+  match @catalog.submit(listing, now + @policy.deadline) {
+    :queued => @note_arrival(now)
+    :overtook(deadline) => {
+      @summary.end_wait(:superseded, now - deadline)
+      @note_arrival(now)
+    }
+    :replaced => {}
+    :outdated => return
+    :conflict => fail BadLine { why: "that revision came before with other contents" }
+  }
+
+  if not @policy.limits.allow(1, batch.bytes_for(listing)) {
+    deadline = @catalog.set_aside(listing.id) else panic("it has just been queued")
+    @report_unchecked(listing, "it's too large for a batch", now - deadline)
+  }
+}
+
+// Keeps a moving average of the time between listings. One long silence is enough to stop the
+// waiting for company, and a longer one counts the same, so that it's soon forgotten.
+fn Dispatcher.note_arrival(edit self, now: MonotonicTime) {
+  if @last_arrival is some(last) {
+    @arrival_gap += (min(now - last, @policy.deadline * 4) - @arrival_gap) / 4
+  }
+
+  @last_arrival = now
+}
+
+// No more listings will come, so those that are waiting needn't wait for company.
+pub fn Dispatcher.close_input(edit self) { @is_input_open = false }
+
+pub fn Dispatcher.is_finished(self) -> Bool {
+  not @is_input_open and not @catalog.has_waiting() and not @checkers.any(one => one.is_busy())
+}
+
+// Takes a line that a checker wrote. Fails if the checker has broken the protocol.
+pub fn Dispatcher.hear(edit self, index: Size, line: [u8], now: MonotonicTime) {
+  Checked { listing, answer } = @checkers[index].hear(line, now) else return
+  deadline = @catalog.settle(listing) else return
+  @summary.end_wait(:verdict, now - deadline)
+  @reports.push(Report.new(listing, Outcome.of(answer.verdict), answer.reason, now - deadline))
+}
+
+fn Dispatcher.report_unchecked(edit self, listing: Listing, reason: Str, overdue: Duration) {
+  @summary.end_wait(:unchecked, overdue)
+  @reports.push(Report.new(listing, :unchecked, reason, overdue))
+}
+
+pub fn Dispatcher.take_reports(edit self) -> List<Report> { replace(edit @reports, []) }
+
+// Call this after any event, and again until it says to sleep.
+pub fn Dispatcher.next_step(edit self, now: MonotonicTime) -> Step {
+  if not @catalog.has_waiting() or not @checkers.any(one => one.is_idle()) { return :sleep(none) }
+
+  waiting = @catalog.front(@policy.lookahead())
+  index = @quickest_idle(min(waiting.size, @policy.limits.max_items)) else return :sleep(none)
+  if @rescue_time(index, waiting, now) is some(time) { return :sleep(time) }
+
+  demand = Demand { waiting, arrival_gap: if @is_input_open { @arrival_gap } else { none } }
+  match plan.decide(@policy, demand, @checkers[index].cost(), now) {
+    :wait(until) => :sleep(until)
+    :send(planned) => {
+      packed = @pack(planned)
+      @checkers[index].begin(packed, now)
+      :send(index, packed)
+    }
+  }
+}
+
+// A checker that hasn't been timed goes first, or it never would be.
+fn Dispatcher.quickest_idle(self, size: Int) -> Size? {
+  idle = List.filled_by(@checkers.size, index => index).filter(index => @checkers[index].is_idle())
+  try idle.min_by(index => @checkers[index].cost()?.estimate(size) else 0s)
+}
+
+// If this checker is too slow for the first deadline, but a busy one will be free in time to take
+// the whole queue, returns when that will be. One that's already overdue isn't counted on.
+fn Dispatcher.rescue_time(
+  self,
+  index: Size,
+  waiting: [Waiting],
+  now: MonotonicTime,
+) -> MonotonicTime? {
+  size = waiting.size
+  deadline = waiting[0].deadline
+  if size > @policy.limits.max_items { return none }
+  if now + (try @checkers[index].cost()).estimate(size) <= deadline { return none }
+
+  times = @checkers.filter_map(other => {
+    free_at = try other.free_at()
+    done = free_at + (try other.cost()).estimate(size)
+    if now < free_at and done <= deadline { some(free_at) } else { none }
+  })
+
+  times.min()
+}
+
+fn Dispatcher.pack(edit self, planned: Plan) -> Batch {
+  var packed = Batch.new(@policy.limits)
+  for _ in 0..planned.new {
+    listing = @catalog.start_new() else panic("a plan only takes listings that are waiting")
+    if not packed.add(listing) { panic("a plan keeps to the limits") }
+  }
+
+  packed
+}

@@ -1,0 +1,96 @@
+import ./batch { Limits }
+import ./helpers { allowed, at, line_for }
+
+const policy = Policy { limits: Limits { max_items: 4, max_bytes: 200 }, deadline: 2s }
+
+// Each checker has had a batch of one listing, which took the given time. All of that was over by
+// the time 0s.
+fn timed(costs: [Duration]) -> Dispatcher {
+  var dispatcher = Dispatcher.new(policy, costs.size)
+  for index, took in costs {
+    dispatcher.hear(index, "ready", at(-10s))
+    dispatcher.post("warm{index}", 1, -10s)
+    expect dispatcher.sent(-10s) == (index, ["warm{index} 1"])
+  }
+
+  for index, took in costs {
+    dispatcher.hear(index, allowed("warm{index}", 1), at(took - 10s))
+  }
+
+  Dispatcher { ..dispatcher, last_arrival: none, reports: [], summary: Summary.new() }
+}
+
+fn Dispatcher.post(edit self, id: Str, revision: Int, time: Duration) {
+  @receive(line_for(id, revision), at(time)) catch e { panic("{e.why}") }
+}
+
+fn Dispatcher.sent(edit self, time: Duration) -> (Int, List<Text>)? {
+  :send(index, packed) = @next_step(at(time)) else return none
+  (index, packed.listings.map(listing => "{listing.id} {listing.revision}"))
+}
+
+fn Dispatcher.verdicts(edit self) -> List<Text> {
+  @take_reports().map(one => "{one.id} {one.revision} {one.verdict.name}")
+}
+
+test "nothing is sent until a checker is ready" {
+  var dispatcher = Dispatcher.new(policy, 1)
+  dispatcher.post("a", 1, 0s)
+  expect dispatcher.sent(1s) is none
+  dispatcher.hear(0, "ready", at(3s))
+  expect dispatcher.sent(3s) == (0, ["a 1"])
+  dispatcher.hear(0, allowed("a", 1), at(3.5s))
+  expect dispatcher.take_reports()[0].late_ms == 1500 and dispatcher.summary.late == 1
+}
+
+test "listings wait for each other, and an edit goes in place of its revision" {
+  var dispatcher = timed([100ms])
+  dispatcher.post("a", 1, 0s)
+  expect dispatcher.next_step(at(0s)) == :sleep(at(1.6s))
+  dispatcher.post("b", 1, 400ms)
+  dispatcher.post("a", 2, 500ms)
+  expect dispatcher.next_step(at(500ms)) == :sleep(at(1.4s))
+  expect dispatcher.sent(1.4s) == (0, ["a 2", "b 1"])
+}
+
+test "in a quiet market, or once the input has ended, nobody waits" {
+  var dispatcher = timed([100ms])
+  if each(true, false) { dispatcher.last_arrival = at(-1m) } else { dispatcher.close_input() }
+  dispatcher.post("a", 1, 0s)
+  expect dispatcher.sent(0s) == (0, ["a 1"])
+}
+
+test "a verdict is withheld if its listing was edited during the check" {
+  var dispatcher = timed([100ms])
+  dispatcher.post("a", 1, 0s)
+  expect dispatcher.sent(1.7s) == (0, ["a 1"])
+  dispatcher.post("a", 2, 1.75s)
+  dispatcher.close_input()
+  dispatcher.hear(0, allowed("a", 1), at(1.8s))
+  expect dispatcher.verdicts() == [] and not dispatcher.is_finished()
+  expect dispatcher.sent(1.8s) == (0, ["a 2"])
+  dispatcher.hear(0, allowed("a", 2), at(1.9s))
+  expect dispatcher.verdicts() == ["a 2 allowed"] and dispatcher.is_finished()
+}
+
+test "an edit that's too large for a batch still replaces its revision" {
+  var dispatcher = timed([100ms])
+  dispatcher.post("a", 1, 0s)
+  dispatcher.receive(line_for("a", 2, ",\"text\":\"{"x".repeat(200)}\""), at(0s))
+  expect dispatcher.verdicts() == ["a 2 unchecked"] and dispatcher.sent(9s) is none
+}
+
+test "a batch goes to the quickest idle checker" {
+  var dispatcher = timed([300ms, 100ms])
+  for id in ["a", "b", "c", "d", "e", "f", "g", "h"] { dispatcher.post(id, 1, 0s) }
+  expect dispatcher.sent(0s) == (1, ["a 1", "b 1", "c 1", "d 1"])
+  expect dispatcher.sent(0s) == (0, ["e 1", "f 1", "g 1", "h 1"])
+}
+
+test "a listing waits for a quick checker if the idle one would be late, but not for ever" {
+  var dispatcher = timed([3s, 100ms])
+  for id in ["a", "b", "c", "d", "e"] { dispatcher.post(id, 1, 0s) }
+  expect dispatcher.sent(0s)?.0 == 1
+  expect dispatcher.next_step(at(0s)) == :sleep(at(400ms))
+  expect dispatcher.sent(400ms) == (0, ["e 1"])
+}
