@@ -1,0 +1,156 @@
+// The event loop. It waits for the input, the checkers and the clock at once, and passes on what
+// happens to the Dispatcher.
+import children { Children }
+import error
+import exec
+import io
+import queue
+import streams { LineReader }
+import system
+import tasks
+import ./dispatcher { Dispatcher }
+import ./plan { Policy }
+import ./report { Summary }
+
+// A program and its arguments.
+pub type Words = List<Text> where it.size > 0
+
+// How long a checker has to exit once its input is closed.
+const exit_time = 2s
+
+// Checkers are numbered from 0 here, and from 1 in messages.
+pub type Runner {
+  commands: List<Words>,
+  dispatcher: Dispatcher,
+  processes: Children<Size>,
+  input_lines: LineReader,
+  answer_lines: Map<Size, LineReader> = Map(),
+}
+
+pub fn Runner.new(policy: Policy, commands: [Words]) -> Runner {
+  Runner {
+    commands,
+    dispatcher: Dispatcher.new(policy, commands.size),
+    processes: Children<Size>.new(max_queued_bytes: policy.limits.max_bytes),
+    input_lines: LineReader.new(system.no_limit),
+  }
+}
+
+pub fn Runner.summary(self) -> Summary { @dispatcher.summary }
+
+// Verdicts are written by a task of their own, so that a slow reader can't hold up the batches or
+// spoil their timing.
+pub fn Runner.run(edit self) {
+  _ = queue.Queue<Text>.new(system.no_limit).with_handle(
+    output => tasks.all(
+      () => {
+        @dispatch(text => { _ = queue.put(output, text) })
+        queue.close(output)
+        @close_checkers()
+      },
+      () => {
+        while queue.pop(output) is :ok(text) { io.write_stdout(text) }
+      },
+    )
+  )
+}
+
+fn Runner.dispatch(edit self, print: fn(take Text)) {
+  for index in 0..@commands.size { @start_checker(index) }
+
+  while not tasks.is_canceled() {
+    wake_at = @take_steps()
+    reports = @dispatcher.take_reports()
+    if not reports.is_empty() { print(reports.map(one => one.line()).join("")) }
+    if @dispatcher.is_finished() { break }
+    @handle_events(wake_at)
+  }
+}
+
+// Returns the time of the next step, if no event comes first.
+fn Runner.take_steps(edit self) -> MonotonicTime? {
+  loop {
+    match @dispatcher.next_step(Clock.monotonic()) {
+      :send(index, batch) => { _ = @processes.send(index, batch.encode()) }
+      :sleep(until) => return until
+    }
+  }
+}
+
+fn Runner.handle_events(edit self, wake_at: MonotonicTime?) {
+  is_reading = @dispatcher.is_input_open
+  (_, input, _) = tasks.race(
+    () => @processes.wait(),
+    () => read_input(is_reading),
+    () => tasks.sleep(if wake_at is some(time) { time - Clock.monotonic() } else { forever }),
+  )
+
+  // The input goes first, so that an edit is known before a verdict that came at the same time.
+  now = Clock.monotonic()
+  match take input {
+    :ok(bytes) => @receive(bytes, false, now)
+    :closed => {
+      @receive([], true, now)
+      @dispatcher.close_input()
+    }
+    :failed(_) | :malformed => fail error.other("can't read the input")
+    :timed_out | :canceled => {}
+  }
+
+  while @processes.next() is some(event) {
+    match take event {
+      :output(index, bytes) => @hear(index, bytes, now)
+      :exited(index, _) => fail error.other("checker {index + 1} has ended")
+      :error(_, _) | :writable(_) => {}
+    }
+  }
+}
+
+fn read_input(is_open: Bool) -> Stdin.read {
+  if is_open { return Stdin.read(64 << 10) }
+  _ = tasks.sleep(forever)
+  :canceled
+}
+
+fn Runner.receive(edit self, take bytes: List<u8>, is_last: Bool, now: MonotonicTime) {
+  while @input_lines.next_from_buffer(edit bytes, is_last) catch _ { panic("there's no limit") } {
+    @dispatcher.receive(@input_lines.line(), now) catch e {
+      Log.line("timely: line {@input_lines.number} is refused: {system.unquoted_line(e.why)}")
+    }
+  }
+}
+
+fn Runner.hear(edit self, index: Size, take bytes: List<u8>, now: MonotonicTime) {
+  edit lines = @answer_lines.get(index) else panic("a running checker has a reader")
+  while lines.next_from_buffer(edit bytes, false) { @dispatcher.hear(index, lines.line(), now) }
+}
+
+fn Runner.start_checker(edit self, index: Size) {
+  options = exec.Start {
+    input: :pipe,
+    output: :pipe,
+    error: :inherit,
+    // Whatever it starts ends with it, and none of that gets the terminal's Ctrl-C.
+    group: :tree(0s),
+    input_permit: exec.any_input(),
+  }
+
+  words = @commands[index]
+  started = exec.start(exec.any_program(words[0], words[1..]), options)
+  if not @processes.add(index, started) { panic("a checker only starts after it has ended") }
+  @answer_lines[index] = LineReader.new(system.no_limit)
+}
+
+fn Runner.close_checkers(edit self) {
+  for index in 0..@commands.size {
+    @processes.close(index)
+    @processes.set_time_limit(index, exit_time)
+  }
+
+  while not @processes.is_empty() and not tasks.is_canceled() {
+    @processes.wait()
+    while @processes.next() is not none {}
+  }
+
+  @processes.stop_all()
+}
