@@ -1,9 +1,12 @@
 // The latest revision of each listing, and where it is on its way to a verdict. The queue holds
 // only ids, so a revision that's been replaced is nowhere to be sent from.
 import sorted { SortedMap }
-import ./batch
+import ./batch { Positive }
 import ./plan { Waiting }
 import ./wire { Listing }
+
+// A listing is given up on once it has been the only suspect in this many failures.
+const max_strikes = 3
 
 // A position in a queue: a time, and a serial number that keeps ties in order.
 type Place = (MonotonicTime, Int)
@@ -11,7 +14,7 @@ type Place = (MonotonicTime, Int)
 // The time in a new listing's Place is its deadline.
 type Stage = waiting(Place) | checking(Place) | settled
 
-type Entry { listing: Listing, stage: Stage }
+type Entry { listing: Listing, stage: Stage, retry_size: Positive? = none, strikes: Int = 0 }
 
 pub type Catalog {
   entries: Map<Text, Entry> = Map(),
@@ -43,8 +46,8 @@ pub fn Catalog.submit(edit self, listing: Listing, deadline: MonotonicTime) -> A
     if listing.revision < known.listing.revision or listing == known.listing { return :outdated }
     if listing.revision == known.listing.revision { return :conflict }
     match known.stage {
-      :waiting(_) => {
-        known.listing = listing
+      :waiting(place) => {
+        known = Entry { listing, stage: :waiting(place) }
         return :replaced
       }
       :checking((missed_at, _)) => admission = :overtook(missed_at)
@@ -65,10 +68,15 @@ pub fn Catalog.front(self, count: Int) -> List<Waiting> {
   var front = List<Waiting>()
   for (place, id) in @waiting.pairs() {
     if front.size == count { break }
-    front.push(Waiting { deadline: place.0, bytes: batch.bytes_for(@entry(id).listing) })
+    Entry { listing, retry_size, .. } = @entry(id)
+    front.push(Waiting { deadline: place.0, bytes: batch.bytes_for(listing), retry_size })
   }
 
   front
+}
+
+pub fn Catalog.all_waiting(self) -> List<Listing> {
+  @waiting.iter().map((_, id) => @entry(id).listing)
 }
 
 // Hands out the new listing with the earliest deadline, to be checked.
@@ -87,6 +95,20 @@ pub fn Catalog.settle(edit self, checked: Listing) -> MonotonicTime? {
   :checking((deadline, _)) = entry.stage else return none
   entry.stage = :settled
   deadline
+}
+
+// Puts a listing that a checker didn't answer about back in its place, unless it has been edited.
+// Any of the `suspects` that were left unanswered may have caused the failure, so they go again in
+// halves, until the one at fault is alone. Returns true if it's time to give up on this one.
+pub fn Catalog.put_back(edit self, sent: Listing, suspects: Positive) -> Bool {
+  edit entry = @entries.get(sent.id) else return false
+  if entry.listing != sent { return false }
+  :checking(place) = entry.stage else return false
+  entry.stage = :waiting(place)
+  entry.retry_size = suspects.ceil_div(2)
+  if suspects == 1 { entry.strikes += 1 }
+  _ = @waiting.put(place, sent.id)
+  entry.strikes >= max_strikes
 }
 
 // Gives up on a listing that's waiting, and returns its deadline.

@@ -3,21 +3,89 @@ import ./batch { Batch, Positive }
 import ./cost { Cost, Learner, Sample }
 import ./wire { Answer, BadLine, Listing }
 
+// The pause before a restart doubles with each failure in a row, between these two.
+const shortest_pause = 50ms
+const longest_pause = 2s
+
+// A checker that ends before it's ready, or this soon after and with no batch, made a false start.
+const settling_time = 1s
+const max_false_starts = 5
+
 type Job { sent: MonotonicTime, size: Positive, unanswered: Map<Text, Listing> }
 
 // A checker is `starting` until it says that it's ready, so that the time it takes to load isn't
 // mistaken for the cost of a batch.
-type State = starting | idle | busy(Job)
+type State =
+  | down(until: MonotonicTime)
+  | starting(since: MonotonicTime)
+  | idle(since: MonotonicTime)
+  | busy(Job)
+  | stopping
 
-pub type Checker { state: State = :starting, learner: Learner = Learner.new() }
+// `pause` is 0s unless the checker has failed since it last finished a batch.
+pub type Checker {
+  state: State = :down(MonotonicTime.distant_past()),
+  learner: Learner = Learner.new(),
+  pause: Duration = 0s,
+  false_starts: Int = 0,
+}
 
 // An answer, and the listing that was sent.
 pub data Checked { listing: Listing, answer: Answer }
 
 pub fn Checker.new() -> Checker { Checker {} }
 pub fn Checker.cost(self) -> Cost? { @learner.cost }
-pub fn Checker.is_idle(self) -> Bool { @state is :idle }
+pub fn Checker.is_down(self) -> Bool { @state is :down(_) }
+pub fn Checker.is_idle(self) -> Bool { @state is :idle(_) }
 pub fn Checker.is_busy(self) -> Bool { @state is :busy(_) }
+
+// Whether it's running, and hasn't failed since it last finished a batch.
+pub fn Checker.is_sound(self) -> Bool { @pause == 0s and (@is_idle() or @is_busy()) }
+
+pub fn Checker.is_hopeless(self) -> Bool { @false_starts >= max_false_starts and not @is_idle() }
+
+// When it has to be started, if it's down, or else stopped for taking too long.
+pub fn Checker.alarm(self, timeout: Duration) -> MonotonicTime? {
+  match @state {
+    :down(until) => until
+    :starting(since) => since + timeout
+    :busy(job) => job.sent + timeout
+    :idle(_) | :stopping => none
+  }
+}
+
+pub fn Checker.start(edit self, now: MonotonicTime) {
+  require @is_down()
+
+  @state = :starting(now)
+}
+
+// Notes a failure, and returns the listings that it won't be answering about. Nothing that it says
+// from now on is believed.
+pub fn Checker.stop(edit self, now: MonotonicTime) -> List<Listing> {
+  var unanswered = List<Listing>()
+  match @state {
+    :down(_) | :stopping => return []
+    :starting(_) => @false_starts += 1
+    :idle(since) if now - since < settling_time => @false_starts += 1
+    :idle(_) => {
+      @false_starts = 0
+      @pause = 0s
+    }
+    :busy(job) => unanswered = job.unanswered.values()
+  }
+
+  @pause = (@pause * 2).clamp(shortest_pause, longest_pause)
+  @state = :stopping
+  unanswered
+}
+
+// Its process has gone, after `stop`.
+pub fn Checker.end(edit self, now: MonotonicTime) {
+  require not @is_busy()
+
+  @state = :down(now + @pause)
+}
 
 // When its batch should be done, if it has one and there's an estimate.
 pub fn Checker.free_at(self) -> MonotonicTime? {
@@ -30,18 +98,20 @@ pub fn Checker.begin(edit self, batch: Batch, now: MonotonicTime) {
 
   unanswered = Map.of(batch.listings, listing => (listing.id, listing))
   @state = :busy(Job { sent: now, size: batch.listings.size, unanswered })
+  @false_starts = 0
 }
 
 // Takes a line that the checker wrote. Fails if it's anything but what the checker owes.
 pub fn Checker.hear(edit self, line: [u8], now: MonotonicTime) -> Checked? {
   if line.trim().is_empty() { return none }
   match @state {
-    :starting => {
+    :starting(_) => {
       if line.trim() != "ready".bytes { fail BadLine { why: `its first line has to be "ready"` } }
-      @state = :idle
+      @state = :idle(now)
       none
     }
-    :idle | :busy(_) => @accept(wire.parse_answer(line), now)
+    :idle(_) | :busy(_) => @accept(wire.parse_answer(line), now)
+    :down(_) | :stopping => none
   }
 }
 
@@ -49,7 +119,8 @@ fn Checker.accept(edit self, answer: Answer, now: MonotonicTime) -> Checked {
   if edit @state is :busy(job) and job.take_answered(answer) is some(listing) {
     if job.unanswered.is_empty() {
       @learner.record(Sample { items: job.size, took: now - job.sent })
-      @state = :idle
+      @state = :idle(now)
+      @pause = 0s
     }
 
     return Checked { listing, answer }

@@ -10,6 +10,7 @@ import ./wire { BadLine, Listing }
 // Checkers are known by their position in `checkers`.
 pub type Dispatcher {
   policy: Policy,
+  timeout: Duration,  // How long a checker may take to start, or over a batch.
   checkers: List<Checker>,
   catalog: Catalog = Catalog.new(),
   last_arrival: MonotonicTime? = none,
@@ -19,11 +20,14 @@ pub type Dispatcher {
   pub readonly summary: Summary = Summary.new(),
 }
 
-// After `sleep`, there's nothing to do until that time or the next event.
-pub type Step = send(checker: Size, Batch) | sleep(until: MonotonicTime?)
+pub type Step =
+  | send(checker: Size, Batch)
+  | start(checker: Size)
+  | time_out(checker: Size)       // It has taken too long, so its process has to be killed.
+  | sleep(until: MonotonicTime?)  // There's nothing to do until then, or the next event.
 
-pub fn Dispatcher.new(policy: Policy, checker_count: Size) -> Dispatcher {
-  Dispatcher { policy, checkers: List.filled(checker_count, Checker.new()) }
+pub fn Dispatcher.new(policy: Policy, timeout: Duration, checker_count: Size) -> Dispatcher {
+  Dispatcher { policy, timeout, checkers: List.filled(checker_count, Checker.new()) }
 }
 
 // Takes a line of input. If it fails, the line is counted and has no other effect.
@@ -48,8 +52,7 @@ fn Dispatcher.submit(edit self, listing: Listing, now: MonotonicTime) {
   }
 
   if not @policy.limits.allow(1, batch.bytes_for(listing)) {
-    deadline = @catalog.set_aside(listing.id) else panic("it has just been queued")
-    @report_unchecked(listing, "it's too large for a batch", now - deadline)
+    @give_up_on(listing, "it's too large for a batch", now)
   }
 }
 
@@ -78,19 +81,65 @@ pub fn Dispatcher.hear(edit self, index: Size, line: [u8], now: MonotonicTime) {
   @reports.push(Report.new(listing, Outcome.of(answer.verdict), answer.reason, now - deadline))
 }
 
-fn Dispatcher.report_unchecked(edit self, listing: Listing, reason: Str, overdue: Duration) {
-  @summary.end_wait(:unchecked, overdue)
-  @reports.push(Report.new(listing, :unchecked, reason, overdue))
+fn Dispatcher.give_up_on(edit self, listing: Listing, reason: Str, now: MonotonicTime) {
+  deadline = @catalog.set_aside(listing.id) else panic("only a waiting listing is given up on")
+  @summary.end_wait(:unchecked, now - deadline)
+  @reports.push(Report.new(listing, :unchecked, reason, now - deadline))
+}
+
+// Takes back a checker's work. It's started again once `note_exit` says that its process has gone.
+pub fn Dispatcher.dismiss(edit self, index: Size, now: MonotonicTime) {
+  unanswered = @checkers[index].stop(now)
+  for listing in unanswered {
+    if @catalog.put_back(listing, unanswered.size) {
+      @give_up_on(listing, "checkers keep failing on it", now)
+    }
+  }
+}
+
+pub fn Dispatcher.note_exit(edit self, index: Size, now: MonotonicTime) {
+  @dismiss(index, now)
+  @checkers[index].end(now)
+}
+
+pub fn Dispatcher.is_hopeless(self) -> Bool { @checkers.all(one => one.is_hopeless()) }
+
+// Finishes at once, and reports every new listing that has no verdict as unchecked.
+pub fn Dispatcher.abandon(edit self, reason: Str, now: MonotonicTime) {
+  @close_input()
+  for index in 0..@checkers.size { @dismiss(index, now) }
+  for listing in @catalog.all_waiting() { @give_up_on(listing, reason, now) }
 }
 
 pub fn Dispatcher.take_reports(edit self) -> List<Report> { replace(edit @reports, []) }
 
 // Call this after any event, and again until it says to sleep.
 pub fn Dispatcher.next_step(edit self, now: MonotonicTime) -> Step {
+  alarms = @checkers.map(one => one.alarm(@timeout))
+  if alarms.find_where(alarm => alarm is some(time) and time <= now) is some(index) {
+    return @answer_alarm(index, now)
+  }
+
+  step = @next_batch(now)
+  :sleep(until) = step else return step
+  :sleep((alarms + [until]).filter_map(time => time).min())
+}
+
+fn Dispatcher.answer_alarm(edit self, index: Size, now: MonotonicTime) -> Step {
+  if @checkers[index].is_down() {
+    @checkers[index].start(now)
+    return :start(index)
+  }
+
+  @dismiss(index, now)
+  :time_out(index)
+}
+
+fn Dispatcher.next_batch(edit self, now: MonotonicTime) -> Step {
   if not @catalog.has_waiting() or not @checkers.any(one => one.is_idle()) { return :sleep(none) }
 
   waiting = @catalog.front(@policy.lookahead())
-  index = @quickest_idle(min(waiting.size, @policy.limits.max_items)) else return :sleep(none)
+  index = @choose_checker(waiting) else return :sleep(none)
   if @rescue_time(index, waiting, now) is some(time) { return :sleep(time) }
 
   demand = Demand { waiting, arrival_gap: if @is_input_open { @arrival_gap } else { none } }
@@ -104,9 +153,15 @@ pub fn Dispatcher.next_step(edit self, now: MonotonicTime) -> Step {
   }
 }
 
-// A checker that hasn't been timed goes first, or it never would be.
-fn Dispatcher.quickest_idle(self, size: Int) -> Size? {
-  idle = List.filled_by(@checkers.size, index => index).filter(index => @checkers[index].is_idle())
+// Returns the quickest idle checker. One that hasn't been timed goes first, or it never would be.
+// A retry waits for a sound checker if there's one, so that a faulty one can't get it blamed.
+fn Dispatcher.choose_checker(self, waiting: [Waiting]) -> Size? {
+  size = min(waiting.size, @policy.limits.max_items)
+  needs_sound = waiting[0].retry_size is not none and @checkers.any(one => one.is_sound())
+  idle = List.filled_by(@checkers.size, index => index).filter(index => {
+    @checkers[index].is_idle() and (@checkers[index].is_sound() or not needs_sound)
+  })
+
   try idle.min_by(index => @checkers[index].cost()?.estimate(size) else 0s)
 }
 

@@ -6,7 +6,8 @@ const policy = Policy { limits: Limits { max_items: 4, max_bytes: 200 }, deadlin
 // Each checker has had a batch of one listing, which took the given time. All of that was over by
 // the time 0s.
 fn timed(costs: [Duration]) -> Dispatcher {
-  var dispatcher = Dispatcher.new(policy, costs.size)
+  var dispatcher = Dispatcher.new(policy, 30s, costs.size)
+  for index in 0..costs.size { expect dispatcher.next_step(at(-10s)) == :start(index) }
   for index, took in costs {
     dispatcher.hear(index, "ready", at(-10s))
     dispatcher.post("warm{index}", 1, -10s)
@@ -34,7 +35,8 @@ fn Dispatcher.verdicts(edit self) -> List<Text> {
 }
 
 test "nothing is sent until a checker is ready" {
-  var dispatcher = Dispatcher.new(policy, 1)
+  var dispatcher = Dispatcher.new(policy, 30s, 1)
+  expect dispatcher.next_step(at(0s)) == :start(0)
   dispatcher.post("a", 1, 0s)
   expect dispatcher.sent(1s) is none
   dispatcher.hear(0, "ready", at(3s))
@@ -93,4 +95,29 @@ test "a listing waits for a quick checker if the idle one would be late, but not
   expect dispatcher.sent(0s)?.0 == 1
   expect dispatcher.next_step(at(0s)) == :sleep(at(400ms))
   expect dispatcher.sent(400ms) == (0, ["e 1"])
+}
+
+test "what a dead checker left unanswered goes to another, unless it has been edited" {
+  var dispatcher = timed([100ms, 200ms])
+  for id in ["a", "b", "c", "d"] { dispatcher.post(id, 1, 0s) }
+  expect dispatcher.sent(0s)?.0 == 0
+  dispatcher.hear(0, allowed("a", 1), at(10ms))
+  dispatcher.post("b", 2, 20ms)
+  dispatcher.close_input()
+  dispatcher.note_exit(0, at(30ms))
+  expect dispatcher.sent(30ms) == (1, ["c 1", "d 1"])  // The three suspects go in halves.
+  expect dispatcher.next_step(at(30ms)) == :sleep(at(80ms))
+  expect dispatcher.next_step(at(80ms)) == :start(0)
+}
+
+test "a retry waits for a sound checker, rather than go back to one that failed" {
+  var dispatcher = timed([100ms, 200ms])
+  for id in ["a", "b", "c", "d", "e", "f", "g", "h"] { dispatcher.post(id, 1, 0s) }
+  expect dispatcher.sent(0s)?.0 == 0 and dispatcher.sent(0s)?.0 == 1
+  dispatcher.note_exit(0, at(0s))
+  expect dispatcher.next_step(at(50ms)) == :start(0)
+  dispatcher.hear(0, "ready", at(60ms))
+  expect dispatcher.sent(60ms) is none
+  for id in ["e", "f", "g", "h"] { dispatcher.hear(1, allowed(id, 1), at(200ms)) }
+  expect dispatcher.sent(200ms) == (1, ["a 1", "b 1"])
 }

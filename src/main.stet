@@ -5,6 +5,7 @@
 import cli
 import io
 import shlex
+import system
 import ./batch { Limits, Positive }
 import ./plan { Policy }
 import ./runner { Runner, Words }
@@ -15,6 +16,7 @@ data Options {
   deadline: Period = 2s,            // how long a new listing may wait for its verdict
   max_items: Positive = 64,         // the most listings in a batch
   max_bytes: Positive = 1_048_576,  // the most bytes in a batch
+  timeout: Period = 30s,            // how long a checker may take to start, or over a batch
 }
 
 Options is cli.Cli { checkers as "CHECKER" }
@@ -34,10 +36,14 @@ fn main() -> u8 {
   }
 
   limits = Limits { max_items: options.max_items, max_bytes: options.max_bytes }
-  var runner = Runner.new(Policy { limits, deadline: options.deadline }, commands)
+  var runner = Runner.new(Policy { limits, deadline: options.deadline }, options.timeout, commands)
   runner.run() catch e { return io.report(3, "timely: {e}") }
 
   summary = runner.summary()
   io.print_error(summary.lines().join("\n"))
+  if runner.trouble is some(trouble) {
+    return io.report(3, "timely: {system.unquoted_line(trouble.message)}")
+  }
+
   if summary.unchecked > 0 or summary.refused_lines > 0 { 1 } else { 0 }
 }

@@ -1,4 +1,5 @@
 // These tests run the real main on a simulated machine, with simulated checkers and time.
+import error
 import io
 import json
 import tasks
@@ -6,14 +7,16 @@ import server/scenarios { CommandResult, HostProcess, run_command, start_command
 import ./helpers { allowed, line_for }
 import ./wire
 
-// A checker that takes 200 ms and 10 ms for each listing, and prohibits ivory.
-fn fake_checker(_name: Str) -> u8 {
+// A checker that takes 200 ms and 10 ms for each listing, and prohibits ivory. One that's named for
+// a fault does that the first time that it meets the listing "b". Poison crashes any of them.
+fn fake_checker(name: Str) -> u8 {
+  if name == "broken" { return 7 }
   var listings = List<wire.Listing>()
   {
     io.write_stdout("ready\n")
     io.each_stdin_line(line => {
       if line.is_empty() {
-        answer(replace(edit listings, []))
+        answer(name, replace(edit listings, []))
       } else {
         listings.push(wire.parse_listing(line))
       }
@@ -25,11 +28,28 @@ fn fake_checker(_name: Str) -> u8 {
   0
 }
 
-fn answer(listings: [wire.Listing]) {
-  _ = tasks.sleep(200ms + 10ms * listings.size)
+fn answer(name: Str, listings: [wire.Listing]) {
+  pause(200ms + 10ms * listings.size)
+  if listings.any(listing => listing.line.contains("poison")) { misbehave("crash") }
   for listing in listings {
+    if listing.id == "b" and not io.exists("met-b") {
+      io.save("met-b", "")
+      misbehave(name)
+    }
+
     verdict = if listing.line.contains("ivory") { "prohibited" } else { "allowed" }
     io.write_stdout(line_for(listing.id, listing.revision, ",\"verdict\":\"{verdict}\"") + "\n")
+  }
+}
+
+fn misbehave(fault: Str) {
+  match fault {
+    "crash" => fail error.other("crashed")
+    "hang" => pause(24h)
+    "babble" => io.write_stdout("oops\n")
+    "mix-up" => io.write_stdout(allowed("b", 9) + "\n")
+    "ramble" => io.write_stdout("x".repeat(3 << 20))
+    else => {}
   }
 }
 
@@ -115,5 +135,56 @@ test "it stops with 3 if nobody reads the verdicts" with scenarios {
     process.close_output()
     post(process, "a")
     expect process.wait_for_exit(1m) == 3
+  })
+}
+
+table Fault | program: Str | message: Str {
+  crash     | "crash"      | "checker 1 exited with 1"
+  hang      | "hang"       | "since it took too long"
+  babble    | "babble"     | "since it wrote a bad line"
+  mix_up    | "mix-up"     | "a revision that it wasn't asked about"
+  ramble    | "ramble"     | "a line that's too long"
+}
+
+test "a checker that goes wrong is replaced, and each listing gets one verdict" with scenarios {
+  fault = each(Fault.all)
+  with_tool(() => {
+    input = lines(["a", "b", "c"].map(id => line_for(id, 1)))
+    run = run_command("--deadline 1m {fault.program}", input: input)
+    expect run.stdout == lines(["a", "b", "c"].map(id => allowed(id, 1)))
+    expect run.exit_code == 0 and run.stderr.contains(fault.message)
+  })
+}
+
+test "it carries on while any checker starts" with scenarios {
+  with_tool(() => {
+    process = start_command("broken checker")
+    pause(1m)
+    post(process, "a")
+    expect finish(process) == 0 and process.stdout() == lines([allowed("a", 1)])
+  })
+}
+
+test "it gives up with 3 if no checker starts" with scenarios {
+  with_tool(() => {
+    process = start_command("broken broken")
+    post(process, "a")
+    expect process.wait_for_exit(1m) == 3
+    expect process.stdout()
+      == lines([line_for("a", 1, `,"verdict":"unchecked","reason":"no checker would start"`)])
+    expect process.stderr().contains("missed deadlines: 1 of 1 (0 late, 1 unchecked)")
+  })
+}
+
+test "a listing that crashes every checker is left unchecked, and only that one" with scenarios {
+  checkers = each("checker", "checker checker")
+  with_tool(() => {
+    ids = List.filled_by(20, index => if index == 12 { "poison" } else { "item{index}" })
+    run = run_command("--deadline 1m {checkers}", input: lines(ids.map(id => line_for(id, 1))))
+    unchecked = `,"verdict":"unchecked","reason":"checkers keep failing on it"`
+    expected =
+      ids.map(id => if id == "poison" { line_for(id, 1, unchecked) } else { allowed(id, 1) })
+    expect lines(run.stdout.lines().sorted().map(line => copy line)) == lines(expected.sorted())
+    expect run.exit_code == 1
   })
 }

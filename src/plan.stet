@@ -1,11 +1,12 @@
 // Decides whether an idle checker gets a batch now, and how large. It only sees sizes and times.
-import ./batch { Limits }
+import ./batch { Limits, Positive }
 import ./cost { Cost }
 
 // `deadline` is how long a seller should have to wait for a verdict.
 pub data Policy { limits: Limits, deadline: Duration }
 
-pub data Waiting { deadline: MonotonicTime, bytes: Size }
+// A listing whose checker failed is sent again in a batch of at most `retry_size`.
+pub data Waiting { deadline: MonotonicTime, bytes: Size, retry_size: Positive? = none }
 
 // `waiting` is the front of the queue of new listings, earliest deadline first. `arrival_gap` is
 // the usual time between two of them, or none if no more will come.
@@ -29,7 +30,8 @@ pub fn decide(policy: Policy, demand: Demand, cost: Cost?, now: MonotonicTime) -
   waiting = demand.waiting
   room = count_that_fit(policy.limits, waiting)
   known = cost else return :send(Plan { new: room })
-  has_room = room == waiting.size and room < policy.limits.max_items
+  is_retry = waiting.any(listing => listing.retry_size is not none)
+  has_room = room == waiting.size and room < policy.limits.max_items and not is_retry
   if has_room and worth_waiting_until(policy, demand, known) is some(until) and until > now {
     return :wait(until)
   }
@@ -38,10 +40,11 @@ pub fn decide(policy: Policy, demand: Demand, cost: Cost?, now: MonotonicTime) -
 }
 
 fn count_that_fit(limits: Limits, waiting: [Waiting]) -> Size {
-  var bytes = 0
+  var bytes = 0, largest = limits.max_items
   for count, listing in waiting {
     bytes += listing.bytes
-    if not limits.allow(count + 1, bytes) { return count }
+    if listing.retry_size is some(size) { largest = min(largest, size) }
+    if count >= largest or not limits.allow(count + 1, bytes) { return count }
   }
 
   waiting.size

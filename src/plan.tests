@@ -55,3 +55,13 @@ test "when some have to be late, it saves as many as it can" {
 test "when all are late, it catches up with full batches" {
   expect decide(policy, due_at(List.filled(20, 0s)), usual, at(1s)) == send(10)
 }
+
+test "a listing that's sent again goes at once, in a batch no larger than it may join" {
+  var demand = due_at(List.filled(6, 2s))
+  demand.waiting[2].retry_size = 4
+  expect decide(policy, demand, usual, at(0s)) == send(4)
+  demand.waiting[2].retry_size = 1
+  expect decide(policy, demand, usual, at(0s)) == send(2)
+  demand.waiting[2].retry_size = 8
+  expect decide(policy, demand, usual, at(0s)) == send(6)
+}

@@ -1,7 +1,6 @@
 // The event loop. It waits for the input, the checkers and the clock at once, and passes on what
 // happens to the Dispatcher.
 import children { Children }
-import error
 import exec
 import io
 import queue
@@ -11,6 +10,7 @@ import tasks
 import ./dispatcher { Dispatcher }
 import ./plan { Policy }
 import ./report { Summary }
+import ./wire { BadLine }
 
 // A program and its arguments.
 pub type Words = List<Text> where it.size > 0
@@ -18,21 +18,34 @@ pub type Words = List<Text> where it.size > 0
 // How long a checker has to exit once its input is closed.
 const exit_time = 2s
 
+// An answer repeats an id from its batch, and may add a reason. A checker that goes on for this
+// much longer than a whole batch without ending its line is broken.
+const answer_room = 1 << 20
+
 // Checkers are numbered from 0 here, and from 1 in messages.
 pub type Runner {
   commands: List<Words>,
   dispatcher: Dispatcher,
   processes: Children<Size>,
   input_lines: LineReader,
+  max_answer_bytes: Size,
   answer_lines: Map<Size, LineReader> = Map(),
+  pub readonly trouble: Trouble? = none,
 }
 
-pub fn Runner.new(policy: Policy, commands: [Words]) -> Runner {
+// Why a run ended before its work was done.
+pub table Trouble | message: Str {
+  no_checker      | "no checker would start"
+  input_failed    | "the input couldn't be read"
+}
+
+pub fn Runner.new(policy: Policy, timeout: Duration, commands: [Words]) -> Runner {
   Runner {
     commands,
-    dispatcher: Dispatcher.new(policy, commands.size),
+    dispatcher: Dispatcher.new(policy, timeout, commands.size),
     processes: Children<Size>.new(max_queued_bytes: policy.limits.max_bytes),
     input_lines: LineReader.new(system.no_limit),
+    max_answer_bytes: min(policy.limits.max_bytes + answer_room, system.no_limit),
   }
 }
 
@@ -56,9 +69,8 @@ pub fn Runner.run(edit self) {
 }
 
 fn Runner.dispatch(edit self, print: fn(take Text)) {
-  for index in 0..@commands.size { @start_checker(index) }
-
   while not tasks.is_canceled() {
+    if @dispatcher.is_hopeless() { @give_up(:no_checker) }
     wake_at = @take_steps()
     reports = @dispatcher.take_reports()
     if not reports.is_empty() { print(reports.map(one => one.line()).join("")) }
@@ -67,14 +79,25 @@ fn Runner.dispatch(edit self, print: fn(take Text)) {
   }
 }
 
+fn Runner.give_up(edit self, trouble: Trouble) {
+  @trouble = trouble
+  @dispatcher.abandon(trouble.message, Clock.monotonic())
+}
+
 // Returns the time of the next step, if no event comes first.
 fn Runner.take_steps(edit self) -> MonotonicTime? {
-  loop {
+  while not @dispatcher.is_finished() {
     match @dispatcher.next_step(Clock.monotonic()) {
-      :send(index, batch) => { _ = @processes.send(index, batch.encode()) }
+      :send(index, batch) => if @processes.send(index, batch.encode()) is not :queued {
+        @kill(index, "it isn't reading its input")
+      }
+      :start(index) => @start_checker(index)
+      :time_out(index) => @kill(index, "it took too long")
       :sleep(until) => return until
     }
   }
+
+  none
 }
 
 fn Runner.handle_events(edit self, wake_at: MonotonicTime?) {
@@ -93,14 +116,20 @@ fn Runner.handle_events(edit self, wake_at: MonotonicTime?) {
       @receive([], true, now)
       @dispatcher.close_input()
     }
-    :failed(_) | :malformed => fail error.other("can't read the input")
+    :failed(_) | :malformed => {
+      @trouble = :input_failed
+      @dispatcher.close_input()
+    }
     :timed_out | :canceled => {}
   }
 
   while @processes.next() is some(event) {
     match take event {
       :output(index, bytes) => @hear(index, bytes, now)
-      :exited(index, _) => fail error.other("checker {index + 1} has ended")
+      :exited(index, result) => {
+        if describe(result.status) is some(how) { Log.line("timely: checker {index + 1} {how}") }
+        @dispatcher.note_exit(index, now)
+      }
       :error(_, _) | :writable(_) => {}
     }
   }
@@ -121,8 +150,32 @@ fn Runner.receive(edit self, take bytes: List<u8>, is_last: Bool, now: Monotonic
 }
 
 fn Runner.hear(edit self, index: Size, take bytes: List<u8>, now: MonotonicTime) {
-  edit lines = @answer_lines.get(index) else panic("a running checker has a reader")
-  while lines.next_from_buffer(edit bytes, false) { @dispatcher.hear(index, lines.line(), now) }
+  edit lines = @answer_lines.get(index) else return  // It's being killed.
+  {
+    while lines.next_from_buffer(edit bytes, false) { @dispatcher.hear(index, lines.line(), now) }
+  } catch e {
+    match e {
+      BadLine(bad) => @kill(index, "it wrote a bad line: {system.unquoted_line(bad.why)}")
+      streams.LineTooLong(_) => @kill(index, "it wrote a line that's too long")
+    }
+  }
+}
+
+fn Runner.kill(edit self, index: Size, why: LogLine) {
+  Log.line("timely: stopping checker {index + 1}, since {why}")
+  @dispatcher.dismiss(index, Clock.monotonic())
+  _ = @answer_lines.swap_remove(index)
+  @processes.stop(index)
+}
+
+// Returns none if `kill` ended it, and so has said why.
+table describe(status: exec.ExitStatus) -> LogLine? {
+  :exited(code)                         => "exited with {code}"
+  :killed(signal)                       => "was killed by signal {signal}"
+  :not_runnable                         => "isn't a program that can be run"
+  :failed(cause)                        => "didn't start: {cause}"
+  :needs_terminal                       => "tried to use the terminal"
+  :canceled or :timed_out or :too_large => none
 }
 
 fn Runner.start_checker(edit self, index: Size) {
@@ -138,7 +191,7 @@ fn Runner.start_checker(edit self, index: Size) {
   words = @commands[index]
   started = exec.start(exec.any_program(words[0], words[1..]), options)
   if not @processes.add(index, started) { panic("a checker only starts after it has ended") }
-  @answer_lines[index] = LineReader.new(system.no_limit)
+  @answer_lines[index] = LineReader.new_fail_fast(@max_answer_bytes)
 }
 
 fn Runner.close_checkers(edit self) {
