@@ -9,11 +9,12 @@ pub data Policy { limits: Limits, deadline: Duration }
 pub data Waiting { deadline: MonotonicTime, bytes: Size, retry_size: Positive? = none }
 
 // `waiting` is the front of the queue of new listings, earliest deadline first. `arrival_gap` is
-// the usual time between two of them, or none if no more will come.
-pub data Demand { waiting: List<Waiting>, arrival_gap: Duration? }
+// the usual time between two of them, or none if no more will come. `rechecks` has the
+// bytes of the first few older listings that are due.
+pub data Demand { waiting: List<Waiting>, arrival_gap: Duration?, rechecks: List<Size> = [] }
 
-// How many listings to take from the front of the queue.
-pub data Plan { new: Size }
+// How many listings to take from the front of each queue.
+pub data Plan { new: Size, rechecks: Size = 0 }
 
 pub type Decision = wait(until: MonotonicTime) | send(Plan)
 
@@ -30,13 +31,24 @@ pub fn decide(policy: Policy, demand: Demand, cost: Cost?, now: MonotonicTime) -
   waiting = demand.waiting
   room = count_that_fit(policy.limits, waiting)
   known = cost else return :send(Plan { new: room })
-  is_retry = waiting.any(listing => listing.retry_size is not none)
-  has_room = room == waiting.size and room < policy.limits.max_items and not is_retry
-  if has_room and worth_waiting_until(policy, demand, known) is some(until) and until > now {
+  new = best_size(policy, waiting, room, known, now)
+
+  // Anything that's added would hold up the listings left behind, or blur who's at fault in a
+  // retry.
+  if new < waiting.size or waiting.any(listing => listing.retry_size is not none) {
+    return :send(Plan { new })
+  }
+
+  rechecks = count_rechecks(policy, demand, known, now)
+  size = new + rechecks
+  is_full = size == policy.limits.max_items or 0 < rechecks < demand.rechecks.size
+  if not is_full
+      and worth_waiting_until(policy, demand, size, known) is some(until)
+      and until > now {
     return :wait(until)
   }
 
-  :send(Plan { new: best_size(policy, waiting, room, known, now) })
+  :send(Plan { new, rechecks })
 }
 
 fn count_that_fit(limits: Limits, waiting: [Waiting]) -> Size {
@@ -50,10 +62,26 @@ fn count_that_fit(limits: Limits, waiting: [Waiting]) -> Size {
   waiting.size
 }
 
+// Counts the rechecks that can join a batch of all the waiting listings. They may use half of the
+// margin, or waking up a moment late would squeeze out the very ones that the wait allowed for. And
+// they never take a batch past half of the deadline, so that a listing that arrives just after it
+// has left can sit through it, and then through its own.
+fn count_rechecks(policy: Policy, demand: Demand, cost: Cost, now: MonotonicTime) -> Size {
+  deadline = earliest_deadline(demand.waiting) else return 0
+  longest = min(deadline - now - policy.margin() / 2, policy.deadline / 2)
+  var bytes = demand.waiting.sum(listing => listing.bytes)
+  for count, recheck_bytes in demand.rechecks {
+    size = demand.waiting.size + count + 1
+    bytes += recheck_bytes
+    if not policy.limits.allow(size, bytes) or cost.estimate(size) > longest { return count }
+  }
+
+  demand.rechecks.size
+}
+
 // Waiting is worth it while another listing is likely to come in time to join the batch, and only
 // if there's a fixed cost to share. Below a tenth of the batch's time, there's little to gain.
-fn worth_waiting_until(policy: Policy, demand: Demand, cost: Cost) -> MonotonicTime? {
-  size = demand.waiting.size
+fn worth_waiting_until(policy: Policy, demand: Demand, size: Int, cost: Cost) -> MonotonicTime? {
   gap = try demand.arrival_gap
   if cost.fixed * 9 <= cost.per_item * size { return none }
   try earliest_deadline(demand.waiting) - cost.estimate(size + 1) - policy.margin() - gap

@@ -65,3 +65,42 @@ test "a listing that's sent again goes at once, in a batch no larger than it may
   demand.waiting[2].retry_size = 8
   expect decide(policy, demand, usual, at(0s)) == send(6)
 }
+
+fn with_rechecks(deadlines: [Duration], count: Size) -> Demand {
+  Demand { ..due_at(deadlines), rechecks: List.filled(count, 10) }
+}
+
+fn send_both(new: Size, rechecks: Size) -> Decision { :send(Plan { new, rechecks }) }
+
+test "rechecks fill the spare room, and a batch that they fill doesn't wait" {
+  expect decide(policy, with_rechecks([2s, 2s], 10), usual, at(0s)) == send_both(2, 8)
+  large = Demand { ..due_at([2s]), rechecks: [500, 490, 1] }
+  expect decide(policy, large, usual, at(0s)) == send_both(1, 2)
+}
+
+test "the wait for company leaves time for the rechecks that are due" {
+  demand = with_rechecks([2s], 4)
+  expect decide(policy, demand, usual, at(0s)) == :wait(at(1200ms))
+  expect decide(policy, demand, usual, at(1205ms)) == send_both(1, 4)
+}
+
+test "rechecks stop short of making a new listing late" {
+  // Four listings take 400 ms, and 100 ms are kept in hand.
+  expect decide(policy, with_rechecks([500ms, 2s], 10), usual, at(0s)) == send_both(2, 2)
+  expect decide(policy, with_rechecks([499ms, 2s], 10), usual, at(0s)) == send_both(2, 1)
+  expect decide(policy, with_rechecks([-1s], 10), usual, at(0s)) == send(1)
+}
+
+test "rechecks leave time for a listing that's about to arrive" {
+  slow = Cost { ..usual, per_item: 200ms }
+  expect decide(policy, with_rechecks([2s], 10), slow, at(0s)) == send_both(1, 3)
+}
+
+test "there are no rechecks without an estimate, in a retry, or while a new listing is left out" {
+  var demand = with_rechecks([2s, 2s], 10)
+  expect decide(policy, demand, none, at(0s)) == send(2)
+  demand.waiting[1].retry_size = 9
+  expect decide(policy, demand, usual, at(0s)) == send(2)
+  demand.waiting[1] = Waiting { deadline: at(2s), bytes: 995 }
+  expect decide(policy, demand, usual, at(0s)) == send(1)
+}
