@@ -7,7 +7,7 @@ pub type Positive = Size where it >= 1
 pub data Limits { max_items: Positive, max_bytes: Positive }
 
 // The bytes that a listing takes up in a batch.
-pub fn bytes_for(listing: Listing) -> Int { listing.line.size + 1 }
+pub fn bytes_for(listing: Listing) -> Size { listing.line.size + 1 }
 
 // Whether a batch may have this many listings, if they take up this many bytes together.
 pub fn Limits.allow(self, items: Int, bytes: Int) -> Bool {
@@ -19,6 +19,8 @@ pub type Batch { pub readonly limits: Limits, pub readonly listings: List<Listin
   claim @listings.size <= @limits.max_items and @used + 1 <= @limits.max_bytes
 
 pub fn Batch.new(limits: Limits) -> Batch { Batch { limits, listings: [], used: 0 } }
+
+pub fn Batch.has_bytes_for(self, bytes: Size) -> Bool { @limits.allow(1, @used + bytes) }
 
 // Returns false if there's no room for the listing.
 pub fn Batch.add(edit self, listing: Listing) -> Bool {

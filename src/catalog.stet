@@ -1,24 +1,34 @@
-// The latest revision of each listing, and where it is on its way to a verdict. The queue holds
+// The latest revision of each listing, and where it is on its way to a verdict. The queues hold
 // only ids, so a revision that's been replaced is nowhere to be sent from.
 import sorted { SortedMap }
 import ./batch { Positive }
 import ./plan { Waiting }
 import ./wire { Listing }
 
-// A listing is given up on once it has been the only suspect in this many failures.
+// A new listing is given up on once it has been the only suspect in this many failures. A recheck
+// is never alone, so for one of those every failure counts.
 const max_strikes = 3
 
 // A position in a queue: a time, and a serial number that keeps ties in order.
 type Place = (MonotonicTime, Int)
 
-// The time in a new listing's Place is its deadline.
-type Stage = waiting(Place) | checking(Place) | settled
+// The time in a new listing's Place is its deadline, and in a resting one's when it's due again.
+type Stage = waiting(Place) | checking(Place) | resting(Place) | rechecking | set_aside
+
+pub type Purpose = new(deadline: MonotonicTime) | recheck
+
+table Stage.being_checked(self) -> Purpose? {
+  :checking(place)                         => :new(place.0)
+  :rechecking                              => :recheck
+  :waiting(_) or :resting(_) or :set_aside => none
+}
 
 type Entry { listing: Listing, stage: Stage, retry_size: Positive? = none, strikes: Int = 0 }
 
 pub type Catalog {
   entries: Map<Text, Entry> = Map(),
   waiting: SortedMap<Place, Text> = SortedMap.new(),
+  resting: SortedMap<Place, Text> = SortedMap.new(),
   last_serial: Int = 0,
 }
 
@@ -51,7 +61,8 @@ pub fn Catalog.submit(edit self, listing: Listing, deadline: MonotonicTime) -> A
         return :replaced
       }
       :checking((missed_at, _)) => admission = :overtook(missed_at)
-      :settled => {}
+      :resting(place) => { _ = @resting.remove(place) }
+      :rechecking | :set_aside => {}
     }
   }
 
@@ -87,35 +98,91 @@ pub fn Catalog.start_new(edit self) -> Listing? {
   entry.listing
 }
 
-// Notes that a checker has answered about `checked`, and returns its deadline. Returns none if the
+// The bytes of the first `count` listings that are due for a recheck, longest due first.
+pub fn Catalog.due(self, count: Int, now: MonotonicTime) -> List<Size> {
+  var sizes = List<Size>()
+  for (place, id) in @resting.pairs() {
+    if sizes.size == count or place.0 > now { break }
+    sizes.push(batch.bytes_for(@entry(id).listing))
+  }
+
+  sizes
+}
+
+// Hands out the listing that's first in line for a recheck.
+pub fn Catalog.start_recheck(edit self) -> Listing? {
+  first = try @resting.pop_first()
+  edit entry = @entry(first.value)
+  entry.stage = :rechecking
+  entry.listing
+}
+
+// Sends the first recheck to the back of those that are due, so that it can't hold up the rest.
+pub fn Catalog.pass_over(edit self, now: MonotonicTime) {
+  if @resting.pop_first() is some(first) { @rest(first.value, now) }
+}
+
+fn Catalog.rest(edit self, id: Str, until: MonotonicTime) {
+  place = @next_place(until)
+  _ = @resting.put(place, id)
+  @entry(id).stage = :resting(place)
+}
+
+// Notes that a checker has answered about `checked`, and says why it was asked. Returns none if the
 // verdict mustn't come out, because that's no longer the listing's latest revision.
-pub fn Catalog.settle(edit self, checked: Listing) -> MonotonicTime? {
+pub fn Catalog.settle(edit self, checked: Listing, recheck_at: MonotonicTime) -> Purpose? {
   edit entry = try @entries.get(checked.id)
   if entry.listing != checked { return none }
-  :checking((deadline, _)) = entry.stage else return none
-  entry.stage = :settled
-  deadline
+  purpose = try entry.stage.being_checked()
+  entry.retry_size = none
+  entry.strikes = 0
+  @rest(checked.id, recheck_at)
+  purpose
 }
 
-// Puts a listing that a checker didn't answer about back in its place, unless it has been edited.
-// Any of the `suspects` that were left unanswered may have caused the failure, so they go again in
-// halves, until the one at fault is alone. Returns true if it's time to give up on this one.
-pub fn Catalog.put_back(edit self, sent: Listing, suspects: Positive) -> Bool {
+// Takes back a listing that a checker didn't answer about, unless it has been edited. Any of the
+// `suspects` that were left unanswered may have caused the failure, so new ones go again in halves,
+// until the one at fault is alone. A recheck is put off until `recheck_at`. Returns true if it's
+// time to give up on the listing.
+pub fn Catalog.put_back(
+  edit self,
+  sent: Listing,
+  suspects: Positive,
+  recheck_at: MonotonicTime,
+) -> Bool {
   edit entry = @entries.get(sent.id) else return false
   if entry.listing != sent { return false }
-  :checking(place) = entry.stage else return false
-  entry.stage = :waiting(place)
-  entry.retry_size = suspects.ceil_div(2)
-  if suspects == 1 { entry.strikes += 1 }
-  _ = @waiting.put(place, sent.id)
-  entry.strikes >= max_strikes
+  match entry.stage {
+    :checking(place) => {
+      entry.stage = :waiting(place)
+      entry.retry_size = suspects.ceil_div(2)
+      if suspects == 1 { entry.strikes += 1 }
+      _ = @waiting.put(place, sent.id)
+    }
+    :rechecking => {
+      entry.strikes += 1
+      @rest(sent.id, recheck_at)
+    }
+    :waiting(_) | :resting(_) | :set_aside => return false
+  }
+
+  @entry(sent.id).strikes >= max_strikes
 }
 
-// Gives up on a listing that's waiting, and returns its deadline.
-pub fn Catalog.set_aside(edit self, id: Str) -> MonotonicTime? {
+// Gives up on a listing that's in one of the queues, and says which.
+pub fn Catalog.set_aside(edit self, id: Str) -> Purpose? {
   edit entry = try @entries.get(id)
-  :waiting(place) = entry.stage else return none
-  _ = @waiting.remove(place)
-  entry.stage = :settled
-  place.0
+  match entry.stage {
+    :waiting(place) => {
+      entry.stage = :set_aside
+      _ = @waiting.remove(place)
+      :new(place.0)
+    }
+    :resting(place) => {
+      entry.stage = :set_aside
+      _ = @resting.remove(place)
+      :recheck
+    }
+    :checking(_) | :rechecking | :set_aside => none
+  }
 }

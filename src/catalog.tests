@@ -27,11 +27,12 @@ test "a verdict on a revision that was edited meanwhile doesn't count, whichever
   _ = catalog.submit(revision("a", 1), at(2s))
   _ = catalog.start_new()
   expect catalog.submit(revision("a", 2), at(3s)) == :overtook(at(2s))
-  expect catalog.settle(revision("a", 1)) is none
+  expect catalog.settle(revision("a", 1), at(1h)) is none
   expect catalog.start_new() == revision("a", 2)
-  expect catalog.settle(revision("a", 1)) is none
-  expect catalog.settle(revision("a", 2)) == at(3s)
-  expect catalog.settle(revision("a", 1)) is none and catalog.settle(revision("a", 2)) is none
+  expect catalog.settle(revision("a", 1), at(1h)) is none
+  expect catalog.settle(revision("a", 2), at(1h)) == :new(at(3s))
+  expect catalog.settle(revision("a", 1), at(1h)) is none
+    and catalog.settle(revision("a", 2), at(1h)) is none
 }
 
 test "only a later revision is an edit" {
@@ -45,6 +46,45 @@ test "only a later revision is an edit" {
 test "a listing that's set aside isn't sent until it's edited" {
   var catalog = Catalog.new()
   _ = catalog.submit(revision("a", 1), at(2s))
-  expect catalog.set_aside("a") == at(2s) and not catalog.has_waiting()
+  expect catalog.set_aside("a") == :new(at(2s)) and not catalog.has_waiting()
   expect catalog.submit(revision("a", 2), at(3s)) == :queued
+}
+
+// "a" was checked, and is due again at 1h. So is "bb", at 2h.
+fn rested() -> Catalog {
+  var catalog = Catalog.new()
+  for (id, due) in [("bb", 2h), ("a", 1h)] {
+    _ = catalog.submit(revision(id, 1), at(2s))
+    _ = catalog.start_new()
+    _ = catalog.settle(revision(id, 1), at(due))
+  }
+
+  catalog
+}
+
+test "listings come due for a recheck in order, and again after it" {
+  var catalog = rested()
+  expect catalog.due(9, at(59m)) == [] and catalog.due(9, at(1h)) == [3]
+  expect catalog.due(9, at(2h)) == [3, 4] and catalog.due(1, at(2h)) == [3]
+  expect catalog.start_recheck() == revision("a", 1)
+  expect catalog.settle(revision("a", 1), at(3h)) == :recheck
+  expect catalog.due(9, at(3h)) == [4, 3]
+}
+
+test "an edit cancels a recheck, even one that's under way" {
+  var catalog = rested()
+  if each(false, true) { _ = catalog.start_recheck() }
+  expect catalog.submit(revision("a", 2), at(3h)) == :queued
+  expect catalog.settle(revision("a", 1), at(4h)) is none and catalog.due(9, at(9h)) == [4]
+}
+
+test "a recheck that fails is put off, and given up on the third time" {
+  var catalog = rested()
+  for attempt in 1..=3 {
+    expect catalog.start_recheck() == revision("a", 1)
+    expect catalog.put_back(revision("a", 1), 5, at(90m)) == (attempt == 3)
+    expect catalog.due(9, at(1h)) == [] and not catalog.has_waiting()
+  }
+
+  expect catalog.set_aside("a") == :recheck and catalog.due(9, at(9h)) == [4]
 }

@@ -1,16 +1,20 @@
 // All of the dispatcher's state and rules. It's told what has happened and when, and says what to
 // do next. It uses no ports, so tests can put it through any order of events.
 import ./batch { Batch }
-import ./catalog { Catalog }
+import ./catalog { Catalog, Purpose }
 import ./checker { Checked, Checker }
 import ./plan { Demand, Plan, Policy, Waiting }
 import ./report { Outcome, Report, Summary }
 import ./wire { BadLine, Listing }
 
+// `timeout` is how long a checker may take to start, or over a batch.
+pub data Settings { policy: Policy, timeout: Duration, recheck_after: Duration }
+
 // Checkers are known by their position in `checkers`.
 pub type Dispatcher {
   policy: Policy,
-  timeout: Duration,  // How long a checker may take to start, or over a batch.
+  timeout: Duration,
+  recheck_after: Duration,
   checkers: List<Checker>,
   catalog: Catalog = Catalog.new(),
   last_arrival: MonotonicTime? = none,
@@ -26,8 +30,9 @@ pub type Step =
   | time_out(checker: Size)       // It has taken too long, so its process has to be killed.
   | sleep(until: MonotonicTime?)  // There's nothing to do until then, or the next event.
 
-pub fn Dispatcher.new(policy: Policy, timeout: Duration, checker_count: Size) -> Dispatcher {
-  Dispatcher { policy, timeout, checkers: List.filled(checker_count, Checker.new()) }
+pub fn Dispatcher.new(settings: Settings, checker_count: Size) -> Dispatcher {
+  Settings { policy, timeout, recheck_after } = settings
+  Dispatcher { policy, timeout, recheck_after, checkers: List.filled(checker_count, Checker.new()) }
 }
 
 // Takes a line of input. If it fails, the line is counted and has no other effect.
@@ -76,22 +81,42 @@ pub fn Dispatcher.is_finished(self) -> Bool {
 // Takes a line that a checker wrote. Fails if the checker has broken the protocol.
 pub fn Dispatcher.hear(edit self, index: Size, line: [u8], now: MonotonicTime) {
   Checked { listing, answer } = @checkers[index].hear(line, now) else return
-  deadline = @catalog.settle(listing) else return
-  @summary.end_wait(:verdict, now - deadline)
-  @reports.push(Report.new(listing, Outcome.of(answer.verdict), answer.reason, now - deadline))
+  purpose = @catalog.settle(listing, now + @recheck_after) else return
+  @announce(listing, purpose, Outcome.of(answer.verdict), answer.reason, now)
 }
 
 fn Dispatcher.give_up_on(edit self, listing: Listing, reason: Str, now: MonotonicTime) {
-  deadline = @catalog.set_aside(listing.id) else panic("only a waiting listing is given up on")
-  @summary.end_wait(:unchecked, now - deadline)
-  @reports.push(Report.new(listing, :unchecked, reason, now - deadline))
+  purpose = @catalog.set_aside(listing.id) else panic("only a queued listing is given up on")
+  @announce(listing, purpose, :unchecked, reason, now)
+}
+
+fn Dispatcher.announce(
+  edit self,
+  listing: Listing,
+  purpose: Purpose,
+  outcome: Outcome,
+  reason: Text?,
+  now: MonotonicTime,
+) {
+  match purpose {
+    :new(deadline) => {
+      @summary.end_wait(if outcome == :unchecked { :unchecked } else { :verdict }, now - deadline)
+      @reports.push(Report.new(listing, outcome, reason, now - deadline))
+    }
+    :recheck => {
+      if outcome == :unchecked { @summary.rechecks_given_up += 1 } else { @summary.rechecked += 1 }
+      @reports.push(Report.of_recheck(listing, outcome, reason))
+    }
+  }
 }
 
 // Takes back a checker's work. It's started again once `note_exit` says that its process has gone.
 pub fn Dispatcher.dismiss(edit self, index: Size, now: MonotonicTime) {
   unanswered = @checkers[index].stop(now)
-  for listing in unanswered {
-    if @catalog.put_back(listing, unanswered.size) {
+  for position, listing in unanswered {
+    // Rechecks are spread over the next period, to part them from any that's at fault.
+    recheck_at = now + @recheck_after / unanswered.size * (position + 1)
+    if @catalog.put_back(listing, unanswered.size, recheck_at) {
       @give_up_on(listing, "checkers keep failing on it", now)
     }
   }
@@ -142,11 +167,18 @@ fn Dispatcher.next_batch(edit self, now: MonotonicTime) -> Step {
   index = @choose_checker(waiting) else return :sleep(none)
   if @rescue_time(index, waiting, now) is some(time) { return :sleep(time) }
 
-  demand = Demand { waiting, arrival_gap: if @is_input_open { @arrival_gap } else { none } }
+  demand = Demand {
+    waiting,
+    arrival_gap: if @is_input_open { @arrival_gap } else { none },
+    rechecks: @catalog.due(@policy.limits.max_items, now),
+  }
+
   match plan.decide(@policy, demand, @checkers[index].cost(), now) {
     :wait(until) => :sleep(until)
     :send(planned) => {
       packed = @pack(planned)
+      is_blocked = demand.rechecks.first() is some(bytes) and not packed.has_bytes_for(bytes)
+      if planned.rechecks == 0 and is_blocked { @catalog.pass_over(now) }
       @checkers[index].begin(packed, now)
       :send(index, packed)
     }
@@ -189,8 +221,9 @@ fn Dispatcher.rescue_time(
 
 fn Dispatcher.pack(edit self, planned: Plan) -> Batch {
   var packed = Batch.new(@policy.limits)
-  for _ in 0..planned.new {
-    listing = @catalog.start_new() else panic("a plan only takes listings that are waiting")
+  for count in 0..planned.new + planned.rechecks {
+    next = if count < planned.new { @catalog.start_new() } else { @catalog.start_recheck() }
+    listing = next else panic("a plan only takes listings that are queued")
     if not packed.add(listing) { panic("a plan keeps to the limits") }
   }
 

@@ -2,11 +2,12 @@ import ./batch { Limits }
 import ./helpers { allowed, at, line_for }
 
 const policy = Policy { limits: Limits { max_items: 4, max_bytes: 200 }, deadline: 2s }
+const settings = Settings { policy, timeout: 30s, recheck_after: 1h }
 
 // Each checker has had a batch of one listing, which took the given time. All of that was over by
 // the time 0s.
 fn timed(costs: [Duration]) -> Dispatcher {
-  var dispatcher = Dispatcher.new(policy, 30s, costs.size)
+  var dispatcher = Dispatcher.new(settings, costs.size)
   for index in 0..costs.size { expect dispatcher.next_step(at(-10s)) == :start(index) }
   for index, took in costs {
     dispatcher.hear(index, "ready", at(-10s))
@@ -35,7 +36,7 @@ fn Dispatcher.verdicts(edit self) -> List<Text> {
 }
 
 test "nothing is sent until a checker is ready" {
-  var dispatcher = Dispatcher.new(policy, 30s, 1)
+  var dispatcher = Dispatcher.new(settings, 1)
   expect dispatcher.next_step(at(0s)) == :start(0)
   dispatcher.post("a", 1, 0s)
   expect dispatcher.sent(1s) is none
@@ -120,4 +121,22 @@ test "a retry waits for a sound checker, rather than go back to one that failed"
   expect dispatcher.sent(60ms) is none
   for id in ["e", "f", "g", "h"] { dispatcher.hear(1, allowed(id, 1), at(200ms)) }
   expect dispatcher.sent(200ms) == (1, ["a 1", "b 1"])
+}
+
+test "a recheck that's too large for the spare room doesn't hold up the others" {
+  var dispatcher = timed([100ms])
+  dispatcher.close_input()
+  dispatcher.receive(line_for("large", 1, ",\"text\":\"{"x".repeat(150)}\""), at(0s))
+  dispatcher.post("small", 1, 0s)
+  for id in ["large", "small"] {
+    expect dispatcher.sent(0s) == (0, ["{id} 1"])
+    dispatcher.hear(0, allowed(id, 1), at(100ms))
+  }
+
+  batches: List<List<Text>> = [["a", "warm0"], ["b"], ["c", "small"]]
+  for ids in batches {
+    dispatcher.post(ids[0], 1, 2h)
+    expect dispatcher.sent(2h) == (0, ids.map(sent => "{sent} 1"))
+    for sent in ids { dispatcher.hear(0, allowed(sent, 1), at(2h + 100ms)) }
+  }
 }

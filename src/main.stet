@@ -7,6 +7,7 @@ import io
 import shlex
 import system
 import ./batch { Limits, Positive }
+import ./dispatcher { Settings }
 import ./plan { Policy }
 import ./runner { Runner, Words }
 
@@ -17,6 +18,7 @@ data Options {
   max_items: Positive = 64,         // the most listings in a batch
   max_bytes: Positive = 1_048_576,  // the most bytes in a batch
   timeout: Period = 30s,            // how long a checker may take to start, or over a batch
+  recheck_after: Period = 1h,       // how long after its verdict a listing is due for a recheck
 }
 
 Options is cli.Cli { checkers as "CHECKER" }
@@ -36,7 +38,13 @@ fn main() -> u8 {
   }
 
   limits = Limits { max_items: options.max_items, max_bytes: options.max_bytes }
-  var runner = Runner.new(Policy { limits, deadline: options.deadline }, options.timeout, commands)
+  settings = Settings {
+    policy: Policy { limits, deadline: options.deadline },
+    timeout: options.timeout,
+    recheck_after: options.recheck_after,
+  }
+
+  var runner = Runner.new(settings, commands)
   runner.run() catch e { return io.report(3, "timely: {e}") }
 
   summary = runner.summary()
@@ -45,5 +53,5 @@ fn main() -> u8 {
     return io.report(3, "timely: {system.unquoted_line(trouble.message)}")
   }
 
-  if summary.unchecked > 0 or summary.refused_lines > 0 { 1 } else { 0 }
+  if summary.has_gaps() { 1 } else { 0 }
 }

@@ -79,6 +79,7 @@ test "each listing gets a verdict, and a summary follows" with scenarios {
       stderr: lines([
         "missed deadlines: 0 of 2 (0 late, 0 unchecked)",
         "superseded before their deadline: 0",
+        "rechecks: 0 done, 0 given up",
         "refused lines: 0",
       ]),
     }
@@ -186,5 +187,20 @@ test "a listing that crashes every checker is left unchecked, and only that one"
       ids.map(id => if id == "poison" { line_for(id, 1, unchecked) } else { allowed(id, 1) })
     expect lines(run.stdout.lines().sorted().map(line => copy line)) == lines(expected.sorted())
     expect run.exit_code == 1
+  })
+}
+
+test "an older listing is rechecked along with a new one, once it's due" with scenarios {
+  with_tool(() => {
+    process = start_command("--recheck-after 1m checker")
+    for id in ["a", "b", "c"] {
+      post(process, id)
+      pause(45s)
+    }
+
+    expect finish(process) == 0
+    recheck = line_for("a", 1, `,"verdict":"allowed","recheck":true`)
+    expect process.stdout() == lines([allowed("a", 1), allowed("b", 1), allowed("c", 1), recheck])
+    expect process.stderr().contains("rechecks: 1 done, 0 given up")
   })
 }

@@ -10,8 +10,15 @@ pub table Outcome.of(verdict: Verdict) -> Outcome {
   :prohibited => :prohibited
 }
 
-// `late_ms` is left out unless the deadline had passed.
-pub data Report { id: Text, revision: Int, verdict: Outcome, reason: Text?, late_ms: Int? }
+// `late_ms` is left out unless a deadline had passed, and `recheck` unless it's true.
+pub data Report {
+  id: Text,
+  revision: Int,
+  verdict: Outcome,
+  reason: Text?,
+  late_ms: Int? = none,
+  recheck: Bool? = none,
+}
 
 pub Report is Json
 
@@ -19,6 +26,10 @@ pub Report is Json
 pub fn Report.new(listing: Listing, verdict: Outcome, reason: Text?, overdue: Duration) -> Report {
   late_ms = if overdue > 0s { some(whole_ms(overdue)) } else { none }
   Report { id: listing.id, revision: listing.revision, verdict, reason, late_ms }
+}
+
+pub fn Report.of_recheck(listing: Listing, verdict: Outcome, reason: Text?) -> Report {
+  Report { id: listing.id, revision: listing.revision, verdict, reason, recheck: true }
 }
 
 pub fn Report.line(self) -> Text { "{json.encode(self)}\n" }
@@ -36,12 +47,17 @@ pub type Summary {
   pub readonly unchecked: Int = 0,
   pub readonly superseded: Int = 0,
   pub readonly worst_delay: Duration = 0s,
+  pub rechecked: Int = 0,
+  pub rechecks_given_up: Int = 0,
   pub refused_lines: Int = 0,
 }
 
 pub fn Summary.new() -> Summary { Summary {} }
 
 pub fn Summary.missed(self) -> Int { @late + @unchecked }
+
+// Whether a line or a listing went without a check, however late.
+pub fn Summary.has_gaps(self) -> Bool { @unchecked + @rechecks_given_up + @refused_lines > 0 }
 
 pub fn Summary.end_wait(edit self, ending: Ending, overdue: Duration) {
   // An edit can't hide a deadline that had already passed.
@@ -65,6 +81,7 @@ pub fn Summary.lines(self) -> List<Text> {
   [
     "missed deadlines: {@missed()} of {@missed() + @on_time} ({causes})",
     "superseded before their deadline: {@superseded}",
+    "rechecks: {@rechecked} done, {@rechecks_given_up} given up",
     "refused lines: {@refused_lines}",
   ]
 }

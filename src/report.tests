@@ -18,6 +18,7 @@ test "the summary counts each wait once" {
   expect summary.lines() == [
     "missed deadlines: 3 of 4 (2 late by up to 40 ms, 1 unchecked)",
     "superseded before their deadline: 1",
+    "rechecks: 0 done, 0 given up",
     "refused lines: 0",
   ]
 }

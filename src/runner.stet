@@ -7,8 +7,7 @@ import queue
 import streams { LineReader }
 import system
 import tasks
-import ./dispatcher { Dispatcher }
-import ./plan { Policy }
+import ./dispatcher { Dispatcher, Settings }
 import ./report { Summary }
 import ./wire { BadLine }
 
@@ -39,13 +38,14 @@ pub table Trouble | message: Str {
   input_failed    | "the input couldn't be read"
 }
 
-pub fn Runner.new(policy: Policy, timeout: Duration, commands: [Words]) -> Runner {
+pub fn Runner.new(settings: Settings, commands: [Words]) -> Runner {
+  max_bytes = settings.policy.limits.max_bytes
   Runner {
     commands,
-    dispatcher: Dispatcher.new(policy, timeout, commands.size),
-    processes: Children<Size>.new(max_queued_bytes: policy.limits.max_bytes),
+    dispatcher: Dispatcher.new(settings, commands.size),
+    processes: Children<Size>.new(max_queued_bytes: max_bytes),
     input_lines: LineReader.new(system.no_limit),
-    max_answer_bytes: min(policy.limits.max_bytes + answer_room, system.no_limit),
+    max_answer_bytes: min(max_bytes + answer_room, system.no_limit),
   }
 }
 
