@@ -53,8 +53,12 @@ fn Catalog.entry(self, id: Str) -> edit Entry {
 pub fn Catalog.submit(edit self, listing: Listing, deadline: MonotonicTime) -> Admission {
   var admission = Admission.queued
   if edit @entries.get(listing.id) is some(known) {
-    if listing.revision < known.listing.revision or listing == known.listing { return :outdated }
-    if listing.revision == known.listing.revision { return :conflict }
+    if listing.revision < known.listing.revision { return :outdated }
+    if listing.revision == known.listing.revision {
+      if listing != known.listing { return :conflict }
+      if known.stage is not :set_aside { return :outdated }  // One that was given up on may retry.
+    }
+
     match known.stage {
       :waiting(place) => {
         known = Entry { listing, stage: :waiting(place) }
@@ -70,6 +74,33 @@ pub fn Catalog.submit(edit self, listing: Listing, deadline: MonotonicTime) -> A
   _ = @waiting.put(place, listing.id)
   @entries[listing.id] = Entry { listing, stage: :waiting(place) }
   admission
+}
+
+// Adds a listing that needs only a recheck.
+pub fn Catalog.add_older(edit self, listing: Listing, now: MonotonicTime) {
+  require @latest(listing.id) is none
+
+  @entries[listing.id] = Entry { listing, stage: :set_aside }
+  @rest(listing.id, now)
+}
+
+pub fn Catalog.latest(self, id: Str) -> read Listing? { @entries.get(id)?.listing }
+
+// Forgets a listing. Returns its deadline if a seller was still waiting for its verdict.
+pub fn Catalog.remove(edit self, id: Str) -> MonotonicTime? {
+  entry = try @entries.swap_remove(id)
+  match entry.stage {
+    :waiting(place) => {
+      _ = @waiting.remove(place)
+      place.0
+    }
+    :checking(place) => place.0
+    :resting(place) => {
+      _ = @resting.remove(place)
+      none
+    }
+    :rechecking | :set_aside => none
+  }
 }
 
 pub fn Catalog.has_waiting(self) -> Bool { not @waiting.is_empty() }

@@ -43,11 +43,11 @@ test "only a later revision is an edit" {
   expect catalog.start_new() == revision("a", 2) and not catalog.has_waiting()
 }
 
-test "a listing that's set aside isn't sent until it's edited" {
+test "a listing that's set aside isn't sent until it's edited or posted again" {
   var catalog = Catalog.new()
   _ = catalog.submit(revision("a", 1), at(2s))
   expect catalog.set_aside("a") == :new(at(2s)) and not catalog.has_waiting()
-  expect catalog.submit(revision("a", 2), at(3s)) == :queued
+  expect catalog.submit(revision("a", each(1, 2)), at(3s)) == :queued
 }
 
 // "a" was checked, and is due again at 1h. So is "bb", at 2h.

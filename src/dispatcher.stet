@@ -38,9 +38,35 @@ pub fn Dispatcher.new(settings: Settings, checker_count: Size) -> Dispatcher {
 // Takes a line of input. If it fails, the line is counted and has no other effect.
 pub fn Dispatcher.receive(edit self, line: [u8], now: MonotonicTime) {
   if line.trim().is_empty() { return }
-  @submit(wire.parse_listing(line), now) catch e {
+  {
+    (event, listing) = wire.parse_input(line)
+    match event {
+      :posted => @submit(listing, now)
+      :older => @add_older(listing, now)
+      :removed => @remove(listing, now)
+    }
+  } catch e {
     @summary.refused_lines += 1
     fail e
+  }
+}
+
+// A revision that's later than the known one is an edit, whatever its line calls it.
+fn Dispatcher.add_older(edit self, listing: Listing, now: MonotonicTime) {
+  if @catalog.latest(listing.id) is some(known) {
+    if listing.revision > known.revision { @submit(listing, now) }
+    return
+  }
+
+  @catalog.add_older(listing, now)
+  @check_size(listing, now)
+}
+
+fn Dispatcher.remove(edit self, listing: Listing, now: MonotonicTime) {
+  known = @catalog.latest(listing.id) else return
+  if known.revision > listing.revision { return }
+  if @catalog.remove(listing.id) is some(deadline) {
+    @summary.end_wait(:superseded, now - deadline)
   }
 }
 
@@ -56,6 +82,10 @@ fn Dispatcher.submit(edit self, listing: Listing, now: MonotonicTime) {
     :conflict => fail BadLine { why: "that revision came before with other contents" }
   }
 
+  @check_size(listing, now)
+}
+
+fn Dispatcher.check_size(edit self, listing: Listing, now: MonotonicTime) {
   if not @policy.limits.allow(1, batch.bytes_for(listing)) {
     @give_up_on(listing, "it's too large for a batch", now)
   }

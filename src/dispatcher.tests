@@ -140,3 +140,47 @@ test "a recheck that's too large for the spare room doesn't hold up the others" 
     for sent in ids { dispatcher.hear(0, allowed(sent, 1), at(2h + 100ms)) }
   }
 }
+
+const older = `,"event":"older"`
+const removed = `,"event":"removed"`
+
+test "an older listing has no deadline, and only goes along with a new one" {
+  var dispatcher = timed([100ms])
+  dispatcher.receive(line_for("old", 7, older), at(0s))
+  dispatcher.receive(line_for("warm0", 1, older), at(0s))
+  dispatcher.close_input()
+  expect dispatcher.sent(1m) is none and dispatcher.is_finished()
+  dispatcher.post("a", 1, 1m)
+  expect dispatcher.sent(1m) == (0, ["a 1", "old 7"])
+}
+
+test "an older listing with a later revision is an edit" {
+  var dispatcher = timed([100ms])
+  dispatcher.post("a", 1, 0s)
+  dispatcher.receive(line_for("a", 2, older), at(0s))
+  expect dispatcher.sent(2s) == (0, ["a 2"])
+}
+
+test "a removed listing is neither checked nor rechecked, unless it has been edited since" {
+  var dispatcher = timed([100ms])
+  for id in ["a", "b"] { dispatcher.post(id, 2, 2h) }
+  for (id, revision) in [("a", 2), ("b", 1), ("warm0", 1), ("unknown", 1)] {
+    dispatcher.receive(line_for(id, revision, removed), at(2h))
+  }
+
+  dispatcher.close_input()
+  expect dispatcher.sent(2h) == (0, ["b 2"]) and dispatcher.summary.superseded == 1
+}
+
+test "removing a listing and reusing its revision doesn't borrow the old verdict" {
+  var dispatcher = timed([100ms, 100ms])
+  dispatcher.close_input()
+  dispatcher.post("a", 1, 0s)
+  expect dispatcher.sent(0s) == (0, ["a 1"])
+  dispatcher.receive(line_for("a", 1, removed), at(0s))
+  dispatcher.receive(line_for("a", 1, `,"text":"ivory"`), at(0s))
+  expect dispatcher.sent(0s) == (1, ["a 1"])
+  dispatcher.hear(0, allowed("a", 1), at(100ms))
+  dispatcher.hear(1, line_for("a", 1, `,"verdict":"prohibited"`), at(100ms))
+  expect dispatcher.verdicts() == ["a 1 prohibited"]
+}

@@ -18,7 +18,7 @@ fn fake_checker(name: Str) -> u8 {
       if line.is_empty() {
         answer(name, replace(edit listings, []))
       } else {
-        listings.push(wire.parse_listing(line))
+        listings.push(wire.parse_input(line).1)
       }
     })
   } catch _ {

@@ -37,7 +37,8 @@ pub fn Report.line(self) -> Text { "{json.encode(self)}\n" }
 // Rounds up, so that a miss is never shown as 0.
 fn whole_ms(time: Duration) -> Int { time.micros().ceil_div(1000) }
 
-// How a new listing's wait ended. It's `superseded` if an edit began another wait.
+// How a new listing's wait ended. It's `superseded` if it was removed, or an edit began
+// another wait.
 pub type Ending = verdict | unchecked | superseded
 
 // Each wait is counted in just one of the first four fields.

@@ -5,6 +5,9 @@ import json { Json }
 // marketplace and the checker can agree on any other fields.
 pub data Listing { id: Text, revision: Int, line: Text }
 
+// `older` is a listing that was checked before this run, and is due for a recheck.
+pub type Event = posted | older | removed
+
 pub type Verdict = allowed | prohibited
 
 // What a checker says about one listing of its batch.
@@ -15,16 +18,16 @@ pub Answer is Json
 pub data BadLine { why: Text }
 
 type Id = Text where not it.is_empty(), "can't be empty"
-data Header { id: Id, revision: Int }
+data Header { id: Id, revision: Int, event: Event = :posted }
 
 Header is Json
 
-pub fn parse_listing(line: [u8]) -> Listing {
-  claim if succeeds { result.line.bytes == line }
+pub fn parse_input(line: [u8]) -> (Event, Listing) {
+  claim if succeeds { result.1.line.bytes == line }
 
   text = line.utf8() else fail BadLine { why: "it isn't UTF-8" }
   header = json.decode<Header>(text) catch e { fail BadLine { why: "{e}" } }
-  Listing { id: header.id, revision: header.revision, line: text }
+  (header.event, Listing { id: header.id, revision: header.revision, line: text })
 }
 
 pub fn parse_answer(line: [u8]) -> Answer {

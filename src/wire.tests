@@ -1,7 +1,10 @@
 test "a listing keeps its whole line" {
   line = `{"title":"Oak chair", "id":"a1","revision":3,"photos":[{"id":7}]}`
-  expect parse_listing(line) == Listing { id: "a1", revision: 3, line }
+  expect parse_input(line) == (:posted, Listing { id: "a1", revision: 3, line })
 }
+
+expect parse_input(`{"id":"a","revision":1,"event":"removed"}`).0 == :removed
+expect parse_input(`{"id":"a","revision":1,"event":"sold"}`) fails BadLine { .. }
 
 test "a listing needs one id and one whole revision" {
   line = each(
@@ -16,10 +19,10 @@ test "a listing needs one id and one whole revision" {
     `{"id":"a","revision":1,"revision":2}`,
     `{"id":"a","revision":1} {"id":"b","revision":1}`,
   )
-  expect parse_listing(line) fails BadLine { .. }
+  expect parse_input(line) fails BadLine { .. }
 }
 
-expect parse_listing([0xff]) fails BadLine { why: "it isn't UTF-8" }
+expect parse_input([0xff]) fails BadLine { why: "it isn't UTF-8" }
 
 test "an answer names its revision, and has one of two verdicts" {
   expect parse_answer(`{"id":"a","revision":2,"verdict":"prohibited","reason":"ivory"}`)
