@@ -45,13 +45,15 @@ fn main() -> u8 {
   }
 
   var runner = Runner.new(settings, commands)
-  runner.run() catch e { return io.report(3, "timely: {e}") }
+  runner.run() catch e {
+    runner.print_summary()
+    return io.report(3, "timely: verdicts were lost: {e}")
+  }
 
-  summary = runner.summary()
-  io.print_error(summary.lines().join("\n"))
+  runner.print_summary()
   if runner.trouble is some(trouble) {
     return io.report(3, "timely: {system.unquoted_line(trouble.message)}")
   }
 
-  if summary.has_gaps() { 1 } else { 0 }
+  if runner.has_gaps() { 1 } else { 0 }
 }

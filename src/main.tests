@@ -3,6 +3,7 @@ import error
 import io
 import json
 import tasks
+import unix
 import server/scenarios { CommandResult, HostProcess, run_command, start_command }
 import ./helpers { allowed, line_for }
 import ./wire
@@ -202,5 +203,50 @@ test "an older listing is rechecked along with a new one, once it's due" with sc
     recheck = line_for("a", 1, `,"verdict":"allowed","recheck":true`)
     expect process.stdout() == lines([allowed("a", 1), allowed("b", 1), allowed("c", 1), recheck])
     expect process.stderr().contains("rechecks: 1 done, 0 given up")
+  })
+}
+
+test "a signal stops the input, and what has been read is sent at once" with scenarios {
+  signal: unix.SignalKind = each(:int, :term, :hup)
+  with_tool(() => {
+    process = start_command("--deadline 1h checker")
+    for id in ["a", "b"] {
+      post(process, id)
+      pause(1s)
+    }
+
+    expect process.stdout() == lines([allowed("a", 1)])
+    process.signal(signal)
+    expect process.wait_for_exit(1s) == 0
+    expect process.stdout() == lines([allowed("a", 1), allowed("b", 1)])
+  })
+}
+
+test "a second signal reports what's left as unchecked" with scenarios {
+  with_tool(() => {
+    process = start_command("--deadline 1m hang")
+    post(process, "b")
+    for _ in 0..2 {
+      pause(1s)
+      process.signal(:term)
+    }
+
+    expect process.wait_for_exit(5s) == 3
+    unchecked = `,"verdict":"unchecked","reason":"the dispatcher was interrupted"`
+    expect process.stdout() == lines([line_for("b", 1, unchecked)])
+    expect process.stderr().contains("missed deadlines: 1 of 1 (0 late, 1 unchecked)")
+  })
+}
+
+test "SIGUSR1 prints the summary so far" with scenarios {
+  with_tool(() => {
+    process = start_command("checker")
+    post(process, "a")
+    pause(1s)
+    process.signal(:usr1)
+    pause(1s)
+    expect process.stderr().starts_with("missed deadlines: 0 of 1 ")
+    post(process, "b")
+    expect finish(process) == 0 and process.stderr().contains("missed deadlines: 0 of 2 ")
   })
 }

@@ -1,14 +1,15 @@
-// The event loop. It waits for the input, the checkers and the clock at once, and passes on what
-// happens to the Dispatcher.
+// The event loop. It waits for the input, the checkers, signals and the clock at once, and passes
+// on what happens to the Dispatcher.
 import children { Children }
 import exec
 import io
 import queue
+import sockets { SignalQueue }
 import streams { LineReader }
 import system
 import tasks
+import unix
 import ./dispatcher { Dispatcher, Settings }
-import ./report { Summary }
 import ./wire { BadLine }
 
 // A program and its arguments.
@@ -29,6 +30,7 @@ pub type Runner {
   input_lines: LineReader,
   max_answer_bytes: Size,
   answer_lines: Map<Size, LineReader> = Map(),
+  was_asked_to_stop: Bool = false,
   pub readonly trouble: Trouble? = none,
 }
 
@@ -36,6 +38,7 @@ pub type Runner {
 pub table Trouble | message: Str {
   no_checker      | "no checker would start"
   input_failed    | "the input couldn't be read"
+  interrupted     | "the dispatcher was interrupted"
 }
 
 pub fn Runner.new(settings: Settings, commands: [Words]) -> Runner {
@@ -49,7 +52,8 @@ pub fn Runner.new(settings: Settings, commands: [Words]) -> Runner {
   }
 }
 
-pub fn Runner.summary(self) -> Summary { @dispatcher.summary }
+pub fn Runner.print_summary(self) { io.print_error(@dispatcher.summary.lines().join("\n")) }
+pub fn Runner.has_gaps(self) -> Bool { @dispatcher.summary.has_gaps() }
 
 // Verdicts are written by a task of their own, so that a slow reader can't hold up the batches or
 // spoil their timing.
@@ -57,7 +61,11 @@ pub fn Runner.run(edit self) {
   _ = queue.Queue<Text>.new(system.no_limit).with_handle(
     output => tasks.all(
       () => {
-        @dispatch(text => { _ = queue.put(output, text) })
+        // After this, a signal ends the program as usual, even if its output is stuck.
+        sockets.receive_signals([:int, :term, :hup, :usr1], signals => {
+          @dispatch(signals, text => { _ = queue.put(output, text) })
+        })
+
         queue.close(output)
         @close_checkers()
       },
@@ -68,14 +76,14 @@ pub fn Runner.run(edit self) {
   )
 }
 
-fn Runner.dispatch(edit self, print: fn(take Text)) {
+fn Runner.dispatch(edit self, signals: SignalQueue, print: fn(take Text)) {
   while not tasks.is_canceled() {
     if @dispatcher.is_hopeless() { @give_up(:no_checker) }
     wake_at = @take_steps()
     reports = @dispatcher.take_reports()
     if not reports.is_empty() { print(reports.map(one => one.line()).join("")) }
     if @dispatcher.is_finished() { break }
-    @handle_events(wake_at)
+    @handle_events(signals, wake_at)
   }
 }
 
@@ -100,11 +108,12 @@ fn Runner.take_steps(edit self) -> MonotonicTime? {
   none
 }
 
-fn Runner.handle_events(edit self, wake_at: MonotonicTime?) {
+fn Runner.handle_events(edit self, signals: SignalQueue, wake_at: MonotonicTime?) {
   is_reading = @dispatcher.is_input_open
-  (_, input, _) = tasks.race(
+  (_, input, signal, _) = tasks.race(
     () => @processes.wait(),
     () => read_input(is_reading),
+    () => signals.next(),
     () => tasks.sleep(if wake_at is some(time) { time - Clock.monotonic() } else { forever }),
   )
 
@@ -112,13 +121,10 @@ fn Runner.handle_events(edit self, wake_at: MonotonicTime?) {
   now = Clock.monotonic()
   match take input {
     :ok(bytes) => @receive(bytes, false, now)
-    :closed => {
-      @receive([], true, now)
-      @dispatcher.close_input()
-    }
+    :closed => @end_input(now)
     :failed(_) | :malformed => {
       @trouble = :input_failed
-      @dispatcher.close_input()
+      @end_input(now)
     }
     :timed_out | :canceled => {}
   }
@@ -133,6 +139,25 @@ fn Runner.handle_events(edit self, wake_at: MonotonicTime?) {
       :error(_, _) | :writable(_) => {}
     }
   }
+
+  if signal is some(kind) { @handle_signal(kind, now) }
+}
+
+fn Runner.handle_signal(edit self, signal: unix.SignalKind, now: MonotonicTime) {
+  if signal == :usr1 {
+    @print_summary()
+  } else if @was_asked_to_stop {
+    @give_up(:interrupted)
+  } else {
+    Log.line("timely: finishing the listings that have been read. Another signal gives up on them.")
+    @was_asked_to_stop = true
+    if @dispatcher.is_input_open { @end_input(now) }
+  }
+}
+
+fn Runner.end_input(edit self, now: MonotonicTime) {
+  @receive([], true, now)
+  @dispatcher.close_input()
 }
 
 fn read_input(is_open: Bool) -> Stdin.read {
