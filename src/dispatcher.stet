@@ -227,8 +227,8 @@ fn Dispatcher.choose_checker(self, waiting: [Waiting]) -> Size? {
   try idle.min_by(index => @checkers[index].cost()?.estimate(size) else 0s)
 }
 
-// If this checker is too slow for the first deadline, but a busy one will be free in time to take
-// the whole queue, returns when that will be. One that's already overdue isn't counted on.
+// If this checker is too slow for the first deadline, but a busy one should be free in time to take
+// the whole queue, returns how long that's worth hoping for. The busy one may overrun a little.
 fn Dispatcher.rescue_time(
   self,
   index: Size,
@@ -241,12 +241,11 @@ fn Dispatcher.rescue_time(
   if now + (try @checkers[index].cost()).estimate(size) <= deadline { return none }
 
   times = @checkers.filter_map(other => {
-    free_at = try other.free_at()
-    done = free_at + (try other.cost()).estimate(size)
-    if now < free_at and done <= deadline { some(free_at) } else { none }
+    last_start = deadline - (try other.cost()).estimate(size)
+    if max(now, try other.free_at()) < last_start { some(last_start) } else { none }
   })
 
-  times.min()
+  times.max()
 }
 
 fn Dispatcher.pack(edit self, planned: Plan) -> Batch {

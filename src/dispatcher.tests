@@ -94,8 +94,8 @@ test "a listing waits for a quick checker if the idle one would be late, but not
   var dispatcher = timed([3s, 100ms])
   for id in ["a", "b", "c", "d", "e"] { dispatcher.post(id, 1, 0s) }
   expect dispatcher.sent(0s)?.0 == 1
-  expect dispatcher.next_step(at(0s)) == :sleep(at(400ms))
-  expect dispatcher.sent(400ms) == (0, ["e 1"])
+  for time in [0s, 401ms] { expect dispatcher.next_step(at(time)) == :sleep(at(1.9s)) }
+  expect dispatcher.sent(1.9s) == (0, ["e 1"])
 }
 
 test "what a dead checker left unanswered goes to another, unless it has been edited" {
