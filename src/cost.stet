@@ -24,7 +24,12 @@ pub data Cost {
 pub fn Cost.estimate(self, items: Int) -> Duration {
   size = items.clamp(@smallest, @largest)
   measured = @fixed + @per_item * size + @allowance
-  if items <= @largest { measured } else { measured * items / @largest }
+  max(measured, measured * items / @largest)
+}
+
+pub proof fn a_larger_batch_is_never_quicker(cost: Cost, items: Size, more: Int) {
+  require items <= more
+  claim 0s <= cost.estimate(items) <= cost.estimate(more)
 }
 
 // `cost` is none until a batch has been timed.

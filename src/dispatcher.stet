@@ -3,6 +3,7 @@
 import ./batch { Batch }
 import ./catalog { Catalog, Purpose }
 import ./checker { Checked, Checker }
+import ./cost { Span }
 import ./plan { Demand, Plan, Policy, Waiting }
 import ./report { Outcome, Report, Summary }
 import ./wire { BadLine, Listing }
@@ -18,7 +19,7 @@ pub type Dispatcher {
   checkers: List<Checker>,
   catalog: Catalog = Catalog.new(),
   last_arrival: MonotonicTime? = none,
-  arrival_gap: Duration = 0s,
+  arrival_gap: Span = 0s,
   reports: List<Report> = [],
   pub readonly is_input_open: Bool = true,
   pub readonly summary: Summary = Summary.new(),

@@ -1,9 +1,9 @@
 // Decides whether an idle checker gets a batch now, and how large. It only sees sizes and times.
 import ./batch { Limits, Positive }
-import ./cost { Cost }
+import ./cost { Cost, Span, a_larger_batch_is_never_quicker }
 
 // `deadline` is how long a seller should have to wait for a verdict.
-pub data Policy { limits: Limits, deadline: Duration }
+pub data Policy { limits: Limits, deadline: Span }
 
 // A listing whose checker failed is sent again in a batch of at most `retry_size`.
 pub data Waiting { deadline: MonotonicTime, bytes: Size, retry_size: Positive? = none }
@@ -11,7 +11,7 @@ pub data Waiting { deadline: MonotonicTime, bytes: Size, retry_size: Positive? =
 // `waiting` is the front of the queue of new listings, earliest deadline first. `arrival_gap` is
 // the usual time between two of them, or none if no more will come. `rechecks` has the
 // bytes of the first few older listings that are due.
-pub data Demand { waiting: List<Waiting>, arrival_gap: Duration?, rechecks: List<Size> = [] }
+pub data Demand { waiting: List<Waiting>, arrival_gap: Span?, rechecks: List<Size> = [] }
 
 // How many listings to take from the front of each queue.
 pub data Plan { new: Size, rechecks: Size = 0 }
@@ -24,9 +24,38 @@ pub fn Policy.lookahead(self) -> Int { 2 * @limits.max_items }
 // The time that's kept in hand for the delays that no estimate sees, such as waking up late.
 fn Policy.margin(self) -> Duration { @deadline / 10 }
 
+spec fn bytes_of(waiting: [Waiting]) -> Int { waiting.sum(listing => listing.bytes) }
+
+spec fn all_on_time(waiting: [Waiting], done: MonotonicTime) -> Bool {
+  every listing in waiting { done <= listing.deadline }
+}
+
 // `cost` is none for a checker that hasn't been timed yet.
 pub fn decide(policy: Policy, demand: Demand, cost: Cost?, now: MonotonicTime) -> Decision {
   require demand.waiting.size > 0 and policy.limits.allow(1, demand.waiting[0].bytes)
+
+  // A batch has a new listing, takes only what's there, and keeps to both limits.
+  claim if result is :send(plan) {
+    1 <= plan.new <= demand.waiting.size
+      and plan.rechecks <= demand.rechecks.size
+      and plan.new + plan.rechecks <= policy.limits.max_items
+      and bytes_of(demand.waiting[..plan.new]) + demand.rechecks[..plan.rechecks].sum() + 1
+        <= policy.limits.max_bytes
+  }
+
+  // With rechecks, no new listing is left behind, and the estimate has each of them on time.
+  claim if result is :send(plan) and plan.rechecks > 0 {
+    plan.new == demand.waiting.size
+      and cost is some(known)
+      and all_on_time(demand.waiting, now + known.estimate(plan.new + plan.rechecks))
+  }
+
+  // After a wait, the estimate still has every listing on time.
+  claim if result is :wait(until) {
+    now < until
+      and cost is some(known)
+      and all_on_time(demand.waiting, until + known.estimate(demand.waiting.size))
+  }
 
   waiting = demand.waiting
   room = count_that_fit(policy.limits, waiting)
@@ -45,6 +74,7 @@ pub fn decide(policy: Policy, demand: Demand, cost: Cost?, now: MonotonicTime) -
   if not is_full
       and worth_waiting_until(policy, demand, size, known) is some(until)
       and until > now {
+    proof a_larger_batch_is_never_quicker(known, waiting.size, size + 1)
     return :wait(until)
   }
 
@@ -52,8 +82,15 @@ pub fn decide(policy: Policy, demand: Demand, cost: Cost?, now: MonotonicTime) -
 }
 
 fn count_that_fit(limits: Limits, waiting: [Waiting]) -> Size {
+  claim result <= waiting.size and result <= limits.max_items
+  claim bytes_of(waiting[..result]) < limits.max_bytes
+  claim if waiting.size > 0 and waiting[0].bytes < limits.max_bytes { result >= 1 }
+
   var bytes = 0, largest = limits.max_items
   for count, listing in waiting {
+    invariant bytes == bytes_of(waiting[..count]) and bytes < limits.max_bytes
+    invariant count <= limits.max_items and largest >= 1
+
     bytes += listing.bytes
     if listing.retry_size is some(size) { largest = min(largest, size) }
     if count >= largest or not limits.allow(count + 1, bytes) { return count }
@@ -67,6 +104,14 @@ fn count_that_fit(limits: Limits, waiting: [Waiting]) -> Size {
 // they never take a batch past half of the deadline, so that a listing that arrives just after it
 // has left can sit through it, and then through its own.
 fn count_rechecks(policy: Policy, demand: Demand, cost: Cost, now: MonotonicTime) -> Size {
+  claim result <= demand.rechecks.size
+  claim if result > 0 {
+    demand.waiting.size + result <= policy.limits.max_items
+      and bytes_of(demand.waiting) + demand.rechecks[..result].sum() < policy.limits.max_bytes
+      and all_on_time(demand.waiting, now + cost.estimate(demand.waiting.size + result))
+      and cost.estimate(demand.waiting.size + result) <= policy.deadline / 2
+  }
+
   deadline = earliest_deadline(demand.waiting) else return 0
   longest = min(deadline - now - policy.margin() / 2, policy.deadline / 2)
   var bytes = demand.waiting.sum(listing => listing.bytes)
@@ -100,6 +145,8 @@ fn best_size(
   cost: Cost,
   now: MonotonicTime,
 ) -> Size {
+  claim if room >= 1 { 1 <= result <= room }
+
   var best = room, most = count_on_time(policy, waiting, room, cost, now)
   for size in reverse 1..room {
     if most == waiting.size { break }
