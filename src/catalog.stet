@@ -31,6 +31,7 @@ pub type Catalog {
   resting: SortedMap<Place, Text> = SortedMap.new(),
   last_serial: Int = 0,
 }
+  claim every id, entry in @entries { entry.listing.id == id }
 
 pub type Admission =
   | queued
@@ -51,6 +52,18 @@ fn Catalog.entry(self, id: Str) -> edit Entry {
 }
 
 pub fn Catalog.submit(edit self, listing: Listing, deadline: MonotonicTime) -> Admission {
+  // A later revision always becomes the latest, an earlier one never does, and no other listing
+  // changes.
+  claim if (old self).latest(listing.id) is some(known) and known.revision >= listing.revision {
+    @latest(listing.id) == known
+  } else {
+    @latest(listing.id) == listing
+  }
+
+  claim every id: Text {
+    if id != listing.id { @latest(id) == (old self).latest(id) }
+  }
+
   var admission = Admission.queued
   if edit @entries.get(listing.id) is some(known) {
     if listing.revision < known.listing.revision { return :outdated }
@@ -123,6 +136,9 @@ pub fn Catalog.all_waiting(self) -> List<Listing> {
 
 // Hands out the new listing with the earliest deadline, to be checked.
 pub fn Catalog.start_new(edit self) -> Listing? {
+  claim if result is some(listing) { (old self).latest(listing.id) == listing }
+  claim every id: Text { @latest(id) == (old self).latest(id) }
+
   first = try @waiting.pop_first()
   edit entry = @entry(first.value)
   entry.stage = :checking(first.key)
@@ -142,6 +158,9 @@ pub fn Catalog.due(self, count: Int, now: MonotonicTime) -> List<Size> {
 
 // Hands out the listing that's first in line for a recheck.
 pub fn Catalog.start_recheck(edit self) -> Listing? {
+  claim if result is some(listing) { (old self).latest(listing.id) == listing }
+  claim every id: Text { @latest(id) == (old self).latest(id) }
+
   first = try @resting.pop_first()
   edit entry = @entry(first.value)
   entry.stage = :rechecking
@@ -162,6 +181,9 @@ fn Catalog.rest(edit self, id: Str, until: MonotonicTime) {
 // Notes that a checker has answered about `checked`, and says why it was asked. Returns none if the
 // verdict mustn't come out, because that's no longer the listing's latest revision.
 pub fn Catalog.settle(edit self, checked: Listing, recheck_at: MonotonicTime) -> Purpose? {
+  claim if result is not none { (old self).latest(checked.id) == checked }
+  claim every id: Text { @latest(id) == (old self).latest(id) }
+
   edit entry = try @entries.get(checked.id)
   if entry.listing != checked { return none }
   purpose = try entry.stage.being_checked()
@@ -181,6 +203,9 @@ pub fn Catalog.put_back(
   suspects: Positive,
   recheck_at: MonotonicTime,
 ) -> Bool {
+  // A failure never brings back a revision that has been replaced.
+  claim every id: Text { @latest(id) == (old self).latest(id) }
+
   edit entry = @entries.get(sent.id) else return false
   if entry.listing != sent { return false }
   match entry.stage {

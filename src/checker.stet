@@ -12,6 +12,7 @@ const settling_time = 1s
 const max_false_starts = 5
 
 type Job { sent: MonotonicTime, size: Positive, unanswered: Map<Text, Listing> }
+  claim every id, listing in @unanswered { listing.id == id }
 
 // A checker is `starting` until it says that it's ready, so that the time it takes to load isn't
 // mistaken for the cost of a batch.
@@ -41,6 +42,12 @@ pub fn Checker.is_busy(self) -> Bool { @state is :busy(_) }
 
 // Whether it's running, and hasn't failed since it last finished a batch.
 pub fn Checker.is_sound(self) -> Bool { @pause == 0s and (@is_idle() or @is_busy()) }
+
+// The listing with this id that it was sent, and hasn't answered about.
+pub fn Checker.owed(self, id: Str) -> read Listing? {
+  :busy(job) = @state else return none
+  job.unanswered.get(id)
+}
 
 pub fn Checker.is_hopeless(self) -> Bool { @false_starts >= max_false_starts and not @is_idle() }
 
@@ -95,6 +102,9 @@ pub fn Checker.free_at(self) -> MonotonicTime? {
 
 pub fn Checker.begin(edit self, batch: Batch, now: MonotonicTime) {
   require @is_idle() and batch.listings.size > 0
+  claim every id: Text {
+    if @owed(id) is some(listing) { batch.listings.has(listing) }
+  }
 
   unanswered = Map.of(batch.listings, listing => (listing.id, listing))
   @state = :busy(Job { sent: now, size: batch.listings.size, unanswered })
@@ -103,6 +113,15 @@ pub fn Checker.begin(edit self, batch: Batch, now: MonotonicTime) {
 
 // Takes a line that the checker wrote. Fails if it's anything but what the checker owes.
 pub fn Checker.hear(edit self, line: [u8], now: MonotonicTime) -> Checked? {
+  // An answer is only taken about the very revision that was sent, and only once.
+  claim if succeeds and result is some(Checked { listing, answer }) {
+    (old self).owed(answer.id) == listing
+      and @owed(answer.id) is none
+      and listing.id == answer.id
+      and listing.revision == answer.revision
+      and answer == wire.parse_answer(line)
+  }
+
   if line.trim().is_empty() { return none }
   match @state {
     :starting(_) => {

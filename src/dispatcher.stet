@@ -6,7 +6,7 @@ import ./checker { Checked, Checker }
 import ./cost { Span }
 import ./plan { Demand, Plan, Policy, Waiting }
 import ./report { Outcome, Report, Summary }
-import ./wire { BadLine, Listing }
+import ./wire { Answer, BadLine, Listing }
 
 // `timeout` is how long a checker may take to start, or over a batch.
 pub data Settings { policy: Policy, timeout: Duration, recheck_after: Duration }
@@ -109,8 +109,25 @@ pub fn Dispatcher.is_finished(self) -> Bool {
   not @is_input_open and not @catalog.has_waiting() and not @checkers.any(one => one.is_busy())
 }
 
+spec fn repeats(report: Report, answer: Answer) -> Bool {
+  report.id == answer.id
+    and report.revision == answer.revision
+    and (report.verdict == :allowed) == (answer.verdict == :allowed)
+    and (report.verdict == :prohibited) == (answer.verdict == :prohibited)
+}
+
 // Takes a line that a checker wrote. Fails if the checker has broken the protocol.
 pub fn Dispatcher.hear(edit self, index: Size, line: [u8], now: MonotonicTime) {
+  // A report says what the checker said, about the listing that it was sent, and only if that's
+  // still the latest revision.
+  claim @reports == old @reports
+    or (@reports.last() is some(report)
+      and @reports == old @reports + [report]
+      and repeats(report, wire.parse_answer(line))
+      and (old self).checkers[index].owed(report.id) is some(sent)
+      and sent.revision == report.revision
+      and @catalog.latest(report.id) == sent)
+
   Checked { listing, answer } = @checkers[index].hear(line, now) else return
   purpose = @catalog.settle(listing, now + @recheck_after) else return
   @announce(listing, purpose, Outcome.of(answer.verdict), answer.reason, now)
@@ -171,6 +188,12 @@ pub fn Dispatcher.take_reports(edit self) -> List<Report> { replace(edit @report
 
 // Call this after any event, and again until it says to sleep.
 pub fn Dispatcher.next_step(edit self, now: MonotonicTime) -> Step {
+  // A batch has the limits that were asked for, and only the latest revisions.
+  claim if result is :send(_, packed) {
+    packed.limits == old @policy.limits
+      and every listing in packed.listings { @catalog.latest(listing.id) == listing }
+  }
+
   alarms = @checkers.map(one => one.alarm(@timeout))
   if alarms.find_where(alarm => alarm is some(time) and time <= now) is some(index) {
     return @answer_alarm(index, now)
@@ -250,6 +273,9 @@ fn Dispatcher.rescue_time(
 }
 
 fn Dispatcher.pack(edit self, planned: Plan) -> Batch {
+  claim result.limits == @policy.limits
+  claim every listing in result.listings { @catalog.latest(listing.id) == listing }
+
   var packed = Batch.new(@policy.limits)
   for count in 0..planned.new + planned.rechecks {
     next = if count < planned.new { @catalog.start_new() } else { @catalog.start_recheck() }
