@@ -1,0 +1,143 @@
+#!/usr/bin/env python3
+"""Runs the built program with real checkers, pipes and signals."""
+import json
+import os
+import shlex
+import signal
+import subprocess
+import sys
+import time
+
+# It logs each batch's size and its own pid, and dies or hangs if a listing tells it to.
+CHECKER = r"""
+import json, os, sys, time
+print(os.getpid(), file=open("pids", "a"), flush=True)
+print("ready", flush=True)
+log, batch = open("batches", "a", buffering=1), []
+for line in sys.stdin.buffer:
+    if line != b"\n":
+        batch.append(line)
+        continue
+    print(len(batch), sum(map(len, batch)) + 1, file=log)
+    listings, batch = [json.loads(one) for one in batch], []
+    if any(one["text"] == "die" for one in listings): os.kill(os.getpid(), 9)
+    if any(one["text"] == "hang" for one in listings): time.sleep(100)
+    print("\n".join(json.dumps({"id": one["id"], "revision": one["revision"], "verdict": "allowed"})
+                    for one in listings), flush=True)
+"""
+with open("checker.py", "w") as file:
+    file.write(CHECKER)
+
+# The shell stays as the checker's parent, as a wrapper script would.
+WRAPPED = shlex.join(["sh", "-c", f"{shlex.quote(sys.executable)} checker.py; exit $?"])
+
+
+def listing(id, text="chair", revision=1):
+    return (json.dumps({"id": id, "revision": revision, "text": text}) + "\n").encode()
+
+
+def start(*arguments):
+    for name in ["pids", "batches"]:
+        open(name, "w").close()
+    pipe = subprocess.PIPE
+    return subprocess.Popen([os.environ["PROGRAM"], *arguments], stdin=pipe, stdout=pipe,
+                            stderr=pipe, start_new_session=True)
+
+
+def finish(process, input=None):
+    out, err = process.communicate(input, timeout=120)
+    return [json.loads(line) for line in out.splitlines()], err.decode()
+
+
+def batches():
+    return [tuple(map(int, line.split())) for line in open("batches") if line.endswith("\n")]
+
+
+def wait_until(condition):
+    deadline = time.monotonic() + 60
+    while not condition():
+        assert time.monotonic() < deadline
+        time.sleep(0.02)
+
+
+def checkers_are_gone():
+    def is_running(pid):
+        try:
+            return open(f"/proc/{pid}/stat").read().rsplit(")", 1)[1].split()[0] != "Z"
+        except OSError:
+            return False
+
+    return not any(is_running(line.strip()) for line in open("pids"))
+
+
+def many_listings_keep_to_the_limits():
+    count = 200_000
+    process = start("--max-items", "50", "--max-bytes", "7000", WRAPPED, WRAPPED)
+    reports, _ = finish(process, b"".join(listing(f"n{n}", "é" * (n % 37)) for n in range(count)))
+    assert process.returncode == 0
+    assert len(reports) == len({report["id"] for report in reports}) == count
+    assert max(items for items, _ in batches()) == 50
+    assert max(size for _, size in batches()) <= 7000
+
+
+def the_largest_listing_fills_a_batch_exactly():
+    room = (1 << 20) - len(listing("fits", "")) - 1
+    process = start(WRAPPED)
+    reports, _ = finish(process, listing("fits", "x" * room) + listing("over", "x" * (room + 1)))
+    assert {one["id"]: one["verdict"] for one in reports} == {"fits": "allowed", "over": "unchecked"}
+    assert batches() == [(1, 1 << 20)] and process.returncode == 1
+
+
+def a_stalled_reader_holds_up_no_batch():
+    process = start(WRAPPED)
+    process.stdin.write(b"".join(listing(f"n{n}") for n in range(20_032)))
+    process.stdin.flush()
+    wait_until(lambda: sum(items for items, _ in batches()) == 20_032)
+    assert len(finish(process)[0]) == 20_032
+
+
+def only_the_listing_that_kills_checkers_goes_unchecked():
+    process = start(WRAPPED)
+    reports, _ = finish(process, b"".join(listing(f"n{n}", "die" * (n == 5)) for n in range(8)))
+    assert [one["id"] for one in reports if one["verdict"] != "allowed"] == ["n5"]
+    assert len(reports) == 8 and checkers_are_gone()
+
+
+def ctrl_c_spares_the_checkers_until_they_are_done():
+    process = start("--deadline", "1h", WRAPPED)
+    process.stdin.write(listing("a"))
+    process.stdin.flush()
+    process.stdout.readline()
+    process.stdin.write(listing("b") + listing("too-large", "x" * (1 << 20)))
+    process.stdin.flush()
+    assert b"too-large" in process.stdout.readline()  # So b has been read, and is waiting.
+    os.killpg(process.pid, signal.SIGINT)
+    process.wait(timeout=60)
+    assert finish(process)[0] == [{"id": "b", "revision": 1, "verdict": "allowed"}]
+    assert len(open("pids").readlines()) == 1 and checkers_are_gone()
+
+
+def no_checker_outlives_a_killed_dispatcher():
+    process = start(WRAPPED)
+    process.stdin.write(listing("a", "hang"))
+    process.stdin.flush()
+    wait_until(batches)
+    process.kill()
+    process.wait()
+    wait_until(checkers_are_gone)
+
+
+def a_missing_checker_is_reported():
+    process = start("./no-such-checker")
+    reports, err = finish(process, listing("a"))
+    assert process.returncode == 3 and reports[0]["verdict"] == "unchecked"
+    assert "checker 1 didn't start" in err and "no checker would start" in err
+
+
+many_listings_keep_to_the_limits()
+the_largest_listing_fills_a_batch_exactly()
+a_stalled_reader_holds_up_no_batch()
+only_the_listing_that_kills_checkers_goes_unchecked()
+ctrl_c_spares_the_checkers_until_they_are_done()
+no_checker_outlives_a_killed_dispatcher()
+a_missing_checker_is_reported()
