@@ -1,7 +1,7 @@
 // What's written to a checker in one go: a line for each listing, and then an empty line.
 import ./wire { Listing }
 
-pub type Positive = Size where it >= 1
+pub type Positive = Int where 1 <= it <= Size.max_items()
 
 // `max_bytes` counts all that's written for a batch, including its line ends.
 pub data Limits { max_items: Positive, max_bytes: Positive }
