@@ -13,3 +13,21 @@
 5. My listing is never held back for company past the time when the estimate says that it has to go.
 6. My listing is never lost: its latest revision gets one answer, even if a checker crashes or hangs, and it's never called allowed unless a checker said so.
 7. The summary owns up to every missed deadline.
+
+## Other rules that a user would notice
+- The estimate is a line through a checker's last 32 batches, plus the worst overrun among them. Beyond the sizes that it has measured, it assumes that a smaller batch saves nothing and a larger one takes longer in proportion.
+- A checker that hasn't been timed gets the next batch at once, with no rechecks. Otherwise a batch goes to the quickest idle checker, unless that would be late and a busy one could still be on time.
+- A wait for company ends early by a tenth of the deadline and by the usual gap between listings, so nobody waits in a quiet market. There's no wait if the fixed cost is under a tenth of the batch's time, or if rechecks fill the batch.
+- New listings go in the order of their deadlines, even once they're late, so under lasting overload nearly all are late and none is dropped. A batch is cut short if that gets more of them out on time.
+- Rechecks leave a twentieth of the deadline in hand, and never take a batch past half of the deadline, to leave time for a listing that's about to arrive. So a checker that's slower than that does no rechecks.
+- Rechecks go longest due first, and every one is reported, whether or not its verdict has changed. One that's too large for the spare room goes to the back. Those still due when the input ends are dropped.
+- An earlier revision, or the same line again, is ignored, but a listing that went unchecked may be posted again. The same revision with other contents is refused.
+- An `older` line for a known listing is an edit if its revision is later, and is otherwise ignored. A removal is ignored if a later revision is known.
+- A listing that can't fit in a batch by itself goes unchecked, and still replaces its earlier revision.
+- After a checker fails, the new listings that it left unanswered go again in halves. One goes unchecked once it has been the only one left in three failures. A recheck is put off by up to `--recheck-after`, and goes unchecked after three failures in a row. An unchecked listing isn't rechecked.
+- A failed checker restarts after 50 ms, doubling up to 2 s. The run gives up once every checker has failed to start five times in a row.
+- An unchecked new listing counts as a missed deadline. So does one that's removed, or edited during its check, after its deadline. If that happens before its deadline, it counts as superseded.
+- Blank lines are ignored. A line of input that a signal cuts short is refused.
+- An answer's line may be up to 1 MiB longer than `--max-bytes`.
+- Verdicts that nobody is reading yet wait in memory, and that time isn't counted against their deadlines.
+- When the work is done, a checker's input is closed, and it has 2 s to exit. Whatever it started ends with it.
