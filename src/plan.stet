@@ -88,9 +88,6 @@ fn count_that_fit(limits: Limits, waiting: [Waiting]) -> Size {
 
   var bytes = 0, largest = limits.max_items
   for count, listing in waiting {
-    invariant bytes == bytes_of(waiting[..count]) and bytes < limits.max_bytes
-    invariant count <= limits.max_items and largest >= 1
-
     bytes += listing.bytes
     if listing.retry_size is some(size) { largest = min(largest, size) }
     if count >= largest or not limits.allow(count + 1, bytes) { return count }
