@@ -22,7 +22,7 @@
 - Rechecks leave a twentieth of the deadline in hand, and never take a batch past half of the deadline, to leave time for a listing that's about to arrive. So a checker that's slower than that does no rechecks.
 - Rechecks go longest due first, and every one is reported, whether or not its verdict has changed. One that's too large for the spare room goes to the back. Those still due when the input ends are dropped.
 - An earlier revision, or the same line again, is ignored, but a listing that went unchecked may be posted again. The same revision with other contents is refused.
-- An `older` line for a known listing is an edit if its revision is later, and is otherwise ignored. A removal is ignored if a later revision is known.
+- An `older` line for a known listing is an edit if its revision is later, and is otherwise ignored. A removal is ignored if a later revision is known. After one, any revision of that id counts as new.
 - A listing that can't fit in a batch by itself goes unchecked, and still replaces its earlier revision.
 - After a checker fails, the new listings that it left unanswered go again in halves. One goes unchecked once it has been the only one left in three failures. A recheck is put off by up to `--recheck-after`, and goes unchecked after three failures in a row. An unchecked listing isn't rechecked.
 - A failed checker restarts after 50 ms, doubling up to 2 s. The run gives up once every checker has failed to start five times in a row.

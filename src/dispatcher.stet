@@ -194,6 +194,13 @@ pub fn Dispatcher.next_step(edit self, now: MonotonicTime) -> Step {
       and every listing in packed.listings { @catalog.latest(listing.id) == listing }
   }
 
+  // The checker that it's for will only be believed about the listings in it.
+  claim if result is :send(index, packed) {
+    every id: Text {
+      if @checkers[index].owed(id) is some(listing) { packed.listings.has(listing) }
+    }
+  }
+
   alarms = @checkers.map(one => one.alarm(@timeout))
   if alarms.find_where(alarm => alarm is some(time) and time <= now) is some(index) {
     return @answer_alarm(index, now)

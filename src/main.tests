@@ -250,3 +250,14 @@ test "SIGUSR1 prints the summary so far" with scenarios {
     expect finish(process) == 0 and process.stderr().contains("missed deadlines: 0 of 2 ")
   })
 }
+
+test "a line that a signal cuts short is refused" with scenarios {
+  with_tool(() => {
+    process = start_command("checker")
+    process.type_text(`{"id":"a","revision":1`)
+    pause(1s)
+    process.signal(:term)
+    expect process.wait_for_exit(1s) == 1 and process.stdout() == ""
+    expect process.stderr().contains("refused lines: 1\n")
+  })
+}
