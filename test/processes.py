@@ -73,11 +73,13 @@ def checkers_are_gone():
 def many_listings_keep_to_the_limits():
     count = 200_000
     process = start("--max-items", "50", "--max-bytes", "7000", WRAPPED, WRAPPED)
-    reports, _ = finish(process, b"".join(listing(f"n{n}", "é" * (n % 37)) for n in range(count)))
+    # The first half run into the item limit, and the second half into the byte limit.
+    lines = [listing(f"n{n}", "x" * (n % 37 if n < count / 2 else n % 400)) for n in range(count)]
+    reports, _ = finish(process, b"".join(lines))
     assert process.returncode == 0
     assert len(reports) == len({report["id"] for report in reports}) == count
     assert max(items for items, _ in batches()) == 50
-    assert max(size for _, size in batches()) <= 7000
+    assert 6500 < max(size for _, size in batches()) <= 7000
 
 
 def the_largest_listing_fills_a_batch_exactly():
