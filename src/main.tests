@@ -104,6 +104,22 @@ test "a listing waits for company, and is still on time" with scenarios {
   })
 }
 
+test "an edit that's read in the same moment as a verdict withholds it" with scenarios {
+  with_tool(() => {
+    process = start_command("checker")
+    post(process, "a", 1)
+    pause(100ms)
+
+    // The edit and the checker's answer are both there when the dispatcher next looks.
+    process.signal(:stop)
+    pause(200ms)
+    post(process, "a", 2, `,"text":"ivory"`)
+    process.signal(:cont)
+    expect finish(process) == 0
+    expect process.stdout() == lines([line_for("a", 2, `,"verdict":"prohibited"`)])
+  })
+}
+
 test "a deadline that can't be met is reported" with scenarios {
   with_tool(() => {
     run = run_command("--deadline 150ms checker", input: line_for("a", 1))

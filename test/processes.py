@@ -8,7 +8,8 @@ import subprocess
 import sys
 import time
 
-# It logs each batch's size and its own pid, and dies or hangs if a listing tells it to.
+# It logs each batch's size and its own pid, and dies, hangs or holds its answer until there's a
+# file named "go", if a listing tells it to.
 CHECKER = r"""
 import json, os, sys, time
 print(os.getpid(), file=open("pids", "a"), flush=True)
@@ -22,8 +23,11 @@ for line in sys.stdin.buffer:
     listings, batch = [json.loads(one) for one in batch], []
     if any(one["text"] == "die" for one in listings): os.kill(os.getpid(), 9)
     if any(one["text"] == "hang" for one in listings): time.sleep(100)
+    is_held = any(one["text"] == "hold" for one in listings)
+    while is_held and not os.path.exists("go"): time.sleep(0.01)
     print("\n".join(json.dumps({"id": one["id"], "revision": one["revision"], "verdict": "allowed"})
                     for one in listings), flush=True)
+    if is_held: os.remove("go")
 """
 with open("checker.py", "w") as file:
     file.write(CHECKER)
@@ -60,10 +64,14 @@ def wait_until(condition):
         time.sleep(0.02)
 
 
+def state_of(pid):
+    return open(f"/proc/{pid}/stat").read().rsplit(")", 1)[1].split()[0]
+
+
 def checkers_are_gone():
     def is_running(pid):
         try:
-            return open(f"/proc/{pid}/stat").read().rsplit(")", 1)[1].split()[0] != "Z"
+            return state_of(pid) != "Z"
         except OSError:
             return False
 
@@ -105,6 +113,23 @@ def only_the_listing_that_kills_checkers_goes_unchecked():
     assert len(reports) == 8 and checkers_are_gone()
 
 
+def an_edit_that_is_read_with_a_verdict_withholds_it():
+    process = start(WRAPPED)
+    process.stdin.write(listing("a", "hold"))
+    process.stdin.flush()
+    wait_until(batches)
+
+    # The answer and the edit are both in their pipes when the dispatcher next looks.
+    process.send_signal(signal.SIGSTOP)
+    wait_until(lambda: state_of(process.pid) == "T")
+    open("go", "w").close()
+    wait_until(lambda: not os.path.exists("go"))
+    process.stdin.write(listing("a", revision=2))
+    process.stdin.flush()
+    process.send_signal(signal.SIGCONT)
+    assert [one["revision"] for one in finish(process)[0]] == [2]
+
+
 def ctrl_c_spares_the_checkers_until_they_are_done():
     process = start("--deadline", "1h", WRAPPED)
     process.stdin.write(listing("a"))
@@ -140,6 +165,7 @@ many_listings_keep_to_the_limits()
 the_largest_listing_fills_a_batch_exactly()
 a_stalled_reader_holds_up_no_batch()
 only_the_listing_that_kills_checkers_goes_unchecked()
+an_edit_that_is_read_with_a_verdict_withholds_it()
 ctrl_c_spares_the_checkers_until_they_are_done()
 no_checker_outlives_a_killed_dispatcher()
 a_missing_checker_is_reported()
