@@ -98,6 +98,14 @@ test "a listing waits for a quick checker if the idle one would be late, but not
   expect dispatcher.sent(1.9s) == (0, ["e 1"])
 }
 
+test "a listing isn't held for a quick checker that won't be free in time" {
+  // The quick one is free at 1.6s, and would have to start on "e" by 1.6s.
+  var dispatcher = timed([3s, 400ms])
+  for id in ["a", "b", "c", "d", "e"] { dispatcher.post(id, 1, 0s) }
+  expect dispatcher.sent(0s)?.0 == 1
+  expect dispatcher.sent(0s) == (0, ["e 1"])
+}
+
 test "what a dead checker left unanswered goes to another, unless it has been edited" {
   var dispatcher = timed([100ms, 200ms])
   for id in ["a", "b", "c", "d"] { dispatcher.post(id, 1, 0s) }
@@ -121,6 +129,33 @@ test "a retry waits for a sound checker, rather than go back to one that failed"
   expect dispatcher.sent(60ms) is none
   for id in ["e", "f", "g", "h"] { dispatcher.hear(1, allowed(id, 1), at(200ms)) }
   expect dispatcher.sent(200ms) == (1, ["a 1", "b 1"])
+}
+
+// Sends the next batch to the only checker, which crashes and is ready again 2s later.
+fn Dispatcher.crash_on_batch(edit self, time: Duration) -> List<Text>? {
+  (_, listings) = try @sent(time)
+  @note_exit(0, at(time))
+  expect @next_step(at(time + 2s)) == :start(0)
+  @hear(0, "ready", at(time + 2s)) catch e { panic("{e.why}") }
+  listings
+}
+
+test "an edit isn't blamed for the crashes that the revision before it caused" {
+  var dispatcher = timed([100ms])
+  dispatcher.close_input()
+  dispatcher.post("a", 1, 0s)
+  for time in [0s, 2s] { expect dispatcher.crash_on_batch(time) == ["a 1"] }
+
+  // It may have company again, and it takes three failures of its own to give up on it.
+  dispatcher.post("a", 2, 4s)
+  dispatcher.post("b", 1, 4s)
+  expect dispatcher.crash_on_batch(4s) == ["a 2", "b 1"]
+  for time in [6s, 8s, 10s] {
+    expect dispatcher.verdicts() == []
+    expect dispatcher.crash_on_batch(time) == ["a 2"]
+  }
+
+  expect dispatcher.verdicts() == ["a 2 unchecked"]
 }
 
 test "a recheck that's too large for the spare room doesn't hold up the others" {
