@@ -156,6 +156,16 @@ test "it stops with 3 if nobody reads the verdicts" with scenarios {
   })
 }
 
+test "if the verdicts can't be written, the summary still counts what was left" with scenarios {
+  with_tool(() => {
+    process = start_command("--max-items 1 --deadline 300ms checker")
+    process.close_output()
+    for id in ["a", "b", "c"] { post(process, id) }
+    expect process.wait_for_exit(1m) == 3
+    expect process.stderr().contains("missed deadlines: 2 of 3 (0 late, 2 unchecked)")
+  })
+}
+
 table Fault | program: Str | message: Str {
   crash     | "crash"      | "checker 1 exited with 1"
   hang      | "hang"       | "since it took too long"

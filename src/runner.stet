@@ -82,9 +82,12 @@ fn Runner.dispatch(edit self, signals: SignalQueue, print: fn(take Text)) {
     wake_at = @take_steps()
     reports = @dispatcher.take_reports()
     if not reports.is_empty() { print(reports.map(one => one.line()).join("")) }
-    if @dispatcher.is_finished() { break }
+    if @dispatcher.is_finished() { return }
     @handle_events(signals, wake_at)
   }
+
+  // The output has failed. No more verdicts can go out, but the summary still has to count them.
+  @give_up(:interrupted)
 }
 
 fn Runner.give_up(edit self, trouble: Trouble) {
