@@ -23,6 +23,13 @@ table Stage.being_checked(self) -> Purpose? {
   :waiting(_) or :resting(_) or :set_aside => none
 }
 
+spec fn Stage.place(self) -> Place? {
+  match self {
+    :waiting(place) | :checking(place) | :resting(place) => place
+    :rechecking | :set_aside => none
+  }
+}
+
 type Entry { listing: Listing, stage: Stage, retry_size: Positive? = none, strikes: Int = 0 }
 
 pub type Catalog {
@@ -32,6 +39,29 @@ pub type Catalog {
   last_serial: Int = 0,
 }
   claim every id, entry in @entries { entry.listing.id == id }
+  claim @waiting.is_valid() and @resting.is_valid()
+  // A listing is in the queue that its stage says, and the queues hold nothing else.
+  claim every id, entry in @entries {
+    if entry.stage is :waiting(place) { @waiting.get(place) == id }
+  }
+  claim every id, entry in @entries {
+    if entry.stage is :resting(place) { @resting.get(place) == id }
+  }
+  claim every queued in @waiting.entries() {
+    @entries.get(queued.value)?.stage == :waiting(queued.key)
+  }
+  claim every queued in @resting.entries() {
+    @entries.get(queued.value)?.stage == :resting(queued.key)
+  }
+  // No place is given out twice, so a listing that's put back can't push another out of its queue.
+  claim every _, entry in @entries {
+    if entry.stage.place() is some(place) { place.1 <= @last_serial }
+  }
+  claim every id, entry in @entries {
+    every other_id, other in @entries {
+      if entry.stage.place() is some(place) and other.stage.place() == place { id == other_id }
+    }
+  }
 
 pub type Admission =
   | queued
@@ -42,13 +72,14 @@ pub type Admission =
 
 pub fn Catalog.new() -> Catalog { Catalog {} }
 
-fn Catalog.next_place(edit self, time: MonotonicTime) -> Place {
-  @last_serial += 1
-  (time, @last_serial)
+// These two don't take the Catalog, since they're used while its claims are partly restored.
+fn next_place(edit last_serial: Int, time: MonotonicTime) -> Place {
+  last_serial += 1
+  (time, last_serial)
 }
 
-fn Catalog.entry(self, id: Str) -> edit Entry {
-  @entries.get(id) else panic("a queued id has an entry")
+fn entry_of(entries: Map<Text, Entry>, id: Str) -> edit Entry {
+  entries.get(id) else panic("a queued id has an entry")
 }
 
 pub fn Catalog.submit(edit self, listing: Listing, deadline: MonotonicTime) -> Admission {
@@ -83,7 +114,7 @@ pub fn Catalog.submit(edit self, listing: Listing, deadline: MonotonicTime) -> A
     }
   }
 
-  place = @next_place(deadline)
+  place = next_place(edit @last_serial, deadline)
   _ = @waiting.put(place, listing.id)
   @entries[listing.id] = Entry { listing, stage: :waiting(place) }
   admission
@@ -120,10 +151,15 @@ pub fn Catalog.has_waiting(self) -> Bool { not @waiting.is_empty() }
 
 // The first `count` new listings, earliest deadline first.
 pub fn Catalog.front(self, count: Int) -> List<Waiting> {
+  claim never panics
+
   var front = List<Waiting>()
   for (place, id) in @waiting.pairs() {
+    invariant front.size <= @waiting.size
+    invariant _rest.remaining() == @waiting.entries()[front.size..].map(one => (one.key, one.value))
+
     if front.size == count { break }
-    Entry { listing, retry_size, .. } = @entry(id)
+    Entry { listing, retry_size, .. } = entry_of(@entries, id)
     front.push(Waiting { deadline: place.0, bytes: batch.bytes_for(listing), retry_size })
   }
 
@@ -131,26 +167,34 @@ pub fn Catalog.front(self, count: Int) -> List<Waiting> {
 }
 
 pub fn Catalog.all_waiting(self) -> List<Listing> {
-  @waiting.iter().map((_, id) => @entry(id).listing)
+  claim never panics
+
+  @waiting.iter().map((_, id) => entry_of(@entries, id).listing)
 }
 
 // Hands out the new listing with the earliest deadline, to be checked.
 pub fn Catalog.start_new(edit self) -> Listing? {
+  claim never panics
   claim if result is some(listing) { (old self).latest(listing.id) == listing }
   claim every id: Text { @latest(id) == (old self).latest(id) }
 
   first = try @waiting.pop_first()
-  edit entry = @entry(first.value)
+  edit entry = entry_of(edit @entries, first.value)
   entry.stage = :checking(first.key)
   entry.listing
 }
 
 // The bytes of the first `count` listings that are due for a recheck, longest due first.
 pub fn Catalog.due(self, count: Int, now: MonotonicTime) -> List<Size> {
+  claim never panics
+
   var sizes = List<Size>()
   for (place, id) in @resting.pairs() {
+    invariant sizes.size <= @resting.size
+    invariant _rest.remaining() == @resting.entries()[sizes.size..].map(one => (one.key, one.value))
+
     if sizes.size == count or place.0 > now { break }
-    sizes.push(batch.bytes_for(@entry(id).listing))
+    sizes.push(batch.bytes_for(entry_of(@entries, id).listing))
   }
 
   sizes
@@ -158,24 +202,29 @@ pub fn Catalog.due(self, count: Int, now: MonotonicTime) -> List<Size> {
 
 // Hands out the listing that's first in line for a recheck.
 pub fn Catalog.start_recheck(edit self) -> Listing? {
+  claim never panics
   claim if result is some(listing) { (old self).latest(listing.id) == listing }
   claim every id: Text { @latest(id) == (old self).latest(id) }
 
   first = try @resting.pop_first()
-  edit entry = @entry(first.value)
+  edit entry = entry_of(edit @entries, first.value)
   entry.stage = :rechecking
   entry.listing
 }
 
 // Sends the first recheck to the back of those that are due, so that it can't hold up the rest.
 pub fn Catalog.pass_over(edit self, now: MonotonicTime) {
-  if @resting.pop_first() is some(first) { @rest(first.value, now) }
+  if @resting.first() is some(first) { @rest(first.value, now) }
 }
 
 fn Catalog.rest(edit self, id: Str, until: MonotonicTime) {
-  place = @next_place(until)
+  proved require @entries.get(id) is some(entry) and entry.stage is not :waiting(_)
+
+  edit entry = entry_of(edit @entries, id)
+  if entry.stage is :resting(earlier) { _ = @resting.remove(earlier) }
+  place = next_place(edit @last_serial, until)
   _ = @resting.put(place, id)
-  @entry(id).stage = :resting(place)
+  entry.stage = :resting(place)
 }
 
 // Notes that a checker has answered about `checked`, and says why it was asked. Returns none if the
@@ -222,7 +271,7 @@ pub fn Catalog.put_back(
     :waiting(_) | :resting(_) | :set_aside => return false
   }
 
-  @entry(sent.id).strikes >= max_strikes
+  entry_of(@entries, sent.id).strikes >= max_strikes
 }
 
 // Gives up on a listing that's in one of the queues, and says which.
