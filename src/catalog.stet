@@ -10,12 +10,16 @@ import ./wire { Listing }
 const max_strikes = 3
 
 // A position in a queue: a time, and a serial number that keeps ties in order.
-type Place = (MonotonicTime, Int)
+pub type Place = (MonotonicTime, Int)
 
 // The time in a new listing's Place is its deadline, and in a resting one's when it's due again.
-type Stage = waiting(Place) | checking(Place) | resting(Place) | rechecking | set_aside
+pub type Stage = waiting(Place) | checking(Place) | resting(Place) | rechecking | set_aside
 
 pub type Purpose = new(deadline: MonotonicTime) | recheck
+
+pub spec fn Purpose.deadline(self) -> MonotonicTime? {
+  if self is :new(deadline) { deadline } else { none }
+}
 
 table Stage.being_checked(self) -> Purpose? {
   :checking(place)                         => :new(place.0)
@@ -71,6 +75,27 @@ pub type Admission =
   | conflict  // This revision is known already, with other contents.
 
 pub fn Catalog.new() -> Catalog { Catalog {} }
+
+pub spec fn Catalog.stage(self, id: Str) -> Stage? { @entries.get(id)?.stage }
+
+pub spec fn Catalog.is_queued(self, id: Str) -> Bool {
+  @stage(id) is some(:waiting(_) | :resting(_))
+}
+
+// Whether a listing has been handed out for a checker, and hasn't come back.
+pub spec fn Catalog.is_out(self, id: Str) -> Bool { @stage(id) is some(:checking(_) | :rechecking) }
+
+// The deadline of a listing whose seller is waiting for an answer.
+pub spec fn Catalog.deadline(self, id: Str) -> MonotonicTime? {
+  if @stage(id) is some(:waiting(place) | :checking(place)) { place.0 } else { none }
+}
+
+// Whether every listing but this one has the revision and the stage that it had.
+pub spec fn Catalog.differs_only_in(self, id: Str, was: Catalog) -> Bool {
+  every other: Text {
+    other == id or (@latest(other) == was.latest(other) and @stage(other) == was.stage(other))
+  }
+}
 
 // These two don't take the Catalog, since they're used while its claims are partly restored.
 fn next_place(edit last_serial: Int, time: MonotonicTime) -> Place {
@@ -147,7 +172,13 @@ pub fn Catalog.remove(edit self, id: Str) -> MonotonicTime? {
   }
 }
 
-pub fn Catalog.has_waiting(self) -> Bool { not @waiting.is_empty() }
+pub fn Catalog.has_waiting(self) -> Bool {
+  claim every id: Text {
+    if @stage(id) is some(:waiting(_)) { result }
+  }
+
+  not @waiting.is_empty()
+}
 
 // The first `count` new listings, earliest deadline first.
 pub fn Catalog.front(self, count: Int) -> List<Waiting> {
@@ -255,6 +286,11 @@ pub fn Catalog.put_back(
   // A failure never brings back a revision that has been replaced.
   claim every id: Text { @latest(id) == (old self).latest(id) }
 
+  // The latest revision goes back in its queue, and a seller's deadline stays as it was.
+  claim @differs_only_in(sent.id, old self) and @deadline(sent.id) == (old self).deadline(sent.id)
+  claim if @is_out(sent.id) { (old self).is_out(sent.id) and @latest(sent.id) != sent }
+  claim if result { @latest(sent.id) == sent and @is_queued(sent.id) }
+
   edit entry = @entries.get(sent.id) else return false
   if entry.listing != sent { return false }
   match entry.stage {
@@ -276,6 +312,13 @@ pub fn Catalog.put_back(
 
 // Gives up on a listing that's in one of the queues, and says which.
 pub fn Catalog.set_aside(edit self, id: Str) -> Purpose? {
+  claim (result is not none) == (old self).is_queued(id)
+  claim if result is some(purpose) {
+    @stage(id) == :set_aside and purpose.deadline() == (old self).deadline(id)
+  }
+
+  claim @latest(id) == (old self).latest(id) and @differs_only_in(id, old self)
+
   edit entry = try @entries.get(id)
   match entry.stage {
     :waiting(place) => {

@@ -49,6 +49,15 @@ pub fn Checker.owed(self, id: Str) -> read Listing? {
   job.unanswered.get(id)
 }
 
+// All the listings that it was sent, and hasn't answered about.
+pub fn Checker.unanswered(self) -> List<Listing> {
+  claim every id: Text {
+    if @owed(id) is some(listing) { result.has(listing) and listing.id == id }
+  }
+
+  if @state is :busy(job) { job.unanswered.values() } else { [] }
+}
+
 pub fn Checker.is_hopeless(self) -> Bool { @false_starts >= max_false_starts and not @is_idle() }
 
 // When it has to be started, if it's down, or else stopped for taking too long.
@@ -67,24 +76,23 @@ pub fn Checker.start(edit self, now: MonotonicTime) {
   @state = :starting(now)
 }
 
-// Notes a failure, and returns the listings that it won't be answering about. Nothing that it says
-// from now on is believed.
-pub fn Checker.stop(edit self, now: MonotonicTime) -> List<Listing> {
-  var unanswered = List<Listing>()
+// Notes a failure. Nothing that it says from now on is believed.
+pub fn Checker.stop(edit self, now: MonotonicTime) {
+  claim not @is_busy()
+
   match @state {
-    :down(_) | :stopping => return []
+    :down(_) | :stopping => return
     :starting(_) => @false_starts += 1
     :idle(since) if now - since < settling_time => @false_starts += 1
     :idle(_) => {
       @false_starts = 0
       @pause = 0s
     }
-    :busy(job) => unanswered = job.unanswered.values()
+    :busy(_) => {}
   }
 
   @pause = (@pause * 2).clamp(shortest_pause, longest_pause)
   @state = :stopping
-  unanswered
 }
 
 // Its process has gone, after `stop`.
@@ -106,6 +114,8 @@ pub fn Checker.begin(edit self, batch: Batch, now: MonotonicTime) {
     if @owed(id) is some(listing) { batch.listings.has(listing) }
   }
 
+  claim every listing in batch.listings { @owed(listing.id) is not none }
+
   unanswered = Map.of(batch.listings, listing => (listing.id, listing))
   @state = :busy(Job { sent: now, size: batch.listings.size, unanswered })
   @false_starts = 0
@@ -120,6 +130,11 @@ pub fn Checker.hear(edit self, line: [u8], now: MonotonicTime) -> Checked? {
       and listing.id == answer.id
       and listing.revision == answer.revision
       and answer == wire.parse_answer(line)
+  }
+
+  // It still owes all the rest.
+  claim every id: Text {
+    (succeeds and result?.answer.id == id) or @owed(id) == (old self).owed(id)
   }
 
   if line.trim().is_empty() { return none }

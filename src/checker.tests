@@ -38,8 +38,9 @@ test "a stopped checker gives back what it hasn't answered, and is no longer bel
   var checker = busy_checker()
   expect checker.alarm(10s) == at(11s)
   _ = checker.hear(allowed("b", 1), at(1.1s))
-  expect checker.stop(at(11s)).map(listing => listing.id) == ["a"]
-  expect checker.hear(allowed("a", 1), at(11s)) is none and checker.stop(at(11s)) == []
+  expect checker.unanswered().map(listing => listing.id) == ["a"]
+  checker.stop(at(11s))
+  expect checker.hear(allowed("a", 1), at(11s)) is none and checker.unanswered() == []
   expect checker.cost() is none
 }
 
@@ -50,7 +51,7 @@ test "restarts slow down, and five false starts in a row are hopeless" {
     expect checker.is_hopeless() == (count >= 5)
     checker.start(at(0s))
     if says_ready { _ = checker.hear("ready", at(0s)) }
-    _ = checker.stop(at(0s))
+    checker.stop(at(0s))
     checker.end(at(0s))
     expect checker.alarm(10s) == at(pause)
   }

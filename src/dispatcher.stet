@@ -1,6 +1,6 @@
 // All of the dispatcher's state and rules. It's told what has happened and when, and says what to
 // do next. It uses no ports, so tests can put it through any order of events.
-import ./batch { Batch }
+import ./batch { Batch, Limits }
 import ./catalog { Catalog, Purpose }
 import ./checker { Checked, Checker }
 import ./cost { Span }
@@ -24,6 +24,12 @@ pub type Dispatcher {
   pub readonly is_input_open: Bool = true,
   pub readonly summary: Summary = Summary.new(),
 }
+  // A listing that has left the queues is with a checker, which owes an answer about it.
+  claim every id: Text {
+    if @catalog.is_out(id) {
+      any one in @checkers { one.owed(id) == @catalog.latest(id) }
+    }
+  }
 
 pub type Step =
   | send(checker: Size, Batch)
@@ -106,6 +112,11 @@ fn Dispatcher.note_arrival(edit self, now: MonotonicTime) {
 pub fn Dispatcher.close_input(edit self) { @is_input_open = false }
 
 pub fn Dispatcher.is_finished(self) -> Bool {
+  // The run doesn't end while any seller is waiting for an answer.
+  claim if result {
+    every id: Text { @catalog.deadline(id) is none }
+  }
+
   not @is_input_open and not @catalog.has_waiting() and not @checkers.any(one => one.is_busy())
 }
 
@@ -134,6 +145,10 @@ pub fn Dispatcher.hear(edit self, index: Size, line: [u8], now: MonotonicTime) {
 }
 
 fn Dispatcher.give_up_on(edit self, listing: Listing, reason: Str, now: MonotonicTime) {
+  claim @catalog.stage(listing.id) == :set_aside
+  claim @catalog.latest(listing.id) == (old @catalog).latest(listing.id)
+  claim @catalog.differs_only_in(listing.id, old @catalog)
+
   purpose = @catalog.set_aside(listing.id) else panic("only a queued listing is given up on")
   @announce(listing, purpose, :unchecked, reason, now)
 }
@@ -160,14 +175,20 @@ fn Dispatcher.announce(
 
 // Takes back a checker's work. It's started again once `note_exit` says that its process has gone.
 pub fn Dispatcher.dismiss(edit self, index: Size, now: MonotonicTime) {
-  unanswered = @checkers[index].stop(now)
+  unanswered = @checkers[index].unanswered()
   for position, listing in unanswered {
+    invariant every done in unanswered[..position] {
+      not @catalog.is_out(done.id) or @catalog.latest(done.id) != done
+    }
+
     // Rechecks are spread over the next period, to part them from any that's at fault.
     recheck_at = now + @recheck_after / unanswered.size * (position + 1)
     if @catalog.put_back(listing, unanswered.size, recheck_at) {
       @give_up_on(listing, "checkers keep failing on it", now)
     }
   }
+
+  @checkers[index].stop(now)
 }
 
 pub fn Dispatcher.note_exit(edit self, index: Size, now: MonotonicTime) {
@@ -237,7 +258,7 @@ fn Dispatcher.next_batch(edit self, now: MonotonicTime) -> Step {
   match plan.decide(@policy, demand, @checkers[index].cost(), now) {
     :wait(until) => :sleep(until)
     :send(planned) => {
-      packed = @pack(planned)
+      packed = pack(edit @catalog, @policy.limits, planned)
       is_blocked = demand.rechecks.first() is some(bytes) and not packed.has_bytes_for(bytes)
       if planned.rechecks == 0 and is_blocked { @catalog.pass_over(now) }
       @checkers[index].begin(packed, now)
@@ -279,13 +300,17 @@ fn Dispatcher.rescue_time(
   times.max()
 }
 
-fn Dispatcher.pack(edit self, planned: Plan) -> Batch {
-  claim result.limits == @policy.limits
-  claim every listing in result.listings { @catalog.latest(listing.id) == listing }
+fn pack(edit catalog: Catalog, limits: Limits, planned: Plan) -> Batch {
+  claim result.limits == limits
+  claim every listing in result.listings { catalog.latest(listing.id) == listing }
+  claim every id: Text { catalog.latest(id) == (old catalog).latest(id) }
+  claim every id: Text {
+    catalog.stage(id) == (old catalog).stage(id) or result.listings.any(listing => listing.id == id)
+  }
 
-  var packed = Batch.new(@policy.limits)
+  var packed = Batch.new(limits)
   for count in 0..planned.new + planned.rechecks {
-    next = if count < planned.new { @catalog.start_new() } else { @catalog.start_recheck() }
+    next = if count < planned.new { catalog.start_new() } else { catalog.start_recheck() }
     listing = next else panic("a plan only takes listings that are queued")
     if not packed.add(listing) { panic("a plan keeps to the limits") }
   }

@@ -1,4 +1,3 @@
-import ./batch { Limits }
 import ./helpers { allowed, at, line_for }
 
 const policy = Policy { limits: Limits { max_items: 4, max_bytes: 200 }, deadline: 2s }
