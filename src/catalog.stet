@@ -78,6 +78,8 @@ pub fn Catalog.new() -> Catalog { Catalog {} }
 
 pub spec fn Catalog.stage(self, id: Str) -> Stage? { @entries.get(id)?.stage }
 
+pub spec fn Catalog.is_waiting(self, id: Str) -> Bool { @stage(id) is some(:waiting(_)) }
+
 pub spec fn Catalog.is_queued(self, id: Str) -> Bool {
   @stage(id) is some(:waiting(_) | :resting(_))
 }
@@ -116,8 +118,20 @@ pub fn Catalog.submit(edit self, listing: Listing, deadline: MonotonicTime) -> A
     @latest(listing.id) == listing
   }
 
-  claim every id: Text {
-    if id != listing.id { @latest(id) == (old self).latest(id) }
+  claim @differs_only_in(listing.id, old self)
+
+  // If it's taken, it's waiting to be sent, with the deadline of any revision that was waiting.
+  claim if result is :outdated | :conflict {
+    @stage(listing.id) == (old self).stage(listing.id)
+  } else {
+    @latest(listing.id) == listing
+      and @is_waiting(listing.id)
+      and @deadline(listing.id)
+        == if (old self).is_waiting(listing.id) {
+          (old self).deadline(listing.id)
+        } else {
+          deadline
+        }
   }
 
   var admission = Admission.queued
@@ -148,6 +162,8 @@ pub fn Catalog.submit(edit self, listing: Listing, deadline: MonotonicTime) -> A
 // Adds a listing that needs only a recheck.
 pub fn Catalog.add_older(edit self, listing: Listing, now: MonotonicTime) {
   require @latest(listing.id) is none
+  claim @latest(listing.id) == listing and @stage(listing.id) is some(:resting(_))
+  claim @differs_only_in(listing.id, old self)
 
   @entries[listing.id] = Entry { listing, stage: :set_aside }
   @rest(listing.id, now)
@@ -174,7 +190,7 @@ pub fn Catalog.remove(edit self, id: Str) -> MonotonicTime? {
 
 pub fn Catalog.has_waiting(self) -> Bool {
   claim every id: Text {
-    if @stage(id) is some(:waiting(_)) { result }
+    if @is_waiting(id) { result }
   }
 
   not @waiting.is_empty()
@@ -199,6 +215,14 @@ pub fn Catalog.front(self, count: Int) -> List<Waiting> {
 
 pub fn Catalog.all_waiting(self) -> List<Listing> {
   claim never panics
+  claim every listing in result { @is_waiting(listing.id) and @latest(listing.id) == listing }
+  claim every j in 0..result.size {
+    every i in 0..j { result[i].id != result[j].id }
+  }
+
+  claim every id: Text {
+    if @is_waiting(id) { result.any(listing => listing.id == id) }
+  }
 
   @waiting.iter().map((_, id) => entry_of(@entries, id).listing)
 }

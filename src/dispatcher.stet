@@ -93,6 +93,8 @@ fn Dispatcher.submit(edit self, listing: Listing, now: MonotonicTime) {
 }
 
 fn Dispatcher.check_size(edit self, listing: Listing, now: MonotonicTime) {
+  proved require @catalog.is_queued(listing.id) and @catalog.latest(listing.id) == listing
+
   if not @policy.limits.allow(1, batch.bytes_for(listing)) {
     @give_up_on(listing, "it's too large for a batch", now)
   }
@@ -145,6 +147,7 @@ pub fn Dispatcher.hear(edit self, index: Size, line: [u8], now: MonotonicTime) {
 }
 
 fn Dispatcher.give_up_on(edit self, listing: Listing, reason: Str, now: MonotonicTime) {
+  proved require @catalog.is_queued(listing.id) and @catalog.latest(listing.id) == listing
   claim @catalog.stage(listing.id) == :set_aside
   claim @catalog.latest(listing.id) == (old @catalog).latest(listing.id)
   claim @catalog.differs_only_in(listing.id, old @catalog)
@@ -175,6 +178,9 @@ fn Dispatcher.announce(
 
 // Takes back a checker's work. It's started again once `note_exit` says that its process has gone.
 pub fn Dispatcher.dismiss(edit self, index: Size, now: MonotonicTime) {
+  claim @checkers.size == old @checkers.size and not @checkers[index].is_busy()
+  claim every other, one in @checkers { other == index or identical(one, (old @checkers)[other]) }
+
   unanswered = @checkers[index].unanswered()
   for position, listing in unanswered {
     invariant every done in unanswered[..position] {
@@ -200,9 +206,29 @@ pub fn Dispatcher.is_hopeless(self) -> Bool { @checkers.all(one => one.is_hopele
 
 // Finishes at once, and reports every new listing that has no verdict as unchecked.
 pub fn Dispatcher.abandon(edit self, reason: Str, now: MonotonicTime) {
+  claim every id: Text { @catalog.deadline(id) is none }
+
   @close_input()
-  for index in 0..@checkers.size { @dismiss(index, now) }
-  for listing in @catalog.all_waiting() { @give_up_on(listing, reason, now) }
+  for index in 0..@checkers.size {
+    invariant index <= @checkers.size and @checkers.size == old @checkers.size
+    invariant every one in @checkers[..index] { not one.is_busy() }
+
+    @dismiss(index, now)
+  }
+
+  waiting = @catalog.all_waiting()
+  for position, listing in waiting {
+    invariant every one in @checkers { not one.is_busy() }
+    invariant every left in waiting[position..] {
+      @catalog.is_waiting(left.id) and @catalog.latest(left.id) == left
+    }
+
+    invariant every id: Text {
+      if @catalog.is_waiting(id) { waiting[position..].any(left => left.id == id) }
+    }
+
+    @give_up_on(listing, reason, now)
+  }
 }
 
 pub fn Dispatcher.take_reports(edit self) -> List<Report> { replace(edit @reports, []) }
