@@ -79,10 +79,9 @@ pub fn Catalog.new() -> Catalog { Catalog {} }
 pub spec fn Catalog.stage(self, id: Str) -> Stage? { @entries.get(id)?.stage }
 
 pub spec fn Catalog.is_waiting(self, id: Str) -> Bool { @stage(id) is some(:waiting(_)) }
+pub spec fn Catalog.is_resting(self, id: Str) -> Bool { @stage(id) is some(:resting(_)) }
 
-pub spec fn Catalog.is_queued(self, id: Str) -> Bool {
-  @stage(id) is some(:waiting(_) | :resting(_))
-}
+pub spec fn Catalog.is_queued(self, id: Str) -> Bool { @is_waiting(id) or @is_resting(id) }
 
 // Whether a listing has been handed out for a checker, and hasn't come back.
 pub spec fn Catalog.is_out(self, id: Str) -> Bool { @stage(id) is some(:checking(_) | :rechecking) }
@@ -162,7 +161,7 @@ pub fn Catalog.submit(edit self, listing: Listing, deadline: MonotonicTime) -> A
 // Adds a listing that needs only a recheck.
 pub fn Catalog.add_older(edit self, listing: Listing, now: MonotonicTime) {
   require @latest(listing.id) is none
-  claim @latest(listing.id) == listing and @stage(listing.id) is some(:resting(_))
+  claim @latest(listing.id) == listing and @is_resting(listing.id)
   claim @differs_only_in(listing.id, old self)
 
   @entries[listing.id] = Entry { listing, stage: :set_aside }
@@ -269,6 +268,11 @@ pub fn Catalog.start_recheck(edit self) -> Listing? {
 
 // Sends the first recheck to the back of those that are due, so that it can't hold up the rest.
 pub fn Catalog.pass_over(edit self, now: MonotonicTime) {
+  claim every id: Text {
+    @latest(id) == (old self).latest(id)
+      and (@stage(id) == (old self).stage(id) or (@is_resting(id) and (old self).is_resting(id)))
+  }
+
   if @resting.first() is some(first) { @rest(first.value, now) }
 }
 
@@ -287,6 +291,16 @@ fn Catalog.rest(edit self, id: Str, until: MonotonicTime) {
 pub fn Catalog.settle(edit self, checked: Listing, recheck_at: MonotonicTime) -> Purpose? {
   claim if result is not none { (old self).latest(checked.id) == checked }
   claim every id: Text { @latest(id) == (old self).latest(id) }
+
+  // The latest revision's verdict always counts if it was out, and then the seller's wait is over.
+  claim (result is not none) == ((old self).is_out(checked.id) and @latest(checked.id) == checked)
+  claim if result is some(purpose) {
+    @is_resting(checked.id) and purpose.deadline() == (old self).deadline(checked.id)
+  } else {
+    @stage(checked.id) == (old self).stage(checked.id)
+  }
+
+  claim @differs_only_in(checked.id, old self)
 
   edit entry = try @entries.get(checked.id)
   if entry.listing != checked { return none }

@@ -132,6 +132,13 @@ pub fn Checker.hear(edit self, line: [u8], now: MonotonicTime) -> Checked? {
       and answer == wire.parse_answer(line)
   }
 
+  // An answer that it owes is always taken.
+  claim if not line.trim().is_empty()
+      and wire.parse_answer(line) returns answer
+      and (old self).owed(answer.id)?.revision == answer.revision {
+    succeeds and result is not none
+  }
+
   // It still owes all the rest.
   claim every id: Text {
     (succeeds and result?.answer.id == id) or @owed(id) == (old self).owed(id)

@@ -30,6 +30,45 @@ pub type Dispatcher {
       any one in @checkers { one.owed(id) == @catalog.latest(id) }
     }
   }
+  // Only a line of input begins a wait, or ends one with no answer. `receive` says how.
+  claim every method except [receive, submit, add_older, remove, announce, take_reports] {
+    @loses_nothing(old self)
+  }
+  // Only a checker's answer leads to a verdict of allowed or prohibited.
+  claim every method except [hear, announce, take_reports] { @adds_no_verdict(old self) }
+
+// How many of the reports that haven't been taken answer this listing's seller.
+spec fn Dispatcher.answers(self, id: Str) -> Int {
+  @reports.count(report => report.id == id and report.recheck is none)
+}
+
+// Whether this listing has the revision that it had, and its seller is either waiting for the same
+// deadline, or has been given exactly one answer. A seller who wasn't waiting has been given none.
+spec fn Dispatcher.accounts_for(self, id: Str, was: Dispatcher) -> Bool {
+  deadline = @catalog.deadline(id)
+  answers = @answers(id) - was.answers(id)
+  @catalog.latest(id) == was.catalog.latest(id)
+    and if deadline == was.catalog.deadline(id) {
+      answers == 0
+    } else {
+      deadline is none and answers == 1
+    }
+}
+
+// Whether the earlier reports are still there, and each later one names the latest revision.
+spec fn Dispatcher.only_adds_reports(self, was: Dispatcher) -> Bool {
+  was.reports.is_prefix_of(@reports) and every at in was.reports.size..@reports.size {
+    @catalog.latest(@reports[at].id)?.revision == @reports[at].revision
+  }
+}
+
+spec fn Dispatcher.loses_nothing(self, was: Dispatcher) -> Bool {
+  @only_adds_reports(was) and every id: Text { @accounts_for(id, was) }
+}
+
+spec fn Dispatcher.adds_no_verdict(self, was: Dispatcher) -> Bool {
+  every at in was.reports.size..@reports.size { @reports[at].verdict == :unchecked }
+}
 
 pub type Step =
   | send(checker: Size, Batch)
@@ -141,6 +180,16 @@ pub fn Dispatcher.hear(edit self, index: Size, line: [u8], now: MonotonicTime) {
       and sent.revision == report.revision
       and @catalog.latest(report.id) == sent)
 
+  // And such an answer is always reported, if the listing is still out.
+  claim if not line.trim().is_empty()
+      and wire.parse_answer(line) returns answer
+      and (old self).checkers[index].owed(answer.id) is some(sent)
+      and sent.revision == answer.revision
+      and (old @catalog).latest(answer.id) == sent
+      and (old @catalog).is_out(answer.id) {
+    succeeds and @reports.size == old @reports.size + 1 and @catalog.deadline(answer.id) is none
+  }
+
   Checked { listing, answer } = @checkers[index].hear(line, now) else return
   purpose = @catalog.settle(listing, now + @recheck_after) else return
   @announce(listing, purpose, Outcome.of(answer.verdict), answer.reason, now)
@@ -183,6 +232,7 @@ pub fn Dispatcher.dismiss(edit self, index: Size, now: MonotonicTime) {
 
   unanswered = @checkers[index].unanswered()
   for position, listing in unanswered {
+    invariant @loses_nothing(old self) and @adds_no_verdict(old self)
     invariant every done in unanswered[..position] {
       not @catalog.is_out(done.id) or @catalog.latest(done.id) != done
     }
@@ -210,6 +260,7 @@ pub fn Dispatcher.abandon(edit self, reason: Str, now: MonotonicTime) {
 
   @close_input()
   for index in 0..@checkers.size {
+    invariant @loses_nothing(old self) and @adds_no_verdict(old self)
     invariant index <= @checkers.size and @checkers.size == old @checkers.size
     invariant every one in @checkers[..index] { not one.is_busy() }
 
@@ -218,6 +269,7 @@ pub fn Dispatcher.abandon(edit self, reason: Str, now: MonotonicTime) {
 
   waiting = @catalog.all_waiting()
   for position, listing in waiting {
+    invariant @loses_nothing(old self) and @adds_no_verdict(old self)
     invariant every one in @checkers { not one.is_busy() }
     invariant every left in waiting[position..] {
       @catalog.is_waiting(left.id) and @catalog.latest(left.id) == left
@@ -231,7 +283,13 @@ pub fn Dispatcher.abandon(edit self, reason: Str, now: MonotonicTime) {
   }
 }
 
-pub fn Dispatcher.take_reports(edit self) -> List<Report> { replace(edit @reports, []) }
+pub fn Dispatcher.take_reports(edit self) -> List<Report> {
+  // Each report is handed over once.
+  claim result == old @reports and @reports.is_empty()
+  claim identical(self, Dispatcher { ..old self, reports: @reports })
+
+  replace(edit @reports, [])
+}
 
 // Call this after any event, and again until it says to sleep.
 pub fn Dispatcher.next_step(edit self, now: MonotonicTime) -> Step {
@@ -329,7 +387,11 @@ fn Dispatcher.rescue_time(
 fn pack(edit catalog: Catalog, limits: Limits, planned: Plan) -> Batch {
   claim result.limits == limits
   claim every listing in result.listings { catalog.latest(listing.id) == listing }
-  claim every id: Text { catalog.latest(id) == (old catalog).latest(id) }
+  claim every id: Text {
+    catalog.latest(id) == (old catalog).latest(id)
+      and catalog.deadline(id) == (old catalog).deadline(id)
+  }
+
   claim every id: Text {
     catalog.stage(id) == (old catalog).stage(id) or result.listings.any(listing => listing.id == id)
   }
