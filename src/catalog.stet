@@ -91,6 +91,11 @@ pub spec fn Catalog.deadline(self, id: Str) -> MonotonicTime? {
   if @stage(id) is some(:waiting(place) | :checking(place)) { place.0 } else { none }
 }
 
+// Whether no checker's failure counts against a listing.
+pub spec fn Catalog.is_blameless(self, id: Str) -> Bool {
+  @entries.get(id) is some(entry) and entry.strikes == 0 and entry.retry_size is none
+}
+
 // Whether every listing but this one has the revision and the stage that it had.
 pub spec fn Catalog.differs_only_in(self, id: Str, was: Catalog) -> Bool {
   every other: Text {
@@ -125,6 +130,7 @@ pub fn Catalog.submit(edit self, listing: Listing, deadline: MonotonicTime) -> A
   } else {
     @latest(listing.id) == listing
       and @is_waiting(listing.id)
+      and @is_blameless(listing.id)
       and @deadline(listing.id)
         == if (old self).is_waiting(listing.id) {
           (old self).deadline(listing.id)
@@ -132,6 +138,12 @@ pub fn Catalog.submit(edit self, listing: Listing, deadline: MonotonicTime) -> A
           deadline
         }
   }
+
+  // It's only turned away if this revision or a later one is known.
+  claim (result is :outdated | :conflict)
+    == ((old self).latest(listing.id) is some(known)
+      and known.revision >= listing.revision
+      and not (known == listing and (old self).stage(listing.id) == :set_aside))
 
   var admission = Admission.queued
   if edit @entries.get(listing.id) is some(known) {
@@ -172,6 +184,9 @@ pub fn Catalog.latest(self, id: Str) -> read Listing? { @entries.get(id)?.listin
 
 // Forgets a listing. Returns its deadline if a seller was still waiting for its verdict.
 pub fn Catalog.remove(edit self, id: Str) -> MonotonicTime? {
+  claim result == (old self).deadline(id)
+  claim @latest(id) is none and @differs_only_in(id, old self)
+
   entry = try @entries.swap_remove(id)
   match entry.stage {
     :waiting(place) => {

@@ -6,7 +6,7 @@ import ./checker { Checked, Checker }
 import ./cost { Span }
 import ./plan { Demand, Plan, Policy, Waiting }
 import ./report { Outcome, Report, Summary }
-import ./wire { Answer, BadLine, Listing }
+import ./wire { Answer, BadLine, Event, Listing }
 
 // `timeout` is how long a checker may take to start, or over a batch.
 pub data Settings { policy: Policy, timeout: Duration, recheck_after: Duration }
@@ -81,8 +81,76 @@ pub fn Dispatcher.new(settings: Settings, checker_count: Size) -> Dispatcher {
   Dispatcher { policy, timeout, recheck_after, checkers: List.filled(checker_count, Checker.new()) }
 }
 
+// Whether a line brings a revision that a seller will wait for: a new listing, an edit, or another
+// try at one that went unchecked.
+spec fn Dispatcher.is_news(self, event: Event, listing: Listing) -> Bool {
+  known = @catalog.latest(listing.id) else return event == :posted
+  is_retry = event == :posted and known == listing and @catalog.stage(listing.id) == :set_aside
+  event != :removed and (known.revision < listing.revision or is_retry)
+}
+
+// Whether this is now its listing's only revision, and is waiting to be sent, with the deadline of
+// any revision that was waiting. If no batch could hold it, it has been answered instead.
+spec fn Dispatcher.has_taken_in(
+  self,
+  listing: Listing,
+  now: MonotonicTime,
+  was: Dispatcher,
+) -> Bool {
+  id = listing.id
+  deadline = if was.catalog.is_waiting(id) {
+    was.catalog.deadline(id)
+  } else {
+    some(now + @policy.deadline)
+  }
+
+  @catalog.latest(id) == listing
+    and if listing.line.size + 2 <= @policy.limits.max_bytes {
+      @catalog.is_waiting(id)
+        and @catalog.is_blameless(id)
+        and @catalog.deadline(id) == deadline
+        and @answers(id) == was.answers(id)
+    } else {
+      @catalog.deadline(id) is none and @answers(id) == was.answers(id) + 1
+    }
+}
+
+// What a line does to its listing. It leaves every other listing as it was.
+spec fn Dispatcher.has_received(
+  self,
+  event: Event,
+  listing: Listing,
+  now: MonotonicTime,
+  was: Dispatcher,
+) -> Bool {
+  id = listing.id
+  known = was.catalog.latest(id)
+  is_unanswered = @catalog.deadline(id) is none and @answers(id) == was.answers(id)
+  @only_adds_reports(was)
+    and every other: Text { other == id or @accounts_for(other, was) }
+    and if was.is_news(event, listing) {
+      @has_taken_in(listing, now, was)
+    } else if event == :removed and known is some(gone) and gone.revision <= listing.revision {
+      @catalog.latest(id) is none and is_unanswered
+    } else if event == :older and known is none {
+      @catalog.latest(id) == listing and is_unanswered
+    } else {
+      @catalog.latest(id) == known
+        and @catalog.stage(id) == was.catalog.stage(id)
+        and @reports == was.reports
+    }
+}
+
 // Takes a line of input. If it fails, the line is counted and has no other effect.
 pub fn Dispatcher.receive(edit self, line: [u8], now: MonotonicTime) {
+  // A line that can be read has its effect, and is only refused if it reuses a known revision.
+  claim if not line.trim().is_empty() and wire.parse_input(line) returns (event, listing) {
+    @has_received(event, listing, now, old self)
+      and (succeeds or (old @catalog).latest(listing.id)?.revision == listing.revision)
+  }
+
+  claim if fails or line.trim().is_empty() { @loses_nothing(old self) }
+
   if line.trim().is_empty() { return }
   {
     (event, listing) = wire.parse_input(line)
@@ -99,6 +167,8 @@ pub fn Dispatcher.receive(edit self, line: [u8], now: MonotonicTime) {
 
 // A revision that's later than the known one is an edit, whatever its line calls it.
 fn Dispatcher.add_older(edit self, listing: Listing, now: MonotonicTime) {
+  claim succeeds and @has_received(:older, listing, now, old self)
+
   if @catalog.latest(listing.id) is some(known) {
     if listing.revision > known.revision { @submit(listing, now) }
     return
@@ -109,6 +179,8 @@ fn Dispatcher.add_older(edit self, listing: Listing, now: MonotonicTime) {
 }
 
 fn Dispatcher.remove(edit self, listing: Listing, now: MonotonicTime) {
+  claim @has_received(:removed, listing, now, old self)
+
   known = @catalog.latest(listing.id) else return
   if known.revision > listing.revision { return }
   if @catalog.remove(listing.id) is some(deadline) {
@@ -117,6 +189,11 @@ fn Dispatcher.remove(edit self, listing: Listing, now: MonotonicTime) {
 }
 
 fn Dispatcher.submit(edit self, listing: Listing, now: MonotonicTime) {
+  claim @has_received(:posted, listing, now, old self)
+  claim if fails {
+    (old @catalog).latest(listing.id)?.revision == listing.revision and @loses_nothing(old self)
+  }
+
   match @catalog.submit(listing, now + @policy.deadline) {
     :queued => @note_arrival(now)
     :overtook(deadline) => {
@@ -133,6 +210,11 @@ fn Dispatcher.submit(edit self, listing: Listing, now: MonotonicTime) {
 
 fn Dispatcher.check_size(edit self, listing: Listing, now: MonotonicTime) {
   proved require @catalog.is_queued(listing.id) and @catalog.latest(listing.id) == listing
+  claim if listing.line.size + 2 <= @policy.limits.max_bytes {
+    identical(self, old self)
+  } else {
+    @catalog.stage(listing.id) == :set_aside
+  }
 
   if not @policy.limits.allow(1, batch.bytes_for(listing)) {
     @give_up_on(listing, "it's too large for a batch", now)
