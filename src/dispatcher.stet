@@ -30,6 +30,7 @@ pub type Dispatcher {
       any one in @checkers { one.owed(id) == @catalog.latest(id) }
     }
   }
+  claim every method { @policy == old @policy and @timeout == old @timeout }
   // Only a line of input begins a wait, or ends one with no answer. `receive` says how.
   claim every method except [receive, submit, add_older, remove, announce, take_reports] {
     @loses_nothing(old self)
@@ -63,11 +64,27 @@ spec fn Dispatcher.only_adds_reports(self, was: Dispatcher) -> Bool {
 }
 
 spec fn Dispatcher.loses_nothing(self, was: Dispatcher) -> Bool {
-  @only_adds_reports(was) and every id: Text { @accounts_for(id, was) }
+  @only_adds_reports(was) and @counts_reports(was, 0) and every id: Text { @accounts_for(id, was) }
 }
 
 spec fn Dispatcher.adds_no_verdict(self, was: Dispatcher) -> Bool {
   every at in was.reports.size..@reports.size { @reports[at].verdict == :unchecked }
+}
+
+// Whether the summary has counted each later answer to a seller, as missed if it's late or
+// unchecked, and otherwise as on time. `dropped` more have missed their deadlines with no answer.
+spec fn Dispatcher.counts_reports(self, was: Dispatcher, dropped: Int) -> Bool {
+  missed = @reports.count(report => is_miss(report)) - was.reports.count(report => is_miss(report))
+  met = @reports.count(report => is_on_time(report))
+    - was.reports.count(report => is_on_time(report))
+  @summary.late + @summary.unchecked == was.summary.late + was.summary.unchecked + missed + dropped
+    and @summary.on_time == was.summary.on_time + met
+}
+
+spec fn is_miss(report: Report) -> Bool { report.recheck is none and not is_on_time(report) }
+
+spec fn is_on_time(report: Report) -> Bool {
+  report.recheck is none and report.late_ms is none and report.verdict != :unchecked
 }
 
 pub type Step =
@@ -126,11 +143,17 @@ spec fn Dispatcher.has_received(
   id = listing.id
   known = was.catalog.latest(id)
   is_unanswered = @catalog.deadline(id) is none and @answers(id) == was.answers(id)
-  @only_adds_reports(was)
+  is_removal = event == :removed and known is some(gone) and gone.revision <= listing.revision
+
+  // Removing a listing, or editing one that a checker has, can't hide a deadline that has passed.
+  ends_wait = is_removal or (was.is_news(event, listing) and not was.catalog.is_waiting(id))
+  is_overdue = was.catalog.deadline(id) is some(deadline) and deadline < now
+  @counts_reports(was, if ends_wait and is_overdue { 1 } else { 0 })
+    and @only_adds_reports(was)
     and every other: Text { other == id or @accounts_for(other, was) }
     and if was.is_news(event, listing) {
       @has_taken_in(listing, now, was)
-    } else if event == :removed and known is some(gone) and gone.revision <= listing.revision {
+    } else if is_removal {
       @catalog.latest(id) is none and is_unanswered
     } else if event == :older and known is none {
       @catalog.latest(id) == listing and is_unanswered
@@ -261,6 +284,12 @@ pub fn Dispatcher.hear(edit self, index: Size, line: [u8], now: MonotonicTime) {
       and (old self).checkers[index].owed(report.id) is some(sent)
       and sent.revision == report.revision
       and @catalog.latest(report.id) == sent)
+
+  // It says that it's late if, and only if, the seller's deadline has passed.
+  claim if @reports.get(old @reports.size) is some(report) {
+    (report.late_ms is not none)
+      == ((old @catalog).deadline(report.id) is some(deadline) and deadline < now)
+  }
 
   // And such an answer is always reported, if the listing is still out.
   claim if not line.trim().is_empty()
