@@ -91,6 +91,25 @@ pub spec fn Catalog.deadline(self, id: Str) -> MonotonicTime? {
   if @stage(id) is some(:waiting(place) | :checking(place)) { place.0 } else { none }
 }
 
+// The new listings that are waiting, earliest deadline first.
+pub spec fn Catalog.queue(self) -> List<Listing> {
+  claim result.size == @waiting.size
+  claim every listing in result { @is_waiting(listing.id) and @latest(listing.id) == listing }
+  claim every id: Text {
+    if @is_waiting(id) { result.any(listing => listing.id == id) }
+  }
+
+  @waiting.entries().map(queued => @entries[queued.value].listing)
+}
+
+// The listings that are waiting for a recheck, longest due first.
+pub spec fn Catalog.recheck_queue(self) -> List<Listing> {
+  claim result.size == @resting.size
+  claim every listing in result { @is_resting(listing.id) and @latest(listing.id) == listing }
+
+  @resting.entries().map(queued => @entries[queued.value].listing)
+}
+
 // Whether no checker's failure counts against a listing.
 pub spec fn Catalog.is_blameless(self, id: Str) -> Bool {
   @entries.get(id) is some(entry) and entry.strikes == 0 and entry.retry_size is none
@@ -213,11 +232,22 @@ pub fn Catalog.has_waiting(self) -> Bool {
 // The first `count` new listings, earliest deadline first.
 pub fn Catalog.front(self, count: Int) -> List<Waiting> {
   claim never panics
+  claim if count >= 0 { result.size == min(count, @queue().size) }
+  claim result.size <= @queue().size
+  claim every at, waiting in result {
+    listing = @queue()[at]
+    waiting.deadline == @deadline(listing.id) and waiting.bytes == listing.line.size + 1
+  }
 
   var front = List<Waiting>()
   for (place, id) in @waiting.pairs() {
     invariant front.size <= @waiting.size
     invariant _rest.remaining() == @waiting.entries()[front.size..].map(one => (one.key, one.value))
+    invariant count < 0 or front.size <= count
+    invariant every at, waiting in front {
+      listing = @queue()[at]
+      waiting.deadline == @deadline(listing.id) and waiting.bytes == listing.line.size + 1
+    }
 
     if front.size == count { break }
     Entry { listing, retry_size, .. } = entry_of(@entries, id)
@@ -244,6 +274,8 @@ pub fn Catalog.all_waiting(self) -> List<Listing> {
 // Hands out the new listing with the earliest deadline, to be checked.
 pub fn Catalog.start_new(edit self) -> Listing? {
   claim never panics
+  claim result == (old self).queue().first() and @recheck_queue() == (old self).recheck_queue()
+  claim if result is not none { @queue() == (old self).queue()[1..] }
   claim if result is some(listing) { (old self).latest(listing.id) == listing }
   claim every id: Text { @latest(id) == (old self).latest(id) }
 
@@ -256,11 +288,14 @@ pub fn Catalog.start_new(edit self) -> Listing? {
 // The bytes of the first `count` listings that are due for a recheck, longest due first.
 pub fn Catalog.due(self, count: Int, now: MonotonicTime) -> List<Size> {
   claim never panics
+  claim result.size <= @recheck_queue().size
+  claim every at, bytes in result { bytes == @recheck_queue()[at].line.size + 1 }
 
   var sizes = List<Size>()
   for (place, id) in @resting.pairs() {
     invariant sizes.size <= @resting.size
     invariant _rest.remaining() == @resting.entries()[sizes.size..].map(one => (one.key, one.value))
+    invariant every at, bytes in sizes { bytes == @recheck_queue()[at].line.size + 1 }
 
     if sizes.size == count or place.0 > now { break }
     sizes.push(batch.bytes_for(entry_of(@entries, id).listing))
@@ -272,6 +307,8 @@ pub fn Catalog.due(self, count: Int, now: MonotonicTime) -> List<Size> {
 // Hands out the listing that's first in line for a recheck.
 pub fn Catalog.start_recheck(edit self) -> Listing? {
   claim never panics
+  claim result == (old self).recheck_queue().first() and @queue() == (old self).queue()
+  claim if result is not none { @recheck_queue() == (old self).recheck_queue()[1..] }
   claim if result is some(listing) { (old self).latest(listing.id) == listing }
   claim every id: Text { @latest(id) == (old self).latest(id) }
 

@@ -495,7 +495,18 @@ fn Dispatcher.rescue_time(
   times.max()
 }
 
+spec fn bytes_of(listings: [Listing]) -> Int { listings.sum(listing => listing.line.size + 1) }
+
 fn pack(edit catalog: Catalog, limits: Limits, planned: Plan) -> Batch {
+  proved require planned.new <= catalog.queue().size
+    and planned.rechecks <= catalog.recheck_queue().size
+  proved require planned.new + planned.rechecks <= limits.max_items
+  proved require bytes_of(catalog.queue()[..planned.new])
+      + bytes_of(catalog.recheck_queue()[..planned.rechecks])
+    < limits.max_bytes
+  claim never panics
+  claim result.listings
+    == (old catalog).queue()[..planned.new] + (old catalog).recheck_queue()[..planned.rechecks]
   claim result.limits == limits
   claim every listing in result.listings { catalog.latest(listing.id) == listing }
   claim every id: Text {
@@ -507,10 +518,22 @@ fn pack(edit catalog: Catalog, limits: Limits, planned: Plan) -> Batch {
     catalog.stage(id) == (old catalog).stage(id) or result.listings.any(listing => listing.id == id)
   }
 
+  spec chosen = catalog.queue()[..planned.new] + catalog.recheck_queue()[..planned.rechecks]
+  prove bytes_of(chosen) < limits.max_bytes
   var packed = Batch.new(limits)
   for count in 0..planned.new + planned.rechecks {
+    spec new = min(count, planned.new)
+
+    invariant packed.limits == limits
+    invariant catalog.queue() == (old catalog).queue()[new..]
+    invariant catalog.recheck_queue() == (old catalog).recheck_queue()[count - new..]
+    invariant packed.listings
+      == (old catalog).queue()[..new] + (old catalog).recheck_queue()[..count - new]
+
     next = if count < planned.new { catalog.start_new() } else { catalog.start_recheck() }
     listing = next else panic("a plan only takes listings that are queued")
+    prove packed.listings + [listing] == chosen[..count + 1]
+    prove bytes_of(chosen[..count + 1]) <= bytes_of(chosen)
     if not packed.add(listing) { panic("a plan keeps to the limits") }
   }
 
