@@ -110,6 +110,8 @@ pub spec fn Catalog.recheck_queue(self) -> List<Listing> {
   @resting.entries().map(queued => @entries[queued.value].listing)
 }
 
+pub spec fn Catalog.retry_size(self, id: Str) -> Positive? { @entries.get(id)?.retry_size }
+
 // Whether no checker's failure counts against a listing.
 pub spec fn Catalog.is_blameless(self, id: Str) -> Bool {
   @entries.get(id) is some(entry) and entry.strikes == 0 and entry.retry_size is none
@@ -222,9 +224,7 @@ pub fn Catalog.remove(edit self, id: Str) -> MonotonicTime? {
 }
 
 pub fn Catalog.has_waiting(self) -> Bool {
-  claim every id: Text {
-    if @is_waiting(id) { result }
-  }
+  claim result == (@queue().size > 0)
 
   not @waiting.is_empty()
 }
@@ -239,11 +239,15 @@ pub fn Catalog.front(self, count: Int) -> List<Waiting> {
     waiting.deadline == @deadline(listing.id) and waiting.bytes == listing.line.size + 1
   }
 
+  claim if result.first() is some(first) { first.retry_size == @retry_size(@queue()[0].id) }
+  claim every waiting in result { result[0].deadline <= waiting.deadline }
+
   var front = List<Waiting>()
   for (place, id) in @waiting.pairs() {
     invariant front.size <= @waiting.size
     invariant _rest.remaining() == @waiting.entries()[front.size..].map(one => (one.key, one.value))
     invariant count < 0 or front.size <= count
+    invariant if front.first() is some(first) { first.retry_size == @retry_size(@queue()[0].id) }
     invariant every at, waiting in front {
       listing = @queue()[at]
       waiting.deadline == @deadline(listing.id) and waiting.bytes == listing.line.size + 1

@@ -402,6 +402,45 @@ pub fn Dispatcher.take_reports(edit self) -> List<Report> {
   replace(edit @reports, [])
 }
 
+// Whether a checker could be sent the first listing in the queue. A retry needs a sound checker, if
+// there's one.
+spec fn Dispatcher.could_send_to(self, one: Checker) -> Bool {
+  first = @catalog.queue().first() else return false
+  one.is_idle()
+    and (one.is_sound()
+      or @catalog.retry_size(first.id) is none
+      or not @checkers.any(other => other.is_sound()))
+}
+
+spec fn Dispatcher.is_queue_on_time(self, done: MonotonicTime) -> Bool {
+  every listing in @catalog.queue() {
+    @catalog.deadline(listing.id) is some(deadline) and done <= deadline
+  }
+}
+
+// Whether a batch has no rechecks, or else has all the new listings, and the checker's estimate has
+// each of them on time.
+spec fn Dispatcher.may_recheck(self, index: Size, packed: Batch, now: MonotonicTime) -> Bool {
+  packed.listings.all(listing => @catalog.is_waiting(listing.id))
+    or (@catalog.queue().is_prefix_of(packed.listings)
+      and @checkers.get(index)?.cost() is some(cost)
+      and @is_queue_on_time(now + cost.estimate(packed.listings.size)))
+}
+
+// Whether the queue can wait until `time`, because a checker that's idle, or is expected to be by
+// then, could still get through all of it on time, by its own estimate.
+spec fn Dispatcher.may_hold(self, time: MonotonicTime) -> Bool {
+  size = @catalog.queue().size
+  size <= @policy.limits.max_items and any one in @checkers {
+    one.cost() is some(cost)
+      and if one.free_at() is some(free) {
+        @is_queue_on_time(max(time, free) + cost.estimate(size))
+      } else {
+        @could_send_to(one) and @is_queue_on_time(time + cost.estimate(size))
+      }
+  }
+}
+
 // Call this after any event, and again until it says to sleep.
 pub fn Dispatcher.next_step(edit self, now: MonotonicTime) -> Step {
   // A batch has the limits that were asked for, and only the latest revisions.
@@ -415,6 +454,12 @@ pub fn Dispatcher.next_step(edit self, now: MonotonicTime) -> Step {
     every id: Text {
       if @checkers[index].owed(id) is some(listing) { packed.listings.has(listing) }
     }
+  }
+
+  // Rechecks make no new listing late, and nor does holding back a batch that could go now.
+  claim if result is :send(index, packed) { (old self).may_recheck(index, packed, now) }
+  claim if result is :sleep(until) and any one in @checkers { @could_send_to(one) } {
+    until is some(time) and @may_hold(time)
   }
 
   alarms = @checkers.map(one => one.alarm(@timeout))
@@ -438,6 +483,13 @@ fn Dispatcher.answer_alarm(edit self, index: Size, now: MonotonicTime) -> Step {
 }
 
 fn Dispatcher.next_batch(edit self, now: MonotonicTime) -> Step {
+  claim if result is :send(index, packed) { (old self).may_recheck(index, packed, now) }
+  claim if result is :sleep(until) and any one in @checkers { @could_send_to(one) } {
+    until is some(time) and @may_hold(time)
+  }
+
+  claim if result is :sleep(_) { identical(self, old self) }
+
   if not @catalog.has_waiting() or not @checkers.any(one => one.is_idle()) { return :sleep(none) }
 
   waiting = @catalog.front(@policy.lookahead())
@@ -465,6 +517,15 @@ fn Dispatcher.next_batch(edit self, now: MonotonicTime) -> Step {
 // Returns the quickest idle checker. One that hasn't been timed goes first, or it never would be.
 // A retry waits for a sound checker if there's one, so that a faulty one can't get it blamed.
 fn Dispatcher.choose_checker(self, waiting: [Waiting]) -> Size? {
+  proved require waiting.first() is some(first)
+    and @catalog.queue().first() is some(listing)
+    and first.retry_size == @catalog.retry_size(listing.id)
+  claim if result is some(index) {
+    index < @checkers.size and @could_send_to(@checkers[index])
+  } else {
+    every one in @checkers { not @could_send_to(one) }
+  }
+
   size = min(waiting.size, @policy.limits.max_items)
   needs_sound = waiting[0].retry_size is not none and @checkers.any(one => one.is_sound())
   idle = List.filled_by(@checkers.size, index => index).filter(index => {
@@ -482,6 +543,15 @@ fn Dispatcher.rescue_time(
   waiting: [Waiting],
   now: MonotonicTime,
 ) -> MonotonicTime? {
+  claim if result is some(time) {
+    waiting.size <= @policy.limits.max_items and any other in @checkers {
+      other.cost() is some(cost)
+        and other.free_at() is some(free)
+        and free < time
+        and time + cost.estimate(waiting.size) <= waiting[0].deadline
+    }
+  }
+
   size = waiting.size
   deadline = waiting[0].deadline
   if size > @policy.limits.max_items { return none }

@@ -53,6 +53,7 @@ pub fn decide(policy: Policy, demand: Demand, cost: Cost?, now: MonotonicTime) -
   // After a wait, the estimate still has every listing on time.
   claim if result is :wait(until) {
     now < until
+      and demand.waiting.size <= policy.limits.max_items
       and cost is some(known)
       and all_on_time(demand.waiting, until + known.estimate(demand.waiting.size))
   }
