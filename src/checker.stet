@@ -39,6 +39,12 @@ pub fn Checker.cost(self) -> Cost? { @learner.cost }
 pub fn Checker.is_down(self) -> Bool { @state is :down(_) }
 pub fn Checker.is_idle(self) -> Bool { @state is :idle(_) }
 pub fn Checker.is_busy(self) -> Bool { @state is :busy(_) }
+pub spec fn Checker.is_stopping(self) -> Bool { @state is :stopping }
+
+// When it was sent the batch that it has.
+pub spec fn Checker.busy_since(self) -> MonotonicTime? {
+  if @state is :busy(job) { job.sent } else { none }
+}
 
 // Whether it's running, and hasn't failed since it last finished a batch.
 pub fn Checker.is_sound(self) -> Bool { @pause == 0s and (@is_idle() or @is_busy()) }
@@ -115,6 +121,7 @@ pub fn Checker.begin(edit self, batch: Batch, now: MonotonicTime) {
   }
 
   claim every listing in batch.listings { @owed(listing.id) is not none }
+  claim @busy_since() == now
 
   unanswered = Map.of(batch.listings, listing => (listing.id, listing))
   @state = :busy(Job { sent: now, size: batch.listings.size, unanswered })

@@ -462,6 +462,20 @@ pub fn Dispatcher.next_step(edit self, now: MonotonicTime) -> Step {
     until is some(time) and @may_hold(time)
   }
 
+  // While a seller is waiting, it only sleeps with no alarm if all the checkers are being killed.
+  claim if result is :sleep(none) and any id: Text { @catalog.deadline(id) is not none } {
+    every one in @checkers { one.is_stopping() }
+  }
+
+  // It never sleeps through the time when a checker that hangs has to be replaced.
+  claim if result is :sleep(until) {
+    every one in @checkers {
+      if one.busy_since() is some(sent) { until is some(time) and now < time <= sent + @timeout }
+    }
+  }
+
+  claim if result is :time_out(index) { not @checkers[index].is_busy() }
+
   alarms = @checkers.map(one => one.alarm(@timeout))
   if alarms.find_where(alarm => alarm is some(time) and time <= now) is some(index) {
     return @answer_alarm(index, now)
@@ -469,6 +483,25 @@ pub fn Dispatcher.next_step(edit self, now: MonotonicTime) -> Step {
 
   step = @next_batch(now)
   :sleep(until) = step else return step
+  prove every at, one in @checkers { alarms[at] == one.alarm(@timeout) }
+  prove every one in @checkers {
+    one.is_idle() or one.is_stopping() or one.alarm(@timeout) is not none
+  }
+
+  prove if until is none and @catalog.queue().size > 0 and @checkers.any(one => one.is_idle()) {
+    any one in @checkers { one.is_busy() }
+  }
+
+  prove every id: Text {
+    if @catalog.is_out(id) {
+      any one in @checkers { one.is_busy() }
+    }
+  }
+
+  prove every id: Text {
+    if @catalog.is_waiting(id) { @catalog.queue().size > 0 }
+  }
+
   :sleep((alarms + [until]).filter_map(time => time).min())
 }
 
@@ -489,6 +522,7 @@ fn Dispatcher.next_batch(edit self, now: MonotonicTime) -> Step {
   }
 
   claim if result is :sleep(_) { identical(self, old self) }
+  claim if result is :sleep(some(time)) { now < time }
 
   if not @catalog.has_waiting() or not @checkers.any(one => one.is_idle()) { return :sleep(none) }
 
@@ -544,7 +578,7 @@ fn Dispatcher.rescue_time(
   now: MonotonicTime,
 ) -> MonotonicTime? {
   claim if result is some(time) {
-    waiting.size <= @policy.limits.max_items and any other in @checkers {
+    now < time and waiting.size <= @policy.limits.max_items and any other in @checkers {
       other.cost() is some(cost)
         and other.free_at() is some(free)
         and free < time
