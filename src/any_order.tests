@@ -1,26 +1,43 @@
 // Puts the dispatcher through events in any order, beside a plain model of what sellers are owed.
 import random
 import ./batch { Limits }
+import ./cost { Learner, Sample }
 import ./dispatcher { Dispatcher, Settings }
 import ./helpers { at, line_for }
 import ./plan { Policy }
 
 const deadline = 1s
+const timeout = 2s
 const limits = Limits { max_items: 4, max_bytes: 200 }
 
 data Posted { id: Text, revision: Int, line: Text }
 
-// `is_sent` is true while a checker has the revision that the seller is waiting on.
-data Wait { deadline: Duration, is_sent: Bool = false }
+// `is_sent` is true while a checker has the revision that the seller is waiting on. That revision
+// is a retry once a checker has failed with it, and gets a strike if it was the only one left.
+data Wait { deadline: Duration, is_sent: Bool = false, is_retry: Bool = false, strikes: Int = 0 }
+
+// A checker, as it looks from outside. The world times its batches itself.
+type Worker {
+  is_up: Bool = false,
+  has_failed: Bool = false,    // It hasn't finished a batch since.
+  in_hand: List<Posted> = [],  // What it has yet to answer about.
+  sent: Duration = 0s,
+  size: Size = 0,
+  learner: Learner = Learner.new(),
+}
+
+fn Worker.is_sound(self) -> Bool { @is_up and not @has_failed }
+fn Worker.estimate(self, size: Int) -> Duration? { @learner.cost?.estimate(size) }
 
 type World {
   dispatcher: Dispatcher,
   now: Duration = 0s,
   latest: Map<Text, Posted> = Map(),
   waits: Map<Text, Wait> = Map(),
-  in_hand: List<List<Posted>> = [[], []],  // What each checker has yet to answer about.
+  workers: List<Worker> = [Worker {}, Worker {}],
   missed: Int = 0,
   on_time: Int = 0,
+  superseded: Int = 0,
   lines_made: Int = 0,
 }
 
@@ -38,7 +55,7 @@ fn World.post(edit self, posted: Posted, is_older: Bool) {
   @latest[posted.id] = posted
   if is_older and not is_known { return }
   if @waits.get(posted.id)?.is_sent == true { @drop_wait(posted.id) }
-  if not @waits.has(posted.id) { @waits[posted.id] = Wait { deadline: @now + deadline } }
+  @waits[posted.id] = Wait { deadline: @waits.get(posted.id)?.deadline else (@now + deadline) }
 }
 
 fn World.remove(edit self, posted: Posted) {
@@ -50,12 +67,19 @@ fn World.remove(edit self, posted: Posted) {
 }
 
 fn World.drop_wait(edit self, id: Str) {
-  if @waits.swap_remove(id) is some(wait) and wait.deadline < @now { @missed += 1 }
+  wait = @waits.swap_remove(id) else return
+  if wait.deadline < @now { @missed += 1 } else { @superseded += 1 }
 }
 
 // The checker gives the line that it saw as its reason.
 fn World.answer(edit self, checker: Size, position: Size) {
-  seen = @in_hand[checker].remove(position)
+  edit worker = @workers[checker]
+  seen = worker.in_hand.remove(position)
+  if worker.in_hand.is_empty() {
+    worker.learner.record(Sample { items: worker.size, took: @now - worker.sent })
+    worker.has_failed = false
+  }
+
   rest = ",\"verdict\":\"prohibited\",\"reason\":\"{seen.line.replace("\"", "'")}\""
   @dispatcher.hear(checker, line_for(seen.id, seen.revision, rest), at(@now)) catch e {
     panic("{e.why}")
@@ -64,9 +88,15 @@ fn World.answer(edit self, checker: Size, position: Size) {
 
 fn World.crash(edit self, checker: Size) {
   @dispatcher.note_exit(checker, at(@now))
-  for lost in replace(edit @in_hand[checker], []) {
+  edit worker = @workers[checker]
+  if worker.is_up { worker.has_failed = true }
+  worker.is_up = false
+  suspects = replace(edit worker.in_hand, [])
+  for lost in suspects {
     if @latest.get(lost.id) == lost and edit @waits.get(lost.id) is some(wait) {
       wait.is_sent = false
+      wait.is_retry = true
+      if suspects.size == 1 { wait.strikes += 1 }
     }
   }
 }
@@ -77,35 +107,70 @@ fn World.catch_up(edit self) {
     @check_reports()
     match @dispatcher.next_step(at(@now)) {
       :send(checker, batch) => @check_batch(checker, batch.encode())
-      :start(checker) => @dispatcher.hear(checker, "ready", at(@now)) catch e { panic("{e.why}") }
-      :time_out(checker) => @crash(checker)
-      :sleep(until) => {
-        if until is some(time) { expect time > at(@now) }
-        return
+      :start(checker) => {
+        @dispatcher.hear(checker, "ready", at(@now)) catch e { panic("{e.why}") }
+        @workers[checker].is_up = true
       }
+      :time_out(checker) => {
+        expect @now >= @workers[checker].sent + timeout
+        @crash(checker)
+      }
+      :sleep(until) => return @check_sleep(until)
     }
   }
 }
 
+// If a checker is free to take the queue, then the sleep ends while some checker could still get
+// through all of it on time.
+fn World.check_sleep(self, until: MonotonicTime?) {
+  wake = if until is some(time) { time - at(0s) } else { forever }
+  expect wake > @now
+  expect @workers.all(one => one.in_hand.is_empty() or wake <= one.sent + timeout)
+
+  queue = @waits.values().filter(wait => not wait.is_sent)
+  earliest = queue.map(wait => wait.deadline).min() else return
+  needs_sound = queue.any(wait => wait.is_retry and wait.deadline == earliest)
+    and @workers.any(one => one.is_sound())
+  if not @workers.any(
+    one => one.is_up and one.in_hand.is_empty() and (one.is_sound() or not needs_sound)
+  ) {
+    return
+  }
+
+  expect queue.size <= 4 and @workers.any(one => {
+    busy_for = one.estimate(one.size) else return false
+    start = if one.in_hand.is_empty() { wake } else { max(wake, one.sent + busy_for) }
+    one.is_up and one.estimate(queue.size) is some(takes) and start + takes <= earliest
+  })
+}
+
 fn World.check_batch(edit self, checker: Size, text: Str) {
   lines = text.trim_end().lines()
-  expect text.size <= 200 and 1 <= lines.size <= 4 and @in_hand[checker].is_empty()
+  expect text.size <= 200 and 1 <= lines.size <= 4
+  expect @workers[checker].is_up and @workers[checker].in_hand.is_empty()
+  @workers[checker].sent = @now
+  @workers[checker].size = lines.size
 
-  var has_new = false, has_recheck = false
+  var deadlines = List<Duration>(), has_recheck = false
   for line in lines {
     posted = @latest.values().first_where(one => one.line == line) else panic("it's not the latest")
-    expect not @in_hand.any(held => held.has(posted))
-    @in_hand[checker].push(posted)
+    expect not @workers.any(one => one.in_hand.has(posted))
+    @workers[checker].in_hand.push(posted)
     if edit @waits.get(posted.id) is some(wait) {
       wait.is_sent = true
-      has_new = true
+      deadlines.push(wait.deadline)
     } else {
       has_recheck = true
     }
   }
 
-  expect has_new
-  if has_recheck { expect @waits.all((_, wait) => wait.is_sent) }
+  expect not deadlines.is_empty()
+  expect @waits.all((_, wait) => wait.is_sent or deadlines.all(due => due <= wait.deadline))
+  if has_recheck {
+    expect @waits.all((_, wait) => wait.is_sent)
+    expect @workers[checker].estimate(lines.size) is some(takes)
+      and deadlines.all(due => @now + takes <= due)
+  }
 }
 
 fn World.check_reports(edit self) {
@@ -119,7 +184,10 @@ fn World.check_reports(edit self) {
       continue
     }
 
-    expect report.recheck is none and (report.late_ms is not none) == (@now > wait.deadline)
+    expect report.recheck is none
+    expect report.late_ms
+      == if @now > wait.deadline { some((@now - wait.deadline).ms()) } else { none }
+    expect (report.verdict == :unchecked) == (wait.strikes == 3 or latest.line.size + 2 > 200)
     if @now > wait.deadline or report.verdict == :unchecked { @missed += 1 } else { @on_time += 1 }
   }
 }
@@ -129,7 +197,7 @@ fn World.act(edit self, edit rng: random.Rng) {
   revision = (@latest.get(id)?.revision else 0) + [-1, 0, 1, 1, 1][rng.below(5)]
   padding = [0, 0, 0, 0, 20, 80, 140][rng.below(7)]
   checker = rng.below(2)
-  held = @in_hand[checker].size
+  held = @workers[checker].in_hand.size
   match rng.below(20) {
     0..=3 => @post(@make(id, revision, padding, "posted"), false)
     4 => @post(@make(id, revision, padding, "older"), true)
@@ -141,7 +209,7 @@ fn World.act(edit self, edit rng: random.Rng) {
 }
 
 test "whatever happens, each seller gets one answer, about the latest revision" (seed: u32) {
-  settings = Settings { policy: Policy { limits, deadline }, timeout: 2s, recheck_after: 200ms }
+  settings = Settings { policy: Policy { limits, deadline }, timeout, recheck_after: 200ms }
   var world = World { dispatcher: Dispatcher.new(settings, 2) }, rng = random.new(seed)
   for _ in 0..400 {
     world.act(edit rng)
@@ -154,7 +222,7 @@ test "whatever happens, each seller gets one answer, about the latest revision" 
     expect world.now < 1h
     world.now += 100ms
     for checker in 0..2 {
-      while not world.in_hand[checker].is_empty() { world.answer(checker, 0) }
+      while not world.workers[checker].in_hand.is_empty() { world.answer(checker, 0) }
     }
 
     world.catch_up()
@@ -163,4 +231,5 @@ test "whatever happens, each seller gets one answer, about the latest revision" 
   summary = world.dispatcher.summary
   expect world.waits.is_empty()
   expect summary.missed() == world.missed and summary.on_time == world.on_time
+  expect summary.superseded == world.superseded
 }
