@@ -6,12 +6,15 @@ import tasks
 import unix
 import server/scenarios { CommandResult, HostProcess, run_command, start_command }
 import ./helpers { allowed, line_for }
+import ./report { Report }
 import ./wire
 
 // A checker that takes 200 ms and 10 ms for each listing, and prohibits ivory. One that's named for
-// a fault does that the first time that it meets the listing "b". Poison crashes any of them.
+// a fault does that the first time that it meets the listing "b". Poison crashes any of them, and
+// "stammer" pauses in the middle of each answer.
 fn fake_checker(name: Str) -> u8 {
   if name == "broken" { return 7 }
+  if name == "mute" { pause(24h) }
   var listings = List<wire.Listing>()
   {
     io.write_stdout("ready\n")
@@ -39,13 +42,24 @@ fn answer(name: Str, listings: [wire.Listing]) {
     }
 
     verdict = if listing.line.contains("ivory") { "prohibited" } else { "allowed" }
-    io.write_stdout(line_for(listing.id, listing.revision, ",\"verdict\":\"{verdict}\"") + "\n")
+    line = line_for(listing.id, listing.revision, ",\"verdict\":\"{verdict}\"") + "\n"
+    if name == "stammer" {
+      io.write_stdout(line[..9])
+      pause(5ms)
+      io.write_stdout(line[9..])
+    } else {
+      io.write_stdout(line)
+    }
   }
 }
 
 fn misbehave(fault: Str) {
   match fault {
     "crash" => fail error.other("crashed")
+    "break-off" => {
+      io.write_stdout(`{"id":"b",`)
+      fail error.other("crashed")
+    }
     "hang" => pause(24h)
     "babble" => io.write_stdout("oops\n")
     "mix-up" => io.write_stdout(allowed("b", 9) + "\n")
@@ -184,6 +198,34 @@ test "a checker that goes wrong is replaced, and each listing gets one verdict" 
   })
 }
 
+test "half an answer from a checker that died isn't held against its replacement" with scenarios {
+  with_tool(() => {
+    run = run_command("--deadline 1m break-off", input: line_for("b", 1))
+    expect run.stdout == lines([allowed("b", 1)]) and not run.stderr.contains("bad line")
+  })
+}
+
+test "answers that come in pieces from two checkers at once aren't mixed up" with scenarios {
+  with_tool(() => {
+    ids = List.filled_by(8, index => "item{index}")
+    run = run_command("--max-items 4 stammer stammer", input: lines(ids.map(id => line_for(id, 1))))
+    expect run.stdout.lines().sorted().join("\n") == ids.map(id => allowed(id, 1)).join("\n")
+    expect run.stderr.starts_with("missed deadlines: 0 of 8 ")
+  })
+}
+
+test "if a checker never says that it's ready, every listing is still answered" with scenarios {
+  with_tool(() => {
+    ids = List.filled_by(300, index => "item{index}")
+    process = start_command("--timeout 1s mute")
+    for id in ids { post(process, id) }
+    expect process.wait_for_exit(10s) == 3
+    reports = process.stdout().lines().map(line => json.decode<Report>(line))
+    expect reports.map(one => one.id) == ids and reports.all(one => one.verdict == :unchecked)
+    expect process.stderr().contains("missed deadlines: 300 of 300 ")
+  })
+}
+
 test "it carries on while any checker starts" with scenarios {
   with_tool(() => {
     process = start_command("broken checker")
@@ -274,6 +316,21 @@ test "SIGUSR1 prints the summary so far" with scenarios {
     expect process.stderr().starts_with("missed deadlines: 0 of 1 ")
     post(process, "b")
     expect finish(process) == 0 and process.stderr().contains("missed deadlines: 0 of 2 ")
+  })
+}
+
+test "a listing that's read in the same moment as a signal isn't lost" with scenarios {
+  signal: unix.SignalKind = each(:usr1, :term)
+  with_tool(() => {
+    process = start_command("checker")
+    process.type_text(`{"id":"a",`)
+    pause(1s)
+    process.signal(:stop)
+    process.type_text(`"revision":1}` + "\n")
+    process.signal(signal)
+    process.signal(:cont)
+    pause(1s)
+    expect finish(process) == 0 and process.stdout() == lines([allowed("a", 1)])
   })
 }
 

@@ -161,6 +161,12 @@ def a_missing_checker_is_reported():
     assert "checker 1 didn't start" in err and "no checker would start" in err
 
 
+def input_that_cannot_be_read_is_not_taken_for_its_end():
+    run = subprocess.run([os.environ["PROGRAM"], WRAPPED], stdin=os.open(".", os.O_RDONLY),
+                         capture_output=True, timeout=120)
+    assert run.returncode == 3 and b"the input couldn't be read" in run.stderr
+
+
 many_listings_keep_to_the_limits()
 the_largest_listing_fills_a_batch_exactly()
 a_stalled_reader_holds_up_no_batch()
@@ -169,3 +175,4 @@ an_edit_that_is_read_with_a_verdict_withholds_it()
 ctrl_c_spares_the_checkers_until_they_are_done()
 no_checker_outlives_a_killed_dispatcher()
 a_missing_checker_is_reported()
+input_that_cannot_be_read_is_not_taken_for_its_end()
