@@ -6,7 +6,7 @@ import tasks
 import unix
 import server/scenarios { CommandResult, HostProcess, run_command, start_command }
 import ./helpers { allowed, line_for }
-import ./report { Report }
+import ./report { Outcome, Report }
 import ./wire
 
 // A checker that takes 200 ms and 10 ms for each listing, and prohibits ivory. One that's named for
@@ -342,5 +342,53 @@ test "a line that a signal cuts short is refused" with scenarios {
     process.signal(:term)
     expect process.wait_for_exit(1s) == 1 and process.stdout() == ""
     expect process.stderr().contains("refused lines: 1\n")
+  })
+}
+
+type Goods = chair | ivory | poison
+type Delay = Int where 0 <= it <= 600
+data Edit { after_ms: Delay, goods: Goods }
+type Edits = List<Edit> where 1 <= it.size <= 5
+
+table Goods.verdict(self) -> Outcome {
+  :chair  => :allowed
+  :ivory  => :prohibited
+  :poison => :unchecked
+}
+
+// Each seller's revisions are numbered from 0. A recheck can be given up on for a neighbor's
+// poison.
+test "sellers who edit at once, while checkers fail, each get one answer that fits" (
+  sellers: [Edits; 3],
+) with scenarios {
+  ids = ["a", "b", "c"]
+  with_tool(() => {
+    process = start_command("--deadline 600ms --timeout 2s --recheck-after 300ms stammer hang")
+    exit_code = simulate(only: [], () => {
+      _ = tasks.map_index(
+        3,
+        seller => for revision, change in sellers[seller] {
+          pause(1ms * change.after_ms)
+          post(process, ids[seller], revision, ",\"text\":\"{change.goods.name}\"")
+        },
+      )
+
+      finish(process)
+    })
+
+    reports = process.stdout().lines().map(line => json.decode<Report>(line))
+    for seller, edits in sellers {
+      own = reports.filter(one => one.id == ids[seller])
+      expect own.map(one => one.revision).is_sorted()
+      for one in own {
+        expect one.verdict == edits[one.revision].goods.verdict()
+          or (one.recheck == true and one.verdict == :unchecked)
+      }
+
+      answered = own.filter(one => one.recheck is none).map(one => one.revision)
+      expect answered.last() == edits.size - 1 and Set.of(answered).size == answered.size
+    }
+
+    expect exit_code == if reports.any(one => one.verdict == :unchecked) { 1 } else { 0 }
   })
 }
