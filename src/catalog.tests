@@ -88,3 +88,13 @@ test "a recheck that fails is put off, and given up on the third time" {
 
   expect catalog.set_aside("a") == :recheck and catalog.due(9, at(9h)) == [4]
 }
+
+test "a verdict clears a listing's earlier failures" {
+  var catalog = rested()
+  for _ in 0..3 {
+    expect catalog.start_recheck() == revision("a", 1)
+    expect not catalog.put_back(revision("a", 1), 5, at(90m))
+    expect catalog.start_recheck() == revision("a", 1)
+    expect catalog.settle(revision("a", 1), at(90m)) == :recheck
+  }
+}

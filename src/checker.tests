@@ -56,3 +56,15 @@ test "restarts slow down, and five false starts in a row are hopeless" {
     expect checker.alarm(10s) == at(pause)
   }
 }
+
+test "false starts only add up if they're in a row" {
+  var checker = Checker { ..busy_checker(), state: :idle(at(0s)), false_starts: 4 }
+  var one = Batch.new(Limits { max_items: 1, max_bytes: 99 })
+  _ = one.add(Listing { id: "a", revision: 1, line: "a" })
+  checker.begin(one, at(0s))
+  checker.stop(at(0s))
+  checker.end(at(0s))
+  checker.start(at(1s))
+  checker.stop(at(1s))
+  expect not checker.is_hopeless()
+}

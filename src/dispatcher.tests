@@ -218,3 +218,23 @@ test "removing a listing and reusing its revision doesn't borrow the old verdict
   dispatcher.hear(1, line_for("a", 1, `,"verdict":"prohibited"`), at(100ms))
   expect dispatcher.verdicts() == ["a 1 prohibited"]
 }
+
+test "an older listing that's too large for a batch is given up on, and the run has a gap" {
+  var dispatcher = timed([100ms])
+  dispatcher.receive(line_for("old", 1, older + ",\"text\":\"{"x".repeat(200)}\""), at(0s))
+  expect dispatcher.verdicts() == ["old 1 unchecked"]
+  summary = dispatcher.summary
+  expect summary.rechecks_given_up == 1 and summary.rechecked == 0 and summary.missed() == 0
+  expect summary.has_gaps()
+}
+
+test "rechecks that a checker failed on are spread over the next period" {
+  var dispatcher = timed([100ms])
+  dispatcher.close_input()
+  for id in ["x", "y", "z"] { dispatcher.receive(line_for(id, 1, older), at(0s)) }
+  dispatcher.post("a", 1, 0s)
+  expect dispatcher.crash_on_batch(0s) == ["a 1", "x 1", "y 1", "z 1"]
+
+  // "warm0" comes due just before the hour, too.
+  expect [29m, 30m, 45m, 1h].map(time => dispatcher.catalog.due(9, at(time)).size) == [0, 1, 2, 4]
+}
