@@ -40,9 +40,13 @@ pub fn Batch.add(edit self, listing: Listing) -> Bool {
 pub fn Batch.encode(self) -> Text {
   claim result.size <= @limits.max_bytes
 
+  // The checker sees the very lines that it will be believed about.
+  claim result.bytes == @listings.flat_map(listing => listing.line.bytes + ['\n']) + ['\n']
+
   var text = ""
   for at, listing in @listings {
     invariant text.size == @listings[..at].sum(done => done.line.size + 1)
+    invariant text.bytes == @listings[..at].flat_map(done => done.line.bytes + ['\n'])
 
     text.add(listing.line)
     text.push('\n')
