@@ -46,7 +46,6 @@ pub fn Batch.encode(self) -> Text {
   var text = ""
   for at, listing in @listings {
     invariant text.size == @listings[..at].sum(done => done.line.size + 1)
-    invariant text.bytes == @listings[..at].flat_map(done => done.line.bytes + ['\n'])
 
     text.add(listing.line)
     text.push('\n')

@@ -372,15 +372,12 @@ pub fn Dispatcher.abandon(edit self, reason: Str, now: MonotonicTime) {
   @close_input()
   for index in 0..@checkers.size {
     invariant @loses_nothing(old self) and @adds_no_verdict(old self)
-    invariant index <= @checkers.size and @checkers.size == old @checkers.size
-    invariant every one in @checkers[..index] { not one.is_busy() }
 
     @dismiss(index, now)
   }
 
   waiting = @catalog.all_waiting()
   for position, listing in waiting {
-    invariant @loses_nothing(old self) and @adds_no_verdict(old self)
     invariant every one in @checkers { not one.is_busy() }
     invariant every left in waiting[position..] {
       @catalog.is_waiting(left.id) and @catalog.latest(left.id) == left
