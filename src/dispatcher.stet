@@ -1,5 +1,7 @@
 // All of the dispatcher's state and rules. It's told what has happened and when, and says what to
 // do next. It uses no ports, so tests can put it through any order of events.
+part rules
+
 import ./batch { Batch, Limits }
 import ./catalog { Catalog, Purpose }
 import ./checker { Checked, Checker }
@@ -30,6 +32,7 @@ pub type Dispatcher {
       any one in @checkers { one.owed(id) == @catalog.latest(id) }
     }
   }
+  // The limits and times that the other claims go by never change.
   claim every method { @policy == old @policy and @timeout == old @timeout }
   // Only a line of input begins a wait, or ends one with no answer. `receive` says how.
   claim every method except [receive, submit, add_older, remove, announce, take_reports] {
@@ -37,55 +40,6 @@ pub type Dispatcher {
   }
   // Only a checker's answer leads to a verdict of allowed or prohibited.
   claim every method except [hear, announce, take_reports] { @adds_no_verdict(old self) }
-
-// How many of the reports that haven't been taken answer this listing's seller.
-spec fn Dispatcher.answers(self, id: Str) -> Int {
-  @reports.count(report => report.id == id and report.recheck is none)
-}
-
-// Whether this listing has the revision that it had, and its seller is either waiting for the same
-// deadline, or has been given exactly one answer. A seller who wasn't waiting has been given none.
-spec fn Dispatcher.accounts_for(self, id: Str, was: Dispatcher) -> Bool {
-  deadline = @catalog.deadline(id)
-  answers = @answers(id) - was.answers(id)
-  @catalog.latest(id) == was.catalog.latest(id)
-    and if deadline == was.catalog.deadline(id) {
-      answers == 0
-    } else {
-      deadline is none and answers == 1
-    }
-}
-
-// Whether the earlier reports are still there, and each later one names the latest revision.
-spec fn Dispatcher.only_adds_reports(self, was: Dispatcher) -> Bool {
-  was.reports.is_prefix_of(@reports) and every at in was.reports.size..@reports.size {
-    @catalog.latest(@reports[at].id)?.revision == @reports[at].revision
-  }
-}
-
-spec fn Dispatcher.loses_nothing(self, was: Dispatcher) -> Bool {
-  @only_adds_reports(was) and @counts_reports(was, 0) and every id: Text { @accounts_for(id, was) }
-}
-
-spec fn Dispatcher.adds_no_verdict(self, was: Dispatcher) -> Bool {
-  every at in was.reports.size..@reports.size { @reports[at].verdict == :unchecked }
-}
-
-// Whether the summary has counted each later answer to a seller, as missed if it's late or
-// unchecked, and otherwise as on time. `dropped` more have missed their deadlines with no answer.
-spec fn Dispatcher.counts_reports(self, was: Dispatcher, dropped: Int) -> Bool {
-  missed = @reports.count(report => is_miss(report)) - was.reports.count(report => is_miss(report))
-  met = @reports.count(report => is_on_time(report))
-    - was.reports.count(report => is_on_time(report))
-  @summary.late + @summary.unchecked == was.summary.late + was.summary.unchecked + missed + dropped
-    and @summary.on_time == was.summary.on_time + met
-}
-
-spec fn is_miss(report: Report) -> Bool { report.recheck is none and not is_on_time(report) }
-
-spec fn is_on_time(report: Report) -> Bool {
-  report.recheck is none and report.late_ms is none and report.verdict != :unchecked
-}
 
 pub type Step =
   | send(checker: Size, Batch)
@@ -96,72 +50,6 @@ pub type Step =
 pub fn Dispatcher.new(settings: Settings, checker_count: Size) -> Dispatcher {
   Settings { policy, timeout, recheck_after } = settings
   Dispatcher { policy, timeout, recheck_after, checkers: List.filled(checker_count, Checker.new()) }
-}
-
-// Whether a line brings a revision that a seller will wait for: a new listing, an edit, or another
-// try at one that went unchecked.
-spec fn Dispatcher.is_news(self, event: Event, listing: Listing) -> Bool {
-  known = @catalog.latest(listing.id) else return event == :posted
-  is_retry = event == :posted and known == listing and @catalog.stage(listing.id) == :set_aside
-  event != :removed and (known.revision < listing.revision or is_retry)
-}
-
-// Whether this is now its listing's only revision, and is waiting to be sent, with the deadline of
-// any revision that was waiting. If no batch could hold it, it has been answered instead.
-spec fn Dispatcher.has_taken_in(
-  self,
-  listing: Listing,
-  now: MonotonicTime,
-  was: Dispatcher,
-) -> Bool {
-  id = listing.id
-  deadline = if was.catalog.is_waiting(id) {
-    was.catalog.deadline(id)
-  } else {
-    some(now + @policy.deadline)
-  }
-
-  @catalog.latest(id) == listing
-    and if listing.line.size + 2 <= @policy.limits.max_bytes {
-      @catalog.is_waiting(id)
-        and @catalog.is_blameless(id)
-        and @catalog.deadline(id) == deadline
-        and @answers(id) == was.answers(id)
-    } else {
-      @catalog.deadline(id) is none and @answers(id) == was.answers(id) + 1
-    }
-}
-
-// What a line does to its listing. It leaves every other listing as it was.
-spec fn Dispatcher.has_received(
-  self,
-  event: Event,
-  listing: Listing,
-  now: MonotonicTime,
-  was: Dispatcher,
-) -> Bool {
-  id = listing.id
-  known = was.catalog.latest(id)
-  is_unanswered = @catalog.deadline(id) is none and @answers(id) == was.answers(id)
-  is_removal = event == :removed and known is some(gone) and gone.revision <= listing.revision
-
-  // Removing a listing, or editing one that a checker has, can't hide a deadline that has passed.
-  ends_wait = is_removal or (was.is_news(event, listing) and not was.catalog.is_waiting(id))
-  is_overdue = was.catalog.deadline(id) is some(deadline) and deadline < now
-  @counts_reports(was, if ends_wait and is_overdue { 1 } else { 0 })
-    and @only_adds_reports(was)
-    and every other: Text { other == id or @accounts_for(other, was) }
-    and if was.is_news(event, listing) {
-      @has_taken_in(listing, now, was)
-    } else if is_removal {
-      @catalog.latest(id) is none and is_unanswered
-    } else if event == :older and known is none {
-      @catalog.latest(id) == listing and is_unanswered
-    } else {
-      @catalog.latest(id) == known
-        and @catalog.stage(id) == was.catalog.stage(id)
-        and @reports == was.reports
-    }
 }
 
 // Takes a line of input. If it fails, the line is counted and has no other effect.
@@ -266,13 +154,6 @@ pub fn Dispatcher.is_finished(self) -> Bool {
   not @is_input_open and not @catalog.has_waiting() and not @checkers.any(one => one.is_busy())
 }
 
-spec fn repeats(report: Report, answer: Answer) -> Bool {
-  report.id == answer.id
-    and report.revision == answer.revision
-    and (report.verdict == :allowed) == (answer.verdict == :allowed)
-    and (report.verdict == :prohibited) == (answer.verdict == :prohibited)
-}
-
 // Takes a line that a checker wrote. Fails if the checker has broken the protocol.
 pub fn Dispatcher.hear(edit self, index: Size, line: [u8], now: MonotonicTime) {
   // A report says what the checker said, about the listing that it was sent, and only if that's
@@ -367,6 +248,7 @@ pub fn Dispatcher.is_hopeless(self) -> Bool { @checkers.all(one => one.is_hopele
 
 // Finishes at once, and reports every new listing that has no verdict as unchecked.
 pub fn Dispatcher.abandon(edit self, reason: Str, now: MonotonicTime) {
+  // No seller is left waiting.
   claim every id: Text { @catalog.deadline(id) is none }
 
   @close_input()
@@ -397,45 +279,6 @@ pub fn Dispatcher.take_reports(edit self) -> List<Report> {
   claim identical(self, Dispatcher { ..old self, reports: @reports })
 
   replace(edit @reports, [])
-}
-
-// Whether a checker could be sent the first listing in the queue. A retry needs a sound checker, if
-// there's one.
-spec fn Dispatcher.could_send_to(self, one: Checker) -> Bool {
-  first = @catalog.queue().first() else return false
-  one.is_idle()
-    and (one.is_sound()
-      or @catalog.retry_size(first.id) is none
-      or not @checkers.any(other => other.is_sound()))
-}
-
-spec fn Dispatcher.is_queue_on_time(self, done: MonotonicTime) -> Bool {
-  every listing in @catalog.queue() {
-    @catalog.deadline(listing.id) is some(deadline) and done <= deadline
-  }
-}
-
-// Whether a batch has no rechecks, or else has all the new listings, and the checker's estimate has
-// each of them on time.
-spec fn Dispatcher.may_recheck(self, index: Size, packed: Batch, now: MonotonicTime) -> Bool {
-  packed.listings.all(listing => @catalog.is_waiting(listing.id))
-    or (@catalog.queue().is_prefix_of(packed.listings)
-      and @checkers.get(index)?.cost() is some(cost)
-      and @is_queue_on_time(now + cost.estimate(packed.listings.size)))
-}
-
-// Whether the queue can wait until `time`, because a checker that's idle, or is expected to be by
-// then, could still get through all of it on time, by its own estimate.
-spec fn Dispatcher.may_hold(self, time: MonotonicTime) -> Bool {
-  size = @catalog.queue().size
-  size <= @policy.limits.max_items and any one in @checkers {
-    one.cost() is some(cost)
-      and if one.free_at() is some(free) {
-        @is_queue_on_time(max(time, free) + cost.estimate(size))
-      } else {
-        @could_send_to(one) and @is_queue_on_time(time + cost.estimate(size))
-      }
-  }
 }
 
 // Call this after any event, and again until it says to sleep.
@@ -471,6 +314,7 @@ pub fn Dispatcher.next_step(edit self, now: MonotonicTime) -> Step {
     }
   }
 
+  // What a checker that's timed out had is taken back.
   claim if result is :time_out(index) { not @checkers[index].is_busy() }
 
   alarms = @checkers.map(one => one.alarm(@timeout))
