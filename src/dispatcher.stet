@@ -60,6 +60,8 @@ pub fn Dispatcher.receive(edit self, line: [u8], now: MonotonicTime) {
       and (succeeds or (old @catalog).latest(listing.id)?.revision == listing.revision)
   }
 
+  // Any other line is blank or refused, and changes no listing.
+  claim if succeeds and not line.trim().is_empty() { wire.parse_input(line) succeeds }
   claim if fails or line.trim().is_empty() { @loses_nothing(old self) }
 
   if line.trim().is_empty() { return }
