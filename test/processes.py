@@ -120,6 +120,7 @@ def an_edit_that_is_read_with_a_verdict_withholds_it():
     wait_until(batches)
 
     # The answer and the edit are both in their pipes when the dispatcher next looks.
+    wait_until(lambda: state_of(process.pid) == "S")
     process.send_signal(signal.SIGSTOP)
     wait_until(lambda: state_of(process.pid) == "T")
     open("go", "w").close()
