@@ -78,6 +78,16 @@ def checkers_are_gone():
     return not any(is_running(line.strip()) for line in open("pids"))
 
 
+def finished_but_unread(count):
+    """Returns a dispatcher whose checker has come and gone, and whose output pipe is full."""
+    process = start(WRAPPED)
+    process.stdin.write(b"".join(listing(f"n{n}") for n in range(count)))
+    process.stdin.close()
+    process.stdin = None
+    wait_until(lambda: batches() and checkers_are_gone())
+    return process
+
+
 def many_listings_keep_to_the_limits():
     count = 200_000
     process = start("--max-items", "50", "--max-bytes", "7000", WRAPPED, WRAPPED)
@@ -104,6 +114,14 @@ def a_stalled_reader_holds_up_no_batch():
     process.stdin.flush()
     wait_until(lambda: sum(items for items, _ in batches()) == 20_032)
     assert len(finish(process)[0]) == 20_032
+
+
+def a_signal_loses_no_verdict_that_is_waiting_for_its_reader():
+    for kind in [signal.SIGUSR1, signal.SIGTERM]:
+        process = finished_but_unread(20_000)
+        process.send_signal(kind)
+        reports, err = finish(process)
+        assert process.returncode == 0 and len(reports) == 20_000 and "of 20000" in err
 
 
 def only_the_listing_that_kills_checkers_goes_unchecked():
@@ -171,6 +189,7 @@ def input_that_cannot_be_read_is_not_taken_for_its_end():
 many_listings_keep_to_the_limits()
 the_largest_listing_fills_a_batch_exactly()
 a_stalled_reader_holds_up_no_batch()
+a_signal_loses_no_verdict_that_is_waiting_for_its_reader()
 only_the_listing_that_kills_checkers_goes_unchecked()
 an_edit_that_is_read_with_a_verdict_withholds_it()
 ctrl_c_spares_the_checkers_until_they_are_done()
