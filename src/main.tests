@@ -11,7 +11,7 @@ import ./wire
 
 // A checker that takes 200 ms and 10 ms for each listing, and prohibits ivory. One that's named for
 // a fault does that the first time that it meets the listing "b". Poison crashes any of them, and
-// "stammer" pauses in the middle of each answer.
+// "stammer" pauses in the middle of each answer. "linger" doesn't exit when its input ends.
 fn fake_checker(name: Str) -> u8 {
   if name == "broken" { return 7 }
   if name == "mute" { pause(24h) }
@@ -29,6 +29,7 @@ fn fake_checker(name: Str) -> u8 {
     return 1
   }
 
+  if name == "linger" { pause(24h) }
   0
 }
 
@@ -342,6 +343,34 @@ test "a line that a signal cuts short is refused" with scenarios {
     process.signal(:term)
     expect process.wait_for_exit(1s) == 1 and process.stdout() == ""
     expect process.stderr().contains("refused lines: 1\n")
+  })
+}
+
+type Instant = Int where 50 <= it <= 3000
+
+// The moment may be in a check, in a wait for company, or while the checker is being closed.
+test "whenever one signal comes, every verdict and the summary still come out" (
+  close_ms: Instant,
+  signal_ms: Instant,
+) with scenarios {
+  signal: unix.SignalKind = each(:usr1, :int, :term, :hup)
+  with_tool(() => {
+    process = start_command("--max-items 2 linger")
+    for id in ["a", "b", "c"] { post(process, id) }
+    _ = tasks.all(
+      () => {
+        pause(1ms * close_ms)
+        process.close_input()
+      },
+      () => {
+        pause(1ms * signal_ms)
+        process.signal(signal)
+      },
+    )
+
+    expect process.wait_for_exit(1m) == 0
+    expect process.stdout() == lines(["a", "b", "c"].map(id => allowed(id, 1)))
+    expect process.stderr().lines().last_items(4)[0].starts_with("missed deadlines: 0 of 3 ")
   })
 }
 
