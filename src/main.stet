@@ -5,6 +5,7 @@
 import cli
 import io
 import shlex
+import sockets
 import system
 import ./batch { Limits, Positive }
 import ./dispatcher { Settings }
@@ -44,8 +45,13 @@ fn main() -> u8 {
     recheck_after: options.recheck_after,
   }
 
+  // Signals are caught until the summary is out, so that none can end the program before then.
+  sockets.receive_signals([:int, :term, :hup, :usr1], signals => run(settings, commands, signals))
+}
+
+fn run(settings: Settings, commands: [Words], signals: sockets.SignalQueue) -> u8 {
   var runner = Runner.new(settings, commands)
-  runner.run() catch e {
+  runner.run(signals) catch e {
     runner.print_summary()
     return io.report(3, "timely: verdicts were lost: {e}")
   }

@@ -56,24 +56,39 @@ pub fn Runner.print_summary(self) { io.print_error(@dispatcher.summary.lines().j
 pub fn Runner.has_gaps(self) -> Bool { @dispatcher.summary.has_gaps() }
 
 // Verdicts are written by a task of their own, so that a slow reader can't hold up the batches or
-// spoil their timing.
-pub fn Runner.run(edit self) {
-  _ = queue.Queue<Text>.new(system.no_limit).with_handle(
-    output => tasks.all(
+// spoil their timing. Fails if they weren't all written.
+pub fn Runner.run(edit self, signals: SignalQueue) {
+  (_, failure) = queue.Queue<Text>.new(system.no_limit).with_handle(
+    output => tasks.race(
       () => {
-        // After this, a signal ends the program as usual, even if its output is stuck.
-        sockets.receive_signals([:int, :term, :hup, :usr1], signals => {
-          @dispatch(signals, text => { _ = queue.put(output, text) })
-        })
-
+        @dispatch(signals, text => { _ = queue.put(output, text) })
         queue.close(output)
-        @close_checkers()
+        tasks.uncanceled(forever, () => @close_checkers())
+        @wait_for_reader(signals)
       },
-      () => {
-        while queue.pop(output) is :ok(text) { io.write_stdout(text) }
-      },
+      () => write_all(() => queue.pop(output)),
     )
   )
+
+  if failure is some(e) { fail e }
+}
+
+fn write_all(next: fn() -> tasks.Next<Text>) -> io.Error? {
+  loop {
+    match next() {
+      :ok(text) => io.write_stdout(text) catch e { return e }
+      :done => return none
+      :not_yet => return io.error("standard output", :canceled)
+    }
+  }
+}
+
+// Returns once the verdicts have all been written, or at a signal that says to give up on them.
+fn Runner.wait_for_reader(edit self, signals: SignalQueue) {
+  while signals.next() is some(signal) {
+    if signal != :usr1 and @was_asked_to_stop { return }
+    @handle_signal(signal, Clock.monotonic())
+  }
 }
 
 fn Runner.dispatch(edit self, signals: SignalQueue, print: fn(take Text)) {
@@ -228,10 +243,8 @@ fn Runner.close_checkers(edit self) {
     @processes.set_time_limit(index, exit_time)
   }
 
-  while not @processes.is_empty() and not tasks.is_canceled() {
+  while not @processes.is_empty() {
     @processes.wait()
     while @processes.next() is not none {}
   }
-
-  @processes.stop_all()
 }

@@ -124,6 +124,16 @@ def a_signal_loses_no_verdict_that_is_waiting_for_its_reader():
         assert process.returncode == 0 and len(reports) == 20_000 and "of 20000" in err
 
 
+def a_second_signal_gives_up_on_a_stalled_reader():
+    process = finished_but_unread(20_000)
+    process.send_signal(signal.SIGTERM)
+    assert b"Another signal" in process.stderr.readline()
+    process.send_signal(signal.SIGTERM)
+    assert process.wait(timeout=60) == 3
+    err = process.stderr.read()
+    assert b"missed deadlines" in err and b"verdicts were lost" in err
+
+
 def only_the_listing_that_kills_checkers_goes_unchecked():
     process = start(WRAPPED)
     reports, _ = finish(process, b"".join(listing(f"n{n}", "die" * (n == 5)) for n in range(8)))
@@ -190,6 +200,7 @@ many_listings_keep_to_the_limits()
 the_largest_listing_fills_a_batch_exactly()
 a_stalled_reader_holds_up_no_batch()
 a_signal_loses_no_verdict_that_is_waiting_for_its_reader()
+a_second_signal_gives_up_on_a_stalled_reader()
 only_the_listing_that_kills_checkers_goes_unchecked()
 an_edit_that_is_read_with_a_verdict_withholds_it()
 ctrl_c_spares_the_checkers_until_they_are_done()
