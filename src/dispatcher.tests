@@ -105,6 +105,24 @@ test "a listing isn't held for a quick checker that won't be free in time" {
   expect dispatcher.sent(0s) == (0, ["e 1"])
 }
 
+test "listings aren't held for a quick checker that would need too many batches for them" {
+  // The quick one takes 600 ms over any batch.
+  var dispatcher = timed([1s, 600ms])
+  for id in ["a", "b", "c", "d"] { dispatcher.post(id, 1, -8s) }
+  expect dispatcher.sent(-5s)?.0 == 1
+  for id in ["a", "b", "c", "d"] { dispatcher.hear(1, allowed(id, 1), at(-4.4s)) }
+
+  for id in ["e", "f", "g", "h"] { dispatcher.post(id, 1, 0s) }
+  expect dispatcher.sent(0s)?.0 == 1
+
+  // Each of these needs a batch to itself, so the quick one would finish the last at 2.4s.
+  for id in ["x", "y", "z"] {
+    dispatcher.receive(line_for(id, 1, ",\"text\":\"{"x".repeat(100)}\""), at(0s))
+  }
+
+  expect dispatcher.sent(0s) == (0, ["x 1"])
+}
+
 test "what a dead checker left unanswered goes to another, unless it has been edited" {
   var dispatcher = timed([100ms, 200ms])
   for id in ["a", "b", "c", "d"] { dispatcher.post(id, 1, 0s) }
