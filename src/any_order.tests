@@ -12,9 +12,25 @@ const limits = Limits { max_items: 4, max_bytes: 200 }
 
 data Posted { id: Text, revision: Int, line: Text }
 
-// `is_sent` is true while a checker has the revision that the seller is waiting on. That revision
-// is a retry once a checker has failed with it, and gets a strike if it was the only one left.
-data Wait { deadline: Duration, is_sent: Bool = false, is_retry: Bool = false, strikes: Int = 0 }
+// `is_sent` is true while a checker has the revision that the seller is waiting on. Once a checker
+// has failed with that revision, it's a retry, whose batch may have at most `retry_size` listings.
+// It gets a strike if it was the only one left.
+data Wait {
+  deadline: Duration,
+  bytes: Size,
+  is_sent: Bool = false,
+  retry_size: Int? = none,
+  strikes: Int = 0,
+}
+
+fn Wait.is_retry(self) -> Bool { @retry_size is not none }
+
+// However they're packed, these listings take at least this many batches.
+fn fewest_batches(queue: [Wait]) -> Int {
+  by_bytes = queue.sum(wait => wait.bytes).ceil_div(199)
+  by_count = queue.sum(wait => 4 / (wait.retry_size else 4)).ceil_div(4)
+  max(by_bytes, by_count)
+}
 
 // A checker, as it looks from outside. The world times its batches itself.
 type Worker {
@@ -55,7 +71,8 @@ fn World.post(edit self, posted: Posted, is_older: Bool) {
   @latest[posted.id] = posted
   if is_older and not is_known { return }
   if @waits.get(posted.id)?.is_sent == true { @drop_wait(posted.id) }
-  @waits[posted.id] = Wait { deadline: @waits.get(posted.id)?.deadline else (@now + deadline) }
+  due = @waits.get(posted.id)?.deadline else (@now + deadline)
+  @waits[posted.id] = Wait { deadline: due, bytes: posted.line.size + 1 }
 }
 
 fn World.remove(edit self, posted: Posted) {
@@ -95,7 +112,7 @@ fn World.crash(edit self, checker: Size) {
   for lost in suspects {
     if @latest.get(lost.id) == lost and edit @waits.get(lost.id) is some(wait) {
       wait.is_sent = false
-      wait.is_retry = true
+      wait.retry_size = suspects.size.ceil_div(2)
       if suspects.size == 1 { wait.strikes += 1 }
     }
   }
@@ -129,7 +146,7 @@ fn World.check_sleep(self, until: MonotonicTime?) {
 
   queue = @waits.values().filter(wait => not wait.is_sent)
   earliest = queue.map(wait => wait.deadline).min() else return
-  needs_sound = queue.any(wait => wait.is_retry and wait.deadline == earliest)
+  needs_sound = queue.any(wait => wait.is_retry() and wait.deadline == earliest)
     and @workers.any(one => one.is_sound())
   if not @workers.any(
     one => one.is_up and one.in_hand.is_empty() and (one.is_sound() or not needs_sound)
@@ -140,7 +157,8 @@ fn World.check_sleep(self, until: MonotonicTime?) {
   expect queue.size <= 4 and @workers.any(one => {
     busy_for = one.estimate(one.size) else return false
     start = if one.in_hand.is_empty() { wake } else { max(wake, one.sent + busy_for) }
-    one.is_up and one.estimate(queue.size) is some(takes) and start + takes <= earliest
+    takes = max(one.estimate(queue.size) else 0s, (one.estimate(1) else 0s) * fewest_batches(queue))
+    one.is_up and start + takes <= earliest
   })
 }
 
