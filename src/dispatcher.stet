@@ -429,13 +429,13 @@ fn Dispatcher.rescue_time(
     }
   }
 
-  size = waiting.size
+  limits = @policy.limits
   deadline = waiting[0].deadline
-  if size > @policy.limits.max_items { return none }
-  if now + (try @checkers[index].cost()).estimate(size) <= deadline { return none }
+  if waiting.size > limits.max_items { return none }
+  if now + plan.time_for(limits, waiting, try @checkers[index].cost()) <= deadline { return none }
 
   times = @checkers.filter_map(other => {
-    last_start = deadline - (try other.cost()).estimate(size)
+    last_start = deadline - plan.time_for(limits, waiting, try other.cost())
     if max(now, try other.free_at()) < last_start { some(last_start) } else { none }
   })
 

@@ -97,6 +97,20 @@ fn count_that_fit(limits: Limits, waiting: [Waiting]) -> Size {
   waiting.size
 }
 
+// How long a checker would take over these listings, in as many batches as they need.
+pub fn time_for(limits: Limits, waiting: [Waiting], cost: Cost) -> Duration {
+  claim result >= cost.estimate(waiting.size)
+
+  var total = 0s, start = 0
+  while start < waiting.size {
+    size: Positive = count_that_fit(limits, waiting[start..])
+    total += cost.estimate(size)
+    start += size
+  }
+
+  max(total, cost.estimate(waiting.size))  // Rounding mustn't make several batches beat one.
+}
+
 // Counts the rechecks that can join a batch of all the waiting listings. They may use half of the
 // margin, or waking up a moment late would squeeze out the very ones that the wait allowed for. And
 // they never take a batch past half of the deadline, so that a listing that arrives just after it
