@@ -148,6 +148,23 @@ test "a retry waits for a sound checker, rather than go back to one that failed"
   expect dispatcher.sent(200ms) == (1, ["a 1", "b 1"])
 }
 
+test "a retry that's waiting for a sound checker doesn't hold up the listings behind it" {
+  var dispatcher = timed([100ms, 200ms])
+  for id in ["a", "b", "c", "d", "e", "f", "g", "h"] { dispatcher.post(id, 1, 0s) }
+  expect dispatcher.sent(0s)?.0 == 0 and dispatcher.sent(0s)?.0 == 1
+
+  // One checker crashes and comes back, and the other hangs.
+  dispatcher.note_exit(0, at(0s))
+  expect dispatcher.next_step(at(50ms)) == :start(0)
+  dispatcher.hear(0, "ready", at(60ms))
+  dispatcher.post("x", 1, 5s)
+  expect dispatcher.sent(5s) == (0, ["x 1"])
+
+  // Now that it has finished a batch, it's sound.
+  dispatcher.hear(0, allowed("x", 1), at(5.1s))
+  expect dispatcher.sent(5.1s) == (0, ["a 1", "b 1"])
+}
+
 // Sends the next batch to the only checker, which crashes and is ready again 2s later.
 fn Dispatcher.crash_on_batch(edit self, time: Duration) -> List<Text>? {
   (_, listings) = try @sent(time)
