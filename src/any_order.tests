@@ -137,8 +137,8 @@ fn World.catch_up(edit self) {
   }
 }
 
-// If a checker is free to take the queue, then the sleep ends while some checker could still get
-// through all of it on time.
+// If a checker is free to take any of the queue, then the sleep ends while some checker could still
+// get through all of it on time.
 fn World.check_sleep(self, until: MonotonicTime?) {
   wake = if until is some(time) { time - at(0s) } else { forever }
   expect wake > @now
@@ -146,8 +146,7 @@ fn World.check_sleep(self, until: MonotonicTime?) {
 
   queue = @waits.values().filter(wait => not wait.is_sent)
   earliest = queue.map(wait => wait.deadline).min() else return
-  needs_sound = queue.any(wait => wait.is_retry() and wait.deadline == earliest)
-    and @workers.any(one => one.is_sound())
+  needs_sound = queue.all(wait => wait.is_retry()) and @workers.any(one => one.is_sound())
   if not @workers.any(
     one => one.is_up and one.in_hand.is_empty() and (one.is_sound() or not needs_sound)
   ) {

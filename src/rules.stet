@@ -125,14 +125,14 @@ spec fn Dispatcher.has_received(
     }
 }
 
-// Whether a checker could be sent the first listing in the queue. A retry needs a sound checker, if
-// there's one.
+// Whether a checker could be sent any listing in the queue. A retry needs a sound checker, if there's
+// one.
 spec fn Dispatcher.could_send_to(self, one: Checker) -> Bool {
-  first = @catalog.queue().first() else return false
-  one.is_idle()
-    and (one.is_sound()
-      or @catalog.retry_size(first.id) is none
-      or not @checkers.any(other => other.is_sound()))
+  one.is_idle() and any listing in @catalog.queue() {
+    one.is_sound()
+      or @catalog.retry_size(listing.id) is none
+      or not @checkers.any(other => other.is_sound())
+  }
 }
 
 spec fn Dispatcher.is_queue_on_time(self, done: MonotonicTime) -> Bool {
