@@ -25,7 +25,7 @@
 - An earlier revision, or the same line again, is ignored, but a listing that went unchecked may be posted again. The same revision with other contents is refused.
 - An `older` line for a known listing is an edit if its revision is later, and is otherwise ignored. A removal is ignored if a later revision is known. After one, any revision of that id counts as new.
 - A listing that can't fit in a batch by itself goes unchecked, and still replaces its earlier revision.
-- After a checker fails, the new listings that it left unanswered go again in halves. One goes unchecked once it has been the only one left in three failures. An edit starts with none against it. A recheck is put off by up to `--recheck-after`, and goes unchecked after three failures in a row. An unchecked listing isn't rechecked.
+- After a checker fails, the new listings that it left unanswered go again in halves, and wait for a checker that hasn't just failed, if one is running. Meanwhile the listings behind them go to any idle checker. One goes unchecked once it has been the only one left in three failures. An edit starts with none against it. A recheck is put off by up to `--recheck-after`, and goes unchecked after three failures in a row. An unchecked listing isn't rechecked.
 - A failed checker restarts after 50 ms, doubling up to 2 s. The run gives up once every checker has failed to start five times in a row.
 - An unchecked new listing counts as a missed deadline. So does one that's removed, or edited during its check, after its deadline. If that happens before its deadline, it counts as superseded.
 - If the verdicts can't be written, the listings that were still waiting count as unchecked.

@@ -182,7 +182,17 @@ fn World.check_batch(edit self, checker: Size, text: Str) {
   }
 
   expect not deadlines.is_empty()
-  expect @waits.all((_, wait) => wait.is_sent or deadlines.all(due => due <= wait.deadline))
+
+  // Nobody jumps the queue, except past retries that this checker may not be given.
+  is_barred = @workers[checker].has_failed and @workers.any(one => one.is_sound())
+  if is_barred {
+    expect @workers[checker].in_hand.any(one => @waits.get(one.id)?.retry_size is none)
+  }
+
+  expect @waits.all((_, wait) => {
+    wait.is_sent or (is_barred and wait.is_retry()) or deadlines.all(due => due <= wait.deadline)
+  })
+
   if has_recheck {
     expect @waits.all((_, wait) => wait.is_sent)
     expect @workers[checker].estimate(lines.size) is some(takes)

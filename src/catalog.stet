@@ -94,6 +94,10 @@ pub spec fn Catalog.deadline(self, id: Str) -> MonotonicTime? {
 // The new listings that are waiting, earliest deadline first.
 pub spec fn Catalog.queue(self) -> List<Listing> {
   claim result.size == @waiting.size
+  claim every j in 0..result.size {
+    every i in 0..j { result[i].id != result[j].id }
+  }
+
   claim every listing in result { @is_waiting(listing.id) and @latest(listing.id) == listing }
   claim every id: Text {
     if @is_waiting(id) { result.any(listing => listing.id == id) }
@@ -223,13 +227,13 @@ pub fn Catalog.remove(edit self, id: Str) -> MonotonicTime? {
   }
 }
 
-pub fn Catalog.has_waiting(self) -> Bool {
-  claim result == (@queue().size > 0)
+pub fn Catalog.waiting_count(self) -> Size {
+  claim result == @queue().size
 
-  not @waiting.is_empty()
+  @waiting.size
 }
 
-// The first `count` new listings, earliest deadline first.
+// What a plan needs to know about the first `count` new listings.
 pub fn Catalog.front(self, count: Int) -> List<Waiting> {
   claim never panics
   claim if count >= 0 { result.size == min(count, @queue().size) }
@@ -239,7 +243,7 @@ pub fn Catalog.front(self, count: Int) -> List<Waiting> {
     waiting.deadline == @deadline(listing.id) and waiting.bytes == listing.line.size + 1
   }
 
-  claim if result.first() is some(first) { first.retry_size == @retry_size(@queue()[0].id) }
+  claim every at, waiting in result { waiting.retry_size == @retry_size(@queue()[at].id) }
   claim every waiting in result { result[0].deadline <= waiting.deadline }
 
   var front = List<Waiting>()
@@ -247,7 +251,7 @@ pub fn Catalog.front(self, count: Int) -> List<Waiting> {
     invariant front.size <= @waiting.size
     invariant _rest.remaining() == @waiting.entries()[front.size..].map(one => (one.key, one.value))
     invariant count < 0 or front.size <= count
-    invariant if front.first() is some(first) { first.retry_size == @retry_size(@queue()[0].id) }
+    invariant every at, waiting in front { waiting.retry_size == @retry_size(@queue()[at].id) }
     invariant every at, waiting in front {
       listing = @queue()[at]
       waiting.deadline == @deadline(listing.id) and waiting.bytes == listing.line.size + 1
@@ -261,32 +265,54 @@ pub fn Catalog.front(self, count: Int) -> List<Waiting> {
   front
 }
 
-pub fn Catalog.all_waiting(self) -> List<Listing> {
+// The position in the queue of the first new listing that isn't a retry.
+pub fn Catalog.first_fresh(self) -> Size? {
   claim never panics
-  claim every listing in result { @is_waiting(listing.id) and @latest(listing.id) == listing }
-  claim every j in 0..result.size {
-    every i in 0..j { result[i].id != result[j].id }
+  claim if result is some(at) { at < @queue().size and @retry_size(@queue()[at].id) is none }
+  claim every at in 0..(result else @queue().size) { @retry_size(@queue()[at].id) is not none }
+
+  for at, (_, id) in @waiting.pairs() {
+    invariant at <= @waiting.size
+    invariant _rest.remaining() == @waiting.entries()[at..].map(one => (one.key, one.value))
+    invariant every done in 0..at { @retry_size(@queue()[done].id) is not none }
+
+    if entry_of(@entries, id).retry_size is none { return at }
   }
 
-  claim every id: Text {
-    if @is_waiting(id) { result.any(listing => listing.id == id) }
-  }
-
-  @waiting.iter().map((_, id) => entry_of(@entries, id).listing)
+  none
 }
 
-// Hands out the new listing with the earliest deadline, to be checked.
-pub fn Catalog.start_new(edit self) -> Listing? {
+// The first `count` new listings, earliest deadline first.
+pub fn Catalog.first_waiting(self, count: Size) -> List<Listing> {
   claim never panics
-  claim result == (old self).queue().first() and @recheck_queue() == (old self).recheck_queue()
-  claim if result is not none { @queue() == (old self).queue()[1..] }
-  claim if result is some(listing) { (old self).latest(listing.id) == listing }
-  claim every id: Text { @latest(id) == (old self).latest(id) }
+  claim result == @queue()[..min(count, @queue().size)]
 
-  first = try @waiting.pop_first()
-  edit entry = entry_of(edit @entries, first.value)
-  entry.stage = :checking(first.key)
-  entry.listing
+  var listings = List<Listing>()
+  for (_, id) in @waiting.pairs() {
+    invariant listings.size <= @waiting.size and listings.size <= count
+    invariant _rest.remaining()
+      == @waiting.entries()[listings.size..].map(one => (one.key, one.value))
+    invariant listings == @queue()[..listings.size]
+
+    if listings.size == count { break }
+    listings.push(entry_of(@entries, id).listing)
+  }
+
+  listings
+}
+
+// Takes a new listing out of the queue, to be checked.
+pub fn Catalog.start_new(edit self, id: Str) {
+  proved require @is_waiting(id)
+  claim never panics
+  claim @is_out(id) and @differs_only_in(id, old self)
+  claim @latest(id) == (old self).latest(id) and @deadline(id) == (old self).deadline(id)
+  claim @recheck_queue() == (old self).recheck_queue()
+
+  edit entry = entry_of(edit @entries, id)
+  :waiting(place) = entry.stage else panic("only a waiting listing is started")
+  _ = @waiting.remove(place)
+  entry.stage = :checking(place)
 }
 
 // The bytes of the first `count` listings that are due for a recheck, longest due first.
@@ -314,7 +340,11 @@ pub fn Catalog.start_recheck(edit self) -> Listing? {
   claim result == (old self).recheck_queue().first() and @queue() == (old self).queue()
   claim if result is not none { @recheck_queue() == (old self).recheck_queue()[1..] }
   claim if result is some(listing) { (old self).latest(listing.id) == listing }
-  claim every id: Text { @latest(id) == (old self).latest(id) }
+  claim every id: Text {
+    @latest(id) == (old self).latest(id)
+      and @deadline(id) == (old self).deadline(id)
+      and (@stage(id) == (old self).stage(id) or result?.id == id)
+  }
 
   first = try @resting.pop_first()
   edit entry = entry_of(edit @entries, first.value)

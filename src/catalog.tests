@@ -4,12 +4,18 @@ fn revision(id: Str, number: Int) -> Listing {
   Listing { id, revision: number, line: "{id}{number}" }
 }
 
+fn Catalog.start_first(edit self) -> Listing? {
+  [first] = @first_waiting(1) else return none
+  @start_new(first.id)
+  first
+}
+
 test "listings go out in the order that they came" {
   var catalog = Catalog.new()
   for id in ["c", "a", "b"] { expect catalog.submit(revision(id, 1), at(2s)) == :queued }
   expect catalog.front(2) == List.filled(2, Waiting { deadline: at(2s), bytes: 3 })
-  for id in ["c", "a", "b"] { expect catalog.start_new() == revision(id, 1) }
-  expect catalog.start_new() is none
+  for id in ["c", "a", "b"] { expect catalog.start_first() == revision(id, 1) }
+  expect catalog.start_first() is none
 }
 
 test "an edit takes over the place and the deadline of a waiting revision" {
@@ -18,17 +24,17 @@ test "an edit takes over the place and the deadline of a waiting revision" {
   _ = catalog.submit(revision("b", 1), at(3s))
   expect catalog.submit(revision("a", 10), at(4s)) == :replaced
   expect catalog.front(9)[0] == Waiting { deadline: at(2s), bytes: 4 }
-  expect catalog.start_new() == revision("a", 10) and catalog.start_new() == revision("b", 1)
-  expect not catalog.has_waiting()
+  expect catalog.start_first() == revision("a", 10) and catalog.start_first() == revision("b", 1)
+  expect catalog.waiting_count() == 0
 }
 
 test "a verdict on a revision that was edited meanwhile doesn't count, whichever comes first" {
   var catalog = Catalog.new()
   _ = catalog.submit(revision("a", 1), at(2s))
-  _ = catalog.start_new()
+  _ = catalog.start_first()
   expect catalog.submit(revision("a", 2), at(3s)) == :overtook(at(2s))
   expect catalog.settle(revision("a", 1), at(1h)) is none
-  expect catalog.start_new() == revision("a", 2)
+  expect catalog.start_first() == revision("a", 2)
   expect catalog.settle(revision("a", 1), at(1h)) is none
   expect catalog.settle(revision("a", 2), at(1h)) == :new(at(3s))
   expect catalog.settle(revision("a", 1), at(1h)) is none
@@ -40,13 +46,13 @@ test "only a later revision is an edit" {
   _ = catalog.submit(revision("a", 2), at(2s))
   expect catalog.submit(revision("a", each(1, 2)), at(3s)) == :outdated
   expect catalog.submit(Listing { ..revision("a", 2), line: "other" }, at(3s)) == :conflict
-  expect catalog.start_new() == revision("a", 2) and not catalog.has_waiting()
+  expect catalog.start_first() == revision("a", 2) and catalog.waiting_count() == 0
 }
 
 test "a listing that's set aside isn't sent until it's edited or posted again" {
   var catalog = Catalog.new()
   _ = catalog.submit(revision("a", 1), at(2s))
-  expect catalog.set_aside("a") == :new(at(2s)) and not catalog.has_waiting()
+  expect catalog.set_aside("a") == :new(at(2s)) and catalog.waiting_count() == 0
   expect catalog.submit(revision("a", each(1, 2)), at(3s)) == :queued
 }
 
@@ -55,7 +61,7 @@ fn rested() -> Catalog {
   var catalog = Catalog.new()
   for (id, due) in [("bb", 2h), ("a", 1h)] {
     _ = catalog.submit(revision(id, 1), at(2s))
-    _ = catalog.start_new()
+    _ = catalog.start_first()
     _ = catalog.settle(revision(id, 1), at(due))
   }
 
@@ -83,7 +89,7 @@ test "a recheck that fails is put off, and given up on the third time" {
   for attempt in 1..=3 {
     expect catalog.start_recheck() == revision("a", 1)
     expect catalog.put_back(revision("a", 1), 5, at(90m)) == (attempt == 3)
-    expect catalog.due(9, at(1h)) == [] and not catalog.has_waiting()
+    expect catalog.due(9, at(1h)) == [] and catalog.waiting_count() == 0
   }
 
   expect catalog.set_aside("a") == :recheck and catalog.due(9, at(9h)) == [4]

@@ -153,7 +153,7 @@ pub fn Dispatcher.is_finished(self) -> Bool {
     every id: Text { @catalog.deadline(id) is none }
   }
 
-  not @is_input_open and not @catalog.has_waiting() and not @checkers.any(one => one.is_busy())
+  not @is_input_open and @catalog.waiting_count() == 0 and not @checkers.any(one => one.is_busy())
 }
 
 // Takes a line that a checker wrote. Fails if the checker has broken the protocol.
@@ -260,7 +260,7 @@ pub fn Dispatcher.abandon(edit self, reason: Str, now: MonotonicTime) {
     @dismiss(index, now)
   }
 
-  waiting = @catalog.all_waiting()
+  waiting = @catalog.first_waiting(@catalog.waiting_count())
   for position, listing in waiting {
     invariant every one in @checkers { not one.is_busy() }
     invariant every left in waiting[position..] {
@@ -367,22 +367,31 @@ fn Dispatcher.next_batch(edit self, now: MonotonicTime) -> Step {
   claim if result is :sleep(_) { identical(self, old self) }
   claim if result is :sleep(some(time)) { now < time }
 
-  if not @catalog.has_waiting() or not @checkers.any(one => one.is_idle()) { return :sleep(none) }
+  if @catalog.waiting_count() == 0 or not @checkers.any(one => one.is_idle()) {
+    return :sleep(none)
+  }
 
-  waiting = @catalog.front(@policy.lookahead())
-  index = @choose_checker(waiting) else return :sleep(none)
-  if @rescue_time(index, waiting, now) is some(time) { return :sleep(time) }
+  // Retries that have to wait for a sound checker let the listings behind them go first.
+  passed = if @must_retries_wait() { @catalog.first_fresh() else return :sleep(none) } else { 0 }
+  front = @catalog.front(passed + @policy.lookahead())
+  waiting = front[passed..]
+  index = @choose_checker(waiting)
+  if @rescue_time(index, front, now) is some(time) { return :sleep(time) }
 
-  demand = Demand {
-    waiting,
-    arrival_gap: if @is_input_open { @arrival_gap } else { none },
-    rechecks: @catalog.due(@policy.limits.max_items, now),
+  demand = if passed > 0 {
+    Demand { waiting, arrival_gap: none }
+  } else {
+    Demand {
+      waiting,
+      arrival_gap: if @is_input_open { @arrival_gap } else { none },
+      rechecks: @catalog.due(@policy.limits.max_items, now),
+    }
   }
 
   match plan.decide(@policy, demand, @checkers[index].cost(), now) {
     :wait(until) => :sleep(until)
     :send(planned) => {
-      packed = pack(edit @catalog, @policy.limits, planned)
+      packed = pack(edit @catalog, @policy.limits, passed, planned)
       is_blocked = demand.rechecks.first() is some(bytes) and not packed.has_bytes_for(bytes)
       if planned.rechecks == 0 and is_blocked { @catalog.pass_over(now) }
       @checkers[index].begin(packed, now)
@@ -391,25 +400,29 @@ fn Dispatcher.next_batch(edit self, now: MonotonicTime) -> Step {
   }
 }
 
-// Returns the quickest idle checker. One that hasn't been timed goes first, or it never would be.
 // A retry waits for a sound checker if there's one, so that a faulty one can't get it blamed.
-fn Dispatcher.choose_checker(self, waiting: [Waiting]) -> Size? {
-  proved require waiting.first() is some(first)
-    and @catalog.queue().first() is some(listing)
-    and first.retry_size == @catalog.retry_size(listing.id)
-  claim if result is some(index) {
-    index < @checkers.size and @could_send_to(@checkers[index])
-  } else {
-    every one in @checkers { not @could_send_to(one) }
+fn Dispatcher.must_retries_wait(self) -> Bool {
+  @checkers.any(one => one.is_sound())
+    and not @checkers.any(one => one.is_sound() and one.is_idle())
+}
+
+// Returns the quickest idle checker. One that hasn't been timed goes first, or it never would be.
+// A retry gets a sound one if it can.
+fn Dispatcher.choose_checker(self, waiting: [Waiting]) -> Size {
+  proved require waiting.size > 0 and @checkers.any(one => one.is_idle())
+  claim result < @checkers.size and @checkers[result].is_idle()
+  claim if waiting[0].retry_size is not none
+      and @checkers.any(one => one.is_sound() and one.is_idle()) {
+    @checkers[result].is_sound()
   }
 
   size = min(waiting.size, @policy.limits.max_items)
-  needs_sound = waiting[0].retry_size is not none and @checkers.any(one => one.is_sound())
-  idle = List.filled_by(@checkers.size, index => index).filter(index => {
-    @checkers[index].is_idle() and (@checkers[index].is_sound() or not needs_sound)
-  })
-
-  try idle.min_by(index => @checkers[index].cost()?.estimate(size) else 0s)
+  idle = List.filled_by(@checkers.size, index => index).filter(index => @checkers[index].is_idle())
+  preferred =
+    idle.filter(index => @checkers[index].is_sound() and waiting[0].retry_size is not none)
+  candidates = if preferred.is_empty() { idle } else { preferred }
+  candidates.min_by(index => @checkers[index].cost()?.estimate(size) else 0s)
+    else panic("a checker is idle")
 }
 
 // If this checker is too slow for the first deadline, but a busy one should be free in time to take
@@ -444,16 +457,19 @@ fn Dispatcher.rescue_time(
 
 spec fn bytes_of(listings: [Listing]) -> Int { listings.sum(listing => listing.line.size + 1) }
 
-fn pack(edit catalog: Catalog, limits: Limits, planned: Plan) -> Batch {
-  proved require planned.new <= catalog.queue().size
+// Takes the new listings from position `passed` in their queue, and the rechecks from the front of
+// theirs.
+fn pack(edit catalog: Catalog, limits: Limits, passed: Size, planned: Plan) -> Batch {
+  proved require passed + planned.new <= catalog.queue().size
     and planned.rechecks <= catalog.recheck_queue().size
   proved require planned.new + planned.rechecks <= limits.max_items
-  proved require bytes_of(catalog.queue()[..planned.new])
+  proved require bytes_of(catalog.queue()[passed..passed + planned.new])
       + bytes_of(catalog.recheck_queue()[..planned.rechecks])
     < limits.max_bytes
   claim never panics
   claim result.listings
-    == (old catalog).queue()[..planned.new] + (old catalog).recheck_queue()[..planned.rechecks]
+    == (old catalog).queue()[passed..passed + planned.new]
+      + (old catalog).recheck_queue()[..planned.rechecks]
   claim result.limits == limits
   claim every listing in result.listings { catalog.latest(listing.id) == listing }
   claim every id: Text {
@@ -465,22 +481,48 @@ fn pack(edit catalog: Catalog, limits: Limits, planned: Plan) -> Batch {
     catalog.stage(id) == (old catalog).stage(id) or result.listings.any(listing => listing.id == id)
   }
 
-  spec chosen = catalog.queue()[..planned.new] + catalog.recheck_queue()[..planned.rechecks]
+  var chosen = catalog.first_waiting(passed + planned.new)
+  chosen.remove_range(0, passed)
+  for at, listing in chosen {
+    invariant catalog.recheck_queue() == (old catalog).recheck_queue()
+    invariant every left in chosen[at..] { catalog.is_waiting(left.id) }
+    invariant every id: Text {
+      catalog.latest(id) == (old catalog).latest(id)
+        and catalog.deadline(id) == (old catalog).deadline(id)
+    }
+
+    invariant every id: Text {
+      catalog.stage(id) == (old catalog).stage(id) or chosen.any(one => one.id == id)
+    }
+
+    catalog.start_new(listing.id)
+  }
+
+  for count in 0..planned.rechecks {
+    invariant catalog.recheck_queue() == (old catalog).recheck_queue()[count..]
+    invariant chosen
+      == (old catalog).queue()[passed..passed + planned.new]
+        + (old catalog).recheck_queue()[..count]
+    invariant every id: Text {
+      catalog.latest(id) == (old catalog).latest(id)
+        and catalog.deadline(id) == (old catalog).deadline(id)
+    }
+
+    invariant every id: Text {
+      catalog.stage(id) == (old catalog).stage(id) or chosen.any(one => one.id == id)
+    }
+
+    chosen.push(catalog.start_recheck() else panic("a plan only takes listings that are queued"))
+  }
+
   prove bytes_of(chosen) < limits.max_bytes
   var packed = Batch.new(limits)
-  for count in 0..planned.new + planned.rechecks {
-    spec new = min(count, planned.new)
+  for at, listing in chosen {
+    invariant packed.limits == limits and packed.listings == chosen[..at]
 
-    invariant packed.limits == limits
-    invariant catalog.queue() == (old catalog).queue()[new..]
-    invariant catalog.recheck_queue() == (old catalog).recheck_queue()[count - new..]
-    invariant packed.listings
-      == (old catalog).queue()[..new] + (old catalog).recheck_queue()[..count - new]
-
-    next = if count < planned.new { catalog.start_new() } else { catalog.start_recheck() }
-    listing = next else panic("a plan only takes listings that are queued")
-    prove packed.listings + [listing] == chosen[..count + 1]
-    prove bytes_of(chosen[..count + 1]) <= bytes_of(chosen)
+    prove packed.listings + [listing] == chosen[..at + 1]
+    prove bytes_of(packed.listings) + listing.line.size + 1 == bytes_of(chosen[..at + 1])
+    prove bytes_of(chosen[..at + 1]) <= bytes_of(chosen)
     if not packed.add(listing) { panic("a plan keeps to the limits") }
   }
 

@@ -125,8 +125,8 @@ spec fn Dispatcher.has_received(
     }
 }
 
-// Whether a checker could be sent any listing in the queue. A retry needs a sound checker, if there's
-// one.
+// Whether a checker could be sent any listing in the queue. A retry needs a sound checker, if
+// there's one.
 spec fn Dispatcher.could_send_to(self, one: Checker) -> Bool {
   one.is_idle() and any listing in @catalog.queue() {
     one.is_sound()
