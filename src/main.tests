@@ -11,7 +11,8 @@ import ./wire
 
 // A checker that takes 200 ms and 10 ms for each listing, and prohibits ivory. One that's named for
 // a fault does that the first time that it meets the listing "b". Poison crashes any of them, and
-// "stammer" pauses in the middle of each answer. "linger" doesn't exit when its input ends.
+// "stammer" pauses in the middle of each answer. "linger" doesn't exit when its input ends, and
+// "stuck" hangs on every batch.
 fn fake_checker(name: Str) -> u8 {
   if name == "broken" { return 7 }
   if name == "mute" { pause(24h) }
@@ -34,7 +35,7 @@ fn fake_checker(name: Str) -> u8 {
 }
 
 fn answer(name: Str, listings: [wire.Listing]) {
-  pause(200ms + 10ms * listings.size)
+  pause(if name == "stuck" { 24h } else { 200ms + 10ms * listings.size })
   if listings.any(listing => listing.line.contains("poison")) { misbehave("crash") }
   for listing in listings {
     if listing.id == "b" and not io.exists("met-b") {
@@ -233,6 +234,18 @@ test "it carries on while any checker starts" with scenarios {
     pause(1m)
     post(process, "a")
     expect finish(process) == 0 and process.stdout() == lines([allowed("a", 1)])
+  })
+}
+
+test "a checker that keeps hanging isn't chosen while one that works is idle" with scenarios {
+  with_tool(() => {
+    process = start_command("--timeout 3s stuck checker")
+    for id in ["a", "b", "c", "d", "e"] {
+      pause(10s)
+      post(process, id)
+    }
+
+    expect finish(process) == 0 and process.stderr().contains("missed deadlines: 1 of 5 ")
   })
 }
 
