@@ -141,6 +141,16 @@ spec fn Dispatcher.is_queue_on_time(self, done: MonotonicTime) -> Bool {
   }
 }
 
+// Whether this checker is sound, or else no sound one is idle and could be on time for the first
+// listing.
+spec fn Dispatcher.may_choose(self, index: Size, now: MonotonicTime) -> Bool {
+  @checkers.get(index)?.is_sound() == true or every one in @checkers {
+    if one.is_sound() and one.is_idle() {
+      one.cost() is some(cost) and not @is_queue_on_time(now + cost.estimate(1))
+    }
+  }
+}
+
 // Whether a batch has no rechecks, or else has all the new listings, and the checker's estimate has
 // each of them on time.
 spec fn Dispatcher.may_recheck(self, index: Size, packed: Batch, now: MonotonicTime) -> Bool {
