@@ -379,7 +379,7 @@ fn Dispatcher.next_batch(edit self, now: MonotonicTime) -> Step {
   passed = if @must_retries_wait() { @catalog.first_fresh() else return :sleep(none) } else { 0 }
   front = @catalog.front(passed + @policy.lookahead())
   waiting = front[passed..]
-  index = @choose_checker(waiting)
+  index = @choose_checker(waiting, now)
   if @rescue_time(index, front, now) is some(time) { return :sleep(time) }
 
   demand = if passed > 0 {
@@ -411,22 +411,25 @@ fn Dispatcher.must_retries_wait(self) -> Bool {
 }
 
 // Returns the quickest idle checker. One that hasn't been timed goes first, or it never would be.
-// A retry gets a sound one if it can.
-fn Dispatcher.choose_checker(self, waiting: [Waiting]) -> Size {
+// But a sound one is preferred, for a retry or if it could be on time for the first listing.
+fn Dispatcher.choose_checker(self, waiting: [Waiting], now: MonotonicTime) -> Size {
   proved require waiting.size > 0 and @checkers.any(one => one.is_idle())
   claim result < @checkers.size and @checkers[result].is_idle()
-  claim if waiting[0].retry_size is not none
-      and @checkers.any(one => one.is_sound() and one.is_idle()) {
+  claim if @checkers.any(one => one.is_idle() and is_preferred(one, waiting[0], now)) {
     @checkers[result].is_sound()
   }
 
   size = min(waiting.size, @policy.limits.max_items)
   idle = List.filled_by(@checkers.size, index => index).filter(index => @checkers[index].is_idle())
-  preferred =
-    idle.filter(index => @checkers[index].is_sound() and waiting[0].retry_size is not none)
+  preferred = idle.filter(index => is_preferred(@checkers[index], waiting[0], now))
   candidates = if preferred.is_empty() { idle } else { preferred }
   candidates.min_by(index => @checkers[index].cost()?.estimate(size) else 0s)
     else panic("a checker is idle")
+}
+
+fn is_preferred(checker: Checker, first: Waiting, now: MonotonicTime) -> Bool {
+  is_too_slow = checker.cost() is some(cost) and now + cost.estimate(1) > first.deadline
+  checker.is_sound() and (first.retry_size is not none or not is_too_slow)
 }
 
 // If this checker is too slow for the first deadline, but a busy one should be free in time to take

@@ -136,6 +136,20 @@ test "what a dead checker left unanswered goes to another, unless it has been ed
   expect dispatcher.next_step(at(80ms)) == :start(0)
 }
 
+test "a checker that has just failed is only chosen if the sound one is too slow" {
+  (other, chosen) = each((200ms, 1), (3s, 0))
+  var dispatcher = timed([100ms, other])
+  dispatcher.close_input()
+  dispatcher.post("a", 1, 0s)
+  expect dispatcher.sent(0s)?.0 == 0
+  dispatcher.receive(line_for("a", 1, removed), at(0s))
+  dispatcher.note_exit(0, at(0s))
+  expect dispatcher.next_step(at(50ms)) == :start(0)
+  dispatcher.hear(0, "ready", at(60ms))
+  dispatcher.post("b", 1, 1s)
+  expect dispatcher.sent(1s) == (chosen, ["b 1"])
+}
+
 test "a retry waits for a sound checker, rather than go back to one that failed" {
   var dispatcher = timed([100ms, 200ms])
   for id in ["a", "b", "c", "d", "e", "f", "g", "h"] { dispatcher.post(id, 1, 0s) }
