@@ -288,6 +288,20 @@ test "an older listing is rechecked along with a new one, once it's due" with sc
   })
 }
 
+test "rechecks don't make a batch so long that its checker is killed" with scenarios {
+  with_tool(() => {
+    process = start_command("--deadline 10s --timeout 700ms checker")
+    for n in 0..200 { post(process, "old{n}", 1, `,"event":"older"`) }
+    for n in 0..10 {
+      post(process, "new{n}")
+      pause(20s)
+    }
+
+    expect finish(process) == 0 and process.stderr().starts_with("missed deadlines: 0 of 10 ")
+    expect process.stderr().contains("rechecks: 200 done, 0 given up")
+  })
+}
+
 test "a signal stops the input, and what has been read is sent at once" with scenarios {
   signal: unix.SignalKind = each(:int, :term, :hup)
   with_tool(() => {
