@@ -152,12 +152,13 @@ spec fn Dispatcher.may_choose(self, index: Size, now: MonotonicTime) -> Bool {
 }
 
 // Whether a batch has no rechecks, or else has all the new listings, and the checker's estimate has
-// each of them on time.
+// each of them on time, and the checker finished by the time that it would be killed.
 spec fn Dispatcher.may_recheck(self, index: Size, packed: Batch, now: MonotonicTime) -> Bool {
   packed.listings.all(listing => @catalog.is_waiting(listing.id))
     or (@catalog.queue().is_prefix_of(packed.listings)
       and @checkers.get(index)?.cost() is some(cost)
-      and @is_queue_on_time(now + cost.estimate(packed.listings.size)))
+      and @is_queue_on_time(now + cost.estimate(packed.listings.size))
+      and cost.estimate(packed.listings.size) <= @timeout)
 }
 
 // Whether the queue can wait until `time`, because a checker that's idle, or is expected to be by
