@@ -236,7 +236,7 @@ fn World.act(edit self, edit rng: random.Rng) {
 }
 
 test "whatever happens, each seller gets one answer, about the latest revision" (seed: u32) {
-  settings = Settings { policy: Policy { limits, deadline }, timeout, recheck_after: 200ms }
+  settings = Settings { policy: Policy { limits, deadline, timeout }, recheck_after: 200ms }
   var world = World { dispatcher: Dispatcher.new(settings, 2) }, rng = random.new(seed)
   for _ in 0..400 {
     world.act(edit rng)

@@ -10,13 +10,11 @@ import ./plan { Demand, Plan, Policy, Waiting }
 import ./report { Outcome, Report, Summary }
 import ./wire { Answer, BadLine, Event, Listing }
 
-// `timeout` is how long a checker may take to start, or over a batch.
-pub data Settings { policy: Policy, timeout: Duration, recheck_after: Duration }
+pub data Settings { policy: Policy, recheck_after: Duration }
 
 // Checkers are known by their position in `checkers`.
 pub type Dispatcher {
   policy: Policy,
-  timeout: Duration,
   recheck_after: Duration,
   checkers: List<Checker>,
   catalog: Catalog = Catalog.new(),
@@ -33,7 +31,7 @@ pub type Dispatcher {
     }
   }
   // The limits and times that the other claims go by never change.
-  claim every method { @policy == old @policy and @timeout == old @timeout }
+  claim every method { @policy == old @policy }
   // Only a line of input begins a wait, or ends one with no answer. `receive` says how.
   claim every method except [receive, submit, add_older, remove, announce, take_reports] {
     @loses_nothing(old self)
@@ -48,8 +46,8 @@ pub type Step =
   | sleep(until: MonotonicTime?)  // There's nothing to do until then, or the next event.
 
 pub fn Dispatcher.new(settings: Settings, checker_count: Size) -> Dispatcher {
-  Settings { policy, timeout, recheck_after } = settings
-  Dispatcher { policy, timeout, recheck_after, checkers: List.filled(checker_count, Checker.new()) }
+  Settings { policy, recheck_after } = settings
+  Dispatcher { policy, recheck_after, checkers: List.filled(checker_count, Checker.new()) }
 }
 
 // Takes a line of input. If it fails, the line is counted and has no other effect.
@@ -315,23 +313,25 @@ pub fn Dispatcher.next_step(edit self, now: MonotonicTime) -> Step {
   // It never sleeps through the time when a checker that hangs has to be replaced.
   claim if result is :sleep(until) {
     every one in @checkers {
-      if one.busy_since() is some(sent) { until is some(time) and now < time <= sent + @timeout }
+      if one.busy_since() is some(sent) {
+        until is some(time) and now < time <= sent + @policy.timeout
+      }
     }
   }
 
   // What a checker that's timed out had is taken back.
   claim if result is :time_out(index) { not @checkers[index].is_busy() }
 
-  alarms = @checkers.map(one => one.alarm(@timeout))
+  alarms = @checkers.map(one => one.alarm(@policy.timeout))
   if alarms.find_where(alarm => alarm is some(time) and time <= now) is some(index) {
     return @answer_alarm(index, now)
   }
 
   step = @next_batch(now)
   :sleep(until) = step else return step
-  prove every at, one in @checkers { alarms[at] == one.alarm(@timeout) }
+  prove every at, one in @checkers { alarms[at] == one.alarm(@policy.timeout) }
   prove every one in @checkers {
-    one.is_idle() or one.is_stopping() or one.alarm(@timeout) is not none
+    one.is_idle() or one.is_stopping() or one.alarm(@policy.timeout) is not none
   }
 
   prove if until is none and @catalog.queue().size > 0 and @checkers.any(one => one.is_idle()) {

@@ -1,7 +1,12 @@
 import ./helpers { allowed, at, line_for }
 
-const policy = Policy { limits: Limits { max_items: 4, max_bytes: 200 }, deadline: 2s }
-const settings = Settings { policy, timeout: 30s, recheck_after: 1h }
+const policy = Policy {
+  limits: Limits { max_items: 4, max_bytes: 200 },
+  deadline: 2s,
+  timeout: 30s,
+}
+
+const settings = Settings { policy, recheck_after: 1h }
 
 // Each checker has had a batch of one listing, which took the given time. All of that was over by
 // the time 0s.

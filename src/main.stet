@@ -40,8 +40,7 @@ fn main() -> u8 {
 
   limits = Limits { max_items: options.max_items, max_bytes: options.max_bytes }
   settings = Settings {
-    policy: Policy { limits, deadline: options.deadline },
-    timeout: options.timeout,
+    policy: Policy { limits, deadline: options.deadline, timeout: options.timeout },
     recheck_after: options.recheck_after,
   }
 

@@ -292,12 +292,12 @@ test "rechecks don't make a batch so long that its checker is killed" with scena
   with_tool(() => {
     process = start_command("--deadline 10s --timeout 700ms checker")
     for n in 0..200 { post(process, "old{n}", 1, `,"event":"older"`) }
-    for n in 0..10 {
+    for n in 0..12 {
       post(process, "new{n}")
       pause(20s)
     }
 
-    expect finish(process) == 0 and process.stderr().starts_with("missed deadlines: 0 of 10 ")
+    expect finish(process) == 0 and process.stderr().starts_with("missed deadlines: 0 of 12 ")
     expect process.stderr().contains("rechecks: 200 done, 0 given up")
   })
 }

@@ -2,8 +2,9 @@
 import ./batch { Limits, Positive }
 import ./cost { Cost, Span, a_larger_batch_is_never_quicker }
 
-// `deadline` is how long a seller should have to wait for a verdict.
-pub data Policy { limits: Limits, deadline: Span }
+// `deadline` is how long a seller should have to wait for a verdict, and `timeout` how long a
+// checker may take to start, or over a batch.
+pub data Policy { limits: Limits, deadline: Span, timeout: Span }
 
 // A listing whose checker failed is sent again in a batch of at most `retry_size`.
 pub data Waiting { deadline: MonotonicTime, bytes: Size, retry_size: Positive? = none }
@@ -48,6 +49,7 @@ pub fn decide(policy: Policy, demand: Demand, cost: Cost?, now: MonotonicTime) -
     plan.new == demand.waiting.size
       and cost is some(known)
       and all_on_time(demand.waiting, now + known.estimate(plan.new + plan.rechecks))
+      and known.estimate(plan.new + plan.rechecks) <= policy.timeout
   }
 
   // After a wait, the estimate still has every listing on time.
@@ -121,11 +123,13 @@ fn count_rechecks(policy: Policy, demand: Demand, cost: Cost, now: MonotonicTime
     demand.waiting.size + result <= policy.limits.max_items
       and bytes_of(demand.waiting) + demand.rechecks[..result].sum() < policy.limits.max_bytes
       and all_on_time(demand.waiting, now + cost.estimate(demand.waiting.size + result))
+      and cost.estimate(demand.waiting.size + result) <= policy.timeout
       and cost.estimate(demand.waiting.size + result) <= policy.deadline / 2
   }
 
   deadline = earliest_deadline(demand.waiting) else return 0
-  longest = min(deadline - now - policy.margin() / 2, policy.deadline / 2)
+  in_time = min(deadline - now - policy.margin() / 2, policy.timeout - policy.timeout / 10)
+  longest = min(in_time, policy.deadline / 2)
   var bytes = demand.waiting.sum(listing => listing.bytes)
   for count, recheck_bytes in demand.rechecks {
     size = demand.waiting.size + count + 1

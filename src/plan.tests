@@ -1,6 +1,11 @@
 import ./helpers { at }
 
-const policy = Policy { limits: Limits { max_items: 10, max_bytes: 1001 }, deadline: 2s }
+const policy = Policy {
+  limits: Limits { max_items: 10, max_bytes: 1001 },
+  deadline: 2s,
+  timeout: 30s,
+}
+
 const usual = Cost { fixed: 200ms, per_item: 50ms, smallest: 1, largest: 10 }
 
 // Listings of ten bytes, with these deadlines. Another comes every 100 ms.

@@ -158,7 +158,7 @@ spec fn Dispatcher.may_recheck(self, index: Size, packed: Batch, now: MonotonicT
     or (@catalog.queue().is_prefix_of(packed.listings)
       and @checkers.get(index)?.cost() is some(cost)
       and @is_queue_on_time(now + cost.estimate(packed.listings.size))
-      and cost.estimate(packed.listings.size) <= @timeout)
+      and cost.estimate(packed.listings.size) <= @policy.timeout)
 }
 
 // Whether the queue can wait until `time`, because a checker that's idle, or is expected to be by

@@ -17,8 +17,13 @@ data Totals { posted: Int, missed: Int, rechecked: Int, batches: Int }
 data Running { done: MonotonicTime, listings: List<Listing> }
 
 fn run(speeds: [Speed], traffic: Traffic) -> Totals {
-  policy = Policy { limits: Limits { max_items: 64, max_bytes: 1 << 20 }, deadline: 2s }
-  var dispatcher = Dispatcher.new(Settings { policy, timeout: 30s, recheck_after: 1h }, speeds.size)
+  policy = Policy {
+    limits: Limits { max_items: 64, max_bytes: 1 << 20 },
+    deadline: 2s,
+    timeout: 30s,
+  }
+
+  var dispatcher = Dispatcher.new(Settings { policy, recheck_after: 1h }, speeds.size)
   var rng = random.new(1), running = Map<Size, Running>()
   var now = at(0s), next_arrival = now, posted = 0, batches = 0
   for n in 0..traffic.older {
