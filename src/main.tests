@@ -136,6 +136,34 @@ test "an edit that's read in the same moment as a verdict withholds it" with sce
   })
 }
 
+test "it finds out that a pair takes little longer than one listing" with scenarios {
+  with_tool(() => {
+    // One listing takes 210 ms, so two batches in a row are late.
+    process = start_command("--deadline 400ms checker")
+    post(process, "first")
+    for n in 0..5 {
+      pause(10s)
+      process.type_text(lines([line_for("a{n}", 1), line_for("b{n}", 1)]))
+    }
+
+    expect finish(process) == 0 and process.stderr().starts_with("missed deadlines: 0 of 11 ")
+  })
+}
+
+test "it finds out that there's room for rechecks, in a market that's always quiet" with scenarios {
+  with_tool(() => {
+    process = start_command("--deadline 700ms checker")
+    for n in 0..5 { post(process, "old{n}", 1, `,"event":"older"`) }
+    for n in 0..5 {
+      pause(10s)
+      post(process, "new{n}")
+    }
+
+    expect finish(process) == 0 and process.stderr().starts_with("missed deadlines: 0 of 5 ")
+    expect process.stderr().contains("rechecks: 5 done")
+  })
+}
+
 test "a deadline that can't be met is reported" with scenarios {
   with_tool(() => {
     run = run_command("--deadline 150ms checker", input: line_for("a", 1))
