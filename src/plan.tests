@@ -1,3 +1,4 @@
+import ./cost { Learner, Sample }
 import ./helpers { at }
 
 const policy = Policy {
@@ -108,4 +109,42 @@ test "there are no rechecks without an estimate, in a retry, or while a new list
   expect decide(policy, demand, usual, at(0s)) == send(2)
   demand.waiting[1] = Waiting { deadline: at(2s), bytes: 995 }
   expect decide(policy, demand, usual, at(0s)) == send(1)
+}
+
+// Meets the same demand again and again, with a checker that takes `fixed` and 1 ms for each
+// listing, and has only been timed on one. Returns the last plan. What a batch leaves behind goes
+// next.
+fn plan_after_learning(demand: Demand, fixed: Duration) -> Plan {
+  var learner = Learner.new(), last = Plan { new: 1 }
+  learner.record(Sample { items: 1, took: fixed + 1ms })
+  for _ in 0..20 {
+    :send(plan) = decide(policy, Demand { ..demand, arrival_gap: none }, learner.cost, at(0s))
+      else panic("no company can come")
+    for items in [plan.new + plan.rechecks, demand.waiting.size - plan.new] {
+      if items > 0 { learner.record(Sample { items, took: fixed + 1ms * items }) }
+    }
+
+    last = plan
+  }
+
+  last
+}
+
+type Clump = Int where 1 <= it <= 10
+type UnderDeadline = Int where 0 <= it <= 1980
+type UnderHalf = Int where 0 <= it <= 940
+
+test "if one batch could get a clump out on time, it learns to send it whole" (
+  size: Clump,
+  fixed_ms: UnderDeadline,
+) {
+  expect plan_after_learning(due_at(List.filled(size, 2s)), 1ms * fixed_ms) == Plan { new: size }
+}
+
+test "if a full batch takes under half of the deadline, it learns to fill it with rechecks" (
+  size: Clump,
+  fixed_ms: UnderHalf,
+) {
+  expect plan_after_learning(with_rechecks(List.filled(size, 2s), 10), 1ms * fixed_ms)
+    == Plan { new: size, rechecks: 10 - size }
 }
