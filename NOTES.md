@@ -17,10 +17,11 @@
 
 ## Other rules that a user would notice
 - The estimate is a line through a checker's last 32 batches, plus the worst overrun among them. Beyond the sizes that it has measured, it assumes that a smaller batch saves nothing and a larger one takes longer in proportion.
+- To learn more, it tries one listing more than the largest of those batches, on the line's word. It does that if new listings would otherwise be late, and for rechecks, where it only relaxes the limit of half of the deadline. If the checker proves slower than that, the trial may cost a deadline, and isn't repeated for 32 batches.
 - A checker that hasn't been timed gets the next batch at once, with no rechecks. Otherwise a batch goes to the quickest idle checker, unless that would be late and a busy one could still be on time. One that has failed since its last finished batch is passed over, if another is idle and could be on time for the first listing.
 - A wait for company ends early by a tenth of the deadline and by the usual gap between listings, so nobody waits in a quiet market. There's no wait if the fixed cost is under a tenth of the batch's time, or if rechecks fill the batch.
 - New listings go in the order of their deadlines, even once they're late, so under lasting overload nearly all are late and none is dropped. A batch is cut short if that gets more of them out on time.
-- Rechecks leave a twentieth of the deadline and a tenth of the timeout in hand, and never take a batch past half of the deadline, to leave time for a listing that's about to arrive. So a checker that's slower than that does no rechecks.
+- Rechecks leave a twentieth of the deadline and a tenth of the timeout in hand, and aren't expected to take a batch past half of the deadline, to leave time for a listing that's about to arrive. So a checker that's slower than that does no rechecks.
 - Rechecks go longest due first, and every one is reported, whether or not its verdict has changed. One that's too large for the spare room goes to the back. Those still due when the input ends are dropped.
 - An earlier revision, or the same line again, is ignored, but a listing that went unchecked may be posted again. The same revision with other contents is refused.
 - An `older` line for a known listing is an edit if its revision is later, and is otherwise ignored. A removal is ignored if a later revision is known. After one, any revision of that id counts as new.

@@ -22,10 +22,20 @@ pub data Cost {
 // batches of 1 and 2 say little about one of 60. Outside them this assumes the worst: that a
 // smaller batch saves nothing, and that a larger one takes longer in proportion.
 pub fn Cost.estimate(self, items: Int) -> Duration {
-  size = items.clamp(@smallest, @largest)
-  measured = @fixed + @per_item * size + @allowance
+  measured = @line_at(items.clamp(@smallest, @largest))
   max(measured, measured * items / @largest)
 }
+
+// The next size to find out about. If it were only ever judged by its worst case, it might never be
+// sent, and so never measured.
+pub fn Cost.trial_size(self) -> Int { @largest + 1 }
+
+// Like `estimate`, but takes the line's word for the trial size.
+pub fn Cost.hope(self, items: Int) -> Duration {
+  if items == @trial_size() { @line_at(items) } else { @estimate(items) }
+}
+
+fn Cost.line_at(self, items: Int) -> Duration { @fixed + @per_item * items + @allowance }
 
 pub proof fn a_larger_batch_is_never_quicker(cost: Cost, items: Size, more: Int) {
   require items <= more

@@ -115,8 +115,8 @@ pub fn time_for(limits: Limits, waiting: [Waiting], cost: Cost) -> Duration {
 
 // Counts the rechecks that can join a batch of all the waiting listings. They may use half of the
 // margin, or waking up a moment late would squeeze out the very ones that the wait allowed for. And
-// they never take a batch past half of the deadline, so that a listing that arrives just after it
-// has left can sit through it, and then through its own.
+// they aren't expected to take a batch past half of the deadline, so that a listing that arrives
+// just after it has left can sit through it, and then through its own.
 fn count_rechecks(policy: Policy, demand: Demand, cost: Cost, now: MonotonicTime) -> Size {
   claim result <= demand.rechecks.size
   claim if result > 0 {
@@ -124,17 +124,17 @@ fn count_rechecks(policy: Policy, demand: Demand, cost: Cost, now: MonotonicTime
       and bytes_of(demand.waiting) + demand.rechecks[..result].sum() < policy.limits.max_bytes
       and all_on_time(demand.waiting, now + cost.estimate(demand.waiting.size + result))
       and cost.estimate(demand.waiting.size + result) <= policy.timeout
-      and cost.estimate(demand.waiting.size + result) <= policy.deadline / 2
+      and cost.hope(demand.waiting.size + result) <= policy.deadline / 2
   }
 
   deadline = earliest_deadline(demand.waiting) else return 0
-  in_time = min(deadline - now - policy.margin() / 2, policy.timeout - policy.timeout / 10)
-  longest = min(in_time, policy.deadline / 2)
+  longest = min(deadline - now - policy.margin() / 2, policy.timeout - policy.timeout / 10)
   var bytes = demand.waiting.sum(listing => listing.bytes)
   for count, recheck_bytes in demand.rechecks {
     size = demand.waiting.size + count + 1
     bytes += recheck_bytes
     if not policy.limits.allow(size, bytes) or cost.estimate(size) > longest { return count }
+    if cost.hope(size) > policy.deadline / 2 { return count }
   }
 
   demand.rechecks.size
@@ -171,6 +171,12 @@ fn best_size(
       best = size
       most = on_time
     }
+  }
+
+  // Some will be late, and this batch would teach nothing. One more listing may save them.
+  trial = cost.trial_size()
+  if max(best, most) < trial <= room and now + cost.hope(trial) <= waiting[0].deadline {
+    return trial
   }
 
   best
