@@ -375,6 +375,21 @@ test "SIGUSR1 prints the summary so far" with scenarios {
   })
 }
 
+test "the summary so far counts listings that are overdue and still waiting" with scenarios {
+  with_tool(() => {
+    process = start_command("stuck")
+    for id in ["sent", "queued", "recent"] {
+      pause(3s)
+      post(process, id)
+    }
+
+    pause(1s)
+    process.signal(:usr1)
+    pause(1s)
+    expect process.stderr().starts_with("missed deadlines: 2 of 2 (2 late by up to 5")
+  })
+}
+
 test "a listing that's read in the same moment as a signal isn't lost" with scenarios {
   signal: unix.SignalKind = each(:usr1, :term)
   with_tool(() => {
