@@ -241,6 +241,8 @@ test "whatever happens, each seller gets one answer, about the latest revision" 
   for _ in 0..400 {
     world.act(edit rng)
     world.catch_up()
+    overdue = world.waits.count((_, wait) => wait.deadline < world.now)
+    expect world.dispatcher.summary_at(at(world.now)).missed() == world.missed + overdue
   }
 
   // The input ends, and the checkers behave from then on.

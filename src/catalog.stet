@@ -91,6 +91,13 @@ pub spec fn Catalog.deadline(self, id: Str) -> MonotonicTime? {
   if @stage(id) is some(:waiting(place) | :checking(place)) { place.0 } else { none }
 }
 
+// How many sellers are still waiting for an answer after their deadlines.
+pub spec fn Catalog.count_overdue(self, now: MonotonicTime) -> Int {
+  @entries.values().count(entry => {
+    entry.stage is :waiting(place) | :checking(place) and place.0 < now
+  })
+}
+
 // The new listings that are waiting, earliest deadline first.
 pub spec fn Catalog.queue(self) -> List<Listing> {
   claim result.size == @waiting.size

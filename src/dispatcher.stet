@@ -154,6 +154,14 @@ pub fn Dispatcher.is_finished(self) -> Bool {
   not @is_input_open and @catalog.waiting_count() == 0 and not @checkers.any(one => one.is_busy())
 }
 
+pub fn Dispatcher.summary_at(self, now: MonotonicTime) -> Summary {
+  // A deadline counts as missed from when it passes, whether or not the seller has had an answer.
+  claim result.missed() == @summary.missed() + @catalog.count_overdue(now)
+  claim result.on_time == @summary.on_time
+
+  @summary
+}
+
 // Takes a line that a checker wrote. Fails if the checker has broken the protocol.
 pub fn Dispatcher.hear(edit self, index: Size, line: [u8], now: MonotonicTime) {
   // A report says what the checker said, about the listing that it was sent, and only if that's

@@ -52,7 +52,10 @@ pub fn Runner.new(settings: Settings, commands: [Words]) -> Runner {
   }
 }
 
-pub fn Runner.print_summary(self) { io.print_error(@dispatcher.summary.lines().join("\n")) }
+pub fn Runner.print_summary(self) {
+  io.print_error(@dispatcher.summary_at(Clock.monotonic()).lines().join("\n"))
+}
+
 pub fn Runner.has_gaps(self) -> Bool { @dispatcher.summary.has_gaps() }
 
 // Verdicts are written by a task of their own, so that a slow reader can't hold up the batches or
