@@ -4,7 +4,6 @@
 - **Should an idle checker recheck listings when nothing new is arriving?** The spec only says that rechecks fill spare room, so they never get a batch of their own. They pile up while the market is silent, and a listing that's too large to share a batch is never rechecked.
 - **Should a verdict come out if its revision was edited while the checker had it?** It's withheld, so that nobody can take it for a verdict on the edit.
 - **Does an edit restart the seller's wait?** Not if the earlier revision was still waiting: the edit takes over its place and its deadline. Otherwise the edit gets a full deadline of its own.
-- **Should the summary at SIGUSR1 count a listing that's overdue but still waiting?** It doesn't until that wait ends, so under overload it lags behind. The final summary has them all.
 
 ## Rules that must always hold
 1. A verdict is only ever given for the exact revision that the checker saw.
@@ -29,6 +28,7 @@
 - After a checker fails, the new listings that it left unanswered go again in halves, and wait for a checker that hasn't just failed, if one is running. Meanwhile the listings behind them go to any idle checker. One goes unchecked once it has been the only one left in three failures. An edit starts with none against it. A recheck is put off by up to `--recheck-after`, and goes unchecked after three failures in a row. An unchecked listing isn't rechecked.
 - A failed checker restarts after 50 ms, doubling up to 2 s. The run gives up once every checker has failed to start five times in a row.
 - An unchecked new listing counts as a missed deadline. So does one that's removed, or edited during its check, after its deadline. If that happens before its deadline, it counts as superseded.
+- The summary at SIGUSR1 counts a listing that's overdue and still waiting as late.
 - If the verdicts can't be written, the listings that were still waiting count as unchecked.
 - Blank lines are ignored. A line of input that a signal cuts short is refused.
 - An answer's line may be up to 1 MiB longer than `--max-bytes`.

@@ -240,6 +240,17 @@ pub fn Catalog.waiting_count(self) -> Size {
   @waiting.size
 }
 
+// The deadlines that have passed, of the sellers who are still waiting.
+pub fn Catalog.overdue(self, now: MonotonicTime) -> List<MonotonicTime> {
+  claim result.size == @count_overdue(now)
+  claim every deadline in result { deadline < now }
+
+  @entries.filter_map((_, entry) => match entry.stage {
+    :waiting((deadline, _)) | :checking((deadline, _)) if deadline < now => some(deadline)
+    else => none
+  })
+}
+
 // What a plan needs to know about the first `count` new listings.
 pub fn Catalog.front(self, count: Int) -> List<Waiting> {
   claim never panics

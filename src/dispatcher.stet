@@ -154,12 +154,20 @@ pub fn Dispatcher.is_finished(self) -> Bool {
   not @is_input_open and @catalog.waiting_count() == 0 and not @checkers.any(one => one.is_busy())
 }
 
+// Counts each listing that's overdue as late, as if its verdict came now.
 pub fn Dispatcher.summary_at(self, now: MonotonicTime) -> Summary {
   // A deadline counts as missed from when it passes, whether or not the seller has had an answer.
   claim result.missed() == @summary.missed() + @catalog.count_overdue(now)
   claim result.on_time == @summary.on_time
 
-  @summary
+  var summary = @summary
+  for at, deadline in @catalog.overdue(now) {
+    invariant summary.missed() == @summary.missed() + at and summary.on_time == @summary.on_time
+
+    summary.end_wait(:verdict, now - deadline)
+  }
+
+  summary
 }
 
 // Takes a line that a checker wrote. Fails if the checker has broken the protocol.
