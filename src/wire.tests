@@ -22,6 +22,12 @@ test "a listing needs one id and one whole revision" {
   expect parse_input(line) fails BadLine { .. }
 }
 
+test "half a surrogate pair is refused in an id, where it would read as another, and nowhere else" {
+  expect parse_input(`{"id":"a\ud83d","revision":1}`) fails BadLine { .. }
+  expect parse_input(`{"id":"a\ud83d\ude00\ufffd","revision":1}`).1.id == "a😀\u{fffd}"
+  expect parse_input(`{"id":"a","revision":1,"text":"cut short \ud83d"}`).1.id == "a"
+}
+
 expect parse_input([0xff]) fails BadLine { why: "it isn't UTF-8" }
 
 test "an answer names its revision, and has one of two verdicts" {
