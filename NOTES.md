@@ -30,6 +30,7 @@
 - An unchecked new listing counts as a missed deadline. So does one that's removed, or edited during its check, after its deadline. If that happens before its deadline, it counts as superseded.
 - The summary at SIGUSR1 counts a listing that's overdue and still waiting as late.
 - If the verdicts can't be written, the listings that were still waiting count as unchecked.
+- A line whose id has half a surrogate pair is refused. Other fields may have one, unless the id has U+FFFD.
 - Blank lines are ignored. A line of input that a signal cuts short is refused.
 - An answer's line may be up to 1 MiB longer than `--max-bytes`.
 - Verdicts that nobody is reading yet wait in memory, and that time isn't counted against their deadlines.

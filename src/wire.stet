@@ -27,6 +27,12 @@ pub fn parse_input(line: [u8]) -> (Event, Listing) {
 
   text = line.utf8() else fail BadLine { why: "it isn't UTF-8" }
   header = json.decode<Header>(text) catch e { fail BadLine { why: "{e}" } }
+
+  // Half a surrogate pair is read as U+FFFD, so two such ids could pass for one.
+  if header.id.contains("\u{fffd}") and json.has_lone_surrogate(line) {
+    fail BadLine { why: "its id has half a surrogate pair" }
+  }
+
   (header.event, Listing { id: header.id, revision: header.revision, line: text })
 }
 
