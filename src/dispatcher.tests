@@ -282,6 +282,23 @@ test "an older listing that's too large for a batch is given up on, and the run 
   expect summary.has_gaps()
 }
 
+test "an older listing that went unchecked may be sent in again" {
+  var dispatcher = timed([100ms])
+  dispatcher.close_input()
+  dispatcher.receive(line_for("warm0", 1, removed), at(0s))
+  dispatcher.receive(line_for("old", 1, older), at(0s))
+  for time in [0s, 2h, 4h] {
+    dispatcher.post("a", 1, time)
+    expect dispatcher.crash_on_batch(time) == ["a 1", "old 1"]
+    dispatcher.receive(line_for("a", 1, removed), at(time + 2s))
+  }
+
+  expect dispatcher.verdicts() == ["old 1 unchecked"]
+  dispatcher.receive(line_for("old", 1, older), at(5h))
+  dispatcher.post("b", 1, 5h)
+  expect dispatcher.sent(5h) == (0, ["b 1", "old 1"])
+}
+
 test "rechecks that a checker failed on are spread over the next period" {
   var dispatcher = timed([100ms])
   dispatcher.close_input()
