@@ -58,6 +58,14 @@ pub fn Dispatcher.receive(edit self, line: [u8], now: MonotonicTime) {
       and (succeeds or (old @catalog).latest(listing.id)?.revision == listing.revision)
   }
 
+  // Whatever kind of line brought a listing, sending that line again gets it another try if it was
+  // given up on.
+  claim if not line.trim().is_empty() and wire.parse_input(line) returns (event, listing) {
+    if event != :removed and (old self).has_given_up_on(listing) and @fits(listing) {
+      @catalog.is_queued(listing.id)
+    }
+  }
+
   // Any other line is blank or refused, and changes no listing.
   claim if succeeds and not line.trim().is_empty() { wire.parse_input(line) succeeds }
   claim if fails or line.trim().is_empty() { @loses_nothing(old self) }
@@ -121,7 +129,7 @@ fn Dispatcher.submit(edit self, listing: Listing, now: MonotonicTime) {
 
 fn Dispatcher.check_size(edit self, listing: Listing, now: MonotonicTime) {
   proved require @catalog.is_queued(listing.id) and @catalog.latest(listing.id) == listing
-  claim if listing.line.size + 2 <= @policy.limits.max_bytes {
+  claim if @fits(listing) {
     identical(self, old self)
   } else {
     @catalog.stage(listing.id) == :set_aside

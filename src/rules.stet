@@ -59,11 +59,19 @@ spec fn repeats(report: Report, answer: Answer) -> Bool {
     and (report.verdict == :prohibited) == (answer.verdict == :prohibited)
 }
 
+spec fn Dispatcher.fits(self, listing: Listing) -> Bool {
+  listing.line.size + 2 <= @policy.limits.max_bytes
+}
+
+spec fn Dispatcher.has_given_up_on(self, listing: Listing) -> Bool {
+  @catalog.latest(listing.id) == listing and @catalog.stage(listing.id) == :set_aside
+}
+
 // Whether a line brings a revision that a seller will wait for: a new listing, an edit, or another
 // try at one that went unchecked.
 spec fn Dispatcher.is_news(self, event: Event, listing: Listing) -> Bool {
   known = @catalog.latest(listing.id) else return event == :posted
-  is_retry = event == :posted and known == listing and @catalog.stage(listing.id) == :set_aside
+  is_retry = event == :posted and @has_given_up_on(listing)
   event != :removed and (known.revision < listing.revision or is_retry)
 }
 
@@ -83,7 +91,7 @@ spec fn Dispatcher.has_taken_in(
   }
 
   @catalog.latest(id) == listing
-    and if listing.line.size + 2 <= @policy.limits.max_bytes {
+    and if @fits(listing) {
       @catalog.is_waiting(id)
         and @catalog.is_blameless(id)
         and @catalog.deadline(id) == deadline
