@@ -22,8 +22,8 @@
 - New listings go in the order of their deadlines, even once they're late, so under lasting overload nearly all are late and none is dropped. A batch is cut short if that gets more of them out on time.
 - Rechecks leave a twentieth of the deadline and a tenth of the timeout in hand, and aren't expected to take a batch past half of the deadline, to leave time for a listing that's about to arrive. So a checker that's slower than that does no rechecks.
 - Rechecks go longest due first, and every one is reported, whether or not its verdict has changed. One that's too large for the spare room goes to the back. Those still due when the input ends are dropped.
-- An earlier revision, or the same line again, is ignored, but a listing that went unchecked may be posted again. The same revision with other contents is refused.
-- An `older` line for a known listing is an edit if its revision is later, and is otherwise ignored. A removal is ignored if a later revision is known. After one, any revision of that id counts as new.
+- An earlier revision, or the same line again, is ignored, but sending an unchecked listing's line again gets it another try. The same revision with other contents is refused.
+- An `older` line for a known listing is an edit if its revision is later. If it repeats an unchecked listing's line, that's due for a recheck again. Otherwise it's ignored. A removal is ignored if a later revision is known. After one, any revision of that id counts as new.
 - A listing that can't fit in a batch by itself goes unchecked, and still replaces its earlier revision.
 - After a checker fails, the new listings that it left unanswered go again in halves, and wait for a checker that hasn't just failed, if one is running. Meanwhile the listings behind them go to any idle checker. One goes unchecked once it has been the only one left in three failures. An edit starts with none against it. A recheck is put off by up to `--recheck-after`, and goes unchecked after three failures in a row. An unchecked listing isn't rechecked.
 - A failed checker restarts after 50 ms, doubling up to 2 s. The run gives up once every checker has failed to start five times in a row.

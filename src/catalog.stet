@@ -202,9 +202,11 @@ pub fn Catalog.submit(edit self, listing: Listing, deadline: MonotonicTime) -> A
   admission
 }
 
+pub fn Catalog.is_set_aside(self, id: Str) -> Bool { @entries.get(id)?.stage == :set_aside }
+
 // Adds a listing that needs only a recheck.
 pub fn Catalog.add_older(edit self, listing: Listing, now: MonotonicTime) {
-  require @latest(listing.id) is none
+  require @latest(listing.id) is none or @is_set_aside(listing.id)
   claim @latest(listing.id) == listing and @is_resting(listing.id)
   claim @differs_only_in(listing.id, old self)
 

@@ -89,8 +89,8 @@ fn Dispatcher.add_older(edit self, listing: Listing, now: MonotonicTime) {
   claim succeeds and @has_received(:older, listing, now, old self)
 
   if @catalog.latest(listing.id) is some(known) {
-    if listing.revision > known.revision { @submit(listing, now) }
-    return
+    if listing.revision > known.revision { return @submit(listing, now) }
+    if listing != known or not @catalog.is_set_aside(listing.id) { return }
   }
 
   @catalog.add_older(listing, now)

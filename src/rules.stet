@@ -124,8 +124,8 @@ spec fn Dispatcher.has_received(
       @has_taken_in(listing, now, was)
     } else if is_removal {
       @catalog.latest(id) is none and is_unanswered
-    } else if event == :older and known is none {
-      @catalog.latest(id) == listing and is_unanswered
+    } else if event == :older and (known is none or was.has_given_up_on(listing)) {
+      @catalog.latest(id) == listing and is_unanswered and @catalog.is_resting(id) == @fits(listing)
     } else {
       @catalog.latest(id) == known
         and @catalog.stage(id) == was.catalog.stage(id)
