@@ -359,7 +359,10 @@ pub fn Catalog.start_recheck(edit self) -> Listing? {
   claim never panics
   claim result == (old self).recheck_queue().first() and @queue() == (old self).queue()
   claim if result is not none { @recheck_queue() == (old self).recheck_queue()[1..] }
-  claim if result is some(listing) { (old self).latest(listing.id) == listing }
+  claim if result is some(listing) {
+    (old self).latest(listing.id) == listing and @is_out(listing.id)
+  }
+
   claim every id: Text {
     @latest(id) == (old self).latest(id)
       and @deadline(id) == (old self).deadline(id)

@@ -46,6 +46,9 @@ pub type Step =
   | sleep(until: MonotonicTime?)  // There's nothing to do until then, or the next event.
 
 pub fn Dispatcher.new(settings: Settings, checker_count: Size) -> Dispatcher {
+  // The claims go by the limits and times that were asked for.
+  claim result.policy == settings.policy
+
   Settings { policy, recheck_after } = settings
   Dispatcher { policy, recheck_after, checkers: List.filled(checker_count, Checker.new()) }
 }
@@ -313,6 +316,11 @@ pub fn Dispatcher.next_step(edit self, now: MonotonicTime) -> Step {
       and every listing in packed.listings { @catalog.latest(listing.id) == listing }
   }
 
+  // A listing that's sent leaves its queue, so that it isn't sent again while it's being checked.
+  claim if result is :send(_, packed) {
+    every listing in packed.listings { @catalog.is_out(listing.id) }
+  }
+
   // The checker that it's for will only be believed about the listings in it.
   claim if result is :send(index, packed) {
     every id: Text {
@@ -390,6 +398,10 @@ fn Dispatcher.next_batch(edit self, now: MonotonicTime) -> Step {
   claim if result is :send(index, packed) { (old self).may_recheck(index, packed, now) }
   claim if result is :sleep(until) and any one in @checkers { @could_send_to(one) } {
     until is some(time) and @may_hold(time)
+  }
+
+  claim if result is :send(_, packed) {
+    every listing in packed.listings { @catalog.is_out(listing.id) }
   }
 
   claim if result is :sleep(_) { identical(self, old self) }
@@ -502,6 +514,7 @@ fn pack(edit catalog: Catalog, limits: Limits, passed: Size, planned: Plan) -> B
     == (old catalog).queue()[passed..passed + planned.new]
       + (old catalog).recheck_queue()[..planned.rechecks]
   claim result.limits == limits
+  claim every listing in result.listings { catalog.is_out(listing.id) }
   claim every listing in result.listings { catalog.latest(listing.id) == listing }
   claim every id: Text {
     catalog.latest(id) == (old catalog).latest(id)
@@ -516,6 +529,7 @@ fn pack(edit catalog: Catalog, limits: Limits, passed: Size, planned: Plan) -> B
   chosen.remove_range(0, passed)
   for at, listing in chosen {
     invariant catalog.recheck_queue() == (old catalog).recheck_queue()
+    invariant every done in chosen[..at] { catalog.is_out(done.id) }
     invariant every left in chosen[at..] { catalog.is_waiting(left.id) }
     invariant every id: Text {
       catalog.latest(id) == (old catalog).latest(id)
@@ -531,6 +545,7 @@ fn pack(edit catalog: Catalog, limits: Limits, passed: Size, planned: Plan) -> B
 
   for count in 0..planned.rechecks {
     invariant catalog.recheck_queue() == (old catalog).recheck_queue()[count..]
+    invariant every done in chosen { catalog.is_out(done.id) }
     invariant chosen
       == (old catalog).queue()[passed..passed + planned.new]
         + (old catalog).recheck_queue()[..count]

@@ -57,6 +57,7 @@ spec fn repeats(report: Report, answer: Answer) -> Bool {
     and report.revision == answer.revision
     and (report.verdict == :allowed) == (answer.verdict == :allowed)
     and (report.verdict == :prohibited) == (answer.verdict == :prohibited)
+    and report.reason == answer.reason
 }
 
 spec fn Dispatcher.fits(self, listing: Listing) -> Bool {
