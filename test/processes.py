@@ -141,6 +141,18 @@ def only_the_listing_that_kills_checkers_goes_unchecked():
     assert len(reports) == 8 and checkers_are_gone()
 
 
+def a_checker_that_closes_its_input_is_replaced_at_once():
+    # The first time, it closes its input in the middle of a batch, and still answers.
+    answer = shlex.quote(json.dumps({"id": "a", "revision": 1, "verdict": "allowed"}))
+    script = f"""if [ -s pids ]; then exec {WRAPPED}; fi
+                 echo $$ > pids; echo ready; head -c 1 > /dev/null; exec <&-
+                 sleep 0.2; echo {answer}; sleep 100"""
+    process = start("--max-items", "1", shlex.join(["sh", "-c", script]))
+    reports, err = finish(process, listing("a", "x" * 900_000) + listing("b"))
+    assert [one["verdict"] for one in reports] == ["allowed", "allowed"]
+    assert "it isn't reading its input" in err and "took too long" not in err
+
+
 def an_edit_that_is_read_with_a_verdict_withholds_it():
     process = start(WRAPPED)
     process.stdin.write(listing("a", "hold"))
@@ -202,6 +214,7 @@ a_stalled_reader_holds_up_no_batch()
 a_signal_loses_no_verdict_that_is_waiting_for_its_reader()
 a_second_signal_gives_up_on_a_stalled_reader()
 only_the_listing_that_kills_checkers_goes_unchecked()
+a_checker_that_closes_its_input_is_replaced_at_once()
 an_edit_that_is_read_with_a_verdict_withholds_it()
 ctrl_c_spares_the_checkers_until_they_are_done()
 no_checker_outlives_a_killed_dispatcher()
