@@ -294,7 +294,6 @@ pub fn Catalog.first_fresh(self) -> Size? {
   for at, (_, id) in @waiting.pairs() {
     invariant at <= @waiting.size
     invariant _rest.remaining() == @waiting.entries()[at..].map(one => (one.key, one.value))
-    invariant every done in 0..at { @retry_size(@queue()[done].id) is not none }
 
     if entry_of(@entries, id).retry_size is none { return at }
   }

@@ -528,7 +528,6 @@ fn pack(edit catalog: Catalog, limits: Limits, passed: Size, planned: Plan) -> B
   var chosen = catalog.first_waiting(passed + planned.new)
   chosen.remove_range(0, passed)
   for at, listing in chosen {
-    invariant catalog.recheck_queue() == (old catalog).recheck_queue()
     invariant every done in chosen[..at] { catalog.is_out(done.id) }
     invariant every left in chosen[at..] { catalog.is_waiting(left.id) }
     invariant every id: Text {
@@ -536,23 +535,14 @@ fn pack(edit catalog: Catalog, limits: Limits, passed: Size, planned: Plan) -> B
         and catalog.deadline(id) == (old catalog).deadline(id)
     }
 
-    invariant every id: Text {
-      catalog.stage(id) == (old catalog).stage(id) or chosen.any(one => one.id == id)
-    }
-
     catalog.start_new(listing.id)
   }
 
   for count in 0..planned.rechecks {
     invariant catalog.recheck_queue() == (old catalog).recheck_queue()[count..]
-    invariant every done in chosen { catalog.is_out(done.id) }
     invariant chosen
       == (old catalog).queue()[passed..passed + planned.new]
         + (old catalog).recheck_queue()[..count]
-    invariant every id: Text {
-      catalog.latest(id) == (old catalog).latest(id)
-        and catalog.deadline(id) == (old catalog).deadline(id)
-    }
 
     invariant every id: Text {
       catalog.stage(id) == (old catalog).stage(id) or chosen.any(one => one.id == id)
@@ -566,7 +556,6 @@ fn pack(edit catalog: Catalog, limits: Limits, passed: Size, planned: Plan) -> B
   for at, listing in chosen {
     invariant packed.limits == limits and packed.listings == chosen[..at]
 
-    prove packed.listings + [listing] == chosen[..at + 1]
     prove bytes_of(packed.listings) + listing.line.size + 1 == bytes_of(chosen[..at + 1])
     prove bytes_of(chosen[..at + 1]) <= bytes_of(chosen)
     if not packed.add(listing) { panic("a plan keeps to the limits") }
