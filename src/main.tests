@@ -2,6 +2,7 @@
 import error
 import io
 import json
+import sim
 import tasks
 import unix
 import server/scenarios { CommandResult, HostProcess, run_command, start_command }
@@ -460,6 +461,9 @@ table Goods.verdict(self) -> Outcome {
 test "sellers who edit at once, while checkers fail, each get one answer that fits" (
   sellers: [Edits; 3],
 ) with scenarios {
+  // A simulation can hold up the fake checker's file operations for longer than the timeout. That
+  // would be a checker that hangs on a good listing every time, which does leave it unchecked.
+  sim.set_max_delay(100ms)
   ids = ["a", "b", "c"]
   with_tool(() => {
     process = start_command("--deadline 600ms --timeout 2s --recheck-after 300ms stammer hang")
