@@ -4,6 +4,11 @@
 - **Should an idle checker recheck listings when nothing new is arriving?** The spec only says that rechecks fill spare room, so they never get a batch of their own. They pile up while the market is silent, and a listing that's too large to share a batch is never rechecked.
 - **Should a verdict come out if its revision was edited while the checker had it?** It's withheld, so that nobody can take it for a verdict on the edit.
 - **Does an edit restart the seller's wait?** Not if the earlier revision was still waiting: the edit takes over its place and its deadline. Otherwise the edit gets a full deadline of its own.
+- **Should `--timeout` limit the size of a batch of new listings?** It only limits rechecks. If a checker can't do `--max-items` within the timeout, each full batch gets it killed, and goes again in halves. Set `--max-items` to suit. The alternative is to cut batches by the estimate, which could shrink them for 32 batches after one stall.
+- **Should rechecks and waits for company make way for listings that haven't come yet?** They only allow for those that are known, and for half of the deadline. With a checker that takes 100 ms and 200 ms for each listing, at three listings a second, a backlog of rechecks raised the misses from 23 to 157 of 1,769. The alternative is fewer rechecks when the checker is often busy.
+- **Should the run stop if checkers say `ready`, and then fail on every batch?** It carries on, and each listing goes unchecked after its three failures, about 6 s apart. That happens even if a good checker is still loading. The alternative is to exit with 3 after some number of failures in a row, which a few bad listings could also cause.
+- **Is a verdict on time when its checker answers, or when it's read?** When its checker answers. So the summary counts it as on time even if its reader is slow, or if it's then lost with the output, which exits with 3.
+- **Should messages be dropped if nobody reads standard error?** None is, so once that pipe is full, the dispatcher stands still until it's read.
 
 ## Rules that must always hold
 1. A verdict is only ever given for the exact revision that the checker saw.
@@ -33,5 +38,5 @@
 - A line whose id has half a surrogate pair is refused. Other fields may have one, unless the id has U+FFFD.
 - Blank lines are ignored. A line of input that a signal cuts short is refused.
 - An answer's line may be up to 1 MiB longer than `--max-bytes`.
-- Verdicts that nobody is reading yet wait in memory, and that time isn't counted against their deadlines.
+- Verdicts that nobody is reading yet wait in memory.
 - When the work is done, a checker's input is closed, and it has 2 s to exit. Whatever it started ends with it.
