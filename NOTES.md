@@ -1,14 +1,8 @@
 # Notes
 
 ## Open questions about the spec
-- **Should an idle checker recheck listings when nothing new is arriving?** The spec only says that rechecks fill spare room, so they never get a batch of their own. They pile up while the market is silent, and a listing that's too large to share a batch is never rechecked.
-- **Should a verdict come out if its revision was edited while the checker had it?** It's withheld, so that nobody can take it for a verdict on the edit.
-- **Does an edit restart the seller's wait?** Not if the earlier revision was still waiting: the edit takes over its place and its deadline. Otherwise the edit gets a full deadline of its own.
 - **Should `--timeout` limit the size of a batch of new listings?** It only limits rechecks. If a checker can't do `--max-items` within the timeout, each full batch gets it killed, and goes again in halves. Set `--max-items` to suit. The alternative is to cut batches by the estimate, which could shrink them for 32 batches after one stall.
 - **Should rechecks and waits for company make way for listings that haven't come yet?** They only allow for those that are known, and for half of the deadline. With a checker that takes 100 ms and 200 ms for each listing, at three listings a second, a backlog of rechecks raised the misses from 23 to 157 of 1,769. The alternative is fewer rechecks when the checker is often busy.
-- **Should the run stop if checkers say `ready`, and then fail on every batch?** It carries on, and each listing goes unchecked after its three failures, about 6 s apart. That happens even if a good checker is still loading. The alternative is to exit with 3 after some number of failures in a row, which a few bad listings could also cause.
-- **Is a verdict on time when its checker answers, or when it's read?** When its checker answers. So the summary counts it as on time even if its reader is slow, or if it's then lost with the output, which exits with 3.
-- **Should messages be dropped if nobody reads standard error?** None is, so once that pipe is full, the dispatcher stands still until it's read.
 
 ## Rules that must always hold
 1. A verdict is only ever given for the exact revision that the checker saw.
@@ -25,13 +19,18 @@
 - A checker that hasn't been timed gets the next batch at once, with no rechecks. Otherwise a batch goes to the quickest idle checker, unless that would be late and a busy one could still be on time. One that has failed since its last finished batch is passed over, if another is idle and could be on time for the first listing.
 - A wait for company ends early by a tenth of the deadline and by the usual gap between listings, so nobody waits in a quiet market. There's no wait if the fixed cost is under a tenth of the batch's time, or if rechecks fill the batch.
 - New listings go in the order of their deadlines, even once they're late, so under lasting overload nearly all are late and none is dropped. A batch is cut short if that gets more of them out on time.
+- Rechecks never get a batch of their own. They pile up while the market is silent, and a listing that's too large to share a batch is never rechecked.
 - Rechecks leave a twentieth of the deadline and a tenth of the timeout in hand, and aren't expected to take a batch past half of the deadline, to leave time for a listing that's about to arrive. So a checker that's slower than that does no rechecks.
 - Rechecks go longest due first, and every one is reported, whether or not its verdict has changed. One that's too large for the spare room goes to the back. Those still due when the input ends are dropped.
+- A verdict is withheld if its revision was edited while the checker had it, so that nobody can take it for a verdict on the edit.
+- An edit takes over the place and the deadline of a revision that was still waiting. Otherwise it gets a full deadline of its own.
 - An earlier revision, or the same line again, is ignored, but sending an unchecked listing's line again gets it another try. The same revision with other contents is refused.
 - An `older` line for a known listing is an edit if its revision is later. If it repeats an unchecked listing's line, that's due for a recheck again. Otherwise it's ignored. A removal is ignored if a later revision is known. After one, any revision of that id counts as new.
 - A listing that can't fit in a batch by itself goes unchecked, and still replaces its earlier revision.
 - After a checker fails, the new listings that it left unanswered go again in halves, and wait for a checker that hasn't just failed, if one is running. Meanwhile the listings behind them go to any idle checker. One goes unchecked once it has been the only one left in three failures. An edit starts with none against it. A recheck is put off by up to `--recheck-after`, and goes unchecked after three failures in a row. An unchecked listing isn't rechecked.
 - A failed checker restarts after 50 ms, doubling up to 2 s. The run gives up once every checker has failed to start five times in a row.
+- The run carries on if checkers say `ready`, and then fail on every batch. Each listing goes unchecked after its three failures, about 6 s apart.
+- A verdict is on time when its checker answers, even if its reader is slow, or if it's then lost with the output, which exits with 3.
 - An unchecked new listing counts as a missed deadline. So does one that's removed, or edited during its check, after its deadline. If that happens before its deadline, it counts as superseded.
 - The summary at SIGUSR1 counts a listing that's overdue and still waiting as late.
 - If the verdicts can't be written, the listings that were still waiting count as unchecked.
@@ -39,4 +38,5 @@
 - Blank lines are ignored. A line of input that a signal cuts short is refused.
 - An answer's line may be up to 1 MiB longer than `--max-bytes`.
 - Verdicts that nobody is reading yet wait in memory.
+- No message on standard error is dropped.
 - When the work is done, a checker's input is closed, and it has 2 s to exit. Whatever it started ends with it.
