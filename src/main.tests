@@ -13,10 +13,13 @@ import ./wire
 // A checker that takes 200 ms and 10 ms for each listing, and prohibits ivory. One that's named for
 // a fault does that the first time that it meets the listing "b". Poison crashes any of them, and
 // "stammer" pauses in the middle of each answer. "linger" doesn't exit when its input ends, and
-// "stuck" hangs on every batch.
+// "stuck" hangs on every batch. "faulty" exits on every batch, and so does "tardy", which takes
+// half a second to load. "loading" works, but takes 2 s to load.
 fn fake_checker(name: Str) -> u8 {
   if name == "broken" { return 7 }
   if name == "mute" { pause(24h) }
+  if name == "tardy" { pause(500ms) }
+  if name == "loading" { pause(2s) }
   var listings = List<wire.Listing>()
   {
     io.write_stdout("ready\n")
@@ -36,6 +39,7 @@ fn fake_checker(name: Str) -> u8 {
 }
 
 fn answer(name: Str, listings: [wire.Listing]) {
+  if name is "faulty" | "tardy" { misbehave("crash") }
   pause(if name == "stuck" { 24h } else { 200ms + 10ms * listings.size })
   if listings.any(listing => listing.line.contains("poison")) { misbehave("crash") }
   for listing in listings {
@@ -299,6 +303,29 @@ test "a listing that crashes every checker is left unchecked, and only that one"
       ids.map(id => if id == "poison" { line_for(id, 1, unchecked) } else { allowed(id, 1) })
     expect lines(run.stdout.lines().sorted().map(line => copy line)) == lines(expected.sorted())
     expect run.exit_code == 1
+  })
+}
+
+test "a listing isn't given up on while a good checker is loading" with scenarios {
+  with_tool(() => {
+    run = run_command("--deadline 30s faulty loading", input: line_for("chair", 1))
+    expect run.exit_code == 0 and run.stdout == lines([allowed("chair", 1)])
+    expect run.stderr.contains("missed deadlines: 0 of 1 ")
+  })
+}
+
+test "once no checker is on its first start, a listing is given up on" with scenarios {
+  (checkers, ids): (Str, List<Text>) = each(
+    ("--timeout 1s faulty mute", ["chair"]),
+    ("faulty", ["chair", "lamp"]),
+    ("faulty tardy", ["chair"]),
+    ("faulty broken", ["chair"]),
+  )
+
+  with_tool(() => {
+    run = run_command("--deadline 30s {checkers}", input: lines(ids.map(id => line_for(id, 1))))
+    unchecked = `,"verdict":"unchecked","reason":"checkers keep failing on it"`
+    expect run.exit_code == 1 and run.stdout == lines(ids.map(id => line_for(id, 1, unchecked)))
   })
 }
 
