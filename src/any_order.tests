@@ -14,7 +14,7 @@ data Posted { id: Text, revision: Int, line: Text }
 
 // `is_sent` is true while a checker has the revision that the seller is waiting on. Once a checker
 // has failed with that revision, it's a retry, whose batch may have at most `retry_size` listings.
-// It gets a strike if it was the only one left.
+// It gets a strike if it was the only one left, unless a checker is on its first start.
 data Wait {
   deadline: Duration,
   bytes: Size,
@@ -34,10 +34,14 @@ fn fewest_batches(queue: [Wait]) -> Int {
 
 // A checker, as it looks from outside. The world times its batches itself.
 type Worker {
+  is_on_first_start: Bool = true,
+  is_slow_to_load: Bool = false,
+  is_faulty: Bool = false,  // It crashes whenever it's about to answer.
+  is_loading: Bool = false,
   is_up: Bool = false,
   has_failed: Bool = false,    // It hasn't finished a batch since.
   in_hand: List<Posted> = [],  // What it has yet to answer about.
-  sent: Duration = 0s,
+  sent: Duration = 0s,         // When it was started, or sent its batch.
   size: Size = 0,
   learner: Learner = Learner.new(),
 }
@@ -103,17 +107,31 @@ fn World.answer(edit self, checker: Size, position: Size) {
   }
 }
 
+fn World.finish_loading(edit self, checker: Size) {
+  edit worker = @workers[checker]
+  if not worker.is_loading { return }
+  @dispatcher.hear(checker, "ready", at(@now)) catch e { panic("{e.why}") }
+  worker.is_on_first_start = false
+  worker.is_loading = false
+  worker.is_up = true
+}
+
 fn World.crash(edit self, checker: Size) {
   @dispatcher.note_exit(checker, at(@now))
   edit worker = @workers[checker]
-  if worker.is_up { worker.has_failed = true }
+  if worker.is_up or worker.is_loading {
+    worker.has_failed = true
+    worker.is_on_first_start = false
+  }
+
+  worker.is_loading = false
   worker.is_up = false
   suspects = replace(edit worker.in_hand, [])
   for lost in suspects {
     if @latest.get(lost.id) == lost and edit @waits.get(lost.id) is some(wait) {
       wait.is_sent = false
       wait.retry_size = suspects.size.ceil_div(2)
-      if suspects.size == 1 { wait.strikes += 1 }
+      if suspects.size == 1 and not @workers.any(one => one.is_on_first_start) { wait.strikes += 1 }
     }
   }
 }
@@ -125,8 +143,9 @@ fn World.catch_up(edit self) {
     match @dispatcher.next_step(at(@now)) {
       :send(checker, batch) => @check_batch(checker, batch.encode())
       :start(checker) => {
-        @dispatcher.hear(checker, "ready", at(@now)) catch e { panic("{e.why}") }
-        @workers[checker].is_up = true
+        @workers[checker].is_loading = true
+        @workers[checker].sent = @now
+        if not @workers[checker].is_slow_to_load { @finish_loading(checker) }
       }
       :time_out(checker) => {
         expect @now >= @workers[checker].sent + timeout
@@ -231,13 +250,22 @@ fn World.act(edit self, edit rng: random.Rng) {
     5 => @remove(@make(id, revision, 0, "removed"))
     6 => @crash(checker)
     7..=10 => @now += [1ms, 20ms, 20ms, 100ms, 700ms][rng.below(5)]
-    else => if held > 0 { @answer(checker, rng.below(held)) }
+    else => if held > 0 {
+      if @workers[checker].is_faulty { @crash(checker) } else { @answer(checker, rng.below(held)) }
+    } else if rng.below(20) == 0 {
+      @finish_loading(checker)
+    }
   }
 }
 
 test "whatever happens, each seller gets one answer, about the latest revision" (seed: u32) {
   settings = Settings { policy: Policy { limits, deadline, timeout }, recheck_after: 200ms }
   var world = World { dispatcher: Dispatcher.new(settings, 2) }, rng = random.new(seed)
+  for edit worker in world.workers {
+    worker.is_slow_to_load = rng.below(3) == 0
+    worker.is_faulty = rng.below(5) == 0
+  }
+
   for _ in 0..400 {
     world.act(edit rng)
     world.catch_up()
@@ -251,6 +279,7 @@ test "whatever happens, each seller gets one answer, about the latest revision" 
     expect world.now < 1h
     world.now += 100ms
     for checker in 0..2 {
+      world.finish_loading(checker)
       while not world.workers[checker].in_hand.is_empty() { world.answer(checker, 0) }
     }
 

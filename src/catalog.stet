@@ -123,6 +123,8 @@ pub spec fn Catalog.recheck_queue(self) -> List<Listing> {
 
 pub spec fn Catalog.retry_size(self, id: Str) -> Positive? { @entries.get(id)?.retry_size }
 
+pub spec fn Catalog.strikes(self, id: Str) -> Int? { @entries.get(id)?.strikes }
+
 // Whether no checker's failure counts against a listing.
 pub spec fn Catalog.is_blameless(self, id: Str) -> Bool {
   @entries.get(id) is some(entry) and entry.strikes == 0 and entry.retry_size is none

@@ -23,18 +23,30 @@ type State =
   | busy(Job)
   | stopping
 
-// `pause` is 0s unless the checker has failed since it last finished a batch.
+// `pause` is 0s unless the checker has failed since it last finished a batch. Its first start of
+// the run lasts until it's ready, exits or is killed.
 pub type Checker {
   state: State = :down(MonotonicTime.distant_past()),
   learner: Learner = Learner.new(),
   pause: Duration = 0s,
   false_starts: Int = 0,
+  pub readonly is_on_first_start: Bool = true,
 }
+  claim if @is_on_first_start { @state is :down(_) | :starting(_) }
+  // A restart isn't a first start, and a first start doesn't end while the checker is loading.
+  claim every method {
+    @is_on_first_start == (old @is_on_first_start and @state is :down(_) | :starting(_))
+  }
 
 // An answer, and the listing that was sent.
 pub data Checked { listing: Listing, answer: Answer }
 
-pub fn Checker.new() -> Checker { Checker {} }
+pub fn Checker.new() -> Checker {
+  claim result.is_on_first_start
+
+  Checker {}
+}
+
 pub fn Checker.cost(self) -> Cost? { @learner.cost }
 pub fn Checker.is_down(self) -> Bool { @state is :down(_) }
 pub fn Checker.is_idle(self) -> Bool { @state is :idle(_) }
@@ -99,6 +111,7 @@ pub fn Checker.stop(edit self, now: MonotonicTime) {
 
   @pause = (@pause * 2).clamp(shortest_pause, longest_pause)
   @state = :stopping
+  @is_on_first_start = false
 }
 
 // Its process has gone, after `stop`.
@@ -156,6 +169,7 @@ pub fn Checker.hear(edit self, line: [u8], now: MonotonicTime) -> Checked? {
     :starting(_) => {
       if line.trim() != "ready".bytes { fail BadLine { why: `its first line has to be "ready"` } }
       @state = :idle(now)
+      @is_on_first_start = false
       none
     }
     :idle(_) | :busy(_) => @accept(wire.parse_answer(line), now)

@@ -38,6 +38,22 @@ pub type Dispatcher {
   }
   // Only a checker's answer leads to a verdict of allowed or prohibited.
   claim every method except [hear, announce, take_reports] { @adds_no_verdict(old self) }
+  // No failure is held against a listing while a checker is still loading for the first time. The
+  // exceptions take a line or an answer, end the run, or hand over reports.
+  claim every method except [
+    receive,
+    submit,
+    add_older,
+    remove,
+    check_size,
+    hear,
+    give_up_on,
+    announce,
+    abandon,
+    take_reports,
+  ] {
+    if (old self).awaits_a_first_start() { @blames_nobody(old self) }
+  }
 
 pub type Step =
   | send(checker: Size, Batch)
@@ -48,6 +64,7 @@ pub type Step =
 pub fn Dispatcher.new(settings: Settings, checker_count: Size) -> Dispatcher {
   // The claims go by the limits and times that were asked for.
   claim result.policy == settings.policy
+  claim every one in result.checkers { one.is_on_first_start }
 
   Settings { policy, recheck_after } = settings
   Dispatcher { policy, recheck_after, checkers: List.filled(checker_count, Checker.new()) }

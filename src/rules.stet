@@ -52,6 +52,15 @@ spec fn is_on_time(report: Report) -> Bool {
   report.recheck is none and report.late_ms is none and report.verdict != :unchecked
 }
 
+// Whether no listing has been given up on, or has come any closer to that.
+spec fn Dispatcher.blames_nobody(self, was: Dispatcher) -> Bool {
+  @reports == was.reports and every id: Text { @catalog.strikes(id) == was.catalog.strikes(id) }
+}
+
+spec fn Dispatcher.awaits_a_first_start(self) -> Bool {
+  any one in @checkers { one.is_on_first_start }
+}
+
 spec fn repeats(report: Report, answer: Answer) -> Bool {
   report.id == answer.id
     and report.revision == answer.revision
