@@ -424,12 +424,13 @@ pub fn Catalog.settle(edit self, checked: Listing, recheck_at: MonotonicTime) ->
 // Takes back a listing that a checker didn't answer about, unless it has been edited. Any of the
 // `suspects` that were left unanswered may have caused the failure, so new ones go again in halves,
 // until the one at fault is alone. A recheck is put off until `recheck_at`. Returns true if it's
-// time to give up on the listing.
+// time to give up on the listing. A failure that `is_excused` doesn't count toward that.
 pub fn Catalog.put_back(
   edit self,
   sent: Listing,
   suspects: Positive,
   recheck_at: MonotonicTime,
+  is_excused: Bool = false,
 ) -> Bool {
   // A failure never brings back a revision that has been replaced.
   claim every id: Text { @latest(id) == (old self).latest(id) }
@@ -438,6 +439,9 @@ pub fn Catalog.put_back(
   claim @differs_only_in(sent.id, old self) and @deadline(sent.id) == (old self).deadline(sent.id)
   claim if @is_out(sent.id) { (old self).is_out(sent.id) and @latest(sent.id) != sent }
   claim if result { @latest(sent.id) == sent and @is_queued(sent.id) }
+  claim if is_excused {
+    not result and every id: Text { @strikes(id) == (old self).strikes(id) }
+  }
 
   edit entry = @entries.get(sent.id) else return false
   if entry.listing != sent { return false }
@@ -445,17 +449,17 @@ pub fn Catalog.put_back(
     :checking(place) => {
       entry.stage = :waiting(place)
       entry.retry_size = suspects.ceil_div(2)
-      if suspects == 1 { entry.strikes += 1 }
       _ = @waiting.put(place, sent.id)
+      if suspects > 1 { return false }
     }
-    :rechecking => {
-      entry.strikes += 1
-      @rest(sent.id, recheck_at)
-    }
+    :rechecking => @rest(sent.id, recheck_at)
     :waiting(_) | :resting(_) | :set_aside => return false
   }
 
-  entry_of(@entries, sent.id).strikes >= max_strikes
+  if is_excused { return false }
+  edit blamed = entry_of(edit @entries, sent.id)
+  blamed.strikes += 1
+  blamed.strikes >= max_strikes
 }
 
 // Gives up on a listing that's in one of the queues, and says which.

@@ -95,6 +95,15 @@ test "a recheck that fails is put off, and given up on the third time" {
   expect catalog.set_aside("a") == :recheck and catalog.due(9, at(9h)) == [4]
 }
 
+test "a recheck whose failure is excused is put off, and still has its three tries" {
+  var catalog = rested()
+  for attempt in 1..=8 {
+    expect catalog.start_recheck() == revision("a", 1)
+    expect catalog.put_back(revision("a", 1), 5, at(90m), is_excused: attempt <= 5)
+      == (attempt == 8)
+  }
+}
+
 test "a verdict clears a listing's earlier failures" {
   var catalog = rested()
   for _ in 0..3 {

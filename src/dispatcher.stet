@@ -266,16 +266,19 @@ pub fn Dispatcher.dismiss(edit self, index: Size, now: MonotonicTime) {
   claim @checkers.size == old @checkers.size and not @checkers[index].is_busy()
   claim every other, one in @checkers { other == index or identical(one, (old @checkers)[other]) }
 
+  // A checker that's still loading may yet manage what this one can't.
+  is_excused = @checkers.any(one => one.is_on_first_start)
   unanswered = @checkers[index].unanswered()
   for position, listing in unanswered {
     invariant @loses_nothing(old self) and @adds_no_verdict(old self)
+    invariant if is_excused { @blames_nobody(old self) }
     invariant every done in unanswered[..position] {
       not @catalog.is_out(done.id) or @catalog.latest(done.id) != done
     }
 
     // Rechecks are spread over the next period, to part them from any that's at fault.
     recheck_at = now + @recheck_after / unanswered.size * (position + 1)
-    if @catalog.put_back(listing, unanswered.size, recheck_at) {
+    if @catalog.put_back(listing, unanswered.size, recheck_at, is_excused) {
       @give_up_on(listing, "checkers keep failing on it", now)
     }
   }
