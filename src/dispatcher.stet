@@ -351,6 +351,9 @@ pub fn Dispatcher.next_step(edit self, now: MonotonicTime) -> Step {
   // A seller isn't put at risk with a checker that has just failed, if a sound one would do.
   claim if result is :send(index, _) { (old self).may_choose(index, now) }
 
+  // A retry at the front of the queue only goes to one that has failed if no sound one is running.
+  claim if result is :send(index, packed) { (old self).may_retry_on(index, packed) }
+
   // Rechecks make no new listing late, and nor does holding back a batch that could go now.
   claim if result is :send(index, packed) { (old self).may_recheck(index, packed, now) }
   claim if result is :sleep(until) and any one in @checkers { @could_send_to(one) } {
@@ -415,6 +418,7 @@ fn Dispatcher.answer_alarm(edit self, index: Size, now: MonotonicTime) -> Step {
 
 fn Dispatcher.next_batch(edit self, now: MonotonicTime) -> Step {
   claim if result is :send(index, _) { (old self).may_choose(index, now) }
+  claim if result is :send(index, packed) { (old self).may_retry_on(index, packed) }
   claim if result is :send(index, packed) { (old self).may_recheck(index, packed, now) }
   claim if result is :sleep(until) and any one in @checkers { @could_send_to(one) } {
     until is some(time) and @may_hold(time)

@@ -169,6 +169,16 @@ spec fn Dispatcher.may_choose(self, index: Size, now: MonotonicTime) -> Bool {
   }
 }
 
+// Whether this checker is sound, or no sound one is running, or else the batch leaves out any retry
+// that's at the front of the queue.
+spec fn Dispatcher.may_retry_on(self, index: Size, packed: Batch) -> Bool {
+  first = @catalog.queue().first() else return true
+  @checkers.get(index)?.is_sound() == true
+    or not @checkers.any(one => one.is_sound())
+    or @catalog.retry_size(first.id) is none
+    or not packed.listings.has(first)
+}
+
 // Whether a batch has no rechecks, or else has all the new listings, and the checker's estimate has
 // each of them on time, and the checker finished by the time that it would be killed.
 spec fn Dispatcher.may_recheck(self, index: Size, packed: Batch, now: MonotonicTime) -> Bool {
