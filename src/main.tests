@@ -344,6 +344,38 @@ test "an older listing is rechecked along with a new one, once it's due" with sc
   })
 }
 
+test "after a late verdict, rechecks stand aside for 30 deadlines" with scenarios {
+  with_tool(() => {
+    // The last of these is answered after about 1.4 s.
+    process = start_command("--deadline 1s checker")
+    process.type_text(lines(List.filled_by(100, n => line_for("burst{n}", 1))))
+    pause(2s)
+    expect process.stdout().contains("late_ms")
+
+    post(process, "old", 1, `,"event":"older"`)
+    for n in 0..14 {
+      post(process, "new{n}")
+      pause(2s)
+    }
+
+    expect not process.stdout().contains("recheck")
+    pause(2s)
+    post(process, "last")
+    expect finish(process) == 0 and process.stderr().contains("rechecks: 1 done")
+  })
+}
+
+test "an older listing that's read first is rechecked with the last new one" with scenarios {
+  with_tool(() => {
+    ids = ["chair", "lamp", "rug"]
+    input = lines([line_for("vase", 1, `,"event":"older"`)] + ids.map(id => line_for(id, 1)))
+    run = run_command("--deadline 30s --max-items 2 checker", input: input)
+    recheck = line_for("vase", 1, `,"verdict":"allowed","recheck":true`)
+    expect run.stdout == lines(ids.map(id => allowed(id, 1)) + [recheck])
+    expect run.exit_code == 0 and run.stderr.contains("rechecks: 1 done")
+  })
+}
+
 test "rechecks don't make a batch so long that its checker is killed" with scenarios {
   with_tool(() => {
     process = start_command("--deadline 10s --timeout 700ms checker")
