@@ -55,6 +55,7 @@ type World {
   latest: Map<Text, Posted> = Map(),
   waits: Map<Text, Wait> = Map(),
   workers: List<Worker> = [Worker {}, Worker {}],
+  no_rechecks_until: Duration = 0s,
   missed: Int = 0,
   on_time: Int = 0,
   superseded: Int = 0,
@@ -213,6 +214,7 @@ fn World.check_batch(edit self, checker: Size, text: Str) {
   })
 
   if has_recheck {
+    expect @now >= @no_rechecks_until
     expect @waits.all((_, wait) => wait.is_sent)
     expect @workers[checker].estimate(lines.size) is some(takes)
       and deadlines.all(due => @now + takes <= due)
@@ -234,6 +236,7 @@ fn World.check_reports(edit self) {
     expect report.late_ms
       == if @now > wait.deadline { some((@now - wait.deadline).ms()) } else { none }
     expect (report.verdict == :unchecked) == (wait.strikes == 3 or latest.line.size + 2 > 200)
+    if @now > wait.deadline and report.verdict != :unchecked { @no_rechecks_until = @now + 30s }
     if @now > wait.deadline or report.verdict == :unchecked { @missed += 1 } else { @on_time += 1 }
   }
 }
@@ -249,6 +252,7 @@ fn World.act(edit self, edit rng: random.Rng) {
     4 => @post(@make(id, revision, padding, "older"), true)
     5 => @remove(@make(id, revision, 0, "removed"))
     6 => @crash(checker)
+    7 if @waits.is_empty() => @now = max(@now, @no_rechecks_until - 20ms)  // The market is quiet.
     7..=10 => @now += [1ms, 20ms, 20ms, 100ms, 700ms][rng.below(5)]
     else => if held > 0 {
       if @workers[checker].is_faulty { @crash(checker) } else { @answer(checker, rng.below(held)) }

@@ -20,6 +20,7 @@ pub type Dispatcher {
   catalog: Catalog = Catalog.new(),
   last_arrival: MonotonicTime? = none,
   arrival_gap: Span = 0s,
+  last_late_verdict: MonotonicTime? = none,
   reports: List<Report> = [],
   pub readonly is_input_open: Bool = true,
   pub readonly summary: Summary = Summary.new(),
@@ -38,6 +39,8 @@ pub type Dispatcher {
   }
   // Only a checker's answer leads to a verdict of allowed or prohibited.
   claim every method except [hear, announce, take_reports] { @adds_no_verdict(old self) }
+  // And only that begins a pause in the rechecks. Nothing cuts one short.
+  claim every method except [hear, announce] { @last_late_verdict == old @last_late_verdict }
   // No failure is held against a listing while a checker is still loading for the first time. The
   // exceptions take a line or an answer, end the run, or hand over reports.
   claim every method except [
@@ -216,6 +219,14 @@ pub fn Dispatcher.hear(edit self, index: Size, line: [u8], now: MonotonicTime) {
       == ((old @catalog).deadline(report.id) is some(deadline) and deadline < now)
   }
 
+  // Each late verdict begins the pause in the rechecks afresh, and no other does.
+  claim @last_late_verdict
+    == if @reports.get(old @reports.size)?.late_ms is not none {
+      some(now)
+    } else {
+      old @last_late_verdict
+    }
+
   // And such an answer is always reported, if the listing is still out.
   claim if not line.trim().is_empty()
       and wire.parse_answer(line) returns answer
@@ -253,6 +264,7 @@ fn Dispatcher.announce(
     :new(deadline) => {
       @summary.end_wait(if outcome == :unchecked { :unchecked } else { :verdict }, now - deadline)
       @reports.push(Report.new(listing, outcome, reason, now - deadline))
+      if outcome != :unchecked and now > deadline { @last_late_verdict = now }
     }
     :recheck => {
       if outcome == :unchecked { @summary.rechecks_given_up += 1 } else { @summary.rechecked += 1 }
@@ -360,6 +372,9 @@ pub fn Dispatcher.next_step(edit self, now: MonotonicTime) -> Step {
     until is some(time) and @may_hold(time)
   }
 
+  // For 30 deadlines after a late verdict, no recheck joins a batch, or loses its place.
+  claim if result is :send(_, packed) { (old self).respects_pause(packed, @catalog, now) }
+
   // While a seller is waiting, it only sleeps with no alarm if all the checkers are being killed.
   claim if result is :sleep(none) and any id: Text { @catalog.deadline(id) is not none } {
     every one in @checkers { one.is_stopping() }
@@ -428,6 +443,7 @@ fn Dispatcher.next_batch(edit self, now: MonotonicTime) -> Step {
     every listing in packed.listings { @catalog.is_out(listing.id) }
   }
 
+  claim if result is :send(_, packed) { (old self).respects_pause(packed, @catalog, now) }
   claim if result is :sleep(_) { identical(self, old self) }
   claim if result is :sleep(some(time)) { now < time }
 

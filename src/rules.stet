@@ -189,6 +189,15 @@ spec fn Dispatcher.may_recheck(self, index: Size, packed: Batch, now: MonotonicT
       and cost.estimate(packed.listings.size) <= @policy.timeout)
 }
 
+// Whether a batch has only new listings, and leaves the rechecks in their order in `after`, if a
+// verdict came out late less than 30 deadlines ago.
+spec fn Dispatcher.respects_pause(self, packed: Batch, after: Catalog, now: MonotonicTime) -> Bool {
+  late = @last_late_verdict else return true
+  now >= late + @policy.deadline * 30
+    or (packed.listings.all(listing => @catalog.is_waiting(listing.id))
+      and after.recheck_queue() == @catalog.recheck_queue())
+}
+
 // Whether the queue can wait until `time`, because a checker that's idle, or is expected to be by
 // then, could still get through all of it on time, by its own estimate.
 spec fn Dispatcher.may_hold(self, time: MonotonicTime) -> Bool {
