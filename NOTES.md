@@ -2,7 +2,6 @@
 
 ## Open questions about the spec
 - **Should `--timeout` limit the size of a batch of new listings?** It only limits rechecks. If a checker can't do `--max-items` within the timeout, each full batch gets it killed, and goes again in halves. Set `--max-items` to suit. The alternative is to cut batches by the estimate, which could shrink them for 32 batches after one stall.
-- **Should rechecks and waits for company make way for listings that haven't come yet?** They only allow for those that are known, and for half of the deadline. With a checker that takes 100 ms and 200 ms for each listing, at three listings a second, a backlog of rechecks raised the misses from 23 to 157 of 1,769. The alternative is fewer rechecks when the checker is often busy.
 
 ## Rules that must always hold
 1. A verdict is only ever given for the exact revision that the checker saw.
@@ -13,6 +12,7 @@
 6. My listing is never lost: its latest revision gets one answer, even if a checker crashes or hangs, and it's never called allowed unless a checker said so.
 7. The summary owns up to every missed deadline.
 8. A broken checker never gets my listing given up on while another is still loading for the first time.
+9. Once a seller's verdict has been late, rechecks stand aside for 30 deadlines.
 
 ## Other rules that a user would notice
 - The estimate is a line through a checker's last 32 batches, plus the worst overrun among them. Beyond the sizes that it has measured, it assumes that a smaller batch saves nothing and a larger one takes longer in proportion.
@@ -22,6 +22,7 @@
 - New listings go in the order of their deadlines, even once they're late, so under lasting overload nearly all are late and none is dropped. A batch is cut short if that gets more of them out on time.
 - Rechecks never get a batch of their own. They pile up while the market is silent, and a listing that's too large to share a batch is never rechecked.
 - Rechecks leave a twentieth of the deadline and a tenth of the timeout in hand, and aren't expected to take a batch past half of the deadline, to leave time for a listing that's about to arrive. So a checker that's slower than that does no rechecks.
+- Each late verdict begins the pause in the rechecks afresh. An `unchecked` answer doesn't begin one, and nor does a verdict that's withheld. Rechecks that are due keep their order, and those already sent are reported as usual.
 - Rechecks go longest due first, and every one is reported, whether or not its verdict has changed. One that's too large for the spare room goes to the back. Those still due when the input ends are dropped.
 - A verdict is withheld if its revision was edited while the checker had it, so that nobody can take it for a verdict on the edit.
 - An edit takes over the place and the deadline of a revision that was still waiting. Otherwise it gets a full deadline of its own.

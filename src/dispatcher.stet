@@ -10,6 +10,9 @@ import ./plan { Demand, Plan, Policy, Waiting }
 import ./report { Outcome, Report, Summary }
 import ./wire { Answer, BadLine, Event, Listing }
 
+// After a late verdict, rechecks stand aside for this many deadlines.
+const recheck_pause = 30
+
 pub data Settings { policy: Policy, recheck_after: Duration }
 
 // Checkers are known by their position in `checkers`.
@@ -464,7 +467,11 @@ fn Dispatcher.next_batch(edit self, now: MonotonicTime) -> Step {
     Demand {
       waiting,
       arrival_gap: if @is_input_open { @arrival_gap } else { none },
-      rechecks: @catalog.due(@policy.limits.max_items, now),
+      rechecks: if @are_rechecks_paused(now) {
+        []
+      } else {
+        @catalog.due(@policy.limits.max_items, now)
+      },
     }
   }
 
@@ -478,6 +485,10 @@ fn Dispatcher.next_batch(edit self, now: MonotonicTime) -> Step {
       :send(index, packed)
     }
   }
+}
+
+fn Dispatcher.are_rechecks_paused(self, now: MonotonicTime) -> Bool {
+  @last_late_verdict is some(late) and now < late + @policy.deadline * recheck_pause
 }
 
 // A retry waits for a sound checker if there's one, so that a faulty one can't get it blamed.
@@ -554,6 +565,7 @@ fn pack(edit catalog: Catalog, limits: Limits, passed: Size, planned: Plan) -> B
     == (old catalog).queue()[passed..passed + planned.new]
       + (old catalog).recheck_queue()[..planned.rechecks]
   claim result.limits == limits
+  claim catalog.recheck_queue() == (old catalog).recheck_queue()[planned.rechecks..]
   claim every listing in result.listings { catalog.is_out(listing.id) }
   claim every listing in result.listings { catalog.latest(listing.id) == listing }
   claim every id: Text {

@@ -242,6 +242,53 @@ test "an older listing has no deadline, and only goes along with a new one" {
   expect dispatcher.sent(1m) == (0, ["a 1", "old 7"])
 }
 
+// Returns the rechecks that go along with a new listing, which is then answered at once.
+fn Dispatcher.rechecks_at(edit self, time: Duration) -> List<Text> {
+  @post("at{time}", 1, time)
+  :send(index, packed) = @next_step(at(time)) else panic("a checker is idle")
+  for listing in packed.listings {
+    @hear(index, allowed(listing.id, 1), at(time)) catch e { panic("{e.why}") }
+  }
+
+  packed.listings[1..].map(listing => copy listing.id)
+}
+
+test "each late verdict pauses the rechecks for every checker, and they keep their order" {
+  var dispatcher = timed([100ms, 200ms])
+  dispatcher.close_input()
+  for id in ["x", "y"] { dispatcher.receive(line_for(id, 1, older), at(0s)) }
+
+  // The first batch leaves its checker the slower one.
+  for index, (id, time) in [("a", 0s), ("b", 30s)] {
+    dispatcher.post(id, 1, time)
+    expect dispatcher.sent(time + 2s) == (index, ["{id} 1"])
+    dispatcher.hear(index, allowed(id, 1), at(time + 2.3s))
+  }
+
+  for time in [33s, 63s, 92.299s] { expect dispatcher.rechecks_at(time) == [] }
+  expect dispatcher.rechecks_at(92.3s) == ["x", "y"]
+}
+
+test "a recheck that was sent before the pause is still reported" {
+  var dispatcher = timed([100ms])
+  dispatcher.close_input()
+  dispatcher.receive(line_for("old", 1, older), at(0s))
+  dispatcher.post("a", 1, 0s)
+  expect dispatcher.sent(0s) == (0, ["a 1", "old 1"])
+  for id in ["a", "old"] { dispatcher.hear(0, allowed(id, 1), at(3s)) }
+  expect dispatcher.verdicts() == ["a 1 allowed", "old 1 allowed"]
+}
+
+test "an unchecked answer doesn't pause the rechecks, however late it is" {
+  var dispatcher = timed([100ms])
+  dispatcher.close_input()
+  dispatcher.post("a", 1, 0s)
+  for time in [0s, 2s, 4s] { expect dispatcher.crash_on_batch(time) == ["a 1"] }
+  expect dispatcher.take_reports()[0].late_ms == 2000
+  dispatcher.receive(line_for("old", 1, older), at(6s))
+  expect dispatcher.rechecks_at(6s) == ["old"]
+}
+
 test "an older listing with a later revision is an edit" {
   var dispatcher = timed([100ms])
   dispatcher.post("a", 1, 0s)
