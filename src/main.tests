@@ -10,7 +10,7 @@ import ./helpers { allowed, line_for }
 import ./report { Outcome, Report }
 import ./wire
 
-// A checker that takes 200 ms and 10 ms for each listing, and prohibits ivory. One that's named for
+// A checker that takes as long as `time_taken` says, and prohibits ivory. One that's named for
 // a fault does that the first time that it meets the listing "b". Poison crashes any of them, and
 // "stammer" pauses in the middle of each answer. "linger" doesn't exit when its input ends, and
 // "stuck" hangs on every batch. "faulty" exits on every batch, and so does "tardy", which takes
@@ -38,9 +38,18 @@ fn fake_checker(name: Str) -> u8 {
   0
 }
 
+table time_taken(name: Str, size: Int) -> Duration {
+  "stuck"    | _ => 24h
+  "plodding" | _ => 50ms + 20ms * size
+  "steep"    | _ => 160ms * size
+  "flat"     | _ => 500ms
+  _          | _ => 200ms + 10ms * size
+}
+
 fn answer(name: Str, listings: [wire.Listing]) {
   if name is "faulty" | "tardy" { misbehave("crash") }
-  pause(if name == "stuck" { 24h } else { 200ms + 10ms * listings.size })
+  if name == "flat" { io.print_error("batch of {listings.size}") }
+  pause(time_taken(name, listings.size))
   if listings.any(listing => listing.line.contains("poison")) { misbehave("crash") }
   for listing in listings {
     if listing.id == "b" and not io.exists("met-b") {
@@ -387,6 +396,25 @@ test "rechecks don't make a batch so long that its checker is killed" with scena
 
     expect finish(process) == 0 and process.stderr().starts_with("missed deadlines: 0 of 12 ")
     expect process.stderr().contains("rechecks: 200 done, 0 given up")
+  })
+}
+
+test "a healthy checker isn't killed again once it has been timed" with scenarios {
+  (arguments, count) = each(("plodding", 300), ("--max-items 8 steep", 16))
+  with_tool(() => {
+    ids = List.filled_by(count, index => "item{index}")
+    input = lines(ids.map(id => line_for(id, 1)))
+    run = run_command("--deadline 30s --timeout 1s {arguments}", input: input)
+    expect run.exit_code == 0 and run.stdout == lines(ids.map(id => allowed(id, 1)))
+    expect run.stderr.count("it took too long") == 1
+  })
+}
+
+test "a checker whose full batches end in good time keeps getting them" with scenarios {
+  with_tool(() => {
+    input = lines(List.filled_by(12, index => line_for("item{index}", 1)))
+    run = run_command("--deadline 30s --timeout 1s --max-items 4 flat", input: input)
+    expect run.exit_code == 0 and run.stderr.starts_with("batch of 4\n".repeat(3) + "missed ")
   })
 }
 
