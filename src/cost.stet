@@ -35,6 +35,23 @@ pub fn Cost.hope(self, items: Int) -> Duration {
   if items == @trial_size() { @line_at(items) } else { @estimate(items) }
 }
 
+// The most listings, up to `limit`, whose estimate is within `time`. It's never under one.
+pub fn Cost.most_within(self, time: Duration, limit: Positive) -> Positive {
+  claim result <= limit and (result == 1 or @estimate(result) <= time)
+  claim result == limit or @estimate(result + 1) > time
+
+  var low = 1, high = limit
+  while low < high {
+    invariant 1 <= low <= high <= limit
+    invariant (low == 1 or @estimate(low) <= time) and (high == limit or @estimate(high + 1) > time)
+
+    middle = high - (high - low) / 2
+    if @estimate(middle) <= time { low = middle } else { high = middle - 1 }
+  }
+
+  low
+}
+
 fn Cost.line_at(self, items: Int) -> Duration { @fixed + @per_item * items + @allowance }
 
 pub proof fn a_larger_batch_is_never_quicker(cost: Cost, items: Size, more: Int) {
@@ -51,6 +68,17 @@ pub fn Learner.record(edit self, sample: Sample) {
   if @samples.size == remembered_batches { @samples.pop_front() }
   @samples.push_back(sample)
   @cost = fit(@samples.map(kept => kept))
+}
+
+pub data Stall { took: Span, cost_without: Cost }
+
+// The slowest recent batch is a stall if it took half as long again as all the others allow for.
+pub fn Learner.stall(self) -> Stall? {
+  var others = @samples.map(kept => kept)
+  slowest = others.remove(try others.find_max_by(sample => sample.took))
+  cost_without = try fit(others)
+  if slowest.took <= cost_without.estimate(slowest.items) * 3 / 2 { return none }
+  Stall { took: slowest.took, cost_without }
 }
 
 fn fit(samples: [Sample]) -> Cost? {
