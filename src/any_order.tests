@@ -4,6 +4,7 @@ import ./batch { Limits }
 import ./cost { Learner, Sample }
 import ./dispatcher { Dispatcher, Settings }
 import ./helpers { at, line_for }
+import ./pace { Pace }
 import ./plan { Policy }
 
 const deadline = 1s
@@ -25,11 +26,11 @@ data Wait {
 
 fn Wait.is_retry(self) -> Bool { @retry_size is not none }
 
-// However they're packed, these listings take at least this many batches.
-fn fewest_batches(queue: [Wait]) -> Int {
+// However they're packed, these listings take at least this many batches of up to `most_items`.
+fn fewest_batches(queue: [Wait], most_items: Int) -> Int {
   by_bytes = queue.sum(wait => wait.bytes).ceil_div(199)
   by_count = queue.sum(wait => 4 / (wait.retry_size else 4)).ceil_div(4)
-  max(by_bytes, by_count)
+  max(max(by_bytes, by_count), queue.size.ceil_div(most_items))
 }
 
 // A checker, as it looks from outside. The world times its batches itself.
@@ -44,9 +45,11 @@ type Worker {
   sent: Duration = 0s,         // When it was started, or sent its batch.
   size: Size = 0,
   learner: Learner = Learner.new(),
+  pace: Pace = Pace.new(),
 }
 
 fn Worker.is_sound(self) -> Bool { @is_up and not @has_failed }
+fn Worker.most_items(self) -> Int { @pace.most_items(4, timeout) }
 fn Worker.estimate(self, size: Int) -> Duration? { @learner.cost?.estimate(size) }
 
 type World {
@@ -98,7 +101,9 @@ fn World.answer(edit self, checker: Size, position: Size) {
   edit worker = @workers[checker]
   seen = worker.in_hand.remove(position)
   if worker.in_hand.is_empty() {
-    worker.learner.record(Sample { items: worker.size, took: @now - worker.sent })
+    sample = Sample { items: worker.size, took: @now - worker.sent }
+    worker.learner.record(sample)
+    worker.pace.record(sample)
     worker.has_failed = false
   }
 
@@ -150,6 +155,8 @@ fn World.catch_up(edit self) {
       }
       :time_out(checker) => {
         expect @now >= @workers[checker].sent + timeout
+        edit worker = @workers[checker]
+        if not worker.in_hand.is_empty() { worker.pace.record_kill(worker.size) }
         @crash(checker)
       }
       :sleep(until) => return @check_sleep(until)
@@ -176,7 +183,8 @@ fn World.check_sleep(self, until: MonotonicTime?) {
   expect queue.size <= 4 and @workers.any(one => {
     busy_for = one.estimate(one.size) else return false
     start = if one.in_hand.is_empty() { wake } else { max(wake, one.sent + busy_for) }
-    takes = max(one.estimate(queue.size) else 0s, (one.estimate(1) else 0s) * fewest_batches(queue))
+    batches = fewest_batches(queue, one.most_items())
+    takes = max(one.estimate(queue.size) else 0s, (one.estimate(1) else 0s) * batches)
     one.is_up and start + takes <= earliest
   })
 }
@@ -184,6 +192,7 @@ fn World.check_sleep(self, until: MonotonicTime?) {
 fn World.check_batch(edit self, checker: Size, text: Str) {
   lines = text.trim_end().lines()
   expect text.size <= 200 and 1 <= lines.size <= 4
+  expect lines.size <= @workers[checker].most_items()
   expect @workers[checker].is_up and @workers[checker].in_hand.is_empty()
   @workers[checker].sent = @now
   @workers[checker].size = lines.size

@@ -1,6 +1,7 @@
 // What the dispatcher knows about one checker: what it's doing, and how fast it has been.
 import ./batch { Batch, Positive }
 import ./cost { Cost, Learner, Sample }
+import ./pace { Pace }
 import ./wire { Answer, BadLine, Listing }
 
 // The pause before a restart doubles with each failure in a row, between these two.
@@ -28,6 +29,7 @@ type State =
 pub type Checker {
   state: State = :down(MonotonicTime.distant_past()),
   learner: Learner = Learner.new(),
+  pub readonly pace: Pace = Pace.new(),
   pause: Duration = 0s,
   false_starts: Int = 0,
   pub readonly is_on_first_start: Bool = true,
@@ -114,6 +116,11 @@ pub fn Checker.stop(edit self, now: MonotonicTime) {
   @is_on_first_start = false
 }
 
+// It has taken too long, and is about to be stopped for that.
+pub fn Checker.note_timeout(edit self) {
+  if @state is :busy(job) { @pace.record_kill(job.size) }
+}
+
 // Its process has gone, after `stop`.
 pub fn Checker.end(edit self, now: MonotonicTime) {
   require not @is_busy()
@@ -180,7 +187,9 @@ pub fn Checker.hear(edit self, line: [u8], now: MonotonicTime) -> Checked? {
 fn Checker.accept(edit self, answer: Answer, now: MonotonicTime) -> Checked {
   if edit @state is :busy(job) and job.take_answered(answer) is some(listing) {
     if job.unanswered.is_empty() {
-      @learner.record(Sample { items: job.size, took: now - job.sent })
+      sample = Sample { items: job.size, took: now - job.sent }
+      @learner.record(sample)
+      @pace.record(sample)
       @state = :idle(now)
       @pause = 0s
     }

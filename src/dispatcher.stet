@@ -351,6 +351,11 @@ pub fn Dispatcher.next_step(edit self, now: MonotonicTime) -> Step {
       and every listing in packed.listings { @catalog.latest(listing.id) == listing }
   }
 
+  // A checker isn't sent several listings that it's expected to be killed over.
+  claim if result is :send(index, packed) {
+    (old self).may_take((old self).checkers[index], packed.listings.size)
+  }
+
   // A listing that's sent leaves its queue, so that it isn't sent again while it's being checked.
   claim if result is :send(_, packed) {
     every listing in packed.listings { @catalog.is_out(listing.id) }
@@ -430,11 +435,16 @@ fn Dispatcher.answer_alarm(edit self, index: Size, now: MonotonicTime) -> Step {
     return :start(index)
   }
 
+  @checkers[index].note_timeout()
   @dismiss(index, now)
   :time_out(index)
 }
 
 fn Dispatcher.next_batch(edit self, now: MonotonicTime) -> Step {
+  claim if result is :send(index, packed) {
+    (old self).may_take((old self).checkers[index], packed.listings.size)
+  }
+
   claim if result is :send(index, _) { (old self).may_choose(index, now) }
   claim if result is :send(index, packed) { (old self).may_retry_on(index, packed) }
   claim if result is :send(index, packed) { (old self).may_recheck(index, packed, now) }

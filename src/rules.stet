@@ -179,6 +179,13 @@ spec fn Dispatcher.may_retry_on(self, index: Size, packed: Batch) -> Bool {
     or not packed.listings.has(first)
 }
 
+// Whether a batch of this size is one listing, or should end within nine tenths of the timeout. A
+// checker that hasn't been timed may take any.
+spec fn Dispatcher.may_take(self, one: Checker, size: Int) -> Bool {
+  takes = one.pace.expected(size, @policy.timeout) else return true
+  size == 1 or takes <= @policy.timeout - @policy.timeout / 10
+}
+
 // Whether a batch has no rechecks, or else has all the new listings, and the checker's estimate has
 // each of them on time, and the checker finished by the time that it would be killed.
 spec fn Dispatcher.may_recheck(self, index: Size, packed: Batch, now: MonotonicTime) -> Bool {
@@ -199,7 +206,8 @@ spec fn Dispatcher.respects_pause(self, packed: Batch, after: Catalog, now: Mono
 }
 
 // Whether the queue can wait until `time`, because a checker that's idle, or is expected to be by
-// then, could still get through all of it on time, by its own estimate.
+// then, could still get through all of it on time, by its own estimate. If it's idle, the queue
+// also has to fit in one of its batches.
 spec fn Dispatcher.may_hold(self, time: MonotonicTime) -> Bool {
   size = @catalog.queue().size
   size <= @policy.limits.max_items and any one in @checkers {
@@ -207,7 +215,9 @@ spec fn Dispatcher.may_hold(self, time: MonotonicTime) -> Bool {
       and if one.free_at() is some(free) {
         @is_queue_on_time(max(time, free) + cost.estimate(size))
       } else {
-        @could_send_to(one) and @is_queue_on_time(time + cost.estimate(size))
+        @could_send_to(one)
+          and @may_take(one, size)
+          and @is_queue_on_time(time + cost.estimate(size))
       }
   }
 }
