@@ -1,8 +1,5 @@
 # Notes
 
-## Open questions about the spec
-- **Should `--timeout` limit the size of a batch of new listings?** It only limits rechecks. If a checker can't do `--max-items` within the timeout, each full batch gets it killed, and goes again in halves. Set `--max-items` to suit. The alternative is to cut batches by the estimate, which could shrink them for 32 batches after one stall.
-
 ## Rules that must always hold
 1. A verdict is only ever given for the exact revision that the checker saw.
 2. Once I've edited my listing, the revision that was still waiting is never sent, and the edit is checked in its place.
@@ -13,13 +10,17 @@
 7. The summary owns up to every missed deadline.
 8. A broken checker never gets my listing given up on while another is still loading for the first time.
 9. Once a seller's verdict has been late, rechecks stand aside for 30 deadlines.
+10. A checker isn't sent several listings that it's expected to be killed over.
 
 ## Other rules that a user would notice
 - The estimate is a line through a checker's last 32 batches, plus the worst overrun among them. Beyond the sizes that it has measured, it assumes that a smaller batch saves nothing and a larger one takes longer in proportion.
 - To learn more, it tries one listing more than the largest of those batches, on the line's word. It does that if new listings would otherwise be late, and for rechecks, where it only relaxes the limit of half of the deadline. If the checker proves slower than that, the trial may cost a deadline, and isn't repeated for 32 batches.
-- A checker that hasn't been timed gets the next batch at once, with no rechecks. Otherwise a batch goes to the quickest idle checker, unless that would be late and a busy one could still be on time. One that has failed since its last finished batch is passed over, if another is idle and could be on time for the first listing.
+- A batch that's cut to suit `--timeout` is full, and the listings left over keep their places. The cut has an estimate of its own, made in the same way from the batches since the checker was last killed over several listings. It leaves out the slowest, if that took half as long again as the others allow for, so a quick checker that stalls once is back to full batches within five. Waits and rechecks still allow for the stall.
+- The cut lets one listing more be tried, unless the last known cost of a listing says that would be fatal. If only one size has ever been measured, that trial can get the checker killed. It's then not repeated for 32 batches, and for twice as long after each further kill.
+- After a timed checker is killed over several listings, its next batch has half as many at most. The one after has one fewer still, if one more might be fatal. If it's killed over such a size again, and not in a trial, its batches stay halved for 32 batches or more.
+- A checker that hasn't been timed gets the next batch at once, uncut and with no rechecks. Otherwise a batch goes to the quickest idle checker, unless that would be late and a busy one could still be on time. One that has failed since its last finished batch is passed over, if another is idle and could be on time for the first listing.
 - A wait for company ends early by a tenth of the deadline and by the usual gap between listings, so nobody waits in a quiet market. There's no wait if the fixed cost is under a tenth of the batch's time, or if rechecks fill the batch.
-- New listings go in the order of their deadlines, even once they're late, so under lasting overload nearly all are late and none is dropped. A batch is cut short if that gets more of them out on time.
+- New listings go in the order of their deadlines, even once they're late, so under lasting overload nearly all are late and none is dropped. A batch is cut short if that gets more of them out on time, but not while one of the last 32 took over three quarters of the timeout, and twice as long as any other.
 - Rechecks never get a batch of their own. They pile up while the market is silent, and a listing that's too large to share a batch is never rechecked.
 - Rechecks leave a twentieth of the deadline and a tenth of the timeout in hand, and aren't expected to take a batch past half of the deadline, to leave time for a listing that's about to arrive. So a checker that's slower than that does no rechecks.
 - Each late verdict begins the pause in the rechecks afresh. An `unchecked` answer doesn't begin one, and nor does a verdict that's withheld. Rechecks that are due keep their order, and those already sent are reported as usual.

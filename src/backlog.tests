@@ -1,6 +1,7 @@
 // Puts a backlog through checkers of any speed, to see which batches they're sent, and which of
 // those get them killed.
 import ./batch { Limits }
+import ./cost { Span }
 import ./dispatcher { Dispatcher, Settings }
 import ./helpers { allowed, at, line_for }
 import ./plan { Policy }
@@ -9,7 +10,7 @@ const timeout = 1s
 const full = 64
 
 // The checker's first batch has `first` listings, and from then on the queue is never short.
-data Backlog { first: Int, batches: Size, deadline: Duration = 1h }
+data Backlog { first: Int, batches: Size, deadline: Span = 1h }
 
 data Sent { size: Int, took: Duration }
 
@@ -18,7 +19,7 @@ fn Sent.is_killed(self) -> Bool { @took >= timeout }
 // `time_for` is given a batch's number, from 0, and its size.
 fn run(backlog: Backlog, time_for: fn(Int, Int) -> Duration) -> List<Sent> {
   limits = Limits { max_items: full, max_bytes: 1 << 20 }
-  policy = Policy { limits, deadline: max(backlog.deadline, 0s), timeout }
+  policy = Policy { limits, deadline: backlog.deadline, timeout }
   var dispatcher = Dispatcher.new(Settings { policy, recheck_after: 24h }, 1)
   var now = at(0s), sent = List<Sent>(), posted = 0, answered = 0
   while sent.size < backlog.batches {
@@ -61,17 +62,23 @@ test "a steady checker is killed once at most, and gets the most that fit in nin
   fixed_ms: Fixed,
   per_item_ms: PerItem,
 ) {
-  sent = run(Backlog { first, batches: 30 }, (_, size) => 1ms * (fixed_ms + per_item_ms * size))
+  sent = run(Backlog { first, batches: 60 }, (_, size) => 1ms * (fixed_ms + per_item_ms * size))
   timed = once_timed(sent)
   most = if per_item_ms == 0 { full } else { ((900 - fixed_ms) / per_item_ms).clamp(1, full) }
-  expect timed.count(one => one.is_killed()) <= 1
-  expect sent.last()?.size == most
+  expect sent[26..30].count(one => one.size == most) >= 3
 
-  // It only takes longer over one listing, or in trying one more than it has finished before.
-  var largest = sent[sent.size - timed.size - 1].size
-  for one in timed {
+  // A kill before it was timed is lesson enough. But a checker that can't manage a pair is never
+  // measured on two sizes, so that's tried again after 32 batches.
+  kills = if sent[0].is_killed() { 0 } else { 1 }
+  is_pair_fatal = fixed_ms + 2 * per_item_ms >= 1000
+  expect timed[..31].count(one => one.is_killed()) <= kills
+  expect timed.count(one => one.is_killed()) <= kills + if is_pair_fatal { 1 } else { 0 }
+
+  // It only takes longer over one listing, or in trying one more than it has lately finished.
+  for number, one in sent {
+    finished = sent[..number].filter(earlier => not earlier.is_killed()).map(done => done.size)
+    largest = finished.last_items(32).max() else continue
     expect one.took <= 900ms or one.size == 1 or one.size == largest + 1
-    if not one.is_killed() { largest = max(largest, one.size) }
   }
 }
 
@@ -80,6 +87,13 @@ type Stall = Int where 800 <= it <= 999
 type Turn = Int where 0 <= it <= 6
 type Deadline = Int where 1 <= it <= 5000
 
+// Whether batches are full from the fifth after a stall, which is in the batch numbered `turn`.
+fn recovers(first: First, quick: Duration, stall: Duration, turn: Turn, deadline: Span) -> Bool {
+  backlog = Backlog { first, batches: turn + 12, deadline }
+  sent = run(backlog, (number, _) => if number == turn { stall } else { quick })
+  sent[turn + 5..].all(one => one.size == full)
+}
+
 test "a quick checker that stalls once is back to full batches within five" (
   first: First,
   quick_ms: Quick,
@@ -87,10 +101,12 @@ test "a quick checker that stalls once is back to full batches within five" (
   turn: Turn,
   deadline_ms: Deadline,
 ) {
-  backlog = Backlog { first, batches: turn + 12, deadline: 1ms * deadline_ms }
-  sent = run(backlog, (number, _) => 1ms * if number == turn { stall_ms } else { quick_ms })
-  expect sent[turn + 5..].all(one => one.size == full)
+  expect recovers(first, 1ms * quick_ms, 1ms * stall_ms, turn, 1ms * deadline_ms)
 }
+
+// In these, the stall makes it look as if smaller batches would get more listings out on time.
+expect recovers(5, 1ms, 901ms, 0, 543ms)
+expect recovers(12, 154ms, 923ms, 0, 4714ms)
 
 test "a checker that slows down for good isn't killed again once it has finished a batch" (
   per_item_ms: Quick,

@@ -70,15 +70,19 @@ pub fn Learner.record(edit self, sample: Sample) {
   @cost = fit(@samples.map(kept => kept))
 }
 
-pub data Stall { took: Span, cost_without: Cost }
-
-// The slowest recent batch is a stall if it took half as long again as all the others allow for.
-pub fn Learner.stall(self) -> Stall? {
+// Like `cost`, but leaves out the slowest batch if it took half as long again as all the others
+// allow for.
+pub fn Learner.cost_without_stall(self) -> Cost? {
   var others = @samples.map(kept => kept)
   slowest = others.remove(try others.find_max_by(sample => sample.took))
-  cost_without = try fit(others)
-  if slowest.took <= cost_without.estimate(slowest.items) * 3 / 2 { return none }
-  Stall { took: slowest.took, cost_without }
+  rest = fit(others) else return @cost
+  if slowest.took > rest.estimate(slowest.items) * 3 / 2 { rest } else { @cost }
+}
+
+// Whether one batch took longer than `time`, and over twice as long as any other, of any size.
+pub fn Learner.has_outlier(self, time: Duration) -> Bool {
+  slowest = @samples.map(sample => sample.took).max() else return false
+  slowest > time and @samples.count(sample => sample.took * 2 >= slowest) == 1 and @samples.size > 1
 }
 
 fn fit(samples: [Sample]) -> Cost? {

@@ -485,7 +485,9 @@ fn Dispatcher.next_batch(edit self, now: MonotonicTime) -> Step {
     }
   }
 
-  match plan.decide(@policy, demand, @checkers[index].cost(), now) {
+  policy = Policy { ..@policy, limits: @limits_for(@checkers[index]) }
+  may_have_stalled = @checkers[index].pace.may_have_stalled(@policy.timeout)
+  match plan.decide(policy, demand, @checkers[index].cost(), now, may_have_stalled) {
     :wait(until) => :sleep(until)
     :send(planned) => {
       packed = pack(edit @catalog, @policy.limits, passed, planned)
@@ -495,6 +497,12 @@ fn Dispatcher.next_batch(edit self, now: MonotonicTime) -> Step {
       :send(index, packed)
     }
   }
+}
+
+// A batch that's cut to suit the timeout is full, just as if the item limit were lower.
+fn Dispatcher.limits_for(self, checker: Checker) -> Limits {
+  max_items = checker.pace.most_items(@policy.limits.max_items, @policy.timeout)
+  Limits { ..@policy.limits, max_items }
 }
 
 fn Dispatcher.are_rechecks_paused(self, now: MonotonicTime) -> Bool {
@@ -546,13 +554,13 @@ fn Dispatcher.rescue_time(
     }
   }
 
-  limits = @policy.limits
+  idle = @checkers[index]
   deadline = waiting[0].deadline
-  if waiting.size > limits.max_items { return none }
-  if now + plan.time_for(limits, waiting, try @checkers[index].cost()) <= deadline { return none }
+  if waiting.size > @policy.limits.max_items { return none }
+  if now + plan.time_for(@limits_for(idle), waiting, try idle.cost()) <= deadline { return none }
 
   times = @checkers.filter_map(other => {
-    last_start = deadline - plan.time_for(limits, waiting, try other.cost())
+    last_start = deadline - plan.time_for(@limits_for(other), waiting, try other.cost())
     if max(now, try other.free_at()) < last_start { some(last_start) } else { none }
   })
 
@@ -575,6 +583,7 @@ fn pack(edit catalog: Catalog, limits: Limits, passed: Size, planned: Plan) -> B
     == (old catalog).queue()[passed..passed + planned.new]
       + (old catalog).recheck_queue()[..planned.rechecks]
   claim result.limits == limits
+  claim every id: Text { catalog.strikes(id) == (old catalog).strikes(id) }
   claim catalog.recheck_queue() == (old catalog).recheck_queue()[planned.rechecks..]
   claim every listing in result.listings { catalog.is_out(listing.id) }
   claim every listing in result.listings { catalog.latest(listing.id) == listing }

@@ -128,6 +128,32 @@ test "listings aren't held for a quick checker that would need too many batches 
   expect dispatcher.sent(0s) == (0, ["x 1"])
 }
 
+test "a batch that's cut to suit the timeout goes at once, and the rest keep their places" {
+  var dispatcher = timed([400ms])
+  dispatcher.policy.timeout = 1s
+  dispatcher.post("a", 1, 0s)
+  expect dispatcher.sent(0s) is none
+  ids: List<Text> = each(["b"], ["b", "c", "d"])
+  for id in ids { dispatcher.post(id, 1, 0s) }
+  expect dispatcher.sent(0s) == (0, ["a 1", "b 1"])
+  expect dispatcher.catalog.first_waiting(4).map(listing => listing.id) == ids[1..]
+}
+
+test "listings aren't held for a quick checker if the timeout would split them up" {
+  // The quick one takes 600 ms over any batch.
+  var dispatcher = timed([3s, 600ms])
+  for id in ["a", "b", "c", "d"] { dispatcher.post(id, 1, -8s) }
+  expect dispatcher.sent(-5s)?.0 == 1
+  for id in ["a", "b", "c", "d"] { dispatcher.hear(1, allowed(id, 1), at(-4.4s)) }
+
+  for id in ["e", "f", "g", "h", "x", "y", "z"] { dispatcher.post(id, 1, 0s) }
+  expect dispatcher.sent(0s)?.0 == 1 and dispatcher.sent(0s) is none
+
+  // Now it would get them one at a time, and finish the last at 2.4s.
+  dispatcher.policy.timeout = 650ms
+  expect dispatcher.sent(0s) == (0, ["x 1"])
+}
+
 test "what a dead checker left unanswered goes to another, unless it has been edited" {
   var dispatcher = timed([100ms, 200ms])
   for id in ["a", "b", "c", "d"] { dispatcher.post(id, 1, 0s) }

@@ -3,22 +3,19 @@
 import ./batch { Positive }
 import ./cost { Cost, Learner, Sample, Span, a_larger_batch_is_never_quicker }
 
-// How many batches a kill is held against its size, at first.
-const first_patience = 32
-
-// A timeout on a batch of `items`. It's a repeat if halving the one before hadn't led to it.
-type Kill { items: Positive, is_repeat: Bool, patience: Int, batches_since: Int = 0 }
+// A timeout on a batch of `items`, which stays recent for `patience` batches. It `defies_line` if
+// it was a repeat, and not a trial, so that the line can't be trusted for such sizes.
+type Kill { items: Positive, patience: Int = 32, defies_line: Bool = false, batches_since: Int = 0 }
 
 fn Kill.half(self) -> Positive { @items.ceil_div(2) }
 fn Kill.is_recent(self) -> Bool { @batches_since < @patience }
 
-// `line` goes through the batches since the last kill, but for one stall, which took `stall`.
+// `line` goes through the batches since the last kill, but for one stall.
 // `per_item` is from the last line through more than one size. `kill` stays until the checker
 // finishes a batch of that size.
 pub type Pace {
   learner: Learner = Learner.new(),
   line: Cost? = none,
-  stall: Span = 0s,
   per_item: Span = 0s,
   kill: Kill? = none,
 }
@@ -27,9 +24,7 @@ pub fn Pace.new() -> Pace { Pace {} }
 
 pub fn Pace.record(edit self, sample: Sample) {
   @learner.record(sample)
-  stall = @learner.stall()
-  @line = stall?.cost_without else @learner.cost
-  @stall = stall?.took else 0s
+  @line = @learner.cost_without_stall()
   if @line is some(line) and line.smallest < line.largest { @per_item = line.per_item }
   if edit @kill is some(kill) { kill.batches_since += 1 }
   if @kill is some(kill) and sample.items >= kill.items { @kill = none }
@@ -40,28 +35,38 @@ pub fn Pace.record(edit self, sample: Sample) {
 pub fn Pace.record_kill(edit self, items: Positive) {
   if items == 1 { return }
   @learner = Learner.new()
-  @kill = if @kill is some(last) and items > last.half() {
-    Kill { items, is_repeat: true, patience: last.patience * if last.is_recent() { 1 } else { 2 } }
-  } else {
-    Kill { items, is_repeat: false, patience: first_patience }
+  var kill = Kill { items }
+
+  // It's a repeat unless halving the last one led to it.
+  if @kill is some(last) and items > last.half() {
+    kill.patience = if last.is_recent() { last.patience } else { 2 * last.patience }
+    kill.defies_line = @line?.trial_size() != items
   }
+
+  @kill = kill
 }
 
-// Whether it's overlooking a stall that took most of the timeout.
-pub fn Pace.has_stalled(self, timeout: Span) -> Bool { @stall > timeout / 2 }
+// Whether one batch alone came close to the timeout. It may take a larger batch to show that this
+// was a stall, so the line may still go through it.
+pub fn Pace.may_have_stalled(self, timeout: Span) -> Bool {
+  @learner.has_outlier(timeout - timeout / 4)
+}
 
 // How long a batch should take, or none if the checker hasn't been timed.
 pub spec fn Pace.expected(self, items: Int, timeout: Span) -> Duration? {
   line = try @line
-  if @most_after_kill() is some(most) and items > most { return forever }
+  if @most_after_kill(line, timeout) is some(most) and items > most { return forever }
   worst = line.estimate(items)
   if @may_try(line, timeout) { min(line.hope(items), worst) } else { worst }
 }
 
-// Only half goes in the next batch, or in the next few if the kill was a repeat.
-fn Pace.most_after_kill(self) -> Positive? {
+// After a kill, the next batch is half the size, and so are the rest for a while if it defied the
+// line. If one listing more than that half might be fatal, one fewer shows what a listing costs.
+fn Pace.most_after_kill(self, line: Cost, timeout: Span) -> Positive? {
   kill = try @kill
-  if kill.batches_since == 0 or (kill.is_repeat and kill.is_recent()) { kill.half() } else { none }
+  if kill.batches_since == 0 or (kill.defies_line and kill.is_recent()) { return kill.half() }
+  if kill.batches_since > 1 or line.estimate(line.trial_size()) < timeout { return none }
+  Positive.of(line.largest - 1)
 }
 
 // Whether to take the line's word for one listing more than it has measured. A line through batches
@@ -81,7 +86,7 @@ pub fn Pace.most_items(self, max_items: Positive, timeout: Span) -> Positive {
 
   line = @line else return max_items
   longest = timeout - timeout / 10
-  ceiling = min(max_items, @most_after_kill() else max_items)
+  ceiling = min(max_items, @most_after_kill(line, timeout) else max_items)
   sure = line.most_within(longest, ceiling)
   prove every items in 2..=sure { line.estimate(items) <= longest } by {
     a_larger_batch_is_never_quicker(line, items, sure)

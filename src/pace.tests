@@ -32,9 +32,9 @@ test "it tries one listing more, unless an earlier line says that would get the 
 
 test "one stall is overlooked, but not two" {
   var pace = after([(64, 50ms), (64, 950ms)])
-  expect pace.most() == 64 and pace.has_stalled(1s) and not pace.has_stalled(30s)
+  expect pace.most() == 64 and pace.may_have_stalled(1s) and not pace.may_have_stalled(30s)
   pace.finish(1, 64, 950ms)
-  expect pace.most() == 1 and not pace.has_stalled(1s)
+  expect pace.most() == 1 and not pace.may_have_stalled(1s)
 }
 
 test "after a kill, the next batch is half the size, and then only the new times count" {
@@ -50,6 +50,16 @@ test "a kill over one listing changes nothing" {
   var pace = after([(64, 600ms)])
   pace.record_kill(1)
   expect pace.most() == 64
+}
+
+test "after a kill, it measures one listing fewer if one more might be fatal" {
+  (three, most) = each((620ms, 4), (800ms, 5))
+  var pace = Pace.new()
+  pace.record_kill(8)
+  pace.finish(1, 4, 810ms)
+  expect pace.most() == 3
+  pace.finish(1, 3, three)
+  expect pace.most() == most
 }
 
 test "a trial that got a checker killed waits for 32 batches, and twice as long each time" {

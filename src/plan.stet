@@ -31,8 +31,15 @@ spec fn all_on_time(waiting: [Waiting], done: MonotonicTime) -> Bool {
   every listing in waiting { done <= listing.deadline }
 }
 
-// `cost` is none for a checker that hasn't been timed yet.
-pub fn decide(policy: Policy, demand: Demand, cost: Cost?, now: MonotonicTime) -> Decision {
+// `cost` is none for a checker that hasn't been timed yet. If it `may_have_stalled`, the cost makes
+// every batch look slow, which is no reason to cut one short.
+pub fn decide(
+  policy: Policy,
+  demand: Demand,
+  cost: Cost?,
+  now: MonotonicTime,
+  may_have_stalled: Bool = false,
+) -> Decision {
   require demand.waiting.size > 0 and policy.limits.allow(1, demand.waiting[0].bytes)
 
   // A batch has a new listing, takes only what's there, and keeps to both limits.
@@ -63,7 +70,7 @@ pub fn decide(policy: Policy, demand: Demand, cost: Cost?, now: MonotonicTime) -
   waiting = demand.waiting
   room = count_that_fit(policy.limits, waiting)
   known = cost else return :send(Plan { new: room })
-  new = best_size(policy, waiting, room, known, now)
+  new = if may_have_stalled { room } else { best_size(policy, waiting, room, known, now) }
 
   // Anything that's added would hold up the listings left behind, or blur who's at fault in a
   // retry.
