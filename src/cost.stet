@@ -43,6 +43,8 @@ pub fn Cost.most_within(self, time: Duration, limit: Positive) -> Positive {
   var low = 1, high = limit
   while low < high {
     invariant 1 <= low <= high <= limit
+
+    // `low` is within the time, and the size above `high` isn't.
     invariant (low == 1 or @estimate(low) <= time) and (high == limit or @estimate(high + 1) > time)
 
     middle = high - (high - low) / 2

@@ -1,7 +1,7 @@
 // Learns how many listings one checker can be sent, without being killed for taking too long.
 // Unlike the estimate that deadlines go by, it overlooks one stall, and learns from a kill.
 import ./batch { Positive }
-import ./cost { Cost, Learner, Sample, Span, a_larger_batch_is_never_quicker }
+import ./cost { Cost, Learner, Sample, Span }
 
 // A timeout on a batch of `items`, which stays recent for `patience` batches. It `defies_line` if
 // it was a repeat, and not a trial, so that the line can't be trusted for such sizes.
@@ -88,9 +88,7 @@ pub fn Pace.most_items(self, max_items: Positive, timeout: Span) -> Positive {
   longest = timeout - timeout / 10
   ceiling = min(max_items, @most_after_kill(line, timeout) else max_items)
   sure = line.most_within(longest, ceiling)
-  prove every items in 2..=sure { line.estimate(items) <= longest } by {
-    a_larger_batch_is_never_quicker(line, items, sure)
-  }
+  prove every items in 2..=sure { line.estimate(items) <= longest }
 
   trial = line.trial_size()
   if sure + 1 == trial <= ceiling and @may_try(line, timeout) and line.hope(trial) <= longest {
