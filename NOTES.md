@@ -30,7 +30,7 @@
 - An earlier revision, or the same line again, is ignored, but sending an unchecked listing's line again gets it another try. The same revision with other contents is refused.
 - An `older` line for a known listing is an edit if its revision is later. If it repeats an unchecked listing's line, that's due for a recheck again. Otherwise it's ignored. A removal is ignored if a later revision is known. After one, any revision of that id counts as new.
 - A listing that can't fit in a batch by itself goes unchecked, and still replaces its earlier revision.
-- After a checker fails, the new listings that it left unanswered go again in halves, and wait for a checker that hasn't just failed, if one is running. Meanwhile the listings behind them go to any idle checker. One goes unchecked once it has been the only one left in three failures, not counting any during a checker's first start. An edit starts with none against it. A recheck is put off by up to `--recheck-after`, and goes unchecked after three such failures in a row, alone or not. An unchecked listing isn't rechecked.
+- After a checker fails, the new listings that it left unanswered go again in halves, and wait for a checker that hasn't just failed, if one is running. Meanwhile the listings behind them go to any idle checker. One goes unchecked once it has been the only one left in three failures. An edit starts with none against it. A recheck is put off by up to `--recheck-after`, and goes unchecked after three failures in a row. No failure counts, for either kind, while any checker is on its first start. An unchecked listing isn't rechecked.
 - A failed checker restarts after 50 ms, doubling up to 2 s. The run gives up once every checker has failed to start five times in a row.
 - The run carries on if checkers say `ready`, and then fail on every batch. Each listing goes unchecked after its three failures, about 6 s apart.
 - A verdict is on time when its checker answers, even if its reader is slow, or if it's then lost with the output, which exits with 3.
