@@ -1,5 +1,8 @@
 # Notes
 
+## Open questions
+- With `--share-by`, should an edit of a waiting retry need a turn? For now it doesn't: an edit keeps its place, and a retry's place is ahead of the line. If it names another seller, it goes among theirs, and waits for their turn.
+
 ## Rules that must always hold
 1. A verdict is only ever given for the exact revision that the checker saw.
 2. Once I've edited my listing, the revision that was still waiting is never sent, and the edit is checked in its place.
@@ -11,6 +14,7 @@
 8. A broken checker never gets my listing given up on while another is still loading for the first time.
 9. Once a seller's verdict has been late, rechecks stand aside for 30 deadlines.
 10. A checker isn't sent several listings that it's expected to be killed over.
+11. With `--share-by`, while my listing waits to be sent for the first time, no other seller gets two turns before I get one.
 
 ## Other rules that a user would notice
 - The estimate is a line through a checker's last 32 batches, plus the worst overrun among them. Beyond the sizes that it has measured, it assumes that a smaller batch saves nothing and a larger one takes longer in proportion.
@@ -20,7 +24,13 @@
 - After a timed checker is killed over several listings, its next batch has half as many at most. The one after has one fewer still, if one more might be fatal. If it's killed over such a size again, and not in a trial, its batches stay halved for 32 batches or more.
 - A checker that hasn't been timed gets the next batch at once, uncut and with no rechecks. Otherwise a batch goes to the quickest idle checker, unless that would be late and a busy one could still be on time. One that has failed since its last finished batch is passed over, if another is idle and could be on time for the first listing.
 - A wait for company ends early by a tenth of the deadline and by the usual gap between listings, so nobody waits in a quiet market. There's no wait if the fixed cost is under a tenth of the batch's time, or if rechecks fill the batch.
-- New listings go in the order of their deadlines, even once they're late, so under lasting overload nearly all are late and none is dropped. A batch is cut short if that gets more of them out on time, but not while one of the last 32 took over three quarters of the timeout, and twice as long as any other.
+- Without `--share-by`, new listings go in the order of their deadlines, even once they're late, so under lasting overload nearly all are late and none is dropped.
+- A batch is cut short if that gets more of the next two batches' listings out on time, whoever's they are, but not while one of the last 32 took over three quarters of the timeout, and twice as long as any other.
+- With `--share-by`, sellers with new listings waiting stand in one line for all checkers, and join it at the back. Each place in a batch goes to the seller at the front, for their earliest deadline, or the listing read first on a tie. They then go to the back, or leave if they have no more waiting. If that listing doesn't fit, the batch ends, and they stay at the front.
+- Retries go ahead of the line, in the order in which they first went, and the turns go on while they wait for a sound checker. Rechecks use no turn.
+- An edit that names another seller moves a waiting listing among theirs, by its deadline. A seller who's left with nothing waiting leaves the line. A nameless listing whose edit is nameless too keeps its place.
+- A seller's number goes by its value, so `7.0` and `7e0` are `"7"` too, but one of over 21 digits has to be written in plain digits, or it's nameless. The empty text is a name. If a line repeats the field, the last one counts. Half a surrogate pair in a name reads as U+FFFD.
+- A miss belongs to the seller of the revision that missed. If a waiting listing is moved after its deadline, that's the new seller. If it's removed, or edited during its check, that's the old one, whatever the later line says.
 - Rechecks never get a batch of their own. They pile up while the market is silent, and a listing that's too large to share a batch is never rechecked.
 - Rechecks leave a twentieth of the deadline and a tenth of the timeout in hand, and aren't expected to take a batch past half of the deadline, to leave time for a listing that's about to arrive. So a checker that's slower than that does no rechecks.
 - Each late verdict begins the pause in the rechecks afresh. An `unchecked` answer doesn't begin one, and nor does a verdict that's withheld. Rechecks that are due keep their order, and those already sent are reported as usual.
