@@ -537,8 +537,9 @@ fn is_preferred(checker: Checker, first: Waiting, now: MonotonicTime) -> Bool {
   checker.is_sound() and (first.retry_size is not none or not is_too_slow)
 }
 
-// If this checker is too slow for the first deadline, but a busy one should be free in time to take
-// the whole queue, returns how long that's worth hoping for. The busy one may overrun a little.
+// If this checker is too slow for the earliest deadline, but a busy one should be free in time to
+// take the whole queue, returns how long that's worth hoping for. The busy one may overrun a
+// little.
 fn Dispatcher.rescue_time(
   self,
   index: Size,
@@ -550,13 +551,13 @@ fn Dispatcher.rescue_time(
       other.cost() is some(cost)
         and other.free_at() is some(free)
         and free < time
-        and time + cost.estimate(waiting.size) <= waiting[0].deadline
+        and every listing in waiting { time + cost.estimate(waiting.size) <= listing.deadline }
     }
   }
 
   idle = @checkers[index]
-  deadline = waiting[0].deadline
   if waiting.size > @policy.limits.max_items { return none }
+  deadline = try plan.earliest_deadline(waiting)
   if now + plan.time_for(@limits_for(idle), waiting, try idle.cost()) <= deadline { return none }
 
   times = @checkers.filter_map(other => {

@@ -1,6 +1,7 @@
 // Decides whether an idle checker gets a batch now, and how large. It only sees sizes and times.
 import ./batch { Limits, Positive }
 import ./cost { Cost, Span, a_larger_batch_is_never_quicker }
+import ./deadlines { Deadlines }
 
 // `deadline` is how long a seller should have to wait for a verdict, and `timeout` how long a
 // checker may take to start, or over a batch.
@@ -9,9 +10,9 @@ pub data Policy { limits: Limits, deadline: Span, timeout: Span }
 // A listing whose checker failed is sent again in a batch of at most `retry_size`.
 pub data Waiting { deadline: MonotonicTime, bytes: Size, retry_size: Positive? = none }
 
-// `waiting` is the front of the queue of new listings, earliest deadline first. `arrival_gap` is
-// the usual time between two of them, or none if no more will come. `rechecks` has the
-// bytes of the first few older listings that are due.
+// `waiting` is the front of the queue of new listings, in the order that they'll go, which needn't
+// be that of their deadlines. `arrival_gap` is the usual time between two of them, or none if no
+// more will come. `rechecks` has the bytes of the first few older listings that are due.
 pub data Demand { waiting: List<Waiting>, arrival_gap: Span?, rechecks: List<Size> = [] }
 
 // How many listings to take from the front of each queue.
@@ -155,7 +156,7 @@ fn worth_waiting_until(policy: Policy, demand: Demand, size: Int, cost: Cost) ->
   try earliest_deadline(demand.waiting) - cost.estimate(size + 1) - policy.margin() - gap
 }
 
-fn earliest_deadline(waiting: [Waiting]) -> MonotonicTime? {
+pub fn earliest_deadline(waiting: [Waiting]) -> MonotonicTime? {
   waiting.map(listing => listing.deadline).min()
 }
 
@@ -170,10 +171,18 @@ fn best_size(
 ) -> Size {
   claim if room >= 1 { 1 <= result <= room }
 
-  var best = room, most = count_on_time(policy, waiting, room, cost, now)
+  // Usually each listing is either past saving, or on time with the largest batch.
+  max_items = policy.limits.max_items
+  batches = 1 + (waiting.size - room).ceil_div(max_items)
+  soonest = now + cost.estimate(1)
+  latest = now + cost.estimate(min(waiting.size, max_items)) * batches
+  if not waiting.any(listing => soonest <= listing.deadline < latest) { return room }
+
+  deadlines = Deadlines.new(waiting.map(listing => listing.deadline))
+  var best = room, most = count_on_time(policy, deadlines, room, cost, now)
   for size in reverse 1..room {
     if most == waiting.size { break }
-    on_time = count_on_time(policy, waiting, size, cost, now)
+    on_time = count_on_time(policy, deadlines, size, cost, now)
     if on_time > most {
       best = size
       most = on_time
@@ -182,7 +191,8 @@ fn best_size(
 
   // Some will be late, and this batch would teach nothing. One more listing may save them.
   trial = cost.trial_size()
-  if max(best, most) < trial <= room and now + cost.hope(trial) <= waiting[0].deadline {
+  if max(best, most) < trial <= room
+      and deadlines.count_missed(0, trial, now + cost.hope(trial)) == 0 {
     return trial
   }
 
@@ -193,7 +203,7 @@ fn best_size(
 // rest followed in full batches on the same checker.
 fn count_on_time(
   policy: Policy,
-  waiting: [Waiting],
+  deadlines: Deadlines,
   first_size: Size,
   cost: Cost,
   now: MonotonicTime,
@@ -201,10 +211,9 @@ fn count_on_time(
   var on_time = 0, done = now, start = 0, size = first_size
   while size > 0 {
     done += cost.estimate(size)
-    late = waiting[start..start + size].partition_point(listing => listing.deadline < done)
-    on_time += size - late
+    on_time += size - deadlines.count_missed(start, start + size, done)
     start += size
-    size = min(waiting.size - start, policy.limits.max_items)
+    size = min(deadlines.size() - start, policy.limits.max_items)
   }
 
   on_time

@@ -50,6 +50,26 @@ test "a burst at the last moment doesn't make the first listing late" {
   expect decide(policy, due_at([400ms] + List.filled(9, 2s)), usual, at(0s)) == send(4)
 }
 
+test "a batch is cut short for the earliest deadline, wherever that stands in it" {
+  expect decide(policy, due_at([2s, 2s, 400ms] + List.filled(7, 2s)), usual, at(0s)) == send(4)
+}
+
+test "a batch isn't cut short if that would leave out listings that can't wait" {
+  deadlines = [400ms] + List.filled(7, 2s) + [700ms, 700ms]
+  expect decide(policy, due_at(deadlines), usual, at(0s)) == send(10)
+}
+
+test "the wait for company goes by the earliest deadline, wherever that stands" {
+  expect decide(policy, due_at([2.5s, 2s]), usual, at(500ms)) == :wait(at(1350ms))
+}
+
+test "a larger size is only tried if everyone in the trial could be on time" {
+  // One listing takes 250 ms. A pair is hoped to take 300 ms, and allowed 500 ms.
+  timed_once = Cost { ..usual, largest: 1 }
+  expect decide(policy, due_at([400ms, 300ms]), timed_once, at(0s)) == send(2)
+  expect decide(policy, due_at([400ms, 299ms]), timed_once, at(0s)) == send(1)
+}
+
 test "one listing isn't saved at the cost of several" {
   expect decide(policy, due_at([260ms] + List.filled(9, 700ms)), usual, at(0s)) == send(10)
 }
