@@ -3,7 +3,7 @@
 import sorted { SortedMap }
 import ./batch { Positive }
 import ./plan { Waiting }
-import ./wire { Listing }
+import ./wire { Listing, Seller }
 
 // A new listing is given up on once it has been the only suspect in this many failures. A recheck
 // is never alone, so for one of those every failure counts.
@@ -67,12 +67,15 @@ pub type Catalog {
     }
   }
 
+// A seller who's owed an answer, and by when.
+pub data Wait { seller: Seller, deadline: MonotonicTime }
+
 pub type Admission =
   | queued
-  | replaced  // It took over the place and the deadline of a revision that was waiting.
-  | overtook(deadline: MonotonicTime)  // A checker has the revision before, which was due then.
-  | outdated  // This revision or a later one is known already.
-  | conflict  // This revision is known already, with other contents.
+  | replaced        // It took over the place and the deadline of a revision that was waiting.
+  | overtook(Wait)  // A checker has the revision before, whose wait this ends.
+  | outdated        // This revision or a later one is known already.
+  | conflict        // This revision is known already, with other contents.
 
 pub fn Catalog.new() -> Catalog { Catalog {} }
 
@@ -192,7 +195,9 @@ pub fn Catalog.submit(edit self, listing: Listing, deadline: MonotonicTime) -> A
         known = Entry { listing, stage: :waiting(place) }
         return :replaced
       }
-      :checking((missed_at, _)) => admission = :overtook(missed_at)
+      :checking(place) => {
+        admission = :overtook(Wait { seller: known.listing.seller, deadline: place.0 })
+      }
       :resting(place) => { _ = @resting.remove(place) }
       :rechecking | :set_aside => {}
     }
@@ -218,18 +223,19 @@ pub fn Catalog.add_older(edit self, listing: Listing, now: MonotonicTime) {
 
 pub fn Catalog.latest(self, id: Str) -> read Listing? { @entries.get(id)?.listing }
 
-// Forgets a listing. Returns its deadline if a seller was still waiting for its verdict.
-pub fn Catalog.remove(edit self, id: Str) -> MonotonicTime? {
-  claim result == (old self).deadline(id)
+// Forgets a listing. Returns the wait that this ends, if its seller was still owed a verdict.
+pub fn Catalog.remove(edit self, id: Str) -> Wait? {
+  claim result?.deadline == (old self).deadline(id)
+  claim if result is some(wait) { wait.seller == (old self).latest(id)?.seller }
   claim @latest(id) is none and @differs_only_in(id, old self)
 
   entry = try @entries.swap_remove(id)
   match entry.stage {
     :waiting(place) => {
       _ = @waiting.remove(place)
-      place.0
+      Wait { seller: entry.listing.seller, deadline: place.0 }
     }
-    :checking(place) => place.0
+    :checking(place) => Wait { seller: entry.listing.seller, deadline: place.0 }
     :resting(place) => {
       _ = @resting.remove(place)
       none
@@ -244,13 +250,15 @@ pub fn Catalog.waiting_count(self) -> Size {
   @waiting.size
 }
 
-// The deadlines that have passed, of the sellers who are still waiting.
-pub fn Catalog.overdue(self, now: MonotonicTime) -> List<MonotonicTime> {
+// The sellers who are still waiting after their deadlines, once for each listing.
+pub fn Catalog.overdue(self, now: MonotonicTime) -> List<Wait> {
   claim result.size == @count_overdue(now)
-  claim every deadline in result { deadline < now }
+  claim every wait in result { wait.deadline < now }
 
   @entries.filter_map((_, entry) => match entry.stage {
-    :waiting((deadline, _)) | :checking((deadline, _)) if deadline < now => some(deadline)
+    :waiting((deadline, _)) | :checking((deadline, _)) if deadline < now => {
+      some(Wait { seller: entry.listing.seller, deadline })
+    }
     else => none
   })
 }

@@ -32,7 +32,8 @@ test "a verdict on a revision that was edited meanwhile doesn't count, whichever
   var catalog = Catalog.new()
   _ = catalog.submit(revision("a", 1), at(2s))
   _ = catalog.start_first()
-  expect catalog.submit(revision("a", 2), at(3s)) == :overtook(at(2s))
+  expect catalog.submit(revision("a", 2), at(3s))
+    == :overtook(Wait { seller: :market, deadline: at(2s) })
   expect catalog.settle(revision("a", 1), at(1h)) is none
   expect catalog.start_first() == revision("a", 2)
   expect catalog.settle(revision("a", 1), at(1h)) is none

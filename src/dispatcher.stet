@@ -7,18 +7,20 @@ import ./catalog { Catalog, Purpose }
 import ./checker { Checked, Checker }
 import ./cost { Span }
 import ./plan { Demand, Plan, Policy, Waiting }
-import ./report { Outcome, Report, Summary }
+import ./report { Ending, Outcome, Report, Summary }
 import ./wire { Answer, BadLine, Event, Listing }
 
 // After a late verdict, rechecks stand aside for this many deadlines.
 const recheck_pause = 30
 
-pub data Settings { policy: Policy, recheck_after: Duration }
+// `share_by` is the field that has a listing's seller, if sellers take turns.
+pub data Settings { policy: Policy, recheck_after: Duration, share_by: Text? = none }
 
 // Checkers are known by their position in `checkers`.
 pub type Dispatcher {
   policy: Policy,
   recheck_after: Duration,
+  pub readonly share_by: Text?,
   checkers: List<Checker>,
   catalog: Catalog = Catalog.new(),
   last_arrival: MonotonicTime? = none,
@@ -35,7 +37,7 @@ pub type Dispatcher {
     }
   }
   // The limits and times that the other claims go by never change.
-  claim every method { @policy == old @policy }
+  claim every method { @policy == old @policy and @share_by == old @share_by }
   // Only a line of input begins a wait, or ends one with no answer. `receive` says how.
   claim every method except [receive, submit, add_older, remove, announce, take_reports] {
     @loses_nothing(old self)
@@ -69,36 +71,39 @@ pub type Step =
 
 pub fn Dispatcher.new(settings: Settings, checker_count: Size) -> Dispatcher {
   // The claims go by the limits and times that were asked for.
-  claim result.policy == settings.policy
+  claim result.policy == settings.policy and result.share_by == settings.share_by
   claim every one in result.checkers { one.is_on_first_start }
 
-  Settings { policy, recheck_after } = settings
-  Dispatcher { policy, recheck_after, checkers: List.filled(checker_count, Checker.new()) }
+  Settings { policy, recheck_after, share_by } = settings
+  checkers = List.filled(checker_count, Checker.new())
+  Dispatcher { policy, recheck_after, share_by, checkers }
 }
 
 // Takes a line of input. If it fails, the line is counted and has no other effect.
 pub fn Dispatcher.receive(edit self, line: [u8], now: MonotonicTime) {
   // A line that can be read has its effect, and is only refused if it reuses a known revision.
-  claim if not line.trim().is_empty() and wire.parse_input(line) returns (event, listing) {
+  claim if not line.trim().is_empty()
+      and wire.parse_input(line, @share_by) returns (event, listing) {
     @has_received(event, listing, now, old self)
       and (succeeds or (old @catalog).latest(listing.id)?.revision == listing.revision)
   }
 
   // Whatever kind of line brought a listing, sending that line again gets it another try if it was
   // given up on.
-  claim if not line.trim().is_empty() and wire.parse_input(line) returns (event, listing) {
+  claim if not line.trim().is_empty()
+      and wire.parse_input(line, @share_by) returns (event, listing) {
     if event != :removed and (old self).has_given_up_on(listing) and @fits(listing) {
       @catalog.is_queued(listing.id)
     }
   }
 
   // Any other line is blank or refused, and changes no listing.
-  claim if succeeds and not line.trim().is_empty() { wire.parse_input(line) succeeds }
+  claim if succeeds and not line.trim().is_empty() { wire.parse_input(line, @share_by) succeeds }
   claim if fails or line.trim().is_empty() { @loses_nothing(old self) }
 
   if line.trim().is_empty() { return }
   {
-    (event, listing) = wire.parse_input(line)
+    (event, listing) = wire.parse_input(line, @share_by)
     match event {
       :posted => @submit(listing, now)
       :older => @add_older(listing, now)
@@ -128,8 +133,8 @@ fn Dispatcher.remove(edit self, listing: Listing, now: MonotonicTime) {
 
   known = @catalog.latest(listing.id) else return
   if known.revision > listing.revision { return }
-  if @catalog.remove(listing.id) is some(deadline) {
-    @summary.end_wait(:superseded, now - deadline)
+  if @catalog.remove(listing.id) is some(wait) {
+    @summary.end_wait(:superseded, now - wait.deadline, wait.seller)
   }
 }
 
@@ -141,8 +146,8 @@ fn Dispatcher.submit(edit self, listing: Listing, now: MonotonicTime) {
 
   match @catalog.submit(listing, now + @policy.deadline) {
     :queued => @note_arrival(now)
-    :overtook(deadline) => {
-      @summary.end_wait(:superseded, now - deadline)
+    :overtook(wait) => {
+      @summary.end_wait(:superseded, now - wait.deadline, wait.seller)
       @note_arrival(now)
     }
     :replaced => {}
@@ -195,10 +200,10 @@ pub fn Dispatcher.summary_at(self, now: MonotonicTime) -> Summary {
   claim result.on_time == @summary.on_time
 
   var summary = @summary
-  for at, deadline in @catalog.overdue(now) {
+  for at, wait in @catalog.overdue(now) {
     invariant summary.missed() == @summary.missed() + at and summary.on_time == @summary.on_time
 
-    summary.end_wait(:verdict, now - deadline)
+    summary.end_wait(:verdict, now - wait.deadline, wait.seller)
   }
 
   summary
@@ -265,7 +270,8 @@ fn Dispatcher.announce(
 ) {
   match purpose {
     :new(deadline) => {
-      @summary.end_wait(if outcome == :unchecked { :unchecked } else { :verdict }, now - deadline)
+      ending: Ending = if outcome == :unchecked { :unchecked } else { :verdict }
+      @summary.end_wait(ending, now - deadline, listing.seller)
       @reports.push(Report.new(listing, outcome, reason, now - deadline))
       if outcome != :unchecked and now > deadline { @last_late_verdict = now }
     }

@@ -20,12 +20,14 @@ data Options {
   max_bytes: Positive = 1_048_576,  // the most bytes in a batch
   timeout: Period = 30s,            // how long a checker may take to start, or over a batch
   recheck_after: Period = 1h,       // how long after its verdict a listing is due for a recheck
+  share_by: FieldName?,             // the field with a listing's seller, so that sellers take turns
 }
 
-Options is cli.Cli { checkers as "CHECKER" }
+Options is cli.Cli { checkers as "CHECKER", share_by as "--share-by FIELD" }
 
 type Checkers = List<cli.Setting> where it.size > 0
 type Period = Duration where it > 0s, "has to be more than 0s"
+type FieldName = Text where not it.is_empty(), "can't be empty"
 
 fn split_command(checker: cli.Setting) -> Words {
   if shlex.split(checker.text()) is some(words) and words.size > 0 { return words }
@@ -42,6 +44,7 @@ fn main() -> u8 {
   settings = Settings {
     policy: Policy { limits, deadline: options.deadline, timeout: options.timeout },
     recheck_after: options.recheck_after,
+    share_by: options.share_by,
   }
 
   // Signals are caught until the summary is out, so that none can end the program before then.

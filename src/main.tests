@@ -205,6 +205,13 @@ test "a wrong command line exits with 2" with scenarios {
   })
 }
 
+test "the field to share by needs a name" with scenarios {
+  with_tool(() => {
+    run = run_command("--share-by '' checker")
+    expect run.exit_code == 2 and run.stdout == "" and run.stderr.contains("can't be empty")
+  })
+}
+
 test "it stops with 3 if nobody reads the verdicts" with scenarios {
   with_tool(() => {
     process = start_command("checker")
@@ -475,6 +482,57 @@ test "the summary so far counts listings that are overdue and still waiting" wit
     process.signal(:usr1)
     pause(1s)
     expect process.stderr().starts_with("missed deadlines: 2 of 2 (2 late by up to 5")
+  })
+}
+
+fn by(seller: Str) -> Text { ",\"seller\":\"{seller}\"" }
+
+test "with --share-by, the summary says whose deadlines were missed" with scenarios {
+  with_tool(() => {
+    sellers = ["fay", "shop", "eve", "shop", "bob"].map(name => by(name))
+      + [`,"seller":7`, "", by("Zed"), by("shop"), by("fay")]
+    ids = ["a", "b", "c", "d", "e", "f", "g", "h", "i", "j"]
+    long = ",\"text\":\"{"x".repeat(40)}\""
+    too_large = List.filled_by(10, n => line_for(ids[n], 1, sellers[n] + long))
+    input = lines(too_large + [line_for("chair", 1, by("ann"))])
+    run = run_command("--share-by seller --deadline 30s --max-bytes 60 checker", input: input)
+    unchecked = `,"verdict":"unchecked","reason":"it's too large for a batch"`
+    expect run.stdout == lines(ids.map(id => line_for(id, 1, unchecked)) + [allowed("chair", 1)])
+    expect run.exit_code == 1 and run.stderr.ends_with(lines([
+      "refused lines: 0",
+      `missed by seller "shop": 3`,
+      `missed by seller "fay": 2`,
+      `missed by seller "7": 1`,
+      `missed by seller "Zed": 1`,
+      `missed by seller "bob": 1`,
+      "missed by others: 2",
+    ]))
+  })
+}
+
+test "a miss belongs to the seller of the revision that missed, also on SIGUSR1" with scenarios {
+  with_tool(() => {
+    process = start_command("--share-by seller --max-items 2 stuck")
+    for id in ["edited", "sent", "removed", "moved"] { post(process, id, 1, by(id)) }
+    post(process, "nameless")
+    pause(3s)
+    for id in ["edited", "moved"] { post(process, id, 2, by(`new\n\u202e`)) }
+    post(process, "removed", 1, `,"event":"removed"` + by("other"))
+    pause(1s)
+
+    // Asking twice counts nothing twice.
+    for _ in 0..2 {
+      process.signal(:usr1)
+      pause(100ms)
+      expect process.stderr().lines().last_items(9)[0].starts_with("missed deadlines: 5 of 5 ")
+      expect process.stderr().ends_with(lines([
+        `missed by seller "edited": 1`,
+        `missed by seller "new\n\u202e": 1`,
+        `missed by seller "removed": 1`,
+        `missed by seller "sent": 1`,
+        "missed by others: 1",
+      ]))
+    }
   })
 }
 

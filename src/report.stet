@@ -1,6 +1,10 @@
 // What comes out: a line of JSON for each listing, and a summary of the missed deadlines.
 import json { Json }
-import ./wire { Listing, Verdict }
+import sorted
+import ./wire { Listing, Seller, Verdict }
+
+// The summary names this many of the sellers with the most missed deadlines.
+const sellers_named = 5
 
 // `unchecked` means that the dispatcher gave up, and no checker has judged the revision.
 pub type Outcome = allowed | prohibited | unchecked
@@ -51,7 +55,11 @@ pub type Summary {
   pub rechecked: Int = 0,
   pub rechecks_given_up: Int = 0,
   pub refused_lines: Int = 0,
+  pub readonly misses_by_name: Map<Text, Int> = Map(),
 }
+  // No miss is put down to two sellers, and only a seller who has one is listed.
+  claim @misses_by_name.values().sum() <= @late + @unchecked
+  claim every _, misses in @misses_by_name { misses > 0 }
 
 pub fn Summary.new() -> Summary { Summary {} }
 
@@ -60,10 +68,20 @@ pub fn Summary.missed(self) -> Int { @late + @unchecked }
 // Whether a line or a listing went without a check, however late.
 pub fn Summary.has_gaps(self) -> Bool { @unchecked + @rechecks_given_up + @refused_lines > 0 }
 
-pub fn Summary.end_wait(edit self, ending: Ending, overdue: Duration) {
+pub fn Summary.end_wait(edit self, ending: Ending, overdue: Duration, seller: Seller) {
   // An edit can't hide a deadline that had already passed.
   claim @missed() == old @missed() + if overdue > 0s or ending == :unchecked { 1 } else { 0 }
   claim @on_time == old @on_time + if overdue <= 0s and ending == :verdict { 1 } else { 0 }
+
+  // A miss goes to this seller, and to no other.
+  claim every name: Text {
+    (@misses_by_name.get(name) else 0) - ((old @misses_by_name).get(name) else 0)
+      == if seller == :named(name) { @missed() - old @missed() } else { 0 }
+  }
+
+  if seller is :named(name) and (ending == :unchecked or overdue > 0s) {
+    @misses_by_name.increment(name)
+  }
 
   match ending {
     :unchecked => @unchecked += 1
@@ -85,4 +103,34 @@ pub fn Summary.lines(self) -> List<Text> {
     "rechecks: {@rechecked} done, {@rechecks_given_up} given up",
     "refused lines: {@refused_lines}",
   ]
+}
+
+// Whose deadlines were missed. These lines add up to `missed()`.
+pub fn Summary.seller_lines(self) -> List<Text> {
+  worst = sorted.smallest(@misses_by_name.entry_list(), sellers_named, (a, b) => {
+    a.value > b.value or (a.value == b.value and a.key < b.key)
+  })
+
+  others = @missed() - worst.sum(one => one.value)
+  worst.map(one => "missed by seller {quote(one.key)}: {one.value}")
+    + ["missed by others: {others}"]
+}
+
+// JSON text with nothing in it that a terminal would act on. Standard error would escape such a
+// character in a way that JSON doesn't have.
+fn quote(name: Str) -> Text {
+  var quoted = ""
+  for char in json.quote(name).chars {
+    code = Int(char)
+    if not char.is_unsafe_to_print() {
+      quoted.push_char(char)
+    } else if code < 0x10000 {
+      quoted.add("\\u{code.hex(4)}")
+    } else {
+      pair = code - 0x10000
+      quoted.add("\\u{(0xd800 + pair / 0x400).hex(4)}\\u{(0xdc00 + pair % 0x400).hex(4)}")
+    }
+  }
+
+  quoted
 }

@@ -53,7 +53,10 @@ pub fn Runner.new(settings: Settings, commands: [Words]) -> Runner {
 }
 
 pub fn Runner.print_summary(self) {
-  io.print_error(@dispatcher.summary_at(Clock.monotonic()).lines().join("\n"))
+  summary = @dispatcher.summary_at(Clock.monotonic())
+  var lines = summary.lines()
+  if @dispatcher.share_by is not none { lines += summary.seller_lines() }
+  io.print_error(lines.join("\n"))
 }
 
 pub fn Runner.has_gaps(self) -> Bool { @dispatcher.summary.has_gaps() }
