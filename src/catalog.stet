@@ -3,17 +3,21 @@
 import sorted { SortedMap }
 import ./batch { Positive }
 import ./plan { Waiting }
+import ./turns { Place, Turns }
 import ./wire { Listing, Seller }
 
 // A new listing is given up on once it has been the only suspect in this many failures. A recheck
 // is never alone, so for one of those every failure counts.
 const max_strikes = 3
 
-// A position in a queue: a time, and a serial number that keeps ties in order.
-pub type Place = (MonotonicTime, Int)
-
 // The time in a new listing's Place is its deadline, and in a resting one's when it's due again.
-pub type Stage = waiting(Place) | checking(Place) | resting(Place) | rechecking | set_aside
+// A new listing's `turn` is a serial number from when it was first sent.
+pub type Stage =
+  | waiting(Place, turn: Int?)
+  | checking(Place, turn: Int)
+  | resting(Place)
+  | rechecking
+  | set_aside
 
 pub type Purpose = new(deadline: MonotonicTime) | recheck
 
@@ -22,37 +26,39 @@ pub spec fn Purpose.deadline(self) -> MonotonicTime? {
 }
 
 table Stage.being_checked(self) -> Purpose? {
-  :checking(place)                         => :new(place.0)
-  :rechecking                              => :recheck
-  :waiting(_) or :resting(_) or :set_aside => none
+  :checking(place, _)                         => :new(place.0)
+  :rechecking                                 => :recheck
+  :waiting(_, _) or :resting(_) or :set_aside => none
 }
 
 spec fn Stage.place(self) -> Place? {
   match self {
-    :waiting(place) | :checking(place) | :resting(place) => place
+    :waiting(place, _) | :checking(place, _) | :resting(place) => place
     :rechecking | :set_aside => none
   }
 }
 
 type Entry { listing: Listing, stage: Stage, retry_size: Positive? = none, strikes: Int = 0 }
 
+// The queue of new listings is those that are `ahead`, having had their turns, and then `turns`.
 pub type Catalog {
   entries: Map<Text, Entry> = Map(),
-  waiting: SortedMap<Place, Text> = SortedMap.new(),
+  ahead: SortedMap<Int, Text> = SortedMap.new(),
+  turns: Turns = Turns.new(),
   resting: SortedMap<Place, Text> = SortedMap.new(),
   last_serial: Int = 0,
 }
   claim every id, entry in @entries { entry.listing.id == id }
-  claim @waiting.is_valid() and @resting.is_valid()
+  claim @ahead.is_valid() and @resting.is_valid()
   // A listing is in the queue that its stage says, and the queues hold nothing else.
   claim every id, entry in @entries {
-    if entry.stage is :waiting(place) { @waiting.get(place) == id }
+    if entry.stage is :waiting(_, some(turn)) { @ahead.get(turn) == id }
   }
   claim every id, entry in @entries {
     if entry.stage is :resting(place) { @resting.get(place) == id }
   }
-  claim every queued in @waiting.entries() {
-    @entries.get(queued.value)?.stage == :waiting(queued.key)
+  claim every queued in @ahead.entries() {
+    @entries.get(queued.value)?.stage is some(:waiting(_, turn)) and turn == queued.key
   }
   claim every queued in @resting.entries() {
     @entries.get(queued.value)?.stage == :resting(queued.key)
@@ -81,29 +87,31 @@ pub fn Catalog.new() -> Catalog { Catalog {} }
 
 pub spec fn Catalog.stage(self, id: Str) -> Stage? { @entries.get(id)?.stage }
 
-pub spec fn Catalog.is_waiting(self, id: Str) -> Bool { @stage(id) is some(:waiting(_)) }
+pub spec fn Catalog.is_waiting(self, id: Str) -> Bool { @stage(id) is some(:waiting(_, _)) }
 pub spec fn Catalog.is_resting(self, id: Str) -> Bool { @stage(id) is some(:resting(_)) }
 
 pub spec fn Catalog.is_queued(self, id: Str) -> Bool { @is_waiting(id) or @is_resting(id) }
 
 // Whether a listing has been handed out for a checker, and hasn't come back.
-pub spec fn Catalog.is_out(self, id: Str) -> Bool { @stage(id) is some(:checking(_) | :rechecking) }
+pub spec fn Catalog.is_out(self, id: Str) -> Bool {
+  @stage(id) is some(:checking(_, _) | :rechecking)
+}
 
 // The deadline of a listing whose seller is waiting for an answer.
 pub spec fn Catalog.deadline(self, id: Str) -> MonotonicTime? {
-  if @stage(id) is some(:waiting(place) | :checking(place)) { place.0 } else { none }
+  if @stage(id) is some(:waiting(place, _) | :checking(place, _)) { place.0 } else { none }
 }
 
 // How many sellers are still waiting for an answer after their deadlines.
 pub spec fn Catalog.count_overdue(self, now: MonotonicTime) -> Int {
   @entries.values().count(entry => {
-    entry.stage is :waiting(place) | :checking(place) and place.0 < now
+    entry.stage is :waiting(place, _) | :checking(place, _) and place.0 < now
   })
 }
 
-// The new listings that are waiting, earliest deadline first.
+// The new listings that are waiting, in the order that they'd go.
 pub spec fn Catalog.queue(self) -> List<Listing> {
-  claim result.size == @waiting.size
+  claim result.size == @ahead.size + @turns.size
   claim every j in 0..result.size {
     every i in 0..j { result[i].id != result[j].id }
   }
@@ -113,7 +121,7 @@ pub spec fn Catalog.queue(self) -> List<Listing> {
     if @is_waiting(id) { result.any(listing => listing.id == id) }
   }
 
-  @waiting.entries().map(queued => @entries[queued.value].listing)
+  @ahead.entries().map(queued => @entries[queued.value].listing)
 }
 
 // The listings that are waiting for a recheck, longest due first.
@@ -140,7 +148,7 @@ pub spec fn Catalog.differs_only_in(self, id: Str, was: Catalog) -> Bool {
   }
 }
 
-// These two don't take the Catalog, since they're used while its claims are partly restored.
+// These don't take the Catalog, since they're used while its claims are partly restored.
 fn next_place(edit last_serial: Int, time: MonotonicTime) -> Place {
   last_serial += 1
   (time, last_serial)
@@ -148,6 +156,15 @@ fn next_place(edit last_serial: Int, time: MonotonicTime) -> Place {
 
 fn entry_of(entries: Map<Text, Entry>, id: Str) -> edit Entry {
   entries.get(id) else panic("a queued id has an entry")
+}
+
+// Takes a new listing out of the queue, without using a turn.
+fn withdraw(edit ahead: SortedMap<Int, Text>, edit turns: Turns, entry: Entry) {
+  match entry.stage {
+    :waiting(_, some(turn)) => { _ = ahead.remove(turn) }
+    :waiting(place, none) => turns.remove(entry.listing.seller, place)
+    else => {}
+  }
 }
 
 pub fn Catalog.submit(edit self, listing: Listing, deadline: MonotonicTime) -> Admission {
@@ -191,11 +208,17 @@ pub fn Catalog.submit(edit self, listing: Listing, deadline: MonotonicTime) -> A
     }
 
     match known.stage {
-      :waiting(place) => {
-        known = Entry { listing, stage: :waiting(place) }
+      :waiting(_, _) if listing.seller == known.listing.seller => {
+        known = Entry { listing, stage: known.stage }
         return :replaced
       }
-      :checking(place) => {
+      :waiting(place, _) => {
+        withdraw(edit @ahead, edit @turns, known)
+        @turns.add(listing.seller, place, listing.id)
+        known = Entry { listing, stage: :waiting(place, none) }
+        return :replaced
+      }
+      :checking(place, _) => {
         admission = :overtook(Wait { seller: known.listing.seller, deadline: place.0 })
       }
       :resting(place) => { _ = @resting.remove(place) }
@@ -204,8 +227,8 @@ pub fn Catalog.submit(edit self, listing: Listing, deadline: MonotonicTime) -> A
   }
 
   place = next_place(edit @last_serial, deadline)
-  _ = @waiting.put(place, listing.id)
-  @entries[listing.id] = Entry { listing, stage: :waiting(place) }
+  @turns.add(listing.seller, place, listing.id)
+  @entries[listing.id] = Entry { listing, stage: :waiting(place, none) }
   admission
 }
 
@@ -231,11 +254,11 @@ pub fn Catalog.remove(edit self, id: Str) -> Wait? {
 
   entry = try @entries.swap_remove(id)
   match entry.stage {
-    :waiting(place) => {
-      _ = @waiting.remove(place)
+    :waiting(place, _) => {
+      withdraw(edit @ahead, edit @turns, entry)
       Wait { seller: entry.listing.seller, deadline: place.0 }
     }
-    :checking(place) => Wait { seller: entry.listing.seller, deadline: place.0 }
+    :checking(place, _) => Wait { seller: entry.listing.seller, deadline: place.0 }
     :resting(place) => {
       _ = @resting.remove(place)
       none
@@ -247,7 +270,7 @@ pub fn Catalog.remove(edit self, id: Str) -> Wait? {
 pub fn Catalog.waiting_count(self) -> Size {
   claim result == @queue().size
 
-  @waiting.size
+  @ahead.size + @turns.size
 }
 
 // The sellers who are still waiting after their deadlines, once for each listing.
@@ -256,43 +279,40 @@ pub fn Catalog.overdue(self, now: MonotonicTime) -> List<Wait> {
   claim every wait in result { wait.deadline < now }
 
   @entries.filter_map((_, entry) => match entry.stage {
-    :waiting((deadline, _)) | :checking((deadline, _)) if deadline < now => {
+    :waiting((deadline, _), _) | :checking((deadline, _), _) if deadline < now => {
       some(Wait { seller: entry.listing.seller, deadline })
     }
     else => none
   })
 }
 
+// The ids of the first `count` new listings.
+fn Catalog.first_ids(self, count: Size) -> List<Str> {
+  var ids = List<Str>()
+  for (_, id) in @ahead.pairs() {
+    if ids.size == count { break }
+    ids.push(id)
+  }
+
+  ids + @turns.first(count - ids.size)
+}
+
 // What a plan needs to know about the first `count` new listings.
-pub fn Catalog.front(self, count: Int) -> List<Waiting> {
+pub fn Catalog.front(self, count: Size) -> List<Waiting> {
   claim never panics
-  claim if count >= 0 { result.size == min(count, @queue().size) }
-  claim result.size <= @queue().size
+  claim result.size == min(count, @queue().size)
   claim every at, waiting in result {
     listing = @queue()[at]
     waiting.deadline == @deadline(listing.id) and waiting.bytes == listing.line.size + 1
   }
 
   claim every at, waiting in result { waiting.retry_size == @retry_size(@queue()[at].id) }
-  claim every waiting in result { result[0].deadline <= waiting.deadline }
 
-  var front = List<Waiting>()
-  for (place, id) in @waiting.pairs() {
-    invariant front.size <= @waiting.size
-    invariant _rest.remaining() == @waiting.entries()[front.size..].map(one => (one.key, one.value))
-    invariant count < 0 or front.size <= count
-    invariant every at, waiting in front { waiting.retry_size == @retry_size(@queue()[at].id) }
-    invariant every at, waiting in front {
-      listing = @queue()[at]
-      waiting.deadline == @deadline(listing.id) and waiting.bytes == listing.line.size + 1
-    }
-
-    if front.size == count { break }
-    Entry { listing, retry_size, .. } = entry_of(@entries, id)
-    front.push(Waiting { deadline: place.0, bytes: batch.bytes_for(listing), retry_size })
-  }
-
-  front
+  @first_ids(count).map(id => {
+    Entry { listing, stage, retry_size, .. } = entry_of(@entries, id)
+    :waiting(place, _) = stage else panic("the queue only has waiting listings")
+    Waiting { deadline: place.0, bytes: batch.bytes_for(listing), retry_size }
+  })
 }
 
 // The position in the queue of the first new listing that isn't a retry.
@@ -301,36 +321,26 @@ pub fn Catalog.first_fresh(self) -> Size? {
   claim if result is some(at) { at < @queue().size and @retry_size(@queue()[at].id) is none }
   claim every at in 0..(result else @queue().size) { @retry_size(@queue()[at].id) is not none }
 
-  for at, (_, id) in @waiting.pairs() {
-    invariant at <= @waiting.size
-    invariant _rest.remaining() == @waiting.entries()[at..].map(one => (one.key, one.value))
+  for at, (_, id) in @ahead.pairs() {
+    invariant at <= @ahead.size
+    invariant _rest.remaining() == @ahead.entries()[at..].map(one => (one.key, one.value))
 
     if entry_of(@entries, id).retry_size is none { return at }
   }
 
-  none
+  if @turns.size > 0 { @ahead.size } else { none }
 }
 
-// The first `count` new listings, earliest deadline first.
+// The first `count` new listings, in the order that they'd go.
 pub fn Catalog.first_waiting(self, count: Size) -> List<Listing> {
   claim never panics
   claim result == @queue()[..min(count, @queue().size)]
 
-  var listings = List<Listing>()
-  for (_, id) in @waiting.pairs() {
-    invariant listings.size <= @waiting.size and listings.size <= count
-    invariant _rest.remaining()
-      == @waiting.entries()[listings.size..].map(one => (one.key, one.value))
-    invariant listings == @queue()[..listings.size]
-
-    if listings.size == count { break }
-    listings.push(entry_of(@entries, id).listing)
-  }
-
-  listings
+  @first_ids(count).map(id => copy entry_of(@entries, id).listing)
 }
 
-// Takes a new listing out of the queue, to be checked.
+// Takes a new listing out of the queue, to be checked. Unless it has had its turn, it has to be
+// next.
 pub fn Catalog.start_new(edit self, id: Str) {
   proved require @is_waiting(id)
   claim never panics
@@ -339,9 +349,15 @@ pub fn Catalog.start_new(edit self, id: Str) {
   claim @recheck_queue() == (old self).recheck_queue()
 
   edit entry = entry_of(edit @entries, id)
-  :waiting(place) = entry.stage else panic("only a waiting listing is started")
-  _ = @waiting.remove(place)
-  entry.stage = :checking(place)
+  :waiting(place, earlier) = entry.stage else panic("only a waiting listing is started")
+  if earlier is some(turn) {
+    _ = @ahead.remove(turn)
+    entry.stage = :checking(place, turn)
+  } else {
+    @turns.take_turn()
+    @last_serial += 1
+    entry.stage = :checking(place, @last_serial)
+  }
 }
 
 // The bytes of the first `count` listings that are due for a recheck, longest due first.
@@ -395,7 +411,7 @@ pub fn Catalog.pass_over(edit self, now: MonotonicTime) {
 }
 
 fn Catalog.rest(edit self, id: Str, until: MonotonicTime) {
-  proved require @entries.get(id) is some(entry) and entry.stage is not :waiting(_)
+  proved require @entries.get(id) is some(entry) and entry.stage is not :waiting(_, _)
 
   edit entry = entry_of(edit @entries, id)
   if entry.stage is :resting(earlier) { _ = @resting.remove(earlier) }
@@ -454,14 +470,14 @@ pub fn Catalog.put_back(
   edit entry = @entries.get(sent.id) else return false
   if entry.listing != sent { return false }
   match entry.stage {
-    :checking(place) => {
-      entry.stage = :waiting(place)
+    :checking(place, turn) => {
+      entry.stage = :waiting(place, turn)
       entry.retry_size = suspects.ceil_div(2)
-      _ = @waiting.put(place, sent.id)
+      _ = @ahead.put(turn, sent.id)
       if suspects > 1 { return false }
     }
     :rechecking => @rest(sent.id, recheck_at)
-    :waiting(_) | :resting(_) | :set_aside => return false
+    :waiting(_, _) | :resting(_) | :set_aside => return false
   }
 
   if is_excused { return false }
@@ -481,9 +497,9 @@ pub fn Catalog.set_aside(edit self, id: Str) -> Purpose? {
 
   edit entry = try @entries.get(id)
   match entry.stage {
-    :waiting(place) => {
+    :waiting(place, _) => {
+      withdraw(edit @ahead, edit @turns, entry)
       entry.stage = :set_aside
-      _ = @waiting.remove(place)
       :new(place.0)
     }
     :resting(place) => {
@@ -491,6 +507,6 @@ pub fn Catalog.set_aside(edit self, id: Str) -> Purpose? {
       _ = @resting.remove(place)
       :recheck
     }
-    :checking(_) | :rechecking | :set_aside => none
+    :checking(_, _) | :rechecking | :set_aside => none
   }
 }

@@ -14,18 +14,21 @@ import ./wire
 // a fault does that the first time that it meets the listing "b". Poison crashes any of them, and
 // "stammer" pauses in the middle of each answer. "linger" doesn't exit when its input ends, and
 // "stuck" hangs on every batch. "faulty" exits on every batch, and so does "tardy", which takes
-// half a second to load. "loading" works, but takes 2 s to load.
+// half a second to load. "loading" works, but takes 2 s to load. "count" takes 200 ms to load, and
+// gives each batch's number as its reason. So does "count-again", which exits on its first batch.
 fn fake_checker(name: Str) -> u8 {
   if name == "broken" { return 7 }
   if name == "mute" { pause(24h) }
   if name == "tardy" { pause(500ms) }
   if name == "loading" { pause(2s) }
-  var listings = List<wire.Listing>()
+  if name.starts_with("count") { pause(200ms) }
+  var listings = List<wire.Listing>(), batches = 0
   {
     io.write_stdout("ready\n")
     io.each_stdin_line(line => {
       if line.is_empty() {
-        answer(name, replace(edit listings, []))
+        batches += 1
+        answer(name, replace(edit listings, []), batches)
       } else {
         listings.push(wire.parse_input(line).1)
       }
@@ -46,7 +49,13 @@ table time_taken(name: Str, size: Int) -> Duration {
   _          | _ => 200ms + 10ms * size
 }
 
-fn answer(name: Str, listings: [wire.Listing]) {
+fn answer(name: Str, listings: [wire.Listing], batch: Int) {
+  if name == "count-again" and not io.exists("crashed") {
+    io.save("crashed", "")
+    misbehave("crash")
+  }
+
+  reason = if name.starts_with("count") { ",\"reason\":\"batch {batch}\"" } else { "" }
   if name is "faulty" | "tardy" { misbehave("crash") }
   if name == "flat" { io.print_error("batch of {listings.size}") }
   pause(time_taken(name, listings.size))
@@ -58,7 +67,7 @@ fn answer(name: Str, listings: [wire.Listing]) {
     }
 
     verdict = if listing.line.contains("ivory") { "prohibited" } else { "allowed" }
-    line = line_for(listing.id, listing.revision, ",\"verdict\":\"{verdict}\"") + "\n"
+    line = line_for(listing.id, listing.revision, ",\"verdict\":\"{verdict}\"{reason}") + "\n"
     if name == "stammer" {
       io.write_stdout(line[..9])
       pause(5ms)
@@ -486,6 +495,102 @@ test "the summary so far counts listings that are overdue and still waiting" wit
 }
 
 fn by(seller: Str) -> Text { ",\"seller\":\"{seller}\"" }
+
+// The ids in each batch of a "count" checker, with any revision after the first.
+fn batches_for(arguments: Str, input: [Text]) -> List<Text> {
+  run = run_command("--deadline 30s {arguments}", input: lines(input))
+  expect run.exit_code == 0
+  expect run.stderr.ends_with(
+    "refused lines: 0\n"
+      + if arguments.contains("--share-by") { "missed by others: 0\n" } else { "" }
+  )
+
+  var batches = Map<Text, List<Text>>()
+  for line in run.stdout.lines() {
+    one = json.decode<Report>(line)
+    expect one.verdict == :allowed and one.late_ms is none
+    revision = if one.revision > 1 { "@{one.revision}" } else { "" }
+    recheck = if one.recheck == true { " (recheck)" } else { "" }
+    batches.get_or_insert(one.reason else "", []).push("{one.id}{revision}{recheck}")
+  }
+
+  expect batches.keys() == List.filled_by(batches.size, n => "batch {n + 1}")
+  batches.values().map(ids => ids.join(" "))
+}
+
+fn books(count: Size) -> List<Text> {
+  List.filled_by(count, n => line_for("book{n + 1}", 1, by("shop")))
+}
+
+fn furniture() -> List<Text> {
+  [line_for("chair", 1, by("ann")), line_for("lamp", 1, by("bob")), line_for("rug", 1, by("ann"))]
+}
+
+test "sellers take turns, but only with --share-by" with scenarios {
+  with_tool(() => {
+    expect batches_for("--share-by seller --max-items 4 count", books(6) + furniture())
+      == ["book1 chair lamp book2", "rug book3 book4 book5", "book6"]
+    expect batches_for("--max-items 4 count", books(6) + furniture())
+      == ["book1 book2 book3 book4", "book5 book6 chair lamp", "rug"]
+  })
+}
+
+test "a number is the same seller as its text, and each nameless listing is its own"
+    with scenarios {
+  with_tool(() => {
+    input = [
+      line_for("book1", 1, `,"user":7`),
+      line_for("book2", 1, `,"user":"7"`),
+      line_for("book3", 1, `,"user":7`),
+      line_for("cup", 1, `,"user":null`),
+      line_for("jug", 1, `,"user":null`),
+      line_for("pan", 1, by("ann")),
+      line_for("pot", 1, by("ann")),
+      line_for("fan", 1, `,"user":[7]`),
+      line_for("chair", 1, `,"user":8`),
+      line_for("rug", 1, `,"user":8`),
+    ]
+
+    expect batches_for("--share-by user --max-items 1 count", input)
+      == ["book1", "cup", "jug", "pan", "pot", "fan", "chair", "book2", "rug", "book3"]
+  })
+}
+
+test "an edit keeps its place or moves to its new seller, and a removal can cost a place"
+    with scenarios {
+  with_tool(() => {
+    input = books(3) + [
+      line_for("chair", 1, by("ann")),
+      line_for("lamp", 1, by("bob")),
+      line_for("vase", 1, by("cat")),
+      line_for("book1", 2, by("shop")),
+      line_for("chair", 1, `,"event":"removed"`),
+      line_for("rug", 1, by("ann")),
+      line_for("book2", 2, by("bob")),
+    ]
+
+    expect batches_for("--share-by seller --max-items 3 count", input)
+      == ["book1@2 book2@2 vase", "rug book3 lamp"]
+  })
+}
+
+test "retries go ahead of the line, in halves, in the order that they first went" with scenarios {
+  with_tool(() => {
+    expect batches_for("--share-by seller --max-items 4 count-again", books(4) + furniture())
+      == ["book1 chair", "lamp book2", "rug book3 book4"]
+  })
+}
+
+test "a seller whose listing doesn't fit stays at the front, and a recheck uses no turn"
+    with scenarios {
+  with_tool(() => {
+    vase = line_for("vase", 1, by("bob") + `,"event":"older"`)
+    piano = line_for("piano", 1, by("bob") + ",\"text\":\"{"x".repeat(120)}\"")
+    arguments = "--share-by seller --max-items 4 --max-bytes 200 count"
+    expect batches_for(arguments, [vase] + books(3) + [piano])
+      == ["book1", "piano", "book2 book3 vase (recheck)"]
+  })
+}
 
 test "with --share-by, the summary says whose deadlines were missed" with scenarios {
   with_tool(() => {

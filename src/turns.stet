@@ -7,29 +7,32 @@ import ./wire { Seller }
 pub type Place = (MonotonicTime, Int)
 
 // The ids of one seller's listings, earliest deadline first.
-type Lane { seller: Seller, ids: SortedMap<Place, Text> }
+type Lane { ticket: Int, ids: SortedMap<Place, Text> }
 
 // A seller draws the next ticket on joining the line, and again after each turn.
 pub type Turns {
-  line: SortedMap<Int, Lane> = SortedMap.new(),
-  tickets: Map<Seller, Int> = Map(),
+  lanes: Map<Seller, Lane> = Map(),
+  line: SortedMap<Int, Seller> = SortedMap.new(),
   last_ticket: Int = 0,
   pub readonly size: Size = 0,  // How many listings are waiting.
 }
 
 pub fn Turns.new() -> Turns { Turns {} }
 
+fn lane_of(lanes: Map<Seller, Lane>, seller: Seller) -> edit Lane {
+  lanes.get(seller) else panic("a seller with a listing has a lane")
+}
+
 // A seller who isn't in the line joins it at the back.
 pub fn Turns.add(edit self, seller: Seller, place: Place, id: Str) {
-  if @tickets.get(seller) is some(ticket) {
-    edit lane = @line.get(ticket) else panic("a seller with a ticket is in the line")
+  if edit @lanes.get(seller) is some(lane) {
     _ = lane.ids.put(place, id)
   } else {
-    var lane = Lane { seller, ids: SortedMap.new() }
-    _ = lane.ids.put(place, id)
     @last_ticket += 1
-    @tickets[seller] = @last_ticket
-    _ = @line.put(@last_ticket, lane)
+    var lane = Lane { ticket: @last_ticket, ids: SortedMap.new() }
+    _ = lane.ids.put(place, id)
+    @lanes[seller] = lane
+    _ = @line.put(@last_ticket, seller)
   }
 
   @size += 1
@@ -37,12 +40,11 @@ pub fn Turns.add(edit self, seller: Seller, place: Place, id: Str) {
 
 // This uses no turn, but a seller who has nothing else waiting leaves the line.
 pub fn Turns.remove(edit self, seller: Seller, place: Place) {
-  ticket = @tickets.get(seller) else panic("a seller with a listing has a ticket")
-  edit lane = @line.get(ticket) else panic("a seller with a ticket is in the line")
+  edit lane = lane_of(edit @lanes, seller)
   _ = lane.ids.remove(place)
   if lane.ids.is_empty() {
-    _ = @line.remove(ticket)
-    _ = @tickets.swap_remove(seller)
+    _ = @line.remove(lane.ticket)
+    _ = @lanes.swap_remove(seller)
   }
 
   @size -= 1
@@ -51,14 +53,14 @@ pub fn Turns.remove(edit self, seller: Seller, place: Place) {
 // Takes out the next listing. Its seller goes to the back, or leaves if they have no more.
 pub fn Turns.take_turn(edit self) {
   front = @line.pop_first() else panic("a seller is waiting")
-  var lane = take front.value
+  edit lane = lane_of(edit @lanes, front.value)
   _ = lane.ids.pop_first()
   if lane.ids.is_empty() {
-    _ = @tickets.swap_remove(lane.seller)
+    _ = @lanes.swap_remove(front.value)
   } else {
     @last_ticket += 1
-    @tickets[lane.seller] = @last_ticket
-    _ = @line.put(@last_ticket, lane)
+    lane.ticket = @last_ticket
+    _ = @line.put(@last_ticket, front.value)
   }
 
   @size -= 1
@@ -70,8 +72,9 @@ type Cursor { rest: Pairs<Place, Text>, left: Size }
 // The ids that the next `count` turns would take, if nothing changed in between.
 pub fn Turns.first(self, count: Size) -> List<Str> {
   var ids = List<Str>(), back = Deque<Cursor>()
-  for (_, lane) in @line.pairs() {
+  for (_, seller) in @line.pairs() {
     if ids.size == count { return ids }
+    lane = lane_of(@lanes, seller)
     preview_turn(Cursor { rest: lane.ids.pairs(), left: lane.ids.size }, edit ids, edit back)
   }
 

@@ -47,5 +47,5 @@ test "the turns go as the look ahead said" (initials: Initials) {
     turns.take_turn()
   }
 
-  expect turns.size == 0 and turns.line.is_empty() and turns.tickets.is_empty()
+  expect turns.size == 0 and turns.line.is_empty() and turns.lanes.is_empty()
 }
