@@ -11,14 +11,21 @@ const deadline = 1s
 const timeout = 2s
 const limits = Limits { max_items: 4, max_bytes: 200 }
 
-data Posted { id: Text, revision: Int, line: Text }
+// A nameless listing's `seller` is its id. Without --share-by, every listing has the same.
+data Posted { id: Text, revision: Int, line: Text, seller: Text }
+
+const names = ["7", "ann", "shop"]
 
 // `is_sent` is true while a checker has the revision that the seller is waiting on. Once a checker
 // has failed with that revision, it's a retry, whose batch may have at most `retry_size` listings.
 // It gets a strike if it was the only one left, unless a checker is on its first start.
+// `read_as` numbers the line that began the wait, and `turn` the turn that it has had.
 data Wait {
   deadline: Duration,
   bytes: Size,
+  seller: Text,
+  read_as: Int,
+  turn: Int? = none,
   is_sent: Bool = false,
   retry_size: Int? = none,
   strikes: Int = 0,
@@ -54,6 +61,7 @@ fn Worker.estimate(self, size: Int) -> Duration? { @learner.cost?.estimate(size)
 
 type World {
   dispatcher: Dispatcher,
+  is_sharing: Bool,
   now: Duration = 0s,
   latest: Map<Text, Posted> = Map(),
   waits: Map<Text, Wait> = Map(),
@@ -63,13 +71,68 @@ type World {
   on_time: Int = 0,
   superseded: Int = 0,
   lines_made: Int = 0,
+  line: List<Text> = [],  // The sellers who are waiting for a turn.
+  turns: Int = 0,
+  served_since: Map<Text, Set<Text>> = Map(),  // Who's had a turn while each seller has waited.
+  misses: Map<Text, Int> = Map(),
+}
+
+fn World.unsent(self, seller: Str) -> List<Text> {
+  @waits.keys().filter(id => @waits[id].turn is none and @waits[id].seller == seller)
+}
+
+// A seller joins the line when they have a listing waiting, and leaves when they have none.
+fn World.update_line(edit self) {
+  @line = @line.filter(seller => not @unsent(seller).is_empty())
+  for _, wait in @waits {
+    if wait.turn is none { @line.push_unique(wait.seller) }
+  }
+
+  @served_since.retain((seller, _) => @line.has(seller))
+}
+
+// Checks that it's this listing's turn.
+fn World.take_turn(edit self, id: Str) {
+  seller = @line.remove(0)
+  expect @unsent(seller).min_by(one => (@waits[one].deadline, @waits[one].read_as)) == id
+
+  // Whatever the line says, nobody gets two turns while another seller waits for one.
+  _ = @served_since.swap_remove(seller)
+  for other in Set.of(@waits.values().filter(wait => wait.turn is none).map(wait => wait.seller)) {
+    if other != seller { expect @served_since.get_or_insert(other, Set()).add(seller) }
+  }
+
+  @turns += 1
+  @waits[id].turn = @turns
+  @update_line()
+}
+
+fn World.miss(edit self, wait: Wait) {
+  @missed += 1
+  @misses.increment(wait.seller)
+}
+
+// The summary so far counts the sellers who are overdue and still waiting.
+fn World.check_summary(self) {
+  overdue = @waits.values().filter(wait => wait.deadline < @now)
+  summary = @dispatcher.summary_at(at(@now))
+  expect summary.missed() == @missed + overdue.size
+  for name in names {
+    expect (summary.misses_by_name.get(name) else 0)
+      == (@misses.get(name) else 0) + overdue.count(wait => wait.seller == name)
+  }
+
+  expect summary.misses_by_name.all((name, _) => names.has(name))
 }
 
 // Each line is different, so that a verdict on one can't pass for a verdict on another.
-fn World.make(edit self, id: Str, revision: Int, padding: Size, event: Str) -> Posted {
+fn World.make(edit self, id: Str, revision: Int, padding: Size, event: Str, by: Str) -> Posted {
   @lines_made += 1
   rest = ",\"event\":\"{event}\",\"text\":\"{@lines_made}{"x".repeat(padding)}\""
-  Posted { id, revision, line: line_for(id, revision, rest) }
+  name = by.replace("\"", "")
+  seller = if not @is_sharing { "market" } else if names.has(name) { name } else { id }
+  member = if @is_sharing { ",\"s\":{by}" } else { "" }
+  Posted { id, revision, line: line_for(id, revision, rest + member), seller }
 }
 
 fn World.post(edit self, posted: Posted, is_older: Bool) {
@@ -79,8 +142,15 @@ fn World.post(edit self, posted: Posted, is_older: Bool) {
   @latest[posted.id] = posted
   if is_older and not is_known { return }
   if @waits.get(posted.id)?.is_sent == true { @drop_wait(posted.id) }
-  due = @waits.get(posted.id)?.deadline else (@now + deadline)
-  @waits[posted.id] = Wait { deadline: due, bytes: posted.line.size + 1 }
+  Posted { seller, line, .. } = posted
+  var wait = Wait { deadline: @now + deadline, bytes: line.size + 1, seller, read_as: @lines_made }
+  if @waits.get(posted.id) is some(replaced) {
+    wait.deadline = replaced.deadline
+    wait.read_as = replaced.read_as
+    if replaced.seller == seller { wait.turn = replaced.turn }
+  }
+
+  @waits[posted.id] = wait
 }
 
 fn World.remove(edit self, posted: Posted) {
@@ -93,7 +163,7 @@ fn World.remove(edit self, posted: Posted) {
 
 fn World.drop_wait(edit self, id: Str) {
   wait = @waits.swap_remove(id) else return
-  if wait.deadline < @now { @missed += 1 } else { @superseded += 1 }
+  if wait.deadline < @now { @miss(wait) } else { @superseded += 1 }
 }
 
 // The checker gives the line that it saw as its reason.
@@ -146,6 +216,7 @@ fn World.crash(edit self, checker: Size) {
 fn World.catch_up(edit self) {
   loop {
     @check_reports()
+    @update_line()
     match @dispatcher.next_step(at(@now)) {
       :send(checker, batch) => @check_batch(checker, batch.encode())
       :start(checker) => {
@@ -197,14 +268,23 @@ fn World.check_batch(edit self, checker: Size, text: Str) {
   @workers[checker].sent = @now
   @workers[checker].size = lines.size
 
+  is_barred = @workers[checker].has_failed and @workers.any(one => one.is_sound())
   var deadlines = List<Duration>(), has_recheck = false
   for line in lines {
     posted = @latest.values().first_where(one => one.line == line) else panic("it's not the latest")
     expect not @workers.any(one => one.in_hand.has(posted))
     @workers[checker].in_hand.push(posted)
-    if edit @waits.get(posted.id) is some(wait) {
-      wait.is_sent = true
+    if @waits.get(posted.id) is some(wait) {
+      // Those that have had their turns go first, in that order, unless they wait for a sound
+      // checker.
+      expect @waits.all((_, other) => {
+        turn = other.turn else return true
+        other.is_sent or (is_barred and other.is_retry()) or (wait.turn else @turns + 1) <= turn
+      })
+
       deadlines.push(wait.deadline)
+      if wait.turn is none { @take_turn(posted.id) }
+      @waits[posted.id].is_sent = true
     } else {
       has_recheck = true
     }
@@ -212,13 +292,13 @@ fn World.check_batch(edit self, checker: Size, text: Str) {
 
   expect not deadlines.is_empty()
 
-  // Nobody jumps the queue, except past retries that this checker may not be given.
-  is_barred = @workers[checker].has_failed and @workers.any(one => one.is_sound())
   if is_barred {
     expect @workers[checker].in_hand.any(one => @waits.get(one.id)?.retry_size is none)
   }
 
-  expect @waits.all((_, wait) => {
+  // Unless sellers take turns, nobody jumps an earlier deadline, except past retries that this
+  // checker may not be given.
+  expect @is_sharing or @waits.all((_, wait) => {
     wait.is_sent or (is_barred and wait.is_retry()) or deadlines.all(due => due <= wait.deadline)
   })
 
@@ -246,7 +326,7 @@ fn World.check_reports(edit self) {
       == if @now > wait.deadline { some((@now - wait.deadline).ms()) } else { none }
     expect (report.verdict == :unchecked) == (wait.strikes == 3 or latest.line.size + 2 > 200)
     if @now > wait.deadline and report.verdict != :unchecked { @no_rechecks_until = @now + 30s }
-    if @now > wait.deadline or report.verdict == :unchecked { @missed += 1 } else { @on_time += 1 }
+    if @now > wait.deadline or report.verdict == :unchecked { @miss(wait) } else { @on_time += 1 }
   }
 }
 
@@ -254,12 +334,13 @@ fn World.act(edit self, edit rng: random.Rng) {
   id = "item{rng.below(8)}"
   revision = (@latest.get(id)?.revision else 0) + [-1, 0, 1, 1, 1][rng.below(5)]
   padding = [0, 0, 0, 0, 20, 80, 140][rng.below(7)]
+  by = [`"shop"`, `"shop"`, `"shop"`, `"ann"`, `7`, `"7"`, "null", "null"][rng.below(8)]
   checker = rng.below(2)
   held = @workers[checker].in_hand.size
   match rng.below(20) {
-    0..=3 => @post(@make(id, revision, padding, "posted"), false)
-    4 => @post(@make(id, revision, padding, "older"), true)
-    5 => @remove(@make(id, revision, 0, "removed"))
+    0..=3 => @post(@make(id, revision, padding, "posted", by), false)
+    4 => @post(@make(id, revision, padding, "older", by), true)
+    5 => @remove(@make(id, revision, 0, "removed", by))
     6 => @crash(checker)
     7 if @waits.is_empty() => @now = max(@now, @no_rechecks_until - 20ms)  // The market is quiet.
     7..=10 => @now += [1ms, 20ms, 20ms, 100ms, 700ms][rng.below(5)]
@@ -272,8 +353,10 @@ fn World.act(edit self, edit rng: random.Rng) {
 }
 
 test "whatever happens, each seller gets one answer, about the latest revision" (seed: u32) {
-  settings = Settings { policy: Policy { limits, deadline, timeout }, recheck_after: 200ms }
-  var world = World { dispatcher: Dispatcher.new(settings, 2) }, rng = random.new(seed)
+  share_by: Text? = each(none, some("s"))
+  policy = Policy { limits, deadline, timeout }
+  dispatcher = Dispatcher.new(Settings { policy, recheck_after: 200ms, share_by }, 2)
+  var world = World { dispatcher, is_sharing: share_by is not none }, rng = random.new(seed)
   for edit worker in world.workers {
     worker.is_slow_to_load = rng.below(3) == 0
     worker.is_faulty = rng.below(5) == 0
@@ -282,8 +365,7 @@ test "whatever happens, each seller gets one answer, about the latest revision" 
   for _ in 0..400 {
     world.act(edit rng)
     world.catch_up()
-    overdue = world.waits.count((_, wait) => wait.deadline < world.now)
-    expect world.dispatcher.summary_at(at(world.now)).missed() == world.missed + overdue
+    world.check_summary()
   }
 
   // The input ends, and the checkers behave from then on.
@@ -303,4 +385,5 @@ test "whatever happens, each seller gets one answer, about the latest revision" 
   expect world.waits.is_empty()
   expect summary.missed() == world.missed and summary.on_time == world.on_time
   expect summary.superseded == world.superseded
+  world.check_summary()
 }
