@@ -38,6 +38,14 @@ spec fn Stage.place(self) -> Place? {
   }
 }
 
+spec fn Stage.turn(self) -> Int? {
+  match self {
+    :waiting(_, turn) => turn
+    :checking(_, turn) => turn
+    :resting(_) | :rechecking | :set_aside => none
+  }
+}
+
 type Entry { listing: Listing, stage: Stage, retry_size: Positive? = none, strikes: Int = 0 }
 
 // The queue of new listings is those that are `ahead`, having had their turns, and then `turns`.
@@ -57,6 +65,20 @@ pub type Catalog {
   claim every id, entry in @entries {
     if entry.stage is :resting(place) { @resting.get(place) == id }
   }
+  claim every id, entry in @entries {
+    if entry.stage is :waiting(place, none) {
+      @turns.get(entry.listing.seller, place) == id and entry.retry_size is none
+    }
+  }
+  claim every seller: Seller {
+    every place: Place {
+      if @turns.get(seller, place) is some(id) {
+        @entries.get(id) is some(entry)
+          and entry.stage == :waiting(place, none)
+          and entry.listing.seller == seller
+      }
+    }
+  }
   claim every queued in @ahead.entries() {
     @entries.get(queued.value)?.stage is some(:waiting(_, turn)) and turn == queued.key
   }
@@ -70,6 +92,15 @@ pub type Catalog {
   claim every id, entry in @entries {
     every other_id, other in @entries {
       if entry.stage.place() is some(place) and other.stage.place() == place { id == other_id }
+    }
+  }
+  // Nor is a turn's number.
+  claim every _, entry in @entries {
+    if entry.stage.turn() is some(turn) { turn <= @turns.last_ticket }
+  }
+  claim every id, entry in @entries {
+    every other_id, other in @entries {
+      if entry.stage.turn() is some(turn) and other.stage.turn() == turn { id == other_id }
     }
   }
 
@@ -109,6 +140,54 @@ pub spec fn Catalog.count_overdue(self, now: MonotonicTime) -> Int {
   })
 }
 
+spec fn Catalog.queued_ids(self) -> [Text] {
+  opaque
+
+  claim result.size == @ahead.size + @turns.size
+  claim every id in result { id.size <= Size.max_items() }
+  claim result[@ahead.size..] == @turns.order()
+  claim every at, id in result { @has_had_turn(id) == (at < @ahead.size) } by {
+    ids_are_queued(self)
+  }
+
+  claim result.all_distinct(id => id) by { ids_are_queued(self) }
+  claim every id in result { @is_waiting(id) } by { ids_are_queued(self) }
+  claim every id: Text {
+    if @is_waiting(id) { result.has(id) }
+  } by {
+    ids_are_queued(self)
+  }
+
+  @ahead.entries().map(queued => queued.value) + @turns.order()
+}
+
+proof fn ids_are_queued(catalog: Catalog) {
+  claim catalog.turns.order().all_distinct(id => id)
+  claim every id in catalog.turns.order() { catalog.stage(id) is some(:waiting(_, none)) }
+  claim every id, entry in catalog.entries {
+    if entry.stage is :waiting(_, none) { catalog.turns.order().has(id) }
+  }
+
+  catalog.turns.order_repeats_no_id()
+  prove every id in catalog.turns.order() { catalog.stage(id) is some(:waiting(_, none)) } by {
+    catalog.turns.order_only_has(id)
+  }
+
+  prove every id, entry in catalog.entries {
+    if entry.stage is :waiting(_, none) { catalog.turns.order().has(id) }
+  } by {
+    if entry.stage is :waiting(at, none) { catalog.turns.order_has(entry.listing.seller, at) }
+  }
+}
+
+// How many at the front of the queue have had their turns.
+pub spec fn Catalog.count_ahead(self) -> Size { @ahead.size }
+
+pub spec fn Catalog.has_had_turn(self, id: Str) -> Bool { @stage(id)?.turn() is not none }
+
+// The ids of the rest of the queue.
+pub spec fn Catalog.turn_order(self) -> [Text] { @turns.order() }
+
 // The new listings that are waiting, in the order that they'd go.
 pub spec fn Catalog.queue(self) -> List<Listing> {
   claim result.size == @ahead.size + @turns.size
@@ -121,7 +200,17 @@ pub spec fn Catalog.queue(self) -> List<Listing> {
     if @is_waiting(id) { result.any(listing => listing.id == id) }
   }
 
-  @ahead.entries().map(queued => @entries[queued.value].listing)
+  claim every at, listing in result {
+    @has_had_turn(listing.id) == (at < @count_ahead())
+      and (at < @count_ahead() or @turn_order()[at - @count_ahead()] == listing.id)
+  }
+
+  @queued_ids().map(id => listing_in(@entries, id))
+}
+
+spec fn listing_in(entries: Map<Text, Entry>, id: Text) -> Listing {
+  if id.size <= Size.max_items() and entries.get(id) is some(entry) { return entry.listing }
+  Listing { id: "", revision: 0, line: "" }
 }
 
 // The listings that are waiting for a recheck, longest due first.
@@ -160,6 +249,10 @@ fn entry_of(entries: Map<Text, Entry>, id: Str) -> edit Entry {
 
 // Takes a new listing out of the queue, without using a turn.
 fn withdraw(edit ahead: SortedMap<Int, Text>, edit turns: Turns, entry: Entry) {
+  proved require if entry.stage is :waiting(place, none) {
+    turns.get(entry.listing.seller, place) is not none
+  }
+
   match entry.stage {
     :waiting(_, some(turn)) => { _ = ahead.remove(turn) }
     :waiting(place, none) => turns.remove(entry.listing.seller, place)
@@ -208,14 +301,8 @@ pub fn Catalog.submit(edit self, listing: Listing, deadline: MonotonicTime) -> A
     }
 
     match known.stage {
-      :waiting(_, _) if listing.seller == known.listing.seller => {
-        known = Entry { listing, stage: known.stage }
-        return :replaced
-      }
-      :waiting(place, _) => {
-        withdraw(edit @ahead, edit @turns, known)
-        @turns.add(listing.seller, place, listing.id)
-        known = Entry { listing, stage: :waiting(place, none) }
+      :waiting(_, _) => {
+        @replace_waiting(listing)
         return :replaced
       }
       :checking(place, _) => {
@@ -226,10 +313,49 @@ pub fn Catalog.submit(edit self, listing: Listing, deadline: MonotonicTime) -> A
     }
   }
 
+  prove not @turns.has(listing.id)
   place = next_place(edit @last_serial, deadline)
   @turns.add(listing.seller, place, listing.id)
   @entries[listing.id] = Entry { listing, stage: :waiting(place, none) }
   admission
+}
+
+// An edit keeps its place, unless it names another seller. Then it goes among theirs.
+fn Catalog.replace_waiting(edit self, listing: Listing) {
+  proved require @is_waiting(listing.id)
+  claim @latest(listing.id) == listing and @is_waiting(listing.id) and @is_blameless(listing.id)
+  claim @deadline(listing.id) == (old self).deadline(listing.id)
+  claim @differs_only_in(listing.id, old self)
+
+  edit known = entry_of(edit @entries, listing.id)
+  :waiting(place, _) = known.stage else panic("it's waiting")
+  if listing.seller == known.listing.seller {
+    known = Entry { listing, stage: known.stage }
+    return
+  }
+
+  spec before = @turns
+  withdraw(edit @ahead, edit @turns, known)
+  prove every seller: Seller {
+    every at: Place {
+      if @turns.get(seller, at) is some(id) { id != listing.id and before.get(seller, at) == id }
+    }
+  }
+
+  @turns.add(listing.seller, place, listing.id)
+  prove every seller: Seller {
+    every at: Place {
+      if @turns.get(seller, at) is some(id) {
+        if id == listing.id {
+          seller == listing.seller and at == place
+        } else {
+          before.get(seller, at) == id
+        }
+      }
+    }
+  }
+
+  known = Entry { listing, stage: :waiting(place, none) }
 }
 
 pub fn Catalog.is_set_aside(self, id: Str) -> Bool { @entries.get(id)?.stage == :set_aside }
@@ -288,8 +414,15 @@ pub fn Catalog.overdue(self, now: MonotonicTime) -> List<Wait> {
 
 // The ids of the first `count` new listings.
 fn Catalog.first_ids(self, count: Size) -> List<Str> {
+  claim never panics
+  claim result == @queued_ids()[..min(count, @queued_ids().size)]
+
   var ids = List<Str>()
   for (_, id) in @ahead.pairs() {
+    invariant ids.size <= @ahead.size and ids.size <= count
+    invariant _rest.remaining() == @ahead.entries()[ids.size..].map(one => (one.key, one.value))
+    invariant ids == @ahead.entries()[..ids.size].map(one => one.value)
+
     if ids.size == count { break }
     ids.push(id)
   }
@@ -308,7 +441,9 @@ pub fn Catalog.front(self, count: Size) -> List<Waiting> {
 
   claim every at, waiting in result { waiting.retry_size == @retry_size(@queue()[at].id) }
 
-  @first_ids(count).map(id => {
+  ids = @first_ids(count)
+  prove every id in ids { @is_waiting(id) }
+  ids.map(id => {
     Entry { listing, stage, retry_size, .. } = entry_of(@entries, id)
     :waiting(place, _) = stage else panic("the queue only has waiting listings")
     Waiting { deadline: place.0, bytes: batch.bytes_for(listing), retry_size }
@@ -319,9 +454,15 @@ pub fn Catalog.front(self, count: Size) -> List<Waiting> {
 pub fn Catalog.first_fresh(self) -> Size? {
   claim never panics
   claim if result is some(at) { at < @queue().size and @retry_size(@queue()[at].id) is none }
+  claim if result is some(at) { at <= @count_ahead() }
   claim every at in 0..(result else @queue().size) { @retry_size(@queue()[at].id) is not none }
 
+  prove every at, queued in @ahead.entries() { @queue()[at].id == queued.value } by {
+    unfold @queued_ids()
+  }
+
   for at, (_, id) in @ahead.pairs() {
+    invariant every done in 0..at { @retry_size(@queue()[done].id) is not none }
     invariant at <= @ahead.size
     invariant _rest.remaining() == @ahead.entries()[at..].map(one => (one.key, one.value))
 
@@ -336,13 +477,22 @@ pub fn Catalog.first_waiting(self, count: Size) -> List<Listing> {
   claim never panics
   claim result == @queue()[..min(count, @queue().size)]
 
-  @first_ids(count).map(id => copy entry_of(@entries, id).listing)
+  ids = @first_ids(count)
+  prove every id in ids { @is_waiting(id) }
+  ids.map(id => copy entry_of(@entries, id).listing)
 }
 
 // Takes a new listing out of the queue, to be checked. Unless it has had its turn, it has to be
 // next.
 pub fn Catalog.start_new(edit self, id: Str) {
-  proved require @is_waiting(id)
+  proved require @is_waiting(id) and (@has_had_turn(id) or @turn_order().first() == id)
+  claim @turn_order()
+    == if (old self).has_had_turn(id) {
+      (old self).turn_order()
+    } else {
+      (old self).turn_order()[1..]
+    }
+
   claim never panics
   claim @is_out(id) and @differs_only_in(id, old self)
   claim @latest(id) == (old self).latest(id) and @deadline(id) == (old self).deadline(id)
@@ -354,9 +504,7 @@ pub fn Catalog.start_new(edit self, id: Str) {
     _ = @ahead.remove(turn)
     entry.stage = :checking(place, turn)
   } else {
-    @turns.take_turn()
-    @last_serial += 1
-    entry.stage = :checking(place, @last_serial)
+    entry.stage = :checking(place, @turns.take_turn())
   }
 }
 
@@ -382,7 +530,14 @@ pub fn Catalog.due(self, count: Int, now: MonotonicTime) -> List<Size> {
 // Hands out the listing that's first in line for a recheck.
 pub fn Catalog.start_recheck(edit self) -> Listing? {
   claim never panics
-  claim result == (old self).recheck_queue().first() and @queue() == (old self).queue()
+  claim result == (old self).recheck_queue().first()
+  claim @queue() == (old self).queue() by {
+    unfold @queued_ids()
+    unfold (old self).queued_ids()
+    prove @queued_ids() == (old self).queued_ids()
+    prove every id in @queued_ids() { listing_in(@entries, id) == listing_in(old @entries, id) }
+  }
+
   claim if result is not none { @recheck_queue() == (old self).recheck_queue()[1..] }
   claim if result is some(listing) {
     (old self).latest(listing.id) == listing and @is_out(listing.id)

@@ -581,6 +581,7 @@ spec fn bytes_of(listings: [Listing]) -> Int { listings.sum(listing => listing.l
 fn pack(edit catalog: Catalog, limits: Limits, passed: Size, planned: Plan) -> Batch {
   proved require passed + planned.new <= catalog.queue().size
     and planned.rechecks <= catalog.recheck_queue().size
+  proved require passed <= catalog.count_ahead()
   proved require planned.new + planned.rechecks <= limits.max_items
   proved require bytes_of(catalog.queue()[passed..passed + planned.new])
       + bytes_of(catalog.recheck_queue()[..planned.rechecks])
@@ -607,7 +608,9 @@ fn pack(edit catalog: Catalog, limits: Limits, passed: Size, planned: Plan) -> B
   chosen.remove_range(0, passed)
   for at, listing in chosen {
     invariant every done in chosen[..at] { catalog.is_out(done.id) }
-    invariant every left in chosen[at..] { catalog.is_waiting(left.id) }
+    invariant every left in chosen[at..] { catalog.stage(left.id) == (old catalog).stage(left.id) }
+    invariant catalog.turn_order()
+      == (old catalog).turn_order()[max(passed + at - (old catalog).count_ahead(), 0)..]
     invariant every id: Text {
       catalog.latest(id) == (old catalog).latest(id)
         and catalog.deadline(id) == (old catalog).deadline(id)

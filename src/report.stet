@@ -80,7 +80,7 @@ pub fn Summary.end_wait(edit self, ending: Ending, overdue: Duration, seller: Se
   }
 
   if seller is :named(name) and (ending == :unchecked or overdue > 0s) {
-    @misses_by_name.increment(name)
+    @misses_by_name.get_or_insert(name, 0) += 1
   }
 
   match ending {

@@ -1,5 +1,7 @@
 // The line of sellers whose listings are waiting to be sent for the first time. The seller at the
 // front has the next turn, which is one listing, and then goes to the back.
+part turn_order
+
 import sorted { Pairs, SortedMap }
 import ./wire { Seller }
 
@@ -9,22 +11,68 @@ pub type Place = (MonotonicTime, Int)
 // The ids of one seller's listings, earliest deadline first.
 type Lane { ticket: Int, ids: SortedMap<Place, Text> }
 
-// A seller draws the next ticket on joining the line, and again after each turn.
+// A seller draws the next ticket on joining the line, and again at each turn. `size` counts the
+// listings, and there's a ticket left for each.
 pub type Turns {
   lanes: Map<Seller, Lane> = Map(),
   line: SortedMap<Int, Seller> = SortedMap.new(),
-  last_ticket: Int = 0,
-  pub readonly size: Size = 0,  // How many listings are waiting.
-}
+  pub readonly last_ticket: Int = 0,
+  pub readonly size: Size = 0,
+} where last_ticket <= Int.max_value() - size
+  // The line has exactly the sellers with a listing waiting.
+  claim @line.is_valid()
+  claim every seller, lane in @lanes {
+    lane.ids.is_valid()
+      and lane.ids.size > 0
+      and lane.ticket <= @last_ticket
+      and @line.get(lane.ticket) == seller
+  }
+  claim every standing in @line.entries() { @lanes.get(standing.value)?.ticket == standing.key }
+  claim @size == @lanes.values().sum(lane => lane.ids.size)
 
 pub fn Turns.new() -> Turns { Turns {} }
+
+pub spec fn Turns.get(self, seller: Seller, place: Place) -> Text? {
+  (try @lanes.get(seller)).ids.get(place)
+}
+
+pub spec fn Turns.has(self, id: Str) -> Bool {
+  any seller: Seller {
+    any place: Place { @get(seller, place) == id }
+  }
+}
+
+// Whether it has the listings that it had, but for this one.
+pub spec fn Turns.differs_only_at(self, seller: Seller, place: Place, was: Turns) -> Bool {
+  every other: Seller {
+    every elsewhere: Place {
+      (other == seller and elsewhere == place)
+        or @get(other, elsewhere) == was.get(other, elsewhere)
+    }
+  }
+}
 
 fn lane_of(lanes: Map<Seller, Lane>, seller: Seller) -> edit Lane {
   lanes.get(seller) else panic("a seller with a listing has a lane")
 }
 
+fn go_to_back(edit line: SortedMap<Int, Seller>, ticket: Int, take seller: Seller) {
+  require line.size < Size.max_items()
+  proved require line.is_valid() and every standing in line.entries() { standing.key < ticket }
+  claim never panics
+  claim line.entries() == (old line).entries() + [sorted.Entry { key: ticket, value: old seller }]
+
+  prove sorted.count_below(line.entries(), ticket) == line.entries().size
+  prove sorted.count_up_to(line.entries(), ticket) == line.entries().size
+  _ = line.put(ticket, seller)
+}
+
 // A seller who isn't in the line joins it at the back.
 pub fn Turns.add(edit self, seller: Seller, place: Place, id: Str) {
+  proved require @get(seller, place) is none
+  claim @get(seller, place) == id and @differs_only_at(seller, place, old self)
+  claim @last_ticket >= old @last_ticket
+
   if edit @lanes.get(seller) is some(lane) {
     _ = lane.ids.put(place, id)
   } else {
@@ -32,7 +80,7 @@ pub fn Turns.add(edit self, seller: Seller, place: Place, id: Str) {
     var lane = Lane { ticket: @last_ticket, ids: SortedMap.new() }
     _ = lane.ids.put(place, id)
     @lanes[seller] = lane
-    _ = @line.put(@last_ticket, seller)
+    go_to_back(edit @line, @last_ticket, seller)
   }
 
   @size += 1
@@ -40,6 +88,10 @@ pub fn Turns.add(edit self, seller: Seller, place: Place, id: Str) {
 
 // This uses no turn, but a seller who has nothing else waiting leaves the line.
 pub fn Turns.remove(edit self, seller: Seller, place: Place) {
+  proved require @get(seller, place) is not none
+  claim @get(seller, place) is none and @differs_only_at(seller, place, old self)
+  claim @last_ticket == old @last_ticket
+
   edit lane = lane_of(edit @lanes, seller)
   _ = lane.ids.remove(place)
   if lane.ids.is_empty() {
@@ -50,20 +102,53 @@ pub fn Turns.remove(edit self, seller: Seller, place: Place) {
   @size -= 1
 }
 
-// Takes out the next listing. Its seller goes to the back, or leaves if they have no more.
-pub fn Turns.take_turn(edit self) {
+// Takes out the next listing. Its seller goes to the back, or leaves if they have no more. Returns
+// the ticket that they drew, which numbers the turn.
+pub fn Turns.take_turn(edit self) -> Int {
+  proved require @size > 0
+  claim never panics
+  claim result == @last_ticket and result > old @last_ticket
+  claim @order() == (old self).order()[1..]
+  claim (old self).next() is some((seller, place))
+    and (old self).get(seller, place) == (old self).order()[0]
+    and @get(seller, place) is none
+    and @differs_only_at(seller, place, old self)
+
+  spec hands = @hands()
+  spec others = @line.entries()[1..]
+  spec were = @lanes
+  @size -= 1
+  @last_ticket += 1
   front = @line.pop_first() else panic("a seller is waiting")
+  spec seller = front.value
   edit lane = lane_of(edit @lanes, front.value)
-  _ = lane.ids.pop_first()
-  if lane.ids.is_empty() {
-    _ = @lanes.swap_remove(front.value)
-  } else {
-    @last_ticket += 1
-    lane.ticket = @last_ticket
-    _ = @line.put(@last_ticket, front.value)
+  prove @line.entries() == others
+  prove every standing in others {
+    standing.value != front.value and standing.key < @last_ticket
   }
 
-  @size -= 1
+  _ = lane.ids.pop_first()
+  prove lane.ids.entries().map(waiting => waiting.value) == hands[0][1..]
+  if lane.ids.is_empty() {
+    _ = @lanes.swap_remove(front.value)
+    prove every standing in others {
+      hand_of(@lanes, standing.value) == hand_of(were, standing.value)
+    }
+
+    prove hands_in(@line, @lanes) == hands[1..]
+  } else {
+    lane.ticket = @last_ticket
+    prove @line.size < Size.max_items()
+    go_to_back(edit @line, @last_ticket, front.value)
+    prove @line.entries() == others + [sorted.Entry { key: @last_ticket, value: seller }]
+    prove every standing in others {
+      hand_of(@lanes, standing.value) == hand_of(were, standing.value)
+    }
+
+    prove hands_in(@line, @lanes) == hands[1..] + [hands[0][1..]]
+  }
+
+  @last_ticket
 }
 
 // What one seller has left, in a look ahead.
@@ -71,14 +156,33 @@ type Cursor { rest: Pairs<Place, Text>, left: Size }
 
 // The ids that the next `count` turns would take, if nothing changed in between.
 pub fn Turns.first(self, count: Size) -> List<Str> {
+  claim never panics
+  claim result == @order()[..min(count, @size)]
+
   var ids = List<Str>(), back = Deque<Cursor>()
-  for (_, seller) in @line.pairs() {
+  for at, (_, seller) in @line.pairs() {
+    invariant at <= @line.size and ids.size == at and back.size <= at and at <= count
+    invariant _rest.remaining() == @line.entries()[at..].map(one => (one.key, one.value))
+    invariant every cursor in back { cursor.is_valid() }
+    invariant ids + deal(@hands()[at..] + hands_of(back)) == @order()
+
     if ids.size == count { return ids }
     lane = lane_of(@lanes, seller)
-    preview_turn(Cursor { rest: lane.ids.pairs(), left: lane.ids.size }, edit ids, edit back)
+    cursor = Cursor { rest: lane.ids.pairs(), left: lane.ids.size }
+    prove @hands()[at..] + hands_of(back) == [cursor.hand()] + @hands()[at + 1..] + hands_of(back)
+    proof deal_one(cursor.hand(), @hands()[at + 1..], hands_of(back))
+    preview_turn(cursor, edit ids, edit back)
   }
 
-  while ids.size < count and back.pop_front() is some(cursor) {
+  while ids.size < count and not back.is_empty() {
+    invariant ids.size <= count and back.size <= ids.size
+    invariant every one in back { one.is_valid() }
+    invariant ids + deal(hands_of(back)) == @order()
+
+    spec before = hands_of(back)
+    cursor = back.pop_front() else panic("it isn't empty")
+    prove before == [cursor.hand()] + hands_of(back)
+    proof deal_one(cursor.hand(), [], hands_of(back))
     preview_turn(cursor, edit ids, edit back)
   }
 
@@ -86,6 +190,18 @@ pub fn Turns.first(self, count: Size) -> List<Str> {
 }
 
 fn preview_turn(take cursor: Cursor, edit ids: List<Str>, edit back: Deque<Cursor>) {
+  proved require cursor.is_valid() and every one in back { one.is_valid() }
+  proved require back.size <= ids.size
+  claim never panics
+  claim ids == old ids + [(old cursor).hand()[0]] and back.size <= ids.size
+  claim every one in back { one.is_valid() }
+  claim hands_of(back)
+    == if (old cursor).left == 1 {
+      hands_of(old back)
+    } else {
+      hands_of(old back) + [(old cursor).hand()[1..]]
+    }
+
   (_, id) = cursor.rest.next() else panic("a seller in the line has a listing")
   ids.push(id)
   cursor.left -= 1

@@ -19,10 +19,10 @@ test "sellers take turns, each with their earliest deadline" {
 
 test "the line carries on, and a newcomer joins behind a seller who has just had a turn" {
   var turns = turns_of([("s", 1), ("s", 2), ("s", 3), ("a", 4)])
-  turns.take_turn()
+  _ = turns.take_turn()
   turns.add(:named("b"), due(5), "b5")
   expect turns.shown() == "a4 s2 b5 s3"
-  turns.take_turn()
+  _ = turns.take_turn()
   turns.add(:named("a"), due(6), "a6")
   expect turns.shown() == "s2 b5 a6 s3"
 }
@@ -44,7 +44,7 @@ test "the turns go as the look ahead said" (initials: Initials) {
   expect Set.of(foreseen).size == initials.size
   for id in foreseen {
     expect turns.first(1) == [id]
-    turns.take_turn()
+    _ = turns.take_turn()
   }
 
   expect turns.size == 0 and turns.line.is_empty() and turns.lanes.is_empty()
