@@ -103,6 +103,8 @@ pub type Catalog {
       if entry.stage.turn() is some(turn) and other.stage.turn() == turn { id == other_id }
     }
   }
+  // Nothing but sending a listing uses a turn, or sends a seller who's waiting to the back.
+  claim every method except [start_new] { @turns.keeps_line(old @turns) }
 
 // A seller who's owed an answer, and by when.
 pub data Wait { seller: Seller, deadline: MonotonicTime }
@@ -494,6 +496,14 @@ pub fn Catalog.start_new(edit self, id: Str) {
     }
 
   claim never panics
+
+  // A listing that's sent for the first time uses its seller's turn, and a retry uses none.
+  claim if (old self).has_had_turn(id) {
+    identical(@turns, old @turns)
+  } else {
+    @latest(id) is some(listing) and @turns.gave_turn_to(listing.seller, old @turns)
+  }
+
   claim @is_out(id) and @differs_only_in(id, old self)
   claim @latest(id) == (old self).latest(id) and @deadline(id) == (old self).deadline(id)
   claim @recheck_queue() == (old self).recheck_queue()

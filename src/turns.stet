@@ -11,6 +11,8 @@ pub type Place = (MonotonicTime, Int)
 // The ids of one seller's listings, earliest deadline first.
 type Lane { ticket: Int, ids: SortedMap<Place, Text> }
 
+pub data Turn { seller: Seller, ticket: Int }
+
 // A seller draws the next ticket on joining the line, and again at each turn. `size` counts the
 // listings, and there's a ticket left for each.
 pub type Turns {
@@ -18,7 +20,21 @@ pub type Turns {
   line: SortedMap<Int, Seller> = SortedMap.new(),
   pub readonly last_ticket: Int = 0,
   pub readonly size: Size = 0,
+  pub readonly history: ProofOnly<List<Turn>> = proof_only([]),
 } where last_ticket <= Int.max_value() - size
+  // Tickets are drawn in order, so this says that nobody has had two turns since any waiting seller
+  // joined the line, or had their own last turn.
+  claim every _, lane in @lanes {
+    every j, later in @history {
+      every i in 0..j {
+        @history[i].seller != later.seller or @history[i].ticket < lane.ticket
+      }
+    }
+  }
+  claim every turn in @history {
+    turn.ticket <= @last_ticket
+      and if @lanes.get(turn.seller) is some(lane) { turn.ticket <= lane.ticket }
+  }
   // The line has exactly the sellers with a listing waiting.
   claim @line.is_valid()
   claim every seller, lane in @lanes {
@@ -52,6 +68,26 @@ pub spec fn Turns.differs_only_at(self, seller: Seller, place: Place, was: Turns
   }
 }
 
+pub spec fn Turns.ticket(self, seller: Seller) -> Int? { @lanes.get(seller)?.ticket }
+
+// Whether this seller has the ticket that they had, unless they've joined at the back, or left.
+pub spec fn Turns.keeps_place(self, seller: Seller, was: Turns) -> Bool {
+  ticket = @ticket(seller) else return true
+  if was.ticket(seller) is some(earlier) { ticket == earlier } else { ticket > was.last_ticket }
+}
+
+// Whether no turn has been taken, and nobody has lost or gained a place in the line.
+pub spec fn Turns.keeps_line(self, was: Turns) -> Bool {
+  @history == was.history and every seller: Seller { @keeps_place(seller, was) }
+}
+
+// Whether this seller has had one turn, and nobody else has lost or gained a place in the line.
+pub spec fn Turns.gave_turn_to(self, seller: Seller, was: Turns) -> Bool {
+  @history == was.history + [Turn { seller, ticket: @last_ticket }]
+    and @last_ticket > was.last_ticket
+    and every other: Seller { other == seller or @ticket(other) == was.ticket(other) }
+}
+
 fn lane_of(lanes: Map<Seller, Lane>, seller: Seller) -> edit Lane {
   lanes.get(seller) else panic("a seller with a listing has a lane")
 }
@@ -71,7 +107,7 @@ fn go_to_back(edit line: SortedMap<Int, Seller>, ticket: Int, take seller: Selle
 pub fn Turns.add(edit self, seller: Seller, place: Place, id: Str) {
   proved require @get(seller, place) is none
   claim @get(seller, place) == id and @differs_only_at(seller, place, old self)
-  claim @last_ticket >= old @last_ticket
+  claim @last_ticket >= old @last_ticket and @keeps_line(old self)
 
   if edit @lanes.get(seller) is some(lane) {
     _ = lane.ids.put(place, id)
@@ -90,7 +126,7 @@ pub fn Turns.add(edit self, seller: Seller, place: Place, id: Str) {
 pub fn Turns.remove(edit self, seller: Seller, place: Place) {
   proved require @get(seller, place) is not none
   claim @get(seller, place) is none and @differs_only_at(seller, place, old self)
-  claim @last_ticket == old @last_ticket
+  claim @last_ticket == old @last_ticket and @keeps_line(old self)
 
   edit lane = lane_of(edit @lanes, seller)
   _ = lane.ids.remove(place)
@@ -113,6 +149,11 @@ pub fn Turns.take_turn(edit self) -> Int {
     and (old self).get(seller, place) == (old self).order()[0]
     and @get(seller, place) is none
     and @differs_only_at(seller, place, old self)
+    and @gave_turn_to(seller, old self)
+
+  // A turn goes to its seller's earliest deadline, or to the listing that was read first on a tie.
+  claim (old self).next() is some((seller, place))
+    and every other: Place { @get(seller, other) is none or place < other }
 
   spec hands = @hands()
   spec others = @line.entries()[1..]
@@ -121,6 +162,7 @@ pub fn Turns.take_turn(edit self) -> Int {
   @last_ticket += 1
   front = @line.pop_first() else panic("a seller is waiting")
   spec seller = front.value
+  @history = proof_only(@history + [Turn { seller, ticket: @last_ticket }])
   edit lane = lane_of(edit @lanes, front.value)
   prove @line.entries() == others
   prove every standing in others {
