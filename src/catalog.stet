@@ -11,7 +11,7 @@ import ./wire { Listing, Seller }
 const max_strikes = 3
 
 // The time in a new listing's Place is its deadline, and in a resting one's when it's due again.
-// A new listing's `turn` is a serial number from when it was first sent.
+// A new listing's `turn` numbers the turn in which it was first sent, once it has had one.
 pub type Stage =
   | waiting(Place, turn: Int?)
   | checking(Place, turn: Int)
@@ -443,9 +443,7 @@ pub fn Catalog.front(self, count: Size) -> List<Waiting> {
 
   claim every at, waiting in result { waiting.retry_size == @retry_size(@queue()[at].id) }
 
-  ids = @first_ids(count)
-  prove every id in ids { @is_waiting(id) }
-  ids.map(id => {
+  @first_ids(count).map(id => {
     Entry { listing, stage, retry_size, .. } = entry_of(@entries, id)
     :waiting(place, _) = stage else panic("the queue only has waiting listings")
     Waiting { deadline: place.0, bytes: batch.bytes_for(listing), retry_size }
@@ -479,9 +477,7 @@ pub fn Catalog.first_waiting(self, count: Size) -> List<Listing> {
   claim never panics
   claim result == @queue()[..min(count, @queue().size)]
 
-  ids = @first_ids(count)
-  prove every id in ids { @is_waiting(id) }
-  ids.map(id => copy entry_of(@entries, id).listing)
+  @first_ids(count).map(id => copy entry_of(@entries, id).listing)
 }
 
 // Takes a new listing out of the queue, to be checked. Unless it has had its turn, it has to be
@@ -507,6 +503,7 @@ pub fn Catalog.start_new(edit self, id: Str) {
   claim @is_out(id) and @differs_only_in(id, old self)
   claim @latest(id) == (old self).latest(id) and @deadline(id) == (old self).deadline(id)
   claim @recheck_queue() == (old self).recheck_queue()
+  claim every other: Text { @strikes(other) == (old self).strikes(other) }
 
   edit entry = entry_of(edit @entries, id)
   :waiting(place, earlier) = entry.stage else panic("only a waiting listing is started")
@@ -559,6 +556,8 @@ pub fn Catalog.start_recheck(edit self) -> Listing? {
       and (@stage(id) == (old self).stage(id) or result?.id == id)
   }
 
+  claim every id: Text { @strikes(id) == (old self).strikes(id) }
+
   first = try @resting.pop_first()
   edit entry = entry_of(edit @entries, first.value)
   entry.stage = :rechecking
@@ -571,6 +570,8 @@ pub fn Catalog.pass_over(edit self, now: MonotonicTime) {
     @latest(id) == (old self).latest(id)
       and (@stage(id) == (old self).stage(id) or (@is_resting(id) and (old self).is_resting(id)))
   }
+
+  claim every id: Text { @strikes(id) == (old self).strikes(id) }
 
   if @resting.first() is some(first) { @rest(first.value, now) }
 }

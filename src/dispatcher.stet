@@ -608,6 +608,7 @@ fn pack(edit catalog: Catalog, limits: Limits, passed: Size, planned: Plan) -> B
   chosen.remove_range(0, passed)
   for at, listing in chosen {
     invariant every done in chosen[..at] { catalog.is_out(done.id) }
+    invariant every id: Text { catalog.strikes(id) == (old catalog).strikes(id) }
     invariant every left in chosen[at..] { catalog.stage(left.id) == (old catalog).stage(left.id) }
     invariant catalog.turn_order()
       == (old catalog).turn_order()[max(passed + at - (old catalog).count_ahead(), 0)..]
@@ -620,6 +621,10 @@ fn pack(edit catalog: Catalog, limits: Limits, passed: Size, planned: Plan) -> B
   }
 
   for count in 0..planned.rechecks {
+    // The prover can do without these two, but only by a long search.
+    invariant every done in chosen { catalog.is_out(done.id) }
+    invariant every id: Text { catalog.strikes(id) == (old catalog).strikes(id) }
+
     invariant catalog.recheck_queue() == (old catalog).recheck_queue()[count..]
     invariant chosen
       == (old catalog).queue()[passed..passed + planned.new]

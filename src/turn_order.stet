@@ -19,10 +19,6 @@ proof fn deal_one(first: [Text], middle: [[Text]], back: [[Text]]) {
   require first.size > 0
   claim deal([first] + middle + back)
     == [first[0]] + deal(middle + if first.size == 1 { back } else { back + [first[1..]] })
-
-  all = [first] + middle + back
-  prove all[1..] == middle + back
-  prove all[1..] + [first[1..]] == middle + (back + [first[1..]])
 }
 
 proof fn dealing_keeps_ids(hands: [[Text]], id: Text) {
@@ -124,7 +120,6 @@ pub proof fn Turns.order_has(self, seller: Seller, place: Place) {
 
   id = @get(seller, place) else return
   prove hand_of(@lanes, seller).has(id)
-  prove @line.entries().any(standing => standing.value == seller)
   dealing_keeps_ids(@hands(), id)
 }
 
@@ -134,9 +129,6 @@ pub proof fn Turns.order_only_has(self, id: Text) {
 
   dealing_keeps_ids(@hands(), id)
   @hands_are_waiting()
-  a = @hands().find_where(hand => hand.has(id)) else return
-  i = @hands()[a].find_where(one => one == id) else return
-  prove @spot(a, i) is some((seller, place)) and @get(seller, place) == id
 }
 
 pub spec fn Turns.has_each_id_once(self) -> Bool {

@@ -14,7 +14,7 @@ type Lane { ticket: Int, ids: SortedMap<Place, Text> }
 pub data Turn { seller: Seller, ticket: Int }
 
 // A seller draws the next ticket on joining the line, and again at each turn. `size` counts the
-// listings, and there's a ticket left for each.
+// listings, and there's a ticket left for each. `history` has every turn so far, for the claims.
 pub type Turns {
   lanes: Map<Seller, Lane> = Map(),
   line: SortedMap<Int, Seller> = SortedMap.new(),
