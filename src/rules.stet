@@ -164,7 +164,10 @@ spec fn Dispatcher.is_queue_on_time(self, done: MonotonicTime) -> Bool {
 spec fn Dispatcher.may_choose(self, index: Size, now: MonotonicTime) -> Bool {
   @checkers.get(index)?.is_sound() == true or every one in @checkers {
     if one.is_sound() and one.is_idle() {
-      one.cost() is some(cost) and not @is_queue_on_time(now + cost.estimate(1))
+      one.cost() is some(cost)
+        and @catalog.queue().first() is some(first)
+        and @catalog.deadline(first.id) is some(deadline)
+        and deadline < now + cost.estimate(1)
     }
   }
 }
