@@ -1,7 +1,8 @@
 # Notes
 
 ## Open questions
-- With `--share-by`, should an edit of a waiting retry need a turn? For now it doesn't: an edit keeps its place, and a retry's place is ahead of the line. If it names another seller, it goes among theirs, and waits for their turn.
+- Should `--finish-rechecks` cut short the pause after a late verdict? The ticket doesn't name rule 9, so for now the run waits out the pause, a minute by default, and then finishes the rechecks. By then the pause protects no seller in this run.
+- With `--finish-rechecks`, should a failed recheck wait for a checker that hasn't just failed, as a new listing does? The ticket says any idle checker, so for now it doesn't. A broken checker can then get a good listing's recheck given up on while the good checker is busy.
 
 ## Rules that must always hold
 1. A verdict is only ever given for the exact revision that the checker saw.
@@ -15,6 +16,7 @@
 9. Once a seller's verdict has been late, rechecks stand aside for 30 deadlines.
 10. A checker isn't sent several listings that it's expected to be killed over.
 11. With `--share-by`, while my listing waits to be sent for the first time, no other seller gets two turns before I get one.
+12. With `--finish-rechecks`, every recheck that's due when the input ends gets an answer before the run ends, unless a signal stops it or it exits with 3.
 
 ## Other rules that a user would notice
 - The estimate is a line through a checker's last 32 batches, plus the worst overrun among them. Beyond the sizes that it has measured, it assumes that a smaller batch saves nothing and a larger one takes longer in proportion.
@@ -27,20 +29,24 @@
 - Without `--share-by`, new listings go in the order of their deadlines, even once they're late, so under lasting overload nearly all are late and none is dropped.
 - A batch is cut short if that gets more of the next two batches' listings out on time, whoever's they are, but not while one of the last 32 took over three quarters of the timeout, and twice as long as any other.
 - With `--share-by`, sellers with new listings waiting stand in one line for all checkers, and join it at the back. Each place in a batch goes to the seller at the front, for their earliest deadline, or the listing read first on a tie. They then go to the back, or leave if they have no more waiting. If that listing doesn't fit, the batch ends, and they stay at the front.
-- Retries go ahead of the line, in the order in which they first went, and the turns go on while they wait for a sound checker. Rechecks use no turn.
+- Retries go ahead of the line, in the order in which they first went, and the turns go on while they wait for a sound checker. An edit of a waiting retry keeps its place, unless it names another seller. Rechecks use no turn.
 - An edit that names another seller moves a waiting listing among theirs, by its deadline. A seller who's left with nothing waiting leaves the line. A nameless listing whose edit is nameless too keeps its place.
 - A seller's number goes by its value, so `7.0` and `7e0` are `"7"` too, but one of over 21 digits has to be written in plain digits, or it's nameless. The empty text is a name. If a line repeats the field, the last one counts. Half a surrogate pair in a name reads as U+FFFD.
 - A miss belongs to the seller of the revision that missed. If a waiting listing is moved after its deadline, that's the new seller. If it's removed, or edited during its check, that's the old one, whatever the later line says.
-- Rechecks never get a batch of their own. They pile up while the market is silent, and a listing that's too large to share a batch is never rechecked.
-- Rechecks leave a twentieth of the deadline and a tenth of the timeout in hand, and aren't expected to take a batch past half of the deadline, to leave time for a listing that's about to arrive. So a checker that's slower than that does no rechecks.
+- Rechecks only get batches of their own from `--finish-rechecks`. Until then they pile up while the market is silent, and a listing that's too large to share a batch isn't rechecked.
+- Rechecks that join new listings leave a twentieth of the deadline and a tenth of the timeout in hand, and aren't expected to take a batch past half of the deadline, to leave time for a listing that's about to arrive. So a checker that's slower than that does none of those.
 - Each late verdict begins the pause in the rechecks afresh. An `unchecked` answer doesn't begin one, and nor does a verdict that's withheld. Rechecks that are due keep their order, and those already sent are reported as usual.
-- Rechecks go longest due first, and every one is reported, whether or not its verdict has changed. One that's too large for the spare room goes to the back. Those still due when the input ends are dropped.
+- Rechecks go longest due first, and every one is reported, whether or not its verdict has changed. One that's too large for the spare room goes to the back. Without `--finish-rechecks`, those still due when the input ends are dropped.
+- With `--finish-rechecks`, the run owes an answer for each recheck that's due, or with a checker, when the input ends or can't be read. One that an earlier failure put off until after then isn't owed. An owed one that's too large for the spare room goes to the back of those that are owed.
+- A batch of only rechecks is cut to suit `--timeout`, like any other. It goes to an idle checker that hasn't just failed, if there's one: first to one that hasn't been timed, and otherwise to the quickest.
+- An owed recheck that has to go again also waits until every new listing has its answer, and no other recheck joins a batch meanwhile. The failure of the batch that it shared is one of its three.
+- Owed rechecks that are dropped at a signal, or because the run can't carry on, get no line and aren't counted.
 - A verdict is withheld if its revision was edited while the checker had it, so that nobody can take it for a verdict on the edit.
 - An edit takes over the place and the deadline of a revision that was still waiting. Otherwise it gets a full deadline of its own.
 - An earlier revision, or the same line again, is ignored, but sending an unchecked listing's line again gets it another try. The same revision with other contents is refused.
 - An `older` line for a known listing is an edit if its revision is later. If it repeats an unchecked listing's line, that's due for a recheck again. Otherwise it's ignored. A removal is ignored if a later revision is known. After one, any revision of that id counts as new.
 - A listing that can't fit in a batch by itself goes unchecked, and still replaces its earlier revision.
-- After a checker fails, the new listings that it left unanswered go again in halves, and wait for a checker that hasn't just failed, if one is running. Meanwhile the listings behind them go to any idle checker. One goes unchecked once it has been the only one left in three failures. An edit starts with none against it. A recheck is put off by up to `--recheck-after`, and goes unchecked after three failures in a row. No failure counts, for either kind, while any checker is on its first start. An unchecked listing isn't rechecked.
+- After a checker fails, the new listings that it left unanswered go again in halves, and wait for a checker that hasn't just failed, if one is running. Meanwhile the listings behind them go to any idle checker. One goes unchecked once it has been the only one left in three failures. An edit starts with none against it. A recheck is put off by up to `--recheck-after`, unless it's owed, and goes unchecked after three failures in a row. No failure counts, for either kind, while any checker is on its first start. An unchecked listing isn't rechecked.
 - A failed checker restarts after 50 ms, doubling up to 2 s. The run gives up once every checker has failed to start five times in a row.
 - The run carries on if checkers say `ready`, and then fail on every batch. Each listing goes unchecked after its three failures, about 6 s apart.
 - A verdict is on time when its checker answers, even if its reader is slow, or if it's then lost with the output, which exits with 3.
