@@ -369,7 +369,7 @@ test "whatever happens, each seller gets one answer, about the latest revision" 
   }
 
   // The input ends, and the checkers behave from then on.
-  world.dispatcher.close_input()
+  world.dispatcher.close_input(at(world.now))
   while not world.dispatcher.is_finished() {
     expect world.now < 1h
     world.now += 100ms

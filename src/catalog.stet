@@ -49,12 +49,14 @@ spec fn Stage.turn(self) -> Int? {
 type Entry { listing: Listing, stage: Stage, retry_size: Positive? = none, strikes: Int = 0 }
 
 // The queue of new listings is those that are `ahead`, having had their turns, and then `turns`.
+// A recheck that fell due by the `cutoff` is owed: the run has to answer it before it ends.
 pub type Catalog {
   entries: Map<Text, Entry> = Map(),
   ahead: SortedMap<Int, Text> = SortedMap.new(),
   turns: Turns = Turns.new(),
   resting: SortedMap<Place, Text> = SortedMap.new(),
   last_serial: Int = 0,
+  pub readonly cutoff: MonotonicTime? = none,
 }
   claim every id, entry in @entries { entry.listing.id == id }
   claim @ahead.is_valid() and @resting.is_valid()
@@ -362,6 +364,11 @@ fn Catalog.replace_waiting(edit self, listing: Listing) {
 
 pub fn Catalog.is_set_aside(self, id: Str) -> Bool { @entries.get(id)?.stage == :set_aside }
 
+// Whether a checker has this listing, and its seller is waiting for the answer.
+pub fn Catalog.is_checking(self, id: Str) -> Bool {
+  @entries.get(id)?.stage is some(:checking(_, _))
+}
+
 // Adds a listing that needs only a recheck.
 pub fn Catalog.add_older(edit self, listing: Listing, now: MonotonicTime) {
   require @latest(listing.id) is none or @is_set_aside(listing.id)
@@ -534,6 +541,19 @@ pub fn Catalog.due(self, count: Int, now: MonotonicTime) -> List<Size> {
   sizes
 }
 
+pub fn Catalog.set_cutoff(edit self, cutoff: MonotonicTime?) { @cutoff = cutoff }
+
+fn is_owed(place: Place, cutoff: MonotonicTime?) -> Bool {
+  cutoff is some(time) and place.0 <= time
+}
+
+// The listing that's first in line for a recheck, if that's owed.
+pub fn Catalog.first_owed(self) -> read Listing? {
+  first = try @resting.first()
+  if not is_owed(first.key, @cutoff) { return none }
+  entry_of(@entries, first.value).listing
+}
+
 // Hands out the listing that's first in line for a recheck.
 pub fn Catalog.start_recheck(edit self) -> Listing? {
   claim never panics
@@ -565,6 +585,7 @@ pub fn Catalog.start_recheck(edit self) -> Listing? {
 }
 
 // Sends the first recheck to the back of those that are due, so that it can't hold up the rest.
+// One that's owed only goes to the back of those that are owed, or it would be dropped.
 pub fn Catalog.pass_over(edit self, now: MonotonicTime) {
   claim every id: Text {
     @latest(id) == (old self).latest(id)
@@ -573,7 +594,11 @@ pub fn Catalog.pass_over(edit self, now: MonotonicTime) {
 
   claim every id: Text { @strikes(id) == (old self).strikes(id) }
 
-  if @resting.first() is some(first) { @rest(first.value, now) }
+  first = @resting.first() else return
+  @rest(
+    first.value,
+    if @cutoff is some(cutoff) and is_owed(first.key, cutoff) { cutoff } else { now },
+  )
 }
 
 fn Catalog.rest(edit self, id: Str, until: MonotonicTime) {

@@ -78,6 +78,11 @@ pub fn Checker.unanswered(self) -> List<Listing> {
   if @state is :busy(job) { job.unanswered.values() } else { [] }
 }
 
+// Whether it has yet to answer about a listing whose id passes this test.
+pub fn Checker.owes_any(self, is_wanted: fn(Str) -> Bool) -> Bool {
+  @state is :busy(job) and job.unanswered.any((id, _) => is_wanted(id))
+}
+
 pub fn Checker.is_hopeless(self) -> Bool { @false_starts >= max_false_starts and not @is_idle() }
 
 // When it has to be started, if it's down, or else stopped for taking too long.

@@ -14,13 +14,19 @@ import ./wire { Answer, BadLine, Event, Listing }
 const recheck_pause = 30
 
 // `share_by` is the field that has a listing's seller, if sellers take turns.
-pub data Settings { policy: Policy, recheck_after: Duration, share_by: Text? = none }
+pub data Settings {
+  policy: Policy,
+  recheck_after: Duration,
+  share_by: Text? = none,
+  finish_rechecks: Bool = false,
+}
 
 // Checkers are known by their position in `checkers`.
 pub type Dispatcher {
   policy: Policy,
   recheck_after: Duration,
   pub readonly share_by: Text?,
+  finish_rechecks: Bool,
   checkers: List<Checker>,
   catalog: Catalog = Catalog.new(),
   last_arrival: MonotonicTime? = none,
@@ -74,9 +80,9 @@ pub fn Dispatcher.new(settings: Settings, checker_count: Size) -> Dispatcher {
   claim result.policy == settings.policy and result.share_by == settings.share_by
   claim every one in result.checkers { one.is_on_first_start }
 
-  Settings { policy, recheck_after, share_by } = settings
+  Settings { policy, recheck_after, share_by, finish_rechecks } = settings
   checkers = List.filled(checker_count, Checker.new())
-  Dispatcher { policy, recheck_after, share_by, checkers }
+  Dispatcher { policy, recheck_after, share_by, finish_rechecks, checkers }
 }
 
 // Takes a line of input. If it fails, the line is counted and has no other effect.
@@ -182,7 +188,13 @@ fn Dispatcher.note_arrival(edit self, now: MonotonicTime) {
 }
 
 // No more listings will come, so those that are waiting needn't wait for company.
-pub fn Dispatcher.close_input(edit self) { @is_input_open = false }
+pub fn Dispatcher.close_input(edit self, now: MonotonicTime) {
+  if @is_input_open and @finish_rechecks { @catalog.set_cutoff(now) }
+  @is_input_open = false
+}
+
+// Lets the run end without the rechecks that were due when its input was closed.
+pub fn Dispatcher.drop_rechecks(edit self) { @catalog.set_cutoff(none) }
 
 pub fn Dispatcher.is_finished(self) -> Bool {
   // The run doesn't end while any seller is waiting for an answer.
@@ -190,7 +202,10 @@ pub fn Dispatcher.is_finished(self) -> Bool {
     every id: Text { @catalog.deadline(id) is none }
   }
 
-  not @is_input_open and @catalog.waiting_count() == 0 and not @checkers.any(one => one.is_busy())
+  not @is_input_open
+    and @catalog.waiting_count() == 0
+    and @catalog.first_owed() is none
+    and not @checkers.any(one => one.is_busy())
 }
 
 // Counts each listing that's overdue as late, as if its verdict came now.
@@ -319,7 +334,8 @@ pub fn Dispatcher.abandon(edit self, reason: Str, now: MonotonicTime) {
   // No seller is left waiting.
   claim every id: Text { @catalog.deadline(id) is none }
 
-  @close_input()
+  @close_input(now)
+  @drop_rechecks()
   for index in 0..@checkers.size {
     invariant @loses_nothing(old self) and @adds_no_verdict(old self)
 
@@ -411,7 +427,7 @@ pub fn Dispatcher.next_step(edit self, now: MonotonicTime) -> Step {
     return @answer_alarm(index, now)
   }
 
-  step = @next_batch(now)
+  step = if @has_only_rechecks_left() { @next_recheck_batch(now) } else { @next_batch(now) }
   :sleep(until) = step else return step
   prove every at, one in @checkers { alarms[at] == one.alarm(@policy.timeout) }
   prove every one in @checkers {
@@ -474,7 +490,7 @@ fn Dispatcher.next_batch(edit self, now: MonotonicTime) -> Step {
   passed = if @must_retries_wait() { @catalog.first_fresh() else return :sleep(none) } else { 0 }
   front = @catalog.front(passed + @policy.lookahead())
   waiting = front[passed..]
-  index = @choose_checker(waiting, now)
+  index = @choose_checker(min(waiting.size, @policy.limits.max_items), waiting[0], now)
   if @rescue_time(index, front, now) is some(time) { return :sleep(time) }
 
   demand = if passed > 0 {
@@ -483,7 +499,7 @@ fn Dispatcher.next_batch(edit self, now: MonotonicTime) -> Step {
     Demand {
       waiting,
       arrival_gap: if @is_input_open { @arrival_gap } else { none },
-      rechecks: if @are_rechecks_paused(now) {
+      rechecks: if @paused_until(now) is not none {
         []
       } else {
         @catalog.due(@policy.limits.max_items, now)
@@ -505,14 +521,33 @@ fn Dispatcher.next_batch(edit self, now: MonotonicTime) -> Step {
   }
 }
 
+// Whether a recheck is owed, and every new listing has its answer.
+fn Dispatcher.has_only_rechecks_left(self) -> Bool {
+  @catalog.waiting_count() == 0
+    and @catalog.first_owed() is not none
+    and not @checkers.any(one => one.owes_any(id => @catalog.is_checking(id)))
+}
+
+fn Dispatcher.next_recheck_batch(edit self, now: MonotonicTime) -> Step {
+  if not @checkers.any(one => one.is_idle()) { return :sleep(none) }
+  if @paused_until(now) is some(time) { return :sleep(time) }
+
+  index = @choose_checker(@policy.limits.max_items, none, now)
+  packed = pack_owed(edit @catalog, @policy.limits, @limits_for(@checkers[index]).max_items)
+  @checkers[index].begin(packed, now)
+  :send(index, packed)
+}
+
 // A batch that's cut to suit the timeout is full, just as if the item limit were lower.
 fn Dispatcher.limits_for(self, checker: Checker) -> Limits {
   max_items = checker.pace.most_items(@policy.limits.max_items, @policy.timeout)
   Limits { ..@policy.limits, max_items }
 }
 
-fn Dispatcher.are_rechecks_paused(self, now: MonotonicTime) -> Bool {
-  @last_late_verdict is some(late) and now < late + @policy.deadline * recheck_pause
+// When the pause in the rechecks ends, if there's one.
+fn Dispatcher.paused_until(self, now: MonotonicTime) -> MonotonicTime? {
+  end = try @last_late_verdict + @policy.deadline * recheck_pause
+  if now < end { end } else { none }
 }
 
 // A retry waits for a sound checker if there's one, so that a faulty one can't get it blamed.
@@ -522,25 +557,25 @@ fn Dispatcher.must_retries_wait(self) -> Bool {
 }
 
 // Returns the quickest idle checker. One that hasn't been timed goes first, or it never would be.
-// But a sound one is preferred, for a retry or if it could be on time for the first listing.
-fn Dispatcher.choose_checker(self, waiting: [Waiting], now: MonotonicTime) -> Size {
-  proved require waiting.size > 0 and @checkers.any(one => one.is_idle())
+// But a sound one is preferred, for a retry or if it could be on time for the `first` new listing.
+fn Dispatcher.choose_checker(self, size: Size, first: Waiting?, now: MonotonicTime) -> Size {
+  proved require @checkers.any(one => one.is_idle())
   claim result < @checkers.size and @checkers[result].is_idle()
-  claim if @checkers.any(one => one.is_idle() and is_preferred(one, waiting[0], now)) {
+  claim if @checkers.any(one => one.is_idle() and is_preferred(one, first, now)) {
     @checkers[result].is_sound()
   }
 
-  size = min(waiting.size, @policy.limits.max_items)
   idle = List.filled_by(@checkers.size, index => index).filter(index => @checkers[index].is_idle())
-  preferred = idle.filter(index => is_preferred(@checkers[index], waiting[0], now))
+  preferred = idle.filter(index => is_preferred(@checkers[index], first, now))
   candidates = if preferred.is_empty() { idle } else { preferred }
   candidates.min_by(index => @checkers[index].cost()?.estimate(size) else 0s)
     else panic("a checker is idle")
 }
 
-fn is_preferred(checker: Checker, first: Waiting, now: MonotonicTime) -> Bool {
-  is_too_slow = checker.cost() is some(cost) and now + cost.estimate(1) > first.deadline
-  checker.is_sound() and (first.retry_size is not none or not is_too_slow)
+fn is_preferred(checker: Checker, first: Waiting?, now: MonotonicTime) -> Bool {
+  listing = first else return checker.is_sound()
+  is_too_slow = checker.cost() is some(cost) and now + cost.estimate(1) > listing.deadline
+  checker.is_sound() and (listing.retry_size is not none or not is_too_slow)
 }
 
 // If this checker is too slow for the earliest deadline, but a busy one should be free in time to
@@ -645,6 +680,17 @@ fn pack(edit catalog: Catalog, limits: Limits, passed: Size, planned: Plan) -> B
     prove bytes_of(packed.listings) + listing.line.size + 1 == bytes_of(chosen[..at + 1])
     prove bytes_of(chosen[..at + 1]) <= bytes_of(chosen)
     if not packed.add(listing) { panic("a plan keeps to the limits") }
+  }
+
+  packed
+}
+
+// Takes up to `most` of the owed rechecks, as far as the first that doesn't fit.
+fn pack_owed(edit catalog: Catalog, limits: Limits, most: Size) -> Batch {
+  var packed = Batch.new(limits)
+  while packed.listings.size < most and catalog.first_owed() is some(listing) {
+    if not packed.add(listing) { break }
+    _ = catalog.start_recheck()
   }
 
   packed

@@ -62,7 +62,7 @@ test "listings wait for each other, and an edit goes in place of its revision" {
 
 test "in a quiet market, or once the input has ended, nobody waits" {
   var dispatcher = timed([100ms])
-  if each(true, false) { dispatcher.last_arrival = at(-1m) } else { dispatcher.close_input() }
+  if each(true, false) { dispatcher.last_arrival = at(-1m) } else { dispatcher.close_input(at(0s)) }
   dispatcher.post("a", 1, 0s)
   expect dispatcher.sent(0s) == (0, ["a 1"])
 }
@@ -72,7 +72,7 @@ test "a verdict is withheld if its listing was edited during the check" {
   dispatcher.post("a", 1, 0s)
   expect dispatcher.sent(1.7s) == (0, ["a 1"])
   dispatcher.post("a", 2, 1.75s)
-  dispatcher.close_input()
+  dispatcher.close_input(at(0s))
   dispatcher.hear(0, allowed("a", 1), at(1.8s))
   expect dispatcher.verdicts() == [] and not dispatcher.is_finished()
   expect dispatcher.sent(1.8s) == (0, ["a 2"])
@@ -160,7 +160,7 @@ test "what a dead checker left unanswered goes to another, unless it has been ed
   expect dispatcher.sent(0s)?.0 == 0
   dispatcher.hear(0, allowed("a", 1), at(10ms))
   dispatcher.post("b", 2, 20ms)
-  dispatcher.close_input()
+  dispatcher.close_input(at(0s))
   dispatcher.note_exit(0, at(30ms))
   expect dispatcher.sent(30ms) == (1, ["c 1", "d 1"])  // The three suspects go in halves.
   expect dispatcher.next_step(at(30ms)) == :sleep(at(80ms))
@@ -170,7 +170,7 @@ test "what a dead checker left unanswered goes to another, unless it has been ed
 test "a checker that has just failed is only chosen if the sound one is too slow" {
   (other, chosen) = each((200ms, 1), (3s, 0))
   var dispatcher = timed([100ms, other])
-  dispatcher.close_input()
+  dispatcher.close_input(at(0s))
   dispatcher.post("a", 1, 0s)
   expect dispatcher.sent(0s)?.0 == 0
   dispatcher.receive(line_for("a", 1, removed), at(0s))
@@ -221,7 +221,7 @@ fn Dispatcher.crash_on_batch(edit self, time: Duration) -> List<Text>? {
 
 test "an edit isn't blamed for the crashes that the revision before it caused" {
   var dispatcher = timed([100ms])
-  dispatcher.close_input()
+  dispatcher.close_input(at(0s))
   dispatcher.post("a", 1, 0s)
   for time in [0s, 2s] { expect dispatcher.crash_on_batch(time) == ["a 1"] }
 
@@ -239,7 +239,7 @@ test "an edit isn't blamed for the crashes that the revision before it caused" {
 
 test "a recheck that's too large for the spare room doesn't hold up the others" {
   var dispatcher = timed([100ms])
-  dispatcher.close_input()
+  dispatcher.close_input(at(0s))
   dispatcher.receive(line_for("large", 1, ",\"text\":\"{"x".repeat(150)}\""), at(0s))
   dispatcher.post("small", 1, 0s)
   for id in ["large", "small"] {
@@ -262,7 +262,7 @@ test "an older listing has no deadline, and only goes along with a new one" {
   var dispatcher = timed([100ms])
   dispatcher.receive(line_for("old", 7, older), at(0s))
   dispatcher.receive(line_for("warm0", 1, older), at(0s))
-  dispatcher.close_input()
+  dispatcher.close_input(at(0s))
   expect dispatcher.sent(1m) is none and dispatcher.is_finished()
   dispatcher.post("a", 1, 1m)
   expect dispatcher.sent(1m) == (0, ["a 1", "old 7"])
@@ -281,7 +281,7 @@ fn Dispatcher.rechecks_at(edit self, time: Duration) -> List<Text> {
 
 test "each late verdict pauses the rechecks for every checker, and they keep their order" {
   var dispatcher = timed([100ms, 200ms])
-  dispatcher.close_input()
+  dispatcher.close_input(at(0s))
   for id in ["x", "y"] { dispatcher.receive(line_for(id, 1, older), at(0s)) }
 
   // The first batch leaves its checker the slower one.
@@ -297,7 +297,7 @@ test "each late verdict pauses the rechecks for every checker, and they keep the
 
 test "a recheck that was sent before the pause is still reported" {
   var dispatcher = timed([100ms])
-  dispatcher.close_input()
+  dispatcher.close_input(at(0s))
   dispatcher.receive(line_for("old", 1, older), at(0s))
   dispatcher.post("a", 1, 0s)
   expect dispatcher.sent(0s) == (0, ["a 1", "old 1"])
@@ -307,7 +307,7 @@ test "a recheck that was sent before the pause is still reported" {
 
 test "an unchecked answer doesn't pause the rechecks, however late it is" {
   var dispatcher = timed([100ms])
-  dispatcher.close_input()
+  dispatcher.close_input(at(0s))
   dispatcher.post("a", 1, 0s)
   for time in [0s, 2s, 4s] { expect dispatcher.crash_on_batch(time) == ["a 1"] }
   expect dispatcher.take_reports()[0].late_ms == 2000
@@ -329,13 +329,13 @@ test "a removed listing is neither checked nor rechecked, unless it has been edi
     dispatcher.receive(line_for(id, revision, removed), at(2h))
   }
 
-  dispatcher.close_input()
+  dispatcher.close_input(at(0s))
   expect dispatcher.sent(2h) == (0, ["b 2"]) and dispatcher.summary.superseded == 1
 }
 
 test "removing a listing and reusing its revision doesn't borrow the old verdict" {
   var dispatcher = timed([100ms, 100ms])
-  dispatcher.close_input()
+  dispatcher.close_input(at(0s))
   dispatcher.post("a", 1, 0s)
   expect dispatcher.sent(0s) == (0, ["a 1"])
   dispatcher.receive(line_for("a", 1, removed), at(0s))
@@ -357,7 +357,7 @@ test "an older listing that's too large for a batch is given up on, and the run 
 
 test "an older listing that went unchecked may be sent in again" {
   var dispatcher = timed([100ms])
-  dispatcher.close_input()
+  dispatcher.close_input(at(0s))
   dispatcher.receive(line_for("warm0", 1, removed), at(0s))
   dispatcher.receive(line_for("old", 1, older), at(0s))
   for time in [0s, 2h, 4h] {
@@ -374,11 +374,73 @@ test "an older listing that went unchecked may be sent in again" {
 
 test "rechecks that a checker failed on are spread over the next period" {
   var dispatcher = timed([100ms])
-  dispatcher.close_input()
+  dispatcher.close_input(at(0s))
   for id in ["x", "y", "z"] { dispatcher.receive(line_for(id, 1, older), at(0s)) }
   dispatcher.post("a", 1, 0s)
   expect dispatcher.crash_on_batch(0s) == ["a 1", "x 1", "y 1", "z 1"]
 
   // "warm0" comes due just before the hour, too.
   expect [29m, 30m, 45m, 1h].map(time => dispatcher.catalog.due(9, at(time)).size) == [0, 1, 2, 4]
+}
+
+// Turns on --finish-rechecks, and reads these older listings at the time 0s.
+fn Dispatcher.owe(edit self, ids: [Str]) {
+  @finish_rechecks = true
+  for id in ids {
+    @receive(line_for(id, 1, older), at(0s)) catch e { panic("{e.why}") }
+  }
+}
+
+fn Dispatcher.allow(edit self, index: Size, ids: [Str], time: Duration) {
+  for id in ids {
+    @hear(index, allowed(id, 1), at(time)) catch e { panic("{e.why}") }
+  }
+}
+
+test "owed rechecks wait for every new listing's answer, and then go to all the idle checkers" {
+  var dispatcher = timed([100ms, 200ms])
+  dispatcher.owe(["s", "t", "u", "v", "w", "x", "y", "z"])
+  dispatcher.post("a", 1, 0s)
+  dispatcher.close_input(at(0s))
+  expect dispatcher.sent(0s) == (0, ["a 1", "s 1", "t 1", "u 1"]) and dispatcher.sent(0s) is none
+  dispatcher.allow(0, ["a"], 100ms)
+  expect dispatcher.sent(100ms) == (1, ["v 1", "w 1", "x 1", "y 1"])
+  dispatcher.allow(0, ["s", "t", "u"], 100ms)
+  expect dispatcher.sent(100ms) == (0, ["z 1"])
+}
+
+test "owed rechecks wait out the pause after a late verdict" {
+  var dispatcher = timed([100ms])
+  dispatcher.owe(["x"])
+  dispatcher.post("a", 1, 0s)
+  dispatcher.close_input(at(0s))
+  expect dispatcher.sent(2s) == (0, ["a 1"])
+  dispatcher.allow(0, ["a"], 3s)
+  expect dispatcher.next_step(at(3s)) == :sleep(at(63s)) and not dispatcher.is_finished()
+  expect dispatcher.sent(63s) == (0, ["x 1"])
+}
+
+test "a batch of owed rechecks is cut to suit the timeout" {
+  var dispatcher = timed([400ms])
+  dispatcher.policy.timeout = 1s
+  dispatcher.owe(["x", "y", "z"])
+  dispatcher.close_input(at(0s))
+  expect dispatcher.sent(0s) == (0, ["x 1", "y 1"])
+}
+
+test "a recheck that's passed over after the input's end is owed only if it was before" {
+  is_due = each(true, false)
+  var dispatcher = timed([100ms])
+  dispatcher.owe([])
+  dispatcher.recheck_after = if is_due { 1s } else { 1.001s }
+  dispatcher.receive(line_for("large", 1, ",\"text\":\"{"x".repeat(150)}\""), at(-3s))
+  expect dispatcher.sent(-1.1s) == (0, ["large 1"])
+  dispatcher.allow(0, ["large"], -1s)
+
+  dispatcher.post("a", 1, 0s)
+  dispatcher.close_input(at(0s))
+  expect dispatcher.sent(1s) == (0, ["a 1"])
+  dispatcher.allow(0, ["a"], 1s)
+  expect dispatcher.is_finished() == not is_due
+  if is_due { expect dispatcher.sent(1s) == (0, ["large 1"]) }
 }

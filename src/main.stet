@@ -21,6 +21,7 @@ data Options {
   timeout: Period = 30s,            // how long a checker may take to start, or over a batch
   recheck_after: Period = 1h,       // how long after its verdict a listing is due for a recheck
   share_by: FieldName?,             // the field with a listing's seller, so that sellers take turns
+  finish_rechecks: Bool,            // finish the rechecks that are due when the input ends
 }
 
 Options is cli.Cli { checkers as "CHECKER", share_by as "--share-by FIELD" }
@@ -45,6 +46,7 @@ fn main() -> u8 {
     policy: Policy { limits, deadline: options.deadline, timeout: options.timeout },
     recheck_after: options.recheck_after,
     share_by: options.share_by,
+    finish_rechecks: options.finish_rechecks,
   }
 
   // Signals are caught until the summary is out, so that none can end the program before then.

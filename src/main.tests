@@ -641,6 +641,98 @@ test "a miss belongs to the seller of the revision that missed, also on SIGUSR1"
   })
 }
 
+fn older(ids: [Str], rest: Str = "") -> List<Text> {
+  ids.map(id => line_for(id, 1, `,"event":"older"` + rest))
+}
+
+test "the rechecks that are due at the end are finished, but only with --finish-rechecks"
+    with scenarios {
+  with_tool(() => {
+    input = older(["a", "b", "c", "d", "e"])
+    expect batches_for("--finish-rechecks --max-items 2 count", input)
+      == ["a (recheck) b (recheck)", "c (recheck) d (recheck)", "e (recheck)"]
+    expect batches_for("--max-items 2 count", input) == []
+    expect batches_for("--finish-rechecks count", []) == []
+  })
+}
+
+test "owed rechecks still join the last batch of new listings" with scenarios {
+  with_tool(() => {
+    input = older(["a", "b", "c", "d"]) + ["x", "y", "z"].map(id => line_for(id, 1))
+    expect batches_for("--finish-rechecks --max-items 2 count", input)
+      == ["x y", "z a (recheck)", "b (recheck) c (recheck)", "d (recheck)"]
+  })
+}
+
+test "a recheck that falls due after the input's end isn't owed" with scenarios {
+  with_tool(() => {
+    input = older(["a", "b", "c"]) + [line_for("x", 1)]
+    expect batches_for("--finish-rechecks --max-items 2 --recheck-after 1ms count", input)
+      == ["x", "a (recheck) b (recheck)", "c (recheck)"]
+  })
+}
+
+test "a batch of owed rechecks ends at the first that doesn't fit" with scenarios {
+  with_tool(() => {
+    input = older(["a"]) + older(["big"], ",\"text\":\"{"x".repeat(30)}\"") + older(["b", "c"])
+    expect batches_for("--finish-rechecks --max-bytes 100 count", input)
+      == ["a (recheck)", "big (recheck)", "b (recheck) c (recheck)"]
+  })
+}
+
+test "owed rechecks take no turns, and an edit or a removal cancels one" with scenarios {
+  with_tool(() => {
+    input = older(["a", "b", "c", "d"], by("shop"))
+      + older(["e"], by("ann"))
+      + [line_for("a", 1, `,"event":"removed"`), line_for("b", 2, by("shop"))]
+    expect batches_for("--finish-rechecks --share-by seller --max-items 2 count", input)
+      == ["b@2", "c (recheck) d (recheck)", "e (recheck)"]
+  })
+}
+
+test "a batch of owed rechecks may take longer than the deadline" with scenarios {
+  with_tool(() => {
+    input = lines(older(["a", "b", "c", "d"]))
+    run = run_command("--finish-rechecks --deadline 20ms --max-items 2 flat", input: input)
+    expect run.stderr.starts_with("batch of 2\n".repeat(2) + "missed deadlines: 0 of 0 ")
+    expect run.exit_code == 0 and run.stderr.contains("rechecks: 4 done, 0 given up")
+  })
+}
+
+test "no batch of only rechecks begins after a signal, other than SIGUSR1" with scenarios {
+  signal: unix.SignalKind = each(:usr1, :int, :term, :hup)
+  has_input_ended = each(false, true)
+  with_tool(() => {
+    process = start_command("--finish-rechecks --max-items 2 flat")
+    process.type_text(lines(older(["a", "b", "c", "d", "e"])))
+    if has_input_ended { process.close_input() }
+    pause(250ms)
+    process.signal(signal)
+    pause(100ms)
+    done = if signal == :usr1 { 5 } else if has_input_ended { 2 } else { 0 }
+    expect finish(process) == 0 and process.stdout().lines().size == done
+    expect process.stderr().contains("rechecks: {done} done, 0 given up")
+  })
+}
+
+test "a signal ends a run that's waiting out the pause in the rechecks" with scenarios {
+  with_tool(() => {
+    process = start_command("--finish-rechecks --deadline 400ms flat")
+    process.type_text(lines(older(["old"]) + [line_for("late", 1)]))
+    process.close_input()
+    expect process.wait_for_exit(5s) is none
+    process.signal(:term)
+    expect process.wait_for_exit(1s) == 0 and process.stderr().contains("rechecks: 0 done")
+  })
+}
+
+test "it gives up with 3 if no checker starts for the owed rechecks" with scenarios {
+  with_tool(() => {
+    run = run_command("--finish-rechecks broken", input: lines(older(["a"])))
+    expect run.exit_code == 3 and run.stdout == "" and run.stderr.contains("no checker would start")
+  })
+}
+
 test "a listing that's read in the same moment as a signal isn't lost" with scenarios {
   signal: unix.SignalKind = each(:usr1, :term)
   with_tool(() => {

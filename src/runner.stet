@@ -176,12 +176,13 @@ fn Runner.handle_signal(edit self, signal: unix.SignalKind, now: MonotonicTime) 
     Log.line("timely: finishing the listings that have been read. Another signal gives up on them.")
     @was_asked_to_stop = true
     if @dispatcher.is_input_open { @end_input(now) }
+    @dispatcher.drop_rechecks()
   }
 }
 
 fn Runner.end_input(edit self, now: MonotonicTime) {
   @receive([], true, now)
-  @dispatcher.close_input()
+  @dispatcher.close_input(now)
 }
 
 fn read_input(is_open: Bool) -> Stdin.read {

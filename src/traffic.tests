@@ -81,7 +81,7 @@ fn run(speeds: [Speed], traffic: Traffic, share_by: Text? = none) -> Totals {
 
       seconds = -(1.0 - rng.float()).ln() * F64(traffic.clump + 1) / 2.0 / traffic.per_second
       next_arrival += Duration.from_float_seconds(seconds) else panic("it's finite")
-      if next_arrival > at(traffic.lasts) { dispatcher.close_input() }
+      if next_arrival > at(traffic.lasts) { dispatcher.close_input(now) }
     }
 
     for index, job in running {
