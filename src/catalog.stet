@@ -6,17 +6,17 @@ import ./plan { Waiting }
 import ./turns { Place, Turns }
 import ./wire { Listing, Seller }
 
-// A new listing is given up on once it has been the only suspect in this many failures. A recheck
-// is never alone, so for one of those every failure counts.
+// A new listing is given up on once it has been the only suspect in this many failures. For a
+// recheck, every failure counts.
 const max_strikes = 3
 
-// The time in a new listing's Place is its deadline, and in a resting one's when it's due again.
+// The time in a new listing's Place is its deadline, and in any other's when its recheck is due.
 // A new listing's `turn` numbers the turn in which it was first sent, once it has had one.
 pub type Stage =
   | waiting(Place, turn: Int?)
   | checking(Place, turn: Int)
   | resting(Place)
-  | rechecking
+  | rechecking(Place)
   | set_aside
 
 pub type Purpose = new(deadline: MonotonicTime) | recheck
@@ -27,14 +27,14 @@ pub spec fn Purpose.deadline(self) -> MonotonicTime? {
 
 table Stage.being_checked(self) -> Purpose? {
   :checking(place, _)                         => :new(place.0)
-  :rechecking                                 => :recheck
+  :rechecking(_)                              => :recheck
   :waiting(_, _) or :resting(_) or :set_aside => none
 }
 
 spec fn Stage.place(self) -> Place? {
   match self {
-    :waiting(place, _) | :checking(place, _) | :resting(place) => place
-    :rechecking | :set_aside => none
+    :waiting(place, _) | :checking(place, _) | :resting(place) | :rechecking(place) => place
+    :set_aside => none
   }
 }
 
@@ -42,7 +42,7 @@ spec fn Stage.turn(self) -> Int? {
   match self {
     :waiting(_, turn) => turn
     :checking(_, turn) => turn
-    :resting(_) | :rechecking | :set_aside => none
+    :resting(_) | :rechecking(_) | :set_aside => none
   }
 }
 
@@ -129,7 +129,7 @@ pub spec fn Catalog.is_queued(self, id: Str) -> Bool { @is_waiting(id) or @is_re
 
 // Whether a listing has been handed out for a checker, and hasn't come back.
 pub spec fn Catalog.is_out(self, id: Str) -> Bool {
-  @stage(id) is some(:checking(_, _) | :rechecking)
+  @stage(id) is some(:checking(_, _) | :rechecking(_))
 }
 
 // The deadline of a listing whose seller is waiting for an answer.
@@ -225,7 +225,7 @@ pub spec fn Catalog.recheck_queue(self) -> List<Listing> {
   @resting.entries().map(queued => @entries[queued.value].listing)
 }
 
-pub spec fn Catalog.retry_size(self, id: Str) -> Positive? { @entries.get(id)?.retry_size }
+pub fn Catalog.retry_size(self, id: Str) -> Positive? { @entries.get(id)?.retry_size }
 
 pub spec fn Catalog.strikes(self, id: Str) -> Int? { @entries.get(id)?.strikes }
 
@@ -313,7 +313,7 @@ pub fn Catalog.submit(edit self, listing: Listing, deadline: MonotonicTime) -> A
         admission = :overtook(Wait { seller: known.listing.seller, deadline: place.0 })
       }
       :resting(place) => { _ = @resting.remove(place) }
-      :rechecking | :set_aside => {}
+      :rechecking(_) | :set_aside => {}
     }
   }
 
@@ -398,7 +398,7 @@ pub fn Catalog.remove(edit self, id: Str) -> Wait? {
       _ = @resting.remove(place)
       none
     }
-    :rechecking | :set_aside => none
+    :rechecking(_) | :set_aside => none
   }
 }
 
@@ -522,7 +522,8 @@ pub fn Catalog.start_new(edit self, id: Str) {
   }
 }
 
-// The bytes of the first `count` listings that are due for a recheck, longest due first.
+// The bytes of the first `count` listings that are due for a recheck, longest due first. They stop
+// at one that has to go alone.
 pub fn Catalog.due(self, count: Int, now: MonotonicTime) -> List<Size> {
   claim never panics
   claim result.size <= @recheck_queue().size
@@ -535,7 +536,9 @@ pub fn Catalog.due(self, count: Int, now: MonotonicTime) -> List<Size> {
     invariant every at, bytes in sizes { bytes == @recheck_queue()[at].line.size + 1 }
 
     if sizes.size == count or place.0 > now { break }
-    sizes.push(batch.bytes_for(entry_of(@entries, id).listing))
+    entry = entry_of(@entries, id)
+    if entry.retry_size is not none { break }
+    sizes.push(batch.bytes_for(entry.listing))
   }
 
   sizes
@@ -580,7 +583,7 @@ pub fn Catalog.start_recheck(edit self) -> Listing? {
 
   first = try @resting.pop_first()
   edit entry = entry_of(edit @entries, first.value)
-  entry.stage = :rechecking
+  entry.stage = :rechecking(first.key)
   entry.listing
 }
 
@@ -638,8 +641,9 @@ pub fn Catalog.settle(edit self, checked: Listing, recheck_at: MonotonicTime) ->
 
 // Takes back a listing that a checker didn't answer about, unless it has been edited. Any of the
 // `suspects` that were left unanswered may have caused the failure, so new ones go again in halves,
-// until the one at fault is alone. A recheck is put off until `recheck_at`. Returns true if it's
-// time to give up on the listing. A failure that `is_excused` doesn't count toward that.
+// until the one at fault is alone. A recheck is put off until `recheck_at`, but one that's owed
+// goes back to its place, to go alone. Returns true if it's time to give up on the listing. A
+// failure that `is_excused` doesn't count toward that.
 pub fn Catalog.put_back(
   edit self,
   sent: Listing,
@@ -667,7 +671,12 @@ pub fn Catalog.put_back(
       _ = @ahead.put(turn, sent.id)
       if suspects > 1 { return false }
     }
-    :rechecking => @rest(sent.id, recheck_at)
+    :rechecking(place) if is_owed(place, @cutoff) => {
+      entry.stage = :resting(place)
+      entry.retry_size = 1
+      _ = @resting.put(place, sent.id)
+    }
+    :rechecking(_) => @rest(sent.id, recheck_at)
     :waiting(_, _) | :resting(_) | :set_aside => return false
   }
 
@@ -698,6 +707,6 @@ pub fn Catalog.set_aside(edit self, id: Str) -> Purpose? {
       _ = @resting.remove(place)
       :recheck
     }
-    :checking(_, _) | :rechecking | :set_aside => none
+    :checking(_, _) | :rechecking(_) | :set_aside => none
   }
 }

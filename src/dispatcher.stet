@@ -685,12 +685,15 @@ fn pack(edit catalog: Catalog, limits: Limits, passed: Size, planned: Plan) -> B
   packed
 }
 
-// Takes up to `most` of the owed rechecks, as far as the first that doesn't fit.
+// Takes up to `most` of the owed rechecks, as far as the first that doesn't fit. One that a
+// checker has failed on goes alone.
 fn pack_owed(edit catalog: Catalog, limits: Limits, most: Size) -> Batch {
   var packed = Batch.new(limits)
   while packed.listings.size < most and catalog.first_owed() is some(listing) {
-    if not packed.add(listing) { break }
+    is_retry = catalog.retry_size(listing.id) is not none
+    if (is_retry and not packed.listings.is_empty()) or not packed.add(listing) { break }
     _ = catalog.start_recheck()
+    if is_retry { break }
   }
 
   packed

@@ -444,3 +444,36 @@ test "a recheck that's passed over after the input's end is owed only if it was 
   expect dispatcher.is_finished() == not is_due
   if is_due { expect dispatcher.sent(1s) == (0, ["large 1"]) }
 }
+
+test "a recheck that's out when the input ends is owed, and goes again before the rest" {
+  var dispatcher = timed([100ms])
+  dispatcher.owe(["v", "w", "x", "y", "z"])
+  dispatcher.post("a", 1, 0s)
+  expect dispatcher.sent(0s) == (0, ["a 1", "v 1", "w 1", "x 1"])
+  dispatcher.allow(0, ["a", "v"], 10ms)
+  dispatcher.post("b", 1, 10ms)
+  dispatcher.close_input(at(10ms))
+  dispatcher.note_exit(0, at(20ms))
+  expect dispatcher.next_step(at(70ms)) == :start(0)
+  dispatcher.hear(0, "ready", at(70ms))
+
+  batches: List<List<Str>> = [["b"], ["w"], ["x"], ["y", "z"]]
+  for ids in batches {
+    expect dispatcher.sent(70ms) == (0, ids.map(id => "{id} 1"))
+    dispatcher.allow(0, ids, 70ms)
+  }
+
+  expect dispatcher.is_finished()
+}
+
+test "owed rechecks go again longest due first, whichever checker failed first" {
+  var dispatcher = timed([100ms, 200ms, 300ms])
+  dispatcher.owe(["u", "v", "w", "x", "y", "z"])
+  dispatcher.close_input(at(0s))
+  expect dispatcher.sent(0s)?.0 == 0 and dispatcher.sent(0s)?.0 == 1
+  for index in each([0, 1], [1, 0]) { dispatcher.note_exit(index, at(0s)) }
+  for id in ["u", "v", "w", "x", "y", "z"] {
+    expect dispatcher.sent(0s) == (2, ["{id} 1"])
+    dispatcher.allow(2, [id], 0s)
+  }
+}

@@ -16,6 +16,7 @@ import ./wire
 // "stuck" hangs on every batch. "faulty" exits on every batch, and so does "tardy", which takes
 // half a second to load. "loading" works, but takes 2 s to load. "count" takes 200 ms to load, and
 // gives each batch's number as its reason. So does "count-again", which exits on its first batch.
+// "size" gives each batch's size as its reason.
 fn fake_checker(name: Str) -> u8 {
   if name == "broken" { return 7 }
   if name == "mute" { pause(24h) }
@@ -55,7 +56,8 @@ fn answer(name: Str, listings: [wire.Listing], batch: Int) {
     misbehave("crash")
   }
 
-  reason = if name.starts_with("count") { ",\"reason\":\"batch {batch}\"" } else { "" }
+  var reason = if name.starts_with("count") { ",\"reason\":\"batch {batch}\"" } else { "" }
+  if name == "size" { reason = ",\"reason\":\"one of {listings.size}\"" }
   if name is "faulty" | "tardy" { misbehave("crash") }
   if name == "flat" { io.print_error("batch of {listings.size}") }
   pause(time_taken(name, listings.size))
@@ -696,6 +698,34 @@ test "a batch of owed rechecks may take longer than the deadline" with scenarios
     run = run_command("--finish-rechecks --deadline 20ms --max-items 2 flat", input: input)
     expect run.stderr.starts_with("batch of 2\n".repeat(2) + "missed deadlines: 0 of 0 ")
     expect run.exit_code == 0 and run.stderr.contains("rechecks: 4 done, 0 given up")
+  })
+}
+
+test "an owed recheck that crashes every checker is left unchecked, and only that one"
+    with scenarios {
+  with_tool(() => {
+    input = lines(older(["a", "poison", "ivory", "d", "e"]))
+    run = run_command("--finish-rechecks --max-items 3 size", input: input)
+    expect run.stdout == lines([
+      line_for("a", 1, `,"verdict":"allowed","reason":"one of 1","recheck":true`),
+      line_for(
+        "poison",
+        1,
+        `,"verdict":"unchecked","reason":"checkers keep failing on it","recheck":true`,
+      ),
+      line_for("ivory", 1, `,"verdict":"prohibited","reason":"one of 1","recheck":true`),
+      line_for("d", 1, `,"verdict":"allowed","reason":"one of 2","recheck":true`),
+      line_for("e", 1, `,"verdict":"allowed","reason":"one of 2","recheck":true`),
+    ])
+
+    expect run.exit_code == 1 and run.stderr.contains("rechecks: 4 done, 1 given up")
+  })
+}
+
+test "an owed recheck isn't given up on while a good checker is loading" with scenarios {
+  with_tool(() => {
+    run = run_command("--finish-rechecks faulty loading", input: lines(older(["vase"])))
+    expect run.exit_code == 0 and run.stderr.contains("rechecks: 1 done, 0 given up")
   })
 }
 
