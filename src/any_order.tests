@@ -9,6 +9,7 @@ import ./plan { Policy }
 
 const deadline = 1s
 const timeout = 2s
+const recheck_after = 200ms
 const limits = Limits { max_items: 4, max_bytes: 200 }
 
 // A nameless listing's `seller` is its id. Without --share-by, every listing has the same.
@@ -32,6 +33,12 @@ data Wait {
 }
 
 fn Wait.is_retry(self) -> Bool { @retry_size is not none }
+
+// A listing's next recheck falls due between these times, which only differ if it was put off. It
+// `goes_alone` once a checker has failed on it while it was owed.
+data Recheck { earliest: Duration, latest: Duration, goes_alone: Bool = false, strikes: Int = 0 }
+
+fn due_at(time: Duration) -> Recheck { Recheck { earliest: time, latest: time } }
 
 // However they're packed, these listings take at least this many batches of up to `most_items`.
 fn fewest_batches(queue: [Wait], most_items: Int) -> Int {
@@ -75,6 +82,23 @@ type World {
   turns: Int = 0,
   served_since: Map<Text, Set<Text>> = Map(),  // Who's had a turn while each seller has waited.
   misses: Map<Text, Int> = Map(),
+  rechecks: Map<Text, Recheck> = Map(),
+  owed: Set<Text> = Set(),  // The rechecks that the run has to answer before it ends.
+}
+
+// The model doesn't know just when a recheck that was put off is due, so it waits until it's sure.
+fn World.end_input(edit self, finish_rechecks: Bool) {
+  if finish_rechecks {
+    while @rechecks.any((_, one) => one.earliest <= @now < one.latest) { @now += 10ms }
+    @owed = Set.of(@rechecks.keys().filter(id => @rechecks[id].latest <= @now))
+  }
+
+  @dispatcher.close_input(at(@now))
+}
+
+// The owed rechecks that no checker has.
+fn World.owed_unsent(self) -> List<Text> {
+  @owed.keys().filter(id => not @workers.any(one => one.in_hand.has(@latest[id])))
 }
 
 fn World.unsent(self, seller: Str) -> List<Text> {
@@ -140,7 +164,12 @@ fn World.post(edit self, posted: Posted, is_older: Bool) {
   is_known = @latest.has(posted.id)
   if @latest.get(posted.id) is some(known) and known.revision >= posted.revision { return }
   @latest[posted.id] = posted
-  if is_older and not is_known { return }
+  if is_older and not is_known {
+    @rechecks[posted.id] = due_at(@now)
+    return
+  }
+
+  _ = @rechecks.swap_remove(posted.id)
   if @waits.get(posted.id)?.is_sent == true { @drop_wait(posted.id) }
   Posted { seller, line, .. } = posted
   var wait = Wait { deadline: @now + deadline, bytes: line.size + 1, seller, read_as: @lines_made }
@@ -157,6 +186,7 @@ fn World.remove(edit self, posted: Posted) {
   @dispatcher.receive(posted.line, at(@now)) catch e { panic("{e.why}") }
   if @latest.get(posted.id) is some(known) and known.revision <= posted.revision {
     _ = @latest.swap_remove(posted.id)
+    _ = @rechecks.swap_remove(posted.id)
     @drop_wait(posted.id)
   }
 }
@@ -209,6 +239,16 @@ fn World.crash(edit self, checker: Size) {
       wait.retry_size = suspects.size.ceil_div(2)
       if suspects.size == 1 and not @workers.any(one => one.is_on_first_start) { wait.strikes += 1 }
     }
+
+    if @latest.get(lost.id) == lost and edit @rechecks.get(lost.id) is some(recheck) {
+      if not @workers.any(one => one.is_on_first_start) { recheck.strikes += 1 }
+      if @owed.has(lost.id) {
+        recheck.goes_alone = true
+      } else {
+        recheck.earliest = @now
+        recheck.latest = @now + recheck_after
+      }
+    }
   }
 }
 
@@ -241,6 +281,11 @@ fn World.check_sleep(self, until: MonotonicTime?) {
   wake = if until is some(time) { time - at(0s) } else { forever }
   expect wake > @now
   expect @workers.all(one => one.in_hand.is_empty() or wake <= one.sent + timeout)
+
+  // Only the pause keeps an idle checker from the owed rechecks, once every seller has an answer.
+  if @waits.is_empty() and @workers.any(one => one.is_up and one.in_hand.is_empty()) {
+    expect @owed_unsent().is_empty() or wake <= @no_rechecks_until
+  }
 
   queue = @waits.values().filter(wait => not wait.is_sent)
   earliest = queue.map(wait => wait.deadline).min() else return
@@ -286,11 +331,19 @@ fn World.check_batch(edit self, checker: Size, text: Str) {
       if wait.turn is none { @take_turn(posted.id) }
       @waits[posted.id].is_sent = true
     } else {
+      recheck = @rechecks[posted.id]
+      expect recheck.earliest <= @now
+      if recheck.goes_alone {
+        expect lines.size == 1
+      } else {
+        expect not @owed_unsent().any(id => @rechecks[id].goes_alone)
+      }
+
       has_recheck = true
     }
   }
 
-  expect not deadlines.is_empty()
+  if deadlines.is_empty() { return @check_recheck_batch(@workers[checker], text.size) }
 
   if is_barred {
     expect @workers[checker].in_hand.any(one => @waits.get(one.id)?.retry_size is none)
@@ -310,6 +363,19 @@ fn World.check_batch(edit self, checker: Size, text: Str) {
   }
 }
 
+fn World.check_recheck_batch(self, worker: Worker, bytes: Size) {
+  expect @waits.is_empty() and @now >= @no_rechecks_until
+  expect worker.in_hand.all(one => @owed.has(one.id))
+  expect worker.is_sound() or not @workers.any(one => one.is_sound() and one.in_hand.is_empty())
+
+  // It has a reason to be no larger.
+  left = @owed_unsent()
+  expect left.is_empty()
+    or worker.size == worker.most_items()
+    or @rechecks[worker.in_hand[0].id].goes_alone
+    or left.any(id => bytes + @latest[id].line.size + 1 > 200)
+}
+
 fn World.check_reports(edit self) {
   for report in @dispatcher.take_reports() {
     latest = @latest.get(report.id) else panic("it was removed")
@@ -317,7 +383,11 @@ fn World.check_reports(edit self) {
     if report.verdict == :prohibited { expect report.reason == latest.line.replace("\"", "'") }
 
     wait = @waits.swap_remove(report.id) else {
+      recheck = @rechecks.swap_remove(report.id) else panic("it was given up on")
       expect report.recheck == true
+      expect (report.verdict == :unchecked) == (recheck.strikes == 3 or latest.line.size + 2 > 200)
+      if report.verdict != :unchecked { @rechecks[report.id] = due_at(@now + recheck_after) }
+      _ = @owed.swap_remove(report.id)
       continue
     }
 
@@ -325,6 +395,7 @@ fn World.check_reports(edit self) {
     expect report.late_ms
       == if @now > wait.deadline { some((@now - wait.deadline).ms()) } else { none }
     expect (report.verdict == :unchecked) == (wait.strikes == 3 or latest.line.size + 2 > 200)
+    if report.verdict != :unchecked { @rechecks[report.id] = due_at(@now + recheck_after) }
     if @now > wait.deadline and report.verdict != :unchecked { @no_rechecks_until = @now + 30s }
     if @now > wait.deadline or report.verdict == :unchecked { @miss(wait) } else { @on_time += 1 }
   }
@@ -338,6 +409,7 @@ fn World.act(edit self, edit rng: random.Rng) {
   checker = rng.below(2)
   held = @workers[checker].in_hand.size
   match rng.below(20) {
+    0..=5 if not @dispatcher.is_input_open => {}
     0..=3 => @post(@make(id, revision, padding, "posted", by), false)
     4 => @post(@make(id, revision, padding, "older", by), true)
     5 => @remove(@make(id, revision, 0, "removed", by))
@@ -354,8 +426,9 @@ fn World.act(edit self, edit rng: random.Rng) {
 
 test "whatever happens, each seller gets one answer, about the latest revision" (seed: u32) {
   share_by: Text? = each(none, some("s"))
+  finish_rechecks = each(false, true)
   policy = Policy { limits, deadline, timeout }
-  dispatcher = Dispatcher.new(Settings { policy, recheck_after: 200ms, share_by }, 2)
+  dispatcher = Dispatcher.new(Settings { policy, recheck_after, share_by, finish_rechecks }, 2)
   var world = World { dispatcher, is_sharing: share_by is not none }, rng = random.new(seed)
   for edit worker in world.workers {
     worker.is_slow_to_load = rng.below(3) == 0
@@ -368,8 +441,14 @@ test "whatever happens, each seller gets one answer, about the latest revision" 
     world.check_summary()
   }
 
-  // The input ends, and the checkers behave from then on.
-  world.dispatcher.close_input(at(world.now))
+  world.end_input(finish_rechecks)
+  for _ in 0..rng.below(300) {
+    if world.dispatcher.is_finished() { break }
+    world.act(edit rng)
+    world.catch_up()
+  }
+
+  // The checkers behave from now on.
   while not world.dispatcher.is_finished() {
     expect world.now < 1h
     world.now += 100ms
@@ -382,7 +461,7 @@ test "whatever happens, each seller gets one answer, about the latest revision" 
   }
 
   summary = world.dispatcher.summary
-  expect world.waits.is_empty()
+  expect world.waits.is_empty() and world.owed.is_empty()
   expect summary.missed() == world.missed and summary.on_time == world.on_time
   expect summary.superseded == world.superseded
   world.check_summary()
