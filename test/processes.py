@@ -36,8 +36,8 @@ with open("checker.py", "w") as file:
 WRAPPED = shlex.join(["sh", "-c", f"{shlex.quote(sys.executable)} checker.py; exit $?"])
 
 
-def listing(id, text="chair", revision=1):
-    return (json.dumps({"id": id, "revision": revision, "text": text}) + "\n").encode()
+def listing(id, text="chair", revision=1, **rest):
+    return (json.dumps({"id": id, "revision": revision, "text": text, **rest}) + "\n").encode()
 
 
 def start(*arguments):
@@ -98,6 +98,18 @@ def many_listings_keep_to_the_limits():
     assert len(reports) == len({report["id"] for report in reports}) == count
     assert max(items for items, _ in batches()) == 50
     assert 6500 < max(size for _, size in batches()) <= 7000
+
+
+def many_rechecks_are_each_finished_once():
+    count = 100_000
+    room = (1 << 20) - len(listing("fits", "", event="older")) - 1
+    process = start("--finish-rechecks", "--recheck-after", "1ms", WRAPPED, WRAPPED)
+    lines = [listing(f"n{n}", "die" * (n == 5000), event="older") for n in range(count)]
+    reports, err = finish(process, b"".join(lines) + listing("fits", "x" * room, event="older"))
+    assert process.returncode == 1 and f"rechecks: {count} done, 1 given up" in err
+    assert len(reports) == len({report["id"] for report in reports}) == count + 1
+    assert [one["id"] for one in reports if one["verdict"] != "allowed"] == ["n5000"]
+    assert max(items for items, _ in batches()) == 64 and (1, 1 << 20) in batches()
 
 
 def the_largest_listing_fills_a_batch_exactly():
@@ -209,6 +221,7 @@ def input_that_cannot_be_read_is_not_taken_for_its_end():
 
 
 many_listings_keep_to_the_limits()
+many_rechecks_are_each_finished_once()
 the_largest_listing_fills_a_batch_exactly()
 a_stalled_reader_holds_up_no_batch()
 a_signal_loses_no_verdict_that_is_waiting_for_its_reader()
