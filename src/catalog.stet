@@ -107,6 +107,7 @@ pub type Catalog {
   }
   // Nothing but sending a listing uses a turn, or sends a seller who's waiting to the back.
   claim every method except [start_new] { @turns.keeps_line(old @turns) }
+  claim every method except [set_cutoff] { @cutoff == old @cutoff }
 
 // A seller who's owed an answer, and by when.
 pub data Wait { seller: Seller, deadline: MonotonicTime }
@@ -135,6 +136,13 @@ pub spec fn Catalog.is_out(self, id: Str) -> Bool {
 // The deadline of a listing whose seller is waiting for an answer.
 pub spec fn Catalog.deadline(self, id: Str) -> MonotonicTime? {
   if @stage(id) is some(:waiting(place, _) | :checking(place, _)) { place.0 } else { none }
+}
+
+// Whether a listing's recheck fell due by the cutoff, and has had no answer.
+pub spec fn Catalog.owes(self, id: Str) -> Bool {
+  @stage(id) is some(:resting(place) | :rechecking(place))
+    and @cutoff is some(time)
+    and place.0 <= time
 }
 
 // How many sellers are still waiting for an answer after their deadlines.
@@ -552,6 +560,11 @@ fn is_owed(place: Place, cutoff: MonotonicTime?) -> Bool {
 
 // The listing that's first in line for a recheck, if that's owed.
 pub fn Catalog.first_owed(self) -> read Listing? {
+  claim if result is some(listing) { @recheck_queue().first() == listing and @owes(listing.id) }
+  claim if result is none {
+    every id: Text { not (@owes(id) and @is_resting(id)) }
+  }
+
   first = try @resting.first()
   if not is_owed(first.key, @cutoff) { return none }
   entry_of(@entries, first.value).listing
@@ -580,6 +593,7 @@ pub fn Catalog.start_recheck(edit self) -> Listing? {
   }
 
   claim every id: Text { @strikes(id) == (old self).strikes(id) }
+  claim every id: Text { @owes(id) == (old self).owes(id) }
 
   first = try @resting.pop_first()
   edit entry = entry_of(edit @entries, first.value)

@@ -42,8 +42,13 @@ pub type Dispatcher {
       any one in @checkers { one.owed(id) == @catalog.latest(id) }
     }
   }
+  claim if @catalog.cutoff is not none { @finish_rechecks and not @is_input_open }
   // The limits and times that the other claims go by never change.
-  claim every method { @policy == old @policy and @share_by == old @share_by }
+  claim every method {
+    @policy == old @policy
+      and @share_by == old @share_by
+      and @finish_rechecks == old @finish_rechecks
+  }
   // Only a line of input begins a wait, or ends one with no answer. `receive` says how.
   claim every method except [receive, submit, add_older, remove, announce, take_reports] {
     @loses_nothing(old self)
@@ -78,6 +83,7 @@ pub type Step =
 pub fn Dispatcher.new(settings: Settings, checker_count: Size) -> Dispatcher {
   // The claims go by the limits and times that were asked for.
   claim result.policy == settings.policy and result.share_by == settings.share_by
+  claim result.finish_rechecks == settings.finish_rechecks
   claim every one in result.checkers { one.is_on_first_start }
 
   Settings { policy, recheck_after, share_by, finish_rechecks } = settings
@@ -397,7 +403,10 @@ pub fn Dispatcher.next_step(edit self, now: MonotonicTime) -> Step {
   claim if result is :send(index, packed) { (old self).may_retry_on(index, packed) }
 
   // Rechecks make no new listing late, and nor does holding back a batch that could go now.
-  claim if result is :send(index, packed) { (old self).may_recheck(index, packed, now) }
+  claim if result is :send(index, packed) {
+    (old self).may_recheck(index, packed, now) or (old self).may_finish(packed)
+  }
+
   claim if result is :sleep(until) and any one in @checkers { @could_send_to(one) } {
     until is some(time) and @may_hold(time)
   }
@@ -523,12 +532,21 @@ fn Dispatcher.next_batch(edit self, now: MonotonicTime) -> Step {
 
 // Whether a recheck is owed, and every new listing has its answer.
 fn Dispatcher.has_only_rechecks_left(self) -> Bool {
+  claim result == (@has_answered_sellers() and @catalog.first_owed() is not none)
+
   @catalog.waiting_count() == 0
     and @catalog.first_owed() is not none
     and not @checkers.any(one => one.owes_any(id => @catalog.is_checking(id)))
 }
 
 fn Dispatcher.next_recheck_batch(edit self, now: MonotonicTime) -> Step {
+  claim if result is :send(index, packed) {
+    (old self).may_take((old self).checkers[index], packed.listings.size)
+  }
+
+  claim if result is :send(index, _) { (old self).may_choose(index, now) }
+  claim if result is :sleep(_) { identical(self, old self) }
+
   if not @checkers.any(one => one.is_idle()) { return :sleep(none) }
   if @paused_until(now) is some(time) { return :sleep(time) }
 
@@ -625,7 +643,7 @@ fn pack(edit catalog: Catalog, limits: Limits, passed: Size, planned: Plan) -> B
   claim result.listings
     == (old catalog).queue()[passed..passed + planned.new]
       + (old catalog).recheck_queue()[..planned.rechecks]
-  claim result.limits == limits
+  claim result.limits == limits and catalog.cutoff == (old catalog).cutoff
   claim every id: Text { catalog.strikes(id) == (old catalog).strikes(id) }
   claim catalog.recheck_queue() == (old catalog).recheck_queue()[planned.rechecks..]
   claim every listing in result.listings { catalog.is_out(listing.id) }
@@ -685,11 +703,32 @@ fn pack(edit catalog: Catalog, limits: Limits, passed: Size, planned: Plan) -> B
   packed
 }
 
+// Whether these owed rechecks are now out, and no other listing has changed.
+spec fn has_handed_out(catalog: Catalog, listings: [Listing], was: Catalog) -> Bool {
+  catalog.cutoff == was.cutoff
+    and every one in listings {
+      was.owes(one.id) and catalog.is_out(one.id) and catalog.latest(one.id) == one
+    }
+    and every id: Text {
+      catalog.latest(id) == was.latest(id)
+        and catalog.deadline(id) == was.deadline(id)
+        and catalog.strikes(id) == was.strikes(id)
+        and catalog.owes(id) == was.owes(id)
+        and (catalog.stage(id) == was.stage(id) or listings.any(one => one.id == id))
+    }
+}
+
 // Takes up to `most` of the owed rechecks, as far as the first that doesn't fit. One that a
 // checker has failed on goes alone.
 fn pack_owed(edit catalog: Catalog, limits: Limits, most: Size) -> Batch {
+  claim result.limits == limits and result.listings.size <= most
+  claim has_handed_out(catalog, result.listings, old catalog)
+
   var packed = Batch.new(limits)
   while packed.listings.size < most and catalog.first_owed() is some(listing) {
+    invariant packed.limits == limits and packed.listings.size <= most
+    invariant has_handed_out(catalog, packed.listings, old catalog)
+
     is_retry = catalog.retry_size(listing.id) is not none
     if (is_retry and not packed.listings.is_empty()) or not packed.add(listing) { break }
     _ = catalog.start_recheck()

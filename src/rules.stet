@@ -199,6 +199,18 @@ spec fn Dispatcher.may_recheck(self, index: Size, packed: Batch, now: MonotonicT
       and cost.estimate(packed.listings.size) <= @policy.timeout)
 }
 
+spec fn Dispatcher.has_answered_sellers(self) -> Bool {
+  every id: Text { @catalog.deadline(id) is none }
+}
+
+// Whether a batch has only owed rechecks, and there's no seller left for it to hold up.
+spec fn Dispatcher.may_finish(self, packed: Batch) -> Bool {
+  @finish_rechecks
+    and not @is_input_open
+    and @has_answered_sellers()
+    and every listing in packed.listings { @catalog.owes(listing.id) }
+}
+
 // Whether a batch has only new listings, and leaves the rechecks in their order in `after`, if a
 // verdict came out late less than 30 deadlines ago.
 spec fn Dispatcher.respects_pause(self, packed: Batch, after: Catalog, now: MonotonicTime) -> Bool {
