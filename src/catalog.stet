@@ -138,12 +138,12 @@ pub spec fn Catalog.deadline(self, id: Str) -> MonotonicTime? {
   if @stage(id) is some(:waiting(place, _) | :checking(place, _)) { place.0 } else { none }
 }
 
-// Whether a listing's recheck fell due by the cutoff, and has had no answer.
-pub spec fn Catalog.owes(self, id: Str) -> Bool {
-  @stage(id) is some(:resting(place) | :rechecking(place))
-    and @cutoff is some(time)
-    and place.0 <= time
+// Whether a listing's recheck fell due by this time, and has had no answer.
+pub spec fn Catalog.is_due(self, id: Str, time: MonotonicTime) -> Bool {
+  @stage(id) is some(:resting(place) | :rechecking(place)) and place.0 <= time
 }
+
+pub spec fn Catalog.owes(self, id: Str) -> Bool { @cutoff is some(time) and @is_due(id, time) }
 
 // How many sellers are still waiting for an answer after their deadlines.
 pub spec fn Catalog.count_overdue(self, now: MonotonicTime) -> Int {
@@ -610,6 +610,9 @@ pub fn Catalog.pass_over(edit self, now: MonotonicTime) {
   }
 
   claim every id: Text { @strikes(id) == (old self).strikes(id) }
+  claim every id: Text {
+    if (old self).owes(id) { @owes(id) }
+  }
 
   first = @resting.first() else return
   @rest(
@@ -672,6 +675,7 @@ pub fn Catalog.put_back(
   claim @differs_only_in(sent.id, old self) and @deadline(sent.id) == (old self).deadline(sent.id)
   claim if @is_out(sent.id) { (old self).is_out(sent.id) and @latest(sent.id) != sent }
   claim if result { @latest(sent.id) == sent and @is_queued(sent.id) }
+  claim if (old self).owes(sent.id) { @owes(sent.id) }
   claim if is_excused {
     not result and every id: Text { @strikes(id) == (old self).strikes(id) }
   }

@@ -42,7 +42,11 @@ pub type Dispatcher {
       any one in @checkers { one.owed(id) == @catalog.latest(id) }
     }
   }
+  // Rechecks are only owed with --finish-rechecks, and go by the time when the input ended.
   claim if @catalog.cutoff is not none { @finish_rechecks and not @is_input_open }
+  claim every method except [close_input, drop_rechecks, abandon] {
+    @catalog.cutoff == old @catalog.cutoff
+  }
   // The limits and times that the other claims go by never change.
   claim every method {
     @policy == old @policy
@@ -53,6 +57,17 @@ pub type Dispatcher {
   claim every method except [receive, submit, add_older, remove, announce, take_reports] {
     @loses_nothing(old self)
   }
+  // An owed recheck is only dropped by `drop_rechecks` or `abandon`. The other exceptions take a
+  // line, which comes before anything is owed, or hand over reports.
+  claim every method except [
+    drop_rechecks,
+    abandon,
+    receive,
+    submit,
+    add_older,
+    remove,
+    take_reports,
+  ] { @drops_no_recheck(old self) }
   // Only a checker's answer leads to a verdict of allowed or prohibited.
   claim every method except [hear, announce, take_reports] { @adds_no_verdict(old self) }
   // And only that begins a pause in the rechecks. Nothing cuts one short.
@@ -195,6 +210,13 @@ fn Dispatcher.note_arrival(edit self, now: MonotonicTime) {
 
 // No more listings will come, so those that are waiting needn't wait for company.
 pub fn Dispatcher.close_input(edit self, now: MonotonicTime) {
+  // With --finish-rechecks, the run now owes just the rechecks that are due.
+  claim if old @is_input_open {
+    every id: Text {
+      @catalog.owes(id) == (@finish_rechecks and (old @catalog).is_due(id, now))
+    }
+  }
+
   if @is_input_open and @finish_rechecks { @catalog.set_cutoff(now) }
   @is_input_open = false
 }
@@ -206,6 +228,11 @@ pub fn Dispatcher.is_finished(self) -> Bool {
   // The run doesn't end while any seller is waiting for an answer.
   claim if result {
     every id: Text { @catalog.deadline(id) is none }
+  }
+
+  // Or while a recheck is owed.
+  claim if result {
+    every id: Text { not @catalog.owes(id) }
   }
 
   not @is_input_open
@@ -313,6 +340,7 @@ pub fn Dispatcher.dismiss(edit self, index: Size, now: MonotonicTime) {
   unanswered = @checkers[index].unanswered()
   for position, listing in unanswered {
     invariant @loses_nothing(old self) and @adds_no_verdict(old self)
+    invariant @drops_no_recheck(old self)
     invariant if is_excused { @blames_nobody(old self) }
     invariant every done in unanswered[..position] {
       not @catalog.is_out(done.id) or @catalog.latest(done.id) != done
@@ -417,6 +445,13 @@ pub fn Dispatcher.next_step(edit self, now: MonotonicTime) -> Step {
   // While a seller is waiting, it only sleeps with no alarm if all the checkers are being killed.
   claim if result is :sleep(none) and any id: Text { @catalog.deadline(id) is not none } {
     every one in @checkers { one.is_stopping() }
+  }
+
+  // Nothing but the pause keeps an idle checker from the owed rechecks, once sellers are answered.
+  claim if result is :sleep(until) and @could_finish() {
+    @last_late_verdict is some(late)
+      and until is some(time)
+      and time <= late + @policy.deadline * 30
   }
 
   // It never sleeps through the time when a checker that hangs has to be replaced.
@@ -645,6 +680,7 @@ fn pack(edit catalog: Catalog, limits: Limits, passed: Size, planned: Plan) -> B
       + (old catalog).recheck_queue()[..planned.rechecks]
   claim result.limits == limits and catalog.cutoff == (old catalog).cutoff
   claim every id: Text { catalog.strikes(id) == (old catalog).strikes(id) }
+  claim every id: Text { catalog.owes(id) == (old catalog).owes(id) }
   claim catalog.recheck_queue() == (old catalog).recheck_queue()[planned.rechecks..]
   claim every listing in result.listings { catalog.is_out(listing.id) }
   claim every listing in result.listings { catalog.latest(listing.id) == listing }
@@ -662,6 +698,7 @@ fn pack(edit catalog: Catalog, limits: Limits, passed: Size, planned: Plan) -> B
   for at, listing in chosen {
     invariant every done in chosen[..at] { catalog.is_out(done.id) }
     invariant every id: Text { catalog.strikes(id) == (old catalog).strikes(id) }
+    invariant every id: Text { catalog.owes(id) == (old catalog).owes(id) }
     invariant every left in chosen[at..] { catalog.stage(left.id) == (old catalog).stage(left.id) }
     invariant catalog.turn_order()
       == (old catalog).turn_order()[max(passed + at - (old catalog).count_ahead(), 0)..]
@@ -678,6 +715,7 @@ fn pack(edit catalog: Catalog, limits: Limits, passed: Size, planned: Plan) -> B
     invariant every done in chosen { catalog.is_out(done.id) }
     invariant every id: Text { catalog.strikes(id) == (old catalog).strikes(id) }
 
+    invariant every id: Text { catalog.owes(id) == (old catalog).owes(id) }
     invariant catalog.recheck_queue() == (old catalog).recheck_queue()[count..]
     invariant chosen
       == (old catalog).queue()[passed..passed + planned.new]

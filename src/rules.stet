@@ -25,6 +25,19 @@ spec fn Dispatcher.accounts_for(self, id: Str, was: Dispatcher) -> Bool {
     }
 }
 
+// Whether each recheck that was owed still is, unless it has been given an answer.
+spec fn Dispatcher.drops_no_recheck(self, was: Dispatcher) -> Bool {
+  every id: Text {
+    if was.catalog.owes(id) {
+      @catalog.owes(id) or @recheck_answers(id) > was.recheck_answers(id)
+    }
+  }
+}
+
+spec fn Dispatcher.recheck_answers(self, id: Str) -> Int {
+  @reports.count(report => report.id == id and report.recheck == true)
+}
+
 // Whether the earlier reports are still there, and each later one names the latest revision.
 spec fn Dispatcher.only_adds_reports(self, was: Dispatcher) -> Bool {
   was.reports.is_prefix_of(@reports) and every at in was.reports.size..@reports.size {
@@ -209,6 +222,13 @@ spec fn Dispatcher.may_finish(self, packed: Batch) -> Bool {
     and not @is_input_open
     and @has_answered_sellers()
     and every listing in packed.listings { @catalog.owes(listing.id) }
+}
+
+// Whether an owed recheck is waiting, with no seller before it, and a checker is idle.
+spec fn Dispatcher.could_finish(self) -> Bool {
+  @has_answered_sellers()
+    and @checkers.any(one => one.is_idle())
+    and any id: Text { @catalog.owes(id) and @catalog.is_resting(id) }
 }
 
 // Whether a batch has only new listings, and leaves the rechecks in their order in `after`, if a
