@@ -46,10 +46,22 @@ spec fn Stage.turn(self) -> Int? {
   }
 }
 
+spec fn Stage.deadline(self) -> MonotonicTime? {
+  if self is :waiting(place, _) | :checking(place, _) { place.0 } else { none }
+}
+
+// Whether a new listing has had its turn before another, whose deadline is earlier.
+spec fn Stage.has_overtaken(self, other: Stage) -> Bool {
+  turn = @turn() else return false
+  if other.turn() is some(others_turn) and others_turn <= turn { return false }
+  @deadline() is some(deadline) and other.deadline() is some(earlier) and earlier < deadline
+}
+
 type Entry { listing: Listing, stage: Stage, retry_size: Positive? = none, strikes: Int = 0 }
 
 // The queue of new listings is those that are `ahead`, having had their turns, and then `turns`.
 // A recheck that fell due by the `cutoff` is owed: the run has to answer it before it ends.
+// The new listings `came_in_order` if none had a seller, or a deadline before the one before it.
 pub type Catalog {
   entries: Map<Text, Entry> = Map(),
   ahead: SortedMap<Int, Text> = SortedMap.new(),
@@ -57,6 +69,8 @@ pub type Catalog {
   resting: SortedMap<Place, Text> = SortedMap.new(),
   last_serial: Int = 0,
   pub readonly cutoff: MonotonicTime? = none,
+  pub readonly last_deadline: ProofOnly<MonotonicTime> = proof_only(MonotonicTime.distant_past()),
+  pub readonly came_in_order: ProofOnly<Bool> = proof_only(true),
 }
   claim every id, entry in @entries { entry.listing.id == id }
   claim @ahead.is_valid() and @resting.is_valid()
@@ -104,6 +118,21 @@ pub type Catalog {
     every other_id, other in @entries {
       if entry.stage.turn() is some(turn) and other.stage.turn() == turn { id == other_id }
     }
+  }
+  // Listings that came in order have their turns in that order, so retries go by their deadlines
+  // too.
+  claim every _, entry in @entries {
+    if @came_in_order and entry.stage.deadline() is some(deadline) {
+      entry.listing.seller == :market and deadline <= @last_deadline
+    }
+  }
+  claim every _, entry in @entries {
+    every _, other in @entries {
+      if @came_in_order { not entry.stage.has_overtaken(other.stage) }
+    }
+  }
+  claim every method except [submit] {
+    @came_in_order == old @came_in_order and @last_deadline == old @last_deadline
   }
   // Nothing but sending a listing uses a turn, or sends a seller who's waiting to the back.
   claim every method except [start_new] { @turns.keeps_line(old @turns) }
@@ -220,6 +249,50 @@ pub spec fn Catalog.queue(self) -> List<Listing> {
   @queued_ids().map(id => listing_in(@entries, id))
 }
 
+spec fn Catalog.is_no_later(self, id: Str, other: Str) -> Bool {
+  @deadline(id) is some(deadline) and @deadline(other) is some(others) and deadline <= others
+}
+
+// Whether no new listing that's waiting, retry or not, has an earlier deadline than the first.
+pub spec fn Catalog.is_earliest_first(self) -> Bool {
+  every listing in @queue() { @is_no_later(@queue()[0].id, listing.id) }
+}
+
+pub proof fn Catalog.order_is_kept(self) {
+  require @came_in_order
+  claim @is_earliest_first()
+
+  prove every listing in @queue() { @is_no_later(@queue()[0].id, listing.id) } by {
+    if @ahead.size > 0 {
+      prove @queue()[0].id == @ahead.entries()[0].value by { unfold @queued_ids() }
+      @first_ahead_is_earliest(listing.id)
+    } else {
+      prove @queue()[0].id == @turns.order()[0]
+      @first_turn_is_earliest(listing.id)
+    }
+  }
+}
+
+proof fn Catalog.first_ahead_is_earliest(self, id: Text) {
+  require @came_in_order and @is_waiting(id) and @ahead.size > 0
+  claim @is_no_later(@ahead.entries()[0].value, id)
+
+  first = @ahead.entries()[0]
+  prove if @entries[id].stage.turn() is some(turn) { first.key < turn or first.value == id }
+  prove not @entries[first.value].stage.has_overtaken(@entries[id].stage)
+}
+
+proof fn Catalog.first_turn_is_earliest(self, id: Text) {
+  require @came_in_order and @is_waiting(id) and @ahead.size == 0 and @turns.size > 0
+  claim @is_no_later(@turns.order()[0], id)
+
+  @turns.next_is_earliest()
+  prove @stage(id) is some(:waiting(place, none)) and @turns.get(:market, place) == id
+  prove @turns.next() is some((seller, at))
+    and seller == :market
+    and @stage(@turns.order()[0]) == :waiting(at, none)
+}
+
 spec fn listing_in(entries: Map<Text, Entry>, id: Text) -> Listing {
   if id.size <= Size.max_items() and entries.get(id) is some(entry) { return entry.listing }
   Listing { id: "", revision: 0, line: "" }
@@ -304,6 +377,13 @@ pub fn Catalog.submit(edit self, listing: Listing, deadline: MonotonicTime) -> A
       and known.revision >= listing.revision
       and not (known == listing and (old self).stage(listing.id) == :set_aside))
 
+  claim @last_deadline == deadline
+  claim @came_in_order
+    == (old @came_in_order and listing.seller == :market and old @last_deadline <= deadline)
+
+  @came_in_order =
+    proof_only(@came_in_order and listing.seller == :market and @last_deadline <= deadline)
+  @last_deadline = proof_only(deadline)
   var admission = Admission.queued
   if edit @entries.get(listing.id) is some(known) {
     if listing.revision < known.listing.revision { return :outdated }
@@ -334,7 +414,7 @@ pub fn Catalog.submit(edit self, listing: Listing, deadline: MonotonicTime) -> A
 
 // An edit keeps its place, unless it names another seller. Then it goes among theirs.
 fn Catalog.replace_waiting(edit self, listing: Listing) {
-  proved require @is_waiting(listing.id)
+  proved require @is_waiting(listing.id) and if @came_in_order { listing.seller == :market }
   claim @latest(listing.id) == listing and @is_waiting(listing.id) and @is_blameless(listing.id)
   claim @deadline(listing.id) == (old self).deadline(listing.id)
   claim @differs_only_in(listing.id, old self)

@@ -21,7 +21,8 @@ pub data Settings {
   finish_rechecks: Bool = false,
 }
 
-// Checkers are known by their position in `checkers`.
+// Checkers are known by their position in `checkers`. For the claims, the clock has gone back if a
+// listing was ever posted at an earlier time than the one before it.
 pub type Dispatcher {
   policy: Policy,
   recheck_after: Duration,
@@ -35,12 +36,21 @@ pub type Dispatcher {
   reports: List<Report> = [],
   pub readonly is_input_open: Bool = true,
   pub readonly summary: Summary = Summary.new(),
+  last_posted: ProofOnly<MonotonicTime> = proof_only(MonotonicTime.distant_past()),
+  has_clock_gone_back: ProofOnly<Bool> = proof_only(false),
 }
   // A listing that has left the queues is with a checker, which owes an answer about it.
   claim every id: Text {
     if @catalog.is_out(id) {
       any one in @checkers { one.owed(id) == @catalog.latest(id) }
     }
+  }
+  // `earliest_deadline_is_first` follows from this.
+  claim if @share_by is none and not @has_clock_gone_back {
+    @catalog.came_in_order and @catalog.last_deadline <= @last_posted + @policy.deadline
+  }
+  claim every method except [receive, submit, add_older] {
+    @last_posted == old @last_posted and @has_clock_gone_back == old @has_clock_gone_back
   }
   // Rechecks are only owed with --finish-rechecks, and go by the time when the input ended.
   claim if @catalog.cutoff is not none { @finish_rechecks and not @is_input_open }
@@ -89,6 +99,14 @@ pub type Dispatcher {
     if (old self).awaits_a_first_start() { @blames_nobody(old self) }
   }
 
+// Without --share-by, the front of the queue always has the earliest deadline, retries included.
+pub proof fn Dispatcher.earliest_deadline_is_first(self) {
+  require @share_by is none and not @has_clock_gone_back
+  claim @catalog.is_earliest_first()
+
+  @catalog.order_is_kept()
+}
+
 pub type Step =
   | send(checker: Size, Batch)
   | start(checker: Size)
@@ -98,7 +116,7 @@ pub type Step =
 pub fn Dispatcher.new(settings: Settings, checker_count: Size) -> Dispatcher {
   // The claims go by the limits and times that were asked for.
   claim result.policy == settings.policy and result.share_by == settings.share_by
-  claim result.finish_rechecks == settings.finish_rechecks
+  claim result.finish_rechecks == settings.finish_rechecks and not result.has_clock_gone_back
   claim every one in result.checkers { one.is_on_first_start }
 
   Settings { policy, recheck_after, share_by, finish_rechecks } = settings
@@ -128,6 +146,8 @@ pub fn Dispatcher.receive(edit self, line: [u8], now: MonotonicTime) {
   claim if succeeds and not line.trim().is_empty() { wire.parse_input(line, @share_by) succeeds }
   claim if fails or line.trim().is_empty() { @loses_nothing(old self) }
 
+  claim @follows_clock(now, old self)
+
   if line.trim().is_empty() { return }
   {
     (event, listing) = wire.parse_input(line, @share_by)
@@ -144,6 +164,8 @@ pub fn Dispatcher.receive(edit self, line: [u8], now: MonotonicTime) {
 
 // A revision that's later than the known one is an edit, whatever its line calls it.
 fn Dispatcher.add_older(edit self, listing: Listing, now: MonotonicTime) {
+  proved require if @share_by is none { listing.seller == :market }
+  claim @follows_clock(now, old self)
   claim succeeds and @has_received(:older, listing, now, old self)
 
   if @catalog.latest(listing.id) is some(known) {
@@ -166,11 +188,15 @@ fn Dispatcher.remove(edit self, listing: Listing, now: MonotonicTime) {
 }
 
 fn Dispatcher.submit(edit self, listing: Listing, now: MonotonicTime) {
+  proved require if @share_by is none { listing.seller == :market }
+  claim @follows_clock(now, old self)
   claim @has_received(:posted, listing, now, old self)
   claim if fails {
     (old @catalog).latest(listing.id)?.revision == listing.revision and @loses_nothing(old self)
   }
 
+  @has_clock_gone_back = proof_only(@has_clock_gone_back or now < @last_posted)
+  @last_posted = proof_only(now)
   match @catalog.submit(listing, now + @policy.deadline) {
     :queued => @note_arrival(now)
     :overtook(wait) => {

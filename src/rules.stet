@@ -82,6 +82,12 @@ spec fn repeats(report: Report, answer: Answer) -> Bool {
     and report.reason == answer.reason
 }
 
+// Whether the clock only counts as having gone back if `now` is before a time that it gave earlier.
+spec fn Dispatcher.follows_clock(self, now: MonotonicTime, was: Dispatcher) -> Bool {
+  (@last_posted == now or @last_posted == was.last_posted)
+    and if @has_clock_gone_back { was.has_clock_gone_back or now < was.last_posted }
+}
+
 spec fn Dispatcher.fits(self, listing: Listing) -> Bool {
   listing.line.size + 2 <= @policy.limits.max_bytes
 }

@@ -74,6 +74,13 @@ pub spec fn Turns.order(self) -> [Text] {
 // Whose turn is next, and for which listing.
 pub spec fn Turns.next(self) -> (Seller, Place)? { @spot(0, 0) }
 
+pub proof fn Turns.next_is_earliest(self) {
+  require @size > 0
+  claim @next() is some((seller, place))
+    and @get(seller, place) == @order()[0]
+    and every other: Place { @get(seller, other) is none or place <= other }
+}
+
 proof fn counts_once(sellers: [Seller], seller: Seller) {
   require sellers.all_distinct(one => one)
   claim sellers.count_of(seller) == if sellers.has(seller) { 1 } else { 0 }

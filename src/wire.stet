@@ -29,6 +29,7 @@ Header is Json
 // `share_by` is the field that has the seller, if there's one.
 pub fn parse_input(line: [u8], share_by: Str? = none) -> (Event, Listing) {
   claim if succeeds { result.1.line.bytes == line }
+  claim if succeeds and share_by is none { result.1.seller == :market }
 
   text = line.utf8() else fail BadLine { why: "it isn't UTF-8" }
   header = json.decode<Header>(text) catch e { fail BadLine { why: "{e}" } }
