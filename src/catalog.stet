@@ -264,10 +264,8 @@ pub proof fn Catalog.order_is_kept(self) {
 
   prove every listing in @queue() { @is_no_later(@queue()[0].id, listing.id) } by {
     if @ahead.size > 0 {
-      prove @queue()[0].id == @ahead.entries()[0].value by { unfold @queued_ids() }
       @first_ahead_is_earliest(listing.id)
     } else {
-      prove @queue()[0].id == @turns.order()[0]
       @first_turn_is_earliest(listing.id)
     }
   }

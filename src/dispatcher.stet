@@ -790,7 +790,6 @@ fn pack_owed(edit catalog: Catalog, limits: Limits, most: Size) -> Batch {
 
   var packed = Batch.new(limits)
   while packed.listings.size < most and catalog.first_owed() is some(listing) {
-    invariant packed.limits == limits and packed.listings.size <= most
     invariant has_handed_out(catalog, packed.listings, old catalog)
 
     is_retry = catalog.retry_size(listing.id) is not none
