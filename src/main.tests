@@ -371,6 +371,26 @@ test "an older listing is rechecked along with a new one, once it's due" with sc
   })
 }
 
+test "a recheck that crashes its checker gets no other given up on" with scenarios {
+  with_tool(() => {
+    process = start_command("--recheck-after 2s checker")
+    process.type_text(lines(List.filled_by(20, n => line_for("item{n}", 1))))
+    pause(3s)
+    for n in 0..11 {
+      post(process, if n == 5 { "poison" } else { "old{n}" }, 1, `,"event":"older"`)
+    }
+
+    for n in 0..80 {
+      post(process, "new{n}")
+      pause(3s)
+    }
+
+    expect finish(process) == 1
+    reports = process.stdout().lines().map(line => json.decode<Report>(line))
+    expect reports.filter(one => one.verdict == :unchecked).map(one => one.id) == ["poison"]
+  })
+}
+
 test "after a late verdict, rechecks stand aside for 30 deadlines" with scenarios {
   with_tool(() => {
     // The last of these is answered after about 1.4 s.
