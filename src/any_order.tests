@@ -34,9 +34,15 @@ data Wait {
 
 fn Wait.is_retry(self) -> Bool { @retry_size is not none }
 
-// A listing's next recheck falls due between these times, which only differ if it was put off. It
-// `goes_alone` once a checker has failed on it while it was owed.
-data Recheck { earliest: Duration, latest: Duration, goes_alone: Bool = false, strikes: Int = 0 }
+// A listing's next recheck falls due between these times, which only differ if it was put off.
+data Recheck {
+  earliest: Duration,
+  latest: Duration,
+  has_failed: Bool = false,
+  goes_alone: Bool = false,      // A checker has failed on it while it was owed.
+  shared_failure: Bool = false,  // The last batch that failed on it held another recheck.
+  strikes: Int = 0,
+}
 
 fn due_at(time: Duration) -> Recheck { Recheck { earliest: time, latest: time } }
 
@@ -58,6 +64,7 @@ type Worker {
   in_hand: List<Posted> = [],  // What it has yet to answer about.
   sent: Duration = 0s,         // When it was started, or sent its batch.
   size: Size = 0,
+  rechecks: Size = 0,  // How many of its batch were rechecks.
   learner: Learner = Learner.new(),
   pace: Pace = Pace.new(),
 }
@@ -242,6 +249,8 @@ fn World.crash(edit self, checker: Size) {
 
     if @latest.get(lost.id) == lost and edit @rechecks.get(lost.id) is some(recheck) {
       if not @workers.any(one => one.is_on_first_start) { recheck.strikes += 1 }
+      recheck.has_failed = true
+      recheck.shared_failure = @workers[checker].rechecks > 1
       if @owed.has(lost.id) {
         recheck.goes_alone = true
       } else {
@@ -312,9 +321,10 @@ fn World.check_batch(edit self, checker: Size, text: Str) {
   expect @workers[checker].is_up and @workers[checker].in_hand.is_empty()
   @workers[checker].sent = @now
   @workers[checker].size = lines.size
+  @workers[checker].rechecks = 0
 
   is_barred = @workers[checker].has_failed and @workers.any(one => one.is_sound())
-  var deadlines = List<Duration>(), has_recheck = false
+  var deadlines = List<Duration>()
   for line in lines {
     posted = @latest.values().first_where(one => one.line == line) else panic("it's not the latest")
     expect not @workers.any(one => one.in_hand.has(posted))
@@ -339,10 +349,11 @@ fn World.check_batch(edit self, checker: Size, text: Str) {
         expect not @owed_unsent().any(id => @rechecks[id].goes_alone)
       }
 
-      has_recheck = true
+      @workers[checker].rechecks += 1
     }
   }
 
+  if @holds_failed_recheck(@workers[checker]) { expect @workers[checker].rechecks == 1 }
   if deadlines.is_empty() { return @check_recheck_batch(@workers[checker], text.size) }
 
   if is_barred {
@@ -355,12 +366,16 @@ fn World.check_batch(edit self, checker: Size, text: Str) {
     wait.is_sent or (is_barred and wait.is_retry()) or deadlines.all(due => due <= wait.deadline)
   })
 
-  if has_recheck {
+  if @workers[checker].rechecks > 0 {
     expect @now >= @no_rechecks_until
     expect @waits.all((_, wait) => wait.is_sent)
     expect @workers[checker].estimate(lines.size) is some(takes)
       and deadlines.all(due => @now + takes <= due)
   }
+}
+
+fn World.holds_failed_recheck(self, worker: Worker) -> Bool {
+  worker.in_hand.any(one => @rechecks.get(one.id)?.has_failed == true)
 }
 
 fn World.check_recheck_batch(self, worker: Worker, bytes: Size) {
@@ -372,8 +387,8 @@ fn World.check_recheck_batch(self, worker: Worker, bytes: Size) {
   left = @owed_unsent()
   expect left.is_empty()
     or worker.size == worker.most_items()
-    or @rechecks[worker.in_hand[0].id].goes_alone
-    or left.any(id => bytes + @latest[id].line.size + 1 > 200)
+    or @holds_failed_recheck(worker)
+    or left.any(id => @rechecks[id].has_failed or bytes + @latest[id].line.size + 1 > 200)
 }
 
 fn World.check_reports(edit self) {
@@ -386,6 +401,7 @@ fn World.check_reports(edit self) {
       recheck = @rechecks.swap_remove(report.id) else panic("it was given up on")
       expect report.recheck == true
       expect (report.verdict == :unchecked) == (recheck.strikes == 3 or latest.line.size + 2 > 200)
+      expect report.verdict != :unchecked or not recheck.shared_failure
       if report.verdict != :unchecked { @rechecks[report.id] = due_at(@now + recheck_after) }
       _ = @owed.swap_remove(report.id)
       continue
