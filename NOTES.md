@@ -3,6 +3,7 @@
 ## Open questions
 - Should `--finish-rechecks` cut short the pause after a late verdict? The ticket doesn't name rule 9, so for now the run waits out the pause, a minute by default, and then finishes the rechecks. By then the pause protects no seller in this run.
 - With `--finish-rechecks`, should a failed recheck wait for a checker that hasn't just failed, as a new listing does? The ticket says any idle checker, so for now it doesn't. A broken checker can then get a good listing's recheck given up on while the good checker is busy.
+- Should the failure of a batch that a recheck shared with others still be one of its three? The ticket says that it's given up on as now, so it is. The other two failures are its own, which keeps rule 13.
 
 ## Rules that must always hold
 1. A verdict is only ever given for the exact revision that the checker saw.
@@ -17,6 +18,7 @@
 10. A checker isn't sent several listings that it's expected to be killed over.
 11. With `--share-by`, while my listing waits to be sent for the first time, no other seller gets two turns before I get one.
 12. With `--finish-rechecks`, every recheck that's due when the input ends gets an answer before the run ends, unless a signal stops it or it exits with 3.
+13. My recheck is never given up on for a failed batch that held another recheck.
 
 ## Other rules that a user would notice
 - The estimate is a line through a checker's last 32 batches, plus the worst overrun among them. Beyond the sizes that it has measured, it assumes that a smaller batch saves nothing and a larger one takes longer in proportion.
@@ -47,6 +49,7 @@
 - An `older` line for a known listing is an edit if its revision is later. If it repeats an unchecked listing's line, that's due for a recheck again. Otherwise it's ignored. A removal is ignored if a later revision is known. After one, any revision of that id counts as new.
 - A listing that can't fit in a batch by itself goes unchecked, and still replaces its earlier revision.
 - After a checker fails, the new listings that it left unanswered go again in halves, and wait for a checker that hasn't just failed, if one is running. Meanwhile the listings behind them go to any idle checker. One goes unchecked once it has been the only one left in three failures. An edit starts with none against it. A recheck is put off by up to `--recheck-after`, unless it's owed, and goes unchecked after three failures in a row. No failure counts, for either kind, while any checker is on its first start. An unchecked listing isn't rechecked.
+- Once a checker has failed on a recheck, even in a failure that doesn't count, it's the only recheck in any batch that it joins, until it gets an answer. It keeps its place in the order, so a batch that already has rechecks ends before it.
 - A failed checker restarts after 50 ms, doubling up to 2 s. The run gives up once every checker has failed to start five times in a row.
 - The run carries on if checkers say `ready`, and then fail on every batch. Each listing goes unchecked after its three failures, about 6 s apart.
 - A verdict is on time when its checker answers, even if its reader is slow, or if it's then lost with the output, which exits with 3.

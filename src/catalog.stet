@@ -57,7 +57,13 @@ spec fn Stage.has_overtaken(self, other: Stage) -> Bool {
   @deadline() is some(deadline) and other.deadline() is some(earlier) and earlier < deadline
 }
 
-type Entry { listing: Listing, stage: Stage, retry_size: Positive? = none, strikes: Int = 0 }
+type Entry {
+  listing: Listing,
+  stage: Stage,
+  retry_size: Positive? = none,
+  strikes: Int = 0,
+  is_failed_recheck: Bool = false,
+}
 
 // The queue of new listings is those that are `ahead`, having had their turns, and then `turns`.
 // A recheck that fell due by the `cutoff` is owed: the run has to answer it before it ends.
@@ -305,6 +311,11 @@ pub spec fn Catalog.recheck_queue(self) -> List<Listing> {
 }
 
 pub fn Catalog.retry_size(self, id: Str) -> Positive? { @entries.get(id)?.retry_size }
+
+// Whether a checker has failed on this listing's recheck, which has had no answer since.
+pub fn Catalog.is_failed_recheck(self, id: Str) -> Bool {
+  @entries.get(id)?.is_failed_recheck == true
+}
 
 pub spec fn Catalog.strikes(self, id: Str) -> Int? { @entries.get(id)?.strikes }
 
@@ -609,7 +620,7 @@ pub fn Catalog.start_new(edit self, id: Str) {
 }
 
 // The bytes of the first `count` listings that are due for a recheck, longest due first. They stop
-// at one that has to go alone.
+// at one that has to go alone, and a failed one is never among others.
 pub fn Catalog.due(self, count: Int, now: MonotonicTime) -> List<Size> {
   claim never panics
   claim result.size <= @recheck_queue().size
@@ -623,8 +634,9 @@ pub fn Catalog.due(self, count: Int, now: MonotonicTime) -> List<Size> {
 
     if sizes.size == count or place.0 > now { break }
     entry = entry_of(@entries, id)
-    if entry.retry_size is not none { break }
+    if entry.retry_size is not none or (entry.is_failed_recheck and sizes.size > 0) { break }
     sizes.push(batch.bytes_for(entry.listing))
+    if entry.is_failed_recheck { break }
   }
 
   sizes
@@ -730,6 +742,7 @@ pub fn Catalog.settle(edit self, checked: Listing, recheck_at: MonotonicTime) ->
   purpose = try entry.stage.being_checked()
   entry.retry_size = none
   entry.strikes = 0
+  entry.is_failed_recheck = false
   @rest(checked.id, recheck_at)
   purpose
 }
@@ -770,9 +783,13 @@ pub fn Catalog.put_back(
     :rechecking(place) if is_owed(place, @cutoff) => {
       entry.stage = :resting(place)
       entry.retry_size = 1
+      entry.is_failed_recheck = true
       _ = @resting.put(place, sent.id)
     }
-    :rechecking(_) => @rest(sent.id, recheck_at)
+    :rechecking(_) => {
+      entry.is_failed_recheck = true
+      @rest(sent.id, recheck_at)
+    }
     :waiting(_, _) | :resting(_) | :set_aside => return false
   }
 

@@ -12,7 +12,13 @@ const longest_pause = 2s
 const settling_time = 1s
 const max_false_starts = 5
 
-type Job { sent: MonotonicTime, size: Positive, unanswered: Map<Text, Listing> }
+// `rechecks` has the ids of the batch's rechecks, answered or not.
+type Job {
+  sent: MonotonicTime,
+  size: Positive,
+  rechecks: List<Text>,
+  unanswered: Map<Text, Listing>,
+}
   claim every id, listing in @unanswered { listing.id == id }
 
 // A checker is `starting` until it says that it's ready, so that the time it takes to load isn't
@@ -83,6 +89,11 @@ pub fn Checker.owes_any(self, is_wanted: fn(Str) -> Bool) -> Bool {
   @state is :busy(job) and job.unanswered.any((id, _) => is_wanted(id))
 }
 
+// Whether its batch held a recheck of any other listing.
+pub fn Checker.has_recheck_besides(self, id: Str) -> Bool {
+  @state is :busy(job) and job.rechecks.any(other => other != id)
+}
+
 pub fn Checker.is_hopeless(self) -> Bool { @false_starts >= max_false_starts and not @is_idle() }
 
 // When it has to be started, if it's down, or else stopped for taking too long.
@@ -139,7 +150,8 @@ pub fn Checker.free_at(self) -> MonotonicTime? {
   job.sent + (try @cost()).estimate(job.size)
 }
 
-pub fn Checker.begin(edit self, batch: Batch, now: MonotonicTime) {
+// The batch ends with `recheck_count` rechecks.
+pub fn Checker.begin(edit self, batch: Batch, recheck_count: Size, now: MonotonicTime) {
   require @is_idle() and batch.listings.size > 0
   claim every id: Text {
     if @owed(id) is some(listing) { batch.listings.has(listing) }
@@ -149,7 +161,8 @@ pub fn Checker.begin(edit self, batch: Batch, now: MonotonicTime) {
   claim @busy_since() == now
 
   unanswered = Map.of(batch.listings, listing => (listing.id, listing))
-  @state = :busy(Job { sent: now, size: batch.listings.size, unanswered })
+  rechecks = batch.listings.last_items(recheck_count).map(listing => copy listing.id)
+  @state = :busy(Job { sent: now, size: batch.listings.size, rechecks, unanswered })
   @false_starts = 0
 }
 

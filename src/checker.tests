@@ -7,7 +7,7 @@ fn busy_checker() -> Checker {
   for id in ["a", "b"] { _ = pair.add(Listing { id, revision: 1, line: id }) }
   checker.start(at(0s))
   _ = checker.hear("ready", at(500ms))
-  checker.begin(pair, at(1s))
+  checker.begin(pair, 0, at(1s))
   checker
 }
 
@@ -61,7 +61,7 @@ test "false starts only add up if they're in a row" {
   var checker = Checker { ..busy_checker(), state: :idle(at(0s)), false_starts: 4 }
   var one = Batch.new(Limits { max_items: 1, max_bytes: 99 })
   _ = one.add(Listing { id: "a", revision: 1, line: "a" })
-  checker.begin(one, at(0s))
+  checker.begin(one, 0, at(0s))
   checker.stop(at(0s))
   checker.end(at(0s))
   checker.start(at(1s))

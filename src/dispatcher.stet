@@ -372,9 +372,13 @@ pub fn Dispatcher.dismiss(edit self, index: Size, now: MonotonicTime) {
       not @catalog.is_out(done.id) or @catalog.latest(done.id) != done
     }
 
-    // Rechecks are spread over the next period, to part them from any that's at fault.
+    // Rechecks are spread over the next period, since no two of them may share a batch.
     recheck_at = now + @recheck_after / unanswered.size * (position + 1)
-    if @catalog.put_back(listing, unanswered.size, recheck_at, is_excused) {
+
+    // A shared batch can be a recheck's third failure, if it was removed and sent in again since.
+    is_shared =
+      not @catalog.is_checking(listing.id) and @checkers[index].has_recheck_besides(listing.id)
+    if @catalog.put_back(listing, unanswered.size, recheck_at, is_excused) and not is_shared {
       @give_up_on(listing, "checkers keep failing on it", now)
     }
   }
@@ -585,7 +589,7 @@ fn Dispatcher.next_batch(edit self, now: MonotonicTime) -> Step {
       packed = pack(edit @catalog, @policy.limits, passed, planned)
       is_blocked = demand.rechecks.first() is some(bytes) and not packed.has_bytes_for(bytes)
       if planned.rechecks == 0 and is_blocked { @catalog.pass_over(now) }
-      @checkers[index].begin(packed, now)
+      @checkers[index].begin(packed, planned.rechecks, now)
       :send(index, packed)
     }
   }
@@ -613,7 +617,7 @@ fn Dispatcher.next_recheck_batch(edit self, now: MonotonicTime) -> Step {
 
   index = @choose_checker(@policy.limits.max_items, none, now)
   packed = pack_owed(edit @catalog, @policy.limits, @limits_for(@checkers[index]).max_items)
-  @checkers[index].begin(packed, now)
+  @checkers[index].begin(packed, packed.listings.size, now)
   :send(index, packed)
 }
 
@@ -792,10 +796,10 @@ fn pack_owed(edit catalog: Catalog, limits: Limits, most: Size) -> Batch {
   while packed.listings.size < most and catalog.first_owed() is some(listing) {
     invariant has_handed_out(catalog, packed.listings, old catalog)
 
-    is_retry = catalog.retry_size(listing.id) is not none
-    if (is_retry and not packed.listings.is_empty()) or not packed.add(listing) { break }
+    has_failed = catalog.is_failed_recheck(listing.id)
+    if (has_failed and not packed.listings.is_empty()) or not packed.add(listing) { break }
     _ = catalog.start_recheck()
-    if is_retry { break }
+    if has_failed { break }
   }
 
   packed

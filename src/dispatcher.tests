@@ -378,9 +378,55 @@ test "rechecks that a checker failed on are spread over the next period" {
   for id in ["x", "y", "z"] { dispatcher.receive(line_for(id, 1, older), at(0s)) }
   dispatcher.post("a", 1, 0s)
   expect dispatcher.crash_on_batch(0s) == ["a 1", "x 1", "y 1", "z 1"]
+  dispatcher.receive(line_for("a", 1, removed), at(2s))
 
   // "warm0" comes due just before the hour, too.
-  expect [29m, 30m, 45m, 1h].map(time => dispatcher.catalog.due(9, at(time)).size) == [0, 1, 2, 4]
+  for (id, time) in [("x", 30m), ("y", 45m), ("warm0", 1h - 9.9s), ("z", 1h)] {
+    expect dispatcher.rechecks_at(time - 1ms) == [] and dispatcher.rechecks_at(time) == [id]
+  }
+}
+
+test "a failed recheck keeps its place, as its batch's only recheck, until it has an answer" {
+  var dispatcher = timed([100ms])
+  dispatcher.close_input(at(0s))
+  dispatcher.receive(line_for("warm0", 1, removed), at(0s))
+  dispatcher.receive(line_for("failed", 1, older), at(0s))
+  dispatcher.post("a", 1, 0s)
+  expect dispatcher.crash_on_batch(0s) == ["a 1", "failed 1"]
+  dispatcher.receive(line_for("a", 1, removed), at(2s))
+
+  // It was put off until 1h.
+  for (id, time) in [("x", 59m), ("y", 61m), ("z", 61m)] {
+    dispatcher.receive(line_for(id, 1, older), at(time))
+  }
+
+  expect [62m, 63m, 64m].map(time => dispatcher.rechecks_at(time).join(" "))
+    == ["x", "failed", "y z"]
+  for time in [62m, 63m, 64m] {
+    dispatcher.receive(line_for("at{time}", 1, removed), at(65m))
+  }
+
+  expect dispatcher.rechecks_at(3h) == ["x", "failed", "y"]
+}
+
+test "a recheck that's sent in again isn't given up on for a batch that it shared before" {
+  var dispatcher = timed([200ms, 100ms])
+  dispatcher.recheck_after = 1s
+  dispatcher.close_input(at(0s))
+  for id in ["x", "y"] { dispatcher.receive(line_for(id, 1, older), at(0s)) }
+  dispatcher.post("hangs", 1, 0s)
+  expect dispatcher.sent(0s) == (1, ["hangs 1", "x 1", "y 1"])
+  for event in [removed, older] { dispatcher.receive(line_for("x", 1, event), at(0s)) }
+  for time in [0s, 2s] {
+    dispatcher.post("a", 1, time)
+    expect dispatcher.crash_on_batch(time) == ["a 1", "x 1"]
+    dispatcher.receive(line_for("a", 1, removed), at(time + 2s))
+  }
+
+  dispatcher.post("b", 1, 4s)
+  expect dispatcher.sent(4s) == (0, ["b 1", "x 1"])
+  dispatcher.note_exit(1, at(4s))
+  expect dispatcher.verdicts() == []
 }
 
 // Turns on --finish-rechecks, and reads these older listings at the time 0s.

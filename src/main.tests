@@ -112,6 +112,12 @@ fn finish(process: HostProcess) -> Int? {
 
 fn pause(time: Duration) { _ = tasks.sleep(time) }
 
+// Each verdict's id and reason.
+fn reasons(output: Str) -> List<Text> {
+  reports = output.lines().map(line => json.decode<Report>(line))
+  reports.map(one => "{one.id}: {one.reason else ""}")
+}
+
 test "each listing gets a verdict, and a summary follows" with scenarios {
   with_tool(() => {
     // The last line has no line end.
@@ -388,6 +394,15 @@ test "a recheck that crashes its checker gets no other given up on" with scenari
     expect finish(process) == 1
     reports = process.stdout().lines().map(line => json.decode<Report>(line))
     expect reports.filter(one => one.verdict == :unchecked).map(one => one.id) == ["poison"]
+  })
+}
+
+test "rechecks that a checker fails on are put off, and the new listing goes again" with scenarios {
+  with_tool(() => {
+    input = lines(older(["poison", "a"]) + ["w", "x", "y", "z"].map(id => line_for(id, 1)))
+    run = run_command("--deadline 30s --max-items 3 size", input: input)
+    expect reasons(run.stdout) == ["w: one of 3", "x: one of 3", "y: one of 3", "z: one of 1"]
+    expect run.exit_code == 0 and run.stderr.contains("rechecks: 0 done, 0 given up")
   })
 }
 
