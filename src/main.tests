@@ -16,11 +16,12 @@ import ./wire
 // "stuck" hangs on every batch. "faulty" exits on every batch, and so does "tardy", which takes
 // half a second to load. "loading" works, but takes 2 s to load. "count" takes 200 ms to load, and
 // gives each batch's number as its reason. So does "count-again", which exits on its first batch.
-// "size" gives each batch's size as its reason.
+// "size" gives each batch's size as its reason. So do "size-slow", which takes over a second, and
+// "size-again", which takes half a second to load and exits on its first batch.
 fn fake_checker(name: Str) -> u8 {
   if name == "broken" { return 7 }
   if name == "mute" { pause(24h) }
-  if name == "tardy" { pause(500ms) }
+  if name is "tardy" | "size-again" { pause(500ms) }
   if name == "loading" { pause(2s) }
   if name.starts_with("count") { pause(200ms) }
   var listings = List<wire.Listing>(), batches = 0
@@ -43,21 +44,23 @@ fn fake_checker(name: Str) -> u8 {
 }
 
 table time_taken(name: Str, size: Int) -> Duration {
-  "stuck"    | _ => 24h
-  "plodding" | _ => 50ms + 20ms * size
-  "steep"    | _ => 160ms * size
-  "flat"     | _ => 500ms
-  _          | _ => 200ms + 10ms * size
+  "stuck"     | _ => 24h
+  "plodding"  | _ => 50ms + 20ms * size
+  "steep"     | _ => 160ms * size
+  "flat"      | _ => 500ms
+  "size-slow" | _ => 1s + 20ms * size
+  "slow"      | _ => 3s + 1ms * size
+  _           | _ => 200ms + 10ms * size
 }
 
 fn answer(name: Str, listings: [wire.Listing], batch: Int) {
-  if name == "count-again" and not io.exists("crashed") {
+  if name.ends_with("-again") and not io.exists("crashed") {
     io.save("crashed", "")
     misbehave("crash")
   }
 
   var reason = if name.starts_with("count") { ",\"reason\":\"batch {batch}\"" } else { "" }
-  if name == "size" { reason = ",\"reason\":\"one of {listings.size}\"" }
+  if name.starts_with("size") { reason = ",\"reason\":\"one of {listings.size}\"" }
   if name is "faulty" | "tardy" { misbehave("crash") }
   if name == "flat" { io.print_error("batch of {listings.size}") }
   pause(time_taken(name, listings.size))
@@ -761,6 +764,39 @@ test "an owed recheck isn't given up on while a good checker is loading" with sc
   with_tool(() => {
     run = run_command("--finish-rechecks faulty loading", input: lines(older(["vase"])))
     expect run.exit_code == 0 and run.stderr.contains("rechecks: 1 done, 0 given up")
+  })
+}
+
+test "a broken checker gets no recheck given up on while a good one is busy" with scenarios {
+  with_tool(() => {
+    ids = List.filled_by(66, n => "old{n}")
+    input = lines(older(ids.map(id => id[..])))
+    many = run_command("--finish-rechecks size-slow faulty", input: input)
+    expect many.exit_code == 0 and many.stderr.contains("rechecks: 66 done, 0 given up")
+
+    few = run_command("--finish-rechecks --max-items 2 size-slow tardy", input: lines(older([
+      "a", "b", "c",
+    ])))
+    expect reasons(few.stdout) == ["a: one of 2", "b: one of 2", "c: one of 1"]
+    expect few.exit_code == 0 and few.stderr.contains("rechecks: 3 done, 0 given up")
+  })
+}
+
+test "a checker that has just failed takes rechecks singly, until it finishes one" with scenarios {
+  with_tool(() => {
+    input = lines(older(["a", "b", "c", "d", "e", "f", "g"]))
+    run = run_command("--finish-rechecks --max-items 2 slow size-again", input: input)
+    expect reasons(run.stdout)
+      == ["e: one of 1", "c: one of 1", "d: one of 1", "f: one of 2", "g: one of 2", "a: ", "b: "]
+    expect run.exit_code == 0 and run.stderr.contains("rechecks: 7 done, 0 given up")
+  })
+}
+
+test "a recheck is still given up on once every checker has failed on it" with scenarios {
+  with_tool(() => {
+    run = run_command("--finish-rechecks --max-items 2 size size", input: lines(older(["poison"])))
+    expect reasons(run.stdout) == ["poison: checkers keep failing on it"]
+    expect run.exit_code == 1 and run.stderr.contains("rechecks: 0 done, 1 given up")
   })
 }
 
