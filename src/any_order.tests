@@ -103,6 +103,11 @@ fn World.end_input(edit self, finish_rechecks: Bool) {
   @dispatcher.close_input(at(@now))
 }
 
+// Whether what a checker has failed on has to wait for another than this one.
+fn World.is_barred(self, worker: Worker) -> Bool {
+  worker.has_failed and @workers.any(one => one.is_sound())
+}
+
 // The owed rechecks that no checker has.
 fn World.owed_unsent(self) -> List<Text> {
   @owed.keys().filter(id => not @workers.any(one => one.in_hand.has(@latest[id])))
@@ -291,9 +296,12 @@ fn World.check_sleep(self, until: MonotonicTime?) {
   expect wake > @now
   expect @workers.all(one => one.in_hand.is_empty() or wake <= one.sent + timeout)
 
-  // Only the pause keeps an idle checker from the owed rechecks, once every seller has an answer.
-  if @waits.is_empty() and @workers.any(one => one.is_up and one.in_hand.is_empty()) {
-    expect @owed_unsent().is_empty() or wake <= @no_rechecks_until
+  // Once every seller has an answer, only the pause keeps an idle checker from the owed rechecks
+  // that it may be given.
+  for one in @workers {
+    if @waits.is_empty() and one.is_up and one.in_hand.is_empty() and wake > @no_rechecks_until {
+      expect @owed_unsent().all(id => @is_barred(one) and @rechecks[id].has_failed)
+    }
   }
 
   queue = @waits.values().filter(wait => not wait.is_sent)
@@ -323,7 +331,7 @@ fn World.check_batch(edit self, checker: Size, text: Str) {
   @workers[checker].size = lines.size
   @workers[checker].rechecks = 0
 
-  is_barred = @workers[checker].has_failed and @workers.any(one => one.is_sound())
+  is_barred = @is_barred(@workers[checker])
   var deadlines = List<Duration>()
   for line in lines {
     posted = @latest.values().first_where(one => one.line == line) else panic("it's not the latest")
@@ -345,7 +353,7 @@ fn World.check_batch(edit self, checker: Size, text: Str) {
       expect recheck.earliest <= @now
       if recheck.goes_alone {
         expect lines.size == 1
-      } else {
+      } else if not (is_barred and @waits.is_empty()) {
         expect not @owed_unsent().any(id => @rechecks[id].goes_alone)
       }
 
@@ -382,11 +390,15 @@ fn World.check_recheck_batch(self, worker: Worker, bytes: Size) {
   expect @waits.is_empty() and @now >= @no_rechecks_until
   expect worker.in_hand.all(one => @owed.has(one.id))
   expect worker.is_sound() or not @workers.any(one => one.is_sound() and one.in_hand.is_empty())
+  if @is_barred(worker) {
+    expect worker.size == 1 and not @holds_failed_recheck(worker)
+  }
 
   // It has a reason to be no larger.
   left = @owed_unsent()
   expect left.is_empty()
     or worker.size == worker.most_items()
+    or @is_barred(worker)
     or @holds_failed_recheck(worker)
     or left.any(id => @rechecks[id].has_failed or bytes + @latest[id].line.size + 1 > 200)
 }
