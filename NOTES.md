@@ -1,8 +1,6 @@
 # Notes
 
 ## Open questions
-- Should `--finish-rechecks` cut short the pause after a late verdict? The ticket doesn't name rule 9, so for now the run waits out the pause, a minute by default, and then finishes the rechecks. By then the pause protects no seller in this run.
-- With `--finish-rechecks`, should a failed recheck wait for a checker that hasn't just failed, as a new listing does? The ticket says any idle checker, so for now it doesn't. A broken checker can then get a good listing's recheck given up on while the good checker is busy.
 - Should the failure of a batch that a recheck shared with others still be one of its three? The ticket says that it's given up on as now, so it is. The other two failures are its own, which keeps rule 13.
 
 ## Rules that must always hold
@@ -41,6 +39,7 @@
 - Rechecks go longest due first, and every one is reported, whether or not its verdict has changed. One that's too large for the spare room goes to the back. Without `--finish-rechecks`, those still due when the input ends are dropped.
 - With `--finish-rechecks`, the run owes an answer for each recheck that's due, or with a checker, when the input ends or can't be read. One that an earlier failure put off until after then isn't owed. An owed one that's too large for the spare room goes to the back of those that are owed.
 - A batch of only rechecks is cut to suit `--timeout`, like any other. It goes to an idle checker that hasn't just failed, if there's one: first to one that hasn't been timed, and otherwise to the quickest.
+- While a checker that hasn't just failed is running, a failed recheck waits for such a checker before it gets a batch of its own. Meanwhile one that has just failed takes the other owed rechecks, one to a batch, until it finishes a batch.
 - An owed recheck that has to go again also waits until every new listing has its answer, and no other recheck joins a batch meanwhile. The failure of the batch that it shared is one of its three.
 - Owed rechecks that are dropped at a signal, or because the run can't carry on, get no line and aren't counted.
 - A verdict is withheld if its revision was edited while the checker had it, so that nobody can take it for a verdict on the edit.

@@ -691,6 +691,24 @@ pub fn Catalog.start_recheck(edit self) -> Listing? {
   entry.listing
 }
 
+// Hands out the first owed recheck that no checker has failed on.
+pub fn Catalog.start_fresh_recheck(edit self) -> Listing? {
+  place = try @first_fresh_recheck()
+  id = @resting.remove(place) else panic("it was just found")
+  edit entry = entry_of(edit @entries, id)
+  entry.stage = :rechecking(place)
+  entry.listing
+}
+
+fn Catalog.first_fresh_recheck(self) -> Place? {
+  for (place, id) in @resting.pairs() {
+    if not is_owed(place, @cutoff) { break }
+    if not @is_failed_recheck(id) { return place }
+  }
+
+  none
+}
+
 // Sends the first recheck to the back of those that are due, so that it can't hold up the rest.
 // One that's owed only goes to the back of those that are owed, or it would be dropped.
 pub fn Catalog.pass_over(edit self, now: MonotonicTime) {

@@ -616,7 +616,12 @@ fn Dispatcher.next_recheck_batch(edit self, now: MonotonicTime) -> Step {
   if @paused_until(now) is some(time) { return :sleep(time) }
 
   index = @choose_checker(@policy.limits.max_items, none, now)
-  packed = pack_owed(edit @catalog, @policy.limits, @limits_for(@checkers[index]).max_items)
+  packed = if @must_retries_wait() {
+    pack_fresh_recheck(edit @catalog, @policy.limits) else return :sleep(none)
+  } else {
+    pack_owed(edit @catalog, @policy.limits, @limits_for(@checkers[index]).max_items)
+  }
+
   @checkers[index].begin(packed, packed.listings.size, now)
   :send(index, packed)
 }
@@ -633,7 +638,8 @@ fn Dispatcher.paused_until(self, now: MonotonicTime) -> MonotonicTime? {
   if now < end { end } else { none }
 }
 
-// A retry waits for a sound checker if there's one, so that a faulty one can't get it blamed.
+// A retry or a failed recheck waits for a sound checker if there's one, so that a faulty one can't
+// get it blamed.
 fn Dispatcher.must_retries_wait(self) -> Bool {
   @checkers.any(one => one.is_sound())
     and not @checkers.any(one => one.is_sound() and one.is_idle())
@@ -802,5 +808,12 @@ fn pack_owed(edit catalog: Catalog, limits: Limits, most: Size) -> Batch {
     if has_failed { break }
   }
 
+  packed
+}
+
+// Takes one owed recheck that no checker has failed on, for a checker that may well fail on it.
+fn pack_fresh_recheck(edit catalog: Catalog, limits: Limits) -> Batch? {
+  var packed = Batch.new(limits)
+  if not packed.add(try catalog.start_fresh_recheck()) { panic("a queued listing fits in a batch") }
   packed
 }

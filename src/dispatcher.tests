@@ -512,6 +512,18 @@ test "a recheck that's out when the input ends is owed, and goes again before th
   expect dispatcher.is_finished()
 }
 
+test "a failed recheck waits for a sound checker, but only while one is running" {
+  var dispatcher = timed([200ms, 100ms])
+  dispatcher.owe(["q", "r", "s", "t", "u", "v", "w", "x", "y", "z"])
+  dispatcher.close_input(at(0s))
+  expect dispatcher.sent(0s)?.0 == 1
+  expect dispatcher.crash_on_batch(0s) == ["u 1", "v 1", "w 1", "x 1"]
+  expect dispatcher.crash_on_batch(2s) == ["y 1"] and dispatcher.crash_on_batch(4s) == ["z 1"]
+  expect dispatcher.next_step(at(6s)) == :sleep(at(30s))
+  dispatcher.note_exit(1, at(6s))
+  expect dispatcher.sent(6s) == (0, ["q 1"])
+}
+
 test "owed rechecks go again longest due first, whichever checker failed first" {
   var dispatcher = timed([100ms, 200ms, 300ms])
   dispatcher.owe(["u", "v", "w", "x", "y", "z"])
