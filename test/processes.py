@@ -1,11 +1,13 @@
 #!/usr/bin/env python3
 """Runs the built program with real checkers, pipes and signals."""
+import fcntl
 import json
 import os
 import shlex
 import signal
 import subprocess
 import sys
+import termios
 import time
 
 # It logs each batch's size and its own pid, and dies, hangs or holds its answer until there's a
@@ -40,12 +42,12 @@ def listing(id, text="chair", revision=1, **rest):
     return (json.dumps({"id": id, "revision": revision, "text": text, **rest}) + "\n").encode()
 
 
-def start(*arguments):
+def start(*arguments, stderr=subprocess.PIPE):
     for name in ["pids", "batches"]:
         open(name, "w").close()
     pipe = subprocess.PIPE
     return subprocess.Popen([os.environ["PROGRAM"], *arguments], stdin=pipe, stdout=pipe,
-                            stderr=pipe, start_new_session=True)
+                            stderr=stderr, start_new_session=True)
 
 
 def finish(process, input=None):
@@ -62,6 +64,10 @@ def wait_until(condition):
     while not condition():
         assert time.monotonic() < deadline
         time.sleep(0.02)
+
+
+def unread_bytes(pipe):
+    return int.from_bytes(fcntl.ioctl(pipe, termios.FIONREAD, bytes(4)), sys.byteorder)
 
 
 def state_of(pid):
@@ -126,6 +132,20 @@ def a_stalled_reader_holds_up_no_batch():
     process.stdin.flush()
     wait_until(lambda: sum(items for items, _ in batches()) == 20_032)
     assert len(finish(process)[0]) == 20_032
+
+
+def a_message_cuts_no_verdict_in_a_pipe_that_they_share():
+    ids = [f"123e4567-e89b-12d3-a456-{n:06}" for n in range(2048)]
+    process = start(WRAPPED, stderr=subprocess.STDOUT)
+    process.stdin.write(b"".join(map(listing, ids)))
+    process.stdin.flush()
+    wait_until(lambda: sum(items for items, _ in batches()) == len(ids))
+    process.stdin.write(b"bad\n")
+    process.stdin.flush()
+    wait_until(lambda: unread_bytes(process.stdin) == 0)
+    lines = process.communicate(timeout=120)[0].splitlines()
+    assert sum(line.startswith(b"timely: line 2049 is refused") for line in lines) == 1
+    assert [json.loads(line)["id"] for line in lines if line.startswith(b"{")] == ids
 
 
 def a_signal_loses_no_verdict_that_is_waiting_for_its_reader():
@@ -224,6 +244,7 @@ many_listings_keep_to_the_limits()
 many_rechecks_are_each_finished_once()
 the_largest_listing_fills_a_batch_exactly()
 a_stalled_reader_holds_up_no_batch()
+a_message_cuts_no_verdict_in_a_pipe_that_they_share()
 a_signal_loses_no_verdict_that_is_waiting_for_its_reader()
 a_second_signal_gives_up_on_a_stalled_reader()
 only_the_listing_that_kills_checkers_goes_unchecked()
