@@ -3,11 +3,14 @@
 import fcntl
 import json
 import os
+import random
+import re
 import shlex
 import signal
 import subprocess
 import sys
 import termios
+import threading
 import time
 
 # It logs each batch's size and its own pid, and dies, hangs or holds its answer until there's a
@@ -148,6 +151,49 @@ def a_message_cuts_no_verdict_in_a_pipe_that_they_share():
     assert [json.loads(line)["id"] for line in lines if line.startswith(b"{")] == ids
 
 
+def every_line_is_whole_in_one_slowly_read_pipe():
+    """Verdicts of up to README.md's 4,096 bytes, among refusals, crashes and long summaries."""
+    rng = random.Random(1)
+    longest_id = 4096 - len('{"id":"","revision":1,"verdict":"allowed"}\n')
+    checker = shlex.join([sys.executable, "checker.py"])  # A shell would report the crashes too.
+    process = start("--deadline", "1h", "--share-by", "seller", checker, stderr=subprocess.STDOUT)
+    seller, ids = "s" * 10_000, ["die"]
+
+    def write_bursts():
+        process.stdin.write(listing("die", "die", seller=seller))
+        process.stdin.flush()
+        wait_until(batches)
+        for _ in range(30):
+            for _ in range(rng.randrange(150)):
+                size = rng.choice([rng.randrange(100), rng.randrange(longest_id), longest_id])
+                ids.append(f"{len(ids)}-".ljust(size, "x"))
+                process.stdin.write(listing(ids[-1]))
+            process.stdin.write(b"bad\n")
+            process.stdin.flush()
+            wait_until(lambda: unread_bytes(process.stdin) == 0)
+            process.send_signal(signal.SIGUSR1)
+            time.sleep(0.1)
+        process.stdin.close()
+
+    threading.Thread(target=write_bursts, daemon=True).start()
+    pieces = []
+    while piece := os.read(process.stdout.fileno(), rng.randrange(1, 2000)):
+        pieces.append(piece)
+        time.sleep(0.001)
+
+    lines = b"".join(pieces).decode().splitlines()
+    assert sorted(json.loads(line)["id"] for line in lines if line[0] == "{") == sorted(ids)
+    whole = re.compile(rf"""timely: checker 1 was killed by signal 9
+timely: line \d+ is refused: [\w ,]+
+missed deadlines: \d of \d+ \(0 late, \d unchecked\)
+superseded before their deadline: 0
+rechecks: 0 done, 0 given up
+refused lines: \d+
+missed by (seller "{seller}": 1|others: 0)""".replace("\n", "|"))
+    assert all(whole.fullmatch(line) for line in lines if line[0] != "{")
+    assert process.wait(timeout=60) == 1 and sum("is refused" in line for line in lines) == 30
+
+
 def a_signal_loses_no_verdict_that_is_waiting_for_its_reader():
     for kind in [signal.SIGUSR1, signal.SIGTERM]:
         process = finished_but_unread(20_000)
@@ -245,6 +291,7 @@ many_rechecks_are_each_finished_once()
 the_largest_listing_fills_a_batch_exactly()
 a_stalled_reader_holds_up_no_batch()
 a_message_cuts_no_verdict_in_a_pipe_that_they_share()
+every_line_is_whole_in_one_slowly_read_pipe()
 a_signal_loses_no_verdict_that_is_waiting_for_its_reader()
 a_second_signal_gives_up_on_a_stalled_reader()
 only_the_listing_that_kills_checkers_goes_unchecked()
