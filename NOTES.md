@@ -17,6 +17,7 @@
 11. With `--share-by`, while my listing waits to be sent for the first time, no other seller gets two turns before I get one.
 12. With `--finish-rechecks`, every recheck that's due when the input ends gets an answer before the run ends, unless a signal stops it or it exits with 3.
 13. My recheck is never given up on for a failed batch that held another recheck.
+14. None of the dispatcher's messages cuts a verdict in two. README.md gives the longest line that a pipe keeps whole.
 
 ## Other rules that a user would notice
 - The estimate is a line through a checker's last 32 batches, plus the worst overrun among them. Beyond the sizes that it has measured, it assumes that a smaller batch saves nothing and a larger one takes longer in proportion.

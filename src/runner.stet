@@ -22,6 +22,10 @@ const exit_time = 2s
 // much longer than a whole batch without ending its line is broken.
 const answer_room = 1 << 20
 
+// Linux's PIPE_BUF. A pipe takes a write of up to this size whole or not at all, so nothing that
+// shares the pipe can land in the middle of it.
+const atomic_write_bytes = 4096
+
 // Checkers are numbered from 0 here, and from 1 in messages.
 pub type Runner {
   commands: List<Words>,
@@ -89,6 +93,20 @@ fn write_all(next: fn() -> tasks.Next<Text>) -> io.Error? {
   }
 }
 
+// Joins lines into writes that no message can cut. A line that's too long for one goes by itself.
+fn gather(lines: [Text]) -> List<Text> {
+  var writes = List<Text>()
+  for line in lines {
+    if edit writes.last() is some(last) and last.size + line.size <= atomic_write_bytes {
+      last.add(line)
+    } else {
+      writes.push(line)
+    }
+  }
+
+  writes
+}
+
 // Returns once the verdicts have all been written, or at a signal that says to give up on them.
 fn Runner.wait_for_reader(edit self, signals: SignalQueue) {
   while signals.next() is some(signal) {
@@ -101,8 +119,7 @@ fn Runner.dispatch(edit self, signals: SignalQueue, print: fn(take Text)) {
   while not tasks.is_canceled() {
     if @dispatcher.is_hopeless() { @give_up(:no_checker) }
     wake_at = @take_steps()
-    reports = @dispatcher.take_reports()
-    if not reports.is_empty() { print(reports.map(one => one.line()).join("")) }
+    for text in take gather(@dispatcher.take_reports().map(one => one.line())) { print(text) }
     if @dispatcher.is_finished() { return }
     @handle_events(signals, wake_at)
   }
