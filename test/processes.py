@@ -5,6 +5,7 @@ import json
 import os
 import random
 import re
+import select
 import shlex
 import signal
 import subprocess
@@ -45,12 +46,11 @@ def listing(id, text="chair", revision=1, **rest):
     return (json.dumps({"id": id, "revision": revision, "text": text, **rest}) + "\n").encode()
 
 
-def start(*arguments, stderr=subprocess.PIPE):
+def start(*arguments, stdout=subprocess.PIPE, stderr=subprocess.PIPE):
     for name in ["pids", "batches"]:
         open(name, "w").close()
-    pipe = subprocess.PIPE
-    return subprocess.Popen([os.environ["PROGRAM"], *arguments], stdin=pipe, stdout=pipe,
-                            stderr=stderr, start_new_session=True)
+    return subprocess.Popen([os.environ["PROGRAM"], *arguments], stdin=subprocess.PIPE,
+                            stdout=stdout, stderr=stderr, start_new_session=True)
 
 
 def finish(process, input=None):
@@ -151,12 +151,13 @@ def a_message_cuts_no_verdict_in_a_pipe_that_they_share():
     assert [json.loads(line)["id"] for line in lines if line.startswith(b"{")] == ids
 
 
-def every_line_is_whole_in_one_slowly_read_pipe():
+def every_line_is_whole_in_one_slowly_read_stream(reader, writer):
     """Verdicts of up to README.md's 4,096 bytes, among refusals, crashes and long summaries."""
     rng = random.Random(1)
     longest_id = 4096 - len('{"id":"","revision":1,"verdict":"allowed"}\n')
     checker = shlex.join([sys.executable, "checker.py"])  # A shell would report the crashes too.
-    process = start("--deadline", "1h", "--share-by", "seller", checker, stderr=subprocess.STDOUT)
+    process = start("--deadline", "1h", "--share-by", "seller", checker, stdout=writer,
+                    stderr=writer)
     seller, ids = "s" * 10_000, ["die"]
 
     def write_bursts():
@@ -177,8 +178,9 @@ def every_line_is_whole_in_one_slowly_read_pipe():
 
     threading.Thread(target=write_bursts, daemon=True).start()
     pieces = []
-    while piece := os.read(process.stdout.fileno(), rng.randrange(1, 2000)):
-        pieces.append(piece)
+    while process.poll() is None or select.select([reader], [], [], 0)[0]:
+        if select.select([reader], [], [], 0.1)[0]:
+            pieces.append(os.read(reader, rng.randrange(1, 2000)))
         time.sleep(0.001)
 
     lines = b"".join(pieces).decode().splitlines()
@@ -291,7 +293,8 @@ many_rechecks_are_each_finished_once()
 the_largest_listing_fills_a_batch_exactly()
 a_stalled_reader_holds_up_no_batch()
 a_message_cuts_no_verdict_in_a_pipe_that_they_share()
-every_line_is_whole_in_one_slowly_read_pipe()
+every_line_is_whole_in_one_slowly_read_stream(*os.pipe())
+every_line_is_whole_in_one_slowly_read_stream(*os.openpty())
 a_signal_loses_no_verdict_that_is_waiting_for_its_reader()
 a_second_signal_gives_up_on_a_stalled_reader()
 only_the_listing_that_kills_checkers_goes_unchecked()
