@@ -60,6 +60,7 @@ pub fn Runner.print_summary(self) {
   summary = @dispatcher.summary_at(Clock.monotonic())
   var lines = summary.lines()
   if @dispatcher.share_by is not none { lines += summary.seller_lines() }
+  wait_for_line_end()
   io.print_error(lines.join("\n"))
 }
 
@@ -105,6 +106,19 @@ fn gather(lines: [Text]) -> List<Text> {
   }
 
   writes
+}
+
+fn say(message: LogLine) {
+  wait_for_line_end()
+  Log.line(message)
+}
+
+// Unlike a pipe, a terminal may take part of any write, so a message that shares one has to wait
+// for the rest. Writes take turns, so an empty one does that. `write_all` reports any failure.
+fn wait_for_line_end() {
+  if Terminal.is_terminal(:output) and Terminal.is_terminal(:error) {
+    io.write_stdout("") catch _ {}
+  }
 }
 
 // Returns once the verdicts have all been written, or at a signal that says to give up on them.
@@ -174,7 +188,7 @@ fn Runner.handle_events(edit self, signals: SignalQueue, wake_at: MonotonicTime?
     match take event {
       :output(index, bytes) => @hear(index, bytes, now)
       :exited(index, result) => {
-        if describe(result.status) is some(how) { Log.line("timely: checker {index + 1} {how}") }
+        if describe(result.status) is some(how) { say("timely: checker {index + 1} {how}") }
         @dispatcher.note_exit(index, now)
       }
       :error(_, _) | :writable(_) => {}
@@ -190,7 +204,7 @@ fn Runner.handle_signal(edit self, signal: unix.SignalKind, now: MonotonicTime) 
   } else if @was_asked_to_stop {
     @give_up(:interrupted)
   } else {
-    Log.line("timely: finishing the listings that have been read. Another signal gives up on them.")
+    say("timely: finishing the listings that have been read. Another signal gives up on them.")
     @was_asked_to_stop = true
     if @dispatcher.is_input_open { @end_input(now) }
     @dispatcher.drop_rechecks()
@@ -211,7 +225,7 @@ fn read_input(is_open: Bool) -> Stdin.read {
 fn Runner.receive(edit self, take bytes: List<u8>, is_last: Bool, now: MonotonicTime) {
   while @input_lines.next_from_buffer(edit bytes, is_last) catch _ { panic("there's no limit") } {
     @dispatcher.receive(@input_lines.line(), now) catch e {
-      Log.line("timely: line {@input_lines.number} is refused: {system.unquoted_line(e.why)}")
+      say("timely: line {@input_lines.number} is refused: {system.unquoted_line(e.why)}")
     }
   }
 }
@@ -229,7 +243,7 @@ fn Runner.hear(edit self, index: Size, take bytes: List<u8>, now: MonotonicTime)
 }
 
 fn Runner.kill(edit self, index: Size, why: LogLine) {
-  Log.line("timely: stopping checker {index + 1}, since {why}")
+  say("timely: stopping checker {index + 1}, since {why}")
   @dispatcher.dismiss(index, Clock.monotonic())
   _ = @answer_lines.swap_remove(index)
   @processes.stop(index)
