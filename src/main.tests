@@ -17,7 +17,8 @@ import ./wire
 // half a second to load. "loading" works, but takes 2 s to load. "count" takes 200 ms to load, and
 // gives each batch's number as its reason. So does "count-again", which exits on its first batch.
 // "size" gives each batch's size as its reason. So do "size-slow", which takes over a second, and
-// "size-again", which takes half a second to load and exits on its first batch.
+// "size-again", which takes half a second to load and exits on its first batch. "cold" takes 4 s
+// more over its first batch.
 fn fake_checker(name: Str) -> u8 {
   if name == "broken" { return 7 }
   if name == "mute" { pause(24h) }
@@ -49,6 +50,7 @@ table time_taken(name: Str, size: Int) -> Duration {
   "steep"     | _ => 160ms * size
   "flat"      | _ => 500ms
   "size-slow" | _ => 1s + 20ms * size
+  "sluggish"  | _ => 2.5s
   "slow"      | _ => 3s + 1ms * size
   _           | _ => 200ms + 10ms * size
 }
@@ -63,6 +65,7 @@ fn answer(name: Str, listings: [wire.Listing], batch: Int) {
   if name.starts_with("size") { reason = ",\"reason\":\"one of {listings.size}\"" }
   if name is "faulty" | "tardy" { misbehave("crash") }
   if name == "flat" { io.print_error("batch of {listings.size}") }
+  if name == "cold" and batch == 1 { pause(4s) }
   pause(time_taken(name, listings.size))
   if listings.any(listing => listing.line.contains("poison")) { misbehave("crash") }
   for listing in listings {
@@ -315,6 +318,18 @@ test "a checker that keeps hanging isn't chosen while one that works is idle" wi
     }
 
     expect finish(process) == 0 and process.stderr().contains("missed deadlines: 1 of 5 ")
+  })
+}
+
+test "a quick checker is used again after one slow batch, in a quiet market" with scenarios {
+  with_tool(() => {
+    process = start_command("cold sluggish")
+    for n in 0..50 {
+      pause(3s)
+      post(process, "item{n}")
+    }
+
+    expect finish(process) == 0 and process.stdout().count("late_ms") == 5
   })
 }
 
