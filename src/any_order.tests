@@ -57,7 +57,8 @@ fn fewest_batches(queue: [Wait], most_items: Int) -> Int {
 type Worker {
   is_on_first_start: Bool = true,
   is_slow_to_load: Bool = false,
-  is_faulty: Bool = false,  // It crashes whenever it's about to answer.
+  is_faulty: Bool = false,    // It crashes whenever it's about to answer.
+  least_time: Duration = 0s,  // It answers no sooner than this after it's sent a batch.
   is_loading: Bool = false,
   is_up: Bool = false,
   has_failed: Bool = false,    // It hasn't finished a batch since.
@@ -65,6 +66,8 @@ type Worker {
   sent: Duration = 0s,         // When it was started, or sent its batch.
   size: Size = 0,
   rechecks: Size = 0,  // How many of its batch were rechecks.
+  idle_since: Duration = 0s,
+  is_timed_afresh: Bool = false,  // Its estimate will go by its batch alone.
   learner: Learner = Learner.new(),
   pace: Pace = Pace.new(),
 }
@@ -72,6 +75,12 @@ type Worker {
 fn Worker.is_sound(self) -> Bool { @is_up and not @has_failed }
 fn Worker.most_items(self) -> Int { @pace.most_items(4, timeout) }
 fn Worker.estimate(self, size: Int) -> Duration? { @learner.cost?.estimate(size) }
+
+// When a checker that has been timed is expected to be able to start a batch.
+fn Worker.free_at(self, now: Duration) -> Duration {
+  if @in_hand.is_empty() { return now }
+  max(now, @sent + (@estimate(@size) else panic("it has been timed")))
+}
 
 type World {
   dispatcher: Dispatcher,
@@ -214,9 +223,11 @@ fn World.answer(edit self, checker: Size, position: Size) {
   seen = worker.in_hand.remove(position)
   if worker.in_hand.is_empty() {
     sample = Sample { items: worker.size, took: @now - worker.sent }
+    if worker.is_timed_afresh { worker.learner = Learner.new() }
     worker.learner.record(sample)
     worker.pace.record(sample)
     worker.has_failed = false
+    worker.idle_since = @now
   }
 
   rest = ",\"verdict\":\"prohibited\",\"reason\":\"{seen.line.replace("\"", "'")}\""
@@ -232,6 +243,7 @@ fn World.finish_loading(edit self, checker: Size) {
   worker.is_on_first_start = false
   worker.is_loading = false
   worker.is_up = true
+  worker.idle_since = @now
 }
 
 fn World.crash(edit self, checker: Size) {
@@ -327,6 +339,7 @@ fn World.check_batch(edit self, checker: Size, text: Str) {
   expect text.size <= 200 and 1 <= lines.size <= 4
   expect lines.size <= @workers[checker].most_items()
   expect @workers[checker].is_up and @workers[checker].in_hand.is_empty()
+  @check_second_chance(checker, lines[0])
   @workers[checker].sent = @now
   @workers[checker].size = lines.size
   @workers[checker].rechecks = 0
@@ -379,6 +392,25 @@ fn World.check_batch(edit self, checker: Size, text: Str) {
     expect @waits.all((_, wait) => wait.is_sent)
     expect @workers[checker].estimate(lines.size) is some(takes)
       and deadlines.all(due => @now + takes <= due)
+  }
+}
+
+// If nobody is expected to be on time for the first listing, no checker stays idle for five
+// deadlines while one that has worked since gets the batch.
+fn World.check_second_chance(edit self, checker: Size, first_line: Str) {
+  @workers[checker].is_timed_afresh = false
+  id = @waits.keys().first_where(one => @latest[one].line == first_line) else return
+  first = @waits[id]
+  idle = @workers.filter(one => one.is_up and one.in_hand.is_empty())
+  if first.is_retry() or idle.any(one => one.estimate(1) is none) { return }
+  for one in @workers {
+    takes = one.estimate(1) else continue
+    if one.is_up and one.free_at(@now) + takes <= first.deadline { return }
+  }
+
+  if idle.any(one => @now - one.idle_since >= 5s) {
+    expect idle.all(one => @workers[checker].idle_since <= one.idle_since)
+    @workers[checker].is_timed_afresh = true
   }
 }
 
@@ -444,7 +476,9 @@ fn World.act(edit self, edit rng: random.Rng) {
     6 => @crash(checker)
     7 if @waits.is_empty() => @now = max(@now, @no_rechecks_until - 20ms)  // The market is quiet.
     7..=10 => @now += [1ms, 20ms, 20ms, 100ms, 700ms][rng.below(5)]
-    else => if held > 0 {
+    else => if held > 0 and @now < @workers[checker].sent + @workers[checker].least_time {
+      @now += 20ms
+    } else if held > 0 {
       if @workers[checker].is_faulty { @crash(checker) } else { @answer(checker, rng.below(held)) }
     } else if rng.below(20) == 0 {
       @finish_loading(checker)
@@ -455,12 +489,14 @@ fn World.act(edit self, edit rng: random.Rng) {
 test "whatever happens, each seller gets one answer, about the latest revision" (seed: u32) {
   share_by: Text? = each(none, some("s"))
   finish_rechecks = each(false, true)
+  has_slow_checkers = each(false, true)
   policy = Policy { limits, deadline, timeout }
   dispatcher = Dispatcher.new(Settings { policy, recheck_after, share_by, finish_rechecks }, 2)
   var world = World { dispatcher, is_sharing: share_by is not none }, rng = random.new(seed)
   for edit worker in world.workers {
     worker.is_slow_to_load = rng.below(3) == 0
     worker.is_faulty = rng.below(5) == 0
+    if has_slow_checkers { worker.least_time = [0s, 100ms, 1.1s, 1.2s][rng.below(4)] }
   }
 
   for _ in 0..400 {
