@@ -18,6 +18,7 @@ type Job {
   size: Positive,
   rechecks: List<Text>,
   unanswered: Map<Text, Listing>,
+  is_timed_afresh: Bool = false,
 }
   claim every id, listing in @unanswered { listing.id == id }
 
@@ -60,6 +61,10 @@ pub fn Checker.is_down(self) -> Bool { @state is :down(_) }
 pub fn Checker.is_idle(self) -> Bool { @state is :idle(_) }
 pub fn Checker.is_busy(self) -> Bool { @state is :busy(_) }
 pub spec fn Checker.is_stopping(self) -> Bool { @state is :stopping }
+
+pub fn Checker.idle_since(self) -> MonotonicTime? {
+  if @state is :idle(since) { since } else { none }
+}
 
 // When it was sent the batch that it has.
 pub spec fn Checker.busy_since(self) -> MonotonicTime? {
@@ -150,6 +155,12 @@ pub fn Checker.free_at(self) -> MonotonicTime? {
   job.sent + (try @cost()).estimate(job.size)
 }
 
+// Whether it's expected to get one listing out by this deadline, after any batch that it has.
+pub fn Checker.could_meet(self, deadline: MonotonicTime, now: MonotonicTime) -> Bool {
+  cost = @cost() else return false
+  (@is_idle() or @is_busy()) and max(now, @free_at() else now) + cost.estimate(1) <= deadline
+}
+
 // The batch ends with `recheck_count` rechecks.
 pub fn Checker.begin(edit self, batch: Batch, recheck_count: Size, now: MonotonicTime) {
   require @is_idle() and batch.listings.size > 0
@@ -164,6 +175,11 @@ pub fn Checker.begin(edit self, batch: Batch, recheck_count: Size, now: Monotoni
   rechecks = batch.listings.last_items(recheck_count).map(listing => copy listing.id)
   @state = :busy(Job { sent: now, size: batch.listings.size, rechecks, unanswered })
   @false_starts = 0
+}
+
+// If it finishes the batch that it has, its cost will start afresh from that. Its pace won't.
+pub fn Checker.time_afresh(edit self) {
+  if edit @state is :busy(job) { job.is_timed_afresh = true }
 }
 
 // Takes a line that the checker wrote. Fails if it's anything but what the checker owes.
@@ -206,6 +222,7 @@ fn Checker.accept(edit self, answer: Answer, now: MonotonicTime) -> Checked {
   if edit @state is :busy(job) and job.take_answered(answer) is some(listing) {
     if job.unanswered.is_empty() {
       sample = Sample { items: job.size, took: now - job.sent }
+      if job.is_timed_afresh { @learner = Learner.new() }
       @learner.record(sample)
       @pace.record(sample)
       @state = :idle(now)

@@ -13,6 +13,9 @@ import ./wire { Answer, BadLine, Event, Listing }
 // After a late verdict, rechecks stand aside for this many deadlines.
 const recheck_pause = 30
 
+// A checker that has been idle for this many deadlines may be quicker than its estimate says.
+const recovery_time = 5
+
 // `share_by` is the field that has a listing's seller, if sellers take turns.
 pub data Settings {
   policy: Policy,
@@ -564,7 +567,8 @@ fn Dispatcher.next_batch(edit self, now: MonotonicTime) -> Step {
   passed = if @must_retries_wait() { @catalog.first_fresh() else return :sleep(none) } else { 0 }
   front = @catalog.front(passed + @policy.lookahead())
   waiting = front[passed..]
-  index = @choose_checker(min(waiting.size, @policy.limits.max_items), waiting[0], now)
+  rested = @choose_rested(waiting[0], now)
+  index = rested else @choose_checker(min(waiting.size, @policy.limits.max_items), waiting[0], now)
   if @rescue_time(index, front, now) is some(time) { return :sleep(time) }
 
   demand = if passed > 0 {
@@ -590,6 +594,7 @@ fn Dispatcher.next_batch(edit self, now: MonotonicTime) -> Step {
       is_blocked = demand.rechecks.first() is some(bytes) and not packed.has_bytes_for(bytes)
       if planned.rechecks == 0 and is_blocked { @catalog.pass_over(now) }
       @checkers[index].begin(packed, planned.rechecks, now)
+      if rested is not none { @checkers[index].time_afresh() }
       :send(index, packed)
     }
   }
@@ -643,6 +648,24 @@ fn Dispatcher.paused_until(self, now: MonotonicTime) -> MonotonicTime? {
 fn Dispatcher.must_retries_wait(self) -> Bool {
   @checkers.any(one => one.is_sound())
     and not @checkers.any(one => one.is_sound() and one.is_idle())
+}
+
+// If the `first` listing is expected to be late anyway, it may as well show whether the checker
+// that has been idle longest has recovered. That doesn't apply to a retry, or ahead of a checker
+// that hasn't been timed.
+fn Dispatcher.choose_rested(self, first: Waiting, now: MonotonicTime) -> Size? {
+  if first.retry_size is not none
+      or @checkers.any(one => one.is_idle() and one.cost() is none)
+      or @checkers.any(one => one.could_meet(first.deadline, now)) {
+    return none
+  }
+
+  index = try @checkers.find_min_by(one => one.idle_since() else now)
+  if try @checkers[index].idle_since() + @policy.deadline * recovery_time <= now {
+    index
+  } else {
+    none
+  }
 }
 
 // Returns the quickest idle checker. One that hasn't been timed goes first, or it never would be.

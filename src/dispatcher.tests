@@ -154,6 +154,43 @@ test "listings aren't held for a quick checker if the timeout would split them u
   expect dispatcher.sent(0s) == (0, ["x 1"])
 }
 
+test "if all would be late, the checker that's been idle for five deadlines is timed afresh" {
+  // The first is idle from -6s, and the second from -1s.
+  var dispatcher = timed([4s, 3s])
+  dispatcher.post("a", 1, -4s)
+  expect dispatcher.sent(-4s) == (1, ["a 1"])
+  dispatcher.allow(1, ["a"], -1s)
+
+  (time, chosen) = each((3.999s, 1), (4s, 0), (1m, 0))
+  dispatcher.post("b", 1, time)
+  expect dispatcher.sent(time) == (chosen, ["b 1"])
+  dispatcher.allow(chosen, ["b"], time + 100ms)
+  expect dispatcher.checkers[chosen].cost()?.estimate(1) == if chosen == 0 { 100ms } else { 3s }
+}
+
+test "a long idle checker isn't tried while a busy one could be on time, or for a retry" {
+  var dispatcher = timed([4s, 3s, 1s])
+  dispatcher.policy.limits.max_items = 1
+  for id in ["a", "b"] { dispatcher.post(id, 1, -4s) }
+  expect dispatcher.sent(-4s) == (2, ["a 1"]) and dispatcher.sent(-4s) == (1, ["b 1"])
+  dispatcher.allow(2, ["a"], -3s)
+  dispatcher.allow(1, ["b"], -1s)
+
+  // The slowest has been idle longest. The quick one could be on time for "d", though not for "e".
+  for id in ["c", "d", "e"] { dispatcher.post(id, 1, 1m) }
+  expect dispatcher.sent(1m) == (2, ["c 1"])
+  if each(false, true) { dispatcher.note_exit(2, at(1m)) }
+  expect dispatcher.sent(1m)?.0 == 1
+}
+
+test "a checker that's timed afresh keeps its cut for the timeout, and its estimate if it fails" {
+  var dispatcher = timed([4s])
+  dispatcher.policy.timeout = 9s
+  for id in ["a", "b", "c"] { dispatcher.post(id, 1, 1m) }
+  expect dispatcher.crash_on_batch(1m) == ["a 1", "b 1"]
+  expect dispatcher.checkers[0].cost()?.estimate(1) == 4s
+}
+
 test "what a dead checker left unanswered goes to another, unless it has been edited" {
   var dispatcher = timed([100ms, 200ms])
   for id in ["a", "b", "c", "d"] { dispatcher.post(id, 1, 0s) }
