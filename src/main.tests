@@ -50,6 +50,7 @@ table time_taken(name: Str, size: Int) -> Duration {
   "steep"     | _ => 160ms * size
   "flat"      | _ => 500ms
   "size-slow" | _ => 1s + 20ms * size
+  "quick"     | _ => 50ms + 1ms * size
   "sluggish"  | _ => 2.5s
   "slow"      | _ => 3s + 1ms * size
   _           | _ => 200ms + 10ms * size
@@ -330,6 +331,30 @@ test "a quick checker is used again after one slow batch, in a quiet market" wit
     }
 
     expect finish(process) == 0 and process.stdout().count("late_ms") == 5
+  })
+}
+
+test "a burst isn't given to a checker that's known to be too slow" with scenarios {
+  count = each(128, 129, 200, 1000)
+  with_tool(() => {
+    process = start_command("quick slow")
+    for (name, size) in [("warm", 128), ("burst", count)] {
+      pause(4s)
+      process.type_text(lines(List.filled_by(size, n => line_for("{name}{n}", 1))))
+    }
+
+    expect finish(process) == 0
+    burst = process.stdout().lines().filter(line => line.contains("burst"))
+    expect burst.size == count and burst.count(line => line.contains("late_ms")) == 0
+  })
+}
+
+test "a slow checker only helps with a backlog while it can be on time" with scenarios {
+  options = each("", "--share-by seller")
+  with_tool(() => {
+    run = run_command("{options} --deadline 5s --max-items 1 size slow", input: lines(books(18)))
+    expect run.exit_code == 0 and run.stderr.starts_with("missed deadlines: 0 of 18 ")
+    expect run.stdout.count("one of 1") == 17
   })
 }
 
