@@ -46,13 +46,6 @@ data Recheck {
 
 fn due_at(time: Duration) -> Recheck { Recheck { earliest: time, latest: time } }
 
-// However they're packed, these listings take at least this many batches of up to `most_items`.
-fn fewest_batches(queue: [Wait], most_items: Int) -> Int {
-  by_bytes = queue.sum(wait => wait.bytes).ceil_div(199)
-  by_count = queue.sum(wait => 4 / (wait.retry_size else 4)).ceil_div(4)
-  max(max(by_bytes, by_count), queue.size.ceil_div(most_items))
-}
-
 // A checker, as it looks from outside. The world times its batches itself.
 type Worker {
   is_on_first_start: Bool = true,
@@ -80,6 +73,20 @@ fn Worker.estimate(self, size: Int) -> Duration? { @learner.cost?.estimate(size)
 fn Worker.free_at(self, now: Duration) -> Duration {
   if @in_hand.is_empty() { return now }
   max(now, @sent + (@estimate(@size) else panic("it has been timed")))
+}
+
+// Whether a checker that has been timed is expected to get each of these out on time, if it begins
+// at `start` and takes as many as it may in each batch.
+fn Worker.gets_through(self, queue: [Wait], start: Duration) -> Bool {
+  if queue.is_empty() { return true }
+  var size = min(queue.size, @most_items())
+  while queue[..size].sum(wait => wait.bytes) > 199
+      or queue[..size].any(wait => (wait.retry_size else size) < size) {
+    size -= 1
+  }
+
+  done = start + (@estimate(size) else panic("it has been timed"))
+  queue[..size].all(wait => done <= wait.deadline) and @gets_through(queue[size..], done)
 }
 
 type World {
@@ -124,6 +131,20 @@ fn World.owed_unsent(self) -> List<Text> {
 
 fn World.unsent(self, seller: Str) -> List<Text> {
   @waits.keys().filter(id => @waits[id].turn is none and @waits[id].seller == seller)
+}
+
+// The new listings that no checker has, in the order that they'd go.
+fn World.queue(self) -> List<Wait> {
+  var queue = @waits.values().filter(wait => not wait.is_sent and wait.turn is not none)
+  queue.sort_by(wait => wait.turn else 0)
+  for round in 0..@waits.size {
+    for seller in @line {
+      own = @unsent(seller).map(id => copy @waits[id]).sorted_by(one => (one.deadline, one.read_as))
+      if own.get(round) is some(wait) { queue.push(wait) }
+    }
+  }
+
+  queue
 }
 
 // A seller joins the line when they have a listing waiting, and leaves when they have none.
@@ -325,12 +346,12 @@ fn World.check_sleep(self, until: MonotonicTime?) {
     return
   }
 
-  expect queue.size <= 4 and @workers.any(one => {
-    busy_for = one.estimate(one.size) else return false
-    start = if one.in_hand.is_empty() { wake } else { max(wake, one.sent + busy_for) }
-    batches = fewest_batches(queue, one.most_items())
-    takes = max(one.estimate(queue.size) else 0s, (one.estimate(1) else 0s) * batches)
-    one.is_up and start + takes <= earliest
+  expect @workers.any(one => {
+    takes = one.estimate(queue.size) else return false
+    is_one_batch = queue.size <= 4 and wake + takes <= earliest
+    one.is_up
+      and (is_one_batch or not one.in_hand.is_empty())
+      and one.gets_through(@queue(), one.free_at(wake))
   })
 }
 
@@ -340,6 +361,12 @@ fn World.check_batch(edit self, checker: Size, text: Str) {
   expect lines.size <= @workers[checker].most_items()
   expect @workers[checker].is_up and @workers[checker].in_hand.is_empty()
   @check_second_chance(checker, lines[0])
+  could_wait = @workers.any(one => {
+    not one.in_hand.is_empty()
+      and one.estimate(1) is not none
+      and one.gets_through(@queue(), one.free_at(@now) + 10us)  // Estimates are rounded.
+  })
+
   @workers[checker].sent = @now
   @workers[checker].size = lines.size
   @workers[checker].rechecks = 0
@@ -376,6 +403,11 @@ fn World.check_batch(edit self, checker: Size, text: Str) {
 
   if @holds_failed_recheck(@workers[checker]) { expect @workers[checker].rechecks == 1 }
   if deadlines.is_empty() { return @check_recheck_batch(@workers[checker], text.size) }
+
+  // Nobody is sent to be late, while a busy checker could get everyone out on time.
+  if could_wait and @workers[checker].estimate(lines.size) is some(takes) {
+    expect deadlines.all(due => @now + takes <= due)
+  }
 
   if is_barred {
     expect @workers[checker].in_hand.any(one => @waits.get(one.id)?.retry_size is none)

@@ -128,6 +128,41 @@ test "listings aren't held for a quick checker that would need too many batches 
   expect dispatcher.sent(0s) == (0, ["x 1"])
 }
 
+type Burst = Int where 1 <= it <= 300
+type Quick = Int where 1 <= it <= 20
+type Gap = Int where 0 <= it <= 6
+
+test "a queue of any length is held just if the busy checker can get each listing out on time" (
+  count: Burst,
+  quick_ms: Quick,
+  gap_ms: Gap,
+) {
+  (padding, per_batch) = each((0, 4), (40, 2), (100, 1))
+  var dispatcher = timed([3s, 1ms * quick_ms])
+  dispatcher.close_input(at(0s))
+  dispatcher.post("first", 1, 0s)
+  expect dispatcher.sent(0s)?.0 == 1
+  for n in 0..count {
+    line = line_for("{n}", 1, ",\"text\":\"{"x".repeat(padding)}\"")
+    dispatcher.receive(line, at(1ms * gap_ms * n))
+  }
+
+  // It has only been timed on one listing, so it's expected to take as long over each.
+  start_ms = max(gap_ms * count, quick_ms)
+  spare_ms = List.filled_by(count, n => {
+    gap_ms * n + 2000 - start_ms - quick_ms * min((n + 1).round_up(per_batch), count)
+  })
+
+  expect (dispatcher.sent(1ms * gap_ms * count) is none) == spare_ms.all(ms => ms > 0)
+}
+
+test "a slower checker takes its share of a long queue, as far as it can be on time" {
+  (slower, share) = each((500ms, 4), (900ms, 2))
+  var dispatcher = timed([slower, 10ms])
+  for n in 0..20 { dispatcher.post("{n}", 1, 0s) }
+  expect dispatcher.sent(0s)?.0 == 1 and dispatcher.sent(0s)?.1.size == share
+}
+
 test "a batch that's cut to suit the timeout goes at once, and the rest keep their places" {
   var dispatcher = timed([400ms])
   dispatcher.policy.timeout = 1s
