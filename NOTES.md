@@ -25,7 +25,8 @@
 - A batch that's cut to suit `--timeout` is full, and the listings left over keep their places. The cut has an estimate of its own, made in the same way from the batches since the checker was last killed over several listings. It leaves out the slowest, if that took half as long again as the others allow for, so a quick checker that stalls once is back to full batches within five. Waits and rechecks still allow for the stall.
 - The cut lets one listing more be tried, unless the last known cost of a listing says that would be fatal. If only one size has ever been measured, that trial can get the checker killed. It's then not repeated for 32 batches, and for twice as long after each further kill.
 - After a timed checker is killed over several listings, its next batch has half as many at most. The one after has one fewer still, if one more might be fatal. If it's killed over such a size again, and not in a trial, its batches stay halved for 32 batches or more.
-- A checker that hasn't been timed gets the next batch at once, uncut and with no rechecks. Otherwise a batch goes to the quickest idle checker, unless that would be late and a busy one could still be on time. One that has failed since its last finished batch is passed over, if another is idle and could be on time for the first listing.
+- A checker that hasn't been timed gets the next batch at once, uncut and with no rechecks. Otherwise the choice is as README.md says. One that has failed since its last finished batch is passed over, if another is idle and could be on time for the first listing.
+- If the whole queue fits in one of an idle checker's batches, and that would make a listing late, it waits for a busy checker that could get it all out on time. The idle one isn't given a part of it.
 - When the checker that has been idle longest is tried, as README.md says, it keeps its old estimate unless it finishes that batch. A checker is idle from its last answer, or from when it said `ready`. A busy one that hasn't been timed isn't expected to be on time.
 - A wait for company ends early by a tenth of the deadline and by the usual gap between listings, so nobody waits in a quiet market. There's no wait if the fixed cost is under a tenth of the batch's time, or if rechecks fill the batch.
 - Without `--share-by`, new listings go in the order of their deadlines, even once they're late, so under lasting overload nearly all are late and none is dropped.

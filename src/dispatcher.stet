@@ -569,7 +569,6 @@ fn Dispatcher.next_batch(edit self, now: MonotonicTime) -> Step {
   waiting = front[passed..]
   rested = @choose_rested(waiting[0], now)
   index = rested else @choose_checker(min(waiting.size, @policy.limits.max_items), waiting[0], now)
-  if @rescue_time(index, front, now) is some(time) { return :sleep(time) }
 
   demand = if passed > 0 {
     Demand { waiting, arrival_gap: none }
@@ -590,6 +589,12 @@ fn Dispatcher.next_batch(edit self, now: MonotonicTime) -> Step {
   match plan.decide(policy, demand, @checkers[index].cost(), now, may_have_stalled) {
     :wait(until) => :sleep(until)
     :send(planned) => {
+      if @checkers[index].cost() is some(cost)
+          and plan.is_too_slow(policy.limits, waiting, planned, cost, now)
+          and @rescue_time(front, now) is some(time) {
+        return :sleep(time)
+      }
+
       packed = pack(edit @catalog, @policy.limits, passed, planned)
       is_blocked = demand.rechecks.first() is some(bytes) and not packed.has_bytes_for(bytes)
       if planned.rechecks == 0 and is_blocked { @catalog.pass_over(now) }
@@ -690,32 +695,25 @@ fn is_preferred(checker: Checker, first: Waiting?, now: MonotonicTime) -> Bool {
   checker.is_sound() and (listing.retry_size is not none or not is_too_slow)
 }
 
-// If this checker is too slow for the earliest deadline, but a busy one should be free in time to
-// take the whole queue, returns how long that's worth hoping for. The busy one may overrun a
-// little.
-fn Dispatcher.rescue_time(
-  self,
-  index: Size,
-  waiting: [Waiting],
-  now: MonotonicTime,
-) -> MonotonicTime? {
-  claim if result is some(time) {
-    now < time and waiting.size <= @policy.limits.max_items and any other in @checkers {
-      other.cost() is some(cost)
-        and other.free_at() is some(free)
-        and free < time
-        and every listing in waiting { time + cost.estimate(waiting.size) <= listing.deadline }
-    }
+// If a busy checker should be free in time to get the whole queue out on time, returns how long
+// that's worth hoping for. It may overrun a little. The queue is read from its `front` in growing
+// stretches, so that a backlog that's past saving costs little to look at.
+fn Dispatcher.rescue_time(self, front: [Waiting], now: MonotonicTime) -> MonotonicTime? {
+  var time = try @rescue_time_for(front, now), count = front.size
+  while count < @catalog.waiting_count() {
+    count = min(count * 8, @catalog.waiting_count())
+    time = try @rescue_time_for(@catalog.front(count), now)
   }
 
-  idle = @checkers[index]
-  if waiting.size > @policy.limits.max_items { return none }
-  deadline = try plan.earliest_deadline(waiting)
-  if now + plan.time_for(@limits_for(idle), waiting, try idle.cost()) <= deadline { return none }
+  time
+}
 
+fn Dispatcher.rescue_time_for(self, waiting: [Waiting], now: MonotonicTime) -> MonotonicTime? {
   times = @checkers.filter_map(other => {
-    last_start = deadline - plan.time_for(@limits_for(other), waiting, try other.cost())
-    if max(now, try other.free_at()) < last_start { some(last_start) } else { none }
+    free = max(now, try other.free_at())
+    if not other.could_meet(waiting[0].deadline, now) { return none }
+    last_start = plan.last_start(@limits_for(other), waiting, try other.cost())
+    if free < last_start { some(last_start) } else { none }
   })
 
   times.max()

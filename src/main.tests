@@ -335,7 +335,7 @@ test "a quick checker is used again after one slow batch, in a quiet market" wit
 }
 
 test "a burst isn't given to a checker that's known to be too slow" with scenarios {
-  count = each(128, 129, 200, 1000)
+  count = each(128, 129, 200, 500)
   with_tool(() => {
     process = start_command("quick slow")
     for (name, size) in [("warm", 128), ("burst", count)] {

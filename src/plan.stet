@@ -107,18 +107,37 @@ fn count_that_fit(limits: Limits, waiting: [Waiting]) -> Size {
   waiting.size
 }
 
-// How long a checker would take over these listings, in as many batches as they need.
-pub fn time_for(limits: Limits, waiting: [Waiting], cost: Cost) -> Duration {
-  claim result >= cost.estimate(waiting.size)
+// Whether a checker is expected to make a listing late in this batch. If one batch could hold all
+// that are waiting, it's judged on that, since one that's cut short has no time in hand.
+pub fn is_too_slow(
+  limits: Limits,
+  waiting: [Waiting],
+  planned: Plan,
+  cost: Cost,
+  now: MonotonicTime,
+) -> Bool {
+  size = if count_that_fit(limits, waiting) == waiting.size { waiting.size } else { planned.new }
+  done = now + cost.estimate(size)
+  waiting[..size].any(listing => listing.deadline < done)
+}
 
-  var total = 0s, start = 0
+// The latest that a checker could start on these listings, and still get each of them out on time,
+// in as many batches as they need.
+pub fn last_start(limits: Limits, waiting: [Waiting], cost: Cost) -> MonotonicTime {
+  require waiting.size > 0
+
+  var latest = waiting[0].deadline, total = 0s, start = 0
   while start < waiting.size {
     size: Positive = count_that_fit(limits, waiting[start..])
-    total += cost.estimate(size)
+
+    // Rounding mustn't make several batches beat one.
+    total = max(total + cost.estimate(size), cost.estimate(start + size))
+    deadline = earliest_deadline(waiting[start..start + size]) else panic("it isn't empty")
+    latest = min(latest, deadline - total)
     start += size
   }
 
-  max(total, cost.estimate(waiting.size))  // Rounding mustn't make several batches beat one.
+  latest
 }
 
 // Counts the rechecks that can join a batch of all the waiting listings. They may use half of the
