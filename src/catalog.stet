@@ -67,6 +67,7 @@ type Entry {
 
 // The queue of new listings is those that are `ahead`, having had their turns, and then `turns`.
 // A recheck that fell due by the `cutoff` is owed: the run has to answer it before it ends.
+// No listing in the queue has an earlier deadline, or more bytes, than `hardest`.
 // The new listings `came_in_order` if none had a seller, or a deadline before the one before it.
 pub type Catalog {
   entries: Map<Text, Entry> = Map(),
@@ -74,6 +75,7 @@ pub type Catalog {
   turns: Turns = Turns.new(),
   resting: SortedMap<Place, Text> = SortedMap.new(),
   last_serial: Int = 0,
+  hardest: Waiting = Waiting { deadline: MonotonicTime.distant_past(), bytes: 1 },
   pub readonly cutoff: MonotonicTime? = none,
   pub readonly last_deadline: ProofOnly<MonotonicTime> = proof_only(MonotonicTime.distant_past()),
   pub readonly came_in_order: ProofOnly<Bool> = proof_only(true),
@@ -106,6 +108,9 @@ pub type Catalog {
   }
   claim every queued in @resting.entries() {
     @entries.get(queued.value)?.stage == :resting(queued.key)
+  }
+  claim every _, entry in @entries {
+    if entry.stage is :waiting(place, _) { @hardest.deadline <= place.0 }
   }
   // No place is given out twice, so a listing that's put back can't push another out of its queue.
   claim every _, entry in @entries {
@@ -337,6 +342,11 @@ fn next_place(edit last_serial: Int, time: MonotonicTime) -> Place {
   (time, last_serial)
 }
 
+fn allow_for(edit hardest: Waiting, listing: Listing, deadline: MonotonicTime) {
+  hardest.deadline = min(hardest.deadline, deadline)
+  hardest.bytes = max(hardest.bytes, batch.bytes_for(listing))
+}
+
 fn entry_of(entries: Map<Text, Entry>, id: Str) -> edit Entry {
   entries.get(id) else panic("a queued id has an entry")
 }
@@ -414,6 +424,8 @@ pub fn Catalog.submit(edit self, listing: Listing, deadline: MonotonicTime) -> A
     }
   }
 
+  if @ahead.size + @turns.size == 0 { @hardest = Waiting { deadline, bytes: 1 } }
+  allow_for(edit @hardest, listing, deadline)
   prove not @turns.has(listing.id)
   place = next_place(edit @last_serial, deadline)
   @turns.add(listing.seller, place, listing.id)
@@ -430,6 +442,7 @@ fn Catalog.replace_waiting(edit self, listing: Listing) {
 
   edit known = entry_of(edit @entries, listing.id)
   :waiting(place, _) = known.stage else panic("it's waiting")
+  allow_for(edit @hardest, listing, place.0)
   if listing.seller == known.listing.seller {
     known = Entry { listing, stage: known.stage }
     return
@@ -552,6 +565,18 @@ pub fn Catalog.front(self, count: Size) -> List<Waiting> {
     :waiting(place, _) = stage else panic("the queue only has waiting listings")
     Waiting { deadline: place.0, bytes: batch.bytes_for(listing), retry_size }
   })
+}
+
+// A listing that's at least as urgent and as large as any in the queue. It's none if there may be
+// retries, which need smaller batches.
+pub fn Catalog.worst_case(self) -> Waiting? {
+  claim if result is some(worst) {
+    every listing in @queue() {
+      @deadline(listing.id) is some(deadline) and worst.deadline <= deadline
+    }
+  }
+
+  if @ahead.is_empty() { @hardest } else { none }
 }
 
 // The position in the queue of the first new listing that isn't a retry.
@@ -796,6 +821,7 @@ pub fn Catalog.put_back(
       entry.stage = :waiting(place, turn)
       entry.retry_size = suspects.ceil_div(2)
       _ = @ahead.put(turn, sent.id)
+      allow_for(edit @hardest, sent, place.0)
       if suspects > 1 { return false }
     }
     :rechecking(place) if is_owed(place, @cutoff) => {

@@ -696,12 +696,14 @@ fn is_preferred(checker: Checker, first: Waiting?, now: MonotonicTime) -> Bool {
 }
 
 // If a busy checker should be free in time to get the whole queue out on time, returns how long
-// that's worth hoping for. It may overrun a little. The queue is read from its `front` in growing
-// stretches, so that a backlog that's past saving costs little to look at.
+// that's worth hoping for. It may overrun a little. Reading a long queue at every step would make
+// it late, so this only reads on from the `front` while the answer is in doubt.
 fn Dispatcher.rescue_time(self, front: [Waiting], now: MonotonicTime) -> MonotonicTime? {
+  total = @catalog.waiting_count()
   var time = try @rescue_time_for(front, now), count = front.size
-  while count < @catalog.waiting_count() {
-    count = min(count * 8, @catalog.waiting_count())
+  if count < total and @easy_rescue_time(now) is some(easy) { return easy }
+  while count < total {
+    count = min(count * 8, total)
     time = try @rescue_time_for(@catalog.front(count), now)
   }
 
@@ -712,8 +714,20 @@ fn Dispatcher.rescue_time_for(self, waiting: [Waiting], now: MonotonicTime) -> M
   times = @checkers.filter_map(other => {
     free = max(now, try other.free_at())
     if not other.could_meet(waiting[0].deadline, now) { return none }
-    last_start = plan.last_start(@limits_for(other), waiting, try other.cost())
-    if free < last_start { some(last_start) } else { none }
+    start = plan.last_start(@limits_for(other), waiting, try other.cost())
+    if free < start { some(start) } else { none }
+  })
+
+  times.max()
+}
+
+// Goes by the queue's length and its worst case, without reading it.
+fn Dispatcher.easy_rescue_time(self, now: MonotonicTime) -> MonotonicTime? {
+  worst = try @catalog.worst_case()
+  times = @checkers.filter_map(other => {
+    free = max(now, try other.free_at())
+    start = plan.safe_start(@limits_for(other), worst, @catalog.waiting_count(), try other.cost())
+    if free < start { some(start) } else { none }
   })
 
   times.max()

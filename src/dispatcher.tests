@@ -156,6 +156,19 @@ test "a queue of any length is held just if the busy checker can get each listin
   expect (dispatcher.sent(1ms * gap_ms * count) is none) == spare_ms.all(ms => ms > 0)
 }
 
+// This would run out of time if each step read the whole queue.
+test "a very long queue is held for a quick checker, batch after batch" {
+  var dispatcher = timed([3s, 10us])
+  for n in 0..60_000 { dispatcher.post("{n}", 1, 0s) }
+  for n in 0..15_000 {
+    :send(1, packed) = dispatcher.next_step(at(40us * n)) else panic("the quick one is idle")
+    expect dispatcher.sent(40us * n) is none
+    dispatcher.allow(1, packed.listings.map(listing => listing.id[..]), 40us * (n + 1))
+  }
+
+  expect dispatcher.summary.on_time == 60_000
+}
+
 test "a slower checker takes its share of a long queue, as far as it can be on time" {
   (slower, share) = each((500ms, 4), (900ms, 2))
   var dispatcher = timed([slower, 10ms])

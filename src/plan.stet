@@ -140,6 +140,13 @@ pub fn last_start(limits: Limits, waiting: [Waiting], cost: Cost) -> MonotonicTi
   latest
 }
 
+// A start that's soon enough for any `count` listings, if none is more urgent or larger than the
+// `worst`. The batch to spare allows for batches of uneven sizes.
+pub fn safe_start(limits: Limits, worst: Waiting, count: Size, cost: Cost) -> MonotonicTime {
+  size = ((limits.max_bytes - 1) / worst.bytes).clamp(1, limits.max_items)
+  worst.deadline - max(cost.estimate(size) * (count.ceil_div(size) + 1), cost.estimate(count))
+}
+
 // Counts the rechecks that can join a batch of all the waiting listings. They may use half of the
 // margin, or waking up a moment late would squeeze out the very ones that the wait allowed for. And
 // they aren't expected to take a batch past half of the deadline, so that a listing that arrives

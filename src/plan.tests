@@ -168,3 +168,18 @@ test "if a full batch takes under half of the deadline, it learns to fill it wit
   expect plan_after_learning(with_rechecks(List.filled(size, 2s), 10), 1ms * fixed_ms)
     == Plan { new: size, rechecks: 10 - size }
 }
+
+type Length = Int where 1 <= it <= 1000
+type Sizes = List<Length> where it.size > 0
+
+test "a start that's safe for the worst case is soon enough for the listings themselves" (
+  sizes: Sizes,
+  one: Clump,
+  other: Clump,
+) {
+  cost = Cost { ..usual, smallest: min(one, other), largest: max(one, other) }
+  waiting = sizes.map(bytes => Waiting { deadline: at(2s), bytes })
+  worst = waiting.max_by(listing => listing.bytes) else panic("there's a listing")
+  expect safe_start(policy.limits, worst, waiting.size, cost)
+    <= last_start(policy.limits, waiting, cost)
+}
