@@ -185,6 +185,13 @@ pub spec fn Catalog.is_due(self, id: Str, time: MonotonicTime) -> Bool {
 
 pub spec fn Catalog.owes(self, id: Str) -> Bool { @cutoff is some(time) and @is_due(id, time) }
 
+// Whether a checker has failed on each owed recheck that's waiting.
+pub spec fn Catalog.owes_only_failed(self) -> Bool {
+  every id: Text {
+    if @owes(id) and @is_resting(id) { @is_failed_recheck(id) }
+  }
+}
+
 // How many sellers are still waiting for an answer after their deadlines.
 pub spec fn Catalog.count_overdue(self, now: MonotonicTime) -> Int {
   @entries.values().count(entry => {
@@ -549,16 +556,20 @@ fn Catalog.first_ids(self, count: Size) -> List<Str> {
   ids + @turns.first(count - ids.size)
 }
 
+// Whether these describe the first new listings.
+pub spec fn Catalog.starts_with(self, front: [Waiting]) -> Bool {
+  front.size <= @queue().size and every at, waiting in front {
+    listing = @queue()[at]
+    waiting.deadline == @deadline(listing.id)
+      and waiting.bytes == listing.line.size + 1
+      and waiting.retry_size == @retry_size(listing.id)
+  }
+}
+
 // What a plan needs to know about the first `count` new listings.
 pub fn Catalog.front(self, count: Size) -> List<Waiting> {
   claim never panics
-  claim result.size == min(count, @queue().size)
-  claim every at, waiting in result {
-    listing = @queue()[at]
-    waiting.deadline == @deadline(listing.id) and waiting.bytes == listing.line.size + 1
-  }
-
-  claim every at, waiting in result { waiting.retry_size == @retry_size(@queue()[at].id) }
+  claim result.size == min(count, @queue().size) and @starts_with(result)
 
   @first_ids(count).map(id => {
     Entry { listing, stage, retry_size, .. } = entry_of(@entries, id)
@@ -718,6 +729,22 @@ pub fn Catalog.start_recheck(edit self) -> Listing? {
 
 // Hands out the first owed recheck that no checker has failed on.
 pub fn Catalog.start_fresh_recheck(edit self) -> Listing? {
+  claim if result is some(listing) {
+    (old self).owes(listing.id)
+      and not (old self).is_failed_recheck(listing.id)
+      and @latest(listing.id) == listing
+      and @is_out(listing.id)
+      and @differs_only_in(listing.id, old self)
+  } else {
+    identical(self, old self) and @owes_only_failed()
+  }
+
+  claim every id: Text {
+    @latest(id) == (old self).latest(id)
+      and @strikes(id) == (old self).strikes(id)
+      and @owes(id) == (old self).owes(id)
+  }
+
   place = try @first_fresh_recheck()
   id = @resting.remove(place) else panic("it was just found")
   edit entry = entry_of(edit @entries, id)
@@ -726,9 +753,23 @@ pub fn Catalog.start_fresh_recheck(edit self) -> Listing? {
 }
 
 fn Catalog.first_fresh_recheck(self) -> Place? {
-  for (place, id) in @resting.pairs() {
+  claim if result is some(place) {
+    is_owed(place, @cutoff) and @resting.get(place) is some(id) and not @is_failed_recheck(id)
+  } else {
+    @owes_only_failed()
+  }
+
+  for at, (place, id) in @resting.pairs() {
+    invariant at <= @resting.size
+    invariant _rest.remaining() == @resting.entries()[at..].map(one => (one.key, one.value))
+    invariant every done in @resting.entries()[..at] { @is_failed_recheck(done.value) }
+
     if not is_owed(place, @cutoff) { break }
     if not @is_failed_recheck(id) { return place }
+  }
+
+  prove every queued in @resting.entries() {
+    if is_owed(queued.key, @cutoff) { @is_failed_recheck(queued.value) }
   }
 
   none
@@ -814,33 +855,43 @@ pub fn Catalog.put_back(
     not result and every id: Text { @strikes(id) == (old self).strikes(id) }
   }
 
-  edit entry = @entries.get(sent.id) else return false
+  entry = @entries.get(sent.id) else return false
   if entry.listing != sent { return false }
+  purpose = entry.stage.being_checked() else return false
+  @requeue(sent.id, suspects, recheck_at)
+  if is_excused or (purpose is :new(_) and suspects > 1) { return false }
+  edit blamed = entry_of(edit @entries, sent.id)
+  blamed.strikes += 1
+  blamed.strikes >= max_strikes
+}
+
+fn Catalog.requeue(edit self, id: Str, suspects: Positive, recheck_at: MonotonicTime) {
+  proved require @is_out(id)
+  claim @is_queued(id) and @differs_only_in(id, old self)
+  claim @latest(id) == (old self).latest(id) and @deadline(id) == (old self).deadline(id)
+  claim if (old self).owes(id) { @owes(id) }
+  claim every other: Text { @strikes(other) == (old self).strikes(other) }
+
+  edit entry = entry_of(edit @entries, id)
   match entry.stage {
     :checking(place, turn) => {
       entry.stage = :waiting(place, turn)
       entry.retry_size = suspects.ceil_div(2)
-      _ = @ahead.put(turn, sent.id)
-      allow_for(edit @hardest, sent, place.0)
-      if suspects > 1 { return false }
+      _ = @ahead.put(turn, id)
+      allow_for(edit @hardest, entry.listing, place.0)
     }
     :rechecking(place) if is_owed(place, @cutoff) => {
       entry.stage = :resting(place)
       entry.retry_size = 1
       entry.is_failed_recheck = true
-      _ = @resting.put(place, sent.id)
+      _ = @resting.put(place, id)
     }
     :rechecking(_) => {
       entry.is_failed_recheck = true
-      @rest(sent.id, recheck_at)
+      @rest(id, recheck_at)
     }
-    :waiting(_, _) | :resting(_) | :set_aside => return false
+    :waiting(_, _) | :resting(_) | :set_aside => panic("it's out")
   }
-
-  if is_excused { return false }
-  edit blamed = entry_of(edit @entries, sent.id)
-  blamed.strikes += 1
-  blamed.strikes >= max_strikes
 }
 
 // Gives up on a listing that's in one of the queues, and says which.

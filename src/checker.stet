@@ -161,8 +161,15 @@ pub fn Checker.could_meet(self, deadline: MonotonicTime, now: MonotonicTime) -> 
   (@is_idle() or @is_busy()) and max(now, @free_at() else now) + cost.estimate(1) <= deadline
 }
 
-// The batch ends with `recheck_count` rechecks.
-pub fn Checker.begin(edit self, batch: Batch, recheck_count: Size, now: MonotonicTime) {
+// The batch ends with `recheck_count` rechecks. If it `is_timed_afresh`, and is finished, the cost
+// will go by this batch alone. The pace won't.
+pub fn Checker.begin(
+  edit self,
+  batch: Batch,
+  recheck_count: Size,
+  now: MonotonicTime,
+  is_timed_afresh: Bool = false,
+) {
   require @is_idle() and batch.listings.size > 0
   claim every id: Text {
     if @owed(id) is some(listing) { batch.listings.has(listing) }
@@ -173,13 +180,9 @@ pub fn Checker.begin(edit self, batch: Batch, recheck_count: Size, now: Monotoni
 
   unanswered = Map.of(batch.listings, listing => (listing.id, listing))
   rechecks = batch.listings.last_items(recheck_count).map(listing => copy listing.id)
-  @state = :busy(Job { sent: now, size: batch.listings.size, rechecks, unanswered })
+  @state =
+    :busy(Job { sent: now, size: batch.listings.size, rechecks, unanswered, is_timed_afresh })
   @false_starts = 0
-}
-
-// If it finishes the batch that it has, its cost will start afresh from that. Its pace won't.
-pub fn Checker.time_afresh(edit self) {
-  if edit @state is :busy(job) { job.is_timed_afresh = true }
 }
 
 // Takes a line that the checker wrote. Fails if it's anything but what the checker owes.

@@ -5,7 +5,7 @@ part rules
 import ./batch { Batch, Limits }
 import ./catalog { Catalog, Purpose }
 import ./checker { Checked, Checker }
-import ./cost { Span }
+import ./cost { Cost, Span, a_larger_batch_is_never_quicker }
 import ./plan { Demand, Plan, Policy, Waiting }
 import ./report { Ending, Outcome, Report, Summary }
 import ./wire { Answer, BadLine, Event, Listing }
@@ -480,7 +480,8 @@ pub fn Dispatcher.next_step(edit self, now: MonotonicTime) -> Step {
     every one in @checkers { one.is_stopping() }
   }
 
-  // Nothing but the pause keeps an idle checker from the owed rechecks, once sellers are answered.
+  // Once sellers are answered, only the pause keeps an idle checker from owed rechecks that it may
+  // take.
   claim if result is :sleep(until) and @could_finish() {
     @last_late_verdict is some(late)
       and until is some(time)
@@ -598,8 +599,7 @@ fn Dispatcher.next_batch(edit self, now: MonotonicTime) -> Step {
       packed = pack(edit @catalog, @policy.limits, passed, planned)
       is_blocked = demand.rechecks.first() is some(bytes) and not packed.has_bytes_for(bytes)
       if planned.rechecks == 0 and is_blocked { @catalog.pass_over(now) }
-      @checkers[index].begin(packed, planned.rechecks, now)
-      if rested is not none { @checkers[index].time_afresh() }
+      @checkers[index].begin(packed, planned.rechecks, now, is_timed_afresh: rested is not none)
       :send(index, packed)
     }
   }
@@ -699,22 +699,33 @@ fn is_preferred(checker: Checker, first: Waiting?, now: MonotonicTime) -> Bool {
 // that's worth hoping for. It may overrun a little. Reading a long queue at every step would make
 // it late, so this only reads on from the `front` while the answer is in doubt.
 fn Dispatcher.rescue_time(self, front: [Waiting], now: MonotonicTime) -> MonotonicTime? {
+  proved require @catalog.starts_with(front)
+  claim if result is some(time) {
+    now < time and any one in @checkers { @could_rescue(one, time) }
+  }
+
   total = @catalog.waiting_count()
-  var time = try @rescue_time_for(front, now), count = front.size
+  var latest = try @rescue_time_for(front, now), count = front.size
   if count < total and @easy_rescue_time(now) is some(easy) { return easy }
   while count < total {
     count = min(count * 8, total)
-    time = try @rescue_time_for(@catalog.front(count), now)
+    latest = try @rescue_time_for(@catalog.front(count), now)
   }
 
-  time
+  latest
 }
 
 fn Dispatcher.rescue_time_for(self, waiting: [Waiting], now: MonotonicTime) -> MonotonicTime? {
+  proved require @catalog.starts_with(waiting)
+  claim if result is some(time) and waiting.size == @catalog.queue().size {
+    now < time and any one in @checkers { @could_rescue(one, time) }
+  }
+
   times = @checkers.filter_map(other => {
     free = max(now, try other.free_at())
     if not other.could_meet(waiting[0].deadline, now) { return none }
     start = plan.last_start(@limits_for(other), waiting, try other.cost())
+    proof @front_is_queue(waiting, other)
     if free < start { some(start) } else { none }
   })
 
@@ -723,14 +734,39 @@ fn Dispatcher.rescue_time_for(self, waiting: [Waiting], now: MonotonicTime) -> M
 
 // Goes by the queue's length and its worst case, without reading it.
 fn Dispatcher.easy_rescue_time(self, now: MonotonicTime) -> MonotonicTime? {
+  claim if result is some(time) {
+    now < time and any one in @checkers { @could_rescue(one, time) }
+  }
+
   worst = try @catalog.worst_case()
   times = @checkers.filter_map(other => {
     free = max(now, try other.free_at())
     start = plan.safe_start(@limits_for(other), worst, @catalog.waiting_count(), try other.cost())
+    proof @whole_covers_each(start, other)
     if free < start { some(start) } else { none }
   })
 
   times.max()
+}
+
+proof fn Dispatcher.front_is_queue(self, front: [Waiting], one: Checker) {
+  require @catalog.starts_with(front)
+  claim if front.size == @catalog.queue().size and @is_one_batch_for(one) {
+    plan.is_one_batch(@limits_for(one), front)
+  }
+}
+
+proof fn Dispatcher.whole_covers_each(self, start: MonotonicTime, one: Checker) {
+  claim if one.cost() is some(cost)
+      and @is_queue_on_time(start + cost.estimate(@catalog.queue().size)) {
+    @is_each_on_time(start, cost)
+  }
+
+  cost = one.cost() else return
+  size = @catalog.queue().size
+  prove every at in 0..size { cost.estimate(at + 1) <= cost.estimate(size) } by {
+    a_larger_batch_is_never_quicker(cost, at + 1, size)
+  }
 }
 
 spec fn bytes_of(listings: [Listing]) -> Int { listings.sum(listing => listing.line.size + 1) }
@@ -848,6 +884,14 @@ fn pack_owed(edit catalog: Catalog, limits: Limits, most: Size) -> Batch {
 
 // Takes one owed recheck that no checker has failed on, for a checker that may well fail on it.
 fn pack_fresh_recheck(edit catalog: Catalog, limits: Limits) -> Batch? {
+  claim if result is some(packed) {
+    packed.limits == limits
+      and packed.listings.size == 1
+      and has_handed_out(catalog, packed.listings, old catalog)
+  } else {
+    identical(catalog, old catalog) and catalog.owes_only_failed()
+  }
+
   var packed = Batch.new(limits)
   if not packed.add(try catalog.start_fresh_recheck()) { panic("a queued listing fits in a batch") }
   packed

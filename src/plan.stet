@@ -28,6 +28,12 @@ fn Policy.margin(self) -> Duration { @deadline / 10 }
 
 spec fn bytes_of(waiting: [Waiting]) -> Int { waiting.sum(listing => listing.bytes) }
 
+pub spec fn is_one_batch(limits: Limits, waiting: [Waiting]) -> Bool {
+  waiting.size <= limits.max_items
+    and bytes_of(waiting) < limits.max_bytes
+    and every listing in waiting { listing.retry_size is none }
+}
+
 spec fn all_on_time(waiting: [Waiting], done: MonotonicTime) -> Bool {
   every listing in waiting { done <= listing.deadline }
 }
@@ -96,6 +102,7 @@ fn count_that_fit(limits: Limits, waiting: [Waiting]) -> Size {
   claim result <= waiting.size and result <= limits.max_items
   claim bytes_of(waiting[..result]) < limits.max_bytes
   claim if waiting.size > 0 and waiting[0].bytes < limits.max_bytes { result >= 1 }
+  claim if is_one_batch(limits, waiting) { result == waiting.size }
 
   var bytes = 0, largest = limits.max_items
   for count, listing in waiting {
@@ -121,19 +128,40 @@ pub fn is_too_slow(
   waiting[..size].any(listing => listing.deadline < done)
 }
 
+pub spec fn may_start(limits: Limits, waiting: [Waiting], cost: Cost, time: MonotonicTime) -> Bool {
+  every at, listing in waiting { time + cost.estimate(at + 1) <= listing.deadline }
+    and if is_one_batch(limits, waiting) {
+      all_on_time(waiting, time + cost.estimate(waiting.size))
+    }
+}
+
 // The latest that a checker could start on these listings, and still get each of them out on time,
 // in as many batches as they need.
 pub fn last_start(limits: Limits, waiting: [Waiting], cost: Cost) -> MonotonicTime {
   require waiting.size > 0
+  claim result == MonotonicTime.distant_past() or may_start(limits, waiting, cost, result)
 
   var latest = waiting[0].deadline, total = 0s, start = 0
   while start < waiting.size {
+    invariant 0 <= start <= waiting.size
+    invariant if is_one_batch(limits, waiting) { start == 0 or start == waiting.size }
+    invariant if latest > MonotonicTime.distant_past() {
+      every at in 0..start { latest + cost.estimate(at + 1) <= waiting[at].deadline }
+        and if is_one_batch(limits, waiting) and start > 0 {
+          all_on_time(waiting, latest + cost.estimate(waiting.size))
+        }
+    }
+
     size: Positive = count_that_fit(limits, waiting[start..])
 
     // Rounding mustn't make several batches beat one.
     total = max(total + cost.estimate(size), cost.estimate(start + size))
     deadline = earliest_deadline(waiting[start..start + size]) else panic("it isn't empty")
     latest = min(latest, deadline - total)
+    prove every at in start..start + size { cost.estimate(at + 1) <= total } by {
+      a_larger_batch_is_never_quicker(cost, at + 1, start + size)
+    }
+
     start += size
   }
 
@@ -143,6 +171,8 @@ pub fn last_start(limits: Limits, waiting: [Waiting], cost: Cost) -> MonotonicTi
 // A start that's soon enough for any `count` listings, if none is more urgent or larger than the
 // `worst`. The batch to spare allows for batches of uneven sizes.
 pub fn safe_start(limits: Limits, worst: Waiting, count: Size, cost: Cost) -> MonotonicTime {
+  claim result == MonotonicTime.distant_past() or result + cost.estimate(count) <= worst.deadline
+
   size = ((limits.max_bytes - 1) / worst.bytes).clamp(1, limits.max_items)
   worst.deadline - max(cost.estimate(size) * (count.ceil_div(size) + 1), cost.estimate(count))
 }

@@ -230,11 +230,20 @@ spec fn Dispatcher.may_finish(self, packed: Batch) -> Bool {
     and every listing in packed.listings { @catalog.owes(listing.id) }
 }
 
-// Whether an owed recheck is waiting, with no seller before it, and a checker is idle.
+// Whether this checker has just failed, while a sound one is running.
+spec fn Dispatcher.is_in_doubt(self, one: Checker) -> Bool {
+  not one.is_sound() and @checkers.any(other => other.is_sound())
+}
+
+// Whether an owed recheck is waiting, with no seller before it, and an idle checker may take it.
 spec fn Dispatcher.could_finish(self) -> Bool {
-  @has_answered_sellers()
-    and @checkers.any(one => one.is_idle())
-    and any id: Text { @catalog.owes(id) and @catalog.is_resting(id) }
+  @has_answered_sellers() and any one in @checkers {
+    one.is_idle() and any id: Text {
+      @catalog.owes(id)
+        and @catalog.is_resting(id)
+        and not (@catalog.is_failed_recheck(id) and @is_in_doubt(one))
+    }
+  }
 }
 
 // Whether a batch has only new listings, and leaves the rechecks in their order in `after`, if a
@@ -246,19 +255,40 @@ spec fn Dispatcher.respects_pause(self, packed: Batch, after: Catalog, now: Mono
       and after.recheck_queue() == @catalog.recheck_queue())
 }
 
-// Whether the queue can wait until `time`, because a checker that's idle, or is expected to be by
-// then, could still get through all of it on time, by its own estimate. If it's idle, the queue
-// also has to fit in one of its batches.
+// Whether each listing would be on time, allowing for itself and all those before it.
+spec fn Dispatcher.is_each_on_time(self, start: MonotonicTime, cost: Cost) -> Bool {
+  every at, listing in @catalog.queue() {
+    @catalog.deadline(listing.id) is some(deadline) and start + cost.estimate(at + 1) <= deadline
+  }
+}
+
+spec fn Dispatcher.is_one_batch_for(self, one: Checker) -> Bool {
+  @catalog.queue().size <= one.pace.most_items(@policy.limits.max_items, @policy.timeout)
+    and bytes_of(@catalog.queue()) < @policy.limits.max_bytes
+    and every listing in @catalog.queue() { @catalog.retry_size(listing.id) is none }
+}
+
+// Whether a busy checker could still get the whole queue out on time, by its own estimate, if it
+// began at `time`, or as soon after that as it's expected to be free.
+spec fn Dispatcher.could_rescue(self, one: Checker, time: MonotonicTime) -> Bool {
+  one.cost() is some(cost)
+    and one.free_at() is some(free)
+    and @is_each_on_time(max(time, free), cost)
+    and if @is_one_batch_for(one) {
+      @is_queue_on_time(max(time, free) + cost.estimate(@catalog.queue().size))
+    }
+}
+
+// Whether the queue can wait until `time`, for a busy checker, or because an idle one could still
+// get all of it out on time in one batch.
 spec fn Dispatcher.may_hold(self, time: MonotonicTime) -> Bool {
   size = @catalog.queue().size
-  size <= @policy.limits.max_items and any one in @checkers {
-    one.cost() is some(cost)
-      and if one.free_at() is some(free) {
-        @is_queue_on_time(max(time, free) + cost.estimate(size))
-      } else {
-        @could_send_to(one)
-          and @may_take(one, size)
-          and @is_queue_on_time(time + cost.estimate(size))
-      }
+  any one in @checkers {
+    @could_rescue(one, time)
+      or (one.cost() is some(cost)
+        and size <= @policy.limits.max_items
+        and @could_send_to(one)
+        and @may_take(one, size)
+        and @is_queue_on_time(time + cost.estimate(size)))
   }
 }
