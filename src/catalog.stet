@@ -148,6 +148,10 @@ pub type Catalog {
   // Nothing but sending a listing uses a turn, or sends a seller who's waiting to the back.
   claim every method except [start_new] { @turns.keeps_line(old @turns) }
   claim every method except [set_cutoff] { @cutoff == old @cutoff }
+  // A recheck counts as failed until it has a verdict, or a line replaces or removes it.
+  claim every method except [settle, submit, replace_waiting, add_older, remove] {
+    @remembers_failures(old self)
+  }
 
 // A seller who's owed an answer, and by when.
 pub data Wait { seller: Seller, deadline: MonotonicTime }
@@ -327,6 +331,12 @@ pub fn Catalog.retry_size(self, id: Str) -> Positive? { @entries.get(id)?.retry_
 // Whether a checker has failed on this listing's recheck, which has had no answer since.
 pub fn Catalog.is_failed_recheck(self, id: Str) -> Bool {
   @entries.get(id)?.is_failed_recheck == true
+}
+
+pub spec fn Catalog.remembers_failures(self, was: Catalog) -> Bool {
+  every id: Text {
+    if was.is_failed_recheck(id) { @is_failed_recheck(id) }
+  }
 }
 
 pub spec fn Catalog.strikes(self, id: Str) -> Int? { @entries.get(id)?.strikes }
@@ -661,12 +671,15 @@ pub fn Catalog.due(self, count: Int, now: MonotonicTime) -> List<Size> {
   claim never panics
   claim result.size <= @recheck_queue().size
   claim every at, bytes in result { bytes == @recheck_queue()[at].line.size + 1 }
+  claim result.size == 1
+    or every at in 0..result.size { not @is_failed_recheck(@recheck_queue()[at].id) }
 
   var sizes = List<Size>()
   for (place, id) in @resting.pairs() {
     invariant sizes.size <= @resting.size
     invariant _rest.remaining() == @resting.entries()[sizes.size..].map(one => (one.key, one.value))
     invariant every at, bytes in sizes { bytes == @recheck_queue()[at].line.size + 1 }
+    invariant every at in 0..sizes.size { not @is_failed_recheck(@recheck_queue()[at].id) }
 
     if sizes.size == count or place.0 > now { break }
     entry = entry_of(@entries, id)
@@ -853,6 +866,11 @@ pub fn Catalog.put_back(
   claim if (old self).owes(sent.id) { @owes(sent.id) }
   claim if is_excused {
     not result and every id: Text { @strikes(id) == (old self).strikes(id) }
+  }
+
+  // Any failure marks a recheck, even one that's excused.
+  claim if @latest(sent.id) == sent and (old self).stage(sent.id) is some(:rechecking(_)) {
+    @is_failed_recheck(sent.id)
   }
 
   entry = @entries.get(sent.id) else return false

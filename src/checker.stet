@@ -46,6 +46,10 @@ pub type Checker {
   claim every method {
     @is_on_first_start == (old @is_on_first_start and @state is :down(_) | :starting(_))
   }
+  // It remembers which rechecks a batch held for as long as it has that batch.
+  claim every method except [begin] {
+    if @is_busy() { @rechecks() == (old self).rechecks() }
+  }
 
 // An answer, and the listing that was sent.
 pub data Checked { listing: Listing, answer: Answer }
@@ -92,6 +96,10 @@ pub fn Checker.unanswered(self) -> List<Listing> {
 // Whether it has yet to answer about a listing whose id passes this test.
 pub fn Checker.owes_any(self, is_wanted: fn(Str) -> Bool) -> Bool {
   @state is :busy(job) and job.unanswered.any((id, _) => is_wanted(id))
+}
+
+pub spec fn Checker.rechecks(self) -> [Text] {
+  if @state is :busy(job) { job.rechecks } else { [] }
 }
 
 // Whether its batch held a recheck of any other listing.
@@ -177,6 +185,9 @@ pub fn Checker.begin(
 
   claim every listing in batch.listings { @owed(listing.id) is not none }
   claim @busy_since() == now
+  claim every at, listing in batch.listings {
+    at < batch.listings.size - recheck_count or @rechecks().has(listing.id)
+  }
 
   unanswered = Map.of(batch.listings, listing => (listing.id, listing))
   rechecks = batch.listings.last_items(recheck_count).map(listing => copy listing.id)

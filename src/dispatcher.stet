@@ -332,6 +332,10 @@ fn Dispatcher.give_up_on(edit self, listing: Listing, reason: Str, now: Monotoni
   claim @catalog.stage(listing.id) == :set_aside
   claim @catalog.latest(listing.id) == (old @catalog).latest(listing.id)
   claim @catalog.differs_only_in(listing.id, old @catalog)
+  claim every id: Text {
+    @recheck_answers(id) == (old self).recheck_answers(id)
+      or (id == listing.id and (old @catalog).deadline(id) is none)
+  }
 
   purpose = @catalog.set_aside(listing.id) else panic("only a queued listing is given up on")
   @announce(listing, purpose, :unchecked, reason, now)
@@ -364,12 +368,16 @@ pub fn Dispatcher.dismiss(edit self, index: Size, now: MonotonicTime) {
   claim @checkers.size == old @checkers.size and not @checkers[index].is_busy()
   claim every other, one in @checkers { other == index or identical(one, (old @checkers)[other]) }
 
+  // A recheck is never given up on for a batch that held another recheck.
+  claim @spares_shared((old @checkers)[index], old self)
+
   // A checker that's still loading may yet manage what this one can't.
   is_excused = @checkers.any(one => one.is_on_first_start)
   unanswered = @checkers[index].unanswered()
   for position, listing in unanswered {
     invariant @loses_nothing(old self) and @adds_no_verdict(old self)
     invariant @drops_no_recheck(old self)
+    invariant @spares_shared(@checkers[index], old self)
     invariant if is_excused { @blames_nobody(old self) }
     invariant every done in unanswered[..position] {
       not @catalog.is_out(done.id) or @catalog.latest(done.id) != done
@@ -382,6 +390,8 @@ pub fn Dispatcher.dismiss(edit self, index: Size, now: MonotonicTime) {
     is_shared =
       not @catalog.is_checking(listing.id) and @checkers[index].has_recheck_besides(listing.id)
     if @catalog.put_back(listing, unanswered.size, recheck_at, is_excused) and not is_shared {
+      prove @catalog.deadline(listing.id) is not none
+        or every other in @checkers[index].rechecks() { other == listing.id }
       @give_up_on(listing, "checkers keep failing on it", now)
     }
   }
@@ -462,6 +472,13 @@ pub fn Dispatcher.next_step(edit self, now: MonotonicTime) -> Step {
 
   // A retry at the front of the queue only goes to one that has failed if no sound one is running.
   claim if result is :send(index, packed) { (old self).may_retry_on(index, packed) }
+
+  // A recheck that a checker has failed on can't drag another down with it.
+  claim if result is :send(_, packed) { (old self).keeps_apart(packed) }
+  claim if result is :send(index, packed) { (old self).notes_rechecks(packed, @checkers[index]) }
+
+  // A checker that has just failed can't get owed rechecks blamed while a sound one is running.
+  claim if result is :send(index, packed) { (old self).may_finish_on(index, packed) }
 
   // Rechecks make no new listing late, and nor does holding back a batch that could go now.
   claim if result is :send(index, packed) {
@@ -548,6 +565,8 @@ fn Dispatcher.next_batch(edit self, now: MonotonicTime) -> Step {
   claim if result is :send(index, _) { (old self).may_choose(index, now) }
   claim if result is :send(index, packed) { (old self).may_retry_on(index, packed) }
   claim if result is :send(index, packed) { (old self).may_recheck(index, packed, now) }
+  claim if result is :send(_, packed) { (old self).keeps_apart(packed) }
+  claim if result is :send(index, packed) { (old self).notes_rechecks(packed, @checkers[index]) }
   claim if result is :sleep(until) and any one in @checkers { @could_send_to(one) } {
     until is some(time) and @may_hold(time)
   }
@@ -621,6 +640,9 @@ fn Dispatcher.next_recheck_batch(edit self, now: MonotonicTime) -> Step {
 
   claim if result is :send(index, _) { (old self).may_choose(index, now) }
   claim if result is :sleep(_) { identical(self, old self) }
+  claim if result is :send(_, packed) { (old self).keeps_apart(packed) }
+  claim if result is :send(index, packed) { (old self).notes_rechecks(packed, @checkers[index]) }
+  claim if result is :send(index, packed) { (old self).may_finish_on(index, packed) }
 
   if not @checkers.any(one => one.is_idle()) { return :sleep(none) }
   if @paused_until(now) is some(time) { return :sleep(time) }
@@ -868,10 +890,14 @@ spec fn has_handed_out(catalog: Catalog, listings: [Listing], was: Catalog) -> B
 fn pack_owed(edit catalog: Catalog, limits: Limits, most: Size) -> Batch {
   claim result.limits == limits and result.listings.size <= most
   claim has_handed_out(catalog, result.listings, old catalog)
+  claim result.listings.size == 1
+    or every one in result.listings { not (old catalog).is_failed_recheck(one.id) }
 
   var packed = Batch.new(limits)
   while packed.listings.size < most and catalog.first_owed() is some(listing) {
     invariant has_handed_out(catalog, packed.listings, old catalog)
+    invariant every one in packed.listings { not (old catalog).is_failed_recheck(one.id) }
+    invariant catalog.remembers_failures(old catalog)
 
     has_failed = catalog.is_failed_recheck(listing.id)
     if (has_failed and not packed.listings.is_empty()) or not packed.add(listing) { break }
@@ -887,6 +913,7 @@ fn pack_fresh_recheck(edit catalog: Catalog, limits: Limits) -> Batch? {
   claim if result is some(packed) {
     packed.limits == limits
       and packed.listings.size == 1
+      and not (old catalog).is_failed_recheck(packed.listings[0].id)
       and has_handed_out(catalog, packed.listings, old catalog)
   } else {
     identical(catalog, old catalog) and catalog.owes_only_failed()

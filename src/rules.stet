@@ -38,6 +38,14 @@ spec fn Dispatcher.recheck_answers(self, id: Str) -> Int {
   @reports.count(report => report.id == id and report.recheck == true)
 }
 
+// Whether no recheck has had an answer, if the `failed` checker's batch held any other recheck.
+spec fn Dispatcher.spares_shared(self, failed: Checker, was: Dispatcher) -> Bool {
+  every id: Text {
+    @recheck_answers(id) == was.recheck_answers(id)
+      or every other in failed.rechecks() { other == id }
+  }
+}
+
 // Whether the earlier reports are still there, and each later one names the latest revision.
 spec fn Dispatcher.only_adds_reports(self, was: Dispatcher) -> Bool {
   was.reports.is_prefix_of(@reports) and every at in was.reports.size..@reports.size {
@@ -233,6 +241,29 @@ spec fn Dispatcher.may_finish(self, packed: Batch) -> Bool {
 // Whether this checker has just failed, while a sound one is running.
 spec fn Dispatcher.is_in_doubt(self, one: Checker) -> Bool {
   not one.is_sound() and @checkers.any(other => other.is_sound())
+}
+
+// Whether any recheck in a batch that a checker has failed on is the only recheck in it.
+spec fn Dispatcher.keeps_apart(self, packed: Batch) -> Bool {
+  every one in packed.listings {
+    if @catalog.is_failed_recheck(one.id) and not @catalog.is_waiting(one.id) {
+      every other in packed.listings { other == one or @catalog.is_waiting(other.id) }
+    }
+  }
+}
+
+// Whether the checker that's `sent` a batch has noted each recheck in it.
+spec fn Dispatcher.notes_rechecks(self, packed: Batch, sent: Checker) -> Bool {
+  every one in packed.listings { @catalog.is_waiting(one.id) or sent.rechecks().has(one.id) }
+}
+
+// Whether a batch of only rechecks is a single one that hasn't failed, if its checker is in doubt.
+spec fn Dispatcher.may_finish_on(self, index: Size, packed: Batch) -> Bool {
+  if not (@has_answered_sellers() and @checkers.get(index) is some(one) and @is_in_doubt(one)) {
+    return true
+  }
+
+  packed.listings.size == 1 and not @catalog.is_failed_recheck(packed.listings[0].id)
 }
 
 // Whether an owed recheck is waiting, with no seller before it, and an idle checker may take it.

@@ -69,6 +69,9 @@ pub fn Runner.has_gaps(self) -> Bool { @dispatcher.summary.has_gaps() }
 // Verdicts are written by a task of their own, so that a slow reader can't hold up the batches or
 // spoil their timing. Fails if they weren't all written.
 pub fn Runner.run(edit self, signals: SignalQueue) {
+  // A message that went any other way could cut a verdict on a terminal.
+  claim never uses Log except [say, Runner.print_summary]
+
   (_, failure) = queue.Queue<Text>.new(system.no_limit).with_handle(
     output => tasks.race(
       () => {
