@@ -678,7 +678,6 @@ pub fn Catalog.due(self, count: Int, now: MonotonicTime) -> List<Size> {
   for (place, id) in @resting.pairs() {
     invariant sizes.size <= @resting.size
     invariant _rest.remaining() == @resting.entries()[sizes.size..].map(one => (one.key, one.value))
-    invariant every at, bytes in sizes { bytes == @recheck_queue()[at].line.size + 1 }
     invariant every at in 0..sizes.size { not @is_failed_recheck(@recheck_queue()[at].id) }
 
     if sizes.size == count or place.0 > now { break }

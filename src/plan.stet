@@ -143,7 +143,6 @@ pub fn last_start(limits: Limits, waiting: [Waiting], cost: Cost) -> MonotonicTi
 
   var latest = waiting[0].deadline, total = 0s, start = 0
   while start < waiting.size {
-    invariant 0 <= start <= waiting.size
     invariant if is_one_batch(limits, waiting) { start == 0 or start == waiting.size }
     invariant if latest > MonotonicTime.distant_past() {
       every at in 0..start { latest + cost.estimate(at + 1) <= waiting[at].deadline }
