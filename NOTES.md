@@ -1,7 +1,8 @@
 # Notes
 
 ## Open questions
-- Should the failure of a batch that a recheck shared with others still be one of its three? The ticket says that it's given up on as now, so it is. The other two failures are its own, which keeps rule 13.
+- Should the failure of a batch that a recheck shared with others still be one of its three? The ticket says that it's given up on as now, so it is. The other two are in batches with no other recheck, which keeps rule 13.
+- Should a checker that fails on every batch stop being given owed rechecks? The ticket lets it take one at a time, so it spoils one about every 2 s, and each then needs a batch of its own. Beside a good checker that takes 2 s or more over one listing, nearly all the rechecks then go singly.
 
 ## Rules that must always hold
 1. A verdict is only ever given for the exact revision that the checker saw.
@@ -27,6 +28,7 @@
 - After a timed checker is killed over several listings, its next batch has half as many at most. The one after has one fewer still, if one more might be fatal. If it's killed over such a size again, and not in a trial, its batches stay halved for 32 batches or more.
 - A checker that hasn't been timed gets the next batch at once, uncut and with no rechecks. Otherwise the choice is as README.md says. One that has failed since its last finished batch is passed over, if another is idle and could be on time for the first listing.
 - If the whole queue fits in one of an idle checker's batches, and that would make a listing late, it waits for a busy checker that could get it all out on time. The idle one isn't given a part of it.
+- Whether a busy checker could get a long queue out on time allows for its worst recent overrun in every batch. So one hiccup can still send a batch to a slow checker.
 - When the checker that has been idle longest is tried, as README.md says, it keeps its old estimate unless it finishes that batch. A checker is idle from its last answer, or from when it said `ready`. A busy one that hasn't been timed isn't expected to be on time.
 - A wait for company ends early by a tenth of the deadline and by the usual gap between listings, so nobody waits in a quiet market. There's no wait if the fixed cost is under a tenth of the batch's time, or if rechecks fill the batch.
 - Without `--share-by`, new listings go in the order of their deadlines, even once they're late, so under lasting overload nearly all are late and none is dropped.
@@ -43,7 +45,7 @@
 - With `--finish-rechecks`, the run owes an answer for each recheck that's due, or with a checker, when the input ends or can't be read. One that an earlier failure put off until after then isn't owed. An owed one that's too large for the spare room goes to the back of those that are owed.
 - A batch of only rechecks is cut to suit `--timeout`, like any other. It goes to an idle checker that hasn't just failed, if there's one: first to one that hasn't been timed, and otherwise to the quickest.
 - While a checker that hasn't just failed is running, a failed recheck waits for such a checker before it gets a batch of its own. Meanwhile one that has just failed takes the other owed rechecks, one to a batch, until it finishes a batch.
-- An owed recheck that has to go again also waits until every new listing has its answer, and no other recheck joins a batch meanwhile. The failure of the batch that it shared is one of its three.
+- A recheck that a checker fails on while it's owed also waits until every new listing has its answer, and no other recheck joins a batch meanwhile. The failure of the batch that it shared is one of its three.
 - Owed rechecks that are dropped at a signal, or because the run can't carry on, get no line and aren't counted.
 - A verdict is withheld if its revision was edited while the checker had it, so that nobody can take it for a verdict on the edit.
 - An edit takes over the place and the deadline of a revision that was still waiting. Otherwise it gets a full deadline of its own.
