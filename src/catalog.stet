@@ -467,6 +467,7 @@ fn Catalog.replace_waiting(edit self, listing: Listing) {
 
   spec before = @turns
   withdraw(edit @ahead, edit @turns, known)
+  prove @turns.ticket(listing.seller) == before.ticket(listing.seller)
   prove every seller: Seller {
     every at: Place {
       if @turns.get(seller, at) is some(id) { id != listing.id and before.get(seller, at) == id }
