@@ -394,7 +394,13 @@ fn World.check_batch(edit self, checker: Size, text: Str) {
       if recheck.goes_alone {
         expect lines.size == 1
       } else if not (is_barred and @waits.is_empty()) {
-        expect not @owed_unsent().any(id => @rechecks[id].goes_alone)
+        // Those go first, except that another failed one keeps its place.
+        for id in @owed_unsent() {
+          other = @rechecks[id]
+          if other.goes_alone {
+            expect recheck.has_failed and recheck.earliest <= other.latest
+          }
+        }
       }
 
       @workers[checker].rechecks += 1
