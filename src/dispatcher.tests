@@ -620,3 +620,22 @@ test "owed rechecks go again longest due first, whichever checker failed first" 
     dispatcher.allow(2, [id], 0s)
   }
 }
+
+test "a failed recheck only joins new listings if it wasn't owed when it failed" {
+  was_owed = each(false, true)
+  var dispatcher = timed([100ms])
+  dispatcher.owe(["x"])
+  dispatcher.post("a", 1, 0s)
+  expect dispatcher.sent(1.5s) == (0, ["a 1", "x 1"])
+  dispatcher.allow(0, ["a"], 1.5s)
+  dispatcher.post("b", 1, 1.5s)
+  dispatcher.recheck_after = 100ms
+  if was_owed { dispatcher.close_input(at(1.5s)) }
+  dispatcher.note_exit(0, at(1.5s))
+  expect dispatcher.next_step(at(2s)) == :start(0)
+  dispatcher.hear(0, "ready", at(2s))
+
+  // Either way, it's due and owed by now.
+  dispatcher.close_input(at(2s))
+  expect dispatcher.sent(2s)?.1.join(", ") == if was_owed { "b 1" } else { "b 1, x 1" }
+}

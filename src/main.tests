@@ -978,3 +978,124 @@ test "sellers who edit at once, while checkers fail, each get one answer that fi
     expect exit_code == if reports.any(one => one.verdict == :unchecked) { 1 } else { 0 }
   })
 }
+
+// The line for a listing that a "count" checker allowed in this batch.
+fn allowed_in(batch: Int, id: Str, revision: Int, rest: Str = "") -> Text {
+  line_for(id, revision, ",\"verdict\":\"allowed\",\"reason\":\"batch {batch}\"{rest}")
+}
+
+test "an edit goes in its revision's place, and an earlier or repeated line is ignored"
+    with scenarios {
+  with_tool(() => {
+    posts = [("chair", 1), ("comb", 1), ("lamp", 1), ("comb", 3), ("comb", 2), ("chair", 1)]
+    input = lines(posts.map(((id, revision)) => line_for(id, revision)))
+    run = run_command("--deadline 30s --max-items 2 count", input: input)
+    expect run.stdout
+      == lines([allowed_in(1, "chair", 1), allowed_in(1, "comb", 3), allowed_in(2, "lamp", 1)])
+    expect run.exit_code == 0 and run.stderr.starts_with(lines([
+      "missed deadlines: 0 of 3 (0 late, 0 unchecked)",
+      "superseded before their deadline: 0",
+    ]))
+  })
+}
+
+test "each kind of bad line is refused, and a blank one is ignored" with scenarios {
+  with_tool(() => {
+    input = lines([
+      line_for("chair", 1, `,"text":"oak"`),
+      "not JSON",
+      "",
+      line_for("chair", 1, `,"text":"ivory"`),
+      line_for("rug", 1, `,"event":"sold"`),
+      `{"id":"vase"}`,
+    ])
+
+    run = run_command("--deadline 30s count", input: input + line_for("lamp", 1))
+    expect run.stdout == lines([allowed_in(1, "chair", 1), allowed_in(1, "lamp", 1)])
+    expect run.exit_code == 1 and run.stderr.contains("refused lines: 4\n")
+  })
+}
+
+test "a removal is ignored if a later revision is known, and after one any revision is new"
+    with scenarios {
+  with_tool(() => {
+    removals = [("chair", 1), ("lamp", 2), ("rug", 5), ("ghost", 1)]
+    input = [line_for("lamp", 2), line_for("chair", 2), line_for("rug", 1)]
+      + removals.map(((id, revision)) => line_for(id, revision, `,"event":"removed"`))
+      + [line_for("lamp", 1)]
+    run = run_command("--deadline 30s count", input: lines(input))
+    expect run.stdout == lines([allowed_in(1, "chair", 2), allowed_in(1, "lamp", 1)])
+    expect run.exit_code == 0 and run.stderr.starts_with(lines([
+      "missed deadlines: 0 of 2 (0 late, 0 unchecked)",
+      "superseded before their deadline: 2",
+    ]))
+  })
+}
+
+test "a listing may fill a batch to its last byte, and a larger one goes unchecked" with scenarios {
+  with_tool(() => {
+    input = ["chair", "chairs", "lamp"].map(id => line_for(id, 1))
+      + [line_for("lamp", 2, `,"text":"brass"`)]
+    run = run_command("--deadline 30s --max-bytes 29 count", input: lines(input))
+    unchecked = `,"verdict":"unchecked","reason":"it's too large for a batch"`
+    expect run.stdout == lines([
+      line_for("chairs", 1, unchecked),
+      line_for("lamp", 2, unchecked),
+      allowed_in(1, "chair", 1),
+    ])
+
+    expect run.stderr.starts_with("missed deadlines: 2 of 3 (0 late, 2 unchecked)")
+    expect run.exit_code == 1
+  })
+}
+
+test "an older line for a known listing is ignored, unless it's an edit" with scenarios {
+  with_tool(() => {
+    input = lines([
+      line_for("vase", 1, `,"event":"older","text":"clay"`),
+      line_for("vase", 1, `,"event":"older","text":"glass"`),
+      line_for("comb", 1, `,"event":"older"`),
+      line_for("comb", 2, `,"event":"older"`),
+    ])
+
+    run = run_command("--finish-rechecks --deadline 30s count", input: input)
+    expect run.stdout
+      == lines([allowed_in(1, "comb", 2), allowed_in(2, "vase", 1, `,"recheck":true`)])
+    expect run.stderr.ends_with("rechecks: 1 done, 0 given up\nrefused lines: 0\n")
+    expect run.exit_code == 0
+  })
+}
+
+test "a failed batch goes again in halves, until the listing at fault is alone" with scenarios {
+  with_tool(() => {
+    input = lines(["a", "poison", "ivory", "d"].map(id => line_for(id, 1)))
+    run = run_command("--deadline 30s --max-items 4 size", input: input)
+    expect run.stdout == lines([
+      line_for("a", 1, `,"verdict":"allowed","reason":"one of 1"`),
+      line_for("poison", 1, `,"verdict":"unchecked","reason":"checkers keep failing on it"`),
+      line_for("ivory", 1, `,"verdict":"prohibited","reason":"one of 2"`),
+      line_for("d", 1, `,"verdict":"allowed","reason":"one of 2"`),
+    ])
+
+    expect run.stderr.contains("missed deadlines: 1 of 4 (0 late, 1 unchecked)")
+    expect run.exit_code == 1
+  })
+}
+
+test "a verdict on another revision doesn't let a prohibited listing through" with scenarios {
+  with_tool(() => {
+    run = run_command("--deadline 30s mix-up", input: line_for("b", 10, `,"text":"ivory"`))
+    expect run.stdout == lines([line_for("b", 10, `,"verdict":"prohibited"`)])
+    expect run.exit_code == 0 and run.stderr.contains("a revision that it wasn't asked about")
+  })
+}
+
+test "it gives up with 3 if no checker starts, after the input has ended too" with scenarios {
+  with_tool(() => {
+    run = run_command("--deadline 30s broken", input: line_for("chair", 1))
+    expect run.stdout
+      == lines([line_for("chair", 1, `,"verdict":"unchecked","reason":"no checker would start"`)])
+    expect run.stderr.contains("missed deadlines: 1 of 1 (0 late, 1 unchecked)")
+    expect run.exit_code == 3
+  })
+}
