@@ -6,6 +6,7 @@ import ./batch { Batch, Limits }
 import ./catalog { Catalog, Purpose }
 import ./checker { Checked, Checker }
 import ./cost { Cost, Span, a_larger_batch_is_never_quicker }
+import ./packing { bytes_of, pack, pack_fresh_recheck, pack_owed }
 import ./plan { Demand, Plan, Policy, Waiting }
 import ./report { Ending, Outcome, Report, Summary }
 import ./wire { Answer, BadLine, Event, Listing }
@@ -789,137 +790,4 @@ proof fn Dispatcher.whole_covers_each(self, start: MonotonicTime, one: Checker) 
   prove every at in 0..size { cost.estimate(at + 1) <= cost.estimate(size) } by {
     a_larger_batch_is_never_quicker(cost, at + 1, size)
   }
-}
-
-spec fn bytes_of(listings: [Listing]) -> Int { listings.sum(listing => listing.line.size + 1) }
-
-// Takes the new listings from position `passed` in their queue, and the rechecks from the front of
-// theirs.
-fn pack(edit catalog: Catalog, limits: Limits, passed: Size, planned: Plan) -> Batch {
-  proved require passed + planned.new <= catalog.queue().size
-    and planned.rechecks <= catalog.recheck_queue().size
-  proved require passed <= catalog.count_ahead()
-  proved require planned.new + planned.rechecks <= limits.max_items
-  proved require bytes_of(catalog.queue()[passed..passed + planned.new])
-      + bytes_of(catalog.recheck_queue()[..planned.rechecks])
-    < limits.max_bytes
-  claim never panics
-  claim result.listings
-    == (old catalog).queue()[passed..passed + planned.new]
-      + (old catalog).recheck_queue()[..planned.rechecks]
-  claim result.limits == limits and catalog.cutoff == (old catalog).cutoff
-  claim every id: Text { catalog.strikes(id) == (old catalog).strikes(id) }
-  claim every id: Text { catalog.owes(id) == (old catalog).owes(id) }
-  claim catalog.recheck_queue() == (old catalog).recheck_queue()[planned.rechecks..]
-  claim every listing in result.listings { catalog.is_out(listing.id) }
-  claim every listing in result.listings { catalog.latest(listing.id) == listing }
-  claim every id: Text {
-    catalog.latest(id) == (old catalog).latest(id)
-      and catalog.deadline(id) == (old catalog).deadline(id)
-  }
-
-  claim every id: Text {
-    catalog.stage(id) == (old catalog).stage(id) or result.listings.any(listing => listing.id == id)
-  }
-
-  var chosen = catalog.first_waiting(passed + planned.new)
-  chosen.remove_range(0, passed)
-  for at, listing in chosen {
-    invariant every done in chosen[..at] { catalog.is_out(done.id) }
-    invariant every id: Text { catalog.strikes(id) == (old catalog).strikes(id) }
-    invariant every id: Text { catalog.owes(id) == (old catalog).owes(id) }
-    invariant every left in chosen[at..] { catalog.stage(left.id) == (old catalog).stage(left.id) }
-    invariant catalog.turn_order()
-      == (old catalog).turn_order()[max(passed + at - (old catalog).count_ahead(), 0)..]
-    invariant every id: Text {
-      catalog.latest(id) == (old catalog).latest(id)
-        and catalog.deadline(id) == (old catalog).deadline(id)
-    }
-
-    catalog.start_new(listing.id)
-  }
-
-  for count in 0..planned.rechecks {
-    // The prover can do without these two, but only by a long search.
-    invariant every done in chosen { catalog.is_out(done.id) }
-    invariant every id: Text { catalog.strikes(id) == (old catalog).strikes(id) }
-
-    invariant every id: Text { catalog.owes(id) == (old catalog).owes(id) }
-    invariant catalog.recheck_queue() == (old catalog).recheck_queue()[count..]
-    invariant chosen
-      == (old catalog).queue()[passed..passed + planned.new]
-        + (old catalog).recheck_queue()[..count]
-
-    invariant every id: Text {
-      catalog.stage(id) == (old catalog).stage(id) or chosen.any(one => one.id == id)
-    }
-
-    chosen.push(catalog.start_recheck() else panic("a plan only takes listings that are queued"))
-  }
-
-  prove bytes_of(chosen) < limits.max_bytes
-  var packed = Batch.new(limits)
-  for at, listing in chosen {
-    invariant packed.limits == limits and packed.listings == chosen[..at]
-
-    prove bytes_of(packed.listings) + listing.line.size + 1 == bytes_of(chosen[..at + 1])
-    prove bytes_of(chosen[..at + 1]) <= bytes_of(chosen)
-    if not packed.add(listing) { panic("a plan keeps to the limits") }
-  }
-
-  packed
-}
-
-// Whether these owed rechecks are now out, and no other listing has changed.
-spec fn has_handed_out(catalog: Catalog, listings: [Listing], was: Catalog) -> Bool {
-  catalog.cutoff == was.cutoff
-    and every one in listings {
-      was.owes(one.id) and catalog.is_out(one.id) and catalog.latest(one.id) == one
-    }
-    and every id: Text {
-      catalog.latest(id) == was.latest(id)
-        and catalog.deadline(id) == was.deadline(id)
-        and catalog.strikes(id) == was.strikes(id)
-        and catalog.owes(id) == was.owes(id)
-        and (catalog.stage(id) == was.stage(id) or listings.any(one => one.id == id))
-    }
-}
-
-// Takes up to `most` of the owed rechecks, as far as the first that doesn't fit. One that a
-// checker has failed on goes alone.
-fn pack_owed(edit catalog: Catalog, limits: Limits, most: Size) -> Batch {
-  claim result.limits == limits and result.listings.size <= most
-  claim has_handed_out(catalog, result.listings, old catalog)
-  claim result.listings.size == 1
-    or every one in result.listings { not (old catalog).is_failed_recheck(one.id) }
-
-  var packed = Batch.new(limits)
-  while packed.listings.size < most and catalog.first_owed() is some(listing) {
-    invariant has_handed_out(catalog, packed.listings, old catalog)
-    invariant every one in packed.listings { not (old catalog).is_failed_recheck(one.id) }
-    invariant catalog.remembers_failures(old catalog)
-
-    has_failed = catalog.is_failed_recheck(listing.id)
-    if (has_failed and not packed.listings.is_empty()) or not packed.add(listing) { break }
-    _ = catalog.start_recheck()
-    if has_failed { break }
-  }
-
-  packed
-}
-
-// Takes one owed recheck that no checker has failed on, for a checker that may well fail on it.
-fn pack_fresh_recheck(edit catalog: Catalog, limits: Limits) -> Batch? {
-  claim if result is some(packed) {
-    packed.limits == limits
-      and packed.listings.size == 1
-      and not (old catalog).is_failed_recheck(packed.listings[0].id)
-      and has_handed_out(catalog, packed.listings, old catalog)
-  } else {
-    identical(catalog, old catalog) and catalog.owes_only_failed()
-  }
-
-  var packed = Batch.new(limits)
-  if not packed.add(try catalog.start_fresh_recheck()) { panic("a queued listing fits in a batch") }
-  packed
 }
