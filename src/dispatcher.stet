@@ -5,6 +5,7 @@ part rules
 import ./batch { Batch, Limits }
 import ./catalog { Catalog, Purpose }
 import ./checker { Checked, Checker }
+import ./choice { Choice }
 import ./cost { Cost, Span, a_larger_batch_is_never_quicker }
 import ./packing { bytes_of, pack, pack_fresh_recheck, pack_owed }
 import ./plan { Demand, Plan, Policy, Waiting }
@@ -13,9 +14,6 @@ import ./wire { Answer, BadLine, Event, Listing }
 
 // After a late verdict, rechecks stand aside for this many deadlines.
 const recheck_pause = 30
-
-// A checker that has been idle for this many deadlines may be quicker than its estimate says.
-const recovery_time = 5
 
 // `share_by` is the field that has a listing's seller, if sellers take turns.
 pub data Settings {
@@ -585,11 +583,15 @@ fn Dispatcher.next_batch(edit self, now: MonotonicTime) -> Step {
   }
 
   // Retries that have to wait for a sound checker let the listings behind them go first.
-  passed = if @must_retries_wait() { @catalog.first_fresh() else return :sleep(none) } else { 0 }
+  passed = if choice.must_failed_work_wait(@checkers) {
+    @catalog.first_fresh() else return :sleep(none)
+  } else {
+    0
+  }
+
   front = @catalog.front(passed + @policy.lookahead())
   waiting = front[passed..]
-  rested = @choose_rested(waiting[0], now)
-  index = rested else @choose_checker(min(waiting.size, @policy.limits.max_items), waiting[0], now)
+  Choice { index, is_timed_afresh } = choice.for_new_listings(@checkers, @policy, waiting, now)
 
   demand = if passed > 0 {
     Demand { waiting, arrival_gap: none }
@@ -619,7 +621,7 @@ fn Dispatcher.next_batch(edit self, now: MonotonicTime) -> Step {
       packed = pack(edit @catalog, @policy.limits, passed, planned)
       is_blocked = demand.rechecks.first() is some(bytes) and not packed.has_bytes_for(bytes)
       if planned.rechecks == 0 and is_blocked { @catalog.pass_over(now) }
-      @checkers[index].begin(packed, planned.rechecks, now, is_timed_afresh: rested is not none)
+      @checkers[index].begin(packed, planned.rechecks, now, is_timed_afresh)
       :send(index, packed)
     }
   }
@@ -648,8 +650,8 @@ fn Dispatcher.next_recheck_batch(edit self, now: MonotonicTime) -> Step {
   if not @checkers.any(one => one.is_idle()) { return :sleep(none) }
   if @paused_until(now) is some(time) { return :sleep(time) }
 
-  index = @choose_checker(@policy.limits.max_items, none, now)
-  packed = if @must_retries_wait() {
+  index = choice.for_rechecks(@checkers, @policy, now)
+  packed = if choice.must_failed_work_wait(@checkers) {
     pack_fresh_recheck(edit @catalog, @policy.limits) else return :sleep(none)
   } else {
     pack_owed(edit @catalog, @policy.limits, @limits_for(@checkers[index]).max_items)
@@ -669,53 +671,6 @@ fn Dispatcher.limits_for(self, checker: Checker) -> Limits {
 fn Dispatcher.paused_until(self, now: MonotonicTime) -> MonotonicTime? {
   end = try @last_late_verdict + @policy.deadline * recheck_pause
   if now < end { end } else { none }
-}
-
-// A retry or a failed recheck waits for a sound checker if there's one, so that a faulty one can't
-// get it blamed.
-fn Dispatcher.must_retries_wait(self) -> Bool {
-  @checkers.any(one => one.is_sound())
-    and not @checkers.any(one => one.is_sound() and one.is_idle())
-}
-
-// If the `first` listing is expected to be late anyway, it may as well show whether the checker
-// that has been idle longest has recovered. That doesn't apply to a retry, or ahead of a checker
-// that hasn't been timed.
-fn Dispatcher.choose_rested(self, first: Waiting, now: MonotonicTime) -> Size? {
-  if first.retry_size is not none
-      or @checkers.any(one => one.is_idle() and one.cost() is none)
-      or @checkers.any(one => one.could_meet(first.deadline, now)) {
-    return none
-  }
-
-  index = try @checkers.find_min_by(one => one.idle_since() else now)
-  if try @checkers[index].idle_since() + @policy.deadline * recovery_time <= now {
-    index
-  } else {
-    none
-  }
-}
-
-// Returns the quickest idle checker. One that hasn't been timed goes first, or it never would be.
-// But a sound one is preferred, for a retry or if it could be on time for the `first` new listing.
-fn Dispatcher.choose_checker(self, size: Size, first: Waiting?, now: MonotonicTime) -> Size {
-  proved require @checkers.any(one => one.is_idle())
-  claim result < @checkers.size and @checkers[result].is_idle()
-  claim if @checkers.any(one => one.is_idle() and is_preferred(one, first, now)) {
-    @checkers[result].is_sound()
-  }
-
-  idle = List.filled_by(@checkers.size, index => index).filter(index => @checkers[index].is_idle())
-  preferred = idle.filter(index => is_preferred(@checkers[index], first, now))
-  candidates = if preferred.is_empty() { idle } else { preferred }
-  candidates.min_by(index => @checkers[index].cost()?.estimate(size) else 0s)
-    else panic("a checker is idle")
-}
-
-fn is_preferred(checker: Checker, first: Waiting?, now: MonotonicTime) -> Bool {
-  listing = first else return checker.is_sound()
-  is_too_slow = checker.cost() is some(cost) and now + cost.estimate(1) > listing.deadline
-  checker.is_sound() and (listing.retry_size is not none or not is_too_slow)
 }
 
 // If a busy checker should be free in time to get the whole queue out on time, returns how long
