@@ -1,6 +1,6 @@
 // All of the dispatcher's state and rules. It's told what has happened and when, and says what to
 // do next. It uses no ports, so tests can put it through any order of events.
-part rules
+part rescue, rules
 
 import ./batch { Batch, Limits }
 import ./catalog { Catalog, Purpose }
@@ -671,78 +671,4 @@ fn Dispatcher.limits_for(self, checker: Checker) -> Limits {
 fn Dispatcher.paused_until(self, now: MonotonicTime) -> MonotonicTime? {
   end = try @last_late_verdict + @policy.deadline * recheck_pause
   if now < end { end } else { none }
-}
-
-// If a busy checker should be free in time to get the whole queue out on time, returns how long
-// that's worth hoping for. It may overrun a little. Reading a long queue at every step would make
-// it late, so this only reads on from the `front` while the answer is in doubt.
-fn Dispatcher.rescue_time(self, front: [Waiting], now: MonotonicTime) -> MonotonicTime? {
-  proved require @catalog.starts_with(front)
-  claim if result is some(time) {
-    now < time and any one in @checkers { @could_rescue(one, time) }
-  }
-
-  total = @catalog.waiting_count()
-  var latest = try @rescue_time_for(front, now), count = front.size
-  if count < total and @easy_rescue_time(now) is some(easy) { return easy }
-  while count < total {
-    count = min(count * 8, total)
-    latest = try @rescue_time_for(@catalog.front(count), now)
-  }
-
-  latest
-}
-
-fn Dispatcher.rescue_time_for(self, waiting: [Waiting], now: MonotonicTime) -> MonotonicTime? {
-  proved require @catalog.starts_with(waiting)
-  claim if result is some(time) and waiting.size == @catalog.queue().size {
-    now < time and any one in @checkers { @could_rescue(one, time) }
-  }
-
-  times = @checkers.filter_map(other => {
-    free = max(now, try other.free_at())
-    if not other.could_meet(waiting[0].deadline, now) { return none }
-    start = plan.last_start(@limits_for(other), waiting, try other.cost())
-    proof @front_is_queue(waiting, other)
-    if free < start { some(start) } else { none }
-  })
-
-  times.max()
-}
-
-// Goes by the queue's length and its worst case, without reading it.
-fn Dispatcher.easy_rescue_time(self, now: MonotonicTime) -> MonotonicTime? {
-  claim if result is some(time) {
-    now < time and any one in @checkers { @could_rescue(one, time) }
-  }
-
-  worst = try @catalog.worst_case()
-  times = @checkers.filter_map(other => {
-    free = max(now, try other.free_at())
-    start = plan.safe_start(@limits_for(other), worst, @catalog.waiting_count(), try other.cost())
-    proof @whole_covers_each(start, other)
-    if free < start { some(start) } else { none }
-  })
-
-  times.max()
-}
-
-proof fn Dispatcher.front_is_queue(self, front: [Waiting], one: Checker) {
-  require @catalog.starts_with(front)
-  claim if front.size == @catalog.queue().size and @is_one_batch_for(one) {
-    plan.is_one_batch(@limits_for(one), front)
-  }
-}
-
-proof fn Dispatcher.whole_covers_each(self, start: MonotonicTime, one: Checker) {
-  claim if one.cost() is some(cost)
-      and @is_queue_on_time(start + cost.estimate(@catalog.queue().size)) {
-    @is_each_on_time(start, cost)
-  }
-
-  cost = one.cost() else return
-  size = @catalog.queue().size
-  prove every at in 0..size { cost.estimate(at + 1) <= cost.estimate(size) } by {
-    a_larger_batch_is_never_quicker(cost, at + 1, size)
-  }
 }
