@@ -8,7 +8,7 @@ import ./checker { Checked, Checker }
 import ./choice { Choice }
 import ./cost { Cost, Span, a_larger_batch_is_never_quicker }
 import ./packing { bytes_of, pack, pack_fresh_recheck, pack_owed }
-import ./plan { Demand, Plan, Policy, Waiting }
+import ./plan { Decision, Demand, Plan, Policy, Waiting }
 import ./report { Ending, Outcome, Report, Summary }
 import ./wire { Answer, BadLine, Event, Listing }
 
@@ -582,49 +582,70 @@ fn Dispatcher.next_batch(edit self, now: MonotonicTime) -> Step {
     return :sleep(none)
   }
 
-  // Retries that have to wait for a sound checker let the listings behind them go first.
-  passed = if choice.must_failed_work_wait(@checkers) {
-    @catalog.first_fresh() else return :sleep(none)
-  } else {
-    0
-  }
-
-  front = @catalog.front(passed + @policy.lookahead())
-  waiting = front[passed..]
-  Choice { index, is_timed_afresh } = choice.for_new_listings(@checkers, @policy, waiting, now)
-
-  demand = if passed > 0 {
-    Demand { waiting, arrival_gap: none }
-  } else {
-    Demand {
-      waiting,
-      arrival_gap: if @is_input_open { @arrival_gap } else { none },
-      rechecks: if @paused_until(now) is not none {
-        []
-      } else {
-        @catalog.due(@policy.limits.max_items, now)
-      },
-    }
-  }
-
-  policy = Policy { ..@policy, limits: @limits_for(@checkers[index]) }
-  may_have_stalled = @checkers[index].pace.may_have_stalled(@policy.timeout)
-  match plan.decide(policy, demand, @checkers[index].cost(), now, may_have_stalled) {
+  skipped = @retries_to_skip() else return :sleep(none)
+  front = @catalog.front(skipped + @policy.lookahead())
+  demand = @demand(front, skipped, now)
+  chosen = choice.for_new_listings(@checkers, @policy, demand.waiting, now)
+  match @decide(@checkers[chosen.index], demand, front, now) {
     :wait(until) => :sleep(until)
     :send(planned) => {
-      if @checkers[index].cost() is some(cost)
-          and plan.is_too_slow(policy.limits, waiting, planned, cost, now)
-          and @rescue_time(front, now) is some(time) {
-        return :sleep(time)
-      }
-
-      packed = pack(edit @catalog, @policy.limits, passed, planned)
-      is_blocked = demand.rechecks.first() is some(bytes) and not packed.has_bytes_for(bytes)
-      if planned.rechecks == 0 and is_blocked { @catalog.pass_over(now) }
-      @checkers[index].begin(packed, planned.rechecks, now, is_timed_afresh)
-      :send(index, packed)
+      packed = pack(edit @catalog, @policy.limits, skipped, planned)
+      if is_first_recheck_too_large(demand, planned, packed) { @catalog.pass_over(now) }
+      @checkers[chosen.index].begin(packed, planned.rechecks, now, chosen.is_timed_afresh)
+      :send(chosen.index, packed)
     }
   }
+}
+
+// Retries that have to wait for a sound checker let the listings behind them go first. Returns none
+// if there's no such listing.
+fn Dispatcher.retries_to_skip(self) -> Size? {
+  if choice.must_failed_work_wait(@checkers) { @catalog.first_fresh() } else { 0 }
+}
+
+// What the next batch could hold. One that skips retries takes no rechecks, and doesn't wait for
+// company.
+fn Dispatcher.demand(self, front: [Waiting], skipped: Size, now: MonotonicTime) -> Demand {
+  if skipped > 0 {
+    return Demand { waiting: front[skipped..], arrival_gap: none }
+  }
+
+  is_paused = @paused_until(now) is not none
+  Demand {
+    waiting: front,
+    arrival_gap: if @is_input_open { @arrival_gap } else { none },
+    rechecks: if is_paused { [] } else { @catalog.due(@policy.limits.max_items, now) },
+  }
+}
+
+// Plans a batch for an `idle` checker. But if that would make a listing late, and a busy checker
+// wouldn't, the queue waits. Unlike the `demand`, the queue's `front` has any skipped retries.
+fn Dispatcher.decide(
+  self,
+  idle: Checker,
+  demand: Demand,
+  front: [Waiting],
+  now: MonotonicTime,
+) -> Decision {
+  proved require @catalog.starts_with(front)
+
+  policy = Policy { ..@policy, limits: @limits_for(idle) }
+  may_have_stalled = idle.pace.may_have_stalled(@policy.timeout)
+  decision = plan.decide(policy, demand, idle.cost(), now, may_have_stalled)
+  if decision is :send(planned)
+      and idle.cost() is some(cost)
+      and plan.is_too_slow(policy.limits, demand.waiting, planned, cost, now)
+      and @rescue_time(front, now) is some(time) {
+    return :wait(time)
+  }
+
+  decision
+}
+
+fn is_first_recheck_too_large(demand: Demand, planned: Plan, packed: Batch) -> Bool {
+  planned.rechecks == 0
+    and demand.rechecks.first() is some(bytes)
+    and not packed.has_bytes_for(bytes)
 }
 
 // Whether a recheck is owed, and every new listing has its answer.

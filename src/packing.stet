@@ -6,19 +6,19 @@ import ./wire { Listing }
 
 pub spec fn bytes_of(listings: [Listing]) -> Int { listings.sum(listing => listing.line.size + 1) }
 
-// Takes the new listings from position `passed` in their queue, and the rechecks from the front of
+// Takes the new listings from position `skipped` in their queue, and the rechecks from the front of
 // theirs.
-pub fn pack(edit catalog: Catalog, limits: Limits, passed: Size, planned: Plan) -> Batch {
-  proved require passed + planned.new <= catalog.queue().size
+pub fn pack(edit catalog: Catalog, limits: Limits, skipped: Size, planned: Plan) -> Batch {
+  proved require skipped + planned.new <= catalog.queue().size
     and planned.rechecks <= catalog.recheck_queue().size
-  proved require passed <= catalog.count_ahead()
+  proved require skipped <= catalog.count_ahead()
   proved require planned.new + planned.rechecks <= limits.max_items
-  proved require bytes_of(catalog.queue()[passed..passed + planned.new])
+  proved require bytes_of(catalog.queue()[skipped..skipped + planned.new])
       + bytes_of(catalog.recheck_queue()[..planned.rechecks])
     < limits.max_bytes
   claim never panics
   claim result.listings
-    == (old catalog).queue()[passed..passed + planned.new]
+    == (old catalog).queue()[skipped..skipped + planned.new]
       + (old catalog).recheck_queue()[..planned.rechecks]
   claim result.limits == limits and catalog.cutoff == (old catalog).cutoff
   claim every id: Text { catalog.strikes(id) == (old catalog).strikes(id) }
@@ -35,15 +35,15 @@ pub fn pack(edit catalog: Catalog, limits: Limits, passed: Size, planned: Plan) 
     catalog.stage(id) == (old catalog).stage(id) or result.listings.any(listing => listing.id == id)
   }
 
-  var chosen = catalog.first_waiting(passed + planned.new)
-  chosen.remove_range(0, passed)
+  var chosen = catalog.first_waiting(skipped + planned.new)
+  chosen.remove_range(0, skipped)
   for at, listing in chosen {
     invariant every done in chosen[..at] { catalog.is_out(done.id) }
     invariant every id: Text { catalog.strikes(id) == (old catalog).strikes(id) }
     invariant every id: Text { catalog.owes(id) == (old catalog).owes(id) }
     invariant every left in chosen[at..] { catalog.stage(left.id) == (old catalog).stage(left.id) }
     invariant catalog.turn_order()
-      == (old catalog).turn_order()[max(passed + at - (old catalog).count_ahead(), 0)..]
+      == (old catalog).turn_order()[max(skipped + at - (old catalog).count_ahead(), 0)..]
     invariant every id: Text {
       catalog.latest(id) == (old catalog).latest(id)
         and catalog.deadline(id) == (old catalog).deadline(id)
@@ -60,7 +60,7 @@ pub fn pack(edit catalog: Catalog, limits: Limits, passed: Size, planned: Plan) 
     invariant every id: Text { catalog.owes(id) == (old catalog).owes(id) }
     invariant catalog.recheck_queue() == (old catalog).recheck_queue()[count..]
     invariant chosen
-      == (old catalog).queue()[passed..passed + planned.new]
+      == (old catalog).queue()[skipped..skipped + planned.new]
         + (old catalog).recheck_queue()[..count]
 
     invariant every id: Text {
