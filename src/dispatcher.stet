@@ -1,6 +1,6 @@
 // All of the dispatcher's state and rules. It's told what has happened and when, and says what to
 // do next. It uses no ports, so tests can put it through any order of events.
-part rescue, rules
+part intake, answers, failures, rescue, rules
 
 import ./batch { Batch, Limits }
 import ./catalog { Catalog, Purpose }
@@ -126,129 +126,6 @@ pub fn Dispatcher.new(settings: Settings, checker_count: Size) -> Dispatcher {
   Dispatcher { policy, recheck_after, share_by, finish_rechecks, checkers }
 }
 
-// Takes a line of input. If it fails, the line is counted and has no other effect.
-pub fn Dispatcher.receive(edit self, line: [u8], now: MonotonicTime) {
-  // A line that can be read has its effect, and is only refused if it reuses a known revision.
-  claim if not line.trim().is_empty()
-      and wire.parse_input(line, @share_by) returns (event, listing) {
-    @has_received(event, listing, now, old self)
-      and (succeeds or (old @catalog).latest(listing.id)?.revision == listing.revision)
-  }
-
-  // Whatever kind of line brought a listing, sending that line again gets it another try if it was
-  // given up on.
-  claim if not line.trim().is_empty()
-      and wire.parse_input(line, @share_by) returns (event, listing) {
-    if event != :removed and (old self).has_given_up_on(listing) and @fits(listing) {
-      @catalog.is_queued(listing.id)
-    }
-  }
-
-  // Any other line is blank or refused, and changes no listing.
-  claim if succeeds and not line.trim().is_empty() { wire.parse_input(line, @share_by) succeeds }
-  claim if fails or line.trim().is_empty() { @loses_nothing(old self) }
-
-  claim @follows_clock(now, old self)
-
-  if line.trim().is_empty() { return }
-  {
-    (event, listing) = wire.parse_input(line, @share_by)
-    match event {
-      :posted => @submit(listing, now)
-      :older => @add_older(listing, now)
-      :removed => @remove(listing, now)
-    }
-  } catch e {
-    @summary.refused_lines += 1
-    fail e
-  }
-}
-
-// A revision that's later than the known one is an edit, whatever its line calls it.
-fn Dispatcher.add_older(edit self, listing: Listing, now: MonotonicTime) {
-  proved require if @share_by is none { listing.seller == :market }
-  claim @follows_clock(now, old self)
-  claim succeeds and @has_received(:older, listing, now, old self)
-
-  if @catalog.latest(listing.id) is some(known) {
-    if listing.revision > known.revision { return @submit(listing, now) }
-    if listing != known or not @catalog.is_set_aside(listing.id) { return }
-  }
-
-  @catalog.add_older(listing, now)
-  @check_size(listing, now)
-}
-
-fn Dispatcher.remove(edit self, listing: Listing, now: MonotonicTime) {
-  claim @has_received(:removed, listing, now, old self)
-
-  known = @catalog.latest(listing.id) else return
-  if known.revision > listing.revision { return }
-  if @catalog.remove(listing.id) is some(wait) {
-    @summary.end_wait(:superseded, now - wait.deadline, wait.seller)
-  }
-}
-
-fn Dispatcher.submit(edit self, listing: Listing, now: MonotonicTime) {
-  proved require if @share_by is none { listing.seller == :market }
-  claim @follows_clock(now, old self)
-  claim @has_received(:posted, listing, now, old self)
-  claim if fails {
-    (old @catalog).latest(listing.id)?.revision == listing.revision and @loses_nothing(old self)
-  }
-
-  @has_clock_gone_back = proof_only(@has_clock_gone_back or now < @last_posted)
-  @last_posted = proof_only(now)
-  match @catalog.submit(listing, now + @policy.deadline) {
-    :queued => @note_arrival(now)
-    :overtook(wait) => {
-      @summary.end_wait(:superseded, now - wait.deadline, wait.seller)
-      @note_arrival(now)
-    }
-    :replaced => {}
-    :outdated => return
-    :conflict => fail BadLine { why: "that revision came before with other contents" }
-  }
-
-  @check_size(listing, now)
-}
-
-fn Dispatcher.check_size(edit self, listing: Listing, now: MonotonicTime) {
-  proved require @catalog.is_queued(listing.id) and @catalog.latest(listing.id) == listing
-  claim if @fits(listing) {
-    identical(self, old self)
-  } else {
-    @catalog.stage(listing.id) == :set_aside
-  }
-
-  if not @policy.limits.allow(1, batch.bytes_for(listing)) {
-    @give_up_on(listing, "it's too large for a batch", now)
-  }
-}
-
-// Keeps a moving average of the time between listings. One long silence is enough to stop the
-// waiting for company, and a longer one counts the same, so that it's soon forgotten.
-fn Dispatcher.note_arrival(edit self, now: MonotonicTime) {
-  if @last_arrival is some(last) {
-    @arrival_gap += (min(now - last, @policy.deadline * 4) - @arrival_gap) / 4
-  }
-
-  @last_arrival = now
-}
-
-// No more listings will come, so those that are waiting needn't wait for company.
-pub fn Dispatcher.close_input(edit self, now: MonotonicTime) {
-  // With --finish-rechecks, the run now owes just the rechecks that are due.
-  claim if old @is_input_open {
-    every id: Text {
-      @catalog.owes(id) == (@finish_rechecks and (old @catalog).is_due(id, now))
-    }
-  }
-
-  if @is_input_open and @finish_rechecks { @catalog.set_cutoff(now) }
-  @is_input_open = false
-}
-
 // Lets the run end without the rechecks that were due when its input was closed.
 pub fn Dispatcher.drop_rechecks(edit self) { @catalog.set_cutoff(none) }
 
@@ -267,178 +144,6 @@ pub fn Dispatcher.is_finished(self) -> Bool {
     and @catalog.waiting_count() == 0
     and @catalog.first_owed() is none
     and not @checkers.any(one => one.is_busy())
-}
-
-// Counts each listing that's overdue as late, as if its verdict came now.
-pub fn Dispatcher.summary_at(self, now: MonotonicTime) -> Summary {
-  // A deadline counts as missed from when it passes, whether or not the seller has had an answer.
-  claim result.missed() == @summary.missed() + @catalog.count_overdue(now)
-  claim result.on_time == @summary.on_time
-
-  var summary = @summary
-  for at, wait in @catalog.overdue(now) {
-    invariant summary.missed() == @summary.missed() + at and summary.on_time == @summary.on_time
-
-    summary.end_wait(:verdict, now - wait.deadline, wait.seller)
-  }
-
-  summary
-}
-
-// Takes a line that a checker wrote. Fails if the checker has broken the protocol.
-pub fn Dispatcher.hear(edit self, index: Size, line: [u8], now: MonotonicTime) {
-  // A report says what the checker said, about the listing that it was sent, and only if that's
-  // still the latest revision.
-  claim @reports == old @reports
-    or (@reports.last() is some(report)
-      and @reports == old @reports + [report]
-      and repeats(report, wire.parse_answer(line))
-      and (old self).checkers[index].owed(report.id) is some(sent)
-      and sent.revision == report.revision
-      and @catalog.latest(report.id) == sent)
-
-  // It says that it's late if, and only if, the seller's deadline has passed.
-  claim if @reports.get(old @reports.size) is some(report) {
-    (report.late_ms is not none)
-      == ((old @catalog).deadline(report.id) is some(deadline) and deadline < now)
-  }
-
-  // Each late verdict begins the pause in the rechecks afresh, and no other does.
-  claim @last_late_verdict
-    == if @reports.get(old @reports.size)?.late_ms is not none {
-      some(now)
-    } else {
-      old @last_late_verdict
-    }
-
-  // And such an answer is always reported, if the listing is still out.
-  claim if not line.trim().is_empty()
-      and wire.parse_answer(line) returns answer
-      and (old self).checkers[index].owed(answer.id) is some(sent)
-      and sent.revision == answer.revision
-      and (old @catalog).latest(answer.id) == sent
-      and (old @catalog).is_out(answer.id) {
-    succeeds and @reports.size == old @reports.size + 1 and @catalog.deadline(answer.id) is none
-  }
-
-  Checked { listing, answer } = @checkers[index].hear(line, now) else return
-  purpose = @catalog.settle(listing, now + @recheck_after) else return
-  @announce(listing, purpose, Outcome.of(answer.verdict), answer.reason, now)
-}
-
-fn Dispatcher.give_up_on(edit self, listing: Listing, reason: Str, now: MonotonicTime) {
-  proved require @catalog.is_queued(listing.id) and @catalog.latest(listing.id) == listing
-  claim @catalog.stage(listing.id) == :set_aside
-  claim @catalog.latest(listing.id) == (old @catalog).latest(listing.id)
-  claim @catalog.differs_only_in(listing.id, old @catalog)
-  claim every id: Text {
-    @recheck_answers(id) == (old self).recheck_answers(id)
-      or (id == listing.id and (old @catalog).deadline(id) is none)
-  }
-
-  purpose = @catalog.set_aside(listing.id) else panic("only a queued listing is given up on")
-  @announce(listing, purpose, :unchecked, reason, now)
-}
-
-fn Dispatcher.announce(
-  edit self,
-  listing: Listing,
-  purpose: Purpose,
-  outcome: Outcome,
-  reason: Text?,
-  now: MonotonicTime,
-) {
-  match purpose {
-    :new(deadline) => {
-      ending: Ending = if outcome == :unchecked { :unchecked } else { :verdict }
-      @summary.end_wait(ending, now - deadline, listing.seller)
-      @reports.push(Report.new(listing, outcome, reason, now - deadline))
-      if outcome != :unchecked and now > deadline { @last_late_verdict = now }
-    }
-    :recheck => {
-      if outcome == :unchecked { @summary.rechecks_given_up += 1 } else { @summary.rechecked += 1 }
-      @reports.push(Report.of_recheck(listing, outcome, reason))
-    }
-  }
-}
-
-// Takes back a checker's work. It's started again once `note_exit` says that its process has gone.
-pub fn Dispatcher.dismiss(edit self, index: Size, now: MonotonicTime) {
-  claim @checkers.size == old @checkers.size and not @checkers[index].is_busy()
-  claim every other, one in @checkers { other == index or identical(one, (old @checkers)[other]) }
-
-  // A recheck is never given up on for a batch that held another recheck.
-  claim @spares_shared((old @checkers)[index], old self)
-
-  // A checker that's still loading may yet manage what this one can't.
-  is_excused = @checkers.any(one => one.is_on_first_start)
-  unanswered = @checkers[index].unanswered()
-  for position, listing in unanswered {
-    invariant @loses_nothing(old self) and @adds_no_verdict(old self)
-    invariant @drops_no_recheck(old self)
-    invariant @spares_shared(@checkers[index], old self)
-    invariant if is_excused { @blames_nobody(old self) }
-    invariant every done in unanswered[..position] {
-      not @catalog.is_out(done.id) or @catalog.latest(done.id) != done
-    }
-
-    // Rechecks are spread over the next period, since no two of them may share a batch.
-    recheck_at = now + @recheck_after / unanswered.size * (position + 1)
-
-    // A shared batch can be a recheck's third failure, if it was removed and sent in again since.
-    is_shared =
-      not @catalog.is_checking(listing.id) and @checkers[index].has_recheck_besides(listing.id)
-    if @catalog.put_back(listing, unanswered.size, recheck_at, is_excused) and not is_shared {
-      prove @catalog.deadline(listing.id) is not none
-        or every other in @checkers[index].rechecks() { other == listing.id }
-      @give_up_on(listing, "checkers keep failing on it", now)
-    }
-  }
-
-  @checkers[index].stop(now)
-}
-
-pub fn Dispatcher.note_exit(edit self, index: Size, now: MonotonicTime) {
-  @dismiss(index, now)
-  @checkers[index].end(now)
-}
-
-pub fn Dispatcher.is_hopeless(self) -> Bool { @checkers.all(one => one.is_hopeless()) }
-
-// Finishes at once, and reports every new listing that has no verdict as unchecked.
-pub fn Dispatcher.abandon(edit self, reason: Str, now: MonotonicTime) {
-  // No seller is left waiting.
-  claim every id: Text { @catalog.deadline(id) is none }
-
-  @close_input(now)
-  @drop_rechecks()
-  for index in 0..@checkers.size {
-    invariant @loses_nothing(old self) and @adds_no_verdict(old self)
-
-    @dismiss(index, now)
-  }
-
-  waiting = @catalog.first_waiting(@catalog.waiting_count())
-  for position, listing in waiting {
-    invariant every one in @checkers { not one.is_busy() }
-    invariant every left in waiting[position..] {
-      @catalog.is_waiting(left.id) and @catalog.latest(left.id) == left
-    }
-
-    invariant every id: Text {
-      if @catalog.is_waiting(id) { waiting[position..].any(left => left.id == id) }
-    }
-
-    @give_up_on(listing, reason, now)
-  }
-}
-
-pub fn Dispatcher.take_reports(edit self) -> List<Report> {
-  // Each report is handed over once.
-  claim result == old @reports and @reports.is_empty()
-  claim identical(self, Dispatcher { ..old self, reports: @reports })
-
-  replace(edit @reports, [])
 }
 
 // Call this after any event, and again until it says to sleep.
