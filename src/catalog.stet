@@ -57,12 +57,18 @@ spec fn Stage.has_overtaken(self, other: Stage) -> Bool {
   @deadline() is some(deadline) and other.deadline() is some(earlier) and earlier < deadline
 }
 
+// A recheck that a checker has failed on is never in a batch with another recheck.
+type FailedRecheck =
+  | put_off     // It wasn't owed. Once it's due again, it may join new listings.
+  | goes_alone  // It was owed, so it kept its place, and waits for a batch of its own.
+
+// Only a new listing has a `retry_size`.
 type Entry {
   listing: Listing,
   stage: Stage,
   retry_size: Positive? = none,
+  failed_recheck: FailedRecheck? = none,
   strikes: Int = 0,
-  is_failed_recheck: Bool = false,
 }
 
 // The queue of new listings is those that are `ahead`, having had their turns, and then `turns`.
@@ -330,7 +336,7 @@ pub fn Catalog.retry_size(self, id: Str) -> Positive? { @entries.get(id)?.retry_
 
 // Whether a checker has failed on this listing's recheck, which has had no answer since.
 pub fn Catalog.is_failed_recheck(self, id: Str) -> Bool {
-  @entries.get(id)?.is_failed_recheck == true
+  @entries.get(id)?.failed_recheck is not none
 }
 
 pub spec fn Catalog.remembers_failures(self, was: Catalog) -> Bool {
@@ -343,7 +349,10 @@ pub spec fn Catalog.strikes(self, id: Str) -> Int? { @entries.get(id)?.strikes }
 
 // Whether no checker's failure counts against a listing.
 pub spec fn Catalog.is_blameless(self, id: Str) -> Bool {
-  @entries.get(id) is some(entry) and entry.strikes == 0 and entry.retry_size is none
+  @entries.get(id) is some(entry)
+    and entry.strikes == 0
+    and entry.retry_size is none
+    and entry.failed_recheck is none
 }
 
 // Whether every listing but this one has the revision and the stage that it had.
@@ -683,9 +692,12 @@ pub fn Catalog.due(self, count: Int, now: MonotonicTime) -> List<Size> {
 
     if sizes.size == count or place.0 > now { break }
     entry = entry_of(@entries, id)
-    if entry.retry_size is not none or (entry.is_failed_recheck and sizes.size > 0) { break }
-    sizes.push(batch.bytes_for(entry.listing))
-    if entry.is_failed_recheck { break }
+    bytes = batch.bytes_for(entry.listing)
+    match entry.failed_recheck {
+      none => sizes.push(bytes)
+      some(:put_off) if sizes.is_empty() => return [bytes]
+      some(:put_off | :goes_alone) => break
+    }
   }
 
   sizes
@@ -838,8 +850,8 @@ pub fn Catalog.settle(edit self, checked: Listing, recheck_at: MonotonicTime) ->
   if entry.listing != checked { return none }
   purpose = try entry.stage.being_checked()
   entry.retry_size = none
+  entry.failed_recheck = none
   entry.strikes = 0
-  entry.is_failed_recheck = false
   @rest(checked.id, recheck_at)
   purpose
 }
@@ -900,12 +912,11 @@ fn Catalog.requeue(edit self, id: Str, suspects: Positive, recheck_at: Monotonic
     }
     :rechecking(place) if is_owed(place, @cutoff) => {
       entry.stage = :resting(place)
-      entry.retry_size = 1
-      entry.is_failed_recheck = true
+      entry.failed_recheck = :goes_alone
       _ = @resting.put(place, id)
     }
     :rechecking(_) => {
-      entry.is_failed_recheck = true
+      entry.failed_recheck = :put_off
       @rest(id, recheck_at)
     }
     :waiting(_, _) | :resting(_) | :set_aside => panic("it's out")
