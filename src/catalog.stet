@@ -2,13 +2,10 @@
 // only ids, so a revision that's been replaced is nowhere to be sent from.
 import sorted { SortedMap }
 import ./batch { Positive }
+import ./blame { Failure }
 import ./plan { Waiting }
 import ./turns { Place, Turns }
 import ./wire { Listing, Seller }
-
-// A new listing is given up on once it has been the only suspect in this many failures. For a
-// recheck, every failure counts.
-const max_strikes = 3
 
 // The time in a new listing's Place is its deadline, and in any other's when its recheck is due.
 // A new listing's `turn` numbers the turn in which it was first sent, once it has had one.
@@ -856,17 +853,14 @@ pub fn Catalog.settle(edit self, checked: Listing, recheck_at: MonotonicTime) ->
   purpose
 }
 
-// Takes back a listing that a checker didn't answer about, unless it has been edited. Any of the
-// `suspects` that were left unanswered may have caused the failure, so new ones go again in halves,
-// until the one at fault is alone. A recheck is put off until `recheck_at`, but one that's owed
-// goes back to its place, to go alone. Returns true if it's time to give up on the listing. A
-// failure that `is_excused` doesn't count toward that.
+// Takes back a listing that a checker didn't answer about, unless it has been edited. New ones go
+// again in halves. A recheck is put off until `recheck_at`, but one that's owed goes back to its
+// place, to go alone. Returns true if it's time to give up on the listing.
 pub fn Catalog.put_back(
   edit self,
   sent: Listing,
-  suspects: Positive,
+  failure: Failure,
   recheck_at: MonotonicTime,
-  is_excused: Bool = false,
 ) -> Bool {
   // A failure never brings back a revision that has been replaced.
   claim every id: Text { @latest(id) == (old self).latest(id) }
@@ -876,9 +870,11 @@ pub fn Catalog.put_back(
   claim if @is_out(sent.id) { (old self).is_out(sent.id) and @latest(sent.id) != sent }
   claim if result { @latest(sent.id) == sent and @is_queued(sent.id) }
   claim if (old self).owes(sent.id) { @owes(sent.id) }
-  claim if is_excused {
+  claim if failure.is_excused {
     not result and every id: Text { @strikes(id) == (old self).strikes(id) }
   }
+
+  claim if result and failure.had_other_recheck { @deadline(sent.id) is not none }
 
   // Any failure marks a recheck, even one that's excused.
   claim if @latest(sent.id) == sent and (old self).stage(sent.id) is some(:rechecking(_)) {
@@ -888,11 +884,12 @@ pub fn Catalog.put_back(
   entry = @entries.get(sent.id) else return false
   if entry.listing != sent { return false }
   purpose = entry.stage.being_checked() else return false
-  @requeue(sent.id, suspects, recheck_at)
-  if is_excused or (purpose is :new(_) and suspects > 1) { return false }
+  is_recheck = purpose == :recheck
+  @requeue(sent.id, failure.suspects, recheck_at)
+  if not failure.is_strike(is_recheck) { return false }
   edit blamed = entry_of(edit @entries, sent.id)
   blamed.strikes += 1
-  blamed.strikes >= max_strikes
+  failure.is_last_strike(is_recheck, blamed.strikes)
 }
 
 fn Catalog.requeue(edit self, id: Str, suspects: Positive, recheck_at: MonotonicTime) {

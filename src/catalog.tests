@@ -89,7 +89,7 @@ test "a recheck that fails is put off, and given up on the third time" {
   var catalog = rested()
   for attempt in 1..=3 {
     expect catalog.start_recheck() == revision("a", 1)
-    expect catalog.put_back(revision("a", 1), 5, at(90m)) == (attempt == 3)
+    expect catalog.put_back(revision("a", 1), Failure { suspects: 5 }, at(90m)) == (attempt == 3)
     expect catalog.due(9, at(1h)) == [] and catalog.waiting_count() == 0
   }
 
@@ -100,8 +100,11 @@ test "a recheck whose failure is excused is put off, and still has its three tri
   var catalog = rested()
   for attempt in 1..=8 {
     expect catalog.start_recheck() == revision("a", 1)
-    expect catalog.put_back(revision("a", 1), 5, at(90m), is_excused: attempt <= 5)
-      == (attempt == 8)
+    expect catalog.put_back(
+      revision("a", 1),
+      Failure { suspects: 5, is_excused: attempt <= 5 },
+      at(90m),
+    ) == (attempt == 8)
   }
 }
 
@@ -109,7 +112,7 @@ test "a verdict clears a listing's earlier failures" {
   var catalog = rested()
   for _ in 0..3 {
     expect catalog.start_recheck() == revision("a", 1)
-    expect not catalog.put_back(revision("a", 1), 5, at(90m))
+    expect not catalog.put_back(revision("a", 1), Failure { suspects: 5 }, at(90m))
     expect catalog.start_recheck() == revision("a", 1)
     expect catalog.settle(revision("a", 1), at(90m)) == :recheck
   }

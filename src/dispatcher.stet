@@ -5,9 +5,10 @@
 part intake, steps, rescue, answers, failures, rules
 
 import ./batch { Batch, Limits }
+import ./blame { Failure }
 import ./catalog { Catalog, Purpose }
 import ./checker { Checked, Checker }
-import ./choice { Choice }
+import ./choice
 import ./cost { Cost, Span, a_larger_batch_is_never_quicker }
 import ./packing { bytes_of, pack, pack_fresh_recheck, pack_owed }
 import ./plan { Decision, Demand, Plan, Policy, Waiting }

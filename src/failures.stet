@@ -9,7 +9,6 @@ pub fn Dispatcher.dismiss(edit self, index: Size, now: MonotonicTime) {
   // A recheck is never given up on for a batch that held another recheck.
   claim @spares_shared((old @checkers)[index], old self)
 
-  // A checker that's still loading may yet manage what this one can't.
   is_excused = @checkers.any(one => one.is_on_first_start)
   unanswered = @checkers[index].unanswered()
   for position, listing in unanswered {
@@ -23,11 +22,9 @@ pub fn Dispatcher.dismiss(edit self, index: Size, now: MonotonicTime) {
 
     // Rechecks are spread over the next period, since no two of them may share a batch.
     recheck_at = now + @recheck_after / unanswered.size * (position + 1)
-
-    // A shared batch can be a recheck's third failure, if it was removed and sent in again since.
-    is_shared =
-      not @catalog.is_checking(listing.id) and @checkers[index].has_recheck_besides(listing.id)
-    if @catalog.put_back(listing, unanswered.size, recheck_at, is_excused) and not is_shared {
+    had_other_recheck = @checkers[index].has_recheck_besides(listing.id)
+    failure = Failure { suspects: unanswered.size, is_excused, had_other_recheck }
+    if @catalog.put_back(listing, failure, recheck_at) {
       prove @catalog.deadline(listing.id) is not none
         or every other in @checkers[index].rechecks() { other == listing.id }
       @give_up_on(listing, "checkers keep failing on it", now)
