@@ -9,7 +9,7 @@ pub fn Dispatcher.hear(edit self, index: Size, line: [u8], now: MonotonicTime) {
     or (@reports.last() is some(report)
       and @reports == old @reports + [report]
       and repeats(report, wire.parse_answer(line))
-      and (old self).checkers[index].owed(report.id) is some(sent)
+      and (old self).checkers[index].unanswered_listing(report.id) is some(sent)
       and sent.revision == report.revision
       and @catalog.latest(report.id) == sent)
 
@@ -30,7 +30,7 @@ pub fn Dispatcher.hear(edit self, index: Size, line: [u8], now: MonotonicTime) {
   // And such an answer is always reported, if the listing is still out.
   claim if not line.trim().is_empty()
       and wire.parse_answer(line) returns answer
-      and (old self).checkers[index].owed(answer.id) is some(sent)
+      and (old self).checkers[index].unanswered_listing(answer.id) is some(sent)
       and sent.revision == answer.revision
       and (old @catalog).latest(answer.id) == sent
       and (old @catalog).is_out(answer.id) {

@@ -1,4 +1,4 @@
-// Puts the dispatcher through events in any order, beside a plain model of what sellers are owed.
+// Puts the dispatcher through events in any order, beside a plain model of what it has to do.
 import random
 import ./batch { Limits }
 import ./cost { Learner, Sample }

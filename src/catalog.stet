@@ -156,7 +156,7 @@ pub type Catalog {
     @remembers_failures(old self)
   }
 
-// A seller who's owed an answer, and by when.
+// A seller who's waiting for an answer, and their deadline.
 pub data Wait { seller: Seller, deadline: MonotonicTime }
 
 pub type Admission =
@@ -515,7 +515,7 @@ pub fn Catalog.add_older(edit self, listing: Listing, now: MonotonicTime) {
 
 pub fn Catalog.latest(self, id: Str) -> read Listing? { @entries.get(id)?.listing }
 
-// Forgets a listing. Returns the wait that this ends, if its seller was still owed a verdict.
+// Forgets a listing. Returns the wait that this ends, if its seller was still waiting.
 pub fn Catalog.remove(edit self, id: Str) -> Wait? {
   claim result?.deadline == (old self).deadline(id)
   claim if result is some(wait) { wait.seller == (old self).latest(id)?.seller }
@@ -608,7 +608,7 @@ pub fn Catalog.worst_case(self) -> Waiting? {
 }
 
 // The position in the queue of the first new listing that isn't a retry.
-pub fn Catalog.first_fresh(self) -> Size? {
+pub fn Catalog.first_non_retry(self) -> Size? {
   claim never panics
   claim if result is some(at) { at < @queue().size and @retry_size(@queue()[at].id) is none }
   claim if result is some(at) { at <= @count_ahead() }
@@ -750,7 +750,7 @@ pub fn Catalog.start_recheck(edit self) -> Listing? {
 }
 
 // Hands out the first owed recheck that no checker has failed on.
-pub fn Catalog.start_fresh_recheck(edit self) -> Listing? {
+pub fn Catalog.start_unfailed_recheck(edit self) -> Listing? {
   claim if result is some(listing) {
     (old self).owes(listing.id)
       and not (old self).is_failed_recheck(listing.id)
@@ -767,14 +767,14 @@ pub fn Catalog.start_fresh_recheck(edit self) -> Listing? {
       and @owes(id) == (old self).owes(id)
   }
 
-  place = try @first_fresh_recheck()
+  place = try @first_unfailed_recheck()
   id = @resting.remove(place) else panic("it was just found")
   edit entry = entry_of(edit @entries, id)
   entry.stage = :rechecking(place)
   entry.listing
 }
 
-fn Catalog.first_fresh_recheck(self) -> Place? {
+fn Catalog.first_unfailed_recheck(self) -> Place? {
   claim if result is some(place) {
     is_owed(place, @cutoff) and @resting.get(place) is some(id) and not @is_failed_recheck(id)
   } else {

@@ -58,7 +58,7 @@ test "a listing that's set aside isn't sent until it's edited or posted again" {
 }
 
 // "a" was checked, and is due again at 1h. So is "bb", at 2h.
-fn rested() -> Catalog {
+fn two_resting() -> Catalog {
   var catalog = Catalog.new()
   for (id, due) in [("bb", 2h), ("a", 1h)] {
     _ = catalog.submit(revision(id, 1), at(2s))
@@ -70,7 +70,7 @@ fn rested() -> Catalog {
 }
 
 test "listings come due for a recheck in order, and again after it" {
-  var catalog = rested()
+  var catalog = two_resting()
   expect catalog.due(9, at(59m)) == [] and catalog.due(9, at(1h)) == [3]
   expect catalog.due(9, at(2h)) == [3, 4] and catalog.due(1, at(2h)) == [3]
   expect catalog.start_recheck() == revision("a", 1)
@@ -79,14 +79,14 @@ test "listings come due for a recheck in order, and again after it" {
 }
 
 test "an edit cancels a recheck, even one that's under way" {
-  var catalog = rested()
+  var catalog = two_resting()
   if each(false, true) { _ = catalog.start_recheck() }
   expect catalog.submit(revision("a", 2), at(3h)) == :queued
   expect catalog.settle(revision("a", 1), at(4h)) is none and catalog.due(9, at(9h)) == [4]
 }
 
 test "a recheck that fails is put off, and given up on the third time" {
-  var catalog = rested()
+  var catalog = two_resting()
   for attempt in 1..=3 {
     expect catalog.start_recheck() == revision("a", 1)
     expect catalog.put_back(revision("a", 1), Failure { suspects: 5 }, at(90m)) == (attempt == 3)
@@ -97,7 +97,7 @@ test "a recheck that fails is put off, and given up on the third time" {
 }
 
 test "a recheck whose failure is excused is put off, and still has its three tries" {
-  var catalog = rested()
+  var catalog = two_resting()
   for attempt in 1..=8 {
     expect catalog.start_recheck() == revision("a", 1)
     expect catalog.put_back(
@@ -109,7 +109,7 @@ test "a recheck whose failure is excused is put off, and still has its three tri
 }
 
 test "a verdict clears a listing's earlier failures" {
-  var catalog = rested()
+  var catalog = two_resting()
   for _ in 0..3 {
     expect catalog.start_recheck() == revision("a", 1)
     expect not catalog.put_back(revision("a", 1), Failure { suspects: 5 }, at(90m))

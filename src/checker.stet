@@ -79,7 +79,7 @@ pub spec fn Checker.busy_since(self) -> MonotonicTime? {
 pub fn Checker.is_sound(self) -> Bool { @pause == 0s and (@is_idle() or @is_busy()) }
 
 // The listing with this id that it was sent, and hasn't answered about.
-pub fn Checker.owed(self, id: Str) -> read Listing? {
+pub fn Checker.unanswered_listing(self, id: Str) -> read Listing? {
   :busy(job) = @state else return none
   job.unanswered.get(id)
 }
@@ -87,14 +87,14 @@ pub fn Checker.owed(self, id: Str) -> read Listing? {
 // All the listings that it was sent, and hasn't answered about.
 pub fn Checker.unanswered(self) -> List<Listing> {
   claim every id: Text {
-    if @owed(id) is some(listing) { result.has(listing) and listing.id == id }
+    if @unanswered_listing(id) is some(listing) { result.has(listing) and listing.id == id }
   }
 
   if @state is :busy(job) { job.unanswered.values() } else { [] }
 }
 
 // Whether it has yet to answer about a listing whose id passes this test.
-pub fn Checker.owes_any(self, is_wanted: fn(Str) -> Bool) -> Bool {
+pub fn Checker.has_unanswered(self, is_wanted: fn(Str) -> Bool) -> Bool {
   @state is :busy(job) and job.unanswered.any((id, _) => is_wanted(id))
 }
 
@@ -180,10 +180,10 @@ pub fn Checker.begin(
 ) {
   require @is_idle() and batch.listings.size > 0
   claim every id: Text {
-    if @owed(id) is some(listing) { batch.listings.has(listing) }
+    if @unanswered_listing(id) is some(listing) { batch.listings.has(listing) }
   }
 
-  claim every listing in batch.listings { @owed(listing.id) is not none }
+  claim every listing in batch.listings { @unanswered_listing(listing.id) is not none }
   claim @busy_since() == now
   claim every at, listing in batch.listings {
     at < batch.listings.size - recheck_count or @rechecks().has(listing.id)
@@ -196,27 +196,28 @@ pub fn Checker.begin(
   @false_starts = 0
 }
 
-// Takes a line that the checker wrote. Fails if it's anything but what the checker owes.
+// Takes a line that the checker wrote. Fails if it's anything but what the checker was asked for.
 pub fn Checker.hear(edit self, line: [u8], now: MonotonicTime) -> Checked? {
   // An answer is only taken about the very revision that was sent, and only once.
   claim if succeeds and result is some(Checked { listing, answer }) {
-    (old self).owed(answer.id) == listing
-      and @owed(answer.id) is none
+    (old self).unanswered_listing(answer.id) == listing
+      and @unanswered_listing(answer.id) is none
       and listing.id == answer.id
       and listing.revision == answer.revision
       and answer == wire.parse_answer(line)
   }
 
-  // An answer that it owes is always taken.
+  // An answer about an unanswered revision is always taken.
   claim if not line.trim().is_empty()
       and wire.parse_answer(line) returns answer
-      and (old self).owed(answer.id)?.revision == answer.revision {
+      and (old self).unanswered_listing(answer.id)?.revision == answer.revision {
     succeeds and result is not none
   }
 
-  // It still owes all the rest.
+  // All the rest are still unanswered.
   claim every id: Text {
-    (succeeds and result?.answer.id == id) or @owed(id) == (old self).owed(id)
+    (succeeds and result?.answer.id == id)
+      or @unanswered_listing(id) == (old self).unanswered_listing(id)
   }
 
   if line.trim().is_empty() { return none }

@@ -10,7 +10,7 @@ import ./catalog { Catalog, Purpose }
 import ./checker { Checked, Checker }
 import ./choice
 import ./cost { Cost, Span, a_larger_batch_is_never_quicker }
-import ./packing { bytes_of, pack, pack_fresh_recheck, pack_owed }
+import ./packing { bytes_of, pack, pack_unfailed_recheck, pack_owed }
 import ./plan { Decision, Demand, Plan, Policy, Waiting }
 import ./report { Ending, Outcome, Report, Summary }
 import ./wire { Answer, BadLine, Event, Listing }
@@ -41,10 +41,10 @@ pub type Dispatcher {
   last_posted: ProofOnly<MonotonicTime> = proof_only(MonotonicTime.distant_past()),
   has_clock_gone_back: ProofOnly<Bool> = proof_only(false),
 }
-  // A listing that has left the queues is with a checker, which owes an answer about it.
+  // A listing that has left the queues is with a checker, which has yet to answer about it.
   claim every id: Text {
     if @catalog.is_out(id) {
-      any one in @checkers { one.owed(id) == @catalog.latest(id) }
+      any one in @checkers { one.unanswered_listing(id) == @catalog.latest(id) }
     }
   }
   // `earliest_deadline_is_first` follows from this.

@@ -122,7 +122,7 @@ pub fn pack_owed(edit catalog: Catalog, limits: Limits, most: Size) -> Batch {
 }
 
 // Takes one owed recheck that no checker has failed on, for a checker that may well fail on it.
-pub fn pack_fresh_recheck(edit catalog: Catalog, limits: Limits) -> Batch? {
+pub fn pack_unfailed_recheck(edit catalog: Catalog, limits: Limits) -> Batch? {
   claim if result is some(packed) {
     packed.limits == limits
       and packed.listings.size == 1
@@ -133,6 +133,9 @@ pub fn pack_fresh_recheck(edit catalog: Catalog, limits: Limits) -> Batch? {
   }
 
   var packed = Batch.new(limits)
-  if not packed.add(try catalog.start_fresh_recheck()) { panic("a queued listing fits in a batch") }
+  if not packed.add(try catalog.start_unfailed_recheck()) {
+    panic("a queued listing fits in a batch")
+  }
+
   packed
 }

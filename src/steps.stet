@@ -31,7 +31,7 @@ pub fn Dispatcher.next_step(edit self, now: MonotonicTime) -> Step {
   // The checker that it's for will only be believed about the listings in it.
   claim if result is :send(index, packed) {
     every id: Text {
-      if @checkers[index].owed(id) is some(listing) { packed.listings.has(listing) }
+      if @checkers[index].unanswered_listing(id) is some(listing) { packed.listings.has(listing) }
     }
   }
 
@@ -169,7 +169,7 @@ fn Dispatcher.next_batch(edit self, now: MonotonicTime) -> Step {
 // Retries that have to wait for a sound checker let the listings behind them go first. Returns none
 // if there's no such listing.
 fn Dispatcher.retries_to_skip(self) -> Size? {
-  if choice.must_failed_work_wait(@checkers) { @catalog.first_fresh() } else { 0 }
+  if choice.must_failed_work_wait(@checkers) { @catalog.first_non_retry() } else { 0 }
 }
 
 // What the next batch could hold. One that skips retries takes no rechecks, and doesn't wait for
@@ -223,7 +223,7 @@ fn Dispatcher.has_only_rechecks_left(self) -> Bool {
 
   @catalog.waiting_count() == 0
     and @catalog.first_owed() is not none
-    and not @checkers.any(one => one.owes_any(id => @catalog.is_checking(id)))
+    and not @checkers.any(one => one.has_unanswered(id => @catalog.is_checking(id)))
 }
 
 fn Dispatcher.next_recheck_batch(edit self, now: MonotonicTime) -> Step {
@@ -242,7 +242,7 @@ fn Dispatcher.next_recheck_batch(edit self, now: MonotonicTime) -> Step {
 
   index = choice.for_rechecks(@checkers, @policy, now)
   packed = if choice.must_failed_work_wait(@checkers) {
-    pack_fresh_recheck(edit @catalog, @policy.limits) else return :sleep(none)
+    pack_unfailed_recheck(edit @catalog, @policy.limits) else return :sleep(none)
   } else {
     pack_owed(edit @catalog, @policy.limits, @limits_for(@checkers[index]).max_items)
   }
