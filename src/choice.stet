@@ -22,6 +22,7 @@ pub fn for_new_listings(
   now: MonotonicTime,
 ) -> Choice {
   proved require checkers.any(one => one.is_idle())
+  claim result.index < checkers.size and checkers[result.index].is_idle()
 
   if second_chance(checkers, policy, waiting[0], now) is some(index) {
     return Choice { index, is_timed_afresh: true }

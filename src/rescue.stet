@@ -35,35 +35,52 @@ fn Dispatcher.rescue_time(self, front: [Waiting], now: MonotonicTime) -> Monoton
 // The latest that any busy checker could start on the listings of this `basis`, and have them out
 // on time. It's none if no checker is expected to be free soon enough.
 fn Dispatcher.latest_start(self, basis: Basis, now: MonotonicTime) -> MonotonicTime? {
-  proved require match basis {
-    :listings(front) => @catalog.starts_with(front)
-    :worst_case(worst) => @catalog.worst_case() == worst
-  }
-
+  proved require @is_true_of_queue(basis)
   claim if result is some(time) and @covers_queue(basis) {
     now < time and any one in @checkers { @could_rescue(one, time) }
   }
 
   times = @checkers.filter_map(one => {
     free = max(now, try one.free_at())
-    cost = try one.cost()
-    start = match basis {
-      :listings(front) => {
-        if not one.could_meet(front[0].deadline, now) { return none }
-        proof @front_is_queue(front, one)
-        plan.last_start(@limits_for(one), front, cost)
-      }
-      :worst_case(worst) => {
-        safe = plan.safe_start(@limits_for(one), worst, @catalog.waiting_count(), cost)
-        proof @whole_covers_each(safe, one)
-        safe
-      }
-    }
-
+    start = try @start_for(one, basis, now)
+    prove if free < start and @covers_queue(basis) { @could_rescue(one, start) }
     if free < start { some(start) } else { none }
   })
 
   times.max()
+}
+
+// When this checker would have to start. If it's too late for the first listing, the rest aren't
+// read.
+fn Dispatcher.start_for(self, one: Checker, basis: Basis, now: MonotonicTime) -> MonotonicTime? {
+  proved require @is_true_of_queue(basis)
+  claim if result is some(start)
+      and @covers_queue(basis)
+      and one.free_at() is some(free)
+      and free < start {
+    @could_rescue(one, start)
+  }
+
+  cost = try one.cost()
+  match basis {
+    :listings(front) => {
+      if not one.could_meet(front[0].deadline, now) { return none }
+      proof @front_is_queue(front, one)
+      plan.last_start(@limits_for(one), front, cost)
+    }
+    :worst_case(worst) => {
+      start = plan.safe_start(@limits_for(one), worst, @catalog.waiting_count(), cost)
+      proof @whole_covers_each(start, one)
+      start
+    }
+  }
+}
+
+spec fn Dispatcher.is_true_of_queue(self, basis: Basis) -> Bool {
+  match basis {
+    :listings(front) => @catalog.starts_with(front)
+    :worst_case(worst) => @catalog.worst_case() == worst
+  }
 }
 
 spec fn Dispatcher.covers_queue(self, basis: Basis) -> Bool {

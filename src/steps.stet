@@ -125,7 +125,20 @@ fn Dispatcher.answer_alarm(edit self, index: Size, now: MonotonicTime) -> Step {
   :time_out(index)
 }
 
+// Its claims are for the proof of `next_step`, which says what they mean.
 fn Dispatcher.next_batch(edit self, now: MonotonicTime) -> Step {
+  claim result is :send(_, _) | :sleep(_)
+  claim if result is :send(index, packed) {
+    every id: Text {
+      if @checkers[index].unanswered_listing(id) is some(listing) { packed.listings.has(listing) }
+    }
+  }
+
+  claim if result is :send(_, packed) {
+    packed.limits == @policy.limits
+      and every listing in packed.listings { @catalog.latest(listing.id) == listing }
+  }
+
   claim if result is :send(index, packed) {
     (old self).may_take((old self).checkers[index], packed.listings.size)
   }
@@ -146,6 +159,11 @@ fn Dispatcher.next_batch(edit self, now: MonotonicTime) -> Step {
   claim if result is :send(_, packed) { (old self).respects_pause(packed, @catalog, now) }
   claim if result is :sleep(_) { identical(self, old self) }
   claim if result is :sleep(some(time)) { now < time }
+  claim if result is :sleep(none)
+      and @catalog.queue().size > 0
+      and @checkers.any(one => one.is_idle()) {
+    any one in @checkers { one.is_busy() }
+  }
 
   if @catalog.waiting_count() == 0 or not @checkers.any(one => one.is_idle()) {
     return :sleep(none)
@@ -226,7 +244,10 @@ fn Dispatcher.has_only_rechecks_left(self) -> Bool {
     and not @checkers.any(one => one.has_unanswered(id => @catalog.is_checking(id)))
 }
 
+// Its claims are for the proof of `next_step` too.
 fn Dispatcher.next_recheck_batch(edit self, now: MonotonicTime) -> Step {
+  proved require @has_only_rechecks_left()
+  claim if result is :send(_, packed) { (old self).may_finish(packed) }
   claim if result is :send(index, packed) {
     (old self).may_take((old self).checkers[index], packed.listings.size)
   }
@@ -236,6 +257,10 @@ fn Dispatcher.next_recheck_batch(edit self, now: MonotonicTime) -> Step {
   claim if result is :send(_, packed) { (old self).keeps_apart(packed) }
   claim if result is :send(index, packed) { (old self).notes_rechecks(packed, @checkers[index]) }
   claim if result is :send(index, packed) { (old self).may_finish_on(index, packed) }
+  claim if result is :sleep(some(time)) { now < time }
+  claim if result is :send(_, packed) {
+    every listing in packed.listings { @catalog.is_out(listing.id) }
+  }
 
   if not @checkers.any(one => one.is_idle()) { return :sleep(none) }
   if @paused_until(now) is some(time) { return :sleep(time) }
