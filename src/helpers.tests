@@ -1,6 +1,9 @@
 // Lines and times for the tests.
+import tasks
 
 pub fn at(time: Duration) -> MonotonicTime { MonotonicTime.distant_past() + 1h + time }
+
+pub fn pause(time: Duration) { _ = tasks.sleep(time) }
 
 // `rest` is any further members, with a comma before each.
 pub fn line_for(id: Str, revision: Int, rest: Str = "") -> Text {

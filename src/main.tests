@@ -1,109 +1,34 @@
 // These tests run the real main on a simulated machine, with simulated checkers and time.
-import error
-import io
 import json
 import sim
 import tasks
 import unix
 import server/scenarios { CommandResult, HostProcess, run_command, start_command }
-import ./helpers { allowed, line_for }
+import ./end_to_end/fake_checker {
+  Fake, Slip, always_crashes, always_hangs, never_starts, numbers_batches, tells_batch_size,
+}
+import ./helpers { allowed, line_for, pause }
 import ./report { Outcome, Report }
-import ./wire
-
-// A checker that takes as long as `time_taken` says, and prohibits ivory. One that's named for
-// a fault does that the first time that it meets the listing "b". Poison crashes any of them, and
-// "stammer" pauses in the middle of each answer. "linger" doesn't exit when its input ends, and
-// "stuck" hangs on every batch. "faulty" exits on every batch, and so does "tardy", which takes
-// half a second to load. "loading" works, but takes 2 s to load. "count" takes 200 ms to load, and
-// gives each batch's number as its reason. So does "count-again", which exits on its first batch.
-// "size" gives each batch's size as its reason. So do "size-slow", which takes over a second, and
-// "size-again", which takes half a second to load and exits on its first batch. "cold" takes 4 s
-// more over its first batch.
-fn fake_checker(name: Str) -> u8 {
-  if name == "broken" { return 7 }
-  if name == "mute" { pause(24h) }
-  if name is "tardy" | "size-again" { pause(500ms) }
-  if name == "loading" { pause(2s) }
-  if name.starts_with("count") { pause(200ms) }
-  var listings = List<wire.Listing>(), batches = 0
-  {
-    io.write_stdout("ready\n")
-    io.each_stdin_line(line => {
-      if line.is_empty() {
-        batches += 1
-        answer(name, replace(edit listings, []), batches)
-      } else {
-        listings.push(wire.parse_input(line).1)
-      }
-    })
-  } catch _ {
-    return 1
-  }
-
-  if name == "linger" { pause(24h) }
-  0
-}
-
-table time_taken(name: Str, size: Int) -> Duration {
-  "stuck"     | _ => 24h
-  "plodding"  | _ => 50ms + 20ms * size
-  "steep"     | _ => 160ms * size
-  "flat"      | _ => 500ms
-  "size-slow" | _ => 1s + 20ms * size
-  "quick"     | _ => 50ms + 1ms * size
-  "sluggish"  | _ => 2.5s
-  "slow"      | _ => 3s + 1ms * size
-  _           | _ => 200ms + 10ms * size
-}
-
-fn answer(name: Str, listings: [wire.Listing], batch: Int) {
-  if name.ends_with("-again") and not io.exists("crashed") {
-    io.save("crashed", "")
-    misbehave("crash")
-  }
-
-  var reason = if name.starts_with("count") { ",\"reason\":\"batch {batch}\"" } else { "" }
-  if name.starts_with("size") { reason = ",\"reason\":\"one of {listings.size}\"" }
-  if name is "faulty" | "tardy" { misbehave("crash") }
-  if name == "flat" { io.print_error("batch of {listings.size}") }
-  if name == "cold" and batch == 1 { pause(4s) }
-  pause(time_taken(name, listings.size))
-  if listings.any(listing => listing.line.contains("poison")) { misbehave("crash") }
-  for listing in listings {
-    if listing.id == "b" and not io.exists("met-b") {
-      io.save("met-b", "")
-      misbehave(name)
-    }
-
-    verdict = if listing.line.contains("ivory") { "prohibited" } else { "allowed" }
-    line = line_for(listing.id, listing.revision, ",\"verdict\":\"{verdict}\"{reason}") + "\n"
-    if name == "stammer" {
-      io.write_stdout(line[..9])
-      pause(5ms)
-      io.write_stdout(line[9..])
-    } else {
-      io.write_stdout(line)
-    }
-  }
-}
-
-fn misbehave(fault: Str) {
-  match fault {
-    "crash" => fail error.other("crashed")
-    "break-off" => {
-      io.write_stdout(`{"id":"b",`)
-      fail error.other("crashed")
-    }
-    "hang" => pause(24h)
-    "babble" => io.write_stdout("oops\n")
-    "mix-up" => io.write_stdout(allowed("b", 9) + "\n")
-    "ramble" => io.write_stdout("x".repeat(3 << 20))
-    else => {}
-  }
-}
 
 fn with_tool(scene: fn()) {
-  scenarios.run(main, autostart: false, other_programs: name => fake_checker(name), scene)
+  scenarios.run(
+    main,
+    autostart: false,
+    other_programs: _ => fake_checker.run_from_command_line(),
+    scene,
+  )
+}
+
+fn command_line(checkers: [Fake], options: Str) -> Text {
+  "{options} {checkers.map(checker => checker.operand()).join(" ")}"
+}
+
+fn run_tool(checkers: [Fake], options: Str = "", input: Str = "") -> CommandResult {
+  run_command(command_line(checkers, options), input: input)
+}
+
+fn start_tool(checkers: [Fake], options: Str = "") -> HostProcess {
+  start_command(command_line(checkers, options))
 }
 
 fn lines(texts: [Text]) -> Text { texts.map(text => "{text}\n").join("") }
@@ -117,8 +42,6 @@ fn finish(process: HostProcess) -> Int? {
   process.wait_for_exit(1h)
 }
 
-fn pause(time: Duration) { _ = tasks.sleep(time) }
-
 // Each verdict's id and reason.
 fn reasons(output: Str) -> List<Text> {
   reports = output.lines().map(line => json.decode<Report>(line))
@@ -129,7 +52,7 @@ test "each listing gets a verdict, and a summary follows" with scenarios {
   with_tool(() => {
     // The last line has no line end.
     input = lines([line_for("a", 1), ""]) + line_for("b", 2, `,"text":"ivory"`)
-    expect run_command("checker", input: input) == CommandResult {
+    expect run_tool([Fake {}], input: input) == CommandResult {
       stdout: lines([allowed("a", 1), line_for("b", 2, `,"verdict":"prohibited"`)]),
       stderr: lines([
         "missed deadlines: 0 of 2 (0 late, 0 unchecked)",
@@ -143,7 +66,7 @@ test "each listing gets a verdict, and a summary follows" with scenarios {
 
 test "a listing waits for company, and is still on time" with scenarios {
   with_tool(() => {
-    process = start_command("checker")
+    process = start_tool([Fake {}])
     post(process, "first")
     pause(300ms)
     expect process.stdout() == lines([allowed("first", 1)])
@@ -160,7 +83,7 @@ test "a listing waits for company, and is still on time" with scenarios {
 
 test "an edit that's read in the same moment as a verdict withholds it" with scenarios {
   with_tool(() => {
-    process = start_command("checker")
+    process = start_tool([Fake {}])
     post(process, "a", 1)
     pause(100ms)
 
@@ -177,7 +100,7 @@ test "an edit that's read in the same moment as a verdict withholds it" with sce
 test "it finds out that a pair takes little longer than one listing" with scenarios {
   with_tool(() => {
     // One listing takes 210 ms, so two batches in a row are late.
-    process = start_command("--deadline 400ms checker")
+    process = start_tool([Fake {}], "--deadline 400ms")
     post(process, "first")
     for n in 0..5 {
       pause(10s)
@@ -190,7 +113,7 @@ test "it finds out that a pair takes little longer than one listing" with scenar
 
 test "it finds out that there's room for rechecks, in a market that's always quiet" with scenarios {
   with_tool(() => {
-    process = start_command("--deadline 700ms checker")
+    process = start_tool([Fake {}], "--deadline 700ms")
     for n in 0..5 { post(process, "old{n}", 1, `,"event":"older"`) }
     for n in 0..5 {
       pause(10s)
@@ -204,7 +127,7 @@ test "it finds out that there's room for rechecks, in a market that's always qui
 
 test "a deadline that can't be met is reported" with scenarios {
   with_tool(() => {
-    run = run_command("--deadline 150ms checker", input: line_for("a", 1))
+    run = run_tool([Fake {}], "--deadline 150ms", line_for("a", 1))
     late_ms = json.parse(run.stdout).at("late_ms").int()
     expect 60 <= late_ms < 70  // The batch takes 210 ms, and the simulated machine adds a few.
     expect run.stderr.starts_with("missed deadlines: 1 of 1 (1 late by up to {late_ms} ms, ")
@@ -214,7 +137,7 @@ test "a deadline that can't be met is reported" with scenarios {
 
 test "a bad line is refused, and the rest are checked" with scenarios {
   with_tool(() => {
-    run = run_command("checker", input: lines([`{"id":"a"}`, line_for("b", 1)]))
+    run = run_tool([Fake {}], input: lines([`{"id":"a"}`, line_for("b", 1)]))
     expect run.exit_code == 1 and run.stdout == lines([allowed("b", 1)])
     expect run.stderr.starts_with("timely: line 1 is refused: ")
     expect run.stderr.contains("refused lines: 1\n")
@@ -238,7 +161,7 @@ test "the field to share by needs a name" with scenarios {
 
 test "it stops with 3 if nobody reads the verdicts" with scenarios {
   with_tool(() => {
-    process = start_command("checker")
+    process = start_tool([Fake {}])
     process.close_output()
     post(process, "a")
     expect process.wait_for_exit(1m) == 3
@@ -247,7 +170,7 @@ test "it stops with 3 if nobody reads the verdicts" with scenarios {
 
 test "if the verdicts can't be written, the summary still counts what was left" with scenarios {
   with_tool(() => {
-    process = start_command("--max-items 1 --deadline 300ms checker")
+    process = start_tool([Fake {}], "--max-items 1 --deadline 300ms")
     process.close_output()
     for id in ["a", "b", "c"] { post(process, id) }
     expect process.wait_for_exit(1m) == 3
@@ -255,27 +178,27 @@ test "if the verdicts can't be written, the summary still counts what was left" 
   })
 }
 
-table Fault | program: Str | message: Str {
-  crash     | "crash"      | "checker 1 exited with 1"
-  hang      | "hang"       | "since it took too long"
-  babble    | "babble"     | "since it wrote a bad line"
-  mix_up    | "mix-up"     | "a revision that it wasn't asked about"
-  ramble    | "ramble"     | "a line that's too long"
-}
-
 test "a checker that goes wrong is replaced, and each listing gets one verdict" with scenarios {
-  fault = each(Fault.all)
+  (slip, message): (Slip, Str) = each(
+    (:exits, "checker 1 exited with 1"),
+    (:hangs, "since it took too long"),
+    (:writes_junk, "since it wrote a bad line"),
+    (:names_revision_9, "a revision that it wasn't asked about"),
+    (:never_ends_line, "a line that's too long"),
+  )
+
   with_tool(() => {
     input = lines(["a", "b", "c"].map(id => line_for(id, 1)))
-    run = run_command("--deadline 1m {fault.program}", input: input)
+    run = run_tool([Fake { fault: :once_at_b(slip) }], "--deadline 1m", input)
     expect run.stdout == lines(["a", "b", "c"].map(id => allowed(id, 1)))
-    expect run.exit_code == 0 and run.stderr.contains(fault.message)
+    expect run.exit_code == 0 and run.stderr.contains(message)
   })
 }
 
 test "half an answer from a checker that died isn't held against its replacement" with scenarios {
   with_tool(() => {
-    run = run_command("--deadline 1m break-off", input: line_for("b", 1))
+    checker = Fake { fault: :once_at_b(:exits_mid_answer) }
+    run = run_tool([checker], "--deadline 1m", line_for("b", 1))
     expect run.stdout == lines([allowed("b", 1)]) and not run.stderr.contains("bad line")
   })
 }
@@ -283,7 +206,8 @@ test "half an answer from a checker that died isn't held against its replacement
 test "answers that come in pieces from two checkers at once aren't mixed up" with scenarios {
   with_tool(() => {
     ids = List.filled_by(8, index => "item{index}")
-    run = run_command("--max-items 4 stammer stammer", input: lines(ids.map(id => line_for(id, 1))))
+    halting = Fake { pauses_mid_answer: true }
+    run = run_tool([halting, halting], "--max-items 4", lines(ids.map(id => line_for(id, 1))))
     expect run.stdout.lines().sorted().join("\n") == ids.map(id => allowed(id, 1)).join("\n")
     expect run.stderr.starts_with("missed deadlines: 0 of 8 ")
   })
@@ -292,7 +216,7 @@ test "answers that come in pieces from two checkers at once aren't mixed up" wit
 test "if a checker never says that it's ready, every listing is still answered" with scenarios {
   with_tool(() => {
     ids = List.filled_by(300, index => "item{index}")
-    process = start_command("--timeout 1s mute")
+    process = start_tool([Fake { load_time: 24h }], "--timeout 1s")
     for id in ids { post(process, id) }
     expect process.wait_for_exit(10s) == 3
     reports = process.stdout().lines().map(line => json.decode<Report>(line))
@@ -303,7 +227,7 @@ test "if a checker never says that it's ready, every listing is still answered" 
 
 test "it carries on while any checker starts" with scenarios {
   with_tool(() => {
-    process = start_command("broken checker")
+    process = start_tool([never_starts, Fake {}])
     pause(1m)
     post(process, "a")
     expect finish(process) == 0 and process.stdout() == lines([allowed("a", 1)])
@@ -312,7 +236,7 @@ test "it carries on while any checker starts" with scenarios {
 
 test "a checker that keeps hanging isn't chosen while one that works is idle" with scenarios {
   with_tool(() => {
-    process = start_command("--timeout 3s stuck checker")
+    process = start_tool([always_hangs, Fake {}], "--timeout 3s")
     for id in ["a", "b", "c", "d", "e"] {
       pause(10s)
       post(process, id)
@@ -324,7 +248,9 @@ test "a checker that keeps hanging isn't chosen while one that works is idle" wi
 
 test "a quick checker is used again after one slow batch, in a quiet market" with scenarios {
   with_tool(() => {
-    process = start_command("cold sluggish")
+    quick = Fake { first_batch_delay: 4s }
+    slow = Fake { fixed: 2.5s, per_item: 0s }
+    process = start_tool([quick, slow])
     for n in 0..50 {
       pause(3s)
       post(process, "item{n}")
@@ -337,7 +263,9 @@ test "a quick checker is used again after one slow batch, in a quiet market" wit
 test "a burst isn't given to a checker that's known to be too slow" with scenarios {
   count = each(128, 129, 200, 500)
   with_tool(() => {
-    process = start_command("quick slow")
+    quick = Fake { fixed: 50ms, per_item: 1ms }
+    slow = Fake { fixed: 3s, per_item: 1ms }
+    process = start_tool([quick, slow])
     for (name, size) in [("warm", 128), ("burst", count)] {
       pause(4s)
       process.type_text(lines(List.filled_by(size, n => line_for("{name}{n}", 1))))
@@ -352,7 +280,12 @@ test "a burst isn't given to a checker that's known to be too slow" with scenari
 test "a slow checker only helps with a backlog while it can be on time" with scenarios {
   options = each("", "--share-by seller")
   with_tool(() => {
-    run = run_command("{options} --deadline 5s --max-items 1 size slow", input: lines(books(18)))
+    slow = Fake { fixed: 3s, per_item: 1ms }
+    run = run_tool(
+      [tells_batch_size, slow],
+      "{options} --deadline 5s --max-items 1",
+      lines(books(18)),
+    )
     expect run.exit_code == 0 and run.stderr.starts_with("missed deadlines: 0 of 18 ")
     expect run.stdout.count("one of 1") == 17
   })
@@ -360,7 +293,7 @@ test "a slow checker only helps with a backlog while it can be on time" with sce
 
 test "it gives up with 3 if no checker starts" with scenarios {
   with_tool(() => {
-    process = start_command("broken broken")
+    process = start_tool([never_starts, never_starts])
     post(process, "a")
     expect process.wait_for_exit(1m) == 3
     expect process.stdout()
@@ -370,10 +303,10 @@ test "it gives up with 3 if no checker starts" with scenarios {
 }
 
 test "a listing that crashes every checker is left unchecked, and only that one" with scenarios {
-  checkers = each("checker", "checker checker")
+  checkers = List.filled(each(1, 2), Fake {})
   with_tool(() => {
     ids = List.filled_by(20, index => if index == 12 { "poison" } else { "item{index}" })
-    run = run_command("--deadline 1m {checkers}", input: lines(ids.map(id => line_for(id, 1))))
+    run = run_tool(checkers, "--deadline 1m", lines(ids.map(id => line_for(id, 1))))
     unchecked = `,"verdict":"unchecked","reason":"checkers keep failing on it"`
     expected =
       ids.map(id => if id == "poison" { line_for(id, 1, unchecked) } else { allowed(id, 1) })
@@ -384,22 +317,24 @@ test "a listing that crashes every checker is left unchecked, and only that one"
 
 test "a listing isn't given up on while a good checker is loading" with scenarios {
   with_tool(() => {
-    run = run_command("--deadline 30s faulty loading", input: line_for("chair", 1))
+    good = Fake { load_time: 2s }
+    run = run_tool([always_crashes, good], "--deadline 30s", line_for("chair", 1))
     expect run.exit_code == 0 and run.stdout == lines([allowed("chair", 1)])
     expect run.stderr.contains("missed deadlines: 0 of 1 ")
   })
 }
 
 test "once no checker is on its first start, a listing is given up on" with scenarios {
-  (checkers, ids): (Str, List<Text>) = each(
-    ("--timeout 1s faulty mute", ["chair"]),
-    ("faulty", ["chair", "lamp"]),
-    ("faulty tardy", ["chair"]),
-    ("faulty broken", ["chair"]),
+  (others, options, ids): (List<Fake>, Str, List<Text>) = each(
+    ([Fake { load_time: 24h }], "--timeout 1s", ["chair"]),
+    ([], "", ["chair", "lamp"]),
+    ([Fake { ..always_crashes, load_time: 500ms }], "", ["chair"]),
+    ([never_starts], "", ["chair"]),
   )
 
   with_tool(() => {
-    run = run_command("--deadline 30s {checkers}", input: lines(ids.map(id => line_for(id, 1))))
+    input = lines(ids.map(id => line_for(id, 1)))
+    run = run_tool([always_crashes] + others, "--deadline 30s {options}", input)
     unchecked = `,"verdict":"unchecked","reason":"checkers keep failing on it"`
     expect run.exit_code == 1 and run.stdout == lines(ids.map(id => line_for(id, 1, unchecked)))
   })
@@ -407,7 +342,7 @@ test "once no checker is on its first start, a listing is given up on" with scen
 
 test "an older listing is rechecked along with a new one, once it's due" with scenarios {
   with_tool(() => {
-    process = start_command("--recheck-after 1m checker")
+    process = start_tool([Fake {}], "--recheck-after 1m")
     for id in ["a", "b", "c"] {
       post(process, id)
       pause(45s)
@@ -422,7 +357,7 @@ test "an older listing is rechecked along with a new one, once it's due" with sc
 
 test "a recheck that crashes its checker gets no other given up on" with scenarios {
   with_tool(() => {
-    process = start_command("--recheck-after 2s checker")
+    process = start_tool([Fake {}], "--recheck-after 2s")
     process.type_text(lines(List.filled_by(20, n => line_for("item{n}", 1))))
     pause(3s)
     for n in 0..11 {
@@ -443,7 +378,7 @@ test "a recheck that crashes its checker gets no other given up on" with scenari
 test "rechecks that a checker fails on are put off, and the new listing goes again" with scenarios {
   with_tool(() => {
     input = lines(older(["poison", "a"]) + ["w", "x", "y", "z"].map(id => line_for(id, 1)))
-    run = run_command("--deadline 30s --max-items 3 size", input: input)
+    run = run_tool([tells_batch_size], "--deadline 30s --max-items 3", input)
     expect reasons(run.stdout) == ["w: one of 3", "x: one of 3", "y: one of 3", "z: one of 1"]
     expect run.exit_code == 0 and run.stderr.contains("rechecks: 0 done, 0 given up")
   })
@@ -452,7 +387,7 @@ test "rechecks that a checker fails on are put off, and the new listing goes aga
 test "after a late verdict, rechecks stand aside for 30 deadlines" with scenarios {
   with_tool(() => {
     // The last of these is answered after about 1.4 s.
-    process = start_command("--deadline 1s checker")
+    process = start_tool([Fake {}], "--deadline 1s")
     process.type_text(lines(List.filled_by(100, n => line_for("burst{n}", 1))))
     pause(2s)
     expect process.stdout().contains("late_ms")
@@ -474,7 +409,7 @@ test "an older listing that's read first is rechecked with the last new one" wit
   with_tool(() => {
     ids = ["chair", "lamp", "rug"]
     input = lines([line_for("vase", 1, `,"event":"older"`)] + ids.map(id => line_for(id, 1)))
-    run = run_command("--deadline 30s --max-items 2 checker", input: input)
+    run = run_tool([Fake {}], "--deadline 30s --max-items 2", input)
     recheck = line_for("vase", 1, `,"verdict":"allowed","recheck":true`)
     expect run.stdout == lines(ids.map(id => allowed(id, 1)) + [recheck])
     expect run.exit_code == 0 and run.stderr.contains("rechecks: 1 done")
@@ -483,7 +418,7 @@ test "an older listing that's read first is rechecked with the last new one" wit
 
 test "rechecks don't make a batch so long that its checker is killed" with scenarios {
   with_tool(() => {
-    process = start_command("--deadline 10s --timeout 700ms checker")
+    process = start_tool([Fake {}], "--deadline 10s --timeout 700ms")
     for n in 0..200 { post(process, "old{n}", 1, `,"event":"older"`) }
     for n in 0..12 {
       post(process, "new{n}")
@@ -496,11 +431,15 @@ test "rechecks don't make a batch so long that its checker is killed" with scena
 }
 
 test "a healthy checker isn't killed again once it has been timed" with scenarios {
-  (arguments, count) = each(("plodding", 300), ("--max-items 8 steep", 16))
+  (checker, options, count) = each(
+    (Fake { fixed: 50ms, per_item: 20ms }, "", 300),
+    (Fake { fixed: 0s, per_item: 160ms }, "--max-items 8", 16),
+  )
+
   with_tool(() => {
     ids = List.filled_by(count, index => "item{index}")
     input = lines(ids.map(id => line_for(id, 1)))
-    run = run_command("--deadline 30s --timeout 1s {arguments}", input: input)
+    run = run_tool([checker], "--deadline 30s --timeout 1s {options}", input)
     expect run.exit_code == 0 and run.stdout == lines(ids.map(id => allowed(id, 1)))
     expect run.stderr.count("it took too long") == 1
   })
@@ -509,7 +448,8 @@ test "a healthy checker isn't killed again once it has been timed" with scenario
 test "a checker whose full batches end in good time keeps getting them" with scenarios {
   with_tool(() => {
     input = lines(List.filled_by(12, index => line_for("item{index}", 1)))
-    run = run_command("--deadline 30s --timeout 1s --max-items 4 flat", input: input)
+    checker = Fake { fixed: 500ms, per_item: 0s, logs_batch_size: true }
+    run = run_tool([checker], "--deadline 30s --timeout 1s --max-items 4", input)
     expect run.exit_code == 0 and run.stderr.starts_with("batch of 4\n".repeat(3) + "missed ")
   })
 }
@@ -517,7 +457,7 @@ test "a checker whose full batches end in good time keeps getting them" with sce
 test "a signal stops the input, and what has been read is sent at once" with scenarios {
   signal: unix.SignalKind = each(:int, :term, :hup)
   with_tool(() => {
-    process = start_command("--deadline 1h checker")
+    process = start_tool([Fake {}], "--deadline 1h")
     for id in ["a", "b"] {
       post(process, id)
       pause(1s)
@@ -532,7 +472,8 @@ test "a signal stops the input, and what has been read is sent at once" with sce
 
 test "a second signal reports what's left as unchecked" with scenarios {
   with_tool(() => {
-    process = start_command("--deadline 1m hang")
+    hangs_once = Fake { fault: :once_at_b(:hangs) }
+    process = start_tool([hangs_once], "--deadline 1m")
     post(process, "b")
     for _ in 0..2 {
       pause(1s)
@@ -548,7 +489,7 @@ test "a second signal reports what's left as unchecked" with scenarios {
 
 test "SIGUSR1 prints the summary so far" with scenarios {
   with_tool(() => {
-    process = start_command("checker")
+    process = start_tool([Fake {}])
     post(process, "a")
     pause(1s)
     process.signal(:usr1)
@@ -561,7 +502,7 @@ test "SIGUSR1 prints the summary so far" with scenarios {
 
 test "the summary so far counts listings that are overdue and still waiting" with scenarios {
   with_tool(() => {
-    process = start_command("stuck")
+    process = start_tool([always_hangs])
     for id in ["sent", "queued", "recent"] {
       pause(3s)
       post(process, id)
@@ -576,13 +517,12 @@ test "the summary so far counts listings that are overdue and still waiting" wit
 
 fn by(seller: Str) -> Text { ",\"seller\":\"{seller}\"" }
 
-// The ids in each batch of a "count" checker, with any revision after the first.
-fn batches_for(arguments: Str, input: [Text]) -> List<Text> {
-  run = run_command("--deadline 30s {arguments}", input: lines(input))
+// The ids in each batch, with any revision after the first. The checker has to number its batches.
+fn batches_for(options: Str, input: [Text], checker: Fake = numbers_batches) -> List<Text> {
+  run = run_tool([checker], "--deadline 30s {options}", lines(input))
   expect run.exit_code == 0
   expect run.stderr.ends_with(
-    "refused lines: 0\n"
-      + if arguments.contains("--share-by") { "missed by others: 0\n" } else { "" }
+    "refused lines: 0\n" + if options.contains("--share-by") { "missed by others: 0\n" } else { "" }
   )
 
   var batches = Map<Text, List<Text>>()
@@ -608,9 +548,9 @@ fn furniture() -> List<Text> {
 
 test "sellers take turns, but only with --share-by" with scenarios {
   with_tool(() => {
-    expect batches_for("--share-by seller --max-items 4 count", books(6) + furniture())
+    expect batches_for("--share-by seller --max-items 4", books(6) + furniture())
       == ["book1 chair lamp book2", "rug book3 book4 book5", "book6"]
-    expect batches_for("--max-items 4 count", books(6) + furniture())
+    expect batches_for("--max-items 4", books(6) + furniture())
       == ["book1 book2 book3 book4", "book5 book6 chair lamp", "rug"]
   })
 }
@@ -631,7 +571,7 @@ test "a number is the same seller as its text, and each nameless listing is its 
       line_for("rug", 1, `,"user":8`),
     ]
 
-    expect batches_for("--share-by user --max-items 1 count", input)
+    expect batches_for("--share-by user --max-items 1", input)
       == ["book1", "cup", "jug", "pan", "pot", "fan", "chair", "book2", "rug", "book3"]
   })
 }
@@ -649,14 +589,15 @@ test "an edit keeps its place or moves to its new seller, and a removal can cost
       line_for("book2", 2, by("bob")),
     ]
 
-    expect batches_for("--share-by seller --max-items 3 count", input)
+    expect batches_for("--share-by seller --max-items 3", input)
       == ["book1@2 book2@2 vase", "rug book3 lamp"]
   })
 }
 
 test "retries go ahead of the line, in halves, in the order that they first went" with scenarios {
   with_tool(() => {
-    expect batches_for("--share-by seller --max-items 4 count-again", books(4) + furniture())
+    checker = Fake { ..numbers_batches, fault: :exits_on_first_batch }
+    expect batches_for("--share-by seller --max-items 4", books(4) + furniture(), checker)
       == ["book1 chair", "lamp book2", "rug book3 book4"]
   })
 }
@@ -666,8 +607,8 @@ test "a seller whose listing doesn't fit stays at the front, and a recheck uses 
   with_tool(() => {
     vase = line_for("vase", 1, by("bob") + `,"event":"older"`)
     piano = line_for("piano", 1, by("bob") + ",\"text\":\"{"x".repeat(120)}\"")
-    arguments = "--share-by seller --max-items 4 --max-bytes 200 count"
-    expect batches_for(arguments, [vase] + books(3) + [piano])
+    options = "--share-by seller --max-items 4 --max-bytes 200"
+    expect batches_for(options, [vase] + books(3) + [piano])
       == ["book1", "piano", "book2 book3 vase (recheck)"]
   })
 }
@@ -680,7 +621,7 @@ test "with --share-by, the summary says whose deadlines were missed" with scenar
     long = ",\"text\":\"{"x".repeat(40)}\""
     too_large = List.filled_by(10, n => line_for(ids[n], 1, sellers[n] + long))
     input = lines(too_large + [line_for("chair", 1, by("ann"))])
-    run = run_command("--share-by seller --deadline 30s --max-bytes 60 checker", input: input)
+    run = run_tool([Fake {}], "--share-by seller --deadline 30s --max-bytes 60", input)
     unchecked = `,"verdict":"unchecked","reason":"it's too large for a batch"`
     expect run.stdout == lines(ids.map(id => line_for(id, 1, unchecked)) + [allowed("chair", 1)])
     expect run.exit_code == 1 and run.stderr.ends_with(lines([
@@ -697,7 +638,7 @@ test "with --share-by, the summary says whose deadlines were missed" with scenar
 
 test "a miss belongs to the seller of the revision that missed, also on SIGUSR1" with scenarios {
   with_tool(() => {
-    process = start_command("--share-by seller --max-items 2 stuck")
+    process = start_tool([always_hangs], "--share-by seller --max-items 2")
     for id in ["edited", "sent", "removed", "moved"] { post(process, id, 1, by(id)) }
     post(process, "nameless")
     pause(3s)
@@ -729,17 +670,17 @@ test "the rechecks that are due at the end are finished, but only with --finish-
     with scenarios {
   with_tool(() => {
     input = older(["a", "b", "c", "d", "e"])
-    expect batches_for("--finish-rechecks --max-items 2 count", input)
+    expect batches_for("--finish-rechecks --max-items 2", input)
       == ["a (recheck) b (recheck)", "c (recheck) d (recheck)", "e (recheck)"]
-    expect batches_for("--max-items 2 count", input) == []
-    expect batches_for("--finish-rechecks count", []) == []
+    expect batches_for("--max-items 2", input) == []
+    expect batches_for("--finish-rechecks", []) == []
   })
 }
 
 test "owed rechecks still join the last batch of new listings" with scenarios {
   with_tool(() => {
     input = older(["a", "b", "c", "d"]) + ["x", "y", "z"].map(id => line_for(id, 1))
-    expect batches_for("--finish-rechecks --max-items 2 count", input)
+    expect batches_for("--finish-rechecks --max-items 2", input)
       == ["x y", "z a (recheck)", "b (recheck) c (recheck)", "d (recheck)"]
   })
 }
@@ -747,7 +688,7 @@ test "owed rechecks still join the last batch of new listings" with scenarios {
 test "a recheck that falls due after the input's end isn't owed" with scenarios {
   with_tool(() => {
     input = older(["a", "b", "c"]) + [line_for("x", 1)]
-    expect batches_for("--finish-rechecks --max-items 2 --recheck-after 1ms count", input)
+    expect batches_for("--finish-rechecks --max-items 2 --recheck-after 1ms", input)
       == ["x", "a (recheck) b (recheck)", "c (recheck)"]
   })
 }
@@ -755,7 +696,7 @@ test "a recheck that falls due after the input's end isn't owed" with scenarios 
 test "a batch of owed rechecks ends at the first that doesn't fit" with scenarios {
   with_tool(() => {
     input = older(["a"]) + older(["big"], ",\"text\":\"{"x".repeat(30)}\"") + older(["b", "c"])
-    expect batches_for("--finish-rechecks --max-bytes 100 count", input)
+    expect batches_for("--finish-rechecks --max-bytes 100", input)
       == ["a (recheck)", "big (recheck)", "b (recheck) c (recheck)"]
   })
 }
@@ -765,7 +706,7 @@ test "owed rechecks take no turns, and an edit or a removal cancels one" with sc
     input = older(["a", "b", "c", "d"], by("shop"))
       + older(["e"], by("ann"))
       + [line_for("a", 1, `,"event":"removed"`), line_for("b", 2, by("shop"))]
-    expect batches_for("--finish-rechecks --share-by seller --max-items 2 count", input)
+    expect batches_for("--finish-rechecks --share-by seller --max-items 2", input)
       == ["b@2", "c (recheck) d (recheck)", "e (recheck)"]
   })
 }
@@ -773,7 +714,8 @@ test "owed rechecks take no turns, and an edit or a removal cancels one" with sc
 test "a batch of owed rechecks may take longer than the deadline" with scenarios {
   with_tool(() => {
     input = lines(older(["a", "b", "c", "d"]))
-    run = run_command("--finish-rechecks --deadline 20ms --max-items 2 flat", input: input)
+    checker = Fake { fixed: 500ms, per_item: 0s, logs_batch_size: true }
+    run = run_tool([checker], "--finish-rechecks --deadline 20ms --max-items 2", input)
     expect run.stderr.starts_with("batch of 2\n".repeat(2) + "missed deadlines: 0 of 0 ")
     expect run.exit_code == 0 and run.stderr.contains("rechecks: 4 done, 0 given up")
   })
@@ -783,7 +725,7 @@ test "an owed recheck that crashes every checker is left unchecked, and only tha
     with scenarios {
   with_tool(() => {
     input = lines(older(["a", "poison", "ivory", "d", "e"]))
-    run = run_command("--finish-rechecks --max-items 3 size", input: input)
+    run = run_tool([tells_batch_size], "--finish-rechecks --max-items 3", input)
     expect run.stdout == lines([
       line_for("a", 1, `,"verdict":"allowed","reason":"one of 1","recheck":true`),
       line_for(
@@ -802,7 +744,8 @@ test "an owed recheck that crashes every checker is left unchecked, and only tha
 
 test "an owed recheck isn't given up on while a good checker is loading" with scenarios {
   with_tool(() => {
-    run = run_command("--finish-rechecks faulty loading", input: lines(older(["vase"])))
+    good = Fake { load_time: 2s }
+    run = run_tool([always_crashes, good], "--finish-rechecks", lines(older(["vase"])))
     expect run.exit_code == 0 and run.stderr.contains("rechecks: 1 done, 0 given up")
   })
 }
@@ -811,12 +754,12 @@ test "a broken checker gets no recheck given up on while a good one is busy" wit
   with_tool(() => {
     ids = List.filled_by(66, n => "old{n}")
     input = lines(older(ids.map(id => id[..])))
-    many = run_command("--finish-rechecks size-slow faulty", input: input)
+    slow = Fake { ..tells_batch_size, fixed: 1s, per_item: 20ms }
+    many = run_tool([slow, always_crashes], "--finish-rechecks", input)
     expect many.exit_code == 0 and many.stderr.contains("rechecks: 66 done, 0 given up")
 
-    few = run_command("--finish-rechecks --max-items 2 size-slow tardy", input: lines(older([
-      "a", "b", "c",
-    ])))
+    checkers = [slow, Fake { ..always_crashes, load_time: 500ms }]
+    few = run_tool(checkers, "--finish-rechecks --max-items 2", lines(older(["a", "b", "c"])))
     expect reasons(few.stdout) == ["a: one of 2", "b: one of 2", "c: one of 1"]
     expect few.exit_code == 0 and few.stderr.contains("rechecks: 3 done, 0 given up")
   })
@@ -825,7 +768,9 @@ test "a broken checker gets no recheck given up on while a good one is busy" wit
 test "a checker that has just failed takes rechecks singly, until it finishes one" with scenarios {
   with_tool(() => {
     input = lines(older(["a", "b", "c", "d", "e", "f", "g"]))
-    run = run_command("--finish-rechecks --max-items 2 slow size-again", input: input)
+    slow = Fake { fixed: 3s, per_item: 1ms }
+    fails_once = Fake { ..tells_batch_size, load_time: 500ms, fault: :exits_on_first_batch }
+    run = run_tool([slow, fails_once], "--finish-rechecks --max-items 2", input)
     expect reasons(run.stdout)
       == ["e: one of 1", "c: one of 1", "d: one of 1", "f: one of 2", "g: one of 2", "a: ", "b: "]
     expect run.exit_code == 0 and run.stderr.contains("rechecks: 7 done, 0 given up")
@@ -834,7 +779,11 @@ test "a checker that has just failed takes rechecks singly, until it finishes on
 
 test "a recheck is still given up on once every checker has failed on it" with scenarios {
   with_tool(() => {
-    run = run_command("--finish-rechecks --max-items 2 size size", input: lines(older(["poison"])))
+    run = run_tool(
+      [tells_batch_size, tells_batch_size],
+      "--finish-rechecks --max-items 2",
+      lines(older(["poison"])),
+    )
     expect reasons(run.stdout) == ["poison: checkers keep failing on it"]
     expect run.exit_code == 1 and run.stderr.contains("rechecks: 0 done, 1 given up")
   })
@@ -844,7 +793,8 @@ test "no batch of only rechecks begins after a signal, other than SIGUSR1" with 
   signal: unix.SignalKind = each(:usr1, :int, :term, :hup)
   has_input_ended = each(false, true)
   with_tool(() => {
-    process = start_command("--finish-rechecks --max-items 2 flat")
+    checker = Fake { fixed: 500ms, per_item: 0s, logs_batch_size: true }
+    process = start_tool([checker], "--finish-rechecks --max-items 2")
     process.type_text(lines(older(["a", "b", "c", "d", "e"])))
     if has_input_ended { process.close_input() }
     pause(250ms)
@@ -858,7 +808,8 @@ test "no batch of only rechecks begins after a signal, other than SIGUSR1" with 
 
 test "a signal ends a run that's waiting out the pause in the rechecks" with scenarios {
   with_tool(() => {
-    process = start_command("--finish-rechecks --deadline 400ms flat")
+    checker = Fake { fixed: 500ms, per_item: 0s, logs_batch_size: true }
+    process = start_tool([checker], "--finish-rechecks --deadline 400ms")
     process.type_text(lines(older(["old"]) + [line_for("late", 1)]))
     process.close_input()
     expect process.wait_for_exit(5s) is none
@@ -869,7 +820,7 @@ test "a signal ends a run that's waiting out the pause in the rechecks" with sce
 
 test "it gives up with 3 if no checker starts for the owed rechecks" with scenarios {
   with_tool(() => {
-    run = run_command("--finish-rechecks broken", input: lines(older(["a"])))
+    run = run_tool([never_starts], "--finish-rechecks", lines(older(["a"])))
     expect run.exit_code == 3 and run.stdout == "" and run.stderr.contains("no checker would start")
   })
 }
@@ -877,7 +828,7 @@ test "it gives up with 3 if no checker starts for the owed rechecks" with scenar
 test "a listing that's read in the same moment as a signal isn't lost" with scenarios {
   signal: unix.SignalKind = each(:usr1, :term)
   with_tool(() => {
-    process = start_command("checker")
+    process = start_tool([Fake {}])
     process.type_text(`{"id":"a",`)
     pause(1s)
     process.signal(:stop)
@@ -891,7 +842,7 @@ test "a listing that's read in the same moment as a signal isn't lost" with scen
 
 test "a line that a signal cuts short is refused" with scenarios {
   with_tool(() => {
-    process = start_command("checker")
+    process = start_tool([Fake {}])
     process.type_text(`{"id":"a","revision":1`)
     pause(1s)
     process.signal(:term)
@@ -909,7 +860,7 @@ test "whenever one signal comes, every verdict and the summary still come out" (
 ) with scenarios {
   signal: unix.SignalKind = each(:usr1, :int, :term, :hup)
   with_tool(() => {
-    process = start_command("--max-items 2 linger")
+    process = start_tool([Fake { exit_time: 24h }], "--max-items 2")
     for id in ["a", "b", "c"] { post(process, id) }
     _ = tasks.all(
       () => {
@@ -949,7 +900,10 @@ test "sellers who edit at once, while checkers fail, each get one answer that fi
   sim.set_max_delay(100ms)
   ids = ["a", "b", "c"]
   with_tool(() => {
-    process = start_command("--deadline 600ms --timeout 2s --recheck-after 300ms stammer hang")
+    halting = Fake { pauses_mid_answer: true }
+    hangs_once = Fake { fault: :once_at_b(:hangs) }
+    process =
+      start_tool([halting, hangs_once], "--deadline 600ms --timeout 2s --recheck-after 300ms")
     exit_code = simulate(only: [], () => {
       _ = tasks.map_index(
         3,
@@ -979,7 +933,7 @@ test "sellers who edit at once, while checkers fail, each get one answer that fi
   })
 }
 
-// The line for a listing that a "count" checker allowed in this batch.
+// The line for a listing that `numbers_batches` allowed in this batch.
 fn allowed_in(batch: Int, id: Str, revision: Int, rest: Str = "") -> Text {
   line_for(id, revision, ",\"verdict\":\"allowed\",\"reason\":\"batch {batch}\"{rest}")
 }
@@ -989,7 +943,7 @@ test "an edit goes in its revision's place, and an earlier or repeated line is i
   with_tool(() => {
     posts = [("chair", 1), ("comb", 1), ("lamp", 1), ("comb", 3), ("comb", 2), ("chair", 1)]
     input = lines(posts.map(((id, revision)) => line_for(id, revision)))
-    run = run_command("--deadline 30s --max-items 2 count", input: input)
+    run = run_tool([numbers_batches], "--deadline 30s --max-items 2", input)
     expect run.stdout
       == lines([allowed_in(1, "chair", 1), allowed_in(1, "comb", 3), allowed_in(2, "lamp", 1)])
     expect run.exit_code == 0 and run.stderr.starts_with(lines([
@@ -1010,7 +964,7 @@ test "each kind of bad line is refused, and a blank one is ignored" with scenari
       `{"id":"vase"}`,
     ])
 
-    run = run_command("--deadline 30s count", input: input + line_for("lamp", 1))
+    run = run_tool([numbers_batches], "--deadline 30s", input + line_for("lamp", 1))
     expect run.stdout == lines([allowed_in(1, "chair", 1), allowed_in(1, "lamp", 1)])
     expect run.exit_code == 1 and run.stderr.contains("refused lines: 4\n")
   })
@@ -1023,7 +977,7 @@ test "a removal is ignored if a later revision is known, and after one any revis
     input = [line_for("lamp", 2), line_for("chair", 2), line_for("rug", 1)]
       + removals.map(((id, revision)) => line_for(id, revision, `,"event":"removed"`))
       + [line_for("lamp", 1)]
-    run = run_command("--deadline 30s count", input: lines(input))
+    run = run_tool([numbers_batches], "--deadline 30s", lines(input))
     expect run.stdout == lines([allowed_in(1, "chair", 2), allowed_in(1, "lamp", 1)])
     expect run.exit_code == 0 and run.stderr.starts_with(lines([
       "missed deadlines: 0 of 2 (0 late, 0 unchecked)",
@@ -1036,7 +990,7 @@ test "a listing may fill a batch to its last byte, and a larger one goes uncheck
   with_tool(() => {
     input = ["chair", "chairs", "lamp"].map(id => line_for(id, 1))
       + [line_for("lamp", 2, `,"text":"brass"`)]
-    run = run_command("--deadline 30s --max-bytes 29 count", input: lines(input))
+    run = run_tool([numbers_batches], "--deadline 30s --max-bytes 29", lines(input))
     unchecked = `,"verdict":"unchecked","reason":"it's too large for a batch"`
     expect run.stdout == lines([
       line_for("chairs", 1, unchecked),
@@ -1058,7 +1012,7 @@ test "an older line for a known listing is ignored, unless it's an edit" with sc
       line_for("comb", 2, `,"event":"older"`),
     ])
 
-    run = run_command("--finish-rechecks --deadline 30s count", input: input)
+    run = run_tool([numbers_batches], "--finish-rechecks --deadline 30s", input)
     expect run.stdout
       == lines([allowed_in(1, "comb", 2), allowed_in(2, "vase", 1, `,"recheck":true`)])
     expect run.stderr.ends_with("rechecks: 1 done, 0 given up\nrefused lines: 0\n")
@@ -1069,7 +1023,7 @@ test "an older line for a known listing is ignored, unless it's an edit" with sc
 test "a failed batch goes again in halves, until the listing at fault is alone" with scenarios {
   with_tool(() => {
     input = lines(["a", "poison", "ivory", "d"].map(id => line_for(id, 1)))
-    run = run_command("--deadline 30s --max-items 4 size", input: input)
+    run = run_tool([tells_batch_size], "--deadline 30s --max-items 4", input)
     expect run.stdout == lines([
       line_for("a", 1, `,"verdict":"allowed","reason":"one of 1"`),
       line_for("poison", 1, `,"verdict":"unchecked","reason":"checkers keep failing on it"`),
@@ -1084,7 +1038,8 @@ test "a failed batch goes again in halves, until the listing at fault is alone" 
 
 test "a verdict on another revision doesn't let a prohibited listing through" with scenarios {
   with_tool(() => {
-    run = run_command("--deadline 30s mix-up", input: line_for("b", 10, `,"text":"ivory"`))
+    checker = Fake { fault: :once_at_b(:names_revision_9) }
+    run = run_tool([checker], "--deadline 30s", line_for("b", 10, `,"text":"ivory"`))
     expect run.stdout == lines([line_for("b", 10, `,"verdict":"prohibited"`)])
     expect run.exit_code == 0 and run.stderr.contains("a revision that it wasn't asked about")
   })
@@ -1092,7 +1047,7 @@ test "a verdict on another revision doesn't let a prohibited listing through" wi
 
 test "it gives up with 3 if no checker starts, after the input has ended too" with scenarios {
   with_tool(() => {
-    run = run_command("--deadline 30s broken", input: line_for("chair", 1))
+    run = run_tool([never_starts], "--deadline 30s", line_for("chair", 1))
     expect run.stdout
       == lines([line_for("chair", 1, `,"verdict":"unchecked","reason":"no checker would start"`)])
     expect run.stderr.contains("missed deadlines: 1 of 1 (0 late, 1 unchecked)")
