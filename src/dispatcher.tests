@@ -1,4 +1,4 @@
-import ./helpers { allowed, at, line_for }
+import ./helpers { allowed, at, line_for, older, padding, removal }
 
 const policy = Policy {
   limits: Limits { max_items: 4, max_bytes: 200 },
@@ -83,7 +83,7 @@ test "a verdict is withheld if its listing was edited during the check" {
 test "an edit that's too large for a batch still replaces its revision" {
   var dispatcher = timed([100ms])
   dispatcher.post("a", 1, 0s)
-  dispatcher.receive(line_for("a", 2, ",\"text\":\"{"x".repeat(200)}\""), at(0s))
+  dispatcher.receive(line_for("a", 2, padding(200)), at(0s))
   expect dispatcher.verdicts() == ["a 2 unchecked"] and dispatcher.sent(9s) is none
 }
 
@@ -121,9 +121,7 @@ test "listings aren't held for a quick checker that would need too many batches 
   expect dispatcher.sent(0s)?.0 == 1
 
   // Each of these needs a batch to itself, so the quick one would finish the last at 2.4s.
-  for id in ["x", "y", "z"] {
-    dispatcher.receive(line_for(id, 1, ",\"text\":\"{"x".repeat(100)}\""), at(0s))
-  }
+  for id in ["x", "y", "z"] { dispatcher.receive(line_for(id, 1, padding(100)), at(0s)) }
 
   expect dispatcher.sent(0s) == (0, ["x 1"])
 }
@@ -137,13 +135,13 @@ test "a queue of any length is held just if the busy checker can get each listin
   quick_ms: Quick,
   gap_ms: Gap,
 ) {
-  (padding, per_batch) = each((0, 4), (40, 2), (100, 1))
+  (text_bytes, per_batch) = each((0, 4), (40, 2), (100, 1))
   var dispatcher = timed([3s, 1ms * quick_ms])
   dispatcher.close_input(at(0s))
   dispatcher.post("first", 1, 0s)
   expect dispatcher.sent(0s)?.0 == 1
   for n in 0..count {
-    line = line_for("{n}", 1, ",\"text\":\"{"x".repeat(padding)}\"")
+    line = line_for("{n}", 1, padding(text_bytes))
     dispatcher.receive(line, at(1ms * gap_ms * n))
   }
 
@@ -258,7 +256,7 @@ test "a checker that has just failed is only chosen if the sound one is too slow
   dispatcher.close_input(at(0s))
   dispatcher.post("a", 1, 0s)
   expect dispatcher.sent(0s)?.0 == 0
-  dispatcher.receive(line_for("a", 1, removed), at(0s))
+  dispatcher.receive(removal("a"), at(0s))
   dispatcher.note_exit(0, at(0s))
   expect dispatcher.next_step(at(50ms)) == :start(0)
   dispatcher.hear(0, "ready", at(60ms))
@@ -325,7 +323,7 @@ test "an edit isn't blamed for the crashes that the revision before it caused" {
 test "a recheck that's too large for the spare room doesn't hold up the others" {
   var dispatcher = timed([100ms])
   dispatcher.close_input(at(0s))
-  dispatcher.receive(line_for("large", 1, ",\"text\":\"{"x".repeat(150)}\""), at(0s))
+  dispatcher.receive(line_for("large", 1, padding(150)), at(0s))
   dispatcher.post("small", 1, 0s)
   for id in ["large", "small"] {
     expect dispatcher.sent(0s) == (0, ["{id} 1"])
@@ -340,13 +338,10 @@ test "a recheck that's too large for the spare room doesn't hold up the others" 
   }
 }
 
-const older = `,"event":"older"`
-const removed = `,"event":"removed"`
-
 test "an older listing has no deadline, and only goes along with a new one" {
   var dispatcher = timed([100ms])
-  dispatcher.receive(line_for("old", 7, older), at(0s))
-  dispatcher.receive(line_for("warm0", 1, older), at(0s))
+  dispatcher.receive(older("old", 7), at(0s))
+  dispatcher.receive(older("warm0"), at(0s))
   dispatcher.close_input(at(0s))
   expect dispatcher.sent(1m) is none and dispatcher.is_finished()
   dispatcher.post("a", 1, 1m)
@@ -367,7 +362,7 @@ fn Dispatcher.rechecks_at(edit self, time: Duration) -> List<Text> {
 test "each late verdict pauses the rechecks for every checker, and they keep their order" {
   var dispatcher = timed([100ms, 200ms])
   dispatcher.close_input(at(0s))
-  for id in ["x", "y"] { dispatcher.receive(line_for(id, 1, older), at(0s)) }
+  for id in ["x", "y"] { dispatcher.receive(older(id), at(0s)) }
 
   // The first batch leaves its checker the slower one.
   for index, (id, time) in [("a", 0s), ("b", 30s)] {
@@ -383,7 +378,7 @@ test "each late verdict pauses the rechecks for every checker, and they keep the
 test "a recheck that was sent before the pause is still reported" {
   var dispatcher = timed([100ms])
   dispatcher.close_input(at(0s))
-  dispatcher.receive(line_for("old", 1, older), at(0s))
+  dispatcher.receive(older("old"), at(0s))
   dispatcher.post("a", 1, 0s)
   expect dispatcher.sent(0s) == (0, ["a 1", "old 1"])
   for id in ["a", "old"] { dispatcher.hear(0, allowed(id, 1), at(3s)) }
@@ -396,14 +391,14 @@ test "an unchecked answer doesn't pause the rechecks, however late it is" {
   dispatcher.post("a", 1, 0s)
   for time in [0s, 2s, 4s] { expect dispatcher.crash_on_batch(time) == ["a 1"] }
   expect dispatcher.take_reports()[0].late_ms == 2000
-  dispatcher.receive(line_for("old", 1, older), at(6s))
+  dispatcher.receive(older("old"), at(6s))
   expect dispatcher.rechecks_at(6s) == ["old"]
 }
 
 test "an older listing with a later revision is an edit" {
   var dispatcher = timed([100ms])
   dispatcher.post("a", 1, 0s)
-  dispatcher.receive(line_for("a", 2, older), at(0s))
+  dispatcher.receive(older("a", 2), at(0s))
   expect dispatcher.sent(2s) == (0, ["a 2"])
 }
 
@@ -411,7 +406,7 @@ test "a removed listing is neither checked nor rechecked, unless it has been edi
   var dispatcher = timed([100ms])
   for id in ["a", "b"] { dispatcher.post(id, 2, 2h) }
   for (id, revision) in [("a", 2), ("b", 1), ("warm0", 1), ("unknown", 1)] {
-    dispatcher.receive(line_for(id, revision, removed), at(2h))
+    dispatcher.receive(removal(id, revision), at(2h))
   }
 
   dispatcher.close_input(at(0s))
@@ -423,7 +418,7 @@ test "removing a listing and reusing its revision doesn't borrow the old verdict
   dispatcher.close_input(at(0s))
   dispatcher.post("a", 1, 0s)
   expect dispatcher.sent(0s) == (0, ["a 1"])
-  dispatcher.receive(line_for("a", 1, removed), at(0s))
+  dispatcher.receive(removal("a"), at(0s))
   dispatcher.receive(line_for("a", 1, `,"text":"ivory"`), at(0s))
   expect dispatcher.sent(0s) == (1, ["a 1"])
   dispatcher.hear(0, allowed("a", 1), at(100ms))
@@ -433,7 +428,7 @@ test "removing a listing and reusing its revision doesn't borrow the old verdict
 
 test "an older listing that's too large for a batch is given up on, and the run has a gap" {
   var dispatcher = timed([100ms])
-  dispatcher.receive(line_for("old", 1, older + ",\"text\":\"{"x".repeat(200)}\""), at(0s))
+  dispatcher.receive(older("old", 1, padding(200)), at(0s))
   expect dispatcher.verdicts() == ["old 1 unchecked"]
   summary = dispatcher.summary
   expect summary.rechecks_given_up == 1 and summary.rechecked == 0 and summary.missed() == 0
@@ -443,16 +438,16 @@ test "an older listing that's too large for a batch is given up on, and the run 
 test "an older listing that went unchecked may be sent in again" {
   var dispatcher = timed([100ms])
   dispatcher.close_input(at(0s))
-  dispatcher.receive(line_for("warm0", 1, removed), at(0s))
-  dispatcher.receive(line_for("old", 1, older), at(0s))
+  dispatcher.receive(removal("warm0"), at(0s))
+  dispatcher.receive(older("old"), at(0s))
   for time in [0s, 2h, 4h] {
     dispatcher.post("a", 1, time)
     expect dispatcher.crash_on_batch(time) == ["a 1", "old 1"]
-    dispatcher.receive(line_for("a", 1, removed), at(time + 2s))
+    dispatcher.receive(removal("a"), at(time + 2s))
   }
 
   expect dispatcher.verdicts() == ["old 1 unchecked"]
-  dispatcher.receive(line_for("old", 1, older), at(5h))
+  dispatcher.receive(older("old"), at(5h))
   dispatcher.post("b", 1, 5h)
   expect dispatcher.sent(5h) == (0, ["b 1", "old 1"])
 }
@@ -460,10 +455,10 @@ test "an older listing that went unchecked may be sent in again" {
 test "rechecks that a checker failed on are spread over the next period" {
   var dispatcher = timed([100ms])
   dispatcher.close_input(at(0s))
-  for id in ["x", "y", "z"] { dispatcher.receive(line_for(id, 1, older), at(0s)) }
+  for id in ["x", "y", "z"] { dispatcher.receive(older(id), at(0s)) }
   dispatcher.post("a", 1, 0s)
   expect dispatcher.crash_on_batch(0s) == ["a 1", "x 1", "y 1", "z 1"]
-  dispatcher.receive(line_for("a", 1, removed), at(2s))
+  dispatcher.receive(removal("a"), at(2s))
 
   // "warm0" comes due just before the hour, too.
   for (id, time) in [("x", 30m), ("y", 45m), ("warm0", 1h - 9.9s), ("z", 1h)] {
@@ -474,22 +469,18 @@ test "rechecks that a checker failed on are spread over the next period" {
 test "a failed recheck keeps its place, as its batch's only recheck, until it has an answer" {
   var dispatcher = timed([100ms])
   dispatcher.close_input(at(0s))
-  dispatcher.receive(line_for("warm0", 1, removed), at(0s))
-  dispatcher.receive(line_for("failed", 1, older), at(0s))
+  dispatcher.receive(removal("warm0"), at(0s))
+  dispatcher.receive(older("failed"), at(0s))
   dispatcher.post("a", 1, 0s)
   expect dispatcher.crash_on_batch(0s) == ["a 1", "failed 1"]
-  dispatcher.receive(line_for("a", 1, removed), at(2s))
+  dispatcher.receive(removal("a"), at(2s))
 
   // It was put off until 1h.
-  for (id, time) in [("x", 59m), ("y", 61m), ("z", 61m)] {
-    dispatcher.receive(line_for(id, 1, older), at(time))
-  }
+  for (id, time) in [("x", 59m), ("y", 61m), ("z", 61m)] { dispatcher.receive(older(id), at(time)) }
 
   expect [62m, 63m, 64m].map(time => dispatcher.rechecks_at(time).join(" "))
     == ["x", "failed", "y z"]
-  for time in [62m, 63m, 64m] {
-    dispatcher.receive(line_for("at{time}", 1, removed), at(65m))
-  }
+  for time in [62m, 63m, 64m] { dispatcher.receive(removal("at{time}"), at(65m)) }
 
   expect dispatcher.rechecks_at(3h) == ["x", "failed", "y"]
 }
@@ -498,14 +489,14 @@ test "a recheck that's sent in again isn't given up on for a batch that it share
   var dispatcher = timed([200ms, 100ms])
   dispatcher.recheck_after = 1s
   dispatcher.close_input(at(0s))
-  for id in ["x", "y"] { dispatcher.receive(line_for(id, 1, older), at(0s)) }
+  for id in ["x", "y"] { dispatcher.receive(older(id), at(0s)) }
   dispatcher.post("hangs", 1, 0s)
   expect dispatcher.sent(0s) == (1, ["hangs 1", "x 1", "y 1"])
-  for event in [removed, older] { dispatcher.receive(line_for("x", 1, event), at(0s)) }
+  for line in [removal("x"), older("x")] { dispatcher.receive(line, at(0s)) }
   for time in [0s, 2s] {
     dispatcher.post("a", 1, time)
     expect dispatcher.crash_on_batch(time) == ["a 1", "x 1"]
-    dispatcher.receive(line_for("a", 1, removed), at(time + 2s))
+    dispatcher.receive(removal("a"), at(time + 2s))
   }
 
   dispatcher.post("b", 1, 4s)
@@ -518,7 +509,7 @@ test "a recheck that's sent in again isn't given up on for a batch that it share
 fn Dispatcher.owe(edit self, ids: [Str]) {
   @finish_rechecks = true
   for id in ids {
-    @receive(line_for(id, 1, older), at(0s)) catch e { panic("{e.why}") }
+    @receive(older(id), at(0s)) catch e { panic("{e.why}") }
   }
 }
 
@@ -564,7 +555,7 @@ test "a recheck that's passed over after the input's end is owed only if it was 
   var dispatcher = timed([100ms])
   dispatcher.owe([])
   dispatcher.recheck_after = if is_due { 1s } else { 1.001s }
-  dispatcher.receive(line_for("large", 1, ",\"text\":\"{"x".repeat(150)}\""), at(-3s))
+  dispatcher.receive(line_for("large", 1, padding(150)), at(-3s))
   expect dispatcher.sent(-1.1s) == (0, ["large 1"])
   dispatcher.allow(0, ["large"], -1s)
 

@@ -7,7 +7,7 @@ import server/scenarios { CommandResult, HostProcess, run_command, start_command
 import ./end_to_end/fake_checker {
   Fake, Slip, always_crashes, always_hangs, never_starts, numbers_batches, tells_batch_size,
 }
-import ./helpers { allowed, line_for, pause }
+import ./helpers { allowed, line_for, older, padding, pause, removal, unchecked }
 import ./report { Outcome, Report }
 
 fn with_tool(scene: fn()) {
@@ -33,8 +33,10 @@ fn start_tool(checkers: [Fake], options: Str = "") -> HostProcess {
 
 fn lines(texts: [Text]) -> Text { texts.map(text => "{text}\n").join("") }
 
+fn send(process: HostProcess, input: [Text]) { process.type_text(lines(input)) }
+
 fn post(process: HostProcess, id: Str, revision: Int = 1, rest: Str = "") {
-  process.type_text(line_for(id, revision, rest) + "\n")
+  send(process, [line_for(id, revision, rest)])
 }
 
 fn finish(process: HostProcess) -> Int? {
@@ -104,7 +106,7 @@ test "it finds out that a pair takes little longer than one listing" with scenar
     post(process, "first")
     for n in 0..5 {
       pause(10s)
-      process.type_text(lines([line_for("a{n}", 1), line_for("b{n}", 1)]))
+      send(process, [line_for("a{n}", 1), line_for("b{n}", 1)])
     }
 
     expect finish(process) == 0 and process.stderr().starts_with("missed deadlines: 0 of 11 ")
@@ -114,7 +116,7 @@ test "it finds out that a pair takes little longer than one listing" with scenar
 test "it finds out that there's room for rechecks, in a market that's always quiet" with scenarios {
   with_tool(() => {
     process = start_tool([Fake {}], "--deadline 700ms")
-    for n in 0..5 { post(process, "old{n}", 1, `,"event":"older"`) }
+    for n in 0..5 { send(process, [older("old{n}")]) }
     for n in 0..5 {
       pause(10s)
       post(process, "new{n}")
@@ -268,7 +270,7 @@ test "a burst isn't given to a checker that's known to be too slow" with scenari
     process = start_tool([quick, slow])
     for (name, size) in [("warm", 128), ("burst", count)] {
       pause(4s)
-      process.type_text(lines(List.filled_by(size, n => line_for("{name}{n}", 1))))
+      send(process, List.filled_by(size, n => line_for("{name}{n}", 1)))
     }
 
     expect finish(process) == 0
@@ -296,8 +298,7 @@ test "it gives up with 3 if no checker starts" with scenarios {
     process = start_tool([never_starts, never_starts])
     post(process, "a")
     expect process.wait_for_exit(1m) == 3
-    expect process.stdout()
-      == lines([line_for("a", 1, `,"verdict":"unchecked","reason":"no checker would start"`)])
+    expect process.stdout() == lines([unchecked("a", 1, "no checker would start")])
     expect process.stderr().contains("missed deadlines: 1 of 1 (0 late, 1 unchecked)")
   })
 }
@@ -307,9 +308,8 @@ test "a listing that crashes every checker is left unchecked, and only that one"
   with_tool(() => {
     ids = List.filled_by(20, index => if index == 12 { "poison" } else { "item{index}" })
     run = run_tool(checkers, "--deadline 1m", lines(ids.map(id => line_for(id, 1))))
-    unchecked = `,"verdict":"unchecked","reason":"checkers keep failing on it"`
-    expected =
-      ids.map(id => if id == "poison" { line_for(id, 1, unchecked) } else { allowed(id, 1) })
+    reason = "checkers keep failing on it"
+    expected = ids.map(id => if id == "poison" { unchecked(id, 1, reason) } else { allowed(id, 1) })
     expect lines(run.stdout.lines().sorted().map(line => copy line)) == lines(expected.sorted())
     expect run.exit_code == 1
   })
@@ -335,8 +335,8 @@ test "once no checker is on its first start, a listing is given up on" with scen
   with_tool(() => {
     input = lines(ids.map(id => line_for(id, 1)))
     run = run_tool([always_crashes] + others, "--deadline 30s {options}", input)
-    unchecked = `,"verdict":"unchecked","reason":"checkers keep failing on it"`
-    expect run.exit_code == 1 and run.stdout == lines(ids.map(id => line_for(id, 1, unchecked)))
+    reason = "checkers keep failing on it"
+    expect run.exit_code == 1 and run.stdout == lines(ids.map(id => unchecked(id, 1, reason)))
   })
 }
 
@@ -358,10 +358,10 @@ test "an older listing is rechecked along with a new one, once it's due" with sc
 test "a recheck that crashes its checker gets no other given up on" with scenarios {
   with_tool(() => {
     process = start_tool([Fake {}], "--recheck-after 2s")
-    process.type_text(lines(List.filled_by(20, n => line_for("item{n}", 1))))
+    send(process, List.filled_by(20, n => line_for("item{n}", 1)))
     pause(3s)
     for n in 0..11 {
-      post(process, if n == 5 { "poison" } else { "old{n}" }, 1, `,"event":"older"`)
+      send(process, [older(if n == 5 { "poison" } else { "old{n}" })])
     }
 
     for n in 0..80 {
@@ -377,7 +377,7 @@ test "a recheck that crashes its checker gets no other given up on" with scenari
 
 test "rechecks that a checker fails on are put off, and the new listing goes again" with scenarios {
   with_tool(() => {
-    input = lines(older(["poison", "a"]) + ["w", "x", "y", "z"].map(id => line_for(id, 1)))
+    input = lines(older_lines(["poison", "a"]) + ["w", "x", "y", "z"].map(id => line_for(id, 1)))
     run = run_tool([tells_batch_size], "--deadline 30s --max-items 3", input)
     expect reasons(run.stdout) == ["w: one of 3", "x: one of 3", "y: one of 3", "z: one of 1"]
     expect run.exit_code == 0 and run.stderr.contains("rechecks: 0 done, 0 given up")
@@ -388,11 +388,11 @@ test "after a late verdict, rechecks stand aside for 30 deadlines" with scenario
   with_tool(() => {
     // The last of these is answered after about 1.4 s.
     process = start_tool([Fake {}], "--deadline 1s")
-    process.type_text(lines(List.filled_by(100, n => line_for("burst{n}", 1))))
+    send(process, List.filled_by(100, n => line_for("burst{n}", 1)))
     pause(2s)
     expect process.stdout().contains("late_ms")
 
-    post(process, "old", 1, `,"event":"older"`)
+    send(process, [older("old")])
     for n in 0..14 {
       post(process, "new{n}")
       pause(2s)
@@ -408,7 +408,7 @@ test "after a late verdict, rechecks stand aside for 30 deadlines" with scenario
 test "an older listing that's read first is rechecked with the last new one" with scenarios {
   with_tool(() => {
     ids = ["chair", "lamp", "rug"]
-    input = lines([line_for("vase", 1, `,"event":"older"`)] + ids.map(id => line_for(id, 1)))
+    input = lines([older("vase")] + ids.map(id => line_for(id, 1)))
     run = run_tool([Fake {}], "--deadline 30s --max-items 2", input)
     recheck = line_for("vase", 1, `,"verdict":"allowed","recheck":true`)
     expect run.stdout == lines(ids.map(id => allowed(id, 1)) + [recheck])
@@ -419,7 +419,7 @@ test "an older listing that's read first is rechecked with the last new one" wit
 test "rechecks don't make a batch so long that its checker is killed" with scenarios {
   with_tool(() => {
     process = start_tool([Fake {}], "--deadline 10s --timeout 700ms")
-    for n in 0..200 { post(process, "old{n}", 1, `,"event":"older"`) }
+    for n in 0..200 { send(process, [older("old{n}")]) }
     for n in 0..12 {
       post(process, "new{n}")
       pause(20s)
@@ -481,8 +481,8 @@ test "a second signal reports what's left as unchecked" with scenarios {
     }
 
     expect process.wait_for_exit(5s) == 3
-    unchecked = `,"verdict":"unchecked","reason":"the dispatcher was interrupted"`
-    expect process.stdout() == lines([line_for("b", 1, unchecked)])
+    reason = "the dispatcher was interrupted"
+    expect process.stdout() == lines([unchecked("b", 1, reason)])
     expect process.stderr().contains("missed deadlines: 1 of 1 (0 late, 1 unchecked)")
   })
 }
@@ -584,7 +584,7 @@ test "an edit keeps its place or moves to its new seller, and a removal can cost
       line_for("lamp", 1, by("bob")),
       line_for("vase", 1, by("cat")),
       line_for("book1", 2, by("shop")),
-      line_for("chair", 1, `,"event":"removed"`),
+      removal("chair"),
       line_for("rug", 1, by("ann")),
       line_for("book2", 2, by("bob")),
     ]
@@ -605,8 +605,8 @@ test "retries go ahead of the line, in halves, in the order that they first went
 test "a seller whose listing doesn't fit stays at the front, and a recheck uses no turn"
     with scenarios {
   with_tool(() => {
-    vase = line_for("vase", 1, by("bob") + `,"event":"older"`)
-    piano = line_for("piano", 1, by("bob") + ",\"text\":\"{"x".repeat(120)}\"")
+    vase = older("vase", 1, by("bob"))
+    piano = line_for("piano", 1, by("bob") + padding(120))
     options = "--share-by seller --max-items 4 --max-bytes 200"
     expect batches_for(options, [vase] + books(3) + [piano])
       == ["book1", "piano", "book2 book3 vase (recheck)"]
@@ -618,12 +618,11 @@ test "with --share-by, the summary says whose deadlines were missed" with scenar
     sellers = ["fay", "shop", "eve", "shop", "bob"].map(name => by(name))
       + [`,"seller":7`, "", by("Zed"), by("shop"), by("fay")]
     ids = ["a", "b", "c", "d", "e", "f", "g", "h", "i", "j"]
-    long = ",\"text\":\"{"x".repeat(40)}\""
-    too_large = List.filled_by(10, n => line_for(ids[n], 1, sellers[n] + long))
+    too_large = List.filled_by(10, n => line_for(ids[n], 1, sellers[n] + padding(40)))
     input = lines(too_large + [line_for("chair", 1, by("ann"))])
     run = run_tool([Fake {}], "--share-by seller --deadline 30s --max-bytes 60", input)
-    unchecked = `,"verdict":"unchecked","reason":"it's too large for a batch"`
-    expect run.stdout == lines(ids.map(id => line_for(id, 1, unchecked)) + [allowed("chair", 1)])
+    reason = "it's too large for a batch"
+    expect run.stdout == lines(ids.map(id => unchecked(id, 1, reason)) + [allowed("chair", 1)])
     expect run.exit_code == 1 and run.stderr.ends_with(lines([
       "refused lines: 0",
       `missed by seller "shop": 3`,
@@ -643,7 +642,7 @@ test "a miss belongs to the seller of the revision that missed, also on SIGUSR1"
     post(process, "nameless")
     pause(3s)
     for id in ["edited", "moved"] { post(process, id, 2, by(`new\n\u202e`)) }
-    post(process, "removed", 1, `,"event":"removed"` + by("other"))
+    send(process, [removal("removed", 1, by("other"))])
     pause(1s)
 
     // Asking twice counts nothing twice.
@@ -662,14 +661,12 @@ test "a miss belongs to the seller of the revision that missed, also on SIGUSR1"
   })
 }
 
-fn older(ids: [Str], rest: Str = "") -> List<Text> {
-  ids.map(id => line_for(id, 1, `,"event":"older"` + rest))
-}
+fn older_lines(ids: [Str], rest: Str = "") -> List<Text> { ids.map(id => older(id, 1, rest)) }
 
 test "the rechecks that are due at the end are finished, but only with --finish-rechecks"
     with scenarios {
   with_tool(() => {
-    input = older(["a", "b", "c", "d", "e"])
+    input = older_lines(["a", "b", "c", "d", "e"])
     expect batches_for("--finish-rechecks --max-items 2", input)
       == ["a (recheck) b (recheck)", "c (recheck) d (recheck)", "e (recheck)"]
     expect batches_for("--max-items 2", input) == []
@@ -679,7 +676,7 @@ test "the rechecks that are due at the end are finished, but only with --finish-
 
 test "owed rechecks still join the last batch of new listings" with scenarios {
   with_tool(() => {
-    input = older(["a", "b", "c", "d"]) + ["x", "y", "z"].map(id => line_for(id, 1))
+    input = older_lines(["a", "b", "c", "d"]) + ["x", "y", "z"].map(id => line_for(id, 1))
     expect batches_for("--finish-rechecks --max-items 2", input)
       == ["x y", "z a (recheck)", "b (recheck) c (recheck)", "d (recheck)"]
   })
@@ -687,7 +684,7 @@ test "owed rechecks still join the last batch of new listings" with scenarios {
 
 test "a recheck that falls due after the input's end isn't owed" with scenarios {
   with_tool(() => {
-    input = older(["a", "b", "c"]) + [line_for("x", 1)]
+    input = older_lines(["a", "b", "c"]) + [line_for("x", 1)]
     expect batches_for("--finish-rechecks --max-items 2 --recheck-after 1ms", input)
       == ["x", "a (recheck) b (recheck)", "c (recheck)"]
   })
@@ -695,7 +692,7 @@ test "a recheck that falls due after the input's end isn't owed" with scenarios 
 
 test "a batch of owed rechecks ends at the first that doesn't fit" with scenarios {
   with_tool(() => {
-    input = older(["a"]) + older(["big"], ",\"text\":\"{"x".repeat(30)}\"") + older(["b", "c"])
+    input = older_lines(["a"]) + older_lines(["big"], padding(30)) + older_lines(["b", "c"])
     expect batches_for("--finish-rechecks --max-bytes 100", input)
       == ["a (recheck)", "big (recheck)", "b (recheck) c (recheck)"]
   })
@@ -703,9 +700,9 @@ test "a batch of owed rechecks ends at the first that doesn't fit" with scenario
 
 test "owed rechecks take no turns, and an edit or a removal cancels one" with scenarios {
   with_tool(() => {
-    input = older(["a", "b", "c", "d"], by("shop"))
-      + older(["e"], by("ann"))
-      + [line_for("a", 1, `,"event":"removed"`), line_for("b", 2, by("shop"))]
+    input = older_lines(["a", "b", "c", "d"], by("shop"))
+      + older_lines(["e"], by("ann"))
+      + [removal("a"), line_for("b", 2, by("shop"))]
     expect batches_for("--finish-rechecks --share-by seller --max-items 2", input)
       == ["b@2", "c (recheck) d (recheck)", "e (recheck)"]
   })
@@ -713,7 +710,7 @@ test "owed rechecks take no turns, and an edit or a removal cancels one" with sc
 
 test "a batch of owed rechecks may take longer than the deadline" with scenarios {
   with_tool(() => {
-    input = lines(older(["a", "b", "c", "d"]))
+    input = lines(older_lines(["a", "b", "c", "d"]))
     checker = Fake { fixed: 500ms, per_item: 0s, logs_batch_size: true }
     run = run_tool([checker], "--finish-rechecks --deadline 20ms --max-items 2", input)
     expect run.stderr.starts_with("batch of 2\n".repeat(2) + "missed deadlines: 0 of 0 ")
@@ -724,7 +721,7 @@ test "a batch of owed rechecks may take longer than the deadline" with scenarios
 test "an owed recheck that crashes every checker is left unchecked, and only that one"
     with scenarios {
   with_tool(() => {
-    input = lines(older(["a", "poison", "ivory", "d", "e"]))
+    input = lines(older_lines(["a", "poison", "ivory", "d", "e"]))
     run = run_tool([tells_batch_size], "--finish-rechecks --max-items 3", input)
     expect run.stdout == lines([
       line_for("a", 1, `,"verdict":"allowed","reason":"one of 1","recheck":true`),
@@ -745,7 +742,7 @@ test "an owed recheck that crashes every checker is left unchecked, and only tha
 test "an owed recheck isn't given up on while a good checker is loading" with scenarios {
   with_tool(() => {
     good = Fake { load_time: 2s }
-    run = run_tool([always_crashes, good], "--finish-rechecks", lines(older(["vase"])))
+    run = run_tool([always_crashes, good], "--finish-rechecks", lines(older_lines(["vase"])))
     expect run.exit_code == 0 and run.stderr.contains("rechecks: 1 done, 0 given up")
   })
 }
@@ -753,13 +750,13 @@ test "an owed recheck isn't given up on while a good checker is loading" with sc
 test "a broken checker gets no recheck given up on while a good one is busy" with scenarios {
   with_tool(() => {
     ids = List.filled_by(66, n => "old{n}")
-    input = lines(older(ids.map(id => id[..])))
+    input = lines(older_lines(ids.map(id => id[..])))
     slow = Fake { ..tells_batch_size, fixed: 1s, per_item: 20ms }
     many = run_tool([slow, always_crashes], "--finish-rechecks", input)
     expect many.exit_code == 0 and many.stderr.contains("rechecks: 66 done, 0 given up")
 
     checkers = [slow, Fake { ..always_crashes, load_time: 500ms }]
-    few = run_tool(checkers, "--finish-rechecks --max-items 2", lines(older(["a", "b", "c"])))
+    few = run_tool(checkers, "--finish-rechecks --max-items 2", lines(older_lines(["a", "b", "c"])))
     expect reasons(few.stdout) == ["a: one of 2", "b: one of 2", "c: one of 1"]
     expect few.exit_code == 0 and few.stderr.contains("rechecks: 3 done, 0 given up")
   })
@@ -767,7 +764,7 @@ test "a broken checker gets no recheck given up on while a good one is busy" wit
 
 test "a checker that has just failed takes rechecks singly, until it finishes one" with scenarios {
   with_tool(() => {
-    input = lines(older(["a", "b", "c", "d", "e", "f", "g"]))
+    input = lines(older_lines(["a", "b", "c", "d", "e", "f", "g"]))
     slow = Fake { fixed: 3s, per_item: 1ms }
     fails_once = Fake { ..tells_batch_size, load_time: 500ms, fault: :exits_on_first_batch }
     run = run_tool([slow, fails_once], "--finish-rechecks --max-items 2", input)
@@ -782,7 +779,7 @@ test "a recheck is still given up on once every checker has failed on it" with s
     run = run_tool(
       [tells_batch_size, tells_batch_size],
       "--finish-rechecks --max-items 2",
-      lines(older(["poison"])),
+      lines(older_lines(["poison"])),
     )
     expect reasons(run.stdout) == ["poison: checkers keep failing on it"]
     expect run.exit_code == 1 and run.stderr.contains("rechecks: 0 done, 1 given up")
@@ -795,7 +792,7 @@ test "no batch of only rechecks begins after a signal, other than SIGUSR1" with 
   with_tool(() => {
     checker = Fake { fixed: 500ms, per_item: 0s, logs_batch_size: true }
     process = start_tool([checker], "--finish-rechecks --max-items 2")
-    process.type_text(lines(older(["a", "b", "c", "d", "e"])))
+    send(process, older_lines(["a", "b", "c", "d", "e"]))
     if has_input_ended { process.close_input() }
     pause(250ms)
     process.signal(signal)
@@ -810,7 +807,7 @@ test "a signal ends a run that's waiting out the pause in the rechecks" with sce
   with_tool(() => {
     checker = Fake { fixed: 500ms, per_item: 0s, logs_batch_size: true }
     process = start_tool([checker], "--finish-rechecks --deadline 400ms")
-    process.type_text(lines(older(["old"]) + [line_for("late", 1)]))
+    send(process, older_lines(["old"]) + [line_for("late", 1)])
     process.close_input()
     expect process.wait_for_exit(5s) is none
     process.signal(:term)
@@ -820,7 +817,7 @@ test "a signal ends a run that's waiting out the pause in the rechecks" with sce
 
 test "it gives up with 3 if no checker starts for the owed rechecks" with scenarios {
   with_tool(() => {
-    run = run_tool([never_starts], "--finish-rechecks", lines(older(["a"])))
+    run = run_tool([never_starts], "--finish-rechecks", lines(older_lines(["a"])))
     expect run.exit_code == 3 and run.stdout == "" and run.stderr.contains("no checker would start")
   })
 }
@@ -975,7 +972,7 @@ test "a removal is ignored if a later revision is known, and after one any revis
   with_tool(() => {
     removals = [("chair", 1), ("lamp", 2), ("rug", 5), ("ghost", 1)]
     input = [line_for("lamp", 2), line_for("chair", 2), line_for("rug", 1)]
-      + removals.map(((id, revision)) => line_for(id, revision, `,"event":"removed"`))
+      + removals.map(((id, revision)) => removal(id, revision))
       + [line_for("lamp", 1)]
     run = run_tool([numbers_batches], "--deadline 30s", lines(input))
     expect run.stdout == lines([allowed_in(1, "chair", 2), allowed_in(1, "lamp", 1)])
@@ -991,10 +988,10 @@ test "a listing may fill a batch to its last byte, and a larger one goes uncheck
     input = ["chair", "chairs", "lamp"].map(id => line_for(id, 1))
       + [line_for("lamp", 2, `,"text":"brass"`)]
     run = run_tool([numbers_batches], "--deadline 30s --max-bytes 29", lines(input))
-    unchecked = `,"verdict":"unchecked","reason":"it's too large for a batch"`
+    reason = "it's too large for a batch"
     expect run.stdout == lines([
-      line_for("chairs", 1, unchecked),
-      line_for("lamp", 2, unchecked),
+      unchecked("chairs", 1, reason),
+      unchecked("lamp", 2, reason),
       allowed_in(1, "chair", 1),
     ])
 
@@ -1006,10 +1003,10 @@ test "a listing may fill a batch to its last byte, and a larger one goes uncheck
 test "an older line for a known listing is ignored, unless it's an edit" with scenarios {
   with_tool(() => {
     input = lines([
-      line_for("vase", 1, `,"event":"older","text":"clay"`),
-      line_for("vase", 1, `,"event":"older","text":"glass"`),
-      line_for("comb", 1, `,"event":"older"`),
-      line_for("comb", 2, `,"event":"older"`),
+      older("vase", 1, `,"text":"clay"`),
+      older("vase", 1, `,"text":"glass"`),
+      older("comb"),
+      older("comb", 2),
     ])
 
     run = run_tool([numbers_batches], "--finish-rechecks --deadline 30s", input)
@@ -1026,7 +1023,7 @@ test "a failed batch goes again in halves, until the listing at fault is alone" 
     run = run_tool([tells_batch_size], "--deadline 30s --max-items 4", input)
     expect run.stdout == lines([
       line_for("a", 1, `,"verdict":"allowed","reason":"one of 1"`),
-      line_for("poison", 1, `,"verdict":"unchecked","reason":"checkers keep failing on it"`),
+      unchecked("poison", 1, "checkers keep failing on it"),
       line_for("ivory", 1, `,"verdict":"prohibited","reason":"one of 2"`),
       line_for("d", 1, `,"verdict":"allowed","reason":"one of 2"`),
     ])
@@ -1048,8 +1045,7 @@ test "a verdict on another revision doesn't let a prohibited listing through" wi
 test "it gives up with 3 if no checker starts, after the input has ended too" with scenarios {
   with_tool(() => {
     run = run_tool([never_starts], "--deadline 30s", line_for("chair", 1))
-    expect run.stdout
-      == lines([line_for("chair", 1, `,"verdict":"unchecked","reason":"no checker would start"`)])
+    expect run.stdout == lines([unchecked("chair", 1, "no checker would start")])
     expect run.stderr.contains("missed deadlines: 1 of 1 (0 late, 1 unchecked)")
     expect run.exit_code == 3
   })

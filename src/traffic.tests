@@ -3,7 +3,7 @@
 import random
 import ./batch { Limits }
 import ./dispatcher { Dispatcher, Settings }
-import ./helpers { allowed, at, line_for }
+import ./helpers { allowed, at, line_for, older }
 import ./plan { Policy }
 import ./wire { Listing }
 
@@ -44,9 +44,7 @@ fn run(speeds: [Speed], traffic: Traffic, share_by: Text? = none) -> Totals {
   var rng = random.new(traffic.seed), running = Map<Size, Running>()
   var now = at(0s), next_arrival = now, posted = 0, batches = 0
   var uploaded: MonotonicTime? = none, others_late = 0, upload_took = 0s
-  for n in 0..traffic.older {
-    dispatcher.receive(line_for("old{n}", 1, `,"event":"older"`), now)
-  }
+  for n in 0..traffic.older { dispatcher.receive(older("old{n}"), now) }
 
   while not dispatcher.is_finished() {
     match dispatcher.next_step(now) {
