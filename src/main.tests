@@ -1,53 +1,23 @@
-// These tests run the real main on a simulated machine, with simulated checkers and time.
+// These tests run the real main on a simulated machine, with simulated checkers and time. So do
+// those in end_to_end/, which has a file for each subject.
 import json
-import sim
-import tasks
-import unix
-import server/scenarios { CommandResult, HostProcess, run_command, start_command }
+import server/scenarios { CommandResult, run_command }
 import ./end_to_end/fake_checker {
   Fake, Slip, always_crashes, always_hangs, never_starts, numbers_batches, tells_batch_size,
 }
+import ./end_to_end/harness {
+  batches_for, books, by, finish, lines, older_lines, post, reasons, run_tool, send, start_tool,
+}
 import ./helpers { allowed, line_for, older, padding, pause, removal, unchecked }
-import ./report { Outcome, Report }
+import ./report { Report }
 
-fn with_tool(scene: fn()) {
+pub fn with_tool(scene: fn()) {
   scenarios.run(
     main,
     autostart: false,
     other_programs: _ => fake_checker.run_from_command_line(),
     scene,
   )
-}
-
-fn command_line(checkers: [Fake], options: Str) -> Text {
-  "{options} {checkers.map(checker => checker.operand()).join(" ")}"
-}
-
-fn run_tool(checkers: [Fake], options: Str = "", input: Str = "") -> CommandResult {
-  run_command(command_line(checkers, options), input: input)
-}
-
-fn start_tool(checkers: [Fake], options: Str = "") -> HostProcess {
-  start_command(command_line(checkers, options))
-}
-
-fn lines(texts: [Text]) -> Text { texts.map(text => "{text}\n").join("") }
-
-fn send(process: HostProcess, input: [Text]) { process.type_text(lines(input)) }
-
-fn post(process: HostProcess, id: Str, revision: Int = 1, rest: Str = "") {
-  send(process, [line_for(id, revision, rest)])
-}
-
-fn finish(process: HostProcess) -> Int? {
-  process.close_input()
-  process.wait_for_exit(1h)
-}
-
-// Each verdict's id and reason.
-fn reasons(output: Str) -> List<Text> {
-  reports = output.lines().map(line => json.decode<Report>(line))
-  reports.map(one => "{one.id}: {one.reason else ""}")
 }
 
 test "each listing gets a verdict, and a summary follows" with scenarios {
@@ -80,22 +50,6 @@ test "a listing waits for company, and is still on time" with scenarios {
     pause(1.1s)
     expect process.stdout() == lines([allowed("first", 1), allowed("a", 1), allowed("b", 1)])
     expect finish(process) == 0
-  })
-}
-
-test "an edit that's read in the same moment as a verdict withholds it" with scenarios {
-  with_tool(() => {
-    process = start_tool([Fake {}])
-    post(process, "a", 1)
-    pause(100ms)
-
-    // The edit and the checker's answer are both there when the dispatcher next looks.
-    process.signal(:stop)
-    pause(200ms)
-    post(process, "a", 2, `,"text":"ivory"`)
-    process.signal(:cont)
-    expect finish(process) == 0
-    expect process.stdout() == lines([line_for("a", 2, `,"verdict":"prohibited"`)])
   })
 }
 
@@ -134,15 +88,6 @@ test "a deadline that can't be met is reported" with scenarios {
     expect 60 <= late_ms < 70  // The batch takes 210 ms, and the simulated machine adds a few.
     expect run.stderr.starts_with("missed deadlines: 1 of 1 (1 late by up to {late_ms} ms, ")
     expect run.exit_code == 0
-  })
-}
-
-test "a bad line is refused, and the rest are checked" with scenarios {
-  with_tool(() => {
-    run = run_tool([Fake {}], input: lines([`{"id":"a"}`, line_for("b", 1)]))
-    expect run.exit_code == 1 and run.stdout == lines([allowed("b", 1)])
-    expect run.stderr.starts_with("timely: line 1 is refused: ")
-    expect run.stderr.contains("refused lines: 1\n")
   })
 }
 
@@ -454,94 +399,6 @@ test "a checker whose full batches end in good time keeps getting them" with sce
   })
 }
 
-test "a signal stops the input, and what has been read is sent at once" with scenarios {
-  signal: unix.SignalKind = each(:int, :term, :hup)
-  with_tool(() => {
-    process = start_tool([Fake {}], "--deadline 1h")
-    for id in ["a", "b"] {
-      post(process, id)
-      pause(1s)
-    }
-
-    expect process.stdout() == lines([allowed("a", 1)])
-    process.signal(signal)
-    expect process.wait_for_exit(1s) == 0
-    expect process.stdout() == lines([allowed("a", 1), allowed("b", 1)])
-  })
-}
-
-test "a second signal reports what's left as unchecked" with scenarios {
-  with_tool(() => {
-    hangs_once = Fake { fault: :once_at_b(:hangs) }
-    process = start_tool([hangs_once], "--deadline 1m")
-    post(process, "b")
-    for _ in 0..2 {
-      pause(1s)
-      process.signal(:term)
-    }
-
-    expect process.wait_for_exit(5s) == 3
-    reason = "the dispatcher was interrupted"
-    expect process.stdout() == lines([unchecked("b", 1, reason)])
-    expect process.stderr().contains("missed deadlines: 1 of 1 (0 late, 1 unchecked)")
-  })
-}
-
-test "SIGUSR1 prints the summary so far" with scenarios {
-  with_tool(() => {
-    process = start_tool([Fake {}])
-    post(process, "a")
-    pause(1s)
-    process.signal(:usr1)
-    pause(1s)
-    expect process.stderr().starts_with("missed deadlines: 0 of 1 ")
-    post(process, "b")
-    expect finish(process) == 0 and process.stderr().contains("missed deadlines: 0 of 2 ")
-  })
-}
-
-test "the summary so far counts listings that are overdue and still waiting" with scenarios {
-  with_tool(() => {
-    process = start_tool([always_hangs])
-    for id in ["sent", "queued", "recent"] {
-      pause(3s)
-      post(process, id)
-    }
-
-    pause(1s)
-    process.signal(:usr1)
-    pause(1s)
-    expect process.stderr().starts_with("missed deadlines: 2 of 2 (2 late by up to 5")
-  })
-}
-
-fn by(seller: Str) -> Text { ",\"seller\":\"{seller}\"" }
-
-// The ids in each batch, with any revision after the first. The checker has to number its batches.
-fn batches_for(options: Str, input: [Text], checker: Fake = numbers_batches) -> List<Text> {
-  run = run_tool([checker], "--deadline 30s {options}", lines(input))
-  expect run.exit_code == 0
-  expect run.stderr.ends_with(
-    "refused lines: 0\n" + if options.contains("--share-by") { "missed by others: 0\n" } else { "" }
-  )
-
-  var batches = Map<Text, List<Text>>()
-  for line in run.stdout.lines() {
-    one = json.decode<Report>(line)
-    expect one.verdict == :allowed and one.late_ms is none
-    revision = if one.revision > 1 { "@{one.revision}" } else { "" }
-    recheck = if one.recheck == true { " (recheck)" } else { "" }
-    batches.get_or_insert(one.reason else "", []).push("{one.id}{revision}{recheck}")
-  }
-
-  expect batches.keys() == List.filled_by(batches.size, n => "batch {n + 1}")
-  batches.values().map(ids => ids.join(" "))
-}
-
-fn books(count: Size) -> List<Text> {
-  List.filled_by(count, n => line_for("book{n + 1}", 1, by("shop")))
-}
-
 fn furniture() -> List<Text> {
   [line_for("chair", 1, by("ann")), line_for("lamp", 1, by("bob")), line_for("rug", 1, by("ann"))]
 }
@@ -660,8 +517,6 @@ test "a miss belongs to the seller of the revision that missed, also on SIGUSR1"
     }
   })
 }
-
-fn older_lines(ids: [Str], rest: Str = "") -> List<Text> { ids.map(id => older(id, 1, rest)) }
 
 test "the rechecks that are due at the end are finished, but only with --finish-rechecks"
     with scenarios {
@@ -786,234 +641,10 @@ test "a recheck is still given up on once every checker has failed on it" with s
   })
 }
 
-test "no batch of only rechecks begins after a signal, other than SIGUSR1" with scenarios {
-  signal: unix.SignalKind = each(:usr1, :int, :term, :hup)
-  has_input_ended = each(false, true)
-  with_tool(() => {
-    checker = Fake { fixed: 500ms, per_item: 0s, logs_batch_size: true }
-    process = start_tool([checker], "--finish-rechecks --max-items 2")
-    send(process, older_lines(["a", "b", "c", "d", "e"]))
-    if has_input_ended { process.close_input() }
-    pause(250ms)
-    process.signal(signal)
-    pause(100ms)
-    done = if signal == :usr1 { 5 } else if has_input_ended { 2 } else { 0 }
-    expect finish(process) == 0 and process.stdout().lines().size == done
-    expect process.stderr().contains("rechecks: {done} done, 0 given up")
-  })
-}
-
-test "a signal ends a run that's waiting out the pause in the rechecks" with scenarios {
-  with_tool(() => {
-    checker = Fake { fixed: 500ms, per_item: 0s, logs_batch_size: true }
-    process = start_tool([checker], "--finish-rechecks --deadline 400ms")
-    send(process, older_lines(["old"]) + [line_for("late", 1)])
-    process.close_input()
-    expect process.wait_for_exit(5s) is none
-    process.signal(:term)
-    expect process.wait_for_exit(1s) == 0 and process.stderr().contains("rechecks: 0 done")
-  })
-}
-
 test "it gives up with 3 if no checker starts for the owed rechecks" with scenarios {
   with_tool(() => {
     run = run_tool([never_starts], "--finish-rechecks", lines(older_lines(["a"])))
     expect run.exit_code == 3 and run.stdout == "" and run.stderr.contains("no checker would start")
-  })
-}
-
-test "a listing that's read in the same moment as a signal isn't lost" with scenarios {
-  signal: unix.SignalKind = each(:usr1, :term)
-  with_tool(() => {
-    process = start_tool([Fake {}])
-    process.type_text(`{"id":"a",`)
-    pause(1s)
-    process.signal(:stop)
-    process.type_text(`"revision":1}` + "\n")
-    process.signal(signal)
-    process.signal(:cont)
-    pause(1s)
-    expect finish(process) == 0 and process.stdout() == lines([allowed("a", 1)])
-  })
-}
-
-test "a line that a signal cuts short is refused" with scenarios {
-  with_tool(() => {
-    process = start_tool([Fake {}])
-    process.type_text(`{"id":"a","revision":1`)
-    pause(1s)
-    process.signal(:term)
-    expect process.wait_for_exit(1s) == 1 and process.stdout() == ""
-    expect process.stderr().contains("refused lines: 1\n")
-  })
-}
-
-type Instant = Int where 50 <= it <= 3000
-
-// The moment may be in a check, in a wait for company, or while the checker is being closed.
-test "whenever one signal comes, every verdict and the summary still come out" (
-  close_ms: Instant,
-  signal_ms: Instant,
-) with scenarios {
-  signal: unix.SignalKind = each(:usr1, :int, :term, :hup)
-  with_tool(() => {
-    process = start_tool([Fake { exit_time: 24h }], "--max-items 2")
-    for id in ["a", "b", "c"] { post(process, id) }
-    _ = tasks.all(
-      () => {
-        pause(1ms * close_ms)
-        process.close_input()
-      },
-      () => {
-        pause(1ms * signal_ms)
-        process.signal(signal)
-      },
-    )
-
-    expect process.wait_for_exit(1m) == 0
-    expect process.stdout() == lines(["a", "b", "c"].map(id => allowed(id, 1)))
-    expect process.stderr().lines().last_items(4)[0].starts_with("missed deadlines: 0 of 3 ")
-  })
-}
-
-type Goods = chair | ivory | poison
-type Delay = Int where 0 <= it <= 600
-data Edit { after_ms: Delay, goods: Goods }
-type Edits = List<Edit> where 1 <= it.size <= 5
-
-table Goods.verdict(self) -> Outcome {
-  :chair  => :allowed
-  :ivory  => :prohibited
-  :poison => :unchecked
-}
-
-// Each seller's revisions are numbered from 0. A recheck can be given up on for a neighbor's
-// poison.
-test "sellers who edit at once, while checkers fail, each get one answer that fits" (
-  sellers: [Edits; 3],
-) with scenarios {
-  // A simulation can hold up the fake checker's file operations for longer than the timeout. That
-  // would be a checker that hangs on a good listing every time, which does leave it unchecked.
-  sim.set_max_delay(100ms)
-  ids = ["a", "b", "c"]
-  with_tool(() => {
-    halting = Fake { pauses_mid_answer: true }
-    hangs_once = Fake { fault: :once_at_b(:hangs) }
-    process =
-      start_tool([halting, hangs_once], "--deadline 600ms --timeout 2s --recheck-after 300ms")
-    exit_code = simulate(only: [], () => {
-      _ = tasks.map_index(
-        3,
-        seller => for revision, change in sellers[seller] {
-          pause(1ms * change.after_ms)
-          post(process, ids[seller], revision, ",\"text\":\"{change.goods.name}\"")
-        },
-      )
-
-      finish(process)
-    })
-
-    reports = process.stdout().lines().map(line => json.decode<Report>(line))
-    for seller, edits in sellers {
-      own = reports.filter(one => one.id == ids[seller])
-      expect own.map(one => one.revision).is_sorted()
-      for one in own {
-        expect one.verdict == edits[one.revision].goods.verdict()
-          or (one.recheck == true and one.verdict == :unchecked)
-      }
-
-      answered = own.filter(one => one.recheck is none).map(one => one.revision)
-      expect answered.last() == edits.size - 1 and Set.of(answered).size == answered.size
-    }
-
-    expect exit_code == if reports.any(one => one.verdict == :unchecked) { 1 } else { 0 }
-  })
-}
-
-// The line for a listing that `numbers_batches` allowed in this batch.
-fn allowed_in(batch: Int, id: Str, revision: Int, rest: Str = "") -> Text {
-  line_for(id, revision, ",\"verdict\":\"allowed\",\"reason\":\"batch {batch}\"{rest}")
-}
-
-test "an edit goes in its revision's place, and an earlier or repeated line is ignored"
-    with scenarios {
-  with_tool(() => {
-    posts = [("chair", 1), ("comb", 1), ("lamp", 1), ("comb", 3), ("comb", 2), ("chair", 1)]
-    input = lines(posts.map(((id, revision)) => line_for(id, revision)))
-    run = run_tool([numbers_batches], "--deadline 30s --max-items 2", input)
-    expect run.stdout
-      == lines([allowed_in(1, "chair", 1), allowed_in(1, "comb", 3), allowed_in(2, "lamp", 1)])
-    expect run.exit_code == 0 and run.stderr.starts_with(lines([
-      "missed deadlines: 0 of 3 (0 late, 0 unchecked)",
-      "superseded before their deadline: 0",
-    ]))
-  })
-}
-
-test "each kind of bad line is refused, and a blank one is ignored" with scenarios {
-  with_tool(() => {
-    input = lines([
-      line_for("chair", 1, `,"text":"oak"`),
-      "not JSON",
-      "",
-      line_for("chair", 1, `,"text":"ivory"`),
-      line_for("rug", 1, `,"event":"sold"`),
-      `{"id":"vase"}`,
-    ])
-
-    run = run_tool([numbers_batches], "--deadline 30s", input + line_for("lamp", 1))
-    expect run.stdout == lines([allowed_in(1, "chair", 1), allowed_in(1, "lamp", 1)])
-    expect run.exit_code == 1 and run.stderr.contains("refused lines: 4\n")
-  })
-}
-
-test "a removal is ignored if a later revision is known, and after one any revision is new"
-    with scenarios {
-  with_tool(() => {
-    removals = [("chair", 1), ("lamp", 2), ("rug", 5), ("ghost", 1)]
-    input = [line_for("lamp", 2), line_for("chair", 2), line_for("rug", 1)]
-      + removals.map(((id, revision)) => removal(id, revision))
-      + [line_for("lamp", 1)]
-    run = run_tool([numbers_batches], "--deadline 30s", lines(input))
-    expect run.stdout == lines([allowed_in(1, "chair", 2), allowed_in(1, "lamp", 1)])
-    expect run.exit_code == 0 and run.stderr.starts_with(lines([
-      "missed deadlines: 0 of 2 (0 late, 0 unchecked)",
-      "superseded before their deadline: 2",
-    ]))
-  })
-}
-
-test "a listing may fill a batch to its last byte, and a larger one goes unchecked" with scenarios {
-  with_tool(() => {
-    input = ["chair", "chairs", "lamp"].map(id => line_for(id, 1))
-      + [line_for("lamp", 2, `,"text":"brass"`)]
-    run = run_tool([numbers_batches], "--deadline 30s --max-bytes 29", lines(input))
-    reason = "it's too large for a batch"
-    expect run.stdout == lines([
-      unchecked("chairs", 1, reason),
-      unchecked("lamp", 2, reason),
-      allowed_in(1, "chair", 1),
-    ])
-
-    expect run.stderr.starts_with("missed deadlines: 2 of 3 (0 late, 2 unchecked)")
-    expect run.exit_code == 1
-  })
-}
-
-test "an older line for a known listing is ignored, unless it's an edit" with scenarios {
-  with_tool(() => {
-    input = lines([
-      older("vase", 1, `,"text":"clay"`),
-      older("vase", 1, `,"text":"glass"`),
-      older("comb"),
-      older("comb", 2),
-    ])
-
-    run = run_tool([numbers_batches], "--finish-rechecks --deadline 30s", input)
-    expect run.stdout
-      == lines([allowed_in(1, "comb", 2), allowed_in(2, "vase", 1, `,"recheck":true`)])
-    expect run.stderr.ends_with("rechecks: 1 done, 0 given up\nrefused lines: 0\n")
-    expect run.exit_code == 0
   })
 }
 
