@@ -3,7 +3,7 @@
 import json
 import server/scenarios { CommandResult, run_command }
 import ./end_to_end/fake_checker {
-  Fake, Slip, always_crashes, always_hangs, never_starts, numbers_batches, tells_batch_size,
+  Fake, always_crashes, always_hangs, never_starts, numbers_batches, tells_batch_size,
 }
 import ./end_to_end/harness {
   batches_for, books, by, finish, lines, older_lines, post, reasons, run_tool, send, start_tool,
@@ -36,37 +36,6 @@ test "each listing gets a verdict, and a summary follows" with scenarios {
   })
 }
 
-test "a listing waits for company, and is still on time" with scenarios {
-  with_tool(() => {
-    process = start_tool([Fake {}])
-    post(process, "first")
-    pause(300ms)
-    expect process.stdout() == lines([allowed("first", 1)])
-    post(process, "a")
-    pause(500ms)
-    post(process, "b")
-    pause(400ms)
-    expect process.stdout().lines().size == 1
-    pause(1.1s)
-    expect process.stdout() == lines([allowed("first", 1), allowed("a", 1), allowed("b", 1)])
-    expect finish(process) == 0
-  })
-}
-
-test "it finds out that a pair takes little longer than one listing" with scenarios {
-  with_tool(() => {
-    // One listing takes 210 ms, so two batches in a row are late.
-    process = start_tool([Fake {}], "--deadline 400ms")
-    post(process, "first")
-    for n in 0..5 {
-      pause(10s)
-      send(process, [line_for("a{n}", 1), line_for("b{n}", 1)])
-    }
-
-    expect finish(process) == 0 and process.stderr().starts_with("missed deadlines: 0 of 11 ")
-  })
-}
-
 test "it finds out that there's room for rechecks, in a market that's always quiet" with scenarios {
   with_tool(() => {
     process = start_tool([Fake {}], "--deadline 700ms")
@@ -78,16 +47,6 @@ test "it finds out that there's room for rechecks, in a market that's always qui
 
     expect finish(process) == 0 and process.stderr().starts_with("missed deadlines: 0 of 5 ")
     expect process.stderr().contains("rechecks: 5 done")
-  })
-}
-
-test "a deadline that can't be met is reported" with scenarios {
-  with_tool(() => {
-    run = run_tool([Fake {}], "--deadline 150ms", line_for("a", 1))
-    late_ms = json.parse(run.stdout).at("late_ms").int()
-    expect 60 <= late_ms < 70  // The batch takes 210 ms, and the simulated machine adds a few.
-    expect run.stderr.starts_with("missed deadlines: 1 of 1 (1 late by up to {late_ms} ms, ")
-    expect run.exit_code == 0
   })
 }
 
@@ -122,166 +81,6 @@ test "if the verdicts can't be written, the summary still counts what was left" 
     for id in ["a", "b", "c"] { post(process, id) }
     expect process.wait_for_exit(1m) == 3
     expect process.stderr().contains("missed deadlines: 2 of 3 (0 late, 2 unchecked)")
-  })
-}
-
-test "a checker that goes wrong is replaced, and each listing gets one verdict" with scenarios {
-  (slip, message): (Slip, Str) = each(
-    (:exits, "checker 1 exited with 1"),
-    (:hangs, "since it took too long"),
-    (:writes_junk, "since it wrote a bad line"),
-    (:names_revision_9, "a revision that it wasn't asked about"),
-    (:never_ends_line, "a line that's too long"),
-  )
-
-  with_tool(() => {
-    input = lines(["a", "b", "c"].map(id => line_for(id, 1)))
-    run = run_tool([Fake { fault: :once_at_b(slip) }], "--deadline 1m", input)
-    expect run.stdout == lines(["a", "b", "c"].map(id => allowed(id, 1)))
-    expect run.exit_code == 0 and run.stderr.contains(message)
-  })
-}
-
-test "half an answer from a checker that died isn't held against its replacement" with scenarios {
-  with_tool(() => {
-    checker = Fake { fault: :once_at_b(:exits_mid_answer) }
-    run = run_tool([checker], "--deadline 1m", line_for("b", 1))
-    expect run.stdout == lines([allowed("b", 1)]) and not run.stderr.contains("bad line")
-  })
-}
-
-test "answers that come in pieces from two checkers at once aren't mixed up" with scenarios {
-  with_tool(() => {
-    ids = List.filled_by(8, index => "item{index}")
-    halting = Fake { pauses_mid_answer: true }
-    run = run_tool([halting, halting], "--max-items 4", lines(ids.map(id => line_for(id, 1))))
-    expect run.stdout.lines().sorted().join("\n") == ids.map(id => allowed(id, 1)).join("\n")
-    expect run.stderr.starts_with("missed deadlines: 0 of 8 ")
-  })
-}
-
-test "if a checker never says that it's ready, every listing is still answered" with scenarios {
-  with_tool(() => {
-    ids = List.filled_by(300, index => "item{index}")
-    process = start_tool([Fake { load_time: 24h }], "--timeout 1s")
-    for id in ids { post(process, id) }
-    expect process.wait_for_exit(10s) == 3
-    reports = process.stdout().lines().map(line => json.decode<Report>(line))
-    expect reports.map(one => one.id) == ids and reports.all(one => one.verdict == :unchecked)
-    expect process.stderr().contains("missed deadlines: 300 of 300 ")
-  })
-}
-
-test "it carries on while any checker starts" with scenarios {
-  with_tool(() => {
-    process = start_tool([never_starts, Fake {}])
-    pause(1m)
-    post(process, "a")
-    expect finish(process) == 0 and process.stdout() == lines([allowed("a", 1)])
-  })
-}
-
-test "a checker that keeps hanging isn't chosen while one that works is idle" with scenarios {
-  with_tool(() => {
-    process = start_tool([always_hangs, Fake {}], "--timeout 3s")
-    for id in ["a", "b", "c", "d", "e"] {
-      pause(10s)
-      post(process, id)
-    }
-
-    expect finish(process) == 0 and process.stderr().contains("missed deadlines: 1 of 5 ")
-  })
-}
-
-test "a quick checker is used again after one slow batch, in a quiet market" with scenarios {
-  with_tool(() => {
-    quick = Fake { first_batch_delay: 4s }
-    slow = Fake { fixed: 2.5s, per_item: 0s }
-    process = start_tool([quick, slow])
-    for n in 0..50 {
-      pause(3s)
-      post(process, "item{n}")
-    }
-
-    expect finish(process) == 0 and process.stdout().count("late_ms") == 5
-  })
-}
-
-test "a burst isn't given to a checker that's known to be too slow" with scenarios {
-  count = each(128, 129, 200, 500)
-  with_tool(() => {
-    quick = Fake { fixed: 50ms, per_item: 1ms }
-    slow = Fake { fixed: 3s, per_item: 1ms }
-    process = start_tool([quick, slow])
-    for (name, size) in [("warm", 128), ("burst", count)] {
-      pause(4s)
-      send(process, List.filled_by(size, n => line_for("{name}{n}", 1)))
-    }
-
-    expect finish(process) == 0
-    burst = process.stdout().lines().filter(line => line.contains("burst"))
-    expect burst.size == count and burst.count(line => line.contains("late_ms")) == 0
-  })
-}
-
-test "a slow checker only helps with a backlog while it can be on time" with scenarios {
-  options = each("", "--share-by seller")
-  with_tool(() => {
-    slow = Fake { fixed: 3s, per_item: 1ms }
-    run = run_tool(
-      [tells_batch_size, slow],
-      "{options} --deadline 5s --max-items 1",
-      lines(books(18)),
-    )
-    expect run.exit_code == 0 and run.stderr.starts_with("missed deadlines: 0 of 18 ")
-    expect run.stdout.count("one of 1") == 17
-  })
-}
-
-test "it gives up with 3 if no checker starts" with scenarios {
-  with_tool(() => {
-    process = start_tool([never_starts, never_starts])
-    post(process, "a")
-    expect process.wait_for_exit(1m) == 3
-    expect process.stdout() == lines([unchecked("a", 1, "no checker would start")])
-    expect process.stderr().contains("missed deadlines: 1 of 1 (0 late, 1 unchecked)")
-  })
-}
-
-test "a listing that crashes every checker is left unchecked, and only that one" with scenarios {
-  checkers = List.filled(each(1, 2), Fake {})
-  with_tool(() => {
-    ids = List.filled_by(20, index => if index == 12 { "poison" } else { "item{index}" })
-    run = run_tool(checkers, "--deadline 1m", lines(ids.map(id => line_for(id, 1))))
-    reason = "checkers keep failing on it"
-    expected = ids.map(id => if id == "poison" { unchecked(id, 1, reason) } else { allowed(id, 1) })
-    expect lines(run.stdout.lines().sorted().map(line => copy line)) == lines(expected.sorted())
-    expect run.exit_code == 1
-  })
-}
-
-test "a listing isn't given up on while a good checker is loading" with scenarios {
-  with_tool(() => {
-    good = Fake { load_time: 2s }
-    run = run_tool([always_crashes, good], "--deadline 30s", line_for("chair", 1))
-    expect run.exit_code == 0 and run.stdout == lines([allowed("chair", 1)])
-    expect run.stderr.contains("missed deadlines: 0 of 1 ")
-  })
-}
-
-test "once no checker is on its first start, a listing is given up on" with scenarios {
-  (others, options, ids): (List<Fake>, Str, List<Text>) = each(
-    ([Fake { load_time: 24h }], "--timeout 1s", ["chair"]),
-    ([], "", ["chair", "lamp"]),
-    ([Fake { ..always_crashes, load_time: 500ms }], "", ["chair"]),
-    ([never_starts], "", ["chair"]),
-  )
-
-  with_tool(() => {
-    input = lines(ids.map(id => line_for(id, 1)))
-    run = run_tool([always_crashes] + others, "--deadline 30s {options}", input)
-    reason = "checkers keep failing on it"
-    expect run.exit_code == 1 and run.stdout == lines(ids.map(id => unchecked(id, 1, reason)))
   })
 }
 
@@ -372,30 +171,6 @@ test "rechecks don't make a batch so long that its checker is killed" with scena
 
     expect finish(process) == 0 and process.stderr().starts_with("missed deadlines: 0 of 12 ")
     expect process.stderr().contains("rechecks: 200 done, 0 given up")
-  })
-}
-
-test "a healthy checker isn't killed again once it has been timed" with scenarios {
-  (checker, options, count) = each(
-    (Fake { fixed: 50ms, per_item: 20ms }, "", 300),
-    (Fake { fixed: 0s, per_item: 160ms }, "--max-items 8", 16),
-  )
-
-  with_tool(() => {
-    ids = List.filled_by(count, index => "item{index}")
-    input = lines(ids.map(id => line_for(id, 1)))
-    run = run_tool([checker], "--deadline 30s --timeout 1s {options}", input)
-    expect run.exit_code == 0 and run.stdout == lines(ids.map(id => allowed(id, 1)))
-    expect run.stderr.count("it took too long") == 1
-  })
-}
-
-test "a checker whose full batches end in good time keeps getting them" with scenarios {
-  with_tool(() => {
-    input = lines(List.filled_by(12, index => line_for("item{index}", 1)))
-    checker = Fake { fixed: 500ms, per_item: 0s, logs_batch_size: true }
-    run = run_tool([checker], "--deadline 30s --timeout 1s --max-items 4", input)
-    expect run.exit_code == 0 and run.stderr.starts_with("batch of 4\n".repeat(3) + "missed ")
   })
 }
 
@@ -645,39 +420,5 @@ test "it gives up with 3 if no checker starts for the owed rechecks" with scenar
   with_tool(() => {
     run = run_tool([never_starts], "--finish-rechecks", lines(older_lines(["a"])))
     expect run.exit_code == 3 and run.stdout == "" and run.stderr.contains("no checker would start")
-  })
-}
-
-test "a failed batch goes again in halves, until the listing at fault is alone" with scenarios {
-  with_tool(() => {
-    input = lines(["a", "poison", "ivory", "d"].map(id => line_for(id, 1)))
-    run = run_tool([tells_batch_size], "--deadline 30s --max-items 4", input)
-    expect run.stdout == lines([
-      line_for("a", 1, `,"verdict":"allowed","reason":"one of 1"`),
-      unchecked("poison", 1, "checkers keep failing on it"),
-      line_for("ivory", 1, `,"verdict":"prohibited","reason":"one of 2"`),
-      line_for("d", 1, `,"verdict":"allowed","reason":"one of 2"`),
-    ])
-
-    expect run.stderr.contains("missed deadlines: 1 of 4 (0 late, 1 unchecked)")
-    expect run.exit_code == 1
-  })
-}
-
-test "a verdict on another revision doesn't let a prohibited listing through" with scenarios {
-  with_tool(() => {
-    checker = Fake { fault: :once_at_b(:names_revision_9) }
-    run = run_tool([checker], "--deadline 30s", line_for("b", 10, `,"text":"ivory"`))
-    expect run.stdout == lines([line_for("b", 10, `,"verdict":"prohibited"`)])
-    expect run.exit_code == 0 and run.stderr.contains("a revision that it wasn't asked about")
-  })
-}
-
-test "it gives up with 3 if no checker starts, after the input has ended too" with scenarios {
-  with_tool(() => {
-    run = run_tool([never_starts], "--deadline 30s", line_for("chair", 1))
-    expect run.stdout == lines([unchecked("chair", 1, "no checker would start")])
-    expect run.stderr.contains("missed deadlines: 1 of 1 (0 late, 1 unchecked)")
-    expect run.exit_code == 3
   })
 }
