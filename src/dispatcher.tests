@@ -19,24 +19,57 @@ fn timed(costs: [Duration]) -> Dispatcher {
     expect dispatcher.sent(-10s) == (index, ["warm{index} 1"])
   }
 
-  for index, took in costs {
-    dispatcher.hear(index, allowed("warm{index}", 1), at(took - 10s))
-  }
+  for index, took in costs { dispatcher.allow(index, ["warm{index}"], took - 10s) }
 
   Dispatcher { ..dispatcher, last_arrival: none, reports: [], summary: Summary.new() }
 }
 
-fn Dispatcher.post(edit self, id: Str, revision: Int, time: Duration) {
-  @receive(line_for(id, revision), at(time)) catch e { panic("{e.why}") }
+fn Dispatcher.read_line(edit self, line: Str, time: Duration) {
+  @receive(line, at(time)) catch e { panic("{e.why}") }
 }
 
+fn Dispatcher.post(edit self, id: Str, revision: Int, time: Duration) {
+  @read_line(line_for(id, revision), time)
+}
+
+// Turns on --finish-rechecks, and reads these older listings at the time 0s.
+fn Dispatcher.owe(edit self, ids: [Str]) {
+  @finish_rechecks = true
+  for id in ids { @read_line(older(id), 0s) }
+}
+
+// Takes the next step. If that's a batch, returns its checker, and each id with its revision.
 fn Dispatcher.sent(edit self, time: Duration) -> (Int, List<Text>)? {
   :send(index, packed) = @next_step(at(time)) else return none
   (index, packed.listings.map(listing => "{listing.id} {listing.revision}"))
 }
 
+// Has a checker answer that these listings are allowed.
+fn Dispatcher.allow(edit self, index: Size, ids: [Str], time: Duration, revision: Int = 1) {
+  for id in ids {
+    @hear(index, allowed(id, revision), at(time)) catch e { panic("{e.why}") }
+  }
+}
+
 fn Dispatcher.verdicts(edit self) -> List<Text> {
   @take_reports().map(one => "{one.id} {one.revision} {one.verdict.name}")
+}
+
+// Sends the next batch to the only checker, which crashes and is ready again 2s later.
+fn Dispatcher.crash_on_batch(edit self, time: Duration) -> List<Text>? {
+  (_, listings) = try @sent(time)
+  @note_exit(0, at(time))
+  expect @next_step(at(time + 2s)) == :start(0)
+  @hear(0, "ready", at(time + 2s)) catch e { panic("{e.why}") }
+  listings
+}
+
+// Returns the rechecks that go along with a new listing, which is then answered at once.
+fn Dispatcher.rechecks_at(edit self, time: Duration) -> List<Text> {
+  @post("at{time}", 1, time)
+  :send(index, packed) = @next_step(at(time)) else panic("a checker is idle")
+  @allow(index, packed.listings.map(listing => listing.id[..]), time)
+  packed.listings[1..].map(listing => copy listing.id)
 }
 
 test "nothing is sent until a checker is ready" {
@@ -46,7 +79,7 @@ test "nothing is sent until a checker is ready" {
   expect dispatcher.sent(1s) is none
   dispatcher.hear(0, "ready", at(3s))
   expect dispatcher.sent(3s) == (0, ["a 1"])
-  dispatcher.hear(0, allowed("a", 1), at(3.5s))
+  dispatcher.allow(0, ["a"], 3.5s)
   expect dispatcher.take_reports()[0].late_ms == 1500 and dispatcher.summary.late == 1
 }
 
@@ -73,17 +106,17 @@ test "a verdict is withheld if its listing was edited during the check" {
   expect dispatcher.sent(1.7s) == (0, ["a 1"])
   dispatcher.post("a", 2, 1.75s)
   dispatcher.close_input(at(0s))
-  dispatcher.hear(0, allowed("a", 1), at(1.8s))
+  dispatcher.allow(0, ["a"], 1.8s)
   expect dispatcher.verdicts() == [] and not dispatcher.is_finished()
   expect dispatcher.sent(1.8s) == (0, ["a 2"])
-  dispatcher.hear(0, allowed("a", 2), at(1.9s))
+  dispatcher.allow(0, ["a"], 1.9s, revision: 2)
   expect dispatcher.verdicts() == ["a 2 allowed"] and dispatcher.is_finished()
 }
 
 test "an edit that's too large for a batch still replaces its revision" {
   var dispatcher = timed([100ms])
   dispatcher.post("a", 1, 0s)
-  dispatcher.receive(line_for("a", 2, padding(200)), at(0s))
+  dispatcher.read_line(line_for("a", 2, padding(200)), 0s)
   expect dispatcher.verdicts() == ["a 2 unchecked"] and dispatcher.sent(9s) is none
 }
 
@@ -115,13 +148,13 @@ test "listings aren't held for a quick checker that would need too many batches 
   var dispatcher = timed([1s, 600ms])
   for id in ["a", "b", "c", "d"] { dispatcher.post(id, 1, -8s) }
   expect dispatcher.sent(-5s)?.0 == 1
-  for id in ["a", "b", "c", "d"] { dispatcher.hear(1, allowed(id, 1), at(-4.4s)) }
+  dispatcher.allow(1, ["a", "b", "c", "d"], -4.4s)
 
   for id in ["e", "f", "g", "h"] { dispatcher.post(id, 1, 0s) }
   expect dispatcher.sent(0s)?.0 == 1
 
   // Each of these needs a batch to itself, so the quick one would finish the last at 2.4s.
-  for id in ["x", "y", "z"] { dispatcher.receive(line_for(id, 1, padding(100)), at(0s)) }
+  for id in ["x", "y", "z"] { dispatcher.read_line(line_for(id, 1, padding(100)), 0s) }
 
   expect dispatcher.sent(0s) == (0, ["x 1"])
 }
@@ -142,7 +175,7 @@ test "a queue of any length is held just if the busy checker can get each listin
   expect dispatcher.sent(0s)?.0 == 1
   for n in 0..count {
     line = line_for("{n}", 1, padding(text_bytes))
-    dispatcher.receive(line, at(1ms * gap_ms * n))
+    dispatcher.read_line(line, 1ms * gap_ms * n)
   }
 
   // It has only been timed on one listing, so it's expected to take as long over each.
@@ -190,7 +223,7 @@ test "listings aren't held for a quick checker if the timeout would split them u
   var dispatcher = timed([3s, 600ms])
   for id in ["a", "b", "c", "d"] { dispatcher.post(id, 1, -8s) }
   expect dispatcher.sent(-5s)?.0 == 1
-  for id in ["a", "b", "c", "d"] { dispatcher.hear(1, allowed(id, 1), at(-4.4s)) }
+  dispatcher.allow(1, ["a", "b", "c", "d"], -4.4s)
 
   for id in ["e", "f", "g", "h", "x", "y", "z"] { dispatcher.post(id, 1, 0s) }
   expect dispatcher.sent(0s)?.0 == 1 and dispatcher.sent(0s) is none
@@ -241,7 +274,7 @@ test "what a dead checker left unanswered goes to another, unless it has been ed
   var dispatcher = timed([100ms, 200ms])
   for id in ["a", "b", "c", "d"] { dispatcher.post(id, 1, 0s) }
   expect dispatcher.sent(0s)?.0 == 0
-  dispatcher.hear(0, allowed("a", 1), at(10ms))
+  dispatcher.allow(0, ["a"], 10ms)
   dispatcher.post("b", 2, 20ms)
   dispatcher.close_input(at(0s))
   dispatcher.note_exit(0, at(30ms))
@@ -256,7 +289,7 @@ test "a checker that has just failed is only chosen if the sound one is too slow
   dispatcher.close_input(at(0s))
   dispatcher.post("a", 1, 0s)
   expect dispatcher.sent(0s)?.0 == 0
-  dispatcher.receive(removal("a"), at(0s))
+  dispatcher.read_line(removal("a"), 0s)
   dispatcher.note_exit(0, at(0s))
   expect dispatcher.next_step(at(50ms)) == :start(0)
   dispatcher.hear(0, "ready", at(60ms))
@@ -272,7 +305,7 @@ test "a retry waits for a sound checker, rather than go back to one that failed"
   expect dispatcher.next_step(at(50ms)) == :start(0)
   dispatcher.hear(0, "ready", at(60ms))
   expect dispatcher.sent(60ms) is none
-  for id in ["e", "f", "g", "h"] { dispatcher.hear(1, allowed(id, 1), at(200ms)) }
+  dispatcher.allow(1, ["e", "f", "g", "h"], 200ms)
   expect dispatcher.sent(200ms) == (1, ["a 1", "b 1"])
 }
 
@@ -289,17 +322,8 @@ test "a retry that's waiting for a sound checker doesn't hold up the listings be
   expect dispatcher.sent(5s) == (0, ["x 1"])
 
   // Now that it has finished a batch, it's sound.
-  dispatcher.hear(0, allowed("x", 1), at(5.1s))
+  dispatcher.allow(0, ["x"], 5.1s)
   expect dispatcher.sent(5.1s) == (0, ["a 1", "b 1"])
-}
-
-// Sends the next batch to the only checker, which crashes and is ready again 2s later.
-fn Dispatcher.crash_on_batch(edit self, time: Duration) -> List<Text>? {
-  (_, listings) = try @sent(time)
-  @note_exit(0, at(time))
-  expect @next_step(at(time + 2s)) == :start(0)
-  @hear(0, "ready", at(time + 2s)) catch e { panic("{e.why}") }
-  listings
 }
 
 test "an edit isn't blamed for the crashes that the revision before it caused" {
@@ -323,52 +347,41 @@ test "an edit isn't blamed for the crashes that the revision before it caused" {
 test "a recheck that's too large for the spare room doesn't hold up the others" {
   var dispatcher = timed([100ms])
   dispatcher.close_input(at(0s))
-  dispatcher.receive(line_for("large", 1, padding(150)), at(0s))
+  dispatcher.read_line(line_for("large", 1, padding(150)), 0s)
   dispatcher.post("small", 1, 0s)
   for id in ["large", "small"] {
     expect dispatcher.sent(0s) == (0, ["{id} 1"])
-    dispatcher.hear(0, allowed(id, 1), at(100ms))
+    dispatcher.allow(0, [id], 100ms)
   }
 
-  batches: List<List<Text>> = [["a", "warm0"], ["b"], ["c", "small"]]
+  batches: List<List<Str>> = [["a", "warm0"], ["b"], ["c", "small"]]
   for ids in batches {
     dispatcher.post(ids[0], 1, 2h)
     expect dispatcher.sent(2h) == (0, ids.map(sent => "{sent} 1"))
-    for sent in ids { dispatcher.hear(0, allowed(sent, 1), at(2h + 100ms)) }
+    dispatcher.allow(0, ids, 2h + 100ms)
   }
 }
 
 test "an older listing has no deadline, and only goes along with a new one" {
   var dispatcher = timed([100ms])
-  dispatcher.receive(older("old", 7), at(0s))
-  dispatcher.receive(older("warm0"), at(0s))
+  dispatcher.read_line(older("old", 7), 0s)
+  dispatcher.read_line(older("warm0"), 0s)
   dispatcher.close_input(at(0s))
   expect dispatcher.sent(1m) is none and dispatcher.is_finished()
   dispatcher.post("a", 1, 1m)
   expect dispatcher.sent(1m) == (0, ["a 1", "old 7"])
 }
 
-// Returns the rechecks that go along with a new listing, which is then answered at once.
-fn Dispatcher.rechecks_at(edit self, time: Duration) -> List<Text> {
-  @post("at{time}", 1, time)
-  :send(index, packed) = @next_step(at(time)) else panic("a checker is idle")
-  for listing in packed.listings {
-    @hear(index, allowed(listing.id, 1), at(time)) catch e { panic("{e.why}") }
-  }
-
-  packed.listings[1..].map(listing => copy listing.id)
-}
-
 test "each late verdict pauses the rechecks for every checker, and they keep their order" {
   var dispatcher = timed([100ms, 200ms])
   dispatcher.close_input(at(0s))
-  for id in ["x", "y"] { dispatcher.receive(older(id), at(0s)) }
+  for id in ["x", "y"] { dispatcher.read_line(older(id), 0s) }
 
   // The first batch leaves its checker the slower one.
   for index, (id, time) in [("a", 0s), ("b", 30s)] {
     dispatcher.post(id, 1, time)
     expect dispatcher.sent(time + 2s) == (index, ["{id} 1"])
-    dispatcher.hear(index, allowed(id, 1), at(time + 2.3s))
+    dispatcher.allow(index, [id], time + 2.3s)
   }
 
   for time in [33s, 63s, 92.299s] { expect dispatcher.rechecks_at(time) == [] }
@@ -378,10 +391,10 @@ test "each late verdict pauses the rechecks for every checker, and they keep the
 test "a recheck that was sent before the pause is still reported" {
   var dispatcher = timed([100ms])
   dispatcher.close_input(at(0s))
-  dispatcher.receive(older("old"), at(0s))
+  dispatcher.read_line(older("old"), 0s)
   dispatcher.post("a", 1, 0s)
   expect dispatcher.sent(0s) == (0, ["a 1", "old 1"])
-  for id in ["a", "old"] { dispatcher.hear(0, allowed(id, 1), at(3s)) }
+  dispatcher.allow(0, ["a", "old"], 3s)
   expect dispatcher.verdicts() == ["a 1 allowed", "old 1 allowed"]
 }
 
@@ -391,14 +404,14 @@ test "an unchecked answer doesn't pause the rechecks, however late it is" {
   dispatcher.post("a", 1, 0s)
   for time in [0s, 2s, 4s] { expect dispatcher.crash_on_batch(time) == ["a 1"] }
   expect dispatcher.take_reports()[0].late_ms == 2000
-  dispatcher.receive(older("old"), at(6s))
+  dispatcher.read_line(older("old"), 6s)
   expect dispatcher.rechecks_at(6s) == ["old"]
 }
 
 test "an older listing with a later revision is an edit" {
   var dispatcher = timed([100ms])
   dispatcher.post("a", 1, 0s)
-  dispatcher.receive(older("a", 2), at(0s))
+  dispatcher.read_line(older("a", 2), 0s)
   expect dispatcher.sent(2s) == (0, ["a 2"])
 }
 
@@ -406,7 +419,7 @@ test "a removed listing is neither checked nor rechecked, unless it has been edi
   var dispatcher = timed([100ms])
   for id in ["a", "b"] { dispatcher.post(id, 2, 2h) }
   for (id, revision) in [("a", 2), ("b", 1), ("warm0", 1), ("unknown", 1)] {
-    dispatcher.receive(removal(id, revision), at(2h))
+    dispatcher.read_line(removal(id, revision), 2h)
   }
 
   dispatcher.close_input(at(0s))
@@ -418,17 +431,17 @@ test "removing a listing and reusing its revision doesn't borrow the old verdict
   dispatcher.close_input(at(0s))
   dispatcher.post("a", 1, 0s)
   expect dispatcher.sent(0s) == (0, ["a 1"])
-  dispatcher.receive(removal("a"), at(0s))
-  dispatcher.receive(line_for("a", 1, `,"text":"ivory"`), at(0s))
+  dispatcher.read_line(removal("a"), 0s)
+  dispatcher.read_line(line_for("a", 1, `,"text":"ivory"`), 0s)
   expect dispatcher.sent(0s) == (1, ["a 1"])
-  dispatcher.hear(0, allowed("a", 1), at(100ms))
+  dispatcher.allow(0, ["a"], 100ms)
   dispatcher.hear(1, line_for("a", 1, `,"verdict":"prohibited"`), at(100ms))
   expect dispatcher.verdicts() == ["a 1 prohibited"]
 }
 
 test "an older listing that's too large for a batch is given up on, and the run has a gap" {
   var dispatcher = timed([100ms])
-  dispatcher.receive(older("old", 1, padding(200)), at(0s))
+  dispatcher.read_line(older("old", 1, padding(200)), 0s)
   expect dispatcher.verdicts() == ["old 1 unchecked"]
   summary = dispatcher.summary
   expect summary.rechecks_given_up == 1 and summary.rechecked == 0 and summary.missed() == 0
@@ -438,16 +451,16 @@ test "an older listing that's too large for a batch is given up on, and the run 
 test "an older listing that went unchecked may be sent in again" {
   var dispatcher = timed([100ms])
   dispatcher.close_input(at(0s))
-  dispatcher.receive(removal("warm0"), at(0s))
-  dispatcher.receive(older("old"), at(0s))
+  dispatcher.read_line(removal("warm0"), 0s)
+  dispatcher.read_line(older("old"), 0s)
   for time in [0s, 2h, 4h] {
     dispatcher.post("a", 1, time)
     expect dispatcher.crash_on_batch(time) == ["a 1", "old 1"]
-    dispatcher.receive(removal("a"), at(time + 2s))
+    dispatcher.read_line(removal("a"), time + 2s)
   }
 
   expect dispatcher.verdicts() == ["old 1 unchecked"]
-  dispatcher.receive(older("old"), at(5h))
+  dispatcher.read_line(older("old"), 5h)
   dispatcher.post("b", 1, 5h)
   expect dispatcher.sent(5h) == (0, ["b 1", "old 1"])
 }
@@ -455,10 +468,10 @@ test "an older listing that went unchecked may be sent in again" {
 test "rechecks that a checker failed on are spread over the next period" {
   var dispatcher = timed([100ms])
   dispatcher.close_input(at(0s))
-  for id in ["x", "y", "z"] { dispatcher.receive(older(id), at(0s)) }
+  for id in ["x", "y", "z"] { dispatcher.read_line(older(id), 0s) }
   dispatcher.post("a", 1, 0s)
   expect dispatcher.crash_on_batch(0s) == ["a 1", "x 1", "y 1", "z 1"]
-  dispatcher.receive(removal("a"), at(2s))
+  dispatcher.read_line(removal("a"), 2s)
 
   // "warm0" comes due just before the hour, too.
   for (id, time) in [("x", 30m), ("y", 45m), ("warm0", 1h - 9.9s), ("z", 1h)] {
@@ -469,18 +482,18 @@ test "rechecks that a checker failed on are spread over the next period" {
 test "a failed recheck keeps its place, as its batch's only recheck, until it has an answer" {
   var dispatcher = timed([100ms])
   dispatcher.close_input(at(0s))
-  dispatcher.receive(removal("warm0"), at(0s))
-  dispatcher.receive(older("failed"), at(0s))
+  dispatcher.read_line(removal("warm0"), 0s)
+  dispatcher.read_line(older("failed"), 0s)
   dispatcher.post("a", 1, 0s)
   expect dispatcher.crash_on_batch(0s) == ["a 1", "failed 1"]
-  dispatcher.receive(removal("a"), at(2s))
+  dispatcher.read_line(removal("a"), 2s)
 
   // It was put off until 1h.
-  for (id, time) in [("x", 59m), ("y", 61m), ("z", 61m)] { dispatcher.receive(older(id), at(time)) }
+  for (id, time) in [("x", 59m), ("y", 61m), ("z", 61m)] { dispatcher.read_line(older(id), time) }
 
   expect [62m, 63m, 64m].map(time => dispatcher.rechecks_at(time).join(" "))
     == ["x", "failed", "y z"]
-  for time in [62m, 63m, 64m] { dispatcher.receive(removal("at{time}"), at(65m)) }
+  for time in [62m, 63m, 64m] { dispatcher.read_line(removal("at{time}"), 65m) }
 
   expect dispatcher.rechecks_at(3h) == ["x", "failed", "y"]
 }
@@ -489,34 +502,20 @@ test "a recheck that's sent in again isn't given up on for a batch that it share
   var dispatcher = timed([200ms, 100ms])
   dispatcher.recheck_after = 1s
   dispatcher.close_input(at(0s))
-  for id in ["x", "y"] { dispatcher.receive(older(id), at(0s)) }
+  for id in ["x", "y"] { dispatcher.read_line(older(id), 0s) }
   dispatcher.post("hangs", 1, 0s)
   expect dispatcher.sent(0s) == (1, ["hangs 1", "x 1", "y 1"])
-  for line in [removal("x"), older("x")] { dispatcher.receive(line, at(0s)) }
+  for line in [removal("x"), older("x")] { dispatcher.read_line(line, 0s) }
   for time in [0s, 2s] {
     dispatcher.post("a", 1, time)
     expect dispatcher.crash_on_batch(time) == ["a 1", "x 1"]
-    dispatcher.receive(removal("a"), at(time + 2s))
+    dispatcher.read_line(removal("a"), time + 2s)
   }
 
   dispatcher.post("b", 1, 4s)
   expect dispatcher.sent(4s) == (0, ["b 1", "x 1"])
   dispatcher.note_exit(1, at(4s))
   expect dispatcher.verdicts() == []
-}
-
-// Turns on --finish-rechecks, and reads these older listings at the time 0s.
-fn Dispatcher.owe(edit self, ids: [Str]) {
-  @finish_rechecks = true
-  for id in ids {
-    @receive(older(id), at(0s)) catch e { panic("{e.why}") }
-  }
-}
-
-fn Dispatcher.allow(edit self, index: Size, ids: [Str], time: Duration) {
-  for id in ids {
-    @hear(index, allowed(id, 1), at(time)) catch e { panic("{e.why}") }
-  }
 }
 
 test "owed rechecks wait for every new listing's answer, and then go to all the idle checkers" {
@@ -555,7 +554,7 @@ test "a recheck that's passed over after the input's end is owed only if it was 
   var dispatcher = timed([100ms])
   dispatcher.owe([])
   dispatcher.recheck_after = if is_due { 1s } else { 1.001s }
-  dispatcher.receive(line_for("large", 1, padding(150)), at(-3s))
+  dispatcher.read_line(line_for("large", 1, padding(150)), -3s)
   expect dispatcher.sent(-1.1s) == (0, ["large 1"])
   dispatcher.allow(0, ["large"], -1s)
 
