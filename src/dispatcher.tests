@@ -32,6 +32,10 @@ fn Dispatcher.post(edit self, id: Str, revision: Int, time: Duration) {
   @read_line(line_for(id, revision), time)
 }
 
+// Has each batch go at once, for a test that isn't about waiting. Closing the input does that, and
+// the dispatcher still takes any line that it's given afterward.
+fn Dispatcher.never_wait_for_company(edit self) { @close_input(at(0s)) }
+
 // Turns on --finish-rechecks, and reads these older listings at the time 0s.
 fn Dispatcher.owe(edit self, ids: [Str]) {
   @finish_rechecks = true
@@ -94,9 +98,11 @@ test "listings wait for each other, and an edit goes in place of its revision" {
 }
 
 test "in a quiet market, or once the input has ended, nobody waits" {
+  is_quiet = each(true, false)
   var dispatcher = timed([100ms])
-  if each(true, false) { dispatcher.last_arrival = at(-1m) } else { dispatcher.close_input(at(0s)) }
+  if is_quiet { dispatcher.last_arrival = at(-1m) }
   dispatcher.post("a", 1, 0s)
+  if not is_quiet { dispatcher.close_input(at(0s)) }
   expect dispatcher.sent(0s) == (0, ["a 1"])
 }
 
@@ -105,7 +111,7 @@ test "a verdict is withheld if its listing was edited during the check" {
   dispatcher.post("a", 1, 0s)
   expect dispatcher.sent(1.7s) == (0, ["a 1"])
   dispatcher.post("a", 2, 1.75s)
-  dispatcher.close_input(at(0s))
+  dispatcher.close_input(at(1.75s))
   dispatcher.allow(0, ["a"], 1.8s)
   expect dispatcher.verdicts() == [] and not dispatcher.is_finished()
   expect dispatcher.sent(1.8s) == (0, ["a 2"])
@@ -170,7 +176,7 @@ test "a queue of any length is held just if the busy checker can get each listin
 ) {
   (text_bytes, per_batch) = each((0, 4), (40, 2), (100, 1))
   var dispatcher = timed([3s, 1ms * quick_ms])
-  dispatcher.close_input(at(0s))
+  dispatcher.never_wait_for_company()
   dispatcher.post("first", 1, 0s)
   expect dispatcher.sent(0s)?.0 == 1
   for n in 0..count {
@@ -276,7 +282,7 @@ test "what a dead checker left unanswered goes to another, unless it has been ed
   expect dispatcher.sent(0s)?.0 == 0
   dispatcher.allow(0, ["a"], 10ms)
   dispatcher.post("b", 2, 20ms)
-  dispatcher.close_input(at(0s))
+  dispatcher.close_input(at(20ms))
   dispatcher.note_exit(0, at(30ms))
   expect dispatcher.sent(30ms) == (1, ["c 1", "d 1"])  // The three suspects go in halves.
   expect dispatcher.next_step(at(30ms)) == :sleep(at(80ms))
@@ -286,7 +292,7 @@ test "what a dead checker left unanswered goes to another, unless it has been ed
 test "a checker that has just failed is only chosen if the sound one is too slow" {
   (other, chosen) = each((200ms, 1), (3s, 0))
   var dispatcher = timed([100ms, other])
-  dispatcher.close_input(at(0s))
+  dispatcher.never_wait_for_company()
   dispatcher.post("a", 1, 0s)
   expect dispatcher.sent(0s)?.0 == 0
   dispatcher.read_line(removal("a"), 0s)
@@ -328,7 +334,7 @@ test "a retry that's waiting for a sound checker doesn't hold up the listings be
 
 test "an edit isn't blamed for the crashes that the revision before it caused" {
   var dispatcher = timed([100ms])
-  dispatcher.close_input(at(0s))
+  dispatcher.never_wait_for_company()
   dispatcher.post("a", 1, 0s)
   for time in [0s, 2s] { expect dispatcher.crash_on_batch(time) == ["a 1"] }
 
@@ -346,7 +352,7 @@ test "an edit isn't blamed for the crashes that the revision before it caused" {
 
 test "a recheck that's too large for the spare room doesn't hold up the others" {
   var dispatcher = timed([100ms])
-  dispatcher.close_input(at(0s))
+  dispatcher.never_wait_for_company()
   dispatcher.read_line(line_for("large", 1, padding(150)), 0s)
   dispatcher.post("small", 1, 0s)
   for id in ["large", "small"] {
@@ -368,13 +374,15 @@ test "an older listing has no deadline, and only goes along with a new one" {
   dispatcher.read_line(older("warm0"), 0s)
   dispatcher.close_input(at(0s))
   expect dispatcher.sent(1m) is none and dispatcher.is_finished()
+
+  // No line comes after a real input's end. This one shows that the recheck was still due.
   dispatcher.post("a", 1, 1m)
   expect dispatcher.sent(1m) == (0, ["a 1", "old 7"])
 }
 
 test "each late verdict pauses the rechecks for every checker, and they keep their order" {
   var dispatcher = timed([100ms, 200ms])
-  dispatcher.close_input(at(0s))
+  dispatcher.never_wait_for_company()
   for id in ["x", "y"] { dispatcher.read_line(older(id), 0s) }
 
   // The first batch leaves its checker the slower one.
@@ -390,7 +398,7 @@ test "each late verdict pauses the rechecks for every checker, and they keep the
 
 test "a recheck that was sent before the pause is still reported" {
   var dispatcher = timed([100ms])
-  dispatcher.close_input(at(0s))
+  dispatcher.never_wait_for_company()
   dispatcher.read_line(older("old"), 0s)
   dispatcher.post("a", 1, 0s)
   expect dispatcher.sent(0s) == (0, ["a 1", "old 1"])
@@ -400,7 +408,7 @@ test "a recheck that was sent before the pause is still reported" {
 
 test "an unchecked answer doesn't pause the rechecks, however late it is" {
   var dispatcher = timed([100ms])
-  dispatcher.close_input(at(0s))
+  dispatcher.never_wait_for_company()
   dispatcher.post("a", 1, 0s)
   for time in [0s, 2s, 4s] { expect dispatcher.crash_on_batch(time) == ["a 1"] }
   expect dispatcher.take_reports()[0].late_ms == 2000
@@ -422,13 +430,13 @@ test "a removed listing is neither checked nor rechecked, unless it has been edi
     dispatcher.read_line(removal(id, revision), 2h)
   }
 
-  dispatcher.close_input(at(0s))
+  dispatcher.close_input(at(2h))
   expect dispatcher.sent(2h) == (0, ["b 2"]) and dispatcher.summary.superseded == 1
 }
 
 test "removing a listing and reusing its revision doesn't borrow the old verdict" {
   var dispatcher = timed([100ms, 100ms])
-  dispatcher.close_input(at(0s))
+  dispatcher.never_wait_for_company()
   dispatcher.post("a", 1, 0s)
   expect dispatcher.sent(0s) == (0, ["a 1"])
   dispatcher.read_line(removal("a"), 0s)
@@ -450,7 +458,7 @@ test "an older listing that's too large for a batch is given up on, and the run 
 
 test "an older listing that went unchecked may be sent in again" {
   var dispatcher = timed([100ms])
-  dispatcher.close_input(at(0s))
+  dispatcher.never_wait_for_company()
   dispatcher.read_line(removal("warm0"), 0s)
   dispatcher.read_line(older("old"), 0s)
   for time in [0s, 2h, 4h] {
@@ -467,7 +475,7 @@ test "an older listing that went unchecked may be sent in again" {
 
 test "rechecks that a checker failed on are spread over the next period" {
   var dispatcher = timed([100ms])
-  dispatcher.close_input(at(0s))
+  dispatcher.never_wait_for_company()
   for id in ["x", "y", "z"] { dispatcher.read_line(older(id), 0s) }
   dispatcher.post("a", 1, 0s)
   expect dispatcher.crash_on_batch(0s) == ["a 1", "x 1", "y 1", "z 1"]
@@ -481,7 +489,7 @@ test "rechecks that a checker failed on are spread over the next period" {
 
 test "a failed recheck keeps its place, as its batch's only recheck, until it has an answer" {
   var dispatcher = timed([100ms])
-  dispatcher.close_input(at(0s))
+  dispatcher.never_wait_for_company()
   dispatcher.read_line(removal("warm0"), 0s)
   dispatcher.read_line(older("failed"), 0s)
   dispatcher.post("a", 1, 0s)
@@ -501,7 +509,7 @@ test "a failed recheck keeps its place, as its batch's only recheck, until it ha
 test "a recheck that's sent in again isn't given up on for a batch that it shared before" {
   var dispatcher = timed([200ms, 100ms])
   dispatcher.recheck_after = 1s
-  dispatcher.close_input(at(0s))
+  dispatcher.never_wait_for_company()
   for id in ["x", "y"] { dispatcher.read_line(older(id), 0s) }
   dispatcher.post("hangs", 1, 0s)
   expect dispatcher.sent(0s) == (1, ["hangs 1", "x 1", "y 1"])
