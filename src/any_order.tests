@@ -12,8 +12,16 @@ const timeout = 2s
 const recheck_after = 200ms
 const limits = Limits { max_items: 4, max_bytes: 200 }
 
+// These are from README.md, and mustn't be taken from the code that they check.
+const max_strikes = 3
+const recovery_time = deadline * 5
+const recheck_pause = deadline * 30
+
 // A nameless listing's `seller` is its id. Without --share-by, every listing has the same.
 data Posted { id: Text, revision: Int, line: Text, seller: Text }
+
+// A batch of one listing has its line end, and then an empty line.
+fn Posted.is_too_large(self) -> Bool { @line.size + 2 > limits.max_bytes }
 
 const names = ["7", "ann", "shop"]
 
@@ -66,7 +74,7 @@ type Worker {
 }
 
 fn Worker.is_sound(self) -> Bool { @is_up and not @has_failed }
-fn Worker.most_items(self) -> Int { @pace.most_items(4, timeout) }
+fn Worker.most_items(self) -> Int { @pace.most_items(limits.max_items, timeout) }
 fn Worker.estimate(self, size: Int) -> Duration? { @learner.cost?.estimate(size) }
 
 // When a checker that has been timed is expected to be able to start a batch.
@@ -80,7 +88,7 @@ fn Worker.free_at(self, now: Duration) -> Duration {
 fn Worker.gets_through(self, queue: [Wait], start: Duration) -> Bool {
   if queue.is_empty() { return true }
   var size = min(queue.size, @most_items())
-  while queue[..size].sum(wait => wait.bytes) > 199
+  while queue[..size].sum(wait => wait.bytes) + 1 > limits.max_bytes
       or queue[..size].any(wait => (wait.retry_size else size) < size) {
     size -= 1
   }
@@ -348,7 +356,7 @@ fn World.check_sleep(self, until: MonotonicTime?) {
 
   expect @workers.any(one => {
     takes = one.estimate(queue.size) else return false
-    is_one_batch = queue.size <= 4 and wake + takes <= earliest
+    is_one_batch = queue.size <= limits.max_items and wake + takes <= earliest
     one.is_up
       and (is_one_batch or not one.in_hand.is_empty())
       and one.gets_through(@queue(), one.free_at(wake))
@@ -357,7 +365,7 @@ fn World.check_sleep(self, until: MonotonicTime?) {
 
 fn World.check_batch(edit self, checker: Size, text: Str) {
   lines = text.trim_end().lines()
-  expect text.size <= 200 and 1 <= lines.size <= 4
+  expect text.size <= limits.max_bytes and 1 <= lines.size <= limits.max_items
   expect lines.size <= @workers[checker].most_items()
   expect @workers[checker].is_up and @workers[checker].in_hand.is_empty()
   @check_second_chance(checker, lines[0])
@@ -446,7 +454,7 @@ fn World.check_second_chance(edit self, checker: Size, first_line: Str) {
     if one.is_up and one.free_at(@now) + takes <= first.deadline { return }
   }
 
-  if idle.any(one => @now - one.idle_since >= 5s) {
+  if idle.any(one => @now - one.idle_since >= recovery_time) {
     expect idle.all(one => @workers[checker].idle_since <= one.idle_since)
     @workers[checker].is_timed_afresh = true
   }
@@ -470,7 +478,9 @@ fn World.check_recheck_batch(self, worker: Worker, bytes: Size) {
     or worker.size == worker.most_items()
     or @is_barred(worker)
     or @holds_failed_recheck(worker)
-    or left.any(id => @rechecks[id].has_failed or bytes + @latest[id].line.size + 1 > 200)
+    or left.any(
+      id => @rechecks[id].has_failed or bytes + @latest[id].line.size + 1 > limits.max_bytes
+    )
 }
 
 fn World.check_reports(edit self) {
@@ -482,7 +492,8 @@ fn World.check_reports(edit self) {
     wait = @waits.swap_remove(report.id) else {
       recheck = @rechecks.swap_remove(report.id) else panic("it was given up on")
       expect report.recheck == true
-      expect (report.verdict == :unchecked) == (recheck.strikes == 3 or latest.line.size + 2 > 200)
+      expect (report.verdict == :unchecked)
+        == (recheck.strikes == max_strikes or latest.is_too_large())
       expect report.verdict != :unchecked or not recheck.shared_failure
       if report.verdict != :unchecked { @rechecks[report.id] = due_at(@now + recheck_after) }
       _ = @owed.swap_remove(report.id)
@@ -492,9 +503,12 @@ fn World.check_reports(edit self) {
     expect report.recheck is none
     expect report.late_ms
       == if @now > wait.deadline { some((@now - wait.deadline).ms()) } else { none }
-    expect (report.verdict == :unchecked) == (wait.strikes == 3 or latest.line.size + 2 > 200)
+    expect (report.verdict == :unchecked) == (wait.strikes == max_strikes or latest.is_too_large())
     if report.verdict != :unchecked { @rechecks[report.id] = due_at(@now + recheck_after) }
-    if @now > wait.deadline and report.verdict != :unchecked { @no_rechecks_until = @now + 30s }
+    if @now > wait.deadline and report.verdict != :unchecked {
+      @no_rechecks_until = @now + recheck_pause
+    }
+
     if @now > wait.deadline or report.verdict == :unchecked { @miss(wait) } else { @on_time += 1 }
   }
 }
