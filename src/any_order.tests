@@ -1,4 +1,5 @@
 // Puts the dispatcher through events in any order, beside a plain model of what it has to do.
+// A function whose name begins with `check` never changes the model.
 import random
 import ./batch { Limits }
 import ./cost { Learner, Sample }
@@ -74,8 +75,16 @@ type Worker {
 }
 
 fn Worker.is_sound(self) -> Bool { @is_up and not @has_failed }
+fn Worker.is_idle(self) -> Bool { @is_up and @in_hand.is_empty() }
 fn Worker.most_items(self) -> Int { @pace.most_items(limits.max_items, timeout) }
 fn Worker.estimate(self, size: Int) -> Duration? { @learner.cost?.estimate(size) }
+
+fn Worker.begin(edit self, size: Size, is_timed_afresh: Bool, now: Duration) {
+  @sent = now
+  @size = size
+  @rechecks = 0
+  @is_timed_afresh = is_timed_afresh
+}
 
 // When a checker that has been timed is expected to be able to start a batch.
 fn Worker.free_at(self, now: Duration) -> Duration {
@@ -165,17 +174,24 @@ fn World.update_line(edit self) {
   @served_since.retain((seller, _) => @line.has(seller))
 }
 
-// Checks that it's this listing's turn.
-fn World.take_turn(edit self, id: Str) {
-  seller = @line.remove(0)
+// The other sellers who have a listing waiting for its turn.
+fn World.rivals(self, seller: Str) -> List<Text> {
+  waits = @waits.values().filter(wait => wait.turn is none and wait.seller != seller)
+  waits.map(wait => copy wait.seller)
+}
+
+fn World.check_turn(self, id: Str) {
+  seller = @line[0]
   expect @unsent(seller).min_by(one => (@waits[one].deadline, @waits[one].read_as)) == id
 
   // Whatever the line says, nobody gets two turns while another seller waits for one.
-  _ = @served_since.swap_remove(seller)
-  for other in Set.of(@waits.values().filter(wait => wait.turn is none).map(wait => wait.seller)) {
-    if other != seller { expect @served_since.get_or_insert(other, Set()).add(seller) }
-  }
+  expect not @rivals(seller).any(other => @served_since.get(other)?.has(seller) == true)
+}
 
+fn World.take_turn(edit self, id: Str) {
+  seller = @line.remove(0)
+  _ = @served_since.swap_remove(seller)
+  for other in @rivals(seller) { @served_since.get_or_insert(other, Set()).add(seller) }
   @turns += 1
   @waits[id].turn = @turns
   @update_line()
@@ -310,10 +326,10 @@ fn World.crash(edit self, checker: Size) {
 // Does all that the dispatcher asks for, and checks it.
 fn World.catch_up(edit self) {
   loop {
-    @check_reports()
+    @follow_reports()
     @update_line()
     match @dispatcher.next_step(at(@now)) {
-      :send(checker, batch) => @check_batch(checker, batch.encode())
+      :send(checker, batch) => @follow_batch(checker, batch.encode())
       :start(checker) => {
         @workers[checker].is_loading = true
         @workers[checker].sent = @now
@@ -340,7 +356,7 @@ fn World.check_sleep(self, until: MonotonicTime?) {
   // Once every seller has an answer, only the pause keeps an idle checker from the owed rechecks
   // that it may be given.
   for one in @workers {
-    if @waits.is_empty() and one.is_up and one.in_hand.is_empty() and wake > @no_rechecks_until {
+    if @waits.is_empty() and one.is_idle() and wake > @no_rechecks_until {
       expect @owed_unsent().all(id => @is_barred(one) and @rechecks[id].has_failed)
     }
   }
@@ -348,11 +364,7 @@ fn World.check_sleep(self, until: MonotonicTime?) {
   queue = @waits.values().filter(wait => not wait.is_sent)
   earliest = queue.map(wait => wait.deadline).min() else return
   needs_sound = queue.all(wait => wait.is_retry()) and @workers.any(one => one.is_sound())
-  if not @workers.any(
-    one => one.is_up and one.in_hand.is_empty() and (one.is_sound() or not needs_sound)
-  ) {
-    return
-  }
+  if not @workers.any(one => one.is_idle() and (one.is_sound() or not needs_sound)) { return }
 
   expect @workers.any(one => {
     takes = one.estimate(queue.size) else return false
@@ -363,100 +375,136 @@ fn World.check_sleep(self, until: MonotonicTime?) {
   })
 }
 
-fn World.check_batch(edit self, checker: Size, text: Str) {
-  lines = text.trim_end().lines()
-  expect text.size <= limits.max_bytes and 1 <= lines.size <= limits.max_items
-  expect lines.size <= @workers[checker].most_items()
-  expect @workers[checker].is_up and @workers[checker].in_hand.is_empty()
-  @check_second_chance(checker, lines[0])
+// Checks a batch before it goes, as each listing joins it, and once it's whole.
+fn World.follow_batch(edit self, checker: Size, text: Str) {
+  listings = text.trim_end().lines().map(line => @latest_with(line))
+  is_second_chance = @is_second_chance_due(listings[0])
+  check_room(@workers[checker], listings.size, text.size)
+  @check_nobody_is_needlessly_late(@workers[checker], listings)
+  if is_second_chance { @check_idle_longest(@workers[checker]) }
+
+  @workers[checker].begin(listings.size, is_second_chance, @now)
+  for posted in listings {
+    @check_may_join(@workers[checker], posted)
+    @hand_over(checker, posted)
+  }
+
+  @check_whole_batch(@workers[checker], text.size)
+}
+
+fn World.latest_with(self, line: Str) -> Posted {
+  @latest.values().first_where(one => one.line == line) else panic("it's not the latest")
+}
+
+// The deadlines of the new listings among these.
+fn World.deadlines(self, listings: [Posted]) -> List<Duration> {
+  listings.filter_map(one => @waits.get(one.id)?.deadline)
+}
+
+fn World.hand_over(edit self, checker: Size, posted: Posted) {
+  @workers[checker].in_hand.push(posted)
+  if @waits.has(posted.id) {
+    if @waits[posted.id].turn is none { @take_turn(posted.id) }
+    @waits[posted.id].is_sent = true
+  } else {
+    @workers[checker].rechecks += 1
+  }
+}
+
+fn check_room(worker: Worker, size: Size, bytes: Size) {
+  expect bytes <= limits.max_bytes and 1 <= size <= limits.max_items
+  expect size <= worker.most_items()
+  expect worker.is_idle()
+}
+
+// Nobody is sent to be late, while a busy checker could get everyone out on time.
+fn World.check_nobody_is_needlessly_late(self, worker: Worker, listings: [Posted]) {
   could_wait = @workers.any(one => {
     not one.in_hand.is_empty()
       and one.estimate(1) is not none
       and one.gets_through(@queue(), one.free_at(@now) + 10us)  // Estimates are rounded.
   })
 
-  @workers[checker].sent = @now
-  @workers[checker].size = lines.size
-  @workers[checker].rechecks = 0
+  if could_wait and worker.estimate(listings.size) is some(takes) {
+    expect @deadlines(listings).all(due => @now + takes <= due)
+  }
+}
 
-  is_barred = @is_barred(@workers[checker])
-  var deadlines = List<Duration>()
-  for line in lines {
-    posted = @latest.values().first_where(one => one.line == line) else panic("it's not the latest")
-    expect not @workers.any(one => one.in_hand.has(posted))
-    @workers[checker].in_hand.push(posted)
-    if @waits.get(posted.id) is some(wait) {
-      // Those that have had their turns go first, in that order, unless they wait for a sound
-      // checker.
-      expect @waits.all((_, other) => {
-        turn = other.turn else return true
-        other.is_sent or (is_barred and other.is_retry()) or (wait.turn else @turns + 1) <= turn
-      })
+// If nobody is expected to be on time for a batch's first listing, no checker stays idle for five
+// deadlines while one that has worked since gets the batch.
+fn World.is_second_chance_due(self, first: Posted) -> Bool {
+  wait = @waits.get(first.id) else return false
+  idle = @workers.filter(one => one.is_idle())
+  if wait.is_retry() or idle.any(one => one.estimate(1) is none) { return false }
+  for one in @workers {
+    takes = one.estimate(1) else continue
+    if one.is_up and one.free_at(@now) + takes <= wait.deadline { return false }
+  }
 
-      deadlines.push(wait.deadline)
-      if wait.turn is none { @take_turn(posted.id) }
-      @waits[posted.id].is_sent = true
-    } else {
-      recheck = @rechecks[posted.id]
-      expect recheck.earliest <= @now
-      if recheck.goes_alone {
-        expect lines.size == 1
-      } else if not (is_barred and @waits.is_empty()) {
-        // Those go first, except that another failed one keeps its place.
-        for id in @owed_unsent() {
-          other = @rechecks[id]
-          if other.goes_alone {
-            expect recheck.has_failed and recheck.earliest <= other.latest
-          }
-        }
+  idle.any(one => @now - one.idle_since >= recovery_time)
+}
+
+fn World.check_idle_longest(self, worker: Worker) {
+  expect @workers.all(one => not one.is_idle() or worker.idle_since <= one.idle_since)
+}
+
+fn World.check_may_join(self, worker: Worker, posted: Posted) {
+  expect not @workers.any(one => one.in_hand.has(posted))
+  wait = @waits.get(posted.id) else return @check_recheck_may_join(worker, @rechecks[posted.id])
+
+  // Those that have had their turns go first, in that order, unless they wait for a sound checker.
+  expect @waits.all((_, other) => {
+    turn = other.turn else return true
+    not @could_take(worker, other) or (wait.turn else @turns + 1) <= turn
+  })
+
+  if wait.turn is none { @check_turn(posted.id) }
+}
+
+fn World.could_take(self, worker: Worker, wait: Wait) -> Bool {
+  not wait.is_sent and not (wait.is_retry() and @is_barred(worker))
+}
+
+fn World.check_recheck_may_join(self, worker: Worker, recheck: Recheck) {
+  expect recheck.earliest <= @now
+  if recheck.goes_alone {
+    expect worker.size == 1
+  } else if not (@is_barred(worker) and @waits.is_empty()) {
+    // Those that go alone go first, except that another failed one keeps its place.
+    for id in @owed_unsent() {
+      other = @rechecks[id]
+      if other.goes_alone {
+        expect recheck.has_failed and recheck.earliest <= other.latest
       }
-
-      @workers[checker].rechecks += 1
     }
   }
+}
 
-  if @holds_failed_recheck(@workers[checker]) { expect @workers[checker].rechecks == 1 }
-  if deadlines.is_empty() { return @check_recheck_batch(@workers[checker], text.size) }
-
-  // Nobody is sent to be late, while a busy checker could get everyone out on time.
-  if could_wait and @workers[checker].estimate(lines.size) is some(takes) {
-    expect deadlines.all(due => @now + takes <= due)
+fn World.check_whole_batch(self, worker: Worker, bytes: Size) {
+  if @holds_failed_recheck(worker) { expect worker.rechecks == 1 }
+  if worker.rechecks == worker.size {
+    @check_recheck_batch(worker, bytes)
+  } else {
+    @check_new_batch(worker)
   }
+}
 
-  if is_barred {
-    expect @workers[checker].in_hand.any(one => @waits.get(one.id)?.retry_size is none)
+fn World.check_new_batch(self, worker: Worker) {
+  if @is_barred(worker) {
+    expect worker.in_hand.any(one => @waits.get(one.id)?.retry_size is none)
   }
 
   // Unless sellers take turns, nobody jumps an earlier deadline, except past retries that this
   // checker may not be given.
+  deadlines = @deadlines(worker.in_hand)
   expect @is_sharing or @waits.all((_, wait) => {
-    wait.is_sent or (is_barred and wait.is_retry()) or deadlines.all(due => due <= wait.deadline)
+    not @could_take(worker, wait) or deadlines.all(due => due <= wait.deadline)
   })
 
-  if @workers[checker].rechecks > 0 {
+  if worker.rechecks > 0 {
     expect @now >= @no_rechecks_until
     expect @waits.all((_, wait) => wait.is_sent)
-    expect @workers[checker].estimate(lines.size) is some(takes)
-      and deadlines.all(due => @now + takes <= due)
-  }
-}
-
-// If nobody is expected to be on time for the first listing, no checker stays idle for five
-// deadlines while one that has worked since gets the batch.
-fn World.check_second_chance(edit self, checker: Size, first_line: Str) {
-  @workers[checker].is_timed_afresh = false
-  id = @waits.keys().first_where(one => @latest[one].line == first_line) else return
-  first = @waits[id]
-  idle = @workers.filter(one => one.is_up and one.in_hand.is_empty())
-  if first.is_retry() or idle.any(one => one.estimate(1) is none) { return }
-  for one in @workers {
-    takes = one.estimate(1) else continue
-    if one.is_up and one.free_at(@now) + takes <= first.deadline { return }
-  }
-
-  if idle.any(one => @now - one.idle_since >= recovery_time) {
-    expect idle.all(one => @workers[checker].idle_since <= one.idle_since)
-    @workers[checker].is_timed_afresh = true
+    expect worker.estimate(worker.size) is some(takes) and deadlines.all(due => @now + takes <= due)
   }
 }
 
@@ -483,7 +531,8 @@ fn World.check_recheck_batch(self, worker: Worker, bytes: Size) {
     )
 }
 
-fn World.check_reports(edit self) {
+// Checks each report, and then ends the wait or the recheck that it answers.
+fn World.follow_reports(edit self) {
   for report in @dispatcher.take_reports() {
     latest = @latest.get(report.id) else panic("it was removed")
     expect report.revision == latest.revision and report.verdict != :allowed
