@@ -176,6 +176,12 @@ fn Dispatcher.next_batch(edit self, now: MonotonicTime) -> Step {
   match @decide(@checkers[chosen.index], demand, front, now) {
     :wait(until) => :sleep(until)
     :send(planned) => {
+      // The prover can do without these two, but only by a long search.
+      prove bytes_of(@catalog.queue()[skipped..skipped + planned.new])
+        == demand.waiting[..planned.new].sum(listing => listing.bytes)
+      prove bytes_of(@catalog.recheck_queue()[..planned.rechecks])
+        == demand.rechecks[..planned.rechecks].sum()
+
       packed = pack(edit @catalog, @policy.limits, skipped, planned)
       if is_first_recheck_too_large(demand, planned, packed) { @catalog.pass_over(now) }
       @checkers[chosen.index].begin(packed, planned.rechecks, now, chosen.is_timed_afresh)
